@@ -1,0 +1,52 @@
+// Draws the form that's open, if there is one.
+import extra/term_ui as ui
+import extra/tui { Style }
+import ./app { App }
+import ./form { Form }
+
+type Outcome = open | submitted | canceled
+
+pub fn show(edit app: App) {
+  edit form = app.form else return
+  match dialog(edit form) {
+    :open => {}
+    :submitted => app.submit_form()
+    :canceled => app.form = none
+  }
+}
+
+fn dialog(edit form: Form) -> Outcome {
+  var outcome = Outcome.open
+  title = copy form.title
+  ui.dialog(title, title, width: :fixed(70), () => ui.column(padding: (1, 1), () => {
+    for at in 0..form.fields.size {
+      if not field_row(edit form.fields[at]) { continue }
+      if form.fields.get(at + 1) is some(next) {
+        ui.focus(next.title)
+      } else {
+        outcome = :submitted
+      }
+    }
+
+    ui.label("")
+    if not form.problem.is_empty() {
+      ui.text(form.problem, style: Style { color: :red, bold: true })
+    }
+
+    ui.label("Enter goes on, and saves at the last line. Esc cancels.", style: Style { dim: true })
+    if ui.is_pressed(:escape) { outcome = :canceled }
+  }))
+
+  outcome
+}
+
+// Returns true when Enter is pressed in the field.
+fn field_row(edit field: form.Field) -> Bool {
+  var is_entered = false
+  ui.row(gap: 1, () => {
+    ui.label(field.title, Style { bold: ui.has_focus(field.title) }, width: :fixed(22))
+    is_entered = ui.text_input(field.title, edit field.value, placeholder: field.hint)
+  })
+
+  is_entered
+}

@@ -1,0 +1,51 @@
+// The list of the hall's workers.
+import extra/term_ui as ui
+import extra/tui { Style }
+import ./app { App }
+import ./form
+import ./terms { WorkerId }
+import ./worker { Profile, Worker }
+
+const columns = [
+  ui.TableColumn { title: "Worker", width: :at_most(30) },
+  ui.TableColumn { title: "Hours", width: :fixed(10), align: :right },
+  ui.TableColumn { title: "Qualified as" },
+]
+
+pub fn show(edit app: App) {
+  if app.hall.workers.is_empty() {
+    ui.text("There are no workers yet. Press a to add one.")
+    ui.spacer()
+  } else {
+    app.roster_row = ui.table_list(
+      "workers",
+      columns,
+      app.hall.workers.size,
+      app.roster_row,
+      (row, column) => cell(app.hall.workers[row], column),
+    )
+  }
+
+  if ui.is_pressed(:char('a'), help: "add") { app.form = form.add_worker() }
+  if app.roster_row < app.hall.workers.size { worker_keys(edit app, WorkerId(app.roster_row)) }
+}
+
+fn cell(worker: Worker, column: Size) {
+  profile = worker.profile
+  style = Style { dim: profile.is_on_leave }
+  match column {
+    0 => ui.label(profile.name + if profile.is_on_leave { " (on leave)" } else { "" }, style)
+    1 => ui.label("{worker.hours}", style, align: :right)
+    else => ui.label(profile.skills.join(", "), style)
+  }
+}
+
+fn worker_keys(edit app: App, id: WorkerId) {
+  profile = app.hall.worker(id).profile
+  if ui.is_pressed(:char('e'), help: "edit") { app.form = form.edit_worker(id, profile) }
+  if ui.is_pressed(:char('l'), help: "on or off leave") {
+    changed = Profile { ..profile, is_on_leave: not profile.is_on_leave }
+    state = if changed.is_on_leave { "on leave" } else { "back from leave" }
+    _ = app.submit(:edit_worker(id, changed), "{profile.name} is {state}.")
+  }
+}

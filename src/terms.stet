@@ -1,0 +1,17 @@
+// The small types that the whole program shares.
+
+// Hours are exact, to a hundredth.
+pub type Hours = Decimal(2)
+
+// A number of hours that someone has typed. The limit is only there so that totals can't overflow.
+pub type Figure = Hours where 0 <= it <= 1_000_000
+
+// A name, a qualification or a reason. It's one line that's safe to print.
+pub type Label = Text where is_label(it), "must be one line of text"
+
+// Workers are numbered from 0 in the order that they're added, and are never removed.
+pub type WorkerId = distinct Int
+
+fn is_label(text: Str) -> Bool {
+  not text.is_blank() and text.chars.all(char => not char.is_unsafe_to_print())
+}
