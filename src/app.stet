@@ -1,9 +1,11 @@
 // The state of the interface, and the one path by which it changes the hall.
 import ./form { Form }
 import ./hall { Change, Hall }
+import ./journal { Journal }
 
 pub type App {
   pub readonly hall: Hall,
+  pub readonly journal: Journal,
   pub form: Form? = none,
   // The selected row of the list of workers.
   pub roster_row: Size = 0,
@@ -13,17 +15,32 @@ pub type App {
 
 pub type Notice = nothing | done(Text) | problem(Text)
 
-pub fn App.new() -> App { App { hall: Hall.new() } }
+pub fn App.open(folder: Path) -> App {
+  records = journal.open(folder)
+  App { hall: records.replay(records.changes.size), journal: records }
+}
 
-// Makes the change and shows `done`, or else shows why not and returns false.
+// Makes and saves the change and shows `done`, or else shows why not and returns false.
 pub fn App.submit(edit self, change: Change, done: Str) -> Bool {
+  claim if result { Journal.add returned _ }
+
   @hall.apply(change) catch refusal {
     @notice = :problem(refusal.message())
     return false
   }
 
+  @journal.add(change) catch e {
+    @hall = @hall_after(@journal.changes.size)
+    @notice = :problem("That wasn't recorded: {e}")
+    return false
+  }
+
   @notice = :done(done)
   true
+}
+
+fn App.hall_after(self, count: Size) -> Hall {
+  @journal.replay(count) catch _ { panic("the hall has accepted these changes before") }
 }
 
 // Closes the form if its change was made. Otherwise it stays open, and says what's wrong.

@@ -1,5 +1,6 @@
 // The hall's whole state, and the changes that the dispatcher can make to it. There are no ports
 // here, so the same changes always give the same hall.
+import json { Json }
 import unicode
 import ./terms { Figure, WorkerId }
 import ./worker { Profile, Worker }
@@ -9,6 +10,9 @@ pub type Hall { pub readonly workers: List<Worker> = [] }
 pub type Change =
   | add_worker(profile: Profile, carried_over: Figure?)
   | edit_worker(worker: WorkerId, profile: Profile)
+
+// The journal is a list of these, so a change must always mean what it meant when it was saved.
+pub Change is Json { is_saved = true }
 
 // Why a change can't be made.
 pub type Refusal = no_such_entry | name_taken

@@ -1,6 +1,6 @@
-// hall
+// hall [FOLDER]
 //
-// Shows a screen on the terminal until the user quits.
+// Shows the hiring hall's hours board on the terminal, and keeps its records in FOLDER.
 import cli
 import io
 import screen_io { ScreenIo }
@@ -10,16 +10,22 @@ import ./app { App }
 import ./view
 
 // Offers dock work to the qualified people with the fewest hours.
-data Options is cli.Cli {}
+data Options {
+  folder: cli.File?,  // where the records are kept (default: hall-records)
+}
+
+Options is cli.Cli { folder as "FOLDER" }
 
 // How long the program has to finish after a signal such as SIGTERM.
 const time_to_stop = 5s
 
 // Takes over the terminal, runs the view until it ends, and then puts the terminal back.
 fn run_on_screen(edit app: App) -> ui.Ending {
+  // Undoing an event that panicked would leave the board behind the journal. Every change is saved
+  // as it's made, so it's safer to stop.
   (ending, received) = terminal.full_screen(time_to_stop, screen => with ScreenIo = screen.io() {
-    ui.run(edit app, (edit draft, edit provider) => with ui.View = edit provider {
-      view.show(edit draft)
+    ui.run_without_undo(ui.Options { uses_alt: false }, (edit provider) => {
+      with ui.View = edit provider { view.show(edit app) }
     })
   })
 
@@ -29,13 +35,13 @@ fn run_on_screen(edit app: App) -> ui.Ending {
 }
 
 fn main() -> u8 {
-  _ = cli.read<Options>("hall") catch e { return cli.report(e) }
-  var app = App.new()
+  options = cli.read<Options>("hall") catch e { return cli.report(e) }
+  folder: Path = if options.folder is some(given) { given.path() } else { "hall-records" }
+  var app = App.open(folder) catch e { return io.report(1, "hall: can't open the records: {e}") }
   ending = run_on_screen(edit app) catch e {
     return io.report(1, "hall: can't use the terminal: {e}")
   }
 
-  // Save the user's work however it ended, but act on what they chose only after a quit.
   match ending {
     :quit => 0
     :interrupted => 130  // as a shell reports Ctrl-C

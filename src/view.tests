@@ -1,5 +1,8 @@
 // A Session runs the view with no terminal.
+import system { FakeDisk }
 import unicode
+
+with Fs, Disk, FileInfo, FileControl = FakeDisk.new()
 
 const down = "\x1b[B"
 const escape = "\x1b"
@@ -7,7 +10,9 @@ const clear = "\x15"  // Ctrl-U empties a field.
 
 type Desk { app: App, session: ui.Session }
 
-fn Desk.new() -> Desk { Desk { app: App.new(), session: ui.Session.new((80, 24)) } }
+fn Desk.new() -> Desk {
+  Desk { app: App.open("hall"), session: ui.Session.new((80, 24)) }
+}
 
 fn Desk.frame(edit self) -> tui.Frame {
   @session.render((edit provider) => with ui.View = edit provider { show(edit @app) })
@@ -46,4 +51,13 @@ test "a worker is edited, and goes on leave and comes back" {
   var desk = Desk.new()
   expect desk.press("aAnn\r\r\rle B\rcrane\r").contains("Ann B (on leave) 0.00 crane")
   expect desk.press("l").contains("Ann B 0.00 crane")
+}
+
+test "a change that can't be saved isn't made, and can be tried again" {
+  var desk = Desk.new()
+  Fs.free_bytes = 0
+  expect desk.press("aAnn\r\r\r").contains("That wasn't recorded")
+  expect desk.app.hall.workers.is_empty()
+  Fs.free_bytes = 1 << 30
+  expect desk.press("\r").contains("Ann 0.00")
 }

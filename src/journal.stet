@@ -1,0 +1,96 @@
+// The hall's records on disk: a file with a line of JSON for each change, which is only added to.
+// The hall is whatever those changes come to when they're made in order.
+import io
+import json
+import ./hall { Change, Hall }
+
+pub type Journal {
+  pub readonly folder: Path,
+  // Every change that has been saved.
+  pub readonly changes: List<Change>,
+  // Where the last whole line ends.
+  end: Size,
+  bookmark: io.Bookmark? = none,
+  // Two dispatchers with separate boards could send the same worker to two jobs.
+  _lock: io.Lock,
+}
+
+pub type Fault = in_use | damaged(line: Int) | edited
+
+Fault is Shown {
+  fn text(self) -> LogLine {
+    match self {
+      :in_use => "these records are already open in another window"
+      :damaged(line) => "line {line} of journal.jsonl is damaged"
+      :edited => "journal.jsonl has changed on disk, so quit and start again"
+    }
+  }
+}
+
+fn file_in(folder: Path) -> Path { "{folder}/journal.jsonl" }
+
+// Opens the records in `folder`, or starts new ones.
+pub fn open(folder: Path) -> Journal {
+  io.make_folders(folder)
+  lock = io.lock("{folder}/", 0s) catch io.Error { reason: :busy, .. } { fail Fault.in_use }
+  contents = io.read(file_in(folder)) catch io.Error { reason: :missing, .. } { [] }
+  (changes, end) = parse(contents)
+  Journal { folder, changes, end, _lock: lock }
+}
+
+// Returns the changes, and where the last of them ends.
+fn parse(contents: [u8]) -> (List<Change>, Size) {
+  var changes = List<Change>(), end: Size = 0
+  while end < contents.size {
+    (line, rest) = contents[end..].cut('\n')
+    change = json.decode_saved<Change>(line) catch _ {
+      if is_torn(line, rest) { break }
+      fail Fault.damaged(changes.size + 1)
+    }
+
+    changes.push(change)
+    end += line.size + if rest is none { 0 } else { 1 }
+  }
+
+  (changes, end)
+}
+
+// A crash can cut the last line short, and a power cut can leave zeros in it. That change was never
+// shown as made, so it's left out.
+fn is_torn(line: [u8], rest: [u8]?) -> Bool {
+  after = rest else return true
+  after.is_empty() and line.has(0)
+}
+
+// Returns the hall as it was after the first `count` changes.
+pub fn Journal.replay(self, count: Size) -> Hall {
+  var hall = Hall.new()
+  for at, change in @changes[..count] {
+    hall.apply(change) catch _ { fail Fault.damaged(at + 1) }
+  }
+
+  hall
+}
+
+// Once this returns, the change will survive a power cut.
+pub fn Journal.add(edit self, change: Change) {
+  claim @changes == if succeeds { old @changes + [change] } else { old @changes }
+  claim if succeeds { io.Appender.sync returned _ }
+
+  var log = io.open_appender(file_in(@folder), @bookmark.take(), wait: 2s)
+  var line = json.encode(change) + "\n"
+  if log.change is not :same {
+    contents = log.file.read_all()
+    (found, end) = parse(contents)
+    if found != @changes { fail Fault.edited }
+    @end = end
+    if end > 0 and contents[end - 1] != '\n' { line.insert(0, "\n") }
+  }
+
+  log.cut_to(@end)
+  log.add(line)
+  log.sync()
+  @end = log.size
+  @bookmark = log.into_bookmark()
+  @changes.push(change)
+}

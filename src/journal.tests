@@ -1,0 +1,79 @@
+import system { FakeDisk }
+import ./worker { Profile }
+
+with Fs, Disk, FileInfo, FileControl = FakeDisk.new()
+
+const file = "hall/journal.jsonl"
+
+fn joins(name: Str) -> Change { :add_worker(Profile { name: Text(name) }, 1.5) }
+
+fn save(names: [Str]) {
+  var journal = open("hall")
+  for name in names { journal.add(joins(name)) }
+}
+
+fn saved_names() -> List<Text> {
+  journal = open("hall")
+  journal.replay(journal.changes.size).workers.map(worker => Text(worker.profile.name))
+}
+
+test "changes are read back in order" {
+  save(["Ann", "Bo"])
+  save(["Cy"])
+  expect saved_names() == ["Ann", "Bo", "Cy"]
+}
+
+test "only one dispatcher has the records open" {
+  _first = open("hall")
+  expect open("hall") fails Fault.in_use
+}
+
+test "a torn last line is left out, and the next change takes its place" {
+  save(["Ann"])
+  torn = each(`{"add_wor`, "\{\"add\0\0\0]}\n")
+  Fs.files[file].extend(torn)
+  save(["Bo"])
+  expect saved_names() == ["Ann", "Bo"]
+}
+
+test "a whole last line is kept even without its line break" {
+  save(["Ann"])
+  _ = Fs.files[file].pop()
+  save(["Bo"])
+  expect saved_names() == ["Ann", "Bo"]
+}
+
+test "a damaged line is reported, and nothing is skipped" {
+  save(["Ann"])
+  Fs.files[file].extend("shopping list\n")
+  expect open("hall") fails Fault.damaged(2)
+}
+
+test "a line that the hall would have refused is damage too" {
+  save(["Ann", "Ann"])
+  expect saved_names() fails Fault.damaged(2)
+}
+
+test "nothing is added to a file that someone else has edited" {
+  var journal = open("hall")
+  journal.add(joins("Ann"))
+  io.save(file, "")
+  expect journal.add(joins("Bo")) fails Fault.edited
+}
+
+test "a power cut loses no change that was saved" {
+  save(["Ann"])
+  Disk.power_loss_after = each(0..8)
+  var saved: List<Text> = ["Ann"]
+  {
+    var journal = open("hall")
+    for name in ["Bo", "Cy"] {
+      journal.add(joins(name))
+      saved.push(name)
+    }
+  } catch _ {}
+
+  Disk.restart(each(0..10))
+  found = saved_names()
+  expect found.first_items(saved.size) == saved and found.size <= saved.size + 1
+}
