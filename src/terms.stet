@@ -12,6 +12,12 @@ pub type Label = Text where is_label(it), "must be one line of text"
 // Workers are numbered from 0 in the order that they're added, and are never removed.
 pub type WorkerId = distinct Int
 
+// Days are numbered from 0 in the order that they're started.
+pub type DayId = distinct Int
+
+// Each day's jobs are numbered from 0.
+pub type JobId = distinct Int
+
 fn is_label(text: Str) -> Bool {
   not text.is_blank() and text.chars.all(char => not char.is_unsafe_to_print())
 }
