@@ -2,7 +2,8 @@
 // here, so the same changes always give the same hall.
 import json { Json }
 import unicode
-import ./terms { Figure, WorkerId }
+import ./card { Card }
+import ./terms { DayId, Figure, Since, WorkerId }
 import ./worker { Profile, Worker }
 
 pub type Hall { pub readonly workers: List<Worker> = [] }
@@ -49,7 +50,8 @@ fn Hall.find_name(self, name: Str) -> WorkerId? {
 
 fn Hall.add_worker(edit self, profile: Profile, carried_over: Figure?) {
   if @find_name(profile.name) is not none { fail Refusal.name_taken }
-  @workers.push(Worker { profile, hours: carried_over else 0 })
+  now = Since { turn: @workers.size, day: DayId(0) }
+  @workers.push(Worker { profile, card: Card.new(carried_over else 0, now) })
 }
 
 fn Hall.edit_worker(edit self, id: WorkerId, profile: Profile) {

@@ -35,7 +35,7 @@ fn cell(worker: Worker, column: Size) {
   style = Style { dim: profile.is_on_leave }
   match column {
     0 => ui.label(profile.name + if profile.is_on_leave { " (on leave)" } else { "" }, style)
-    1 => ui.label("{worker.hours}", style, align: :right)
+    1 => ui.label("{worker.card.hours}", style, align: :right)
     else => ui.label(profile.skills.join(", "), style)
   }
 }

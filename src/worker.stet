@@ -1,7 +1,8 @@
 // A member of the hall.
-import ./terms { Hours, Label }
+import ./card { Card }
+import ./terms { Label }
 
 // What the dispatcher may change about a worker at any time.
 pub data Profile { name: Label, skills: List<Label> = [], is_on_leave: Bool = false }
 
-pub data Worker { profile: Profile, hours: Hours }
+pub data Worker { profile: Profile, card: Card }

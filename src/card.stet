@@ -1,0 +1,41 @@
+// A worker's card: every entry that's been made for them, and the hours that those come to.
+import ./page { Entry, Page }
+import ./rules { Charges }
+import ./terms { DayId, Hours, Since }
+
+pub type Card {
+  // The figure that the worker joined with.
+  pub readonly start: Hours,
+  pub readonly hours: Hours,
+  // When they last accepted a job, or else when they joined.
+  pub readonly waiting_since: Since,
+  // The closed days on which they had an entry, oldest first.
+  pub readonly past: List<Page> = [],
+  pub readonly today: Page,
+}
+  claim @hours == @start + @past.sum(page => page.charged) + @today.charged
+
+pub fn Card.new(start: Hours, now: Since) -> Card {
+  Card { start, hours: start, waiting_since: now, today: Page.blank(now.day) }
+}
+
+pub fn Card.add(edit self, entry: Entry, charges: Charges, now: Since) {
+  claim @today.entries == old @today.entries + [entry] and @today.charges == charges
+  claim @waiting_since == if entry.mark is :accepted { now } else { old @waiting_since }
+  claim @start == old @start and @past == old @past
+
+  @set_today(Page.new(@today.day, charges, @today.entries + [entry]))
+  if entry.mark is :accepted { @waiting_since = now }
+}
+
+fn Card.set_today(edit self, take page: Page) {
+  @hours += page.charged - @today.charged
+  @today = page
+}
+
+pub fn Card.start_day(edit self, day: DayId) {
+  claim @hours == old @hours and @waiting_since == old @waiting_since
+
+  closed = replace(edit @today, Page.blank(day))
+  if not closed.entries.is_empty() { @past.push(closed) }
+}

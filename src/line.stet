@@ -1,0 +1,75 @@
+// Who is in line for a job, and in what order.
+import ./rules { Mark }
+import ./terms { Figure, Hours, JobId, Label, WorkerId }
+import ./worker { Worker }
+
+// A job with no places has been called off. A worker needs all of its skills.
+pub data Job { title: Label, skills: List<Label> = [], hours: Figure, places: Size = 1 }
+
+// Why a job isn't offered to a worker.
+pub type Obstacle = answered(Mark) | on_leave | working(JobId) | absent | excused | unqualified
+
+// The worker is qualified for the job, is in the hall, and hasn't been asked about it yet.
+pub spec fn can_be_offered(worker: Worker, id: JobId, job: Job) -> Bool {
+  entries = worker.card.today.entries
+  is_out = entries.last() is some(latest) and latest.mark is not :refused and not latest.is_back
+  not worker.profile.is_on_leave
+    and not is_out
+    and (every skill in job.skills { worker.profile.skills.has(skill) })
+    and (every entry in entries { entry.job != id })
+}
+
+// The hall's rule: `a` has fewer hours than `b`, or as many and has waited longer.
+pub spec fn has_priority(a: Worker, b: Worker) -> Bool {
+  a.card.hours < b.card.hours
+    or (a.card.hours == b.card.hours and a.card.waiting_since.turn < b.card.waiting_since.turn)
+}
+
+pub fn obstacle(worker: Worker, id: JobId, job: Job) -> Obstacle? {
+  // So there's a reason for everyone who can't be offered the job, and for nobody else.
+  claim (result is none) == can_be_offered(worker, id, job)
+
+  today = worker.card.today
+  if today.find(id) is some(at) { return :answered(today.entries[at].mark) }
+  if worker.profile.is_on_leave { return :on_leave }
+  if today.entries.last() is some(latest) and not latest.is_back {
+    match latest.mark {
+      :accepted => return :working(latest.job)
+      :absent => return :absent
+      :excused => return :excused
+      :refused => {}
+    }
+  }
+
+  if job.skills.all(skill => worker.profile.skills.has(skill)) { none } else { :unqualified }
+}
+
+// The lower this is, the sooner the worker is asked. No two workers have the same turn.
+pub fn rank(worker: Worker) -> (Hours, Int) { (worker.card.hours, worker.card.waiting_since.turn) }
+
+// Every worker, in the order that they're asked.
+pub fn order(workers: [Worker]) -> List<WorkerId> {
+  List.filled_by(workers.size, at => WorkerId(at)).sorted_by(id => rank(workers[Int(id)]))
+}
+
+pub fn first_in_line(workers: [Worker], id: JobId, job: Job) -> WorkerId? {
+  claim if result is none {
+    every worker in workers { not can_be_offered(worker, id, job) }
+  }
+
+  claim if result is some(first) {
+    0 <= Int(first) < workers.size
+      and can_be_offered(workers[Int(first)], id, job)
+      and every other in workers {
+        not (can_be_offered(other, id, job) and has_priority(other, workers[Int(first)]))
+      }
+  }
+
+  var best: Size? = none
+  for at, worker in workers {
+    if best is some(leader) and rank(workers[leader]) <= rank(worker) { continue }
+    if obstacle(worker, id, job) is none { best = at }
+  }
+
+  WorkerId(try best)
+}
