@@ -1,4 +1,5 @@
 // The state of the interface, and the one path by which it changes the hall.
+import time { Date }
 import ./form { Form }
 import ./hall { Change, Hall }
 import ./journal { Journal }
@@ -15,8 +16,8 @@ pub type App {
 
 pub type Notice = nothing | done(Text) | problem(Text)
 
-pub fn App.open(folder: Path) -> App {
-  records = journal.open(folder)
+pub fn App.open(folder: Path, today: Date) -> App {
+  records = journal.open(folder, today)
   App { hall: records.replay(records.changes.size), journal: records }
 }
 

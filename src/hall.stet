@@ -1,46 +1,137 @@
 // The hall's whole state, and the changes that the dispatcher can make to it. There are no ports
 // here, so the same changes always give the same hall.
 import json { Json }
+import time { Date }
 import unicode
 import ./card { Card }
-import ./terms { DayId, Figure, Since, WorkerId }
+import ./line { Job, can_be_offered, has_priority }
+import ./page { Entry }
+import ./refusal { Refusal }
+import ./rules { Charges, Mark }
+import ./terms { DayId, Figure, JobId, Since, WorkerId }
 import ./worker { Profile, Worker }
 
-pub type Hall { pub readonly workers: List<Worker> = [] }
+pub data Day {
+  date: Date,
+  charges: Charges = Charges {},
+  jobs: List<Job> = [],
+  // Whose cells were marked, in order. The entries themselves are on the workers' cards.
+  marked: List<WorkerId> = [],
+}
+
+pub type Hall {
+  pub readonly workers: List<Worker> = [],
+  pub readonly closed_days: List<Day> = [],
+  // The open day, which is the only one on which work is given out.
+  pub readonly today: Day,
+  turn: Int = 0,
+}
 
 pub type Change =
+  | start_day(Date)
+  | set_date(Date)
   | add_worker(profile: Profile, carried_over: Figure?)
   | edit_worker(worker: WorkerId, profile: Profile)
+  | add_job(Job)
+  | edit_job(id: JobId, job: Job)
+  | mark(worker: WorkerId, job: JobId, mark: Mark)
 
 // The journal is a list of these, so a change must always mean what it meant when it was saved.
 pub Change is Json { is_saved = true }
 
-// Why a change can't be made.
-pub type Refusal = no_such_entry | name_taken
-
-pub fn Refusal.message(self) -> Text {
-  match self {
-    :no_such_entry => "There's no such entry."
-    :name_taken => "Another worker has that name. Add an initial or a book number."
-  }
-}
-
-pub fn Hall.new() -> Hall { Hall {} }
+pub fn Hall.new(date: Date) -> Hall { Hall { today: Day { date } } }
 
 pub fn Hall.worker(self, id: WorkerId) -> read Worker { @workers[Int(id)] }
+
+pub fn Hall.today_id(self) -> DayId { DayId(@closed_days.size) }
+
+pub fn Hall.day(self, id: DayId) -> read Day {
+  if id == @today_id() { @today } else { @closed_days[Int(id)] }
+}
+
+// One of today's jobs.
+pub fn Hall.job(self, id: JobId) -> read Job { @today.jobs[Int(id)] }
+
+// How many workers have been sent to one of today's jobs.
+pub fn Hall.filled(self, id: JobId) -> Size {
+  @workers.count(worker => worker.card.today.has_worked(id))
+}
+
+pub fn Hall.is_full(self, id: JobId) -> Bool { @filled(id) >= @job(id).places }
+
+// Who the job is being offered to. One worker can hold several offers, and chooses among them.
+pub fn Hall.offer(self, id: JobId) -> WorkerId? {
+  claim if result is some(worker) { is_next(self, worker, id) }
+  claim if result is none and @filled(id) < @job(id).places {
+    every worker in @workers { not can_be_offered(worker, id, @job(id)) }
+  }
+
+  if @is_full(id) { none } else { line.first_in_line(@workers, id, @job(id)) }
+}
 
 // Makes the change, or else fails with a Refusal.
 pub fn Hall.apply(edit self, change: Change) {
   claim if fails { identical(self, old self) }
 
+  // A job is only accepted or refused by the one who is first in line, while it has a place.
+  claim if succeeds
+      and change is :mark(worker, job, mark)
+      and (old @today.charges).needs_turn(mark) {
+    is_next(old self, worker, job)
+  }
+
+  // The one who holds the offer can always answer it.
+  claim if change is :mark(worker, job, _)
+      and 0 <= Int(job) < (old @today.jobs).size
+      and (old self).offer(job) == worker {
+    succeeds
+  }
+
   match change {
+    :start_day(date) => @start_day(date)
+    :set_date(date) => @set_date(date)
     :add_worker(profile, carried_over) => @add_worker(profile, carried_over)
     :edit_worker(id, profile) => @edit_worker(id, profile)
+    :add_job(job) => @today.jobs.push(job)
+    :edit_job(id, job) => @edit_job(id, job)
+    :mark(worker, job, mark) => @mark(worker, job, mark)
+  }
+
+  @turn += 1
+}
+
+spec fn is_next(hall: Hall, id: WorkerId, job_id: JobId) -> Bool {
+  worker = hall.workers.get(Int(id)) else return false
+  job = hall.today.jobs.get(Int(job_id)) else return false
+  sent = hall.workers.count(each => each.card.today.has_worked(job_id))
+  sent < job.places and can_be_offered(worker, job_id, job) and every other in hall.workers {
+    not (can_be_offered(other, job_id, job) and has_priority(other, worker))
   }
 }
 
+fn Hall.now(self) -> Since { Since { turn: @turn, day: @today_id() } }
+
 fn Hall.check_worker(self, id: WorkerId) {
   if not 0 <= Int(id) < @workers.size { fail Refusal.no_such_entry }
+}
+
+fn Hall.check_job(self, id: JobId) {
+  if not 0 <= Int(id) < @today.jobs.size { fail Refusal.no_such_entry }
+}
+
+fn Hall.start_day(edit self, date: Date) {
+  if date <= @today.date { fail Refusal.date_not_after(@today.date) }
+  @closed_days.push(replace(edit @today, Day { date }))
+  day = @today_id()
+  for edit worker in @workers { worker.card.start_day(day) }
+}
+
+fn Hall.set_date(edit self, date: Date) {
+  if @closed_days.last() is some(last) and date <= last.date {
+    fail Refusal.date_not_after(last.date)
+  }
+
+  @today.date = date
 }
 
 fn Hall.find_name(self, name: Str) -> WorkerId? {
@@ -50,12 +141,41 @@ fn Hall.find_name(self, name: Str) -> WorkerId? {
 
 fn Hall.add_worker(edit self, profile: Profile, carried_over: Figure?) {
   if @find_name(profile.name) is not none { fail Refusal.name_taken }
-  now = Since { turn: @workers.size, day: DayId(0) }
-  @workers.push(Worker { profile, card: Card.new(carried_over else 0, now) })
+  @workers.push(Worker { profile, card: Card.new(carried_over else 0, @now()) })
 }
 
 fn Hall.edit_worker(edit self, id: WorkerId, profile: Profile) {
   @check_worker(id)
   if @find_name(profile.name) is some(other) and other != id { fail Refusal.name_taken }
   @workers[Int(id)].profile = profile
+}
+
+// Those who have answered did so on the job's terms, so those stay as they were.
+fn Hall.edit_job(edit self, id: JobId, job: Job) {
+  @check_job(id)
+  was = @job(id)
+  is_marked = @workers.any(worker => worker.card.today.find(id) is not none)
+  if is_marked and (job.hours != was.hours or job.skills != was.skills) {
+    fail Refusal.job_already_offered
+  }
+
+  if job.places < @filled(id) { fail Refusal.already_sent(@filled(id)) }
+  @today.jobs[Int(id)] = job
+}
+
+fn Hall.mark(edit self, id: WorkerId, job: JobId, mark: Mark) {
+  @check_worker(id)
+  @check_job(job)
+  if @is_full(job) { fail Refusal.job_full }
+  if line.obstacle(@worker(id), job, @job(job)) is some(why) { fail Refusal.not_in_line(why) }
+
+  first = line.first_in_line(@workers, job, @job(job)) else panic("this worker is in line")
+  if first != id and @today.charges.needs_turn(mark) {
+    fail Refusal.out_of_turn(@worker(first).profile.name)
+  }
+
+  entry = Entry { job, mark, hours: @job(job).hours, is_early: first != id }
+  now = @now()
+  @workers[Int(id)].card.add(entry, @today.charges, now)
+  @today.marked.push(id)
 }

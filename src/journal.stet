@@ -2,6 +2,7 @@
 // The hall is whatever those changes come to when they're made in order.
 import io
 import json
+import time { Date }
 import ./hall { Change, Hall }
 
 pub type Journal {
@@ -29,13 +30,15 @@ Fault is Shown {
 
 fn file_in(folder: Path) -> Path { "{folder}/journal.jsonl" }
 
-// Opens the records in `folder`, or starts new ones.
-pub fn open(folder: Path) -> Journal {
+// Opens the records in `folder`, or starts new ones whose first day is `today`.
+pub fn open(folder: Path, today: Date) -> Journal {
   io.make_folders(folder)
   lock = io.lock("{folder}/", 0s) catch io.Error { reason: :busy, .. } { fail Fault.in_use }
   contents = io.read(file_in(folder)) catch io.Error { reason: :missing, .. } { [] }
   (changes, end) = parse(contents)
-  Journal { folder, changes, end, _lock: lock }
+  var journal = Journal { folder, changes, end, _lock: lock }
+  if journal.changes.is_empty() { journal.add(:start_day(today)) }
+  journal
 }
 
 // Returns the changes, and where the last of them ends.
@@ -64,9 +67,10 @@ fn is_torn(line: [u8], rest: [u8]?) -> Bool {
 
 // Returns the hall as it was after the first `count` changes.
 pub fn Journal.replay(self, count: Size) -> Hall {
-  var hall = Hall.new()
-  for at, change in @changes[..count] {
-    hall.apply(change) catch _ { fail Fault.damaged(at + 1) }
+  [:start_day(first_date), ..] = @changes[..count] else fail Fault.damaged(1)
+  var hall = Hall.new(first_date)
+  for at in 1..count {
+    hall.apply(@changes[at]) catch _ { fail Fault.damaged(at + 1) }
   }
 
   hall

@@ -1,19 +1,17 @@
 import system { FakeDisk }
-import ./worker { Profile }
+import ./samples { january, joins }
 
 with Fs, Disk, FileInfo, FileControl = FakeDisk.new()
 
 const file = "hall/journal.jsonl"
 
-fn joins(name: Str) -> Change { :add_worker(Profile { name: Text(name) }, 1.5) }
-
 fn save(names: [Str]) {
-  var journal = open("hall")
-  for name in names { journal.add(joins(name)) }
+  var journal = open("hall", january(6))
+  for name in names { journal.add(joins(Text(name))) }
 }
 
 fn saved_names() -> List<Text> {
-  journal = open("hall")
+  journal = open("hall", january(6))
   journal.replay(journal.changes.size).workers.map(worker => Text(worker.profile.name))
 }
 
@@ -24,8 +22,8 @@ test "changes are read back in order" {
 }
 
 test "only one dispatcher has the records open" {
-  _first = open("hall")
-  expect open("hall") fails Fault.in_use
+  _first = open("hall", january(6))
+  expect open("hall", january(6)) fails Fault.in_use
 }
 
 test "a torn last line is left out, and the next change takes its place" {
@@ -46,16 +44,16 @@ test "a whole last line is kept even without its line break" {
 test "a damaged line is reported, and nothing is skipped" {
   save(["Ann"])
   Fs.files[file].extend("shopping list\n")
-  expect open("hall") fails Fault.damaged(2)
+  expect open("hall", january(6)) fails Fault.damaged(3)
 }
 
 test "a line that the hall would have refused is damage too" {
   save(["Ann", "Ann"])
-  expect saved_names() fails Fault.damaged(2)
+  expect saved_names() fails Fault.damaged(3)
 }
 
 test "nothing is added to a file that someone else has edited" {
-  var journal = open("hall")
+  var journal = open("hall", january(6))
   journal.add(joins("Ann"))
   io.save(file, "")
   expect journal.add(joins("Bo")) fails Fault.edited
@@ -66,9 +64,9 @@ test "a power cut loses no change that was saved" {
   Disk.power_loss_after = each(0..8)
   var saved: List<Text> = ["Ann"]
   {
-    var journal = open("hall")
+    var journal = open("hall", january(6))
     for name in ["Bo", "Cy"] {
-      journal.add(joins(name))
+      journal.add(joins(Text(name)))
       saved.push(name)
     }
   } catch _ {}

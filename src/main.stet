@@ -4,7 +4,10 @@
 import cli
 import io
 import screen_io { ScreenIo }
+import system
 import terminal
+import time { Date }
+import zone { Zone }
 import extra/term_ui as ui
 import ./app { App }
 import ./view
@@ -18,6 +21,8 @@ Options is cli.Cli { folder as "FOLDER" }
 
 // How long the program has to finish after a signal such as SIGTERM.
 const time_to_stop = 5s
+
+fn date_now(local: Zone) -> Date { local.to_local(Clock.now()).date }
 
 // Takes over the terminal, runs the view until it ends, and then puts the terminal back.
 fn run_on_screen(edit app: App) -> ui.Ending {
@@ -37,7 +42,11 @@ fn run_on_screen(edit app: App) -> ui.Ending {
 fn main() -> u8 {
   options = cli.read<Options>("hall") catch e { return cli.report(e) }
   folder: Path = if options.folder is some(given) { given.path() } else { "hall-records" }
-  var app = App.open(folder) catch e { return io.report(1, "hall: can't open the records: {e}") }
+  local = zone.local(system.time_zone()) catch e { return io.report(2, "hall: {e}") }
+  var app = App.open(folder, date_now(local)) catch e {
+    return io.report(1, "hall: can't open the records: {e}")
+  }
+
   ending = run_on_screen(edit app) catch e {
     return io.report(1, "hall: can't use the terminal: {e}")
   }

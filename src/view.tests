@@ -1,6 +1,7 @@
 // A Session runs the view with no terminal.
 import system { FakeDisk }
 import unicode
+import ./samples { january }
 
 with Fs, Disk, FileInfo, FileControl = FakeDisk.new()
 
@@ -11,7 +12,7 @@ const clear = "\x15"  // Ctrl-U empties a field.
 type Desk { app: App, session: ui.Session }
 
 fn Desk.new() -> Desk {
-  Desk { app: App.open("hall"), session: ui.Session.new((80, 24)) }
+  Desk { app: App.open("hall", january(6)), session: ui.Session.new((80, 24)) }
 }
 
 fn Desk.frame(edit self) -> tui.Frame {

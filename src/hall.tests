@@ -1,0 +1,63 @@
+import ./samples {
+  all_hours, ann, bo, crane, cy, hall_after, january, joins, lashing, morning, two_jobs,
+}
+
+test "the offer moves down the line as each worker answers" {
+  var hall = hall_after(morning())
+  expect hall.offer(lashing) == ann and hall.offer(crane) == ann
+  hall.apply(:mark(ann, lashing, :accepted))
+  expect hall.offer(lashing) == bo and hall.offer(crane) == cy
+  hall.apply(:mark(bo, lashing, :absent))
+  hall.apply(:mark(cy, lashing, :accepted))
+  expect hall.offer(lashing) is none and hall.offer(crane) is none
+  expect all_hours(hall) == [18, 20, 22]
+}
+
+test "a charged refusal sends the worker down the line for the other jobs" {
+  hall = hall_after(morning() + [:mark(ann, lashing, :refused)])
+  expect hall.offer(crane) == cy
+}
+
+test "nobody answers out of turn, but a free excuse can be entered early" {
+  var hall = hall_after(morning())
+  mark = each(Mark.accepted, Mark.refused, Mark.absent)
+  expect hall.apply(:mark(bo, lashing, mark)) fails Refusal.out_of_turn("Ann")
+  hall.apply(:mark(bo, lashing, :excused))
+  hall.apply(:mark(ann, lashing, :accepted))
+  expect hall.offer(lashing) == cy and all_hours(hall) == [18, 12, 14]
+}
+
+test "nobody is sent to a full job, one they aren't qualified for, or a second one" {
+  var hall = hall_after(morning() + [:mark(ann, crane, :accepted)])
+  expect hall.apply(:mark(cy, crane, :accepted)) fails Refusal.job_full
+  expect hall.apply(:mark(ann, lashing, :accepted)) fails Refusal.not_in_line(:working(_))
+  hall.apply(:edit_job(crane, Job { ..hall.job(crane), places: 2 }))
+  expect hall.apply(:mark(bo, crane, :accepted)) fails Refusal.not_in_line(:unqualified)
+}
+
+test "a tie goes to whoever worked longest ago, and a refusal doesn't restart the wait" {
+  hall = hall_after(
+    [joins("Ann", 0), joins("Bo", 0), joins("Cy", 8)]
+      + two_jobs()
+      + [:mark(ann, lashing, :accepted), :mark(bo, lashing, :refused), :start_day(january(7))]
+      + two_jobs()
+  )
+  expect all_hours(hall) == [8, 8, 8] and line.order(hall.workers) == [bo, cy, ann]
+}
+
+test "a job's terms are fixed once it has been offered" {
+  var hall = hall_after(morning())
+  hall.apply(:edit_job(lashing, Job { title: "Lashing", hours: 4, places: 2 }))
+  hall.apply(:mark(ann, lashing, :accepted))
+  job = copy hall.job(lashing)
+  expect hall.apply(:edit_job(lashing, Job { ..job, hours: 5 })) fails Refusal.job_already_offered
+  expect hall.apply(:edit_job(lashing, Job { ..job, places: 0 })) fails Refusal.already_sent(1)
+}
+
+test "days go forward, and a mistyped date can be put right" {
+  var hall = hall_after([:start_day(january(30))])
+  expect hall.apply(:start_day(january(30))) fails Refusal.date_not_after(_)
+  expect hall.apply(:set_date(january(6))) fails Refusal.date_not_after(_)
+  hall.apply(:set_date(january(7)))
+  hall.apply(:start_day(january(8)))
+}

@@ -1,0 +1,29 @@
+// Why the hall won't make a change, and how that's put to the dispatcher.
+import time { Date }
+import ./line { Obstacle }
+
+pub type Refusal =
+  | no_such_entry
+  | name_taken
+  | date_not_after(Date)
+  | job_already_offered
+  | already_sent(Size)
+  | job_full
+  | not_in_line(Obstacle)
+  | out_of_turn(first: Text)
+
+pub fn Refusal.message(self) -> Text {
+  match self {
+    :no_such_entry => "There's no such entry."
+    :name_taken => "Another worker has that name. Add an initial or a book number."
+    :date_not_after(date) => "The date has to be after {date}."
+    :job_already_offered => "This job has been offered, so its hours and qualifications are fixed."
+    :already_sent(count) => "This job already has {count.with_noun("worker", "workers")}."
+    :job_full => "This job is full."
+    :not_in_line(:answered(_)) => "This cell is already marked."
+    :not_in_line(:on_leave) => "This worker is on leave."
+    :not_in_line(:unqualified) => "This worker isn't qualified for this job."
+    :not_in_line(:working(_) | :absent | :excused) => "This worker isn't in the hall."
+    :out_of_turn(first) => "{first} is ahead in line, and has to be asked first."
+  }
+}

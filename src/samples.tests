@@ -1,0 +1,39 @@
+// Shorthand for the tests of several modules.
+import time { Date }
+import ./hall { Change, Hall }
+import ./line { Job }
+import ./terms { Figure, Hours, JobId, Label, WorkerId }
+import ./worker { Profile }
+
+pub const ann = WorkerId(0)
+pub const bo = WorkerId(1)
+pub const cy = WorkerId(2)
+pub const lashing = JobId(0)
+pub const crane = JobId(1)
+
+pub fn january(day: Int) -> Date { Date.of(2027, 1, day) else panic("that's a date") }
+
+pub fn joins(name: Label, hours: Figure? = none, skills: List<Label> = []) -> Change {
+  :add_worker(Profile { name, skills }, hours)
+}
+
+// Two places at 8 hours that anyone can take, and one at 6 for a crane driver.
+pub fn two_jobs() -> List<Change> {
+  [
+    :add_job(Job { title: "Lashing", hours: 8, places: 2 }),
+    :add_job(Job { title: "Gantry", skills: ["crane"], hours: 6 }),
+  ]
+}
+
+// Ann has 10 hours, Bo 12 and Cy 14. Ann and Cy drive cranes.
+pub fn morning() -> List<Change> {
+  [joins("Ann", 10, ["crane"]), joins("Bo", 12), joins("Cy", 14, ["crane"])] + two_jobs()
+}
+
+pub fn hall_after(changes: [Change]) -> Hall {
+  var hall = Hall.new(january(6))
+  for change in changes { hall.apply(change) }
+  hall
+}
+
+pub fn all_hours(hall: Hall) -> List<Hours> { hall.workers.map(worker => worker.card.hours) }
