@@ -1,12 +1,17 @@
 // The state of the interface, and the one path by which it changes the hall.
 import time { Date }
+import ./board { Cursor }
 import ./form { Form }
 import ./hall { Change, Hall }
 import ./journal { Journal }
+import ./rules { Mark }
+import ./terms { JobId }
 
 pub type App {
   pub readonly hall: Hall,
   pub readonly journal: Journal,
+  pub screen: Screen = :board,
+  pub cursor: Cursor = Cursor {},
   pub form: Form? = none,
   // The selected row of the list of workers.
   pub roster_row: Size = 0,
@@ -14,11 +19,18 @@ pub type App {
   pub notice: Notice = :nothing,
 }
 
+pub table Screen | key: Char | title: Str {
+  board          | '1'       | "Board"
+  workers        | '2'       | "Workers"
+}
+
 pub type Notice = nothing | done(Text) | problem(Text)
 
 pub fn App.open(folder: Path, today: Date) -> App {
   records = journal.open(folder, today)
-  App { hall: records.replay(records.changes.size), journal: records }
+  var app = App { hall: records.replay(records.changes.size), journal: records }
+  app.go_to_offer(JobId(0))
+  app
 }
 
 // Makes and saves the change and shows `done`, or else shows why not and returns false.
@@ -52,7 +64,23 @@ pub fn App.submit_form(edit self) {
     return
   }
 
-  if not @submit(change, "Done.") and replace(edit @notice, :nothing) is :problem(problem) {
+  if @submit(change, "Saved.") {
+    @go_to_offer(@cursor.job)
+  } else if replace(edit @notice, :nothing) is :problem(problem) {
     @form = Form { ..open, problem }
+  }
+}
+
+pub fn App.go_to_offer(edit self, from: JobId) {
+  if board.next_offer(@hall, from) is some(offer) { @cursor = offer }
+}
+
+// Marks a cell, and moves on to whoever is to be asked next.
+pub fn App.mark(edit self, cell: Cursor, mark: Mark) {
+  name = @hall.worker(cell.worker).profile.name
+  done = "{name} is marked {mark.name} for {@hall.job(cell.job).title}."
+  if @submit(:mark(cell.worker, cell.job, mark), done) {
+    @cursor = cell
+    @go_to_offer(cell.job)
   }
 }

@@ -14,7 +14,7 @@ const columns = [
 
 pub fn show(edit app: App) {
   if app.hall.workers.is_empty() {
-    ui.text("There are no workers yet. Press a to add one.")
+    ui.text("There are no workers yet. Press w to add one.")
     ui.spacer()
   } else {
     app.roster_row = ui.table_list(
@@ -26,7 +26,6 @@ pub fn show(edit app: App) {
     )
   }
 
-  if ui.is_pressed(:char('a'), help: "add") { app.form = form.add_worker() }
   if app.roster_row < app.hall.workers.size { worker_keys(edit app, WorkerId(app.roster_row)) }
 }
 
@@ -42,7 +41,7 @@ fn cell(worker: Worker, column: Size) {
 
 fn worker_keys(edit app: App, id: WorkerId) {
   profile = app.hall.worker(id).profile
-  if ui.is_pressed(:char('e'), help: "edit") { app.form = form.edit_worker(id, profile) }
+  if ui.is_pressed(:enter, help: "edit") { app.form = form.edit_worker(id, profile) }
   if ui.is_pressed(:char('l'), help: "on or off leave") {
     changed = Profile { ..profile, is_on_leave: not profile.is_on_leave }
     state = if changed.is_on_leave { "on leave" } else { "back from leave" }

@@ -1,11 +1,13 @@
 // A Session runs the view with no terminal.
 import system { FakeDisk }
 import unicode
-import ./samples { january }
+import ./hall
+import ./samples { january, morning }
 
 with Fs, Disk, FileInfo, FileControl = FakeDisk.new()
 
 const down = "\x1b[B"
+const right = "\x1b[C"
 const escape = "\x1b"
 const clear = "\x15"  // Ctrl-U empties a field.
 
@@ -13,6 +15,12 @@ type Desk { app: App, session: ui.Session }
 
 fn Desk.new() -> Desk {
   Desk { app: App.open("hall", january(6)), session: ui.Session.new((80, 24)) }
+}
+
+fn Desk.after(changes: [hall.Change]) -> Desk {
+  var desk = Desk.new()
+  for change in changes { expect desk.app.submit(change, "") }
+  desk
 }
 
 fn Desk.frame(edit self) -> tui.Frame {
@@ -28,37 +36,71 @@ fn Desk.press(edit self, keys: Str) -> Text {
 test "a worker is added with their qualifications and hours" {
   var desk = Desk.new()
   expect desk.press("").contains("no workers yet")
-  expect desk.press("aAnn\rCrane,  deck   Boss ,crane,\r12.5\r")
+  expect desk.press("2wAnn\rCrane,  deck   Boss ,crane,\r12.5\r")
     .contains("Ann 12.50 crane, deck boss")
 }
 
 test "a form with a mistake stays open, and Esc cancels it" {
   var desk = Desk.new()
-  expect desk.press("a \r\r\r").contains("Name: this can't be blank.")
+  expect desk.press("2w \r\r\r").contains("Name: this can't be blank.")
   _ = desk.press(escape)
-  expect desk.press("aAnn\r\r1.234\r").contains("type hours such as")
+  expect desk.press("2wAnn\r\r1.234\r").contains("type hours such as")
   expect desk.press("{clear}-1\r").contains("hours go from 0")
   expect desk.press(escape).contains("no workers yet")
 }
 
 test "two workers can't have the same name" {
   var desk = Desk.new()
-  expect desk.press("aÉva\r\r\ra éVA\r\r\r").contains("Another worker has that name")
+  expect desk.press("2wÉva\r\r\rw éVA\r\r\r").contains("Another worker has that name")
   _ = desk.press(escape)
-  expect desk.press("aZoe\r\r\r{down}e{clear}éva\r\r").contains("Another worker has that name")
+  expect desk.press("wZoe\r\r\r{down}\r{clear}éva\r\r").contains("Another worker has that name")
 }
 
 test "a worker is edited, and goes on leave and comes back" {
   var desk = Desk.new()
-  expect desk.press("aAnn\r\r\rle B\rcrane\r").contains("Ann B (on leave) 0.00 crane")
+  expect desk.press("2wAnn\r\r\rl\r B\rcrane\r").contains("Ann B (on leave) 0.00 crane")
   expect desk.press("l").contains("Ann B 0.00 crane")
 }
 
 test "a change that can't be saved isn't made, and can be tried again" {
   var desk = Desk.new()
   Fs.free_bytes = 0
-  expect desk.press("aAnn\r\r\r").contains("That wasn't recorded")
+  expect desk.press("2wAnn\r\r\r").contains("That wasn't recorded")
   expect desk.app.hall.workers.is_empty()
   Fs.free_bytes = 1 << 30
   expect desk.press("\r").contains("Ann 0.00")
+}
+
+test "each mark reorders the board, and moves the cursor to the next offer" {
+  var desk = Desk.after(morning())
+  expect desk.press("")
+    .contains("Ann 10.00 > OFFER > OFFER\nBo 12.00 #2 unqualified\nCy 14.00 #3 #2")
+  expect desk.press("r")
+    .contains("Bo 12.00 > OFFER unqualified\nCy 14.00 #2 > OFFER\nAnn 18.00 refused +8 #2")
+  screen = desk.press("aa")
+  expect screen.contains("2/2 full 0/1 sent") and screen.contains("Ann, for Gantry: first in line")
+  expect desk.press("e").contains("2/2 full 0/1 short")
+}
+
+test "a cell can't be marked out of turn, and says why its worker is left out" {
+  var desk = Desk.after(morning())
+  expect desk.press("{down}a").contains("Ann is ahead in line")
+  expect desk.press(right).contains("Bo, for Gantry: not qualified (needs crane).")
+  expect desk.press("\t").contains("Ann, for Gantry: first in line")
+  expect desk.press("\t").contains("Ann, for Lashing: first in line")
+}
+
+test "a job is added, edited and called off" {
+  var desk = Desk.new()
+  expect desk.press("wAnn\r\r\rjPier 4\r\r\r\r").contains("Pier 4\n8h\nWorker Hours 0/1 sent")
+  expect desk.press("J\rCrane\r.5\r{clear}x\r").contains("type a whole number")
+  expect desk.press("{clear}3\r").contains("8.5h crane\nWorker Hours 0/3 short")
+  expect desk.press("J\r\r\r{clear}0\r").contains("no jobs on this board")
+}
+
+test "a screen of any size can be drawn" (columns: u8, rows: u8, screen: Screen) {
+  var desk = Desk.after(morning())
+  desk.session.resize((Int(columns), Int(rows)))
+  _ = desk.press("{screen.key}")
+  _ = desk.press("w")
 }

@@ -30,7 +30,7 @@ fn main() {
   terminal = Exec.stream(child, :input) else panic("it has no terminal")
   var screen = tui.Pane.new(80, 24, 0)
   wait_for(terminal, edit screen, "no workers yet")
-  terminal.add("aAnn\r\r12\r".bytes)
+  terminal.add("wAnn\r\r12\r".bytes)
   wait_for(terminal, edit screen, "12.00")
   terminal.add("q".bytes)
 

@@ -1,0 +1,81 @@
+// The board's screen, and its keys.
+import extra/term_ui as ui
+import extra/tui { Key }
+import ./app { App }
+import ./board { Board, Cursor }
+import ./form
+import ./grid_view
+import ./hall { Hall }
+import ./rules { Mark }
+import ./words
+
+const mark_keys: List<(Char, Mark)> = [
+  ('a', :accepted),
+  ('r', :refused),
+  ('x', :absent),
+  ('e', :excused),
+]
+
+// Each key, and how far down and to the right it moves the cursor.
+const moves: List<(Key, Int, Int)> = [
+  (:up, -1, 0),
+  (:down, 1, 0),
+  (:left, 0, -1),
+  (:right, 0, 1),
+  (:page_up, -10, 0),
+  (:page_down, 10, 0),
+]
+
+pub fn show(edit app: App) {
+  shown = board.of(app.hall)
+  selected = shown.selected(app.cursor)
+  ui.canvas((edit frame) => grid_view.draw(edit frame, app.hall, shown, app.cursor))
+  ui.separator()
+  ui.text(
+    if selected is some(cursor) { explain(app.hall, shown, cursor) } else { advice(app.hall) }
+  )
+
+  for (key, down, right) in moves {
+    if ui.is_pressed(key) { app.cursor = shown.moved(app.cursor, down, right) }
+  }
+
+  if selected is some(cursor) { cell_keys(edit app, cursor) }
+  if ui.is_pressed(:char('j'), help: "add job") { app.form = form.add_job() }
+  if shown.columns.get(shown.position(app.cursor).1) is some(job)
+      and ui.is_pressed(:char('J'), help: "edit job") {
+    app.form = form.edit_job(job, app.hall.job(job))
+  }
+}
+
+fn cell_keys(edit app: App, cursor: Cursor) {
+  for (key, mark) in mark_keys {
+    if ui.is_pressed(:char(key), help: mark.name) { app.mark(cursor, mark) }
+  }
+
+  if ui.is_pressed(:tab, help: "next offer") {
+    is_on_offer = app.hall.offer(cursor.job) == cursor.worker
+    app.go_to_offer(if is_on_offer { cursor.job + 1 } else { cursor.job })
+  }
+}
+
+fn advice(hall: Hall) -> Text {
+  if hall.workers.is_empty() { return "There are no workers yet. Press w to add one." }
+  "There are no jobs on this board. Press j to add one."
+}
+
+// Says in full what the selected cell stands for.
+fn explain(hall: Hall, shown: Board, cursor: Cursor) -> Text {
+  worker = hall.worker(cursor.worker)
+  day = hall.day(shown.day)
+  job = day.jobs[Int(cursor.job)]
+  since = "waiting since {hall.day(worker.card.waiting_since.day).date}"
+  detail = match shown.cells(hall, cursor.job)[shown.position(cursor).0] {
+    :marked(entry, charge) => "{entry.mark.name}, and charged {words.short(charge)} hours"
+    :offered => "first in line, {since}"
+    :in_line(place) => "number {place} in line, {since}"
+    :left_out(obstacle) => words.reason(obstacle, worker.profile, job, day)
+    :not_reached => "not asked, and no place is open"
+  }
+
+  "{worker.profile.name}, for {job.title}: {detail}."
+}

@@ -1,0 +1,112 @@
+// Paints a board. Its keys are in board_view.
+import unicode
+import extra/tui { Frame, Style }
+import ./board { Board, Cell, Cursor }
+import ./hall { Hall }
+import ./line { Obstacle }
+import ./rules { Mark }
+import ./terms { JobId }
+import ./words
+
+const heading_rows = 4
+const max_name_width = 20
+const hours_width = 10
+const cell_width = 14
+const muted = Style { dim: true }
+
+table mark_color(mark: Mark) -> tui.Color {
+  :accepted => :green
+  :refused  => :red
+  :absent   => :magenta
+  :excused  => :cyan
+}
+
+table obstacle_text(obstacle: Obstacle) -> Str {
+  :answered(_)        => "asked"
+  :on_leave           => "on leave"
+  :working(_)         => "working"
+  :absent or :excused => "away"
+  :unqualified        => "unqualified"
+}
+
+// The positions that fit in `room`, with the selected one as near the middle as it can be.
+fn window(count: Int, selected: Int, room: Int) -> (Int, Int) {
+  shown = min(count, max(room, 1))
+  first = (selected - shown / 2).clamp(0, count - shown)
+  (first, first + shown)
+}
+
+pub fn draw(edit frame: Frame, hall: Hall, board: Board, cursor: Cursor) {
+  (row, column) = board.position(cursor)
+  widest = board.rows.map(id => unicode.display_width(hall.worker(id).profile.name)).max() else 0
+  name_width = widest.clamp(8, max_name_width)
+  left = name_width + hours_width + 2
+  (top, bottom) = window(board.rows.size, row, frame.rows - heading_rows)
+  (first, end) = window(board.columns.size, column, (frame.columns - left) / cell_width)
+
+  if end - first < board.columns.size {
+    frame.put(0, 0, "Jobs {first + 1}-{end} of {board.columns.size}", muted)
+  }
+
+  if bottom - top < board.rows.size {
+    frame.put(0, 1, "Rows {top + 1}-{bottom} of {board.rows.size}", muted)
+  }
+
+  frame.put(0, 2, worker_text("Worker", "Hours", name_width), Style { bold: true })
+  frame.put(0, 3, "─".repeat(frame.columns), muted)
+  for at in top..bottom {
+    worker = hall.worker(board.rows[at])
+    text = worker_text(worker.profile.name, "{worker.card.hours}", name_width)
+    style = Style { bold: at == row, dim: worker.profile.is_on_leave }
+    frame.put(0, heading_rows + at - top, text, style)
+  }
+
+  for across in first..end {
+    x = left + (across - first) * cell_width
+    job = board.columns[across]
+    draw_heading(edit frame, x, hall, job)
+    cells = board.cells(hall, job)
+    for at in top..bottom {
+      (text, style) = appearance(cells[at])
+      is_selected = at == row and across == column
+      frame.put(x, heading_rows + at - top, fit(text), Style { ..style, reverse: is_selected })
+    }
+  }
+}
+
+fn worker_text(name: Str, hours: Str, name_width: Int) -> Text {
+  unicode.fit(name, name_width) + hours.pad_start(hours_width)
+}
+
+fn fit(text: Str) -> Text { unicode.fit(text, cell_width - 1) }
+
+fn draw_heading(edit frame: Frame, x: Int, hall: Hall, id: JobId) {
+  job = hall.job(id)
+  sent = hall.filled(id)
+  (progress, color): (Text, tui.Color) = if job.places == 0 {
+    ("called off", :usual)
+  } else if sent >= job.places {
+    ("{sent}/{job.places} full", :green)
+  } else if hall.offer(id) is none {
+    ("{sent}/{job.places} short", :red)
+  } else {
+    ("{sent}/{job.places} sent", :yellow)
+  }
+
+  frame.put(x, 0, fit(job.title), Style { bold: true })
+  frame.put(x, 1, fit("{words.short(job.hours)}h {job.skills.join(", ")}"), Style {})
+  frame.put(x, 2, fit(progress), Style { color })
+}
+
+fn appearance(cell: Cell) -> (Text, Style) {
+  match cell {
+    :marked(entry, charge) => {
+      amount = if charge == 0 { "" } else { " {words.signed(charge)}" }
+      ("{entry.mark.name}{amount}", Style { color: mark_color(entry.mark) })
+    }
+    :offered => ("> OFFER", Style { color: :yellow, bold: true })
+    :in_line(place) => ("  #{place}", Style {})
+    :left_out(obstacle) => (Text(obstacle_text(obstacle)), muted)
+    :not_reached => ("  -", muted)
+  }
+}
