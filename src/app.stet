@@ -4,8 +4,9 @@ import ./board { Cursor }
 import ./form { Form }
 import ./hall { Change, Hall }
 import ./journal { Journal }
+import ./refusal { Refusal }
 import ./rules { Mark }
-import ./terms { JobId }
+import ./terms { JobId, WorkerId }
 
 pub type App {
   pub readonly hall: Hall,
@@ -83,4 +84,22 @@ pub fn App.mark(edit self, cell: Cursor, mark: Mark) {
     @cursor = cell
     @go_to_offer(cell.job)
   }
+}
+
+pub fn App.take_back(edit self) {
+  (id, entry) = @hall.latest_mark() else {
+    @notice = :problem(Refusal.nothing_to_take_back.message())
+    return
+  }
+
+  name = @hall.worker(id).profile.name
+  done = "Taken back: {name}, {entry.mark.name} for {@hall.job(entry.job).title}."
+  if @submit(:take_back, done) { @cursor = Cursor { worker: id, job: entry.job } }
+}
+
+pub fn App.toggle_back(edit self, id: WorkerId) {
+  worker = @hall.worker(id)
+  was_back = worker.card.today.entries.last() is some(latest) and latest.is_back
+  state = if was_back { "out of" } else { "back in" }
+  _ = @submit(:set_back(id, not was_back), "{worker.profile.name} is {state} the hall.")
 }

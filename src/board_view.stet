@@ -52,6 +52,8 @@ fn cell_keys(edit app: App, cursor: Cursor) {
     if ui.is_pressed(:char(key), help: mark.name) { app.mark(cursor, mark) }
   }
 
+  if ui.is_pressed(:char('u'), help: "undo") { app.take_back() }
+  if ui.is_pressed(:char('b'), help: "back in hall") { app.toggle_back(cursor.worker) }
   if ui.is_pressed(:tab, help: "next offer") {
     is_on_offer = app.hall.offer(cursor.job) == cursor.worker
     app.go_to_offer(if is_on_offer { cursor.job + 1 } else { cursor.job })
@@ -70,7 +72,10 @@ fn explain(hall: Hall, shown: Board, cursor: Cursor) -> Text {
   job = day.jobs[Int(cursor.job)]
   since = "waiting since {hall.day(worker.card.waiting_since.day).date}"
   detail = match shown.cells(hall, cursor.job)[shown.position(cursor).0] {
-    :marked(entry, charge) => "{entry.mark.name}, and charged {words.short(charge)} hours"
+    :marked(entry, charge) => {
+      back = if entry.is_back { ", and has since come back to the hall" } else { "" }
+      "{entry.mark.name}, charged {words.short(charge)} hours{back}"
+    }
     :offered => "first in line, {since}"
     :in_line(place) => "number {place} in line, {since}"
     :left_out(obstacle) => words.reason(obstacle, worker.profile, job, day)

@@ -28,6 +28,25 @@ pub fn Card.add(edit self, entry: Entry, charges: Charges, now: Since) {
   if entry.mark is :accepted { @waiting_since = now }
 }
 
+// Removes today's latest entry, as if it had never been made.
+pub fn Card.take_back(edit self) {
+  require not @today.entries.is_empty()
+
+  var entries = copy @today.entries
+  latest = entries.pop() else panic("there's an entry")
+  @set_today(Page.new(@today.day, @today.charges, entries))
+  @waiting_since = latest.waiting_since
+}
+
+// Says whether the worker has come back to the hall since today's latest entry.
+pub fn Card.set_back(edit self, is_back: Bool) {
+  require not @today.entries.is_empty()
+
+  var entries = copy @today.entries
+  entries[entries.size - 1].is_back = is_back
+  @set_today(Page.new(@today.day, @today.charges, entries))
+}
+
 fn Card.set_today(edit self, take page: Page) {
   @hours += page.charged - @today.charged
   @today = page

@@ -35,6 +35,8 @@ pub type Change =
   | add_job(Job)
   | edit_job(id: JobId, job: Job)
   | mark(worker: WorkerId, job: JobId, mark: Mark)
+  | take_back
+  | set_back(worker: WorkerId, is_back: Bool)
 
 // The journal is a list of these, so a change must always mean what it meant when it was saved.
 pub Change is Json { is_saved = true }
@@ -95,6 +97,8 @@ pub fn Hall.apply(edit self, change: Change) {
     :add_job(job) => @today.jobs.push(job)
     :edit_job(id, job) => @edit_job(id, job)
     :mark(worker, job, mark) => @mark(worker, job, mark)
+    :take_back => @take_back()
+    :set_back(worker, is_back) => @set_back(worker, is_back)
   }
 
   @turn += 1
@@ -174,8 +178,29 @@ fn Hall.mark(edit self, id: WorkerId, job: JobId, mark: Mark) {
     fail Refusal.out_of_turn(@worker(first).profile.name)
   }
 
-  entry = Entry { job, mark, hours: @job(job).hours, is_early: first != id }
+  waiting_since = @worker(id).card.waiting_since
+  entry = Entry { job, mark, hours: @job(job).hours, waiting_since, is_early: first != id }
   now = @now()
   @workers[Int(id)].card.add(entry, @today.charges, now)
   @today.marked.push(id)
+}
+
+// The open day's latest mark, and whose it is.
+pub fn Hall.latest_mark(self) -> (WorkerId, Entry)? {
+  id = try @today.marked.last()
+  (id, @worker(id).card.today.entries.last() else panic("a marked worker has an entry"))
+}
+
+// Only the latest mark can go, since each offer depended on the marks before it.
+fn Hall.take_back(edit self) {
+  (id, _) = @latest_mark() else fail Refusal.nothing_to_take_back
+  @workers[Int(id)].card.take_back()
+  _ = @today.marked.pop()
+}
+
+fn Hall.set_back(edit self, id: WorkerId, is_back: Bool) {
+  @check_worker(id)
+  latest = @worker(id).card.today.entries.last() else fail Refusal.never_left
+  if latest.mark is :refused { fail Refusal.never_left }
+  @workers[Int(id)].card.set_back(is_back)
 }

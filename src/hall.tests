@@ -61,3 +61,25 @@ test "days go forward, and a mistyped date can be put right" {
   hall.apply(:set_date(january(7)))
   hall.apply(:start_day(january(8)))
 }
+
+test "taking marks back restores the hours, the wait and the offer" {
+  before = hall_after(morning())
+  var hall = hall_after(morning() + [:mark(ann, lashing, :refused), :mark(bo, lashing, :accepted)])
+  hall.apply(:take_back)
+  hall.apply(:take_back)
+  expect hall.workers == before.workers and hall.offer(lashing) == ann
+  expect hall.apply(:take_back) fails Refusal.nothing_to_take_back
+}
+
+test "a closed day's marks can't be taken back" {
+  var hall = hall_after(morning() + [:mark(ann, lashing, :accepted), :start_day(january(7))])
+  expect hall.apply(:take_back) fails Refusal.nothing_to_take_back
+}
+
+test "someone who comes back is in line for the other jobs, and keeps their charge" {
+  var hall = hall_after(morning() + [:mark(ann, lashing, :absent), :mark(cy, crane, :refused)])
+  expect hall.offer(crane) is none
+  hall.apply(:set_back(ann, true))
+  expect hall.offer(crane) == ann and hall.worker(ann).card.hours == 18
+  expect hall.apply(:set_back(each(bo, cy), true)) fails Refusal.never_left
+}

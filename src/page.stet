@@ -1,12 +1,14 @@
 // One worker's entries for one day, and what they're charged for them.
 import ./rules { Charges, Mark }
-import ./terms { DayId, Figure, Hours, JobId }
+import ./terms { DayId, Figure, Hours, JobId, Since }
 
 pub data Entry {
   job: JobId,
   mark: Mark,
   // The hours that were worked, or else offered.
   hours: Figure,
+  // When the wait that this entry belongs to began, in case the entry is taken back.
+  waiting_since: Since,
   // It was entered before the job had reached this worker.
   is_early: Bool = false,
   // The worker has since come back to the hall.

@@ -11,6 +11,8 @@ pub type Refusal =
   | job_full
   | not_in_line(Obstacle)
   | out_of_turn(first: Text)
+  | nothing_to_take_back
+  | never_left
 
 pub fn Refusal.message(self) -> Text {
   match self {
@@ -25,5 +27,7 @@ pub fn Refusal.message(self) -> Text {
     :not_in_line(:unqualified) => "This worker isn't qualified for this job."
     :not_in_line(:working(_) | :absent | :excused) => "This worker isn't in the hall."
     :out_of_turn(first) => "{first} is ahead in line, and has to be asked first."
+    :nothing_to_take_back => "Nothing has been marked today."
+    :never_left => "This worker hasn't left the hall."
   }
 }

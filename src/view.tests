@@ -104,3 +104,16 @@ test "a screen of any size can be drawn" (columns: u8, rows: u8, screen: Screen)
   _ = desk.press("{screen.key}")
   _ = desk.press("w")
 }
+
+test "u takes back the latest mark" {
+  var desk = Desk.after(morning())
+  screen = desk.press("au")
+  expect screen.contains("Taken back: Ann, accepted") and screen.contains("Ann 10.00 > OFFER")
+  expect desk.press("u").contains("Nothing has been marked today")
+}
+
+test "b brings a worker back to the hall, and sends them out again" {
+  var desk = Desk.after(morning())
+  expect desk.press("x{down}{down}b").contains("Ann 18.00 absent +8 #2")
+  expect desk.press("b").contains("Ann 18.00 absent +8 away")
+}
