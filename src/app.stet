@@ -6,12 +6,14 @@ import ./hall { Change, Hall }
 import ./journal { Journal }
 import ./refusal { Refusal }
 import ./rules { Mark }
-import ./terms { JobId, WorkerId }
+import ./terms { DayId, JobId, WorkerId }
 
 pub type App {
   pub readonly hall: Hall,
   pub readonly journal: Journal,
   pub screen: Screen = :board,
+  // The day that's being looked at.
+  pub readonly day: DayId,
   pub cursor: Cursor = Cursor {},
   pub form: Form? = none,
   // The selected row of the list of workers.
@@ -29,7 +31,8 @@ pub type Notice = nothing | done(Text) | problem(Text)
 
 pub fn App.open(folder: Path, today: Date) -> App {
   records = journal.open(folder, today)
-  var app = App { hall: records.replay(records.changes.size), journal: records }
+  current = records.replay(records.changes.size)
+  var app = App { day: current.today_id(), hall: current, journal: records }
   app.go_to_offer(JobId(0))
   app
 }
@@ -66,10 +69,21 @@ pub fn App.submit_form(edit self) {
   }
 
   if @submit(change, "Saved.") {
-    @go_to_offer(@cursor.job)
+    if change is :start_day(_) { @show_day(@hall.today_id()) }
+    if @is_on_today() { @go_to_offer(@cursor.job) }
   } else if replace(edit @notice, :nothing) is :problem(problem) {
     @form = Form { ..open, problem }
   }
+}
+
+pub fn App.is_on_today(self) -> Bool { @day == @hall.today_id() }
+
+// Does nothing if there's no such day.
+pub fn App.show_day(edit self, day: DayId) {
+  if not DayId(0) <= day <= @hall.today_id() { return }
+  @day = day
+  @cursor = Cursor {}
+  if @is_on_today() { @go_to_offer(JobId(0)) }
 }
 
 pub fn App.go_to_offer(edit self, from: JobId) {

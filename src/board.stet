@@ -17,31 +17,36 @@ pub type Cell =
   | left_out(Obstacle)
   | not_reached
 
-pub fn of(hall: Hall) -> Board {
-  day = hall.today_id()
-  rows = line.order(hall.workers)
+// A closed day's board has just the workers who were marked, in the order that they were.
+pub fn of(hall: Hall, day: DayId) -> Board {
+  is_open = day == hall.today_id()
+  rows = if is_open { line.order(hall.workers) } else { Set.of(hall.day(day).marked).keys() }
   jobs = hall.day(day).jobs
 
   // A job that was called off stays on the board only if someone had answered it.
   columns = List.filled_by(jobs.size, at => JobId(at)).filter(job => {
-    jobs[Int(job)].places > 0 or rows.any(id => marked_cell(hall, id, job) is not none)
+    jobs[Int(job)].places > 0 or rows.any(id => marked_cell(hall, day, id, job) is not none)
   })
 
   Board { day, rows, columns }
 }
 
-fn marked_cell(hall: Hall, id: WorkerId, job: JobId) -> Cell? {
-  page = hall.worker(id).card.today
+fn marked_cell(hall: Hall, day: DayId, id: WorkerId, job: JobId) -> Cell? {
+  page = try hall.worker(id).card.page(day)
   at = try page.find(job)
   :marked(page.entries[at], page.charge_at(at))
 }
 
 // A job's cells, from the top row down.
 pub fn Board.cells(self, hall: Hall, job: JobId) -> List<Cell> {
+  if @day != hall.today_id() {
+    return @rows.map(id => marked_cell(hall, @day, id, job) else Cell.not_reached)
+  }
+
   offer = hall.offer(job)
   var cells = List<Cell>(), place = 0
   for id in @rows {
-    if marked_cell(hall, id, job) is some(cell) {
+    if marked_cell(hall, @day, id, job) is some(cell) {
       cells.push(cell)
     } else if line.obstacle(hall.worker(id), job, hall.job(job)) is some(obstacle) {
       cells.push(:left_out(obstacle))

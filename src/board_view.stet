@@ -1,4 +1,5 @@
 // The board's screen, and its keys.
+import time { Date }
 import extra/term_ui as ui
 import extra/tui { Key }
 import ./app { App }
@@ -7,6 +8,7 @@ import ./form
 import ./grid_view
 import ./hall { Hall }
 import ./rules { Mark }
+import ./terms { JobId }
 import ./words
 
 const mark_keys: List<(Char, Mark)> = [
@@ -26,25 +28,38 @@ const moves: List<(Key, Int, Int)> = [
   (:page_down, 10, 0),
 ]
 
-pub fn show(edit app: App) {
-  shown = board.of(app.hall)
+pub fn show(edit app: App, calendar_date: Date) {
+  shown = board.of(app.hall, app.day)
   selected = shown.selected(app.cursor)
   ui.canvas((edit frame) => grid_view.draw(edit frame, app.hall, shown, app.cursor))
   ui.separator()
-  ui.text(
-    if selected is some(cursor) { explain(app.hall, shown, cursor) } else { advice(app.hall) }
-  )
+  ui.text(if selected is some(cursor) { explain(app.hall, shown, cursor) } else { advice(app) })
 
   for (key, down, right) in moves {
     if ui.is_pressed(key) { app.cursor = shown.moved(app.cursor, down, right) }
   }
 
-  if selected is some(cursor) { cell_keys(edit app, cursor) }
-  if ui.is_pressed(:char('j'), help: "add job") { app.form = form.add_job() }
-  if shown.columns.get(shown.position(app.cursor).1) is some(job)
-      and ui.is_pressed(:char('J'), help: "edit job") {
-    app.form = form.edit_job(job, app.hall.job(job))
+  if app.is_on_today() {
+    if selected is some(cursor) { cell_keys(edit app, cursor) }
+    job_keys(edit app, shown.columns.get(shown.position(app.cursor).1))
+    day_keys(edit app, calendar_date)
   }
+}
+
+fn job_keys(edit app: App, selected: JobId?) {
+  if ui.is_pressed(:char('j'), help: "add job") { app.form = form.add_job() }
+  job = selected else return
+  if ui.is_pressed(:enter, help: "edit job") { app.form = form.edit_job(job, app.hall.job(job)) }
+}
+
+fn day_keys(edit app: App, calendar_date: Date) {
+  date = app.hall.today.date
+  if ui.is_pressed(:char('n'), help: "new day") {
+    app.form =
+      form.start_day(if calendar_date > date { calendar_date } else { date.plus_days(1) else date })
+  }
+
+  if ui.is_pressed(:char('d'), help: "date") { app.form = form.set_date(date) }
 }
 
 fn cell_keys(edit app: App, cursor: Cursor) {
@@ -60,8 +75,9 @@ fn cell_keys(edit app: App, cursor: Cursor) {
   }
 }
 
-fn advice(hall: Hall) -> Text {
-  if hall.workers.is_empty() { return "There are no workers yet. Press w to add one." }
+fn advice(app: App) -> Text {
+  if not app.is_on_today() { return "Nobody was marked on this day." }
+  if app.hall.workers.is_empty() { return "There are no workers yet. Press w to add one." }
   "There are no jobs on this board. Press j to add one."
 }
 
@@ -79,7 +95,7 @@ fn explain(hall: Hall, shown: Board, cursor: Cursor) -> Text {
     :offered => "first in line, {since}"
     :in_line(place) => "number {place} in line, {since}"
     :left_out(obstacle) => words.reason(obstacle, worker.profile, job, day)
-    :not_reached => "not asked, and no place is open"
+    :not_reached => "not asked"
   }
 
   "{worker.profile.name}, for {job.title}: {detail}."

@@ -58,3 +58,9 @@ pub fn Card.start_day(edit self, day: DayId) {
   closed = replace(edit @today, Page.blank(day))
   if not closed.entries.is_empty() { @past.push(closed) }
 }
+
+// The page for a day, unless that's a closed day on which the worker had no entry.
+pub fn Card.page(self, day: DayId) -> read Page? {
+  if day == @today.day { return @today }
+  @past.last_where(page => page.day == day)
+}

@@ -1,4 +1,5 @@
 // The dispatcher's forms: what each one asks, and the change that its answers stand for.
+import time { Date }
 import unicode
 import ./hall { Change }
 import ./line { Job }
@@ -8,7 +9,13 @@ import ./worker { Profile }
 
 pub data Field { title: Text, value: Text = "", hint: Text = "" }
 
-pub type Purpose = add_worker | edit_worker(WorkerId, is_on_leave: Bool) | add_job | edit_job(JobId)
+pub type Purpose =
+  | add_worker
+  | edit_worker(WorkerId, is_on_leave: Bool)
+  | start_day
+  | set_date
+  | add_job
+  | edit_job(JobId)
 
 pub data Form { title: Text, purpose: Purpose, fields: List<Field>, problem: Text = "" }
 
@@ -67,11 +74,25 @@ pub fn edit_job(id: JobId, job: Job) -> Form {
   }
 }
 
+pub fn start_day(date: Date) -> Form {
+  Form {
+    title: "Close this day, and start the next",
+    purpose: :start_day,
+    fields: [Field { title: "Date", value: "{date}" }],
+  }
+}
+
+pub fn set_date(date: Date) -> Form {
+  Form { ..start_day(date), title: "Change this day's date", purpose: :set_date }
+}
+
 // Fails with a Mistake that names the first field that's wrong.
 pub fn Form.change(self) -> Change {
   match @purpose {
     :add_worker => :add_worker(@profile(is_on_leave: false), @fields[2].optional_figure())
     :edit_worker(id, is_on_leave) => :edit_worker(id, @profile(is_on_leave))
+    :start_day => :start_day(@fields[0].date())
+    :set_date => :set_date(@fields[0].date())
     :add_job => :add_job(@job())
     :edit_job(id) => :edit_job(id, @job())
   }
@@ -121,4 +142,8 @@ fn Field.optional_count(self) -> Size? {
   if @answer().is_empty() { return none }
   count = @answer().to_int() else fail @mistake("type a whole number")
   Size.of(count) else fail @mistake("that many isn't possible")
+}
+
+fn Field.date(self) -> Date {
+  Date.parse(@answer()) else fail @mistake("type a date such as 2027-01-31")
 }

@@ -3,15 +3,15 @@ import unicode
 import extra/tui { Frame, Style }
 import ./board { Board, Cell, Cursor }
 import ./hall { Hall }
-import ./line { Obstacle }
+import ./line { Job, Obstacle }
 import ./rules { Mark }
-import ./terms { JobId }
 import ./words
 
 const heading_rows = 4
 const max_name_width = 20
 const hours_width = 10
-const cell_width = 14
+const min_cell_width = 14
+const max_cell_width = 24
 const muted = Style { dim: true }
 
 table mark_color(mark: Mark) -> tui.Color {
@@ -41,8 +41,10 @@ pub fn draw(edit frame: Frame, hall: Hall, board: Board, cursor: Cursor) {
   widest = board.rows.map(id => unicode.display_width(hall.worker(id).profile.name)).max() else 0
   name_width = widest.clamp(8, max_name_width)
   left = name_width + hours_width + 2
+  width =
+    ((frame.columns - left) / max(board.columns.size, 1)).clamp(min_cell_width, max_cell_width)
   (top, bottom) = window(board.rows.size, row, frame.rows - heading_rows)
-  (first, end) = window(board.columns.size, column, (frame.columns - left) / cell_width)
+  (first, end) = window(board.columns.size, column, (frame.columns - left) / width)
 
   if end - first < board.columns.size {
     frame.put(0, 0, "Jobs {first + 1}-{end} of {board.columns.size}", muted)
@@ -52,7 +54,8 @@ pub fn draw(edit frame: Frame, hall: Hall, board: Board, cursor: Cursor) {
     frame.put(0, 1, "Rows {top + 1}-{bottom} of {board.rows.size}", muted)
   }
 
-  frame.put(0, 2, worker_text("Worker", "Hours", name_width), Style { bold: true })
+  hours_title = if board.day == hall.today_id() { "Hours" } else { "Hours now" }
+  frame.put(0, 2, worker_text("Worker", hours_title, name_width), Style { bold: true })
   frame.put(0, 3, "─".repeat(frame.columns), muted)
   for at in top..bottom {
     worker = hall.worker(board.rows[at])
@@ -62,14 +65,20 @@ pub fn draw(edit frame: Frame, hall: Hall, board: Board, cursor: Cursor) {
   }
 
   for across in first..end {
-    x = left + (across - first) * cell_width
+    x = left + (across - first) * width
     job = board.columns[across]
-    draw_heading(edit frame, x, hall, job)
     cells = board.cells(hall, job)
+    for y, (text, style) in heading(hall.day(board.day).jobs[Int(job)], cells) {
+      frame.put(x, y, unicode.fit(text, width - 1), style)
+    }
+
     for at in top..bottom {
       (text, style) = appearance(cells[at])
       is_selected = at == row and across == column
-      frame.put(x, heading_rows + at - top, fit(text), Style { ..style, reverse: is_selected })
+      frame.put(x, heading_rows + at - top, unicode.fit(text, width - 1), Style {
+        ..style,
+        reverse: is_selected,
+      })
     }
   }
 }
@@ -78,24 +87,20 @@ fn worker_text(name: Str, hours: Str, name_width: Int) -> Text {
   unicode.fit(name, name_width) + hours.pad_start(hours_width)
 }
 
-fn fit(text: Str) -> Text { unicode.fit(text, cell_width - 1) }
-
-fn draw_heading(edit frame: Frame, x: Int, hall: Hall, id: JobId) {
-  job = hall.job(id)
-  sent = hall.filled(id)
-  (progress, color): (Text, tui.Color) = if job.places == 0 {
-    ("called off", :usual)
+fn heading(job: Job, cells: [Cell]) -> List<(Text, Style)> {
+  sent = cells.count(cell => cell is :marked(entry, _) and entry.mark is :accepted)
+  progress: (Text, Style) = if job.places == 0 {
+    ("called off", muted)
   } else if sent >= job.places {
-    ("{sent}/{job.places} full", :green)
-  } else if hall.offer(id) is none {
-    ("{sent}/{job.places} short", :red)
+    ("{sent}/{job.places} full", Style { color: :green })
+  } else if cells.any(cell => cell is :offered) {
+    ("{sent}/{job.places} sent", Style { color: :yellow })
   } else {
-    ("{sent}/{job.places} sent", :yellow)
+    ("{sent}/{job.places} short", Style { color: :red })
   }
 
-  frame.put(x, 0, fit(job.title), Style { bold: true })
-  frame.put(x, 1, fit("{words.short(job.hours)}h {job.skills.join(", ")}"), Style {})
-  frame.put(x, 2, fit(progress), Style { color })
+  terms = "{words.short(job.hours)}h {job.skills.join(", ")}"
+  [(Text(job.title), Style { bold: true }), (terms, Style {}), progress]
 }
 
 fn appearance(cell: Cell) -> (Text, Style) {

@@ -25,12 +25,12 @@ const time_to_stop = 5s
 fn date_now(local: Zone) -> Date { local.to_local(Clock.now()).date }
 
 // Takes over the terminal, runs the view until it ends, and then puts the terminal back.
-fn run_on_screen(edit app: App) -> ui.Ending {
+fn run_on_screen(edit app: App, local: Zone) -> ui.Ending {
   // Undoing an event that panicked would leave the board behind the journal. Every change is saved
   // as it's made, so it's safer to stop.
   (ending, received) = terminal.full_screen(time_to_stop, screen => with ScreenIo = screen.io() {
     ui.run_without_undo(ui.Options { uses_alt: false }, (edit provider) => {
-      with ui.View = edit provider { view.show(edit app) }
+      with ui.View = edit provider { view.show(edit app, date_now(local)) }
     })
   })
 
@@ -47,7 +47,7 @@ fn main() -> u8 {
     return io.report(1, "hall: can't open the records: {e}")
   }
 
-  ending = run_on_screen(edit app) catch e {
+  ending = run_on_screen(edit app, local) catch e {
     return io.report(1, "hall: can't use the terminal: {e}")
   }
 

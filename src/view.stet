@@ -1,5 +1,6 @@
 // The frame around every screen, and the keys that work on all of them. A view runs again after
 // every key, so it changes the state only inside a handler, such as `if ui.is_pressed(…)`.
+import time { Date }
 import extra/term_ui as ui
 import extra/tui { Style }
 import ./app { App, Screen }
@@ -9,7 +10,7 @@ import ./form_view
 import ./roster_view
 import ./words
 
-pub fn show(edit app: App) {
+pub fn show(edit app: App, calendar_date: Date) {
   // A notice lasts until the next key.
   ui.intercept_keys(_ => {
     app.notice = :nothing
@@ -17,9 +18,17 @@ pub fn show(edit app: App) {
   })
 
   title_bar(edit app)
+  day_warning(app, calendar_date)
   match app.screen {
-    :board => board_view.show(edit app)
+    :board => {
+      board_view.show(edit app, calendar_date)
+      history_keys(edit app)
+    }
     :workers => roster_view.show(edit app)
+  }
+
+  if not app.is_on_today() and ui.is_pressed(:char('t'), help: "open day") {
+    app.show_day(app.hall.today_id())
   }
 
   if ui.is_pressed(:char('w'), help: "add worker") { app.form = form.add_worker() }
@@ -31,14 +40,29 @@ pub fn show(edit app: App) {
 
 fn title_bar(edit app: App) {
   ui.row(gap: 1, () => {
-    ui.label(words.long_date(app.hall.today.date), Style { bold: true }, width: :fill)
+    ui.label(words.long_date(app.hall.day(app.day).date), Style { bold: true }, width: :fill)
     for screen in Screen.all {
       ui.label(" {screen.key} {screen.title} ", Style { reverse: screen == app.screen })
       if ui.is_pressed(:char(screen.key)) { app.screen = screen }
     }
   })
+}
 
-  ui.separator()
+// It would be easy to give out this morning's work on yesterday's board.
+fn day_warning(app: App, calendar_date: Date) {
+  style = Style { color: :yellow, bold: true }
+  if not app.is_on_today() {
+    ui.label("This day is closed. Press t for the open day.", style)
+  } else if calendar_date > app.hall.today.date {
+    ui.label("It's now {calendar_date}. Press n on the board to start a new day.", style)
+  } else {
+    ui.separator()
+  }
+}
+
+fn history_keys(edit app: App) {
+  if ui.is_pressed(:char('['), help: "earlier") { app.show_day(app.day - 1) }
+  if ui.is_pressed(:char(']'), help: "later") { app.show_day(app.day + 1) }
 }
 
 fn notice_line(app: App) {

@@ -11,7 +11,7 @@ const right = "\x1b[C"
 const escape = "\x1b"
 const clear = "\x15"  // Ctrl-U empties a field.
 
-type Desk { app: App, session: ui.Session }
+type Desk { app: App, session: ui.Session, calendar_date: Date = january(6) }
 
 fn Desk.new() -> Desk {
   Desk { app: App.open("hall", january(6)), session: ui.Session.new((80, 24)) }
@@ -24,7 +24,9 @@ fn Desk.after(changes: [hall.Change]) -> Desk {
 }
 
 fn Desk.frame(edit self) -> tui.Frame {
-  @session.render((edit provider) => with ui.View = edit provider { show(edit @app) })
+  @session.render((edit provider) => with ui.View = edit provider {
+    show(edit @app, @calendar_date)
+  })
 }
 
 // Types the keys, and returns the screen with each run of spaces made into one.
@@ -93,9 +95,9 @@ test "a cell can't be marked out of turn, and says why its worker is left out" {
 test "a job is added, edited and called off" {
   var desk = Desk.new()
   expect desk.press("wAnn\r\r\rjPier 4\r\r\r\r").contains("Pier 4\n8h\nWorker Hours 0/1 sent")
-  expect desk.press("J\rCrane\r.5\r{clear}x\r").contains("type a whole number")
+  expect desk.press("\r\rCrane\r.5\r{clear}x\r").contains("type a whole number")
   expect desk.press("{clear}3\r").contains("8.5h crane\nWorker Hours 0/3 short")
-  expect desk.press("J\r\r\r{clear}0\r").contains("no jobs on this board")
+  expect desk.press("\r\r\r\r{clear}0\r").contains("no jobs on this board")
 }
 
 test "a screen of any size can be drawn" (columns: u8, rows: u8, screen: Screen) {
@@ -116,4 +118,23 @@ test "b brings a worker back to the hall, and sends them out again" {
   var desk = Desk.after(morning())
   expect desk.press("x{down}{down}b").contains("Ann 18.00 absent +8 #2")
   expect desk.press("b").contains("Ann 18.00 absent +8 away")
+}
+
+test "a board that's out of date says so, and n starts the calendar's day" {
+  var desk = Desk.after(morning())
+  desk.calendar_date = january(11)
+  expect desk.press("a").contains("It's now 2027-01-11")
+  screen = desk.press("n\r")
+  expect screen.contains("Monday 11 January 2027") and screen.contains("no jobs on this board")
+  expect desk.press("d{clear}2027-01-06\r").contains("has to be after 2027-01-06")
+  expect desk.press("{clear}2027-01-12\r").contains("Tuesday 12 January")
+}
+
+test "a closed day can be looked at, but not marked" {
+  var desk = Desk.after(morning())
+  screen = desk.press("ran\r[[")
+  expect screen.contains("This day is closed") and screen.contains("1/2 short 0/1 short")
+  expect screen.contains("Ann 18.00 refused +8 -\nBo 20.00 accepted +8 -")
+  expect desk.press("aubj") == screen
+  expect desk.press("t]").contains("Thursday 7 January")
 }
