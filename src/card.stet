@@ -1,7 +1,8 @@
 // A worker's card: every entry that's been made for them, and the hours that those come to.
-import ./page { Entry, Page }
-import ./rules { Charges }
-import ./terms { DayId, Hours, Since }
+import ./page { Entry, Page, same_work }
+import ./refusal { Refusal }
+import ./rules { Charges, Mark }
+import ./terms { DayId, Figure, Hours, JobId, Since }
 
 pub type Card {
   // The figure that the worker joined with.
@@ -63,4 +64,42 @@ pub fn Card.start_day(edit self, day: DayId) {
 pub fn Card.page(self, day: DayId) -> read Page? {
   if day == @today.day { return @today }
   @past.last_where(page => page.day == day)
+}
+
+pub fn Card.entry(self, day: DayId, job: JobId) -> Entry? {
+  found = try @page(day)
+  found.entries[try found.find(job)]
+}
+
+// `now` has each of the closed days that `was` has, and agrees about the work done on them.
+pub spec fn keeps_past_work(was: Card, now: Card) -> Bool {
+  was.past.size <= now.past.size
+    and every at in 0..was.past.size { same_work(was.past[at], now.past[at]) }
+}
+
+pub fn Card.correct(edit self, day: DayId, job: JobId, mark: Mark, hours: Figure) {
+  claim if fails { self == old self }
+  claim keeps_past_work(old self, self) and @past.size == (old @past).size
+  claim same_work(old @today, @today) and @waiting_since == old @waiting_since
+
+  // The hours move by just the difference that the correction makes to that day's charge.
+  claim if succeeds {
+    (old self).page(day) is some(was)
+      and @page(day) is some(now)
+      and page.is_corrected_copy(now, was, job, mark, hours)
+      and @hours == old @hours + now.charged - was.charged
+  }
+
+  if day == @today.day { return @set_today(@today.corrected(job, mark, hours)) }
+  at = @past.find_last_where(each => each.day == day) else fail Refusal.no_such_entry
+  corrected = @past[at].corrected(job, mark, hours)
+  @hours += corrected.charged - @past[at].charged
+  @past[at] = corrected
+}
+
+pub fn Card.correct_start(edit self, start: Hours) {
+  claim @start == start and @past == old @past and @today == old @today
+
+  @hours += start - @start
+  @start = start
 }

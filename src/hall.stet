@@ -3,12 +3,13 @@
 import json { Json }
 import time { Date }
 import unicode
-import ./card { Card }
+import ./card { Card, keeps_past_work }
+import ./correction { Adjustment, Correction }
 import ./line { Job, can_be_offered, has_priority }
-import ./page { Entry }
+import ./page { Entry, same_work }
 import ./refusal { Refusal }
 import ./rules { Charges, Mark }
-import ./terms { DayId, Figure, JobId, Since, WorkerId }
+import ./terms { DayId, Figure, JobId, Label, Since, WorkerId }
 import ./worker { Profile, Worker }
 
 pub data Day {
@@ -24,6 +25,7 @@ pub type Hall {
   pub readonly closed_days: List<Day> = [],
   // The open day, which is the only one on which work is given out.
   pub readonly today: Day,
+  pub readonly adjustments: List<Adjustment> = [],
   turn: Int = 0,
 }
 
@@ -37,6 +39,8 @@ pub type Change =
   | mark(worker: WorkerId, job: JobId, mark: Mark)
   | take_back
   | set_back(worker: WorkerId, is_back: Bool)
+  | correct(Correction)
+  | correct_start(worker: WorkerId, start: Figure, reason: Label)
 
 // The journal is a list of these, so a change must always mean what it meant when it was saved.
 pub Change is Json { is_saved = true }
@@ -89,6 +93,20 @@ pub fn Hall.apply(edit self, change: Change) {
     succeeds
   }
 
+  // No change of any kind alters who worked on a closed day.
+  claim (old @workers).size <= @workers.size and every at in 0..(old @workers).size {
+    keeps_past_work((old @workers)[at].card, @workers[at].card)
+  }
+
+  // Nor does a correction alter who is working today, anyone's wait, or anyone else's card.
+  claim if change is :correct(correction) {
+    every at in 0..(old @workers).size {
+      same_work((old @workers)[at].card.today, @workers[at].card.today)
+        and (old @workers)[at].card.waiting_since == @workers[at].card.waiting_since
+        and (at == Int(correction.worker) or (old @workers)[at] == @workers[at])
+    }
+  }
+
   match change {
     :start_day(date) => @start_day(date)
     :set_date(date) => @set_date(date)
@@ -99,6 +117,8 @@ pub fn Hall.apply(edit self, change: Change) {
     :mark(worker, job, mark) => @mark(worker, job, mark)
     :take_back => @take_back()
     :set_back(worker, is_back) => @set_back(worker, is_back)
+    :correct(correction) => @correct(correction)
+    :correct_start(worker, start, reason) => @correct_start(worker, start, reason)
   }
 
   @turn += 1
@@ -193,7 +213,8 @@ pub fn Hall.latest_mark(self) -> (WorkerId, Entry)? {
 
 // Only the latest mark can go, since each offer depended on the marks before it.
 fn Hall.take_back(edit self) {
-  (id, _) = @latest_mark() else fail Refusal.nothing_to_take_back
+  (id, entry) = @latest_mark() else fail Refusal.nothing_to_take_back
+  if entry.is_corrected { fail Refusal.already_corrected }
   @workers[Int(id)].card.take_back()
   _ = @today.marked.pop()
 }
@@ -203,4 +224,33 @@ fn Hall.set_back(edit self, id: WorkerId, is_back: Bool) {
   latest = @worker(id).card.today.entries.last() else fail Refusal.never_left
   if latest.mark is :refused { fail Refusal.never_left }
   @workers[Int(id)].card.set_back(is_back)
+}
+
+fn Hall.correct(edit self, correction: Correction) {
+  Correction { worker, day, job, mark, hours, reason } = correction
+  @check_worker(worker)
+  was = @worker(worker).card.entry(day, job) else fail Refusal.no_such_entry
+  hours_before = @worker(worker).card.hours
+  @workers[Int(worker)].card.correct(day, job, mark, hours)
+  @adjustments.push(Adjustment {
+    made_on: @today_id(),
+    worker,
+    subject: :entry(day, job, (was.mark, was.hours), (mark, hours)),
+    amount: @worker(worker).card.hours - hours_before,
+    reason,
+  })
+}
+
+fn Hall.correct_start(edit self, worker: WorkerId, start: Figure, reason: Label) {
+  @check_worker(worker)
+  was = @worker(worker).card.start
+  if start == was { fail Refusal.no_difference }
+  @workers[Int(worker)].card.correct_start(start)
+  @adjustments.push(Adjustment {
+    made_on: @today_id(),
+    worker,
+    subject: :start(was, start),
+    amount: start - was,
+    reason,
+  })
 }

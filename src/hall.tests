@@ -1,5 +1,5 @@
 import ./samples {
-  all_hours, ann, bo, crane, cy, hall_after, january, joins, lashing, morning, two_jobs,
+  all_hours, ann, bo, crane, cy, fix, hall_after, january, joins, lashing, morning, two_jobs,
 }
 
 test "the offer moves down the line as each worker answers" {
@@ -82,4 +82,54 @@ test "someone who comes back is in line for the other jobs, and keeps their char
   hall.apply(:set_back(ann, true))
   expect hall.offer(crane) == ann and hall.worker(ann).card.hours == 18
   expect hall.apply(:set_back(each(bo, cy), true)) fails Refusal.never_left
+}
+
+// Ann refused both jobs, and Bo worked.
+fn next_morning() -> Hall {
+  hall_after(
+    morning() + [
+      :mark(ann, lashing, :refused),
+      :mark(cy, crane, :refused),
+      :mark(ann, crane, :refused),
+      :mark(bo, lashing, :accepted),
+      :start_day(january(7)),
+    ]
+  )
+}
+
+test "correcting a job's hours moves the worker's total by the difference" {
+  var hall = next_morning()
+  hall.apply(fix(bo, lashing, :accepted, 5.25))
+  expect all_hours(hall) == [18, 17.25, 20] and hall.adjustments[0].amount == -2.75
+  hall.apply(fix(bo, lashing, :accepted, 8))
+  expect all_hours(hall) == [18, 20, 20]
+}
+
+test "excusing the day's first refusal makes the second one count" {
+  var hall = next_morning()
+  hall.apply(fix(ann, lashing, :excused, 8))
+  expect all_hours(hall) == [16, 20, 20] and hall.adjustments[0].amount == -2
+}
+
+test "a correction can't give work or take it away" {
+  var hall = next_morning()
+  expect hall.apply(fix(ann, lashing, :accepted, 8)) fails Refusal.rewrites_work
+  expect hall.apply(fix(bo, lashing, :absent, 8)) fails Refusal.rewrites_work
+  expect hall.apply(fix(cy, lashing, :absent, 8)) fails Refusal.no_such_entry
+}
+
+test "a correction can't charge for a job that never reached the worker" {
+  var hall = hall_after(morning() + [:mark(cy, lashing, :excused)])
+  expect hall.apply(fix(cy, lashing, :absent, 8)) fails Refusal.never_offered
+}
+
+test "a corrected mark can't be taken back" {
+  var hall = hall_after(morning() + [:mark(ann, crane, :accepted), fix(ann, crane, :accepted, 1)])
+  expect hall.apply(:take_back) fails Refusal.already_corrected
+}
+
+test "a starting figure is corrected without touching the entries" {
+  var hall = next_morning()
+  hall.apply(:correct_start(ann, 100, "misread"))
+  expect all_hours(hall) == [108, 20, 20] and hall.adjustments[0].amount == 90
 }

@@ -1,4 +1,5 @@
 // One worker's entries for one day, and what they're charged for them.
+import ./refusal { Refusal }
 import ./rules { Charges, Mark }
 import ./terms { DayId, Figure, Hours, JobId, Since }
 
@@ -93,4 +94,51 @@ pub fn Page.find(self, job: JobId) -> Int? { @entries.find_where(entry => entry.
 
 pub fn Page.has_worked(self, job: JobId) -> Bool {
   @entries.any(entry => entry.job == job and entry.mark is :accepted)
+}
+
+// Both pages are for the same day, and agree on which jobs were offered and which were worked.
+pub spec fn same_work(a: Page, b: Page) -> Bool {
+  a.day == b.day and a.entries.size == b.entries.size and every at in 0..a.entries.size {
+    a.entries[at].job == b.entries[at].job
+      and (a.entries[at].mark is :accepted) == (b.entries[at].mark is :accepted)
+  }
+}
+
+// `now` is `was` with a new mark and hours for this job, and the same settings and other entries.
+pub spec fn is_corrected_copy(now: Page, was: Page, job: JobId, mark: Mark, hours: Figure) -> Bool {
+  target = was.find(job) else return false
+  now.charges == was.charges
+    and now.entries.size == was.entries.size
+    and every at in 0..was.entries.size {
+      if at == target {
+        now.entries[at] == Entry { ..was.entries[at], mark, hours, is_corrected: true }
+      } else {
+        now.entries[at] == was.entries[at]
+      }
+    }
+}
+
+// The whole day is charged again, since excusing one refusal can make another the day's first.
+pub fn Page.corrected(self, job: JobId, mark: Mark, hours: Figure) -> Page {
+  claim if succeeds {
+    same_work(self, result) and is_corrected_copy(result, self, job, mark, hours)
+  }
+
+  // Whether it was worked or not, an entry that was made in its turn can have its hours changed.
+  claim if @find(job) is some(at)
+      and @entries[at].mark == mark
+      and @entries[at].hours != hours
+      and not @entries[at].is_early {
+    succeeds
+  }
+
+  at = @find(job) else fail Refusal.no_such_entry
+  was = @entries[at]
+  if (mark is :accepted) != (was.mark is :accepted) { fail Refusal.rewrites_work }
+  if was.is_early and @charges.needs_turn(mark) { fail Refusal.never_offered }
+  if mark == was.mark and hours == was.hours { fail Refusal.no_difference }
+
+  var entries = copy @entries
+  entries[at] = Entry { ..was, mark, hours, is_corrected: true }
+  Page.new(@day, @charges, entries)
 }

@@ -13,6 +13,10 @@ pub type Refusal =
   | out_of_turn(first: Text)
   | nothing_to_take_back
   | never_left
+  | rewrites_work
+  | never_offered
+  | no_difference
+  | already_corrected
 
 pub fn Refusal.message(self) -> Text {
   match self {
@@ -29,5 +33,9 @@ pub fn Refusal.message(self) -> Text {
     :out_of_turn(first) => "{first} is ahead in line, and has to be asked first."
     :nothing_to_take_back => "Nothing has been marked today."
     :never_left => "This worker hasn't left the hall."
+    :rewrites_work => "A correction can't change who worked."
+    :never_offered => "The job hadn't reached this worker, so they can't be charged for it."
+    :no_difference => "That's what the entry says already."
+    :already_corrected => "The latest mark has been corrected, so it stays on the record."
   }
 }

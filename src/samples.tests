@@ -1,8 +1,10 @@
 // Shorthand for the tests of several modules.
 import time { Date }
+import ./correction { Correction }
 import ./hall { Change, Hall }
 import ./line { Job }
-import ./terms { Figure, Hours, JobId, Label, WorkerId }
+import ./rules { Mark }
+import ./terms { DayId, Figure, Hours, JobId, Label, WorkerId }
 import ./worker { Profile }
 
 pub const ann = WorkerId(0)
@@ -34,6 +36,11 @@ pub fn hall_after(changes: [Change]) -> Hall {
   var hall = Hall.new(january(6))
   for change in changes { hall.apply(change) }
   hall
+}
+
+// Corrects an entry of the first day.
+pub fn fix(worker: WorkerId, job: JobId, mark: Mark, hours: Figure) -> Change {
+  :correct(Correction { worker, day: DayId(0), job, mark, hours, reason: "ticket 7" })
 }
 
 pub fn all_hours(hall: Hall) -> List<Hours> { hall.workers.map(worker => worker.card.hours) }

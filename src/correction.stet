@@ -1,0 +1,26 @@
+// Corrections: what the dispatcher asks for, and what the hall keeps to show for it.
+import ./rules { Mark }
+import ./terms { DayId, Figure, Hours, JobId, Label, WorkerId }
+
+// What one worker's entry for one job should have said.
+pub data Correction {
+  worker: WorkerId,
+  day: DayId,
+  job: JobId,
+  mark: Mark,
+  hours: Figure,
+  reason: Label,
+}
+
+pub type Subject =
+  | start(was: Hours, now: Hours)
+  | entry(day: DayId, job: JobId, was: (Mark, Figure), now: (Mark, Figure))
+
+// A correction that has been made. `amount` is what it added to the worker's hours.
+pub data Adjustment {
+  made_on: DayId,
+  worker: WorkerId,
+  subject: Subject,
+  amount: Hours,
+  reason: Label,
+}
