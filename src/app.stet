@@ -7,6 +7,7 @@ import ./journal { Journal }
 import ./refusal { Refusal }
 import ./rules { Mark }
 import ./terms { DayId, JobId, WorkerId }
+import ./words
 
 pub type App {
   pub readonly hall: Hall,
@@ -69,10 +70,20 @@ pub fn App.submit_form(edit self) {
   }
 
   if @submit(change, "Saved.") {
-    if change is :start_day(_) { @show_day(@hall.today_id()) }
-    if @is_on_today() { @go_to_offer(@cursor.job) }
+    @follow(change)
   } else if replace(edit @notice, :nothing) is :problem(problem) {
     @form = Form { ..open, problem }
+  }
+}
+
+// Shows what a form's change has come to.
+fn App.follow(edit self, change: Change) {
+  if change is :start_day(_) { @show_day(@hall.today_id()) }
+  if @is_on_today() { @go_to_offer(@cursor.job) }
+  if change is :correct(_) | :correct_start(_, _, _) and @hall.adjustments.last() is some(made) {
+    worker = @hall.worker(made.worker)
+    @notice =
+      :done("{worker.profile.name}: {words.signed(made.amount)} hours, now {worker.card.hours}.")
   }
 }
 

@@ -39,10 +39,19 @@ pub fn show(edit app: App, calendar_date: Date) {
     if ui.is_pressed(key) { app.cursor = shown.moved(app.cursor, down, right) }
   }
 
+  if selected is some(cursor) { correction_key(edit app, cursor) }
   if app.is_on_today() {
     if selected is some(cursor) { cell_keys(edit app, cursor) }
     job_keys(edit app, shown.columns.get(shown.position(app.cursor).1))
     day_keys(edit app, calendar_date)
+  }
+}
+
+fn correction_key(edit app: App, cursor: Cursor) {
+  worker = app.hall.worker(cursor.worker)
+  entry = worker.card.entry(app.day, cursor.job) else return
+  if ui.is_pressed(:char('c'), help: "correct") {
+    app.form = form.correct(cursor.worker, worker.profile.name, app.day, entry)
   }
 }
 
@@ -90,7 +99,8 @@ fn explain(hall: Hall, shown: Board, cursor: Cursor) -> Text {
   detail = match shown.cells(hall, cursor.job)[shown.position(cursor).0] {
     :marked(entry, charge) => {
       back = if entry.is_back { ", and has since come back to the hall" } else { "" }
-      "{entry.mark.name}, charged {words.short(charge)} hours{back}"
+      corrected = if entry.is_corrected { " (corrected)" } else { "" }
+      "{entry.mark.name}, charged {words.short(charge)} hours{corrected}{back}"
     }
     :offered => "first in line, {since}"
     :in_line(place) => "number {place} in line, {since}"

@@ -1,13 +1,23 @@
 // The dispatcher's forms: what each one asks, and the change that its answers stand for.
 import time { Date }
 import unicode
+import ./correction { Correction }
 import ./hall { Change }
 import ./line { Job }
-import ./terms { Figure, Hours, JobId, Label, WorkerId }
+import ./page { Entry }
+import ./rules { Mark }
+import ./terms { DayId, Figure, Hours, JobId, Label, WorkerId }
 import ./words
 import ./worker { Profile }
 
-pub data Field { title: Text, value: Text = "", hint: Text = "" }
+// A field that has choices is answered by picking one, and any other by typing a value.
+pub data Field {
+  title: Text,
+  value: Text = "",
+  hint: Text = "",
+  choices: List<Text> = [],
+  chosen: Size = 0,
+}
 
 pub type Purpose =
   | add_worker
@@ -16,6 +26,8 @@ pub type Purpose =
   | set_date
   | add_job
   | edit_job(JobId)
+  | correct(worker: WorkerId, day: DayId, job: JobId, marks: List<Mark>)
+  | correct_start(WorkerId)
 
 pub data Form { title: Text, purpose: Purpose, fields: List<Field>, problem: Text = "" }
 
@@ -86,6 +98,33 @@ pub fn set_date(date: Date) -> Form {
   Form { ..start_day(date), title: "Change this day's date", purpose: :set_date }
 }
 
+pub fn correct(id: WorkerId, name: Str, day: DayId, entry: Entry) -> Form {
+  marks: List<Mark> = if entry.mark is :accepted {
+    [:accepted]
+  } else {
+    [:refused, :absent, :excused]
+  }
+
+  chosen = marks.find(entry.mark) else panic("every mark is in one of those lists")
+  Form {
+    title: "Correct the entry for {name}",
+    purpose: :correct(id, day, entry.job, marks),
+    fields: [
+      Field { title: "Mark", choices: marks.map(mark => Text(mark.name)), chosen },
+      Field { title: "Hours", value: words.short(entry.hours) },
+      Field { title: "Reason" },
+    ],
+  }
+}
+
+pub fn correct_start(id: WorkerId, name: Str, start: Hours) -> Form {
+  Form {
+    title: "Correct the starting figure for {name}",
+    purpose: :correct_start(id),
+    fields: [Field { title: "Hours", value: words.short(start) }, Field { title: "Reason" }],
+  }
+}
+
 // Fails with a Mistake that names the first field that's wrong.
 pub fn Form.change(self) -> Change {
   match @purpose {
@@ -95,6 +134,15 @@ pub fn Form.change(self) -> Change {
     :set_date => :set_date(@fields[0].date())
     :add_job => :add_job(@job())
     :edit_job(id) => :edit_job(id, @job())
+    :correct(worker, day, job, marks) => :correct(Correction {
+      worker,
+      day,
+      job,
+      mark: marks[@fields[0].chosen],
+      hours: @fields[1].figure(),
+      reason: @fields[2].label(),
+    })
+    :correct_start(id) => :correct_start(id, @fields[0].figure(), @fields[1].label())
   }
 }
 
@@ -131,6 +179,8 @@ fn Field.skills(self) -> List<Label> {
 
   skills
 }
+
+fn Field.figure(self) -> Figure { @optional_figure() else fail @mistake("this can't be blank") }
 
 fn Field.optional_figure(self) -> Figure? {
   if @answer().is_empty() { return none }

@@ -45,7 +45,12 @@ fn field_row(edit field: form.Field) -> Bool {
   var is_entered = false
   ui.row(gap: 1, () => {
     ui.label(field.title, Style { bold: ui.has_focus(field.title) }, width: :fixed(22))
-    is_entered = ui.text_input(field.title, edit field.value, placeholder: field.hint)
+    if field.choices.is_empty() {
+      is_entered = ui.text_input(field.title, edit field.value, placeholder: field.hint)
+    } else {
+      ui.tabs(field.title, field.choices.map(choice => choice[..]), edit field.chosen)
+      is_entered = ui.has_focus(field.title) and ui.is_pressed(:enter)
+    }
   })
 
   is_entered

@@ -107,7 +107,8 @@ fn appearance(cell: Cell) -> (Text, Style) {
   match cell {
     :marked(entry, charge) => {
       amount = if charge == 0 { "" } else { " {words.signed(charge)}" }
-      ("{entry.mark.name}{amount}", Style { color: mark_color(entry.mark) })
+      star = if entry.is_corrected { "*" } else { "" }
+      ("{entry.mark.name}{star}{amount}", Style { color: mark_color(entry.mark) })
     }
     :offered => ("> OFFER", Style { color: :yellow, bold: true })
     :in_line(place) => ("  #{place}", Style {})

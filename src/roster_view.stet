@@ -42,6 +42,10 @@ fn cell(worker: Worker, column: Size) {
 fn worker_keys(edit app: App, id: WorkerId) {
   profile = app.hall.worker(id).profile
   if ui.is_pressed(:enter, help: "edit") { app.form = form.edit_worker(id, profile) }
+  if ui.is_pressed(:char('c'), help: "correct start") {
+    app.form = form.correct_start(id, profile.name, app.hall.worker(id).card.start)
+  }
+
   if ui.is_pressed(:char('l'), help: "on or off leave") {
     changed = Profile { ..profile, is_on_leave: not profile.is_on_leave }
     state = if changed.is_on_leave { "on leave" } else { "back from leave" }

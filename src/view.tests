@@ -138,3 +138,21 @@ test "a closed day can be looked at, but not marked" {
   expect desk.press("aubj") == screen
   expect desk.press("t]").contains("Thursday 7 January")
 }
+
+test "a closed day's refusal is corrected to an excuse, with a reason" {
+  var desk = Desk.after(morning())
+  expect desk.press("ran\r[c{right}{right}\r\r\r").contains("Reason: this can't be blank")
+  screen = desk.press("doctor's note\r")
+  expect screen.contains("Ann 10.00 excused* -") and screen.contains("Ann: -8 hours, now 10.00.")
+}
+
+test "work can only have its hours corrected" {
+  var desk = Desk.after(morning())
+  expect not desk.press("an\r[c").contains("refused")
+  expect desk.press("{right}\r{clear}6.5\rrain\r").contains("Ann 16.50 accepted* +6.5")
+}
+
+test "a starting figure is corrected from the list of workers" {
+  var desk = Desk.after(morning())
+  expect desk.press("2{down}c0\rmisread\r").contains("Bo: +108 hours, now 120.00.")
+}
