@@ -80,6 +80,10 @@ pub fn App.submit_form(edit self) {
 fn App.follow(edit self, change: Change) {
   if change is :start_day(_) { @show_day(@hall.today_id()) }
   if @is_on_today() { @go_to_offer(@cursor.job) }
+  if change is :set_settings(settings) and settings.charges != @hall.today.charges {
+    @notice = :done("Saved. Today has been marked, so the new charges start with the next day.")
+  }
+
   if change is :correct(_) | :correct_start(_, _, _) and @hall.adjustments.last() is some(made) {
     worker = @hall.worker(made.worker)
     @notice =

@@ -2,10 +2,10 @@
 import time { Date }
 import unicode
 import ./correction { Correction }
-import ./hall { Change }
+import ./hall { Change, Hall }
 import ./line { Job }
 import ./page { Entry }
-import ./rules { Mark }
+import ./rules { Charges, Mark, Newcomer, RefusalRule, Settings }
 import ./terms { DayId, Figure, Hours, JobId, Label, WorkerId }
 import ./words
 import ./worker { Profile }
@@ -22,6 +22,7 @@ pub data Field {
 pub type Purpose =
   | add_worker
   | edit_worker(WorkerId, is_on_leave: Bool)
+  | settings
   | start_day
   | set_date
   | add_job
@@ -37,16 +38,22 @@ pub data Mistake { message: Text }
 const usual_shift: Figure = 8
 const skills_hint = "such as: lasher, crane"
 
-pub fn add_worker() -> Form {
-  Form {
-    title: "Add a worker",
-    purpose: :add_worker,
-    fields: [
-      Field { title: "Name" },
-      Field { title: "Qualified as", hint: skills_hint },
-      Field { title: "Hours so far", hint: "0" },
-    ],
+pub fn add_worker(hall: Hall) -> Form {
+  start = words.short(hall.newcomer_start())
+  var fields: List<Field> = [
+    Field { title: "Name" },
+    Field { title: "Qualified as", hint: skills_hint },
+  ]
+  if not hall.is_being_set_up() {
+    return Form {
+      title: "Add a newcomer, who starts with {start} hours",
+      purpose: :add_worker,
+      fields,
+    }
   }
+
+  fields.push(Field { title: "Hours so far", hint: start })
+  Form { title: "Add a worker", purpose: :add_worker, fields }
 }
 
 pub fn edit_worker(id: WorkerId, profile: Profile) -> Form {
@@ -125,10 +132,57 @@ pub fn correct_start(id: WorkerId, name: Str, start: Hours) -> Form {
   }
 }
 
+pub fn settings(current: Settings) -> Form {
+  charges = current.charges
+  (rule, figure): (Size, Text) = match current.newcomer {
+    :average => (0, "")
+    :lowest => (1, "")
+    :highest => (2, "")
+    :fixed(hours) => (3, words.short(hours))
+  }
+
+  Form {
+    title: "The hall's settings",
+    purpose: :settings,
+    fields: [
+      Field { title: "Name of the hall", value: current.hall_name },
+      Field {
+        title: "Refusals charged",
+        choices: RefusalRule.all.map(each => Text(each.words)),
+        chosen: Int(charges.refusals),
+      },
+      Field {
+        title: "But not for jobs under",
+        value: words.short(charges.free_below),
+        hint: "hours",
+      },
+      yes_or_no("Absences charged", charges.absences),
+      yes_or_no("Excuses charged", charges.excuses),
+      Field {
+        title: "Newcomers start at",
+        choices: ["average", "lowest", "highest", "fixed"],
+        chosen: rule,
+      },
+      Field { title: "Fixed figure", value: figure, hint: "0, if fixed is chosen" },
+    ],
+  }
+}
+
+fn yes_or_no(title: Str, is_yes: Bool) -> Field {
+  Field { title, choices: ["no", "yes"], chosen: if is_yes { 1 } else { 0 } }
+}
+
 // Fails with a Mistake that names the first field that's wrong.
 pub fn Form.change(self) -> Change {
   match @purpose {
-    :add_worker => :add_worker(@profile(is_on_leave: false), @fields[2].optional_figure())
+    :add_worker => {
+      profile = @profile(is_on_leave: false)
+      :add_worker(
+        profile,
+        if @fields.get(2) is some(field) { field.optional_figure() } else { none },
+      )
+    }
+    :settings => :set_settings(@settings())
     :edit_worker(id, is_on_leave) => :edit_worker(id, @profile(is_on_leave))
     :start_day => :start_day(@fields[0].date())
     :set_date => :set_date(@fields[0].date())
@@ -157,6 +211,20 @@ fn Form.job(self) -> Job {
     hours: @fields[2].optional_figure() else usual_shift,
     places: @fields[3].optional_count() else 1,
   }
+}
+
+fn Form.settings(self) -> Settings {
+  hall_name = @fields[0].label()
+  charges = Charges {
+    refusals: RefusalRule.all[@fields[1].chosen],
+    free_below: @fields[2].optional_figure() else 0,
+    absences: @fields[3].chosen == 1,
+    excuses: @fields[4].chosen == 1,
+  }
+
+  figure = @fields[6].optional_figure() else 0
+  newcomers: [Newcomer; 4] = [:average, :lowest, :highest, :fixed(figure)]
+  Settings { hall_name, charges, newcomer: newcomers[@fields[5].chosen] }
 }
 
 fn Field.answer(self) -> Str { unicode.trim(@value) }

@@ -18,7 +18,7 @@ pub fn show(edit app: App) {
 fn dialog(edit form: Form) -> Outcome {
   var outcome = Outcome.open
   title = copy form.title
-  ui.dialog(title, title, width: :fixed(70), () => ui.column(padding: (1, 1), () => {
+  ui.dialog(title, title, width: :fixed(72), () => ui.column(padding: (1, 1), () => {
     for at in 0..form.fields.size {
       if not field_row(edit form.fields[at]) { continue }
       if form.fields.get(at + 1) is some(next) {
@@ -29,11 +29,15 @@ fn dialog(edit form: Form) -> Outcome {
     }
 
     ui.label("")
+    arrows = if form.fields.any(field => field.choices.size > 1) { " ←→ choose." } else { "" }
     if not form.problem.is_empty() {
       ui.text(form.problem, style: Style { color: :red, bold: true })
     }
 
-    ui.label("Enter goes on, and saves at the last line. Esc cancels.", style: Style { dim: true })
+    ui.label("Enter goes on, and saves at the last line.{arrows} Esc cancels.", style: Style {
+      dim: true,
+    })
+
     if ui.is_pressed(:escape) { outcome = :canceled }
   }))
 

@@ -6,10 +6,11 @@ import unicode
 import ./card { Card, keeps_past_work }
 import ./correction { Adjustment, Correction }
 import ./line { Job, can_be_offered, has_priority }
+import ./newcomer
 import ./page { Entry, same_work }
 import ./refusal { Refusal }
-import ./rules { Charges, Mark }
-import ./terms { DayId, Figure, JobId, Label, Since, WorkerId }
+import ./rules { Charges, Mark, Settings }
+import ./terms { DayId, Figure, Hours, JobId, Label, Since, WorkerId }
 import ./worker { Profile, Worker }
 
 pub data Day {
@@ -21,6 +22,7 @@ pub data Day {
 }
 
 pub type Hall {
+  pub readonly settings: Settings = Settings {},
   pub readonly workers: List<Worker> = [],
   pub readonly closed_days: List<Day> = [],
   // The open day, which is the only one on which work is given out.
@@ -32,6 +34,7 @@ pub type Hall {
 pub type Change =
   | start_day(Date)
   | set_date(Date)
+  | set_settings(Settings)
   | add_worker(profile: Profile, carried_over: Figure?)
   | edit_worker(worker: WorkerId, profile: Profile)
   | add_job(Job)
@@ -110,6 +113,7 @@ pub fn Hall.apply(edit self, change: Change) {
   match change {
     :start_day(date) => @start_day(date)
     :set_date(date) => @set_date(date)
+    :set_settings(settings) => @settings = settings
     :add_worker(profile, carried_over) => @add_worker(profile, carried_over)
     :edit_worker(id, profile) => @edit_worker(id, profile)
     :add_job(job) => @today.jobs.push(job)
@@ -121,6 +125,8 @@ pub fn Hall.apply(edit self, change: Change) {
     :correct_start(worker, start, reason) => @correct_start(worker, start, reason)
   }
 
+  // Everyone is charged by the same settings for a day, so they're fixed by its first mark.
+  if @today.marked.is_empty() { @today.charges = @settings.charges }
   @turn += 1
 }
 
@@ -163,9 +169,22 @@ fn Hall.find_name(self, name: Str) -> WorkerId? {
   WorkerId(try @workers.find_where(worker => unicode.name_key(worker.profile.name) == key))
 }
 
+// Until the first mark, workers may bring their hours over from the hall's old board.
+pub fn Hall.is_being_set_up(self) -> Bool {
+  @today.marked.is_empty() and @closed_days.all(day => day.marked.is_empty())
+}
+
+pub fn Hall.newcomer_start(self) -> Hours {
+  others =
+    @workers.filter_map(worker => if worker.profile.is_on_leave { none } else { worker.card.hours })
+  newcomer.start(@settings.newcomer, others)
+}
+
 fn Hall.add_worker(edit self, profile: Profile, carried_over: Figure?) {
   if @find_name(profile.name) is not none { fail Refusal.name_taken }
-  @workers.push(Worker { profile, card: Card.new(carried_over else 0, @now()) })
+  if carried_over is not none and not @is_being_set_up() { fail Refusal.too_late_to_carry_over }
+  start: Hours = carried_over else @newcomer_start()
+  @workers.push(Worker { profile, card: Card.new(start, @now()) })
 }
 
 fn Hall.edit_worker(edit self, id: WorkerId, profile: Profile) {

@@ -1,3 +1,4 @@
+import ./rules { Newcomer }
 import ./samples {
   all_hours, ann, bo, crane, cy, fix, hall_after, january, joins, lashing, morning, two_jobs,
 }
@@ -132,4 +133,39 @@ test "a starting figure is corrected without touching the entries" {
   var hall = next_morning()
   hall.apply(:correct_start(ann, 100, "misread"))
   expect all_hours(hall) == [108, 20, 20] and hall.adjustments[0].amount == 90
+}
+
+test "a newcomer starts by the settings, leaving out those on leave, and is last among equals" {
+  (newcomer, start): (Newcomer, Hours) =
+    each((:average, 15), (:lowest, 12), (:highest, 18), (:fixed(3), 3))
+  var hall = hall_after(
+    morning() + [
+      :mark(ann, lashing, :accepted),
+      :edit_worker(cy, Profile { name: "Cy", is_on_leave: true }),
+      :set_settings(Settings { newcomer }),
+    ]
+  )
+  expect hall.apply(joins("Di", 0)) fails Refusal.too_late_to_carry_over
+  hall.apply(joins("Di"))
+  expect all_hours(hall) == [18, 12, 14, start]
+  expect hall.offer(lashing) == if start < 12 { WorkerId(3) } else { bo }
+}
+
+const lenient = Settings { charges: Charges { refusals: :free, absences: false } }
+
+test "new charges apply at once if nothing is marked, and otherwise from the next day" {
+  refuses = Change.mark(ann, lashing, :refused)
+  expect all_hours(hall_after(morning() + [:set_settings(lenient), refuses])) == [10, 12, 14]
+
+  var hall = hall_after(morning() + [refuses, :set_settings(lenient), :mark(bo, lashing, :refused)])
+  expect all_hours(hall) == [18, 20, 14]
+  hall.apply(:start_day(january(7)))
+  expect hall.today.charges == lenient.charges
+}
+
+test "a correction is charged by the settings of its own day" {
+  var hall = next_morning()
+  hall.apply(:set_settings(lenient))
+  hall.apply(fix(cy, crane, :absent, 7))
+  expect all_hours(hall) == [18, 20, 21]
 }

@@ -5,6 +5,7 @@ import ./line { Obstacle }
 pub type Refusal =
   | no_such_entry
   | name_taken
+  | too_late_to_carry_over
   | date_not_after(Date)
   | job_already_offered
   | already_sent(Size)
@@ -22,6 +23,7 @@ pub fn Refusal.message(self) -> Text {
   match self {
     :no_such_entry => "There's no such entry."
     :name_taken => "Another worker has that name. Add an initial or a book number."
+    :too_late_to_carry_over => "A newcomer starts with the figure that the settings give."
     :date_not_after(date) => "The date has to be after {date}."
     :job_already_offered => "This job has been offered, so its hours and qualifications are fixed."
     :already_sent(count) => "This job already has {count.with_noun("worker", "workers")}."

@@ -31,7 +31,8 @@ pub fn show(edit app: App, calendar_date: Date) {
     app.show_day(app.hall.today_id())
   }
 
-  if ui.is_pressed(:char('w'), help: "add worker") { app.form = form.add_worker() }
+  if ui.is_pressed(:char('w'), help: "add worker") { app.form = form.add_worker(app.hall) }
+  if ui.is_pressed(:char('s'), help: "settings") { app.form = form.settings(app.hall.settings) }
   if ui.is_pressed(:char('q'), help: "quit") { ui.quit() }
   notice_line(app)
   ui.key_help()
@@ -40,7 +41,8 @@ pub fn show(edit app: App, calendar_date: Date) {
 
 fn title_bar(edit app: App) {
   ui.row(gap: 1, () => {
-    ui.label(words.long_date(app.hall.day(app.day).date), Style { bold: true }, width: :fill)
+    date = words.long_date(app.hall.day(app.day).date)
+    ui.label("{date} - {app.hall.settings.hall_name}", Style { bold: true }, width: :fill)
     for screen in Screen.all {
       ui.label(" {screen.key} {screen.title} ", Style { reverse: screen == app.screen })
       if ui.is_pressed(:char(screen.key)) { app.screen = screen }

@@ -2,11 +2,13 @@
 import system { FakeDisk }
 import unicode
 import ./hall
+import ./rules { Charges, Settings }
 import ./samples { january, morning }
 
 with Fs, Disk, FileInfo, FileControl = FakeDisk.new()
 
 const down = "\x1b[B"
+const left = "\x1b[D"
 const right = "\x1b[C"
 const escape = "\x1b"
 const clear = "\x15"  // Ctrl-U empties a field.
@@ -155,4 +157,22 @@ test "work can only have its hours corrected" {
 test "a starting figure is corrected from the list of workers" {
   var desk = Desk.after(morning())
   expect desk.press("2{down}c0\rmisread\r").contains("Bo: +108 hours, now 120.00.")
+}
+
+test "each setting can be changed, and the form opens on what was saved" {
+  var desk = Desk.after(morning())
+  expect desk.press(
+    "s{clear}Local 9\r{right}\r{clear}4\r{left}\r{right}\r{right}{right}{right}\r40\r"
+  ).contains("- Local 9")
+  charges = Charges { refusals: :all_count, free_below: 4, absences: false, excuses: true }
+  wanted = Settings { hall_name: "Local 9", charges, newcomer: :fixed(40) }
+  expect desk.app.hall.settings == wanted
+  expect desk.press("s\r\r\r\r\r\r\r").contains("Saved.") and desk.app.hall.settings == wanted
+}
+
+test "once work has been marked, the settings decide a newcomer's hours and new charges wait" {
+  var desk = Desk.after(morning())
+  expect desk.press("aw").contains("starts with 14.67 hours")
+  expect desk.press("Di\r\r").contains("Di 14.67 #3 unqualified")
+  expect desk.press("s\r{right}\r\r\r\r\r\r").contains("start with the next day")
 }
