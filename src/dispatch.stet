@@ -3,7 +3,7 @@
 import ./hall { Change, Hall }
 import ./line { Obstacle }
 import ./rules { Mark }
-import ./terms { Hours, JobId, WorkerId }
+import ./terms { DayId, Hours, JobId, WorkerId }
 import ./words
 
 // A worker who was further up the line, with their hours and the reason as they were then.
@@ -15,6 +15,7 @@ pub data Answer {
   mark: Mark,
   is_early: Bool,
   hours_before: Hours,
+  waiting_since: DayId,
   charge: Hours,
   // The next in line, if they had the same hours and lost on the wait.
   tied_with: WorkerId?,
@@ -58,9 +59,20 @@ fn Dispatch.watch_mark(edit self, worker: WorkerId, job: JobId, mark: Mark) {
   for pass in passed { @listed.add((job, pass.worker, pass.obstacle)) }
 
   hours_before = @hall.worker(worker).card.hours
+  waiting_since = @hall.worker(worker).card.waiting_since.day
   @apply(:mark(worker, job, mark))
   charge = @hall.worker(worker).card.hours - hours_before
-  @answers.push(Answer { worker, job, mark, is_early, hours_before, charge, tied_with, passed })
+  @answers.push(Answer {
+    worker,
+    job,
+    mark,
+    is_early,
+    hours_before,
+    waiting_since,
+    charge,
+    tied_with,
+    passed,
+  })
 }
 
 fn Dispatch.watch_take_back(edit self) {

@@ -32,6 +32,7 @@ pub fn obstacle(worker: Worker, id: JobId, job: Job) -> Obstacle? {
   today = worker.card.today
   if today.find(id) is some(at) { return :answered(today.entries[at].mark) }
   if worker.profile.is_on_leave { return :on_leave }
+  if not job.skills.all(skill => worker.profile.skills.has(skill)) { return :unqualified }
   if today.entries.last() is some(latest) and not latest.is_back {
     match latest.mark {
       :accepted => return :working(latest.job)
@@ -41,7 +42,7 @@ pub fn obstacle(worker: Worker, id: JobId, job: Job) -> Obstacle? {
     }
   }
 
-  if job.skills.all(skill => worker.profile.skills.has(skill)) { none } else { :unqualified }
+  none
 }
 
 // The lower this is, the sooner the worker is asked. No two workers have the same turn.

@@ -1,0 +1,207 @@
+// The printable sheet that explains a day's dispatch to the members. It's plain text.
+import unicode
+import unicode/wrapping
+import ./correction { Adjustment }
+import ./dispatch { Answer, Dispatch, Pass }
+import ./hall { Hall }
+import ./rules { Charges, Newcomer }
+import ./terms { Hours, JobId, WorkerId }
+import ./words { short, signed }
+import ./line
+
+const page_width = 78
+const max_name_width = 22
+const hours_width = 9
+const order_rule = "Each job is offered to the available, qualified worker with the fewest hours."
+const tie_rule = "A tie goes to whoever has waited longest since their last job."
+
+type Writer {
+  name_width: Int,
+  lines: List<Text> = [],
+  // Everyone who has been shown as passed over so far.
+  passed: Set<WorkerId> = Set(),
+}
+
+// `current` is the hall as it is now, which may have corrected this day since.
+pub fn lines(day: Dispatch, current: Hall) -> List<Text> {
+  then = day.hall
+  widest = then.workers.map(worker => unicode.display_width(worker.profile.name)).max() else 0
+  var out = Writer { name_width: widest.clamp("Worker".size, max_name_width) }
+
+  out.paragraph("{then.settings.hall_name}: dispatch for {words.long_date(then.today.date)}")
+  out.lines.push("=".repeat(page_width))
+  out.paragraph("{order_rule} {tie_rule}")
+  out.paragraph(
+    "{charging(then.today.charges)} A newcomer starts with {starting(then.settings.newcomer)}."
+  )
+  for at in 0..then.today.jobs.size { out.job(day, JobId(at)) }
+
+  out.list("Marks that were taken back", day.taken_back.map(answer => {
+    "{then.worker(answer.worker).profile.name}, {answer.mark.name} for {then.job(answer.job).title}."
+  }))
+
+  id = then.today_id()
+  made = then.adjustments.filter(each => each.made_on == id)
+  out.list("Corrections made on this day", made.map(each => correction_text(then, each)))
+  out.standings(day)
+  later = current.adjustments.filter(each => {
+    each.made_on > id and each.subject is :entry(about, _, _, _) and about == id
+  })
+
+  out.list("Later corrections to this day, which aren't in the figures above", later.map(each => {
+    "On {current.day(each.made_on).date}, {correction_text(current, each)}"
+  }))
+
+  out.lines
+}
+
+fn charging(charges: Charges) -> Text {
+  long_enough = if charges.free_below > 0 {
+    " of a job of {short(charges.free_below)} hours or more"
+  } else {
+    ""
+  }
+
+  var charged = List<Text>()
+  match charges.refusals {
+    :free => {}
+    :first => charged.push("the day's first refusal{long_enough}")
+    :all_count => charged.push("every refusal{long_enough}")
+  }
+
+  if charges.absences { charged.push("an absence") }
+  if charges.excuses { charged.push("an excuse") }
+  if charged.is_empty() { return "Only work is charged." }
+  "These count as the job's hours too: {charged.join(", ")}."
+}
+
+fn starting(rule: Newcomer) -> Text {
+  match rule {
+    :average => "the hall's average"
+    :lowest => "the hall's lowest hours"
+    :highest => "the hall's highest hours"
+    :fixed(figure) => "{short(figure)} hours"
+  }
+}
+
+fn Writer.job(edit self, day: Dispatch, id: JobId) {
+  then = day.hall
+  job = then.job(id)
+  answers = day.answers.filter(answer => answer.job == id)
+  if job.places == 0 and answers.is_empty() { return }
+
+  needs = if job.skills.is_empty() { "" } else { ", needs {job.skills.join(", ")}" }
+  progress = if job.places == 0 { "called off" } else { "{then.filled(id)} of {job.places} sent" }
+  @heading("{job.title} ({short(job.hours)} hours{needs}): {progress}")
+  @row("Worker", ["Hours"], "What happened")
+  for answer in answers {
+    @passes(then, answer.passed)
+    @worker_row(then, answer.worker, answer.hours_before, answer_text(then, answer))
+  }
+
+  if then.is_full(id) {
+    return @paragraph("Nobody further down the line was reached.")
+  }
+
+  @passes(then, day.passed_over(id))
+  next = then.offer(id) else return @paragraph("Nobody else could be offered this job.")
+  @worker_row(then, next, then.worker(next).card.hours, "Next in line. No answer was entered.")
+}
+
+fn Writer.passes(edit self, then: Hall, passed: [Pass]) {
+  for pass in passed {
+    @worker_row(then, pass.worker, pass.hours, "Passed over: {pass.reason}.")
+    @passed.add(pass.worker)
+  }
+}
+
+fn answer_text(then: Hall, answer: Answer) -> Text {
+  what = match answer.mark {
+    :accepted => "SENT"
+    :refused => "Refused"
+    :absent => "Absent"
+    :excused => "Excused"
+  }
+
+  early = if answer.is_early { " in advance" } else { "" }
+  charge = if answer.charge == 0 { "not charged" } else { "charged {short(answer.charge)}" }
+  other = answer.tied_with else return "{what}{early}, {charge}."
+  tie = "Tied with {then.worker(other).profile.name}, but had waited longer"
+  "{what}, {charge}. {tie} (since {then.day(answer.waiting_since).date})."
+}
+
+pub fn correction_text(hall: Hall, adjustment: Adjustment) -> Text {
+  what = match adjustment.subject {
+    :start(was, now) => "starting figure, from {short(was)} to {short(now)}"
+    :entry(id, job, was, now) => {
+      day = hall.day(id)
+      change = "from {was.0.name} ({short(was.1)}h) to {now.0.name} ({short(now.1)}h)"
+      "{day.jobs[Int(job)].title} on {day.date}, {change}"
+    }
+  }
+
+  name = hall.worker(adjustment.worker).profile.name
+  "{name}: {what}. Hours {signed(adjustment.amount)}. Reason: {adjustment.reason}"
+}
+
+// Everyone is here, so that each member can find their own name.
+fn Writer.standings(edit self, day: Dispatch) {
+  @heading("The board after this dispatch, first in line at the top")
+  @row("Worker", ["Before", "After"], "This day")
+  for id in line.order(day.hall.workers) {
+    worker = day.hall.worker(id)
+    before = day.opening_hours.get(Int(id)) else worker.card.start
+    joined = if Int(id) < day.opening_hours.size { "" } else { "joined; " }
+    entries =
+      worker.card.today.entries.map(entry => "{entry.mark.name} {day.hall.job(entry.job).title}")
+    outcome = if not entries.is_empty() {
+      entries.join("; ")
+    } else if worker.profile.is_on_leave {
+      "on leave"
+    } else if @passed.has(id) {
+      "passed over, as shown above"
+    } else {
+      "not reached; waiting since {day.hall.day(worker.card.waiting_since.day).date}"
+    }
+
+    @row(worker.profile.name, ["{before}", "{worker.card.hours}"], joined + outcome)
+  }
+}
+
+fn wrap(text: Str, width: Int) -> List<Text> {
+  wrapping.at_spaces(text, F64(width), word => F64(unicode.display_width(word)))
+}
+
+fn Writer.paragraph(edit self, text: Str) { @lines.append(wrap(text, page_width)) }
+
+fn Writer.heading(edit self, title: Str) {
+  @lines.push("")
+  @paragraph(title)
+  @lines.push("-".repeat(page_width))
+}
+
+// Writes `text` after `margin`, and indents the rest of its lines to match.
+fn Writer.hanging(edit self, margin: Str, text: Str) {
+  indent = unicode.display_width(margin)
+  for at, part in wrap(text, page_width - indent) {
+    @lines.push(if at == 0 { "{margin}{part}" } else { " ".repeat(indent) + part })
+  }
+}
+
+fn Writer.list(edit self, title: Str, items: [Text]) {
+  if not items.is_empty() { @heading(title) }
+  for item in items { @hanging("- ", item) }
+}
+
+// A name is never cut short. One that's too long for its column gets a line of its own.
+fn Writer.row(edit self, name: Str, figures: [Text], text: Str) {
+  fits = unicode.display_width(name) <= @name_width
+  if not fits { @paragraph(name) }
+  var margin = unicode.pad_end(if fits { name } else { "" }, @name_width)
+  for figure in figures { margin.add(" " + figure.pad_start(hours_width - 1)) }
+  @hanging("{margin}  ", text)
+}
+
+fn Writer.worker_row(edit self, then: Hall, id: WorkerId, hours: Hours, text: Str) {
+  @row(then.worker(id).profile.name, ["{hours}"], text)
+}

@@ -1,0 +1,86 @@
+import ./hall { Change }
+import ./samples { ann, bo, crane, cy, fix, hall_after, january, joins, lashing, morning }
+
+fn sheet_for(changes: [Change], later: [Change] = []) -> Text {
+  current = hall_after(morning() + changes + later)
+  lines(dispatch.of(hall_after(morning()), changes), current).join("\n")
+}
+
+test "a whole sheet" {
+  text = sheet_for(
+    [
+      joins("Di", 12),
+      joins("Ed", 50),
+      :mark(ann, lashing, :accepted),
+      :mark(cy, crane, :accepted),
+      :take_back,
+      :mark(cy, crane, :refused),
+      :mark(bo, lashing, :accepted),
+      fix(cy, crane, :excused, 6),
+    ],
+    [:start_day(january(7)), fix(ann, lashing, :accepted, 5)],
+  )
+  expect text == """
+    Hiring Hall: dispatch for Wednesday 6 January 2027
+    ==============================================================================
+    Each job is offered to the available, qualified worker with the fewest hours.
+    A tie goes to whoever has waited longest since their last job.
+    These count as the job's hours too: the day's first refusal, an absence. A
+    newcomer starts with the hall's average.
+
+    Lashing (8 hours): 2 of 2 sent
+    ------------------------------------------------------------------------------
+    Worker    Hours  What happened
+    Ann       10.00  SENT, charged 8.
+    Bo        12.00  SENT, charged 8. Tied with Di, but had waited longer (since
+                     2027-01-06).
+    Nobody further down the line was reached.
+
+    Gantry (6 hours, needs crane): 0 of 1 sent
+    ------------------------------------------------------------------------------
+    Worker    Hours  What happened
+    Bo        12.00  Passed over: not qualified (needs crane).
+    Di        12.00  Passed over: not qualified (needs crane).
+    Cy        14.00  Refused, charged 6.
+    Ann       18.00  Passed over: already sent to Lashing.
+    Ed        50.00  Passed over: not qualified (needs crane).
+    Nobody else could be offered this job.
+
+    Marks that were taken back
+    ------------------------------------------------------------------------------
+    - Cy, accepted for Gantry.
+
+    Corrections made on this day
+    ------------------------------------------------------------------------------
+    - Cy: Gantry on 2027-01-06, from refused (6h) to excused (6h). Hours -6.
+      Reason: ticket 7
+
+    The board after this dispatch, first in line at the top
+    ------------------------------------------------------------------------------
+    Worker   Before    After  This day
+    Di        12.00    12.00  joined; passed over, as shown above
+    Cy        14.00    14.00  excused Gantry
+    Ann       10.00    18.00  accepted Lashing
+    Bo        12.00    20.00  accepted Lashing
+    Ed        50.00    50.00  joined; passed over, as shown above
+
+    Later corrections to this day, which aren't in the figures above
+    ------------------------------------------------------------------------------
+    - On 2027-01-07, Ann: Lashing on 2027-01-06, from accepted (8h) to accepted
+      (5h). Hours -3. Reason: ticket 7
+    """
+}
+
+test "an open job shows who is next, and the others are shown as not reached" {
+  text = sheet_for([:mark(bo, lashing, :excused)])
+  expect text.contains(
+    "Bo        12.00  Excused in advance, not charged.\nAnn       10.00  Next in line."
+  )
+  expect text.contains("Cy        14.00    14.00  not reached; waiting since 2027-01-06")
+}
+
+test "a long name is kept whole, and still fits the page" {
+  name = "Wolfeschlegelsteinhausenbergerdorff, Hubert Blaine"
+  text = sheet_for([joins(name, 0), :mark(WorkerId(3), lashing, :accepted)])
+  expect text.contains("{name}\n") and text.lines().all(row => row.size <= page_width)
+}
