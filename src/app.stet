@@ -1,11 +1,14 @@
 // The state of the interface, and the one path by which it changes the hall.
+import io
 import time { Date }
 import ./board { Cursor }
+import ./dispatch
 import ./form { Form }
 import ./hall { Change, Hall }
 import ./journal { Journal }
 import ./refusal { Refusal }
 import ./rules { Mark }
+import ./sheet
 import ./terms { DayId, JobId, WorkerId }
 import ./words
 
@@ -19,6 +22,8 @@ pub type App {
   pub form: Form? = none,
   // The selected row of the list of workers.
   pub roster_row: Size = 0,
+  // The sheet for `day`, if it has been written since the last change.
+  sheet_lines: List<Text>? = none,
   // What came of the last key.
   pub notice: Notice = :nothing,
 }
@@ -26,6 +31,7 @@ pub type App {
 pub table Screen | key: Char | title: Str {
   board          | '1'       | "Board"
   workers        | '2'       | "Workers"
+  sheet          | '3'       | "Sheet"
 }
 
 pub type Notice = nothing | done(Text) | problem(Text)
@@ -53,6 +59,7 @@ pub fn App.submit(edit self, change: Change, done: Str) -> Bool {
     return false
   }
 
+  @sheet_lines = none
   @notice = :done(done)
   true
 }
@@ -97,6 +104,7 @@ pub fn App.is_on_today(self) -> Bool { @day == @hall.today_id() }
 pub fn App.show_day(edit self, day: DayId) {
   if not DayId(0) <= day <= @hall.today_id() { return }
   @day = day
+  @sheet_lines = none
   @cursor = Cursor {}
   if @is_on_today() { @go_to_offer(JobId(0)) }
 }
@@ -131,4 +139,23 @@ pub fn App.toggle_back(edit self, id: WorkerId) {
   was_back = worker.card.today.entries.last() is some(latest) and latest.is_back
   state = if was_back { "out of" } else { "back in" }
   _ = @submit(:set_back(id, not was_back), "{worker.profile.name} is {state} the hall.")
+}
+
+// The sheet for the day that's being looked at.
+pub fn App.sheet(edit self) -> List<Text> {
+  if @sheet_lines is some(lines) { return lines }
+  (first, end) = @journal.span_of(@day)
+  lines = sheet.lines(dispatch.of(@hall_after(first), @journal.changes[first..end]), @hall)
+  @sheet_lines = lines
+  lines
+}
+
+pub fn App.save_sheet(edit self) {
+  path: Path = "{@journal.folder}/sheet-{@hall.day(@day).date}.txt"
+  io.save(path, @sheet().join("\n") + "\n") catch e {
+    @notice = :problem("The sheet wasn't saved: {e}")
+    return
+  }
+
+  @notice = :done("The sheet is ready to print, in {path.display()}")
 }

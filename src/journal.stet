@@ -4,6 +4,7 @@ import io
 import json
 import time { Date }
 import ./hall { Change, Hall }
+import ./terms { DayId }
 
 pub type Journal {
   pub readonly folder: Path,
@@ -74,6 +75,16 @@ pub fn Journal.replay(self, count: Size) -> Hall {
   }
 
   hall
+}
+
+// The positions of a day's changes, after the one that started it.
+pub fn Journal.span_of(self, day: DayId) -> (Size, Size) {
+  var starts = List<Size>()
+  for at, change in @changes {
+    if change is :start_day(_) { starts.push(at) }
+  }
+
+  (starts[Int(day)] + 1, starts.get(Int(day) + 1) else @changes.size)
 }
 
 // Once this returns, the change will survive a power cut.

@@ -8,6 +8,7 @@ import ./board_view
 import ./form
 import ./form_view
 import ./roster_view
+import ./sheet_view
 import ./words
 
 pub fn show(edit app: App, calendar_date: Date) {
@@ -20,13 +21,12 @@ pub fn show(edit app: App, calendar_date: Date) {
   title_bar(edit app)
   day_warning(app, calendar_date)
   match app.screen {
-    :board => {
-      board_view.show(edit app, calendar_date)
-      history_keys(edit app)
-    }
+    :board => board_view.show(edit app, calendar_date)
     :workers => roster_view.show(edit app)
+    :sheet => sheet_view.show(edit app)
   }
 
+  if app.screen is not :workers { day_keys(edit app) }
   if not app.is_on_today() and ui.is_pressed(:char('t'), help: "open day") {
     app.show_day(app.hall.today_id())
   }
@@ -62,7 +62,8 @@ fn day_warning(app: App, calendar_date: Date) {
   }
 }
 
-fn history_keys(edit app: App) {
+fn day_keys(edit app: App) {
+  if ui.is_pressed(:char('p'), help: "print") { app.save_sheet() }
   if ui.is_pressed(:char('['), help: "earlier") { app.show_day(app.day - 1) }
   if ui.is_pressed(:char(']'), help: "later") { app.show_day(app.day + 1) }
 }

@@ -176,3 +176,15 @@ test "once work has been marked, the settings decide a newcomer's hours and new 
   expect desk.press("Di\r\r").contains("Di 14.67 #3 unqualified")
   expect desk.press("s\r{right}\r\r\r\r\r\r").contains("start with the next day")
 }
+
+test "the sheet follows the board, and each day's can be saved for printing" {
+  var desk = Desk.after(morning())
+  expect desk.press("3").contains("Ann 10.00 Next in line")
+  expect desk.press("1r3").contains("Ann 10.00 Refused, charged 8.")
+  expect not desk.press("1n\r3").contains("Refused")
+  expect desk.press("[p").contains("ready to print, in hall/sheet-2027-01-06.txt")
+  expect Fs.files["hall/sheet-2027-01-06.txt"].contains("Refused, charged 8.")
+
+  Fs.free_bytes = 0
+  expect desk.press("]p").contains("The sheet wasn't saved")
+}
