@@ -20,8 +20,9 @@ pub type App {
   pub readonly day: DayId,
   pub cursor: Cursor = Cursor {},
   pub form: Form? = none,
-  // The selected row of the list of workers.
-  pub roster_row: Size = 0,
+  // Who is selected in the list of workers.
+  pub roster_worker: WorkerId = WorkerId(0),
+  pub open_card: WorkerId? = none,
   // The sheet for `day`, if it has been written since the last change.
   sheet_lines: List<Text>? = none,
   // What came of the last key.
@@ -85,6 +86,7 @@ pub fn App.submit_form(edit self) {
 
 // Shows what a form's change has come to.
 fn App.follow(edit self, change: Change) {
+  if change is :add_worker(_, _) { @roster_worker = WorkerId(@hall.workers.size - 1) }
   if change is :start_day(_) { @show_day(@hall.today_id()) }
   if @is_on_today() { @go_to_offer(@cursor.job) }
   if change is :set_settings(settings) and settings.charges != @hall.today.charges {

@@ -39,7 +39,7 @@ pub fn show(edit app: App, calendar_date: Date) {
     if ui.is_pressed(key) { app.cursor = shown.moved(app.cursor, down, right) }
   }
 
-  if selected is some(cursor) { correction_key(edit app, cursor) }
+  if selected is some(cursor) { record_keys(edit app, cursor) }
   if app.is_on_today() {
     if selected is some(cursor) { cell_keys(edit app, cursor) }
     job_keys(edit app, shown.columns.get(shown.position(app.cursor).1))
@@ -47,7 +47,9 @@ pub fn show(edit app: App, calendar_date: Date) {
   }
 }
 
-fn correction_key(edit app: App, cursor: Cursor) {
+// These work on closed days too.
+fn record_keys(edit app: App, cursor: Cursor) {
+  if ui.is_pressed(:char('h'), help: "history") { app.open_card = cursor.worker }
   worker = app.hall.worker(cursor.worker)
   entry = worker.card.entry(app.day, cursor.job) else return
   if ui.is_pressed(:char('c'), help: "correct") {

@@ -1,4 +1,5 @@
 // The list of the hall's workers.
+import unicode
 import extra/term_ui as ui
 import extra/tui { Style }
 import ./app { App }
@@ -13,20 +14,22 @@ const columns = [
 ]
 
 pub fn show(edit app: App) {
-  if app.hall.workers.is_empty() {
+  workers = app.hall.workers
+  if workers.is_empty() {
     ui.text("There are no workers yet. Press w to add one.")
-    ui.spacer()
-  } else {
-    app.roster_row = ui.table_list(
-      "workers",
-      columns,
-      app.hall.workers.size,
-      app.roster_row,
-      (row, column) => cell(app.hall.workers[row], column),
-    )
+    return ui.spacer()
   }
 
-  if app.roster_row < app.hall.workers.size { worker_keys(edit app, WorkerId(app.roster_row)) }
+  by_name = List
+    .filled_by(workers.size, at => WorkerId(at))
+    .sorted_by(id => unicode.name_key(workers[Int(id)].profile.name))
+  was = by_name.find(app.roster_worker) else panic("workers are never removed")
+  selected = ui.table_list("workers", columns, by_name.size, was, (row, column) => {
+    cell(workers[Int(by_name[row])], column)
+  })
+
+  app.roster_worker = by_name[selected]
+  worker_keys(edit app, by_name[selected])
 }
 
 fn cell(worker: Worker, column: Size) {
@@ -42,6 +45,7 @@ fn cell(worker: Worker, column: Size) {
 fn worker_keys(edit app: App, id: WorkerId) {
   profile = app.hall.worker(id).profile
   if ui.is_pressed(:enter, help: "edit") { app.form = form.edit_worker(id, profile) }
+  if ui.is_pressed(:char('h'), help: "history") { app.open_card = id }
   if ui.is_pressed(:char('c'), help: "correct start") {
     app.form = form.correct_start(id, profile.name, app.hall.worker(id).card.start)
   }

@@ -5,6 +5,7 @@ import extra/term_ui as ui
 import extra/tui { Style }
 import ./app { App, Screen }
 import ./board_view
+import ./card_view
 import ./form
 import ./form_view
 import ./roster_view
@@ -36,6 +37,7 @@ pub fn show(edit app: App, calendar_date: Date) {
   if ui.is_pressed(:char('q'), help: "quit") { ui.quit() }
   notice_line(app)
   ui.key_help()
+  card_view.show(edit app)
   form_view.show(edit app)
 }
 

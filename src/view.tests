@@ -57,7 +57,7 @@ test "two workers can't have the same name" {
   var desk = Desk.new()
   expect desk.press("2wÉva\r\r\rw éVA\r\r\r").contains("Another worker has that name")
   _ = desk.press(escape)
-  expect desk.press("wZoe\r\r\r{down}\r{clear}éva\r\r").contains("Another worker has that name")
+  expect desk.press("wZoe\r\r\r\r{clear}éva\r\r").contains("Another worker has that name")
 }
 
 test "a worker is edited, and goes on leave and comes back" {
@@ -187,4 +187,17 @@ test "the sheet follows the board, and each day's can be saved for printing" {
 
   Fs.free_bytes = 0
   expect desk.press("]p").contains("The sheet wasn't saved")
+}
+
+test "a worker's history shows how their hours add up" {
+  var desk = Desk.after(morning())
+  screen = desk.press("an\r[c\r{clear}6\rrain\rh")
+  expect screen.contains("Ann: 16.00 hours") and screen.contains("10.00 starting figure")
+  expect screen.contains("2027-01-06 +6 accepted Lashing") and screen.contains("Reason: rain")
+  expect not desk.press(escape).contains("starting figure")
+}
+
+test "workers are listed by name, and a new one is selected" {
+  var desk = Desk.after(morning())
+  expect desk.press("2wbea\r\r\rl").contains("Ann 10.00 crane\nbea (on leave) 12.00\nBo 12.00")
 }
