@@ -201,3 +201,18 @@ test "workers are listed by name, and a new one is selected" {
   var desk = Desk.after(morning())
   expect desk.press("2wbea\r\r\rl").contains("Ann 10.00 crane\nbea (on leave) 12.00\nBo 12.00")
 }
+
+test "whatever keys are pressed, the board is what has been saved" (choices: List<u8>) {
+  set_time_limit(120s)
+  var desk = Desk.after(morning())
+  _ = desk.frame()
+  for choice in choices {
+    events = desk.session.active_events().filter(event => event is not :key(:char('q'), _))
+    desk.session.send_event(events[choice % events.size])
+    _ = desk.frame()
+  }
+
+  saved = desk.app.journal.replay(desk.app.journal.changes.size)
+  expect saved == desk.app.hall
+  expect Fs.files["hall/journal.jsonl"].count(byte => byte == '\n') == desk.app.journal.changes.size
+}

@@ -1,0 +1,265 @@
+// Runs generated days against a slow model, which is written from the spec's words and works
+// everything out from one flat list of answers.
+import ./correction { Correction }
+import ./dispatch
+import ./hall { Change, Hall }
+import ./line { Job }
+import ./rules { Charges, Mark, RefusalRule, Settings }
+import ./samples { january }
+import ./sheet
+import ./terms { DayId, Figure, Hours, JobId, Label, WorkerId }
+import ./worker { Profile }
+
+const member_count = 5
+const job_hours: [Figure; 3] = [8, 4, 4]
+const job_places: [Size; 3] = [2, 1, 1]
+const crane_job = 2
+
+type Member = Int where 0 <= it < member_count
+type JobNumber = Int where 0 <= it < 3
+type SmallHours = Int where 0 <= it <= 8
+
+type Step =
+  | answer(JobNumber, Mark)
+  | accept(JobNumber)
+  | refuse(JobNumber)
+  | mark_anyone(Member, JobNumber, Mark)
+  | undo
+  | come_back(Member)
+  | toggle_leave(Member)
+  | correct(which: u8, Mark, SmallHours)
+  | next_day(RefusalRule, frees_short_jobs: Bool, absences: Bool, excuses: Bool)
+
+data Record {
+  day: Int,
+  who: Int,
+  job: Int,
+  mark: Mark,
+  hours: Hours,
+  was_offered: Bool,
+  // Everyone who was further up the line at the time.
+  above: List<Int>,
+  is_back: Bool = false,
+  is_corrected: Bool = false,
+}
+
+type Model {
+  records: List<Record> = [],
+  // The settings of each day so far.
+  days: List<Charges> = [Charges {}],
+  on_leave: Set<Int> = Set(),
+}
+
+fn drives_crane(who: Int) -> Bool { who % 2 == 0 }
+
+fn profile(who: Int, is_on_leave: Bool) -> Profile {
+  skills: List<Label> = if drives_crane(who) { ["crane"] } else { [] }
+  Profile { name: "Member{who}", skills, is_on_leave }
+}
+
+fn Model.today(self) -> Int { @days.size - 1 }
+
+fn Model.hours(self, who: Int) -> Hours {
+  var sum: Hours = 0, refused_on = Set<Int>()
+  for record in @records.filter(each => each.who == who) {
+    charges = @days[record.day]
+    if record.mark is :refused and record.hours >= charges.free_below {
+      is_first = refused_on.add(record.day)
+      if charges.refusals is :all_count or (charges.refusals is :first and is_first) {
+        sum += record.hours
+      }
+    }
+
+    if record.mark is :accepted or is_charged_away(charges, record.mark) { sum += record.hours }
+  }
+
+  sum
+}
+
+fn is_charged_away(charges: Charges, mark: Mark) -> Bool {
+  (mark is :absent and charges.absences) or (mark is :excused and charges.excuses)
+}
+
+fn is_free(charges: Charges, mark: Mark) -> Bool {
+  mark is :absent | :excused and not is_charged_away(charges, mark)
+}
+
+fn Model.order(self) -> List<Int> {
+  List.filled_by(member_count, who => who).sorted_by(who => {
+    last_job = @records.find_last_where(each => each.who == who and each.mark is :accepted)
+    (@hours(who), last_job else -1, who)
+  })
+}
+
+fn Model.latest_today(self, who: Int) -> Int? {
+  @records.find_last_where(each => each.who == who and each.day == @today())
+}
+
+// Those who could be asked about the job, in order.
+fn Model.line(self, job: Int) -> List<Int> {
+  answers = @records.filter(each => each.day == @today() and each.job == job)
+  if answers.count(each => each.mark is :accepted) == job_places[job] { return [] }
+  @order().filter(who => {
+    is_out = @latest_today(who) is some(at)
+      and @records[at].mark is not :refused
+      and not @records[at].is_back
+    is_qualified = job != crane_job or drives_crane(who)
+    is_qualified
+      and not is_out
+      and not @on_leave.has(who)
+      and not answers.any(each => each.who == who)
+  })
+}
+
+// Each of these returns the change for the hall, and whether it should be accepted.
+fn Model.mark(edit self, who: Int, job: Int, mark: Mark) -> (Change, Bool) {
+  waiting = @line(job)
+  was_offered = waiting.first() == who
+  is_allowed = was_offered or (waiting.has(who) and is_free(@days[@today()], mark))
+  if is_allowed {
+    order = @order()
+    above: List<Int> = if was_offered { copy order[..order.find(who) else 0] } else { [] }
+    @records.push(Record {
+      day: @today(),
+      who,
+      job,
+      mark,
+      hours: job_hours[job],
+      was_offered,
+      above,
+    })
+  }
+
+  (:mark(WorkerId(who), JobId(job), mark), is_allowed)
+}
+
+fn Model.correct(edit self, at: Int, mark: Mark, hours: Figure) -> (Change, Bool) {
+  was = copy @records[at]
+  is_allowed = (mark is :accepted) == (was.mark is :accepted)
+    and (was.was_offered or is_free(@days[was.day], mark))
+    and (mark != was.mark or hours != was.hours)
+  if is_allowed {
+    @records[at] = Record { ..was, mark, hours, is_corrected: true }
+  }
+
+  (worker, day, job) = (WorkerId(was.who), DayId(was.day), JobId(was.job))
+  (:correct(Correction { worker, day, job, mark, hours, reason: "test" }), is_allowed)
+}
+
+fn Model.undo(edit self) -> (Change, Bool) {
+  is_allowed = @records.last() is some(last) and last.day == @today() and not last.is_corrected
+  if is_allowed { _ = @records.pop() }
+  (:take_back, is_allowed)
+}
+
+fn Model.come_back(edit self, who: Int) -> (Change, Bool) {
+  change = Change.set_back(WorkerId(who), true)
+  at = @latest_today(who) else return (change, false)
+  if @records[at].mark is :refused { return (change, false) }
+  @records[at].is_back = true
+  (change, true)
+}
+
+type Trial { model: Model = Model {}, hall: Hall, opening: Hall, changes: List<Change> = [] }
+
+fn Trial.new() -> Trial {
+  var hall = Hall.new(january(1))
+  for who in 0..member_count { hall.apply(:add_worker(profile(who, false), none)) }
+  var trial = Trial { opening: hall, hall }
+  trial.open_day()
+  trial
+}
+
+fn Trial.open_day(edit self) {
+  (@opening, @changes) = (@hall, [])
+  for job in 0..3 {
+    skills: List<Label> = if job == crane_job { ["crane"] } else { [] }
+    @make(
+      (
+        :add_job(Job { title: "Job{job}", skills, hours: job_hours[job], places: job_places[job] }),
+        true,
+      )
+    )
+  }
+}
+
+fn Trial.make(edit self, attempt: (Change, Bool)) {
+  (change, is_allowed) = attempt
+  if not is_allowed {
+    expect @hall.apply(change) fails _
+    return
+  }
+
+  expect @hall.apply(change) succeeds
+  @changes.push(change)
+}
+
+fn Trial.answer(edit self, job: Int, mark: Mark) {
+  attempt = @model.mark(@model.line(job).first() else 0, job, mark)
+  @make(attempt)
+}
+
+fn Trial.next_day(edit self, charges: Charges) {
+  @check_sheet()
+  @hall.apply(:start_day(@hall.today.date.plus_days(1) else panic("it's still 2027")))
+  @hall.apply(:set_settings(Settings { charges }))
+  @model.days.push(charges)
+  @open_day()
+}
+
+fn Trial.run(edit self, step: Step) {
+  attempt: (Change, Bool) = match step {
+    :answer(job, mark) => return @answer(job, mark)
+    :accept(job) => return @answer(job, :accepted)
+    :refuse(job) => return @answer(job, :refused)
+    :next_day(refusals, frees_short_jobs, absences, excuses) => {
+      free_below: Figure = if frees_short_jobs { 5 } else { 0 }
+      return @next_day(Charges { refusals, free_below, absences, excuses })
+    }
+    :mark_anyone(who, job, mark) => @model.mark(who, job, mark)
+    :undo => @model.undo()
+    :come_back(who) => @model.come_back(who)
+    :toggle_leave(who) => {
+      if not @model.on_leave.add(who) { _ = @model.on_leave.swap_remove(who) }
+      (:edit_worker(WorkerId(who), profile(who, @model.on_leave.has(who))), true)
+    }
+    :correct(which, mark, hours) => {
+      if @model.records.is_empty() { return }
+      @model.correct(Int(which) % @model.records.size, mark, Hours(hours))
+    }
+  }
+
+  @make(attempt)
+}
+
+fn Trial.check_board(self) {
+  for who in 0..member_count { expect @hall.workers[who].card.hours == @model.hours(who) }
+  expect line.order(@hall.workers).map(id => Int(id)) == @model.order()
+  for job in 0..3 {
+    expect @hall.offer(JobId(job)).map(id => Int(id)) == @model.line(job).first()
+  }
+}
+
+// Under each job, the sheet has a line for everyone who was above someone that it was offered to.
+fn Trial.check_sheet(self) {
+  lines = sheet.lines(dispatch.of(@opening, @changes), @hall)
+  for record in @model.records.filter(each => each.day == @model.today()) {
+    first = lines.find_where(text => text.starts_with("Job{record.job} (")) else panic("no heading")
+    section = lines[first..first + (lines[first..].find("") else panic("no end"))]
+    own = section.find_last_where(text => text.starts_with("Member{record.who} "))
+      else panic("no line")
+    for who in record.above {
+      expect section[..own].any(text => text.starts_with("Member{who} "))
+    }
+  }
+}
+
+test "hours, offers, refusals and the sheet agree with the model" (steps: List<Step>) {
+  var trial = Trial.new()
+  for step in steps {
+    trial.run(step)
+    trial.check_board()
+  }
+
+  trial.check_sheet()
+}
