@@ -1,0 +1,89 @@
+#!/usr/bin/env python3
+"""Runs the built program, $PROGRAM, on years of a large hall's records, and kills it mid-morning.
+
+To try another size, pass the number of workers and the number of days.
+"""
+import datetime
+import fcntl
+import json
+import os
+import pty
+import select
+import struct
+import subprocess
+import sys
+import termios
+import time
+
+WORKERS, DAYS = map(int, sys.argv[1:] or (1000, 730))
+JOBS, PLACES = 25, 10
+COMMAND = [os.environ["PROGRAM"], "records"]
+FIRST_DATE = datetime.date(2020, 1, 1)
+
+
+def history():
+    """Yields changes in which everyone accepts, so the work goes round the hall in order."""
+    sent = 0
+    for day in range(DAYS + 1):
+        yield {"start_day": str(FIRST_DATE + datetime.timedelta(day))}
+        for worker in range(WORKERS if day == 0 else 0):
+            yield {"add_worker": [{"name": f"W{worker}"}, 0]}
+        for job in range(JOBS):
+            yield {"add_job": {"title": f"J{job}", "hours": 8, "places": PLACES}}
+        for place in range(JOBS * PLACES if day < DAYS else 0):
+            yield {"mark": [sent % WORKERS, place // PLACES, "accepted"]}
+            sent += 1
+
+
+class Window:
+    def __init__(self):
+        self.keyboard, terminal = pty.openpty()
+        fcntl.ioctl(terminal, termios.TIOCSWINSZ, struct.pack("4H", 40, 120, 0, 0))
+        self.program = subprocess.Popen(COMMAND, stdin=terminal, stdout=terminal)
+        os.close(terminal)
+
+    def press(self, keys, word):
+        """Types the keys, and waits until the word is drawn."""
+        began, output = time.monotonic(), b""
+        os.write(self.keyboard, keys.encode())
+        while word.encode() not in output:
+            assert select.select([self.keyboard], [], [], 60)[0], (word, output)
+            output += os.read(self.keyboard, 65536)
+        print(f"{keys or 'start'!r}: {time.monotonic() - began:.3f} s")
+
+    def kill(self):
+        self.program.kill()
+        self.program.wait()
+
+
+os.mkdir("records")
+with open("records/journal.jsonl", "w") as journal:
+    journal.writelines(json.dumps(change) + "\n" for change in history())
+
+window = Window()
+try:
+    window.press("", "OFFER")
+    second = subprocess.run(COMMAND, stdin=subprocess.DEVNULL, capture_output=True, timeout=60)
+    assert second.returncode == 1 and b"already open" in second.stderr, second
+    window.press("r", "marked")
+finally:
+    window.kill()
+
+window = Window()
+try:
+    window.press("", "OFFER")
+    window.press("a", "marked")
+    window.press("h", "close")
+    window.press("\x1b", "OFFER")
+    window.press("2", "Qualified")
+    window.press("3", "happened")
+    window.press("p", "ready")
+finally:
+    window.kill()
+
+with open(f"records/sheet-{FIRST_DATE + datetime.timedelta(DAYS)}.txt") as sheet:
+    rows = [line.split() for line in sheet]
+rounds, first = divmod(DAYS * JOBS * PLACES, WORKERS)
+hours = f"{rounds * 8}.00"
+assert [f"W{first}", hours, "Refused,"] in [row[:3] for row in rows]
+assert [f"W{first + 1}", hours, "SENT,"] in [row[:3] for row in rows]
