@@ -49,38 +49,38 @@ pub fn show(edit app: App, calendar_date: Date) {
 
 // These work on closed days too.
 fn record_keys(edit app: App, cursor: Cursor) {
-  if ui.is_pressed(:char('h'), help: "history") { app.open_card = cursor.worker }
+  if ui.is_pressed(:char('h')) { app.open_card = cursor.worker }
   worker = app.hall.worker(cursor.worker)
   entry = worker.card.entry(app.day, cursor.job) else return
-  if ui.is_pressed(:char('c'), help: "correct") {
+  if ui.is_pressed(:char('c')) {
     app.form = form.correct(cursor.worker, worker.profile.name, app.day, entry)
   }
 }
 
 fn job_keys(edit app: App, selected: JobId?) {
-  if ui.is_pressed(:char('j'), help: "add job") { app.form = form.add_job() }
+  if ui.is_pressed(:char('j')) { app.form = form.add_job() }
   job = selected else return
-  if ui.is_pressed(:enter, help: "edit job") { app.form = form.edit_job(job, app.hall.job(job)) }
+  if ui.is_pressed(:enter) { app.form = form.edit_job(job, app.hall.job(job)) }
 }
 
 fn day_keys(edit app: App, calendar_date: Date) {
   date = app.hall.today.date
-  if ui.is_pressed(:char('n'), help: "new day") {
+  if ui.is_pressed(:char('n')) {
     app.form =
       form.start_day(if calendar_date > date { calendar_date } else { date.plus_days(1) else date })
   }
 
-  if ui.is_pressed(:char('d'), help: "date") { app.form = form.set_date(date) }
+  if ui.is_pressed(:char('d')) { app.form = form.set_date(date) }
 }
 
 fn cell_keys(edit app: App, cursor: Cursor) {
   for (key, mark) in mark_keys {
-    if ui.is_pressed(:char(key), help: mark.name) { app.mark(cursor, mark) }
+    if ui.is_pressed(:char(key)) { app.mark(cursor, mark) }
   }
 
-  if ui.is_pressed(:char('u'), help: "undo") { app.take_back() }
-  if ui.is_pressed(:char('b'), help: "back in hall") { app.toggle_back(cursor.worker) }
-  if ui.is_pressed(:tab, help: "next offer") {
+  if ui.is_pressed(:char('u')) { app.take_back() }
+  if ui.is_pressed(:char('b')) { app.toggle_back(cursor.worker) }
+  if ui.is_pressed(:tab) {
     is_on_offer = app.hall.offer(cursor.job) == cursor.worker
     app.go_to_offer(if is_on_offer { cursor.job + 1 } else { cursor.job })
   }

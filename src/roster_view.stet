@@ -44,13 +44,13 @@ fn cell(worker: Worker, column: Size) {
 
 fn worker_keys(edit app: App, id: WorkerId) {
   profile = app.hall.worker(id).profile
-  if ui.is_pressed(:enter, help: "edit") { app.form = form.edit_worker(id, profile) }
-  if ui.is_pressed(:char('h'), help: "history") { app.open_card = id }
-  if ui.is_pressed(:char('c'), help: "correct start") {
+  if ui.is_pressed(:enter) { app.form = form.edit_worker(id, profile) }
+  if ui.is_pressed(:char('h')) { app.open_card = id }
+  if ui.is_pressed(:char('c')) {
     app.form = form.correct_start(id, profile.name, app.hall.worker(id).card.start)
   }
 
-  if ui.is_pressed(:char('l'), help: "on or off leave") {
+  if ui.is_pressed(:char('l')) {
     changed = Profile { ..profile, is_on_leave: not profile.is_on_leave }
     state = if changed.is_on_leave { "on leave" } else { "back from leave" }
     _ = app.submit(:edit_worker(id, changed), "{profile.name} is {state}.")

@@ -8,6 +8,7 @@ import ./board_view
 import ./card_view
 import ./form
 import ./form_view
+import ./help_view
 import ./roster_view
 import ./sheet_view
 import ./words
@@ -28,15 +29,13 @@ pub fn show(edit app: App, calendar_date: Date) {
   }
 
   if app.screen is not :workers { day_keys(edit app) }
-  if not app.is_on_today() and ui.is_pressed(:char('t'), help: "open day") {
-    app.show_day(app.hall.today_id())
-  }
+  if not app.is_on_today() and ui.is_pressed(:char('t')) { app.show_day(app.hall.today_id()) }
 
-  if ui.is_pressed(:char('w'), help: "add worker") { app.form = form.add_worker(app.hall) }
-  if ui.is_pressed(:char('s'), help: "settings") { app.form = form.settings(app.hall.settings) }
-  if ui.is_pressed(:char('q'), help: "quit") { ui.quit() }
+  if ui.is_pressed(:char('w')) { app.form = form.add_worker(app.hall) }
+  if ui.is_pressed(:char('s')) { app.form = form.settings(app.hall.settings) }
+  if ui.is_pressed(:char('q')) { ui.quit() }
   notice_line(app)
-  ui.key_help()
+  help_view.show(app)
   card_view.show(edit app)
   form_view.show(edit app)
 }
@@ -65,9 +64,9 @@ fn day_warning(app: App, calendar_date: Date) {
 }
 
 fn day_keys(edit app: App) {
-  if ui.is_pressed(:char('p'), help: "print") { app.save_sheet() }
-  if ui.is_pressed(:char('['), help: "earlier") { app.show_day(app.day - 1) }
-  if ui.is_pressed(:char(']'), help: "later") { app.show_day(app.day + 1) }
+  if ui.is_pressed(:char('p')) { app.save_sheet() }
+  if ui.is_pressed(:char('[')) { app.show_day(app.day - 1) }
+  if ui.is_pressed(:char(']')) { app.show_day(app.day + 1) }
 }
 
 fn notice_line(app: App) {

@@ -216,3 +216,11 @@ test "whatever keys are pressed, the board is what has been saved" (choices: Lis
   expect saved == desk.app.hall
   expect Fs.files["hall/journal.jsonl"].count(byte => byte == '\n') == desk.app.journal.changes.size
 }
+
+test "the help has the keys of each screen, and a closed day's has no marks" {
+  var desk = Desk.after(morning())
+  expect desk.press("").contains("a accepted r refused x absent e excused")
+  expect desk.press("2").contains("l leave")
+  screen = desk.press("1an\r[")
+  expect screen.contains("c correct") and not screen.contains("r refused")
+}
