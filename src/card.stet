@@ -1,8 +1,9 @@
 // A worker's card: every entry that's been made for them, and the hours that those come to.
-import ./page { Entry, Page, same_work }
+import ./correction { Correction }
+import ./page { Entry, Page, is_corrected_copy, same_work }
 import ./refusal { Refusal }
-import ./rules { Charges, Mark }
-import ./terms { DayId, Figure, Hours, JobId, Since }
+import ./rules { Charges }
+import ./terms { DayId, Hours, JobId, Since }
 
 pub type Card {
   // The figure that the worker joined with.
@@ -77,19 +78,22 @@ pub spec fn keeps_past_work(was: Card, now: Card) -> Bool {
     and every at in 0..was.past.size { same_work(was.past[at], now.past[at]) }
 }
 
-pub fn Card.correct(edit self, day: DayId, job: JobId, mark: Mark, hours: Figure) {
+// The entry says what the correction does, and the hours have moved by just the difference that
+// this makes to that day's charge.
+pub spec fn is_exactly_corrected(before: Card, after: Card, correction: Correction) -> Bool {
+  before.page(correction.day) is some(was)
+    and after.page(correction.day) is some(now)
+    and is_corrected_copy(now, was, correction.job, correction.mark, correction.hours)
+    and after.hours == before.hours + now.charged - was.charged
+}
+
+pub fn Card.correct(edit self, correction: Correction) {
   claim if fails { self == old self }
   claim keeps_past_work(old self, self) and @past.size == (old @past).size
   claim same_work(old @today, @today) and @waiting_since == old @waiting_since
+  claim if succeeds { is_exactly_corrected(old self, self, correction) }
 
-  // The hours move by just the difference that the correction makes to that day's charge.
-  claim if succeeds {
-    (old self).page(day) is some(was)
-      and @page(day) is some(now)
-      and page.is_corrected_copy(now, was, job, mark, hours)
-      and @hours == old @hours + now.charged - was.charged
-  }
-
+  Correction { day, job, mark, hours, .. } = correction
   if day == @today.day { return @set_today(@today.corrected(job, mark, hours)) }
   at = @past.find_last_where(each => each.day == day) else fail Refusal.no_such_entry
   corrected = @past[at].corrected(job, mark, hours)

@@ -3,7 +3,7 @@
 import json { Json }
 import time { Date }
 import unicode
-import ./card { Card, keeps_past_work }
+import ./card { Card, is_exactly_corrected, keeps_past_work }
 import ./correction { Adjustment, Correction }
 import ./line { Job, can_be_offered, has_priority }
 import ./newcomer
@@ -83,10 +83,24 @@ pub fn Hall.apply(edit self, change: Change) {
   claim if fails { identical(self, old self) }
 
   // A job is only accepted or refused by the one who is first in line, while it has a place.
-  claim if succeeds
-      and change is :mark(worker, job, mark)
-      and (old @today.charges).needs_turn(mark) {
+  claim if succeeds and change is :mark(worker, job, :accepted | :refused) {
     is_next(old self, worker, job)
+  }
+
+  // The same goes for any other mark that the day's settings could charge.
+  claim if succeeds and change is :mark(worker, job, mark) {
+    is_next(old self, worker, job)
+      or (mark is :absent and not (old @today.charges).absences)
+      or (mark is :excused and not (old @today.charges).excuses)
+  }
+
+  // A mark goes on that worker's card, with the job's hours and the day's settings.
+  claim if succeeds and change is :mark(worker, job, mark) {
+    @worker(worker).card.today.charges == old @today.charges
+      and @worker(worker).card.today.entries.last() is some(entry)
+      and entry.job == job
+      and entry.mark == mark
+      and entry.hours == (old self).job(job).hours
   }
 
   // The one who holds the offer can always answer it.
@@ -108,6 +122,10 @@ pub fn Hall.apply(edit self, change: Change) {
         and (old @workers)[at].card.waiting_since == @workers[at].card.waiting_since
         and (at == Int(correction.worker) or (old @workers)[at] == @workers[at])
     }
+  }
+
+  claim if succeeds and change is :correct(fix) {
+    is_exactly_corrected((old self).worker(fix.worker).card, @worker(fix.worker).card, fix)
   }
 
   match change {
@@ -250,7 +268,7 @@ fn Hall.correct(edit self, correction: Correction) {
   @check_worker(worker)
   was = @worker(worker).card.entry(day, job) else fail Refusal.no_such_entry
   hours_before = @worker(worker).card.hours
-  @workers[Int(worker)].card.correct(day, job, mark, hours)
+  @workers[Int(worker)].card.correct(correction)
   @adjustments.push(Adjustment {
     made_on: @today_id(),
     worker,
