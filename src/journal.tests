@@ -75,3 +75,14 @@ test "a power cut loses no change that was saved" {
   found = saved_names()
   expect found.first_items(saved.size) == saved and found.size <= saved.size + 1
 }
+
+const sample: [u8] = embed "../sample/journal.jsonl"
+
+// If this fails, a hall's existing records would change their meaning too.
+test "the sample hall's records still come to the same hours" {
+  io.make_folders("hall")
+  io.save(file, sample)
+  journal = open("hall", january(6))
+  hours = samples.all_hours(journal.replay(journal.changes.size))
+  expect hours == [120, 112, 130, 108, 100, 116.5, 128, 116]
+}
