@@ -15,3 +15,22 @@ The spec is a short brief. These are the answers that the program gives today, f
 4. Nobody is sent to a job that's full, that they aren't qualified for, or while they're out on another.
 5. If I was passed over, the sheet says why.
 6. What the board shows has been saved. A crash or a full disk loses none of it.
+
+## Other rules
+- Each job has one offer at a time. A worker who is first for several jobs holds them all, and the dispatcher marks them in any order.
+- A worker needs all of a job's qualifications, and is asked about each job at most once.
+- A refusal is for that job alone. Accepting, or being absent or excused, takes a worker out of line for the day's other jobs until they're marked as back.
+- An absence or an excuse may be entered ahead of the worker's turn only if the hall doesn't charge for it. It can't later be corrected into something that's charged.
+- A charge is the hours of the job that was offered. It stays if the job is then called off, unless it's corrected.
+- Until the hall changes them, the day's first refusal and each absence are charged, excuses are free, and a newcomer starts at the average.
+- A day's first mark fixes its charges. New ones start with the next day, and a correction is charged by its own day's.
+- Correcting an entry charges that worker's whole day again, so excusing a first refusal makes the second one count.
+- A correction needs a reason. It's shown on the sheet of the day that it was made and of the day that it corrects. A mark that has been corrected can't be taken back.
+- A correction doesn't change the figure that any newcomer was given. A starting figure has a correction of its own.
+- Hours from an old board can be typed in until the hall's first mark. After that the settings decide, going by the workers who aren't on leave, or 0 if there are none. An average is rounded to a hundredth, with halves up.
+- Among workers who have never had a job, the one who was added first has waited longest.
+- Once a job has a mark, its hours and qualifications are fixed, and it can't have fewer places than the workers who were sent.
+- Each day's date is after the last. A day only closes when the dispatcher starts the next, and the board warns when the calendar has moved on.
+- Workers are put on leave and never removed. Two can't have the same name, and case doesn't count in names or qualifications.
+- Hours have two decimal places, and a typed figure is from 0 to 1,000,000.
+- Only one window can have a hall's records open. A last journal line that a crash cut short is dropped, and any other damage stops the program from starting.
