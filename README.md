@@ -39,7 +39,7 @@ For your own hall, name a new folder, or name none to use hall-records. Press `s
 The settings say which refusals count as hours (none, the first of the day or all, and not those of short jobs), whether absences and excuses do, and whether a newcomer starts at the average, the lowest, the highest or a fixed figure. [NOTES.md](NOTES.md) has the finer rules.
 
 ## What's proved
-- A job is only offered to, accepted by or refused by a worker who is qualified and available, while it has a place, and when no other such worker has fewer hours, or the same hours and a longer wait. That worker's answer is always taken.
+- A job is only offered to, accepted by or refused by a worker who is qualified and available, while it has a place, and when no other such worker has fewer hours, or the same hours and a longer wait. The rules never turn down an answer from the worker who holds the offer.
 - A worker's hours are their starting figure plus what each day's settings charge for their entries. Work is charged in full, and nobody is charged more than the hours of their entries.
 - Correcting an entry moves that worker's hours by exactly the difference that it makes to that day's charge. It changes nobody else's card, nobody's wait and nothing about who worked.
 - No change of any kind alters who worked on a closed day, and a change that's refused alters nothing.

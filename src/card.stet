@@ -56,6 +56,7 @@ fn Card.set_today(edit self, take page: Page) {
 
 pub fn Card.start_day(edit self, day: DayId) {
   claim @hours == old @hours and @waiting_since == old @waiting_since
+  claim if not (old @today.entries).is_empty() { @past == old @past + [old @today] }
 
   closed = replace(edit @today, Page.blank(day))
   if not closed.entries.is_empty() { @past.push(closed) }
