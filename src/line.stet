@@ -1,4 +1,5 @@
 // Who is in line for a job, and in what order.
+import ./page { Entry }
 import ./rules { Mark }
 import ./terms { Figure, Hours, JobId, Label, WorkerId }
 import ./worker { Worker }
@@ -25,9 +26,30 @@ pub spec fn has_priority(a: Worker, b: Worker) -> Bool {
     or (a.card.hours == b.card.hours and a.card.waiting_since.turn < b.card.waiting_since.turn)
 }
 
+// The obstacle is a fact about this worker.
+pub spec fn is_true_of(why: Obstacle, worker: Worker, id: JobId, job: Job) -> Bool {
+  entries = worker.card.today.entries
+  match why {
+    :answered(mark) => any entry in entries { entry.job == id and entry.mark == mark }
+    :on_leave => worker.profile.is_on_leave
+    :unqualified => any skill in job.skills { not worker.profile.skills.has(skill) }
+    :working(other) =>
+      left_by(worker) is some(entry) and entry.mark is :accepted and entry.job == other
+    :absent => left_by(worker) is some(entry) and entry.mark is :absent
+    :excused => left_by(worker) is some(entry) and entry.mark is :excused
+  }
+}
+
+// The worker's latest entry of the day, unless they've come back to the hall since.
+spec fn left_by(worker: Worker) -> Entry? {
+  latest = try worker.card.today.entries.last()
+  if latest.is_back { none } else { latest }
+}
+
 pub fn obstacle(worker: Worker, id: JobId, job: Job) -> Obstacle? {
   // So there's a reason for everyone who can't be offered the job, and for nobody else.
   claim (result is none) == can_be_offered(worker, id, job)
+  claim if result is some(why) { is_true_of(why, worker, id, job) }
 
   today = worker.card.today
   if today.find(id) is some(at) { return :answered(today.entries[at].mark) }

@@ -1,5 +1,4 @@
 import ./card { Card }
-import ./page { Entry }
 import ./rules { Charges }
 import ./terms { DayId, Since }
 import ./worker { Profile }

@@ -1,5 +1,7 @@
 import ./hall { Change }
+import ./line { Job }
 import ./samples { ann, bo, crane, cy, fix, hall_after, january, joins, lashing, morning }
+import ./worker { Profile }
 
 fn sheet_for(changes: [Change], later: [Change] = []) -> Text {
   current = hall_after(morning() + changes + later)
@@ -77,6 +79,31 @@ test "an open job shows who is next, and the others are shown as not reached" {
     "Bo        12.00  Excused in advance, not charged.\nAnn       10.00  Next in line."
   )
   expect text.contains("Cy        14.00    14.00  not reached; waiting since 2027-01-06")
+}
+
+test "each kind of reason is given to the worker that it's true of" {
+  text = sheet_for([
+    joins("Di", 1, ["radio"]),
+    joins("Ed", 2, ["crane", "radio"]),
+    joins("Flo", 40, ["crane", "radio"]),
+    :edit_worker(cy, Profile { name: "Cy", skills: ["crane", "radio"], is_on_leave: true }),
+    :edit_worker(ann, Profile { name: "Ann", skills: ["crane", "radio"] }),
+    :edit_worker(bo, Profile { name: "Bo", skills: ["crane", "radio"] }),
+    :edit_job(crane, Job { title: "Gantry", skills: ["crane", "radio"], hours: 6 }),
+    :mark(WorkerId(3), lashing, :refused),
+    :mark(WorkerId(4), lashing, :excused),
+    :mark(ann, lashing, :absent),
+    :mark(bo, lashing, :accepted),
+    :mark(WorkerId(5), crane, :accepted),
+  ])
+  expect text.contains("""
+    Ed         2.00  Passed over: excused from the hall.
+    Di         9.00  Passed over: not qualified (needs crane).
+    Cy        14.00  Passed over: on leave.
+    Ann       18.00  Passed over: absent from the hall.
+    Bo        20.00  Passed over: already sent to Lashing.
+    Flo       40.00  SENT, charged 6.
+    """)
 }
 
 test "a long name is kept whole, and still fits the page" {

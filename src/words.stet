@@ -18,8 +18,27 @@ pub fn signed(hours: Hours) -> Text {
   if hours < 0 { short(hours) } else { "+{short(hours)}" }
 }
 
+// What a member reads for each obstacle. A job is named by its title, and a worker who isn't
+// qualified is told just what they lack.
+pub spec fn says(text: Str, obstacle: Obstacle, profile: Profile, job: Job, day: Day) -> Bool {
+  match obstacle {
+    :answered(mark) => text == "already marked {mark.name}"
+    :on_leave => text == "on leave"
+    :working(other) =>
+      day.jobs.get(Int(other)) is some(sent) and text == "already sent to {sent.title}"
+    :absent => text == "absent from the hall"
+    :excused => text == "excused from the hall"
+    :unqualified => {
+      lacking = job.skills.filter(skill => not profile.skills.has(skill))
+      text == "not qualified (needs {lacking.join(", ")})"
+    }
+  }
+}
+
 // Why this worker isn't offered this job.
 pub fn reason(obstacle: Obstacle, profile: Profile, job: Job, day: Day) -> Text {
+  claim says(result, obstacle, profile, job, day)
+
   match obstacle {
     :answered(mark) => "already marked {mark.name}"
     :on_leave => "on leave"
