@@ -24,6 +24,25 @@ type Writer {
 
 // `current` is the hall as it is now, which may have corrected this day since.
 pub fn lines(day: Dispatch, current: Hall) -> List<Text> {
+  // Whatever has happened since can only add to the foot of the sheet.
+  claim own_part(day).lines.is_prefix_of(result)
+
+  var out = own_part(day)
+  id = day.hall.today_id()
+  later = current.adjustments.filter(each => {
+    each.made_on > id and each.subject is :entry(about, _, _, _) and about == id
+  })
+
+  out.list("Later corrections to this day, which aren't in the figures above", later.map(each => {
+    "On {current.day(each.made_on).date}, {correction_text(current, each)}"
+  }))
+
+  out.lines
+}
+
+// All that the day itself has to say. This isn't given the hall as it is now, so that a closed day
+// can't be told with today's names, hours or settings.
+fn own_part(day: Dispatch) -> Writer {
   then = day.hall
   widest = then.workers.map(worker => unicode.display_width(worker.profile.name)).max() else 0
   var out = Writer { name_width: widest.clamp("Worker".size, max_name_width) }
@@ -44,15 +63,7 @@ pub fn lines(day: Dispatch, current: Hall) -> List<Text> {
   made = then.adjustments.filter(each => each.made_on == id)
   out.list("Corrections made on this day", made.map(each => correction_text(then, each)))
   out.standings(day)
-  later = current.adjustments.filter(each => {
-    each.made_on > id and each.subject is :entry(about, _, _, _) and about == id
-  })
-
-  out.list("Later corrections to this day, which aren't in the figures above", later.map(each => {
-    "On {current.day(each.made_on).date}, {correction_text(current, each)}"
-  }))
-
-  out.lines
+  out
 }
 
 fn charging(charges: Charges) -> Text {

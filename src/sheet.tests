@@ -1,5 +1,6 @@
 import ./hall { Change }
 import ./line { Job }
+import ./rules { Settings }
 import ./samples { ann, bo, crane, cy, fix, hall_after, january, joins, lashing, morning }
 import ./worker { Profile }
 
@@ -110,4 +111,63 @@ test "a long name is kept whole, and still fits the page" {
   name = "Wolfeschlegelsteinhausenbergerdorff, Hubert Blaine"
   text = sheet_for([joins(name, 0), :mark(WorkerId(3), lashing, :accepted)])
   expect text.contains("{name}\n") and text.lines().all(row => row.size <= page_width)
+}
+
+const strict = Settings {
+  hall_name: "Local 9",
+  charges: Charges { refusals: :all_count, excuses: true },
+  newcomer: :highest,
+}
+
+test "a closed day's sheet stays as it was when the settings, the names and the hours change" {
+  day: List<Change> = [:mark(ann, lashing, :refused), :mark(cy, crane, :accepted)]
+  later = [
+    Change.start_day(january(7)),
+    :set_settings(strict),
+    :edit_worker(bo, Profile { name: "Robert", skills: ["crane"], is_on_leave: true }),
+    :correct_start(ann, 0, "misread"),
+    joins("Di"),
+  ]
+  expect sheet_for(day, later) == sheet_for(day)
+}
+
+test "a sheet gives the charges that its day's first mark fixed" {
+  refuses = Change.mark(ann, lashing, :refused)
+  expect sheet_for([refuses, :set_settings(strict)])
+    .contains("the day's first refusal, an absence.")
+  expect sheet_for([:set_settings(strict), refuses])
+    .contains("every refusal, an absence, an excuse.")
+}
+
+test "the sheet puts each setting into words" {
+  nothing = Charges { refusals: :free, free_below: 4, absences: false }
+  these = "These count as the job's hours too:"
+  expect charging(nothing) == "Only work is charged."
+  expect charging(Charges { ..nothing, absences: true }) == "{these} an absence."
+  expect charging(Charges { ..nothing, excuses: true }) == "{these} an excuse."
+  expect charging(Charges { ..nothing, refusals: :first })
+    == "{these} the day's first refusal of a job of 4 hours or more."
+  expect charging(Charges { ..nothing, refusals: :all_count })
+    == "{these} every refusal of a job of 4 hours or more."
+}
+
+test starting {
+  :average     => "the hall's average"
+  :lowest      => "the hall's lowest hours"
+  :highest     => "the hall's highest hours"
+  :fixed(40.5) => "40.5 hours"
+}
+
+test "a correction is on the sheets of the day that made it and the day that it corrects, alone" {
+  first = morning() + [:mark(ann, lashing, :accepted)]
+  var changes = first + [:start_day(january(7))]
+  second = dispatch.of(hall_after(changes), [])
+  changes.push(:start_day(january(8)))
+  third = dispatch.of(hall_after(changes), [fix(ann, lashing, :accepted, 5)])
+  changes.append([fix(ann, lashing, :accepted, 5), :start_day(january(9))])
+  fourth = dispatch.of(hall_after(changes), [])
+
+  days = [dispatch.of(hall_after([]), first), second, third, fourth]
+  mentions = days.map(day => lines(day, hall_after(changes)).join(" ").count("ticket"))
+  expect mentions == [1, 0, 1, 0]
 }
