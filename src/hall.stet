@@ -30,6 +30,14 @@ pub type Hall {
   pub readonly adjustments: List<Adjustment> = [],
   turn: Int = 0,
 }
+  // Every entry is for one of the day's jobs, and no job has more workers than places.
+  claim every worker in @workers {
+    every entry in worker.card.today.entries { 0 <= Int(entry.job) < @today.jobs.size }
+  }
+
+  claim every at, job in @today.jobs {
+    @workers.count(worker => worker.card.today.has_worked(JobId(at))) <= job.places
+  }
 
 pub type Change =
   | start_day(Date)
@@ -128,6 +136,9 @@ pub fn Hall.apply(edit self, change: Change) {
     is_exactly_corrected((old self).worker(fix.worker).card, @worker(fix.worker).card, fix)
   }
 
+  // Once a job has been answered, its hours and qualifications are fixed.
+  claim if change is not :start_day(_) { keeps_answered_jobs(old self, self) }
+
   match change {
     :start_day(date) => @start_day(date)
     :set_date(date) => @set_date(date)
@@ -157,6 +168,17 @@ spec fn is_next(hall: Hall, id: WorkerId, job_id: JobId) -> Bool {
   }
 }
 
+spec fn keeps_answered_jobs(was: Hall, now: Hall) -> Bool {
+  every worker in was.workers {
+    every entry in worker.card.today.entries {
+      was.today.jobs.get(Int(entry.job)) is some(offered)
+        and now.today.jobs.get(Int(entry.job)) is some(job)
+        and job.hours == offered.hours
+        and job.skills == offered.skills
+    }
+  }
+}
+
 fn Hall.now(self) -> Since { Since { turn: @turn, day: @today_id() } }
 
 fn Hall.check_worker(self, id: WorkerId) {
@@ -170,7 +192,7 @@ fn Hall.check_job(self, id: JobId) {
 fn Hall.start_day(edit self, date: Date) {
   if date <= @today.date { fail Refusal.date_not_after(@today.date) }
   @closed_days.push(replace(edit @today, Day { date }))
-  day = @today_id()
+  day = DayId(@closed_days.size)
   for edit worker in @workers { worker.card.start_day(day) }
 }
 

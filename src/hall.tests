@@ -55,6 +55,15 @@ test "a job's terms are fixed once it has been offered" {
   expect hall.apply(:edit_job(lashing, Job { ..job, places: 0 })) fails Refusal.already_sent(1)
 }
 
+test "any answer fixes that job's qualifications, but not its title, its places or another job" {
+  var hall = hall_after(morning() + [:mark(ann, crane, each(Mark.all))])
+  job = copy hall.job(crane)
+  skills: List<Label> = each([], ["radio"], ["crane", "radio"])
+  expect hall.apply(:edit_job(crane, Job { ..job, skills })) fails Refusal.job_already_offered
+  hall.apply(:edit_job(crane, Job { ..job, title: "Gantry 2", places: 3 }))
+  hall.apply(:edit_job(lashing, Job { title: "Lashing", skills, hours: 1 }))
+}
+
 test "days go forward, and a mistyped date can be put right" {
   var hall = hall_after([:start_day(january(30))])
   expect hall.apply(:start_day(january(30))) fails Refusal.date_not_after(_)
