@@ -39,6 +39,26 @@ pub type Hall {
     @workers.count(worker => worker.card.today.has_worked(JobId(at))) <= job.places
   }
 
+  // The cards agree with the days about what was marked, and everyone is charged by the same
+  // settings for a day.
+  claim every id in @today.marked { 0 <= Int(id) < @workers.size }
+  claim every at, worker in @workers {
+    worker.card.today.entries.size == @today.marked.count_of(WorkerId(at))
+  }
+
+  claim every worker in @workers {
+    Int(worker.card.today.day) == @closed_days.size
+      and (worker.card.today.entries.is_empty() or worker.card.today.charges == @today.charges)
+  }
+
+  claim every worker in @workers {
+    every page in worker.card.past {
+      @closed_days.get(Int(page.day)) is some(day)
+        and not day.marked.is_empty()
+        and page.charges == day.charges
+    }
+  }
+
 pub type Change =
   | start_day(Date)
   | set_date(Date)
@@ -138,6 +158,22 @@ pub fn Hall.apply(edit self, change: Change) {
 
   // Once a job has been answered, its hours and qualifications are fixed.
   claim if change is not :start_day(_) { keeps_answered_jobs(old self, self) }
+
+  // New settings are saved as they're given, and apply to the first day that has no mark yet.
+  claim @settings == if change is :set_settings(given) { given } else { old @settings }
+  claim if succeeds {
+    @today.charges == if @today.marked.is_empty() { @settings.charges } else { old @today.charges }
+  }
+
+  // A closed day's date, jobs and settings never change.
+  claim (old @closed_days).is_prefix_of(@closed_days)
+
+  // Hours can't be typed in once anyone has an entry, on whatever day.
+  claim if succeeds and change is :add_worker(_, some(_)) {
+    every worker in old @workers {
+      worker.card.past.is_empty() and worker.card.today.entries.is_empty()
+    }
+  }
 
   match change {
     :start_day(date) => @start_day(date)

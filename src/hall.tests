@@ -160,6 +160,15 @@ test "a newcomer starts by the settings, leaving out those on leave, and is last
   expect hall.offer(lashing) == if start < 12 { WorkerId(3) } else { bo }
 }
 
+test "hours are carried over until the hall's first mark, and on no morning after it" {
+  var hall = hall_after(morning() + [:start_day(january(7)), joins("Di", 5)] + two_jobs())
+  hall.apply(:mark(WorkerId(3), lashing, :excused))
+  for day in 8..=9 {
+    hall.apply(:start_day(january(day)))
+    expect hall.apply(joins("Ed", 0)) fails Refusal.too_late_to_carry_over
+  }
+}
+
 const lenient = Settings { charges: Charges { refusals: :free, absences: false } }
 
 test "new charges apply at once if nothing is marked, and otherwise from the next day" {
