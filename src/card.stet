@@ -79,6 +79,47 @@ pub spec fn keeps_past_work(was: Card, now: Card) -> Bool {
     and every at in 0..was.past.size { same_work(was.past[at], now.past[at]) }
 }
 
+// `now` is `was` on the next morning.
+pub spec fn is_carried_forward(was: Card, now: Card) -> Bool {
+  now.start == was.start
+    and now.hours == was.hours
+    and now.waiting_since == was.waiting_since
+    and now.today.entries.is_empty()
+    and if was.today.entries.is_empty() {
+      now.past == was.past
+    } else {
+      now.past == was.past + [was.today]
+    }
+}
+
+// `more` has the same starting figure and entries as `fewer`, and then one more for today.
+pub spec fn has_one_more_entry(fewer: Card, more: Card) -> Bool {
+  more.start == fewer.start
+    and more.past == fewer.past
+    and more.today.entries.last() is some(latest)
+    and more.today.entries == fewer.today.entries + [latest]
+}
+
+// Today's latest entry says whether the worker is back, and that's all that has changed.
+pub spec fn is_marked_back(was: Card, now: Card, is_back: Bool) -> Bool {
+  latest = was.today.entries.last() else return false
+  now.start == was.start
+    and now.hours == was.hours
+    and now.waiting_since == was.waiting_since
+    and now.past == was.past
+    and now.today.entries
+      == was.today.entries.with_item_at(was.today.entries.size - 1, Entry { ..latest, is_back })
+}
+
+// The hours have moved by just the difference between the starting figures.
+pub spec fn has_new_start(was: Card, now: Card, start: Hours) -> Bool {
+  now.start == start
+    and now.hours == was.hours + start - was.start
+    and now.waiting_since == was.waiting_since
+    and now.past == was.past
+    and now.today == was.today
+}
+
 // The entry says what the correction does, and the hours have moved by just the difference that
 // this makes to that day's charge.
 pub spec fn is_exactly_corrected(before: Card, after: Card, correction: Correction) -> Bool {

@@ -3,7 +3,10 @@
 import json { Json }
 import time { Date }
 import unicode
-import ./card { Card, is_exactly_corrected, keeps_past_work }
+import ./card {
+  Card, has_new_start, has_one_more_entry, is_carried_forward, is_exactly_corrected, is_marked_back,
+  keeps_past_work,
+}
 import ./correction { Adjustment, Correction }
 import ./line { Job, can_be_offered, has_priority }
 import ./newcomer
@@ -156,6 +159,49 @@ pub fn Hall.apply(edit self, change: Change) {
     is_exactly_corrected((old self).worker(fix.worker).card, @worker(fix.worker).card, fix)
   }
 
+  // A mark, an undo or a correction touches one card, and the other changes touch nobody's hours,
+  // wait or entries.
+  claim if change is not :start_day(_) {
+    every at, was in old @workers {
+      if not is_about(old self, change, WorkerId(at)) { @workers[at].card == was.card }
+    }
+  }
+
+  claim every at, was in old @workers {
+    @workers[at].profile
+      == if succeeds and change is :edit_worker(id, profile) and Int(id) == at {
+        profile
+      } else {
+        was.profile
+      }
+  }
+
+  // Starting a day files each worker's entries as they stood, and moves nobody's hours or wait.
+  claim if succeeds and change is :start_day(_) {
+    @closed_days == old @closed_days + [old @today]
+      and every at, was in old @workers { is_carried_forward(was.card, @workers[at].card) }
+  }
+
+  // An undo removes the day's latest mark, and nothing else.
+  claim if succeeds and change is :take_back {
+    (old @today.marked).last() is some(id)
+      and old @today.marked == @today.marked + [id]
+      and has_one_more_entry(@worker(id).card, (old self).worker(id).card)
+  }
+
+  claim if succeeds and change is :mark(id, _, _) {
+    @today.marked == old @today.marked + [id]
+      and has_one_more_entry((old self).worker(id).card, @worker(id).card)
+  }
+
+  claim if succeeds and change is :set_back(id, is_back) {
+    is_marked_back((old self).worker(id).card, @worker(id).card, is_back)
+  }
+
+  claim if succeeds and change is :correct_start(id, start, _) {
+    has_new_start((old self).worker(id).card, @worker(id).card, start)
+  }
+
   // Once a job has been answered, its hours and qualifications are fixed.
   claim if change is not :start_day(_) { keeps_answered_jobs(old self, self) }
 
@@ -201,6 +247,16 @@ spec fn is_next(hall: Hall, id: WorkerId, job_id: JobId) -> Bool {
   sent = hall.workers.count(each => each.card.today.has_worked(job_id))
   sent < job.places and can_be_offered(worker, job_id, job) and every other in hall.workers {
     not (can_be_offered(other, job_id, job) and has_priority(other, worker))
+  }
+}
+
+// The change is to this worker's card.
+spec fn is_about(hall: Hall, change: Change, id: WorkerId) -> Bool {
+  match change {
+    :mark(worker, _, _) | :set_back(worker, _) | :correct_start(worker, _, _) => worker == id
+    :correct(correction) => correction.worker == id
+    :take_back => hall.today.marked.last() == id
+    else => false
   }
 }
 
