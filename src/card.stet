@@ -1,6 +1,9 @@
 // A worker's card: every entry that's been made for them, and the hours that those come to.
 import ./correction { Correction }
-import ./page { Entry, Page, is_corrected_copy, same_work }
+import ./page {
+  Entry, Page, is_corrected_copy, last_job_in, last_job_on, same_days_same_wait, same_work,
+  same_work_same_wait,
+}
 import ./refusal { Refusal }
 import ./rules { Charges }
 import ./terms { DayId, Hours, JobId, Since }
@@ -9,7 +12,7 @@ pub type Card {
   // The figure that the worker joined with.
   pub readonly start: Hours,
   pub readonly hours: Hours,
-  // When they last accepted a job, or else when they joined.
+  pub readonly joined: Since,
   pub readonly waiting_since: Since,
   // The closed days on which they had an entry, oldest first.
   pub readonly past: List<Page> = [],
@@ -17,17 +20,24 @@ pub type Card {
 }
   claim @hours == @start + @past.sum(page => page.charged) + @today.charged
 
+  // The wait counts from the last job that they accepted, or else from when they joined.
+  claim @waiting_since == last_job_in(@today.entries, last_job_on(@past, @joined))
+  claim every at, entry in @today.entries {
+    entry.waiting_since == last_job_in(@today.entries[..at], last_job_on(@past, @joined))
+  }
+
 pub fn Card.new(start: Hours, now: Since) -> Card {
-  Card { start, hours: start, waiting_since: now, today: Page.blank(now.day) }
+  Card { start, hours: start, joined: now, waiting_since: now, today: Page.blank(now.day) }
 }
 
-pub fn Card.add(edit self, entry: Entry, charges: Charges, now: Since) {
+pub fn Card.add(edit self, entry: Entry, charges: Charges) {
+  proved require entry.waiting_since == @waiting_since
   claim @today.entries == old @today.entries + [entry] and @today.charges == charges
-  claim @waiting_since == if entry.mark is :accepted { now } else { old @waiting_since }
+  claim @waiting_since == if entry.mark is :accepted { entry.made } else { old @waiting_since }
   claim @start == old @start and @past == old @past
 
-  @set_today(Page.new(@today.day, charges, @today.entries + [entry]))
-  if entry.mark is :accepted { @waiting_since = now }
+  set_page(edit @today, edit @hours, Page.new(@today.day, charges, @today.entries + [entry]))
+  if entry.mark is :accepted { @waiting_since = entry.made }
 }
 
 // Removes today's latest entry, as if it had never been made.
@@ -36,7 +46,7 @@ pub fn Card.take_back(edit self) {
 
   var entries = copy @today.entries
   latest = entries.pop() else panic("there's an entry")
-  @set_today(Page.new(@today.day, @today.charges, entries))
+  set_page(edit @today, edit @hours, Page.new(@today.day, @today.charges, entries))
   @waiting_since = latest.waiting_since
 }
 
@@ -46,12 +56,13 @@ pub fn Card.set_back(edit self, is_back: Bool) {
 
   var entries = copy @today.entries
   entries[entries.size - 1].is_back = is_back
-  @set_today(Page.new(@today.day, @today.charges, entries))
+  set_page(edit @today, edit @hours, Page.new(@today.day, @today.charges, entries))
 }
 
-fn Card.set_today(edit self, take page: Page) {
-  @hours += page.charged - @today.charged
-  @today = page
+// Replaces one of a card's pages, and moves the card's hours by the difference.
+fn set_page(edit page: Page, edit hours: Hours, take new: Page) {
+  hours += new.charged - page.charged
+  page = new
 }
 
 pub fn Card.start_day(edit self, day: DayId) {
@@ -73,9 +84,11 @@ pub fn Card.entry(self, day: DayId, job: JobId) -> Entry? {
   found.entries[try found.find(job)]
 }
 
-// `now` has each of the closed days that `was` has, and agrees about the work done on them.
+// `now` has each of the closed days that `was` has, and agrees about the work done on them and
+// about when the worker joined.
 pub spec fn keeps_past_work(was: Card, now: Card) -> Bool {
-  was.past.size <= now.past.size
+  was.joined == now.joined
+    and was.past.size <= now.past.size
     and every at in 0..was.past.size { same_work(was.past[at], now.past[at]) }
 }
 
@@ -136,11 +149,24 @@ pub fn Card.correct(edit self, correction: Correction) {
   claim if succeeds { is_exactly_corrected(old self, self, correction) }
 
   Correction { day, job, mark, hours, .. } = correction
-  if day == @today.day { return @set_today(@today.corrected(job, mark, hours)) }
+  if day == @today.day {
+    corrected = @today.corrected(job, mark, hours)
+    spec opening = last_job_on(@past, @joined)
+    prove every count in 0..=@today.entries.size {
+      last_job_in(@today.entries[..count], opening)
+        == last_job_in(corrected.entries[..count], opening)
+    } by {
+      same_work_same_wait(@today, corrected, count, opening)
+    }
+
+    proof same_work_same_wait(@today, corrected, @today.entries.size, opening)
+    return set_page(edit @today, edit @hours, corrected)
+  }
+
   at = @past.find_last_where(each => each.day == day) else fail Refusal.no_such_entry
   corrected = @past[at].corrected(job, mark, hours)
-  @hours += corrected.charged - @past[at].charged
-  @past[at] = corrected
+  set_page(edit @past[at], edit @hours, corrected)
+  proof same_days_same_wait(old @past, @past, @joined)
 }
 
 pub fn Card.correct_start(edit self, start: Hours) {

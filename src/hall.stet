@@ -238,7 +238,6 @@ pub fn Hall.apply(edit self, change: Change) {
 
   // Everyone is charged by the same settings for a day, so they're fixed by its first mark.
   if @today.marked.is_empty() { @today.charges = @settings.charges }
-  @turn += 1
 }
 
 spec fn is_next(hall: Hall, id: WorkerId, job_id: JobId) -> Bool {
@@ -271,7 +270,10 @@ spec fn keeps_answered_jobs(was: Hall, now: Hall) -> Bool {
   }
 }
 
-fn Hall.now(self) -> Since { Since { turn: @turn, day: @today_id() } }
+fn Hall.next_turn(edit self) -> Since {
+  @turn += 1
+  Since { turn: @turn, day: @today_id() }
+}
 
 fn Hall.check_worker(self, id: WorkerId) {
   if not 0 <= Int(id) < @workers.size { fail Refusal.no_such_entry }
@@ -316,7 +318,8 @@ fn Hall.add_worker(edit self, profile: Profile, carried_over: Figure?) {
   if @find_name(profile.name) is not none { fail Refusal.name_taken }
   if carried_over is not none and not @is_being_set_up() { fail Refusal.too_late_to_carry_over }
   start: Hours = carried_over else @newcomer_start()
-  @workers.push(Worker { profile, card: Card.new(start, @now()) })
+  card = Card.new(start, @next_turn())
+  @workers.push(Worker { profile, card })
 }
 
 fn Hall.edit_worker(edit self, id: WorkerId, profile: Profile) {
@@ -350,9 +353,9 @@ fn Hall.mark(edit self, id: WorkerId, job: JobId, mark: Mark) {
   }
 
   waiting_since = @worker(id).card.waiting_since
-  entry = Entry { job, mark, hours: @job(job).hours, waiting_since, is_early: first != id }
-  now = @now()
-  @workers[Int(id)].card.add(entry, @today.charges, now)
+  made = @next_turn()
+  entry = Entry { job, mark, hours: @job(job).hours, made, waiting_since, is_early: first != id }
+  @workers[Int(id)].card.add(entry, @today.charges)
   @today.marked.push(id)
 }
 

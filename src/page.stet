@@ -8,6 +8,7 @@ pub data Entry {
   mark: Mark,
   // The hours that were worked, or else offered.
   hours: Figure,
+  made: Since,
   // When the wait that this entry belongs to began, in case the entry is taken back.
   waiting_since: Since,
   // It was entered before the job had reached this worker.
@@ -96,11 +97,48 @@ pub fn Page.has_worked(self, job: JobId) -> Bool {
   @entries.any(entry => entry.job == job and entry.mark is :accepted)
 }
 
-// Both pages are for the same day, and agree on which jobs were offered and which were worked.
+// When the last job among these entries was accepted, or `otherwise` if none was.
+pub spec fn last_job_in(entries: [Entry], otherwise: Since) -> Since {
+  latest = entries.last() else return otherwise
+  if latest.mark is :accepted {
+    latest.made
+  } else {
+    last_job_in(entries[..entries.size - 1], otherwise)
+  }
+}
+
+// The same, over several days.
+pub spec fn last_job_on(pages: [Page], otherwise: Since) -> Since {
+  latest = pages.last() else return otherwise
+  last_job_in(latest.entries, last_job_on(pages[..pages.size - 1], otherwise))
+}
+
+// Both pages are for the same day, and agree on which jobs were offered, when, and which were
+// worked.
 pub spec fn same_work(a: Page, b: Page) -> Bool {
   a.day == b.day and a.entries.size == b.entries.size and every at in 0..a.entries.size {
     a.entries[at].job == b.entries[at].job
+      and a.entries[at].made == b.entries[at].made
       and (a.entries[at].mark is :accepted) == (b.entries[at].mark is :accepted)
+  }
+}
+
+// Only work restarts a wait, so pages that agree about that agree about the wait.
+pub proof fn same_work_same_wait(a: Page, b: Page, count: Int, otherwise: Since) {
+  require same_work(a, b), 0 <= count <= a.entries.size
+  claim last_job_in(a.entries[..count], otherwise) == last_job_in(b.entries[..count], otherwise)
+
+  if count > 0 { same_work_same_wait(a, b, count - 1, otherwise) }
+}
+
+pub proof fn same_days_same_wait(a: [Page], b: [Page], otherwise: Since) {
+  require a.size == b.size, every at in 0..a.size { same_work(a[at], b[at]) }
+  claim last_job_on(a, otherwise) == last_job_on(b, otherwise)
+
+  if a.size > 0 {
+    last = a.size - 1
+    same_days_same_wait(a[..last], b[..last], otherwise)
+    same_work_same_wait(a[last], b[last], a[last].entries.size, last_job_on(a[..last], otherwise))
   }
 }
 

@@ -1,6 +1,7 @@
 fn charges_for(charges: Charges, marks: [(Mark, Figure)]) -> List<Hours> {
-  waiting_since = Since { turn: 0, day: DayId(0) }
-  entries = marks.map(((mark, hours)) => Entry { job: JobId(0), mark, hours, waiting_since })
+  made = Since { turn: 0, day: DayId(0) }
+  entries =
+    marks.map(((mark, hours)) => Entry { job: JobId(0), mark, hours, made, waiting_since: made })
   page = Page.new(DayId(0), charges, entries)
   each_charge = List.filled_by(marks.size, at => page.charge_at(at))
   expect each_charge.sum() == page.charged

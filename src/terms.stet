@@ -18,8 +18,8 @@ pub type DayId = distinct Int
 // Each day's jobs are numbered from 0.
 pub type JobId = distinct Int
 
-// A point in the hall's history. Each change has a higher turn than the last, whatever the clock
-// says.
+// A point in the hall's history. Each mark and each newcomer has a higher turn than the last,
+// whatever the clock says.
 pub data Since { turn: Int, day: DayId }
 
 fn is_label(text: Str) -> Bool {
