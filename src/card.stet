@@ -92,6 +92,22 @@ pub spec fn keeps_past_work(was: Card, now: Card) -> Bool {
     and every at in 0..was.past.size { same_work(was.past[at], now.past[at]) }
 }
 
+// This holds for the worker's wait, and for each earlier one that an undo could bring back.
+pub spec fn waits_began_by(card: Card, turn: Int) -> Bool {
+  card.waiting_since.turn <= turn
+    and every entry in card.today.entries { entry.waiting_since.turn <= turn }
+}
+
+pub spec fn waits_differ(a: Card, b: Card) -> Bool {
+  never_waits_from(b, a.waiting_since.turn)
+    and every entry in a.today.entries { never_waits_from(b, entry.waiting_since.turn) }
+}
+
+spec fn never_waits_from(card: Card, turn: Int) -> Bool {
+  card.waiting_since.turn != turn
+    and every entry in card.today.entries { entry.waiting_since.turn != turn }
+}
+
 // `now` is `was` on the next morning.
 pub spec fn is_carried_forward(was: Card, now: Card) -> Bool {
   now.start == was.start

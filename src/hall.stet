@@ -5,7 +5,7 @@ import time { Date }
 import unicode
 import ./card {
   Card, has_new_start, has_one_more_entry, is_carried_forward, is_exactly_corrected, is_marked_back,
-  keeps_past_work,
+  waits_began_by, waits_differ, keeps_past_work,
 }
 import ./correction { Adjustment, Correction }
 import ./line { Job, can_be_offered, has_priority }
@@ -62,6 +62,13 @@ pub type Hall {
     }
   }
 
+  // No two workers have waited equally long, so a tie on hours always has one winner. That stays so
+  // if marks are taken back.
+  claim every worker in @workers { waits_began_by(worker.card, @turn) }
+  claim every at, worker in @workers {
+    every other_at, other in @workers { at == other_at or waits_differ(worker.card, other.card) }
+  }
+
 pub type Change =
   | start_day(Date)
   | set_date(Date)
@@ -102,6 +109,7 @@ pub fn Hall.is_full(self, id: JobId) -> Bool { @filled(id) >= @job(id).places }
 // Who the job is being offered to. One worker can hold several offers, and chooses among them.
 pub fn Hall.offer(self, id: JobId) -> WorkerId? {
   claim if result is some(worker) { is_next(self, worker, id) }
+  claim if result is some(worker) { is_ahead_of_the_rest(self, worker, id) }
   claim if result is none and @filled(id) < @job(id).places {
     every worker in @workers { not can_be_offered(worker, id, @job(id)) }
   }
@@ -132,6 +140,12 @@ pub fn Hall.apply(edit self, change: Change) {
       and entry.job == job
       and entry.mark == mark
       and entry.hours == (old self).job(job).hours
+  }
+
+  // Whoever has just been sent out, or has just joined, has waited less than everyone else.
+  claim if succeeds and change is :mark(worker, _, :accepted) { has_shortest_wait(self, worker) }
+  claim if succeeds and change is :add_worker(_, _) {
+    has_shortest_wait(self, WorkerId((old @workers).size))
   }
 
   // The one who holds the offer can always answer it.
@@ -246,6 +260,23 @@ spec fn is_next(hall: Hall, id: WorkerId, job_id: JobId) -> Bool {
   sent = hall.workers.count(each => each.card.today.has_worked(job_id))
   sent < job.places and can_be_offered(worker, job_id, job) and every other in hall.workers {
     not (can_be_offered(other, job_id, job) and has_priority(other, worker))
+  }
+}
+
+// The rule leaves no choice: this worker has priority over each other one who could be asked.
+spec fn is_ahead_of_the_rest(hall: Hall, id: WorkerId, job_id: JobId) -> Bool {
+  worker = hall.workers.get(Int(id)) else return false
+  job = hall.today.jobs.get(Int(job_id)) else return false
+  every at, other in hall.workers {
+    if at != Int(id) and can_be_offered(other, job_id, job) { has_priority(worker, other) }
+  }
+}
+
+spec fn has_shortest_wait(hall: Hall, id: WorkerId) -> Bool {
+  worker = hall.workers.get(Int(id)) else return false
+  since = worker.card.waiting_since
+  Int(since.day) == hall.closed_days.size and every at, other in hall.workers {
+    at == Int(id) or other.card.waiting_since.turn < since.turn
   }
 }
 
