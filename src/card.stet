@@ -1,7 +1,7 @@
 // A worker's card: every entry that's been made for them, and the hours that those come to.
 import ./correction { Correction }
 import ./page {
-  Entry, Page, is_corrected_copy, last_job_in, last_job_on, same_days_same_wait, same_work,
+  Entry, Page, is_corrected_copy, is_fair, last_job_in, last_job_on, same_days_same_wait, same_work,
   same_work_same_wait,
 }
 import ./refusal { Refusal }
@@ -32,6 +32,7 @@ pub fn Card.new(start: Hours, now: Since) -> Card {
 
 pub fn Card.add(edit self, entry: Entry, charges: Charges) {
   proved require entry.waiting_since == @waiting_since
+  proved require is_fair(charges, @today.entries + [entry])
   claim @today.entries == old @today.entries + [entry] and @today.charges == charges
   claim @waiting_since == if entry.mark is :accepted { entry.made } else { old @waiting_since }
   claim @start == old @start and @past == old @past

@@ -133,6 +133,12 @@ pub fn Hall.apply(edit self, change: Change) {
       or (mark is :excused and not (old @today.charges).excuses)
   }
 
+  // Even a mark that's entered early is for a worker who could be asked, and a job with a place.
+  claim if succeeds and change is :mark(worker, job, _) {
+    can_be_offered((old self).worker(worker), job, (old self).job(job))
+      and not (old self).is_full(job)
+  }
+
   // A mark goes on that worker's card, with the job's hours and the day's settings.
   claim if succeeds and change is :mark(worker, job, mark) {
     @worker(worker).card.today.charges == old @today.charges
@@ -140,6 +146,9 @@ pub fn Hall.apply(edit self, change: Change) {
       and entry.job == job
       and entry.mark == mark
       and entry.hours == (old self).job(job).hours
+      and entry.is_early == not is_next(old self, worker, job)
+      and not entry.is_back
+      and not entry.is_corrected
   }
 
   // Whoever has just been sent out, or has just joined, has waited less than everyone else.

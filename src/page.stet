@@ -26,6 +26,21 @@ pub type Page {
   pub readonly charged: Hours = 0,
 }
   claim @charged == owed(@charges, @entries)
+  claim is_fair(@charges, @entries)
+
+// What's true of any worker's day, after whatever undos and corrections.
+pub spec fn is_fair(charges: Charges, entries: [Entry]) -> Bool {
+  every at, entry in entries {
+    // Nobody pays for a job that never came to them.
+    (not entry.is_early
+        or (entry.mark is :absent | :excused and not is_always_charged(charges, entry)))
+      // Nobody is asked about a job twice, or while they're out on another.
+      and every earlier in 0..at {
+        entries[earlier].job != entry.job
+          and (entries[earlier].mark is not :accepted or entries[earlier].is_back)
+      }
+  }
+}
 
 // What the settings say that a day's entries come to.
 pub spec fn owed(charges: Charges, entries: [Entry]) -> Hours {
@@ -78,6 +93,8 @@ fn total(charges: Charges, entries: [Entry]) -> Hours {
 }
 
 pub fn Page.new(day: DayId, charges: Charges, take entries: List<Entry>) -> Page {
+  proved require is_fair(charges, entries)
+
   Page { day, charges, charged: total(charges, entries), entries }
 }
 

@@ -1,7 +1,9 @@
 fn charges_for(charges: Charges, marks: [(Mark, Figure)]) -> List<Hours> {
   made = Since { turn: 0, day: DayId(0) }
-  entries =
-    marks.map(((mark, hours)) => Entry { job: JobId(0), mark, hours, made, waiting_since: made })
+  entries = List.filled_by(marks.size, at => {
+    Entry { job: JobId(at), mark: marks[at].0, hours: marks[at].1, made, waiting_since: made }
+  })
+
   page = Page.new(DayId(0), charges, entries)
   each_charge = List.filled_by(marks.size, at => page.charge_at(at))
   expect each_charge.sum() == page.charged
