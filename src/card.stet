@@ -151,12 +151,16 @@ pub spec fn has_new_start(was: Card, now: Card, start: Hours) -> Bool {
 }
 
 // The entry says what the correction does, and the hours have moved by just the difference that
-// this makes to that day's charge.
+// this makes to that day's charge. The starting figure and the other days are as they were.
 pub spec fn is_exactly_corrected(before: Card, after: Card, correction: Correction) -> Bool {
   before.page(correction.day) is some(was)
     and after.page(correction.day) is some(now)
     and is_corrected_copy(now, was, correction.job, correction.mark, correction.hours)
     and after.hours == before.hours + now.charged - was.charged
+    and after.start == before.start
+    and (before.today.day == correction.day or after.today == before.today)
+    and after.past.size == before.past.size
+    and every at, page in before.past { page.day == correction.day or after.past[at] == page }
 }
 
 pub fn Card.correct(edit self, correction: Correction) {

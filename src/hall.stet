@@ -182,6 +182,15 @@ pub fn Hall.apply(edit self, change: Change) {
     is_exactly_corrected((old self).worker(fix.worker).card, @worker(fix.worker).card, fix)
   }
 
+  // Each correction is kept with its reason and its true amount, and nothing else is kept as one.
+  claim if succeeds and change is :correct(_) | :correct_start(_, _, _) {
+    @adjustments.last() is some(kept)
+      and @adjustments == old @adjustments + [kept]
+      and is_record_of(kept, change, old self, self)
+  } else {
+    @adjustments == old @adjustments
+  }
+
   // A mark, an undo or a correction touches one card, and the other changes touch nobody's hours,
   // wait or entries.
   claim if change is not :start_day(_) {
@@ -297,6 +306,24 @@ spec fn is_about(hall: Hall, change: Change, id: WorkerId) -> Bool {
     :take_back => hall.today.marked.last() == id
     else => false
   }
+}
+
+spec fn is_record_of(kept: Adjustment, change: Change, was: Hall, now: Hall) -> Bool {
+  before = was.workers.get(Int(kept.worker)) else return false
+  after = now.workers.get(Int(kept.worker)) else return false
+  Int(kept.made_on) == was.closed_days.size
+    and kept.amount == after.card.hours - before.card.hours
+    and match change {
+      :correct_start(worker, start, reason) => kept.worker == worker
+        and kept.reason == reason
+        and kept.subject == :start(before.card.start, start)
+      :correct(fix) => kept.worker == fix.worker
+        and kept.reason == fix.reason
+        and before.card.entry(fix.day, fix.job) is some(entry)
+        and kept.subject
+          == :entry(fix.day, fix.job, (entry.mark, entry.hours), (fix.mark, fix.hours))
+      else => false
+    }
 }
 
 spec fn keeps_answered_jobs(was: Hall, now: Hall) -> Bool {
