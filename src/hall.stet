@@ -246,6 +246,16 @@ pub fn Hall.apply(edit self, change: Change) {
   // A closed day's date, jobs and settings never change.
   claim (old @closed_days).is_prefix_of(@closed_days)
 
+  // A newcomer has no entries, and starts with the figure that was typed or that the settings give.
+  claim if succeeds and change is :add_worker(profile, carried_over) {
+    @workers.size == (old @workers).size + 1
+      and @workers.last() is some(worker)
+      and worker.profile == profile
+      and is_new_card(worker.card, carried_over, old self)
+  } else {
+    @workers.size == (old @workers).size
+  }
+
   // Hours can't be typed in once anyone has an entry, on whatever day.
   claim if succeeds and change is :add_worker(_, some(_)) {
     every worker in old @workers {
@@ -324,6 +334,14 @@ spec fn is_record_of(kept: Adjustment, change: Change, was: Hall, now: Hall) -> 
           == :entry(fix.day, fix.job, (entry.mark, entry.hours), (fix.mark, fix.hours))
       else => false
     }
+}
+
+spec fn is_new_card(card: Card, carried_over: Figure?, hall: Hall) -> Bool {
+  others = hall.workers.filter(each => not each.profile.is_on_leave).map(each => each.card.hours)
+  card.past.is_empty() and card.today.entries.is_empty() and match carried_over {
+    some(figure) => card.start == figure
+    none => newcomer.follows(hall.settings.newcomer, others, card.start)
+  }
 }
 
 spec fn keeps_answered_jobs(was: Hall, now: Hall) -> Bool {

@@ -2,18 +2,24 @@
 import ./rules { Newcomer }
 import ./terms { Hours }
 
+pub spec fn follows(rule: Newcomer, others: [Hours], figure: Hours) -> Bool {
+  match rule {
+    :fixed(given) => figure == given
+    _ if others.is_empty() => figure == 0
+    :lowest => others.has(figure) and every hours in others { figure <= hours }
+    :highest => others.has(figure) and every hours in others { figure >= hours }
+    :average => {
+      // It's within half a hundredth of the exact average.
+      twice_over = (figure * others.size - others.sum()) * 2
+      hundredth: Hours = 0.01
+      -(hundredth * others.size) <= twice_over <= hundredth * others.size
+    }
+  }
+}
+
 // `others` has the hours of each worker who isn't on leave. With none to go by, the figure is 0.
 pub fn start(rule: Newcomer, others: [Hours]) -> Hours {
-  claim if rule is :fixed(figure) { result == figure }
-  claim if rule is :lowest {
-    every hours in others { result <= hours }
-  }
-
-  claim if rule is :highest {
-    every hours in others { result >= hours }
-  }
-
-  claim if rule is :lowest | :highest and not others.is_empty() { others.has(result) }
+  claim follows(rule, others, result)
 
   match rule {
     :fixed(figure) => figure
