@@ -1,10 +1,11 @@
 // The story of one day's dispatch: each answer, and who was passed over to reach it. The hall
 // doesn't keep that, so it's found by making the day's changes again and watching.
 import ./hall { Change, Hall }
-import ./line { Obstacle }
+import ./line { Obstacle, can_be_offered, has_priority, is_true_of }
 import ./rules { Mark }
 import ./terms { DayId, Hours, JobId, WorkerId }
 import ./words
+import ./worker { Worker }
 
 // A worker who was further up the line, with their hours and the reason as they were then.
 pub data Pass { worker: WorkerId, hours: Hours, obstacle: Obstacle, reason: Text }
@@ -32,6 +33,44 @@ pub type Dispatch {
   pub readonly taken_back: List<Answer> = [],
   listed: Set<(JobId, WorkerId, Obstacle)> = Set(),
 }
+  // Nobody is left out as already listed unless they are, even after marks are taken back.
+  claim every key in @listed { lists(@answers, key.0, key.1, key.2) }
+
+// One of this job's answers says that the worker was passed over for this reason.
+pub spec fn lists(answers: [Answer], job: JobId, worker: WorkerId, obstacle: Obstacle) -> Bool {
+  any answer in answers { answer.job == job and names(answer.passed, worker, obstacle) }
+}
+
+spec fn names(passed: [Pass], worker: WorkerId, obstacle: Obstacle) -> Bool {
+  any pass in passed { pass.worker == worker and pass.obstacle == obstacle }
+}
+
+// The worker is ahead of everyone who could be offered the job.
+spec fn is_passed_over(hall: Hall, worker: Worker, id: JobId) -> Bool {
+  job = hall.today.jobs.get(Int(id)) else return false
+  every other in hall.workers {
+    not can_be_offered(other, id, job) or has_priority(worker, other)
+  }
+}
+
+// The worker is passed over, and the hours and the reason are theirs.
+spec fn is_truthful(pass: Pass, hall: Hall, id: JobId) -> Bool {
+  worker = hall.workers.get(Int(pass.worker)) else return false
+  job = hall.today.jobs.get(Int(id)) else return false
+  is_passed_over(hall, worker, id)
+    and pass.hours == worker.card.hours
+    and is_true_of(pass.obstacle, worker, id, job)
+    and words.says(pass.reason, pass.obstacle, worker.profile, job, hall.today)
+}
+
+// The worker has answered this job, or else what keeps them from it is in `passed` or is listed
+// under the job already.
+spec fn is_explained(day: Dispatch, passed: [Pass], who: WorkerId, id: JobId) -> Bool {
+  worker = day.hall.workers.get(Int(who)) else return false
+  job = day.hall.today.jobs.get(Int(id)) else return false
+  why = line.obstacle(worker, id, job) else return false
+  why is :answered(_) or lists(day.answers, id, who, why) or names(passed, who, why)
+}
 
 // `hall` is as it was when the day was started, and has accepted `changes` before.
 pub fn of(take hall: Hall, changes: [Change]) -> Dispatch {
@@ -56,12 +95,11 @@ fn Dispatch.watch_mark(edit self, worker: WorkerId, job: JobId, mark: Mark) {
   is_early = @hall.offer(job) != worker
   passed: List<Pass> = if is_early { [] } else { @passed_over(job) }
   tied_with = if is_early { none } else { @tied_with(worker, job) }
-  for pass in passed { @listed.add((job, pass.worker, pass.obstacle)) }
-
   hours_before = @hall.worker(worker).card.hours
   waiting_since = @hall.worker(worker).card.waiting_since.day
   @apply(:mark(worker, job, mark))
   charge = @hall.worker(worker).card.hours - hours_before
+  for pass in passed { @listed.add((job, pass.worker, pass.obstacle)) }
   @answers.push(Answer {
     worker,
     job,
@@ -88,9 +126,17 @@ fn Dispatch.watch_take_back(edit self) {
 // Those who are above the first in line and aren't yet listed under this job. If nobody is in line,
 // that's everyone who hasn't answered.
 pub fn Dispatch.passed_over(self, id: JobId) -> List<Pass> {
+  claim every pass in result { is_truthful(pass, @hall, id) }
+  claim every at, worker in @hall.workers {
+    if is_passed_over(@hall, worker, id) { is_explained(self, result, WorkerId(at), id) }
+  }
+
   job = @hall.job(id)
   var passed = List<Pass>()
-  for each in line.order(@hall.workers) {
+  order = line.order(@hall.workers)
+  for at, each in order {
+    invariant every earlier in order[..at] { is_explained(self, passed, earlier, id) }
+
     worker = @hall.worker(each)
     obstacle = line.obstacle(worker, id, job) else break
     if obstacle is :answered(_) or @listed.has((id, each, obstacle)) { continue }

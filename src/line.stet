@@ -72,6 +72,14 @@ pub fn rank(worker: Worker) -> (Hours, Int) { (worker.card.hours, worker.card.wa
 
 // Every worker, in the order that they're asked.
 pub fn order(workers: [Worker]) -> List<WorkerId> {
+  claim result.size == workers.size and every id in result { 0 <= Int(id) < workers.size }
+  claim every at in 0..workers.size { result.has(WorkerId(at)) }
+  claim every later in 0..result.size {
+    every earlier in 0..later {
+      not has_priority(workers[Int(result[later])], workers[Int(result[earlier])])
+    }
+  }
+
   List.filled_by(workers.size, at => WorkerId(at)).sorted_by(id => rank(workers[Int(id)]))
 }
 
