@@ -1,6 +1,6 @@
 // The story of one day's dispatch: each answer, and who was passed over to reach it. The hall
 // doesn't keep that, so it's found by making the day's changes again and watching.
-import ./hall { Change, Hall }
+import ./hall { Change, Hall, is_next }
 import ./line { Obstacle, can_be_offered, has_priority, is_true_of }
 import ./rules { Mark }
 import ./terms { DayId, Hours, JobId, WorkerId }
@@ -72,6 +72,28 @@ spec fn is_explained(day: Dispatch, passed: [Pass], who: WorkerId, id: JobId) ->
   why is :answered(_) or lists(day.answers, id, who, why) or names(passed, who, why)
 }
 
+// All that the answer says is true of the hall as it `was` before the mark, and is `now`.
+spec fn is_true_account(answer: Answer, was: Hall, now: Hall) -> Bool {
+  before = was.workers.get(Int(answer.worker)) else return false
+  after = now.workers.get(Int(answer.worker)) else return false
+  answer.hours_before == before.card.hours
+    and answer.waiting_since == before.card.waiting_since.day
+    and answer.charge == after.card.hours - before.card.hours
+    and answer.is_early == not is_next(was, answer.worker, answer.job)
+    and (every pass in answer.passed { is_truthful(pass, was, answer.job) })
+    and if answer.tied_with is some(other) { lost_tie(was, other, answer.worker, answer.job) }
+}
+
+// Both have the same hours, and the loser could have been offered the job but has waited less.
+spec fn lost_tie(hall: Hall, loser: WorkerId, winner: WorkerId, id: JobId) -> Bool {
+  lost = hall.workers.get(Int(loser)) else return false
+  won = hall.workers.get(Int(winner)) else return false
+  job = hall.today.jobs.get(Int(id)) else return false
+  can_be_offered(lost, id, job)
+    and lost.card.hours == won.card.hours
+    and lost.card.waiting_since.turn > won.card.waiting_since.turn
+}
+
 // `hall` is as it was when the day was started, and has accepted `changes` before.
 pub fn of(take hall: Hall, changes: [Change]) -> Dispatch {
   opening_hours = hall.workers.map(worker => worker.card.hours)
@@ -92,6 +114,20 @@ fn Dispatch.apply(edit self, change: Change) {
 }
 
 fn Dispatch.watch_mark(edit self, worker: WorkerId, job: JobId, mark: Mark) {
+  claim @answers.last() is some(answer)
+    and @answers == old @answers + [answer]
+    and (answer.worker, answer.job, answer.mark) == (worker, job, mark)
+    and is_true_account(answer, old @hall, @hall)
+
+  // Unless the mark was entered early, nobody with a better right to the job goes unexplained.
+  claim if @answers.last() is some(answer) and not answer.is_early {
+    every at, other in (old @hall).workers {
+      if has_priority(other, (old @hall).worker(worker)) {
+        is_explained(old self, answer.passed, WorkerId(at), job)
+      }
+    }
+  }
+
   is_early = @hall.offer(job) != worker
   passed: List<Pass> = if is_early { [] } else { @passed_over(job) }
   tied_with = if is_early { none } else { @tied_with(worker, job) }
@@ -148,6 +184,9 @@ pub fn Dispatch.passed_over(self, id: JobId) -> List<Pass> {
 }
 
 fn Dispatch.tied_with(self, first: WorkerId, job: JobId) -> WorkerId? {
+  proved require @hall.offer(job) == first
+  claim if result is some(other) { lost_tie(@hall, other, first, job) }
+
   next = try line.order(@hall.workers).first_where(id => {
     id != first and line.obstacle(@hall.worker(id), job, @hall.job(job)) is none
   })

@@ -282,7 +282,7 @@ pub fn Hall.apply(edit self, change: Change) {
   if @today.marked.is_empty() { @today.charges = @settings.charges }
 }
 
-spec fn is_next(hall: Hall, id: WorkerId, job_id: JobId) -> Bool {
+pub spec fn is_next(hall: Hall, id: WorkerId, job_id: JobId) -> Bool {
   worker = hall.workers.get(Int(id)) else return false
   job = hall.today.jobs.get(Int(job_id)) else return false
   sent = hall.workers.count(each => each.card.today.has_worked(job_id))
