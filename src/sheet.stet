@@ -22,6 +22,9 @@ type Writer {
   passed: Set<WorkerId> = Set(),
 }
 
+// A line of a job's table, before it's laid out.
+data Row { worker: WorkerId, hours: Hours, text: Text, is_pass: Bool = false }
+
 // `current` is the hall as it is now, which may have corrected this day since.
 pub fn lines(day: Dispatch, current: Hall) -> List<Text> {
   // Whatever has happened since can only add to the foot of the sheet.
@@ -98,32 +101,71 @@ fn starting(rule: Newcomer) -> Text {
 fn Writer.job(edit self, day: Dispatch, id: JobId) {
   then = day.hall
   job = then.job(id)
-  answers = day.answers.filter(answer => answer.job == id)
-  if job.places == 0 and answers.is_empty() { return }
+  if job.places == 0 and not day.answers.any(answer => answer.job == id) { return }
 
   needs = if job.skills.is_empty() { "" } else { ", needs {job.skills.join(", ")}" }
   progress = if job.places == 0 { "called off" } else { "{then.filled(id)} of {job.places} sent" }
   @heading("{job.title} ({short(job.hours)} hours{needs}): {progress}")
   @row("Worker", ["Hours"], "What happened")
-  for answer in answers {
-    @passes(then, answer.passed)
-    @worker_row(then, answer.worker, answer.hours_before, answer_text(then, answer))
+  for row in job_rows(day, id) {
+    @row(then.worker(row.worker).profile.name, ["{row.hours}"], row.text)
+    if row.is_pass { @passed.add(row.worker) }
   }
 
   if then.is_full(id) {
-    return @paragraph("Nobody further down the line was reached.")
+    @paragraph("Nobody further down the line was reached.")
+  } else if then.offer(id) is none {
+    @paragraph("Nobody else could be offered this job.")
   }
-
-  @passes(then, day.passed_over(id))
-  next = then.offer(id) else return @paragraph("Nobody else could be offered this job.")
-  @worker_row(then, next, then.worker(next).card.hours, "Next in line. No answer was entered.")
 }
 
-fn Writer.passes(edit self, then: Hall, passed: [Pass]) {
-  for pass in passed {
-    @worker_row(then, pass.worker, pass.hours, "Passed over: {pass.reason}.")
-    @passed.add(pass.worker)
+// What happened to each worker that the job came to or went past, in order.
+fn job_rows(day: Dispatch, id: JobId) -> List<Row> {
+  claim every answer in day.answers {
+    if answer.job == id { tells_of(result, answer.passed) }
   }
+
+  claim day.hall.is_full(id) or tells_of(result, day.passed_over(id))
+
+  then = day.hall
+  var rows = List<Row>()
+  for at, answer in day.answers {
+    invariant every done in day.answers[..at] {
+      if done.job == id { tells_of(rows, done.passed) }
+    }
+
+    if answer.job != id { continue }
+    rows.append(answer.passed.map(pass => pass_row(pass)))
+    rows.push(Row {
+      worker: answer.worker,
+      hours: answer.hours_before,
+      text: answer_text(then, answer),
+    })
+  }
+
+  if then.is_full(id) { return rows }
+  rows.append(day.passed_over(id).map(pass => pass_row(pass)))
+  if then.offer(id) is some(next) {
+    hours = then.worker(next).card.hours
+    rows.push(Row { worker: next, hours, text: "Next in line. No answer was entered." })
+  }
+
+  rows
+}
+
+// Each of these workers has a row with their own hours and their own reason.
+spec fn tells_of(rows: [Row], passed: [Pass]) -> Bool {
+  every pass in passed {
+    any row in rows {
+      row.worker == pass.worker
+        and row.hours == pass.hours
+        and row.text == "Passed over: {pass.reason}."
+    }
+  }
+}
+
+fn pass_row(pass: Pass) -> Row {
+  Row { worker: pass.worker, hours: pass.hours, text: "Passed over: {pass.reason}.", is_pass: true }
 }
 
 fn answer_text(then: Hall, answer: Answer) -> Text {
@@ -211,8 +253,4 @@ fn Writer.row(edit self, name: Str, figures: [Text], text: Str) {
   var margin = unicode.pad_end(if fits { name } else { "" }, @name_width)
   for figure in figures { margin.add(" " + figure.pad_start(hours_width - 1)) }
   @hanging("{margin}  ", text)
-}
-
-fn Writer.worker_row(edit self, then: Hall, id: WorkerId, hours: Hours, text: Str) {
-  @row(then.worker(id).profile.name, ["{hours}"], text)
 }
