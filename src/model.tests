@@ -30,6 +30,8 @@ type Step =
   | correct(which: u8, Mark, SmallHours)
   | next_day(RefusalRule, frees_short_jobs: Bool, absences: Bool, excuses: Bool)
 
+data Skip { who: Int, hours: Hours, reason: Text }
+
 data Record {
   day: Int,
   who: Int,
@@ -39,6 +41,10 @@ data Record {
   was_offered: Bool,
   // Everyone who was further up the line at the time.
   above: List<Int>,
+  // Those of them who hadn't answered this job.
+  passed: List<Skip>,
+  hours_before: Hours,
+  first_mark: Mark,
   is_back: Bool = false,
   is_corrected: Bool = false,
 }
@@ -111,6 +117,57 @@ fn Model.line(self, job: Int) -> List<Int> {
   })
 }
 
+fn Model.skips(self, workers: [Int], job: Int) -> List<Skip> {
+  answers = @records.filter(each => each.day == @today() and each.job == job)
+  unasked = workers.filter(who => not answers.any(each => each.who == who))
+  unasked.map(who => Skip { who, hours: @hours(who), reason: @reason(who, job) })
+}
+
+fn Model.reason(self, who: Int, job: Int) -> Text {
+  if @on_leave.has(who) { return "on leave" }
+  if job == crane_job and not drives_crane(who) { return "not qualified (needs crane)" }
+  latest = @records[@latest_today(who) else panic("they were passed over for nothing")]
+  match latest.mark {
+    :accepted => "already sent to Job{latest.job}"
+    :absent => "absent from the hall"
+    :excused => "excused from the hall"
+    :refused => panic("a refusal is for that job alone")
+  }
+}
+
+// How each row of the job's table starts. A reason is given once for each worker.
+fn Model.rows(self, job: Int) -> List<Text> {
+  var rows = List<Text>(), given = Set<(Int, Text)>()
+  answers = @records.filter(each => each.day == @today() and each.job == job)
+  for record in answers {
+    add_skips(edit rows, edit given, record.passed)
+    what = match record.first_mark {
+      :accepted => "SENT"
+      :refused => "Refused"
+      :absent => "Absent"
+      :excused => "Excused"
+    }
+
+    early = if record.was_offered { "" } else { " in advance" }
+    rows.push("Member{record.who} {record.hours_before} {what}{early},")
+  }
+
+  if answers.count(each => each.mark is :accepted) == job_places[job] { return rows }
+  (order, next) = (@order(), @line(job).first())
+  reached = order.find_where(who => who == next) else order.size
+  add_skips(edit rows, edit given, @skips(order[..reached], job))
+  if next is some(who) { rows.push("Member{who} {@hours(who)} Next in line.") }
+  rows
+}
+
+fn add_skips(edit rows: List<Text>, edit given: Set<(Int, Text)>, skips: [Skip]) {
+  for skip in skips {
+    if given.add((skip.who, skip.reason)) {
+      rows.push("Member{skip.who} {skip.hours} Passed over: {skip.reason}.")
+    }
+  }
+}
+
 // Each of these returns the change for the hall, and whether it should be accepted.
 fn Model.mark(edit self, who: Int, job: Int, mark: Mark) -> (Change, Bool) {
   waiting = @line(job)
@@ -126,7 +183,10 @@ fn Model.mark(edit self, who: Int, job: Int, mark: Mark) -> (Change, Bool) {
       mark,
       hours: job_hours[job],
       was_offered,
+      passed: @skips(above, job),
       above,
+      hours_before: @hours(who),
+      first_mark: mark,
     })
   }
 
@@ -244,14 +304,27 @@ fn Trial.check_board(self) {
 fn Trial.check_sheet(self) {
   lines = sheet.lines(dispatch.of(@opening, @changes), @hall)
   for record in @model.records.filter(each => each.day == @model.today()) {
-    first = lines.find_where(text => text.starts_with("Job{record.job} (")) else panic("no heading")
-    section = lines[first..first + (lines[first..].find("") else panic("no end"))]
+    section = rows_under(lines, record.job)
     own = section.find_last_where(text => text.starts_with("Member{record.who} "))
       else panic("no line")
     for who in record.above {
       expect section[..own].any(text => text.starts_with("Member{who} "))
     }
   }
+
+  // And it has just the rows that the model has, with the same hours and reasons.
+  for job in 0..3 {
+    (rows, wanted) = (rows_under(lines, job), @model.rows(job))
+    expect rows.size == wanted.size
+    for at, row in rows { expect row.starts_with(wanted[at]) }
+  }
+}
+
+// The first line of each row in a job's table, with each run of spaces made into one.
+fn rows_under(lines: [Text], job: Int) -> List<Text> {
+  first = lines.find_where(text => text.starts_with("Job{job} (")) else panic("no heading")
+  section = lines[first..first + (lines[first..].find("") else panic("no end"))]
+  section.filter(text => text.starts_with("Member")).map(text => text.words().list().join(" "))
 }
 
 test "hours, offers, refusals and the sheet agree with the model" (steps: List<Step>) {
