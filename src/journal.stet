@@ -33,8 +33,14 @@ fn file_in(folder: Path) -> Path { "{folder}/journal.jsonl" }
 
 // Opens the records in `folder`, or starts new ones whose first day is `today`.
 pub fn open(folder: Path, today: Date) -> Journal {
+  claim if succeeds { io.sync returned _ }
+
   io.make_folders(folder)
   lock = io.lock("{folder}/", 0s) catch io.Error { reason: :busy, .. } { fail Fault.in_use }
+
+  // A kill can leave a line that was written and never synced, and it's about to be shown.
+  io.sync(file_in(folder))
+  io.sync_parent(file_in(folder))
   contents = io.read(file_in(folder)) catch io.Error { reason: :missing, .. } { [] }
   (changes, end) = parse(contents)
   var journal = Journal { folder, changes, end, _lock: lock }

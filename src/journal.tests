@@ -76,6 +76,18 @@ test "a power cut loses no change that was saved" {
   expect found.first_items(saved.size) == saved and found.size <= saved.size + 1
 }
 
+fn saved_changes(today: Date) -> List<Change> { open("hall", today).changes }
+
+test "a change that a kill interrupted is safe from a power cut once it has been shown" {
+  Disk.snapshot_at = each(0..20)
+  save(["Ann", "Bo"])
+  with Fs, Disk, FileInfo, FileControl = Disk.at_snapshot() {
+    shown = saved_changes(january(7))
+    Disk.restart(each(0..6))
+    expect saved_changes(january(8)) == shown
+  }
+}
+
 const sample: [u8] = embed "../sample/journal.jsonl"
 
 // If this fails, a hall's existing records would change their meaning too.
