@@ -10,8 +10,6 @@ pub type Journal {
   pub readonly folder: Path,
   // Every change that has been saved.
   pub readonly changes: List<Change>,
-  // Where the last whole line ends.
-  end: Size,
   bookmark: io.Bookmark? = none,
   // Two dispatchers with separate boards could send the same worker to two jobs.
   _lock: io.Lock,
@@ -42,8 +40,8 @@ pub fn open(folder: Path, today: Date) -> Journal {
   io.sync(file_in(folder))
   io.sync_parent(file_in(folder))
   contents = io.read(file_in(folder)) catch io.Error { reason: :missing, .. } { [] }
-  (changes, end) = parse(contents)
-  var journal = Journal { folder, changes, end, _lock: lock }
+  (changes, _) = parse(contents)
+  var journal = Journal { folder, changes, _lock: lock }
   if journal.changes.is_empty() { journal.add(:start_day(today)) }
   journal
 }
@@ -53,23 +51,22 @@ fn parse(contents: [u8]) -> (List<Change>, Size) {
   var changes = List<Change>(), end: Size = 0
   while end < contents.size {
     (line, rest) = contents[end..].cut('\n')
-    change = json.decode_saved<Change>(line) catch _ {
-      if is_torn(line, rest) { break }
+    is_last = rest is none or rest == ""
+
+    // A power cut can leave zeros where a write was to go, even straight after a whole line.
+    (written, after_zero) = if is_last { line.cut(0) } else { (line, none) }
+    change = json.decode_saved<Change>(written) catch _ {
+      // A crash can cut the last line short too. That change was never shown as made.
+      if rest is none or after_zero is not none { break }
       fail Fault.damaged(changes.size + 1)
     }
 
     changes.push(change)
+    if after_zero is not none { return (changes, end + written.size) }
     end += line.size + if rest is none { 0 } else { 1 }
   }
 
   (changes, end)
-}
-
-// A crash can cut the last line short, and a power cut can leave zeros in it. That change was never
-// shown as made, so it's left out.
-fn is_torn(line: [u8], rest: [u8]?) -> Bool {
-  after = rest else return true
-  after.is_empty() and line.has(0)
 }
 
 // Returns the hall as it was after the first `count` changes.
@@ -98,20 +95,27 @@ pub fn Journal.add(edit self, change: Change) {
   claim @changes == if succeeds { old @changes + [change] } else { old @changes }
   claim if succeeds { io.Appender.sync returned _ }
 
+  // It's this change that was written, and nothing is left unsynced.
+  claim if succeeds { io.Appender.into_bookmark called }
+  claim before io.Appender.into_bookmark(log) {
+    log.synced_size == log.size and log.added.ends_with(json.encode(change) + "\n")
+  }
+
   var log = io.open_appender(file_in(@folder), @bookmark.take(), wait: 2s)
   var line = json.encode(change) + "\n"
   if log.change is not :same {
     contents = log.file.read_all()
     (found, end) = parse(contents)
     if found != @changes { fail Fault.edited }
-    @end = end
     if end > 0 and contents[end - 1] != '\n' { line.insert(0, "\n") }
+
+    // Without this sync, a power cut could bring back part of a torn line, after the new one.
+    log.cut_to(end)
+    log.sync()
   }
 
-  log.cut_to(@end)
   log.add(line)
   log.sync()
-  @end = log.size
   @bookmark = log.into_bookmark()
   @changes.push(change)
 }

@@ -88,6 +88,30 @@ test "a change that a kill interrupted is safe from a power cut once it has been
   }
 }
 
+test "a power cut loses nothing while the journal's end is being mended" {
+  save(["Ann"])
+  match each(0..4) {
+    0 => _ = Fs.files[file].pop()
+    1 => Fs.files[file].extend(`{"add_wor`)
+    2 => Fs.files[file].extend("\{\"add_worker{"\0".repeat(90)}]}\n")
+    else => Fs.files[file].extend("{"\0".repeat(9)}{"x".repeat(900)}]}\n")
+  }
+
+  Disk.power_loss_after = each(0..12)
+  is_saved = {
+    save(["Bo"])
+    true
+  } catch _ {
+    false
+  }
+
+  Disk.restart(each(0..30))
+  found = saved_names()
+  expect found == ["Ann", "Bo"] or (found == ["Ann"] and not is_saved)
+  save(["Cy"])
+  expect saved_names() == found + ["Cy"]
+}
+
 const sample: [u8] = embed "../sample/journal.jsonl"
 
 // If this fails, a hall's existing records would change their meaning too.
