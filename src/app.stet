@@ -48,6 +48,14 @@ pub fn App.open(folder: Path, today: Date) -> App {
 // Makes and saves the change and shows `done`, or else shows why not and returns false.
 pub fn App.submit(edit self, change: Change, done: Str) -> Bool {
   claim if result { Journal.add returned _ }
+  claim @journal.changes
+    == if result { old @journal.changes + [change] } else { old @journal.changes }
+  claim result or Hall.apply failed or Journal.add failed
+  claim (@notice is :done(_)) == result
+
+  // Only what the rules allow is saved, and a sheet from before the change isn't shown again.
+  claim before Journal.add(_, saved) { Hall.apply(change: saved) returned _ }
+  claim if result { @sheet_lines is none }
 
   @hall.apply(change) catch refusal {
     @notice = :problem(refusal.message())

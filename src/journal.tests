@@ -122,3 +122,12 @@ test "the sample hall's records still come to the same hours" {
   hours = samples.all_hours(journal.replay(journal.changes.size))
   expect hours == [120, 112, 130, 108, 100, 116.5, 128, 116]
 }
+
+test "any change is read back as it was written" (change: Change) {
+  {
+    var journal = open("hall", january(6))
+    journal.add(change)
+  }
+
+  expect saved_changes(january(6)) == [:start_day(january(6)), change]
+}

@@ -1,0 +1,97 @@
+import sim
+import system { FakeDisk, FakeLog }
+import ./samples { ann, bo, fix, january, lashing, morning, two_jobs }
+
+with Fs, Disk, FileInfo, FileControl = FakeDisk.new(), Log = FakeLog.new()
+
+const two_days: List<Change> = [
+  :mark(ann, lashing, :refused),
+  :mark(bo, lashing, :accepted),
+  :take_back,
+  :start_day(january(7)),
+  fix(ann, lashing, :excused, 8),
+]
+
+fn opened() -> App { App.open("hall", january(6)) }
+
+fn opened_after(changes: [Change]) -> App {
+  var app = opened()
+  for change in changes { expect app.submit(change, "") }
+  app
+}
+
+fn saved() -> List<Change> { opened().journal.changes }
+
+test "whatever the disk does, the board is what has been saved, and a power cut loses none of it" {
+  var app = opened_after(morning()), failed_since = List<Change>()
+  simulate(() => {
+    for change in two_days {
+      before = copy app.hall
+      if app.submit(change, "") {
+        failed_since.clear()
+      } else {
+        failed_since.push(change)
+        expect app.hall == before
+      }
+
+      expect app.hall == app.journal.replay(app.journal.changes.size)
+    }
+  })
+
+  shown = copy app.journal.changes
+  _ = take app
+  Disk.restart(Sim.below(9))
+
+  // A failing disk may also fail to remove a line again, and then nothing is added after it.
+  found = saved()
+  expect found == shown or failed_since.any(change => found == shown + [change])
+}
+
+test "however often it's killed, a power cut loses no change that was shown" {
+  _ = opened_after(morning())
+  first = morning().size + 1
+  simulate(() => sim.with_crashes(() => {
+    var app = opened() catch _ { return }
+    loop {
+      made = app.journal.changes.size - first
+      Log.line("{made}")
+      if made == two_days.size or not app.submit(two_days[made], "") { break }
+    }
+  }))
+
+  Disk.restart(Sim.below(9))
+  found = saved()
+  shown = Log.lines.filter_map(line => line.to_int()).max() else 0
+  expect found.size >= first + shown and found[first..] == two_days[..found.size - first]
+}
+
+test "each day's sheet is the one that a new window would show" {
+  var app = opened_after(morning()), sheets = List<List<Text>>()
+  for change in two_days {
+    _ = app.sheet()
+    expect app.submit(change, "")
+  }
+
+  sheets.push(app.sheet())
+  app.show_day(DayId(1))
+  sheets.push(app.sheet())
+  _ = take app
+
+  var fresh = opened()
+  for day in reverse 0..2 {
+    fresh.show_day(DayId(day))
+    expect fresh.sheet() == sheets[day]
+  }
+}
+
+test "a closed day's sheet has its first change and its last, and none of the next day's" {
+  var app = opened_after(morning() + [:mark(ann, lashing, :refused)])
+  first = app.sheet()
+  for change in [Change.start_day(january(7))] + two_jobs() { expect app.submit(change, "") }
+  expect app.submit(:mark(bo, lashing, :accepted), "") and app.sheet() == first
+
+  app.show_day(DayId(1))
+  second = app.sheet()
+  expect second.has("Bo        12.00  SENT, charged 8.") and second != first
+  expect app.submit(:start_day(january(8)), "") and app.sheet() == second
+}
