@@ -1,6 +1,6 @@
 // The board for one day: a row for each worker, a column for each job, and what's in each cell.
 import ./hall { Hall }
-import ./line { Obstacle }
+import ./line { Obstacle, is_true_of }
 import ./page { Entry }
 import ./terms { DayId, Hours, JobId, WorkerId }
 
@@ -39,6 +39,14 @@ fn marked_cell(hall: Hall, day: DayId, id: WorkerId, job: JobId) -> Cell? {
 
 // A job's cells, from the top row down.
 pub fn Board.cells(self, hall: Hall, job: JobId) -> List<Cell> {
+  claim result.size == @rows.size
+
+  // An offer is only shown to the worker who holds it, and a reason only if it's true.
+  claim every at, cell in result {
+    (cell is not :offered or (@day == hall.today_id() and hall.offer(job) == @rows[at]))
+      and if cell is :left_out(why) { is_true_of(why, hall.worker(@rows[at]), job, hall.job(job)) }
+  }
+
   if @day != hall.today_id() {
     return @rows.map(id => marked_cell(hall, @day, id, job) else Cell.not_reached)
   }

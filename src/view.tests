@@ -7,6 +7,7 @@ import ./samples { january, morning }
 
 with Fs, Disk, FileInfo, FileControl = FakeDisk.new()
 
+const up = "\x1b[A"
 const down = "\x1b[B"
 const left = "\x1b[D"
 const right = "\x1b[C"
@@ -92,6 +93,19 @@ test "a cell can't be marked out of turn, and says why its worker is left out" {
   expect desk.press(right).contains("Bo, for Gantry: not qualified (needs crane).")
   expect desk.press("\t").contains("Ann, for Gantry: first in line")
   expect desk.press("\t").contains("Ann, for Lashing: first in line")
+}
+
+test "each kind of reason is shown in the cell, and in full below the board" {
+  var desk = Desk.after(morning())
+  expect desk.press("a").contains("Ann 18.00 accepted +8 working")
+  expect desk.press("{down}{down}{right}").contains("Ann, for Gantry: already sent to Lashing.")
+  expect desk.press("ux").contains("Ann 18.00 absent +8 away")
+  expect desk.press("{down}{down}{right}").contains("Ann, for Gantry: absent from the hall.")
+  expect desk.press("ue").contains("Ann 10.00 excused away")
+  expect desk.press("{up}{right}").contains("Ann, for Gantry: excused from the hall.")
+  screen = desk.press("u2l1")
+  expect screen.contains("Ann 10.00 on leave on leave")
+  expect screen.contains("Ann, for Lashing: on leave.")
 }
 
 test "a job is added, edited and called off" {
