@@ -1,11 +1,13 @@
 // The hall's whole state, and the changes that the dispatcher can make to it. There are no ports
 // here, so the same changes always give the same hall.
+part hall_specs
+
 import json { Json }
 import time { Date }
 import unicode
 import ./card {
   Card, has_new_start, has_one_more_entry, is_carried_forward, is_exactly_corrected, is_marked_back,
-  waits_began_by, waits_differ, keeps_past_work,
+  keeps_past_work, waits_began_by, waits_differ,
 }
 import ./correction { Adjustment, Correction }
 import ./line { Job, can_be_offered, has_priority }
@@ -139,6 +141,13 @@ pub fn Hall.apply(edit self, change: Change) {
       and not (old self).is_full(job)
   }
 
+  // The one who holds the offer can always answer it.
+  claim if change is :mark(worker, job, _)
+      and 0 <= Int(job) < (old @today.jobs).size
+      and (old self).offer(job) == worker {
+    succeeds
+  }
+
   // A mark goes on that worker's card, with the job's hours and the day's settings.
   claim if succeeds and change is :mark(worker, job, mark) {
     @worker(worker).card.today.charges == old @today.charges
@@ -151,35 +160,45 @@ pub fn Hall.apply(edit self, change: Change) {
       and not entry.is_corrected
   }
 
+  claim if succeeds and change is :mark(id, _, _) {
+    @today.marked == old @today.marked + [id]
+      and has_one_more_entry((old self).worker(id).card, @worker(id).card)
+  }
+
   // Whoever has just been sent out, or has just joined, has waited less than everyone else.
   claim if succeeds and change is :mark(worker, _, :accepted) { has_shortest_wait(self, worker) }
   claim if succeeds and change is :add_worker(_, _) {
     has_shortest_wait(self, WorkerId((old @workers).size))
   }
 
-  // The one who holds the offer can always answer it.
-  claim if change is :mark(worker, job, _)
-      and 0 <= Int(job) < (old @today.jobs).size
-      and (old self).offer(job) == worker {
-    succeeds
+  // An undo removes the day's latest mark, and nothing else.
+  claim if succeeds and change is :take_back {
+    (old @today.marked).last() is some(id)
+      and old @today.marked == @today.marked + [id]
+      and has_one_more_entry(@worker(id).card, (old self).worker(id).card)
   }
 
-  // No change of any kind alters who worked on a closed day.
-  claim (old @workers).size <= @workers.size and every at in 0..(old @workers).size {
-    keeps_past_work((old @workers)[at].card, @workers[at].card)
+  // Coming back to the hall changes nothing else on the card.
+  claim if succeeds and change is :set_back(id, is_back) {
+    is_marked_back((old self).worker(id).card, @worker(id).card, is_back)
   }
 
-  // Nor does a correction alter who is working today, anyone's wait, or anyone else's card.
+  // A correction moves the worker's hours by just the difference that it makes.
+  claim if succeeds and change is :correct(fix) {
+    is_exactly_corrected((old self).worker(fix.worker).card, @worker(fix.worker).card, fix)
+  }
+
+  claim if succeeds and change is :correct_start(id, start, _) {
+    has_new_start((old self).worker(id).card, @worker(id).card, start)
+  }
+
+  // A correction doesn't alter who is working today, anyone's wait, or anyone else's card.
   claim if change is :correct(correction) {
     every at in 0..(old @workers).size {
       same_work((old @workers)[at].card.today, @workers[at].card.today)
         and (old @workers)[at].card.waiting_since == @workers[at].card.waiting_since
         and (at == Int(correction.worker) or (old @workers)[at] == @workers[at])
     }
-  }
-
-  claim if succeeds and change is :correct(fix) {
-    is_exactly_corrected((old self).worker(fix.worker).card, @worker(fix.worker).card, fix)
   }
 
   // Each correction is kept with its reason and its true amount, and nothing else is kept as one.
@@ -191,51 +210,19 @@ pub fn Hall.apply(edit self, change: Change) {
     @adjustments == old @adjustments
   }
 
-  // A mark, an undo or a correction touches one card, and the other changes touch nobody's hours,
-  // wait or entries.
-  claim if change is not :start_day(_) {
-    every at, was in old @workers {
-      if not is_about(old self, change, WorkerId(at)) { @workers[at].card == was.card }
-    }
-  }
-
-  claim every at, was in old @workers {
-    @workers[at].profile
-      == if succeeds and change is :edit_worker(id, profile) and Int(id) == at {
-        profile
-      } else {
-        was.profile
-      }
-  }
-
   // Starting a day files each worker's entries as they stood, and moves nobody's hours or wait.
   claim if succeeds and change is :start_day(_) {
     @closed_days == old @closed_days + [old @today]
       and every at, was in old @workers { is_carried_forward(was.card, @workers[at].card) }
   }
 
-  // An undo removes the day's latest mark, and nothing else.
-  claim if succeeds and change is :take_back {
-    (old @today.marked).last() is some(id)
-      and old @today.marked == @today.marked + [id]
-      and has_one_more_entry(@worker(id).card, (old self).worker(id).card)
+  // No change of any kind alters who worked on a closed day.
+  claim (old @workers).size <= @workers.size and every at in 0..(old @workers).size {
+    keeps_past_work((old @workers)[at].card, @workers[at].card)
   }
 
-  claim if succeeds and change is :mark(id, _, _) {
-    @today.marked == old @today.marked + [id]
-      and has_one_more_entry((old self).worker(id).card, @worker(id).card)
-  }
-
-  claim if succeeds and change is :set_back(id, is_back) {
-    is_marked_back((old self).worker(id).card, @worker(id).card, is_back)
-  }
-
-  claim if succeeds and change is :correct_start(id, start, _) {
-    has_new_start((old self).worker(id).card, @worker(id).card, start)
-  }
-
-  // Once a job has been answered, its hours and qualifications are fixed.
-  claim if change is not :start_day(_) { keeps_answered_jobs(old self, self) }
+  // A closed day's date, jobs and settings never change.
+  claim (old @closed_days).is_prefix_of(@closed_days)
 
   // New settings are saved as they're given, and apply to the first day that has no mark yet.
   claim @settings == if change is :set_settings(given) { given } else { old @settings }
@@ -243,8 +230,8 @@ pub fn Hall.apply(edit self, change: Change) {
     @today.charges == if @today.marked.is_empty() { @settings.charges } else { old @today.charges }
   }
 
-  // A closed day's date, jobs and settings never change.
-  claim (old @closed_days).is_prefix_of(@closed_days)
+  // Once a job has been answered, its hours and qualifications are fixed.
+  claim if change is not :start_day(_) { keeps_answered_jobs(old self, self) }
 
   // A newcomer has no entries, and starts with the figure that was typed or that the settings give.
   claim if succeeds and change is :add_worker(profile, carried_over) {
@@ -260,6 +247,24 @@ pub fn Hall.apply(edit self, change: Change) {
   claim if succeeds and change is :add_worker(_, some(_)) {
     every worker in old @workers {
       worker.card.past.is_empty() and worker.card.today.entries.is_empty()
+    }
+  }
+
+  // A name, a qualification or a leave only changes when that worker is edited.
+  claim every at, was in old @workers {
+    @workers[at].profile
+      == if succeeds and change is :edit_worker(id, profile) and Int(id) == at {
+        profile
+      } else {
+        was.profile
+      }
+  }
+
+  // A mark, an undo or a correction touches one card, and the other changes touch nobody's hours,
+  // wait or entries.
+  claim if change is not :start_day(_) {
+    every at, was in old @workers {
+      if not is_about(old self, change, WorkerId(at)) { @workers[at].card == was.card }
     }
   }
 
@@ -280,79 +285,6 @@ pub fn Hall.apply(edit self, change: Change) {
 
   // Everyone is charged by the same settings for a day, so they're fixed by its first mark.
   if @today.marked.is_empty() { @today.charges = @settings.charges }
-}
-
-pub spec fn is_next(hall: Hall, id: WorkerId, job_id: JobId) -> Bool {
-  worker = hall.workers.get(Int(id)) else return false
-  job = hall.today.jobs.get(Int(job_id)) else return false
-  sent = hall.workers.count(each => each.card.today.has_worked(job_id))
-  sent < job.places and can_be_offered(worker, job_id, job) and every other in hall.workers {
-    not (can_be_offered(other, job_id, job) and has_priority(other, worker))
-  }
-}
-
-// The rule leaves no choice: this worker has priority over each other one who could be asked.
-spec fn is_ahead_of_the_rest(hall: Hall, id: WorkerId, job_id: JobId) -> Bool {
-  worker = hall.workers.get(Int(id)) else return false
-  job = hall.today.jobs.get(Int(job_id)) else return false
-  every at, other in hall.workers {
-    if at != Int(id) and can_be_offered(other, job_id, job) { has_priority(worker, other) }
-  }
-}
-
-spec fn has_shortest_wait(hall: Hall, id: WorkerId) -> Bool {
-  worker = hall.workers.get(Int(id)) else return false
-  since = worker.card.waiting_since
-  Int(since.day) == hall.closed_days.size and every at, other in hall.workers {
-    at == Int(id) or other.card.waiting_since.turn < since.turn
-  }
-}
-
-// The change is to this worker's card.
-spec fn is_about(hall: Hall, change: Change, id: WorkerId) -> Bool {
-  match change {
-    :mark(worker, _, _) | :set_back(worker, _) | :correct_start(worker, _, _) => worker == id
-    :correct(correction) => correction.worker == id
-    :take_back => hall.today.marked.last() == id
-    else => false
-  }
-}
-
-spec fn is_record_of(kept: Adjustment, change: Change, was: Hall, now: Hall) -> Bool {
-  before = was.workers.get(Int(kept.worker)) else return false
-  after = now.workers.get(Int(kept.worker)) else return false
-  Int(kept.made_on) == was.closed_days.size
-    and kept.amount == after.card.hours - before.card.hours
-    and match change {
-      :correct_start(worker, start, reason) => kept.worker == worker
-        and kept.reason == reason
-        and kept.subject == :start(before.card.start, start)
-      :correct(fix) => kept.worker == fix.worker
-        and kept.reason == fix.reason
-        and before.card.entry(fix.day, fix.job) is some(entry)
-        and kept.subject
-          == :entry(fix.day, fix.job, (entry.mark, entry.hours), (fix.mark, fix.hours))
-      else => false
-    }
-}
-
-spec fn is_new_card(card: Card, carried_over: Figure?, hall: Hall) -> Bool {
-  others = hall.workers.filter(each => not each.profile.is_on_leave).map(each => each.card.hours)
-  card.past.is_empty() and card.today.entries.is_empty() and match carried_over {
-    some(figure) => card.start == figure
-    none => newcomer.follows(hall.settings.newcomer, others, card.start)
-  }
-}
-
-spec fn keeps_answered_jobs(was: Hall, now: Hall) -> Bool {
-  every worker in was.workers {
-    every entry in worker.card.today.entries {
-      was.today.jobs.get(Int(entry.job)) is some(offered)
-        and now.today.jobs.get(Int(entry.job)) is some(job)
-        and job.hours == offered.hours
-        and job.skills == offered.skills
-    }
-  }
 }
 
 fn Hall.next_turn(edit self) -> Since {
