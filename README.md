@@ -39,15 +39,42 @@ For your own hall, name a new folder, or name none to use hall-records. Press `s
 The settings say which refusals count as hours (none, the first of the day or all, and not those of short jobs), whether absences and excuses do, and whether a newcomer starts at the average, the lowest, the highest or a fixed figure. [NOTES.md](NOTES.md) has the finer rules.
 
 ## What's proved
+**Who gets a job**
 - A job is only offered to, accepted by or refused by a worker who is qualified and available, while it has a place, and when no other such worker has fewer hours, or the same hours and a longer wait. The rules never turn down an answer from the worker who holds the offer.
-- A worker's hours are their starting figure plus what each day's settings charge for their entries. Work is charged in full, and nobody is charged more than the hours of their entries.
-- Correcting an entry moves that worker's hours by exactly the difference that it makes to that day's charge. It changes nobody else's card, nobody's wait and nothing about who worked.
-- No change of any kind alters who worked on a closed day, and a change that's refused alters nothing.
-- A change is only reported as made once the journal has been synced.
+- A wait counts from the worker's last accepted job, or else from their joining, even after an undo or a correction. No two workers have the same wait, so a tie has one winner.
+- No job has more workers than places. Nobody answers a job twice, or while they're out on another. Once a job has been answered, its hours and qualifications are fixed.
 
-## What's only tested
-- That the wait is counted from the right job, that undo restores the board, and that the sheet lists everyone who was passed over. Generated days are compared with a plain model for those.
-- A newcomer's figure, when new settings start, the sheet's wording, the forms, the screens and the keys.
-- Reading the journal back, including after a kill, a power cut or a full disk.
+**Hours**
+- A worker's hours are their starting figure plus what each day's settings charge for their entries. Work is charged in full, nobody is charged more than the hours of their entries, and a mark that was entered ahead of its turn is never charged.
+- Everyone is charged by the same settings for a day, which are those in force at its first mark.
+- A newcomer starts with the figure that the settings give, or one that was typed. None can be typed once anyone has an entry.
+- Correcting an entry or a starting figure moves that worker's hours by exactly the difference that it makes, and is kept with its reason and that amount. It changes nobody's wait and nothing about who worked.
 
-With 2,000 workers and five years of 250 marks a day, a mark takes about a tenth of a second at most. Starting and showing a sheet each take about two seconds, since they go through the whole journal.
+**What a change leaves alone**
+- A mark, an undo, a return to the hall or a correction changes one worker's card, and an undo removes just the day's latest mark. Starting a day files everyone's entries as they stood, and moves nobody's hours or wait. No other change touches anyone's card.
+- No change alters who worked on a closed day, or that day's date, jobs or charges. A change that's refused alters nothing.
+
+**The sheet and the board**
+- When a job is answered in its turn, everyone with a better right to it has answered it too, or is recorded as passed over for it. So is everyone ahead of the next in line for a job that still has a place. Each such record gets a row under that job.
+- The reason in that row, down to its words, and the hours beside it were true of that worker at the time. If a tie is named, it was one.
+- The board only shows an offer to the worker who holds it, and only leaves someone out for a reason that's true.
+
+**Saving**
+- A change is only saved if the rules allow it, and only reported as made once its line has been written to the journal and synced. The journal is synced before it's first shown too.
+
+## Where the proofs stop
+- They're about the hall and the changes made to it. That a key or a form makes the change that was meant, and that the screen draws what the board holds, is only tested.
+- They mostly say what may happen. Apart from an answer to an offer and a correction of an entry's hours, that a fair change is accepted is only tested.
+- The sheet's proofs start from a day's opening hall and its changes, and end at the rows of a job's table. Finding those changes in the journal, going through each of them, and laying the rows out under the right names are only tested.
+- They show that the writes and syncs are made. That the journal then reads back as the same hall is only tested, on a simulated disk with errors, kills and power cuts, and by killing the built program.
+- They don't rule out a panic. Every change is saved as it's made, and the program stops at one.
+
+## What else is only tested
+- Generated days are compared with a plain model: everyone's hours, the order of the line, the offers, which changes are refused, and each row under each job on the sheet.
+- That a closed day's sheet stays the same, with its own charges, when names, hours or settings change later. The rest of the sheet's wording, its lists of corrections and its standings.
+- That an average's half is rounded up, that names are unique and that dates go forward.
+- That the board goes back to what was saved when a change can't be, and that only one window can have the records open.
+
+When the records are opened, each saved change is checked against the rules again. The lines have no checksum, so damage that turns one allowed change into another isn't noticed.
+
+With 2,000 workers and five years of 250 marks a day, a mark takes a tenth or two of a second at most. Starting and showing a sheet each take two or three seconds, since they go through the whole journal.
