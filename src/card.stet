@@ -173,6 +173,8 @@ pub fn Card.correct(edit self, correction: Correction) {
   if day == @today.day {
     corrected = @today.corrected(job, mark, hours)
     spec opening = last_job_on(@past, @joined)
+
+    // A correction leaves the work as it was, so the wait before each entry is as it was too.
     prove every count in 0..=@today.entries.size {
       last_job_in(@today.entries[..count], opening)
         == last_job_in(corrected.entries[..count], opening)
@@ -180,7 +182,6 @@ pub fn Card.correct(edit self, correction: Correction) {
       same_work_same_wait(@today, corrected, count, opening)
     }
 
-    proof same_work_same_wait(@today, corrected, @today.entries.size, opening)
     return set_page(edit @today, edit @hours, corrected)
   }
 

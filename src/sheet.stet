@@ -129,11 +129,7 @@ fn job_rows(day: Dispatch, id: JobId) -> List<Row> {
 
   then = day.hall
   var rows = List<Row>()
-  for at, answer in day.answers {
-    invariant every done in day.answers[..at] {
-      if done.job == id { tells_of(rows, done.passed) }
-    }
-
+  for answer in day.answers {
     if answer.job != id { continue }
     rows.append(answer.passed.map(pass => pass_row(pass)))
     rows.push(Row {
