@@ -64,8 +64,8 @@ The settings say which refusals count as hours (none, the first of the day or al
 
 ## Where the proofs stop
 - They're about the hall and the changes made to it. That a key or a form makes the change that was meant, and that the screen draws what the board holds, is only tested.
-- They mostly say what may happen. Apart from an answer to an offer and a correction of an entry's hours, that a fair change is accepted is only tested.
-- The sheet's proofs start from a day's opening hall and its changes, and end at the rows of a job's table. Finding those changes in the journal, going through each of them, and laying the rows out under the right names are only tested.
+- They mostly say what may happen. Apart from an answer to an offer, that a fair change is accepted is only tested.
+- The sheet's proofs start from a day's opening hall and its changes, and end at the rows of a job's table. Finding those changes in the journal, going through each of them, undos included, and laying the rows out under the right names are only tested.
 - They show that the writes and syncs are made. That the journal then reads back as the same hall is only tested, on a simulated disk with errors, kills and power cuts, and by killing the built program.
 - They don't rule out a panic. Every change is saved as it's made, and the program stops at one.
 

@@ -32,6 +32,7 @@ fn file_in(folder: Path) -> Path { "{folder}/journal.jsonl" }
 // Opens the records in `folder`, or starts new ones whose first day is `today`.
 pub fn open(folder: Path, today: Date) -> Journal {
   claim if succeeds { io.sync returned _ }
+  claim before io.read(path) { io.sync(path) returned _ }
 
   io.make_folders(folder)
   lock = io.lock("{folder}/", 0s) catch io.Error { reason: :busy, .. } { fail Fault.in_use }
