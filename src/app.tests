@@ -12,6 +12,8 @@ const two_days: List<Change> = [
   fix(ann, lashing, :excused, 8),
 ]
 
+const file = "hall/journal.jsonl"
+
 fn opened() -> App { App.open("hall", january(6)) }
 
 fn opened_after(changes: [Change]) -> App {
@@ -63,6 +65,13 @@ test "however often it's killed, a power cut loses no change that was shown" {
   found = saved()
   shown = Log.lines.filter_map(line => line.to_int()).max() else 0
   expect found.size >= first + shown and found[first..] == two_days[..found.size - first]
+}
+
+test "the dispatcher is told if the journal's last lines have turned to zeros" {
+  _ = opened_after(morning() + two_days)
+  size = Fs.files[file].size
+  for at in size - 200..size { Fs.files[file][at] = 0 }
+  expect opened().notice is :problem(text) and text.contains("can't be read")
 }
 
 test "each day's sheet is the one that a new window would show" {

@@ -47,6 +47,14 @@ test "a damaged line is reported, and nothing is skipped" {
   expect open("hall", january(6)) fails Fault.damaged(3)
 }
 
+test "records that have lost their line breaks aren't taken for one torn line" {
+  save(["Ann", "Bo"])
+  records = Fs.files[file].replace("\n", "\r")
+  Fs.files[file] = records
+  expect open("hall", january(6)) fails Fault.damaged(1)
+  expect Fs.files[file] == records
+}
+
 test "a line that the hall would have refused is damage too" {
   save(["Ann", "Ann"])
   expect saved_names() fails Fault.damaged(3)
