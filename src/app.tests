@@ -74,6 +74,51 @@ test "the dispatcher is told if the journal's last lines have turned to zeros" {
   expect opened().notice is :problem(text) and text.contains("can't be read")
 }
 
+type Damage =
+  | overwritten(from: u16, count: u16, Filler)
+  | line_breaks_lost(from: u16, becomes_cr: Bool)
+
+table Filler | byte: u8 {
+  zero       | 0
+  letter     | 'x'
+  quote      | '"'
+  not_utf8   | 0xff
+}
+
+fn damaged(records: [u8], damage: Damage) -> List<u8> {
+  match damage {
+    :overwritten(from, count, filler) => {
+      first = Int(from) % records.size
+      end = min(first + Int(count), records.size)
+      concat([records[..first], List.filled(end - first, filler.byte), records[end..]])
+    }
+    :line_breaks_lost(from, becomes_cr) => {
+      first = Int(from) % records.size
+      concat([records[..first], records[first..].replace("\n", if becomes_cr { "\r" } else { "" })])
+    }
+  }
+}
+
+test "damage never hides a change without a warning, or gets a whole one erased" (damage: Damage) {
+  count = opened_after(morning() + two_days).journal.changes.size
+  lines = Fs.files[file].utf8_lossy().lines().map(line => Text(line))
+  found = damaged(Fs.files[file], damage)
+  Fs.files[file] = found
+
+  var app = opened() catch _ {
+    expect Fs.files[file] == found
+    return
+  }
+
+  expect app.journal.changes.size == count or app.notice is :problem(_)
+  expect app.submit(:start_day(january(9)), "")
+
+  // Zeros before the last line are just what a power cut can leave while that line is written.
+  for line in lines[..count - 1] {
+    expect Fs.files[file].contains(line) or not found.contains(line)
+  }
+}
+
 test "each day's sheet is the one that a new window would show" {
   var app = opened_after(morning()), sheets = List<List<Text>>()
   for change in two_days {

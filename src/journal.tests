@@ -139,3 +139,14 @@ test "any change is read back as it was written" (change: Change) {
 
   expect saved_changes(january(6)) == [:start_day(january(6)), change]
 }
+
+test "a line can be torn at any byte, and the records still open" (change: Change) {
+  save(["Zoë"])
+  before = saved_changes(january(6))
+  records = copy Fs.files[file]
+  line = json.encode(change)
+  for size in 0..line.size {
+    Fs.files[file] = concat([records, line.bytes[..size]])
+    expect saved_changes(january(7)) == before
+  }
+}
