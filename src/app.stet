@@ -42,6 +42,16 @@ pub fn App.open(folder: Path, today: Date) -> App {
   current = records.replay(records.changes.size)
   var app = App { day: current.today_id(), hall: current, journal: records }
   app.go_to_offer(JobId(0))
+
+  // Damage to the last few lines can look just like a crash, so only the dispatcher can tell.
+  if app.journal.torn_size > 0 {
+    size = app.journal.torn_size.with_noun("byte", "bytes")
+    app.notice = :problem(
+      "The end of journal.jsonl ({size}) can't be read, and is left out. A crash can do that. "
+        + "If any entries are missing, quit and restore a backup."
+    )
+  }
+
   app
 }
 

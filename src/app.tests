@@ -69,6 +69,7 @@ test "however often it's killed, a power cut loses no change that was shown" {
 
 test "the dispatcher is told if the journal's last lines have turned to zeros" {
   _ = opened_after(morning() + two_days)
+  expect opened().notice is :nothing
   size = Fs.files[file].size
   for at in size - 200..size { Fs.files[file][at] = 0 }
   expect opened().notice is :problem(text) and text.contains("can't be read")

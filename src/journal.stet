@@ -10,6 +10,8 @@ pub type Journal {
   pub readonly folder: Path,
   // Every change that has been saved.
   pub readonly changes: List<Change>,
+  // How many bytes at the end of the file weren't a change when it was opened.
+  pub readonly torn_size: Int,
   bookmark: io.Bookmark? = none,
   // Two dispatchers with separate boards could send the same worker to two jobs.
   _lock: io.Lock,
@@ -41,8 +43,8 @@ pub fn open(folder: Path, today: Date) -> Journal {
   io.sync(file_in(folder))
   io.sync_parent(file_in(folder))
   contents = io.read(file_in(folder)) catch io.Error { reason: :missing, .. } { [] }
-  (changes, _) = parse(contents)
-  var journal = Journal { folder, changes, _lock: lock }
+  (changes, end) = parse(contents)
+  var journal = Journal { folder, changes, torn_size: contents.size - end, _lock: lock }
   if journal.changes.is_empty() { journal.add(:start_day(today)) }
   journal
 }
@@ -58,7 +60,7 @@ fn parse(contents: [u8]) -> (List<Change>, Size) {
     (written, after_zero) = if is_last { line.cut(0) } else { (line, none) }
     change = json.decode_saved<Change>(written) catch _ {
       // A crash can cut the last line short too. That change was never shown as made.
-      if rest is none or after_zero is not none { break }
+      if (rest is none or after_zero is not none) and is_unfinished(written) { break }
       fail Fault.damaged(changes.size + 1)
     }
 
@@ -68,6 +70,12 @@ fn parse(contents: [u8]) -> (List<Change>, Size) {
   }
 
   (changes, end)
+}
+
+// The bytes are the start of one JSON value, which is all that an interrupted write can have left.
+fn is_unfinished(written: [u8]) -> Bool {
+  text = written.trim_partial_char().utf8() else return false
+  written.is_empty() or (json.complete_partial(text) is some(finished) and finished != text)
 }
 
 // Returns the hall as it was after the first `count` changes.
