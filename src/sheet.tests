@@ -171,3 +171,24 @@ test "a correction is on the sheets of the day that made it and the day that it 
   mentions = days.map(day => lines(day, hall_after(changes)).join(" ").count("ticket"))
   expect mentions == [1, 0, 1, 0]
 }
+
+test "a figure that's corrected on the day of joining is in Before as it first was" {
+  di = WorkerId(3)
+  text =
+    sheet_for([joins("Di", 1), :mark(di, lashing, :accepted), :correct_start(di, 100, "misread")])
+  expect text.contains("Di         1.00  SENT, charged 8.") and text.contains("Hours +99.")
+  expect text.contains("Di         1.00   108.00  joined;")
+}
+
+test "an undo says what it did to the hours, if a correction had changed that mark's charge" {
+  text = sheet_for([
+    :mark(ann, lashing, :refused),
+    :mark(cy, crane, :refused),
+    :mark(ann, crane, :refused),
+    fix(ann, lashing, :excused, 8),
+    :take_back,
+  ])
+  expect text.contains("Ann       10.00  Refused, charged 8.") and text.contains("Hours -2.")
+  expect text.contains("- Ann, refused for Gantry. Hours -6, since")
+  expect text.contains("Ann       10.00    10.00")
+}
