@@ -1,7 +1,7 @@
 import ./hall { Change }
 import ./line { Job }
-import ./rules { Settings }
-import ./samples { ann, bo, crane, cy, fix, hall_after, january, joins, lashing, morning }
+import ./rules { Mark, Settings }
+import ./samples { ann, bo, crane, cy, fix, hall_after, january, joins, lashing, morning, two_jobs }
 import ./worker { Profile }
 
 fn sheet_for(changes: [Change], later: [Change] = []) -> Text {
@@ -191,4 +191,69 @@ test "an undo says what it did to the hours, if a correction had changed that ma
   expect text.contains("Ann       10.00  Refused, charged 8.") and text.contains("Hours -2.")
   expect text.contains("- Ann, refused for Gantry. Hours -6, since")
   expect text.contains("Ann       10.00    10.00")
+}
+
+type Two = Int where 0 <= it < 2
+
+type Step =
+  | join
+  | answer(job: Two, Mark)
+  | refuse_both
+  | undo
+  | correct(job: Two, Mark)
+  | correct_start(worker: Two, start: u8)
+
+fn changes_for(step: Step, hall: Hall) -> List<Change> {
+  match step {
+    :join => [joins("New{hall.workers.size}", none, ["crane"])]
+    :answer(job, mark) => [:mark(hall.offer(JobId(job)) else ann, JobId(job), mark)]
+    :refuse_both => [:mark(ann, lashing, :refused), :mark(ann, crane, :refused)]
+    :undo => [:take_back]
+    :correct(job, mark) => [fix(ann, JobId(job), mark, 7)]
+    :correct_start(worker, start) => [
+      :correct_start(WorkerId(worker), Hours(Int(start)), "misread"),
+    ]
+  }
+}
+
+// The words of each row or item that's about this worker, with those of the lines that continue it.
+fn rows_about(name: Str, sheet: [Text]) -> List<List<Text>> {
+  var rows = List<List<Text>>()
+  for text in sheet {
+    if not text.starts_with(" ") { rows.push([]) }
+    rows[rows.size - 1].append(text.trim_prefix("- ").words().map(word => word.trim_chars(marks)))
+  }
+
+  rows.filter(row => row.first() == name)
+}
+
+const marks = ascii_set(",.:")
+
+fn amounts_in(row: [Text]) -> List<Hours> {
+  List.filled_by(row.size - 1, at => at).filter_map(at => {
+    if row[at] is "charged" | "Hours" { Hours.read(row[at + 1]) } else { none }
+  })
+}
+
+test "each member can add up the sheet, from the hours that they came with" (steps: List<Step>) {
+  opening = hall_after([joins("Ann", 10, ["crane"])] + two_jobs())
+  var hall = copy opening, changes: List<Change> = [joins("Bo", 50)]
+  var came_with: List<Hours> = [10, 50]
+  hall.apply(changes[0])
+  for step in steps {
+    for change in changes_for(step, hall) {
+      hall.apply(change) catch _ { continue }
+      changes.push(change)
+    }
+
+    if step is :join { came_with.push(hall.workers[came_with.size].card.hours) }
+  }
+
+  sheet = lines(dispatch.of(opening, changes), hall)
+  for at, worker in hall.workers {
+    var rows = rows_about(worker.profile.name, sheet)
+    standing = rows.pop() else panic("everyone is in the standings")
+    expect standing[1..3] == ["{came_with[at]}", "{worker.card.hours}"]
+    expect came_with[at] + rows.flat_map(row => amounts_in(row)).sum() == worker.card.hours
+  }
 }
