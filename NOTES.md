@@ -26,6 +26,7 @@ The spec is a short brief. These are the answers that the program gives today, f
 - A day's first mark fixes its charges. New ones start with the next day, and a correction is charged by its own day's.
 - Correcting an entry charges that worker's whole day again, so excusing a first refusal makes the second one count.
 - A correction needs a reason. It's shown on the sheet of the day that it was made and of the day that it corrects. A mark that has been corrected can't be taken back.
+- On the sheet, Before is a worker's hours when the day was started or when they joined. The charges and amounts beside their name lead from there to After.
 - A correction doesn't change the figure that any newcomer was given. A starting figure has a correction of its own.
 - Hours from an old board can be typed in until the hall's first mark. After that the settings decide, going by the workers who aren't on leave, or 0 if there are none. An average is rounded to a hundredth, with halves up.
 - Among workers who have never had a job, the one who was added first has waited longest.

@@ -24,13 +24,19 @@ pub data Answer {
   passed: List<Pass>,
 }
 
+// An answer that was taken back, and the hours that came off with it. Those differ from its charge
+// if a correction to another of the worker's entries has changed which refusal is the day's first.
+pub data Undo { answer: Answer, refund: Hours }
+
 pub type Dispatch {
   // The hall at the end of the day, or as it is now if the day is still open.
   pub readonly hall: Hall,
-  // By worker. Those who joined during the day aren't in it.
+  // By worker: their hours when the day was started, or when they joined during it.
   pub readonly opening_hours: List<Hours>,
+  // How many workers there were when the day was started.
+  pub readonly opening_count: Size,
   pub readonly answers: List<Answer> = [],
-  pub readonly taken_back: List<Answer> = [],
+  pub readonly taken_back: List<Undo> = [],
   listed: Set<(JobId, WorkerId, Obstacle)> = Set(),
 }
   // Nobody is left out as already listed unless they are, even after marks are taken back.
@@ -97,11 +103,12 @@ spec fn lost_tie(hall: Hall, loser: WorkerId, winner: WorkerId, id: JobId) -> Bo
 // `hall` is as it was when the day was started, and has accepted `changes` before.
 pub fn of(take hall: Hall, changes: [Change]) -> Dispatch {
   opening_hours = hall.workers.map(worker => worker.card.hours)
-  var dispatch = Dispatch { hall, opening_hours }
+  var dispatch = Dispatch { opening_count: opening_hours.size, opening_hours, hall }
   for change in changes {
     match change {
       :mark(worker, job, mark) => dispatch.watch_mark(worker, job, mark)
       :take_back => dispatch.watch_take_back()
+      :add_worker(_, _) => dispatch.watch_newcomer(change)
       else => dispatch.apply(change)
     }
   }
@@ -111,6 +118,12 @@ pub fn of(take hall: Hall, changes: [Change]) -> Dispatch {
 
 fn Dispatch.apply(edit self, change: Change) {
   @hall.apply(change) catch _ { panic("the hall has accepted these changes before") }
+}
+
+fn Dispatch.watch_newcomer(edit self, change: Change) {
+  id = WorkerId(@hall.workers.size)
+  @apply(change)
+  @opening_hours.push(@hall.worker(id).card.hours)
 }
 
 fn Dispatch.watch_mark(edit self, worker: WorkerId, job: JobId, mark: Mark) {
@@ -150,13 +163,15 @@ fn Dispatch.watch_mark(edit self, worker: WorkerId, job: JobId, mark: Mark) {
 }
 
 fn Dispatch.watch_take_back(edit self) {
-  @apply(:take_back)
   answer = @answers.pop() else panic("only a mark of this day can be taken back")
   for pass in answer.passed {
     _ = @listed.swap_remove((answer.job, pass.worker, pass.obstacle))
   }
 
-  @taken_back.push(answer)
+  hours_before = @hall.worker(answer.worker).card.hours
+  @apply(:take_back)
+  refund = hours_before - @hall.worker(answer.worker).card.hours
+  @taken_back.push(Undo { answer, refund })
 }
 
 // Those who are above the first in line and aren't yet listed under this job. If nobody is in line,

@@ -2,7 +2,7 @@
 import unicode
 import unicode/wrapping
 import ./correction { Adjustment }
-import ./dispatch { Answer, Dispatch, Pass }
+import ./dispatch { Answer, Dispatch, Pass, Undo }
 import ./hall { Hall }
 import ./rules { Charges, Newcomer }
 import ./terms { Hours, JobId, WorkerId }
@@ -58,9 +58,7 @@ fn own_part(day: Dispatch) -> Writer {
   )
   for at in 0..then.today.jobs.size { out.job(day, JobId(at)) }
 
-  out.list("Marks that were taken back", day.taken_back.map(answer => {
-    "{then.worker(answer.worker).profile.name}, {answer.mark.name} for {then.job(answer.job).title}."
-  }))
+  out.list("Marks that were taken back", day.taken_back.map(undo => undo_text(then, undo)))
 
   id = then.today_id()
   made = then.adjustments.filter(each => each.made_on == id)
@@ -179,6 +177,15 @@ fn answer_text(then: Hall, answer: Answer) -> Text {
   "{what}, {charge}. {tie} (since {then.day(answer.waiting_since).date})."
 }
 
+// The sheet has no row for a mark that was taken back, so only hours that didn't cancel are shown.
+fn undo_text(then: Hall, undo: Undo) -> Text {
+  Answer { worker, job, mark, charge, .. } = undo.answer
+  what = "{then.worker(worker).profile.name}, {mark.name} for {then.job(job).title}."
+  if undo.refund == charge { return what }
+  why = "a correction had changed its charge from {short(charge)} to {short(undo.refund)}"
+  "{what} Hours {signed(charge - undo.refund)}, since {why}."
+}
+
 pub fn correction_text(hall: Hall, adjustment: Adjustment) -> Text {
   what = match adjustment.subject {
     :start(was, now) => "starting figure, from {short(was)} to {short(now)}"
@@ -199,8 +206,8 @@ fn Writer.standings(edit self, day: Dispatch) {
   @row("Worker", ["Before", "After"], "This day")
   for id in line.order(day.hall.workers) {
     worker = day.hall.worker(id)
-    before = day.opening_hours.get(Int(id)) else worker.card.start
-    joined = if Int(id) < day.opening_hours.size { "" } else { "joined; " }
+    before = day.opening_hours[Int(id)]
+    joined = if Int(id) < day.opening_count { "" } else { "joined; " }
     entries =
       worker.card.today.entries.map(entry => "{entry.mark.name} {day.hall.job(entry.job).title}")
     outcome = if not entries.is_empty() {
