@@ -14,6 +14,8 @@ const right = "\x1b[C"
 const escape = "\x1b"
 const clear = "\x15"  // Ctrl-U empties a field.
 
+fn pasted(text: Str) -> Text { "\x1b[200~{text}\x1b[201~" }
+
 type Desk { app: App, session: ui.Session, calendar_date: Date = january(6) }
 
 fn Desk.new() -> Desk {
@@ -59,6 +61,17 @@ test "two workers can't have the same name" {
   expect desk.press("2wÉva\r\r\rw éVA\r\r\r").contains("Another worker has that name")
   _ = desk.press(escape)
   expect desk.press("wZoe\r\r\r\r{clear}éva\r\r").contains("Another worker has that name")
+}
+
+test "a second space doesn't make a different name" {
+  var desk = Desk.new()
+  expect desk.press("wAnn Lee\r\r\rwAnn  Lee\r\r\r").contains("Another worker has that name")
+}
+
+test "a qualification that was pasted with a zero-width space is still the job's" {
+  var desk = Desk.new()
+  _ = desk.press("wAnn\r{pasted("crane\u{200b}")}\r\r")
+  expect desk.press("jGantry\rcrane\r\r\r").contains("Ann 0.00 > OFFER")
 }
 
 test "a worker is edited, and goes on leave and comes back" {
