@@ -74,6 +74,21 @@ test "a qualification that was pasted with a zero-width space is still the job's
   expect desk.press("jGantry\rcrane\r\r\r").contains("Ann 0.00 > OFFER")
 }
 
+test "wherever it's entered, text that reads the same is the same name or qualification" {
+  gap = each(" ", "   ", "\u{a0}", " \u{3000}")
+  unseen = each("", "\u{ad}", "\u{200b}", "\u{2060}", "\u{feff}")
+  odd = pasted("{unseen} DE{unseen}CK{gap}{unseen}boss")
+  (first, second) = each((odd, "Deck Boss"), ("Deck Boss", odd))
+
+  var desk = Desk.new()
+  _ = desk.press("w{first}\r{first}\r\r")
+  expect desk.press("jLines\r{second}\r\r\r").contains("> OFFER")
+  expect desk.press("w{second}\r\r\r").contains("Another worker has that name")
+  _ = desk.press(escape)
+  expect desk.press("wDeckboss\r\r\r").contains("Saved.")
+  expect desk.press("2\r{clear}{second}\r\r").contains("Another worker has that name")
+}
+
 test "a worker is edited, and goes on leave and comes back" {
   var desk = Desk.new()
   expect desk.press("2wAnn\r\r\rl\r B\rcrane\r").contains("Ann B (on leave) 0.00 crane")
