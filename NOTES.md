@@ -32,7 +32,7 @@ The spec is a short brief. These are the answers that the program gives today, f
 - Among workers who have never had a job, the one who was added first has waited longest.
 - Once a job has a mark, its hours and qualifications are fixed, and it can't have fewer places than the workers who were sent.
 - Each day's date is after the last. A day only closes when the dispatcher starts the next, and the board warns when the calendar has moved on.
-- Workers are put on leave and never removed. Two can't have the same name, and case doesn't count in names or qualifications.
+- Workers are put on leave and never removed. Two can't have the same name, and case and extra or unseen spaces don't count in names or qualifications.
 - Hours have two decimal places, and a typed figure is from 0 to 1,000,000.
 - Only one window can have a hall's records open. A last journal line that's cut short or has zeros in it, as a crash can leave it, is dropped, and the board warns of that when it opens. Any other line that can't be read, or that breaks the rules, stops the program from starting.
 - A change that couldn't be saved is taken off the board. If the disk also fails to remove its line, no more changes are accepted until the program is started again, and then that change is back.

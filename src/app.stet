@@ -90,7 +90,7 @@ fn App.hall_after(self, count: Size) -> Hall {
 // Closes the form if its change was made. Otherwise it stays open, and says what's wrong.
 pub fn App.submit_form(edit self) {
   var open = @form.take() else return
-  change = open.change() catch mistake {
+  change = open.change(@hall) catch mistake {
     @form = Form { ..open, problem: mistake.message }
     return
   }

@@ -5,6 +5,7 @@ import ./correction { Correction }
 import ./hall { Change, Hall }
 import ./line { Job }
 import ./page { Entry }
+import ./refusal { Refusal }
 import ./rules { Charges, Mark, Newcomer, RefusalRule, Settings }
 import ./terms { DayId, Figure, Hours, JobId, Label, WorkerId }
 import ./words
@@ -173,17 +174,17 @@ fn yes_or_no(title: Str, is_yes: Bool) -> Field {
 }
 
 // Fails with a Mistake that names the first field that's wrong.
-pub fn Form.change(self) -> Change {
+pub fn Form.change(self, hall: Hall) -> Change {
   match @purpose {
     :add_worker => {
-      profile = @profile(is_on_leave: false)
+      profile = @profile(hall, none, is_on_leave: false)
       :add_worker(
         profile,
         if @fields.get(2) is some(field) { field.optional_figure() } else { none },
       )
     }
     :settings => :set_settings(@settings())
-    :edit_worker(id, is_on_leave) => :edit_worker(id, @profile(is_on_leave))
+    :edit_worker(id, is_on_leave) => :edit_worker(id, @profile(hall, id, is_on_leave))
     :start_day => :start_day(@fields[0].date())
     :set_date => :set_date(@fields[0].date())
     :add_job => :add_job(@job())
@@ -200,8 +201,17 @@ pub fn Form.change(self) -> Change {
   }
 }
 
-fn Form.profile(self, is_on_leave: Bool) -> Profile {
-  Profile { name: @fields[0].label(), skills: @fields[1].skills(), is_on_leave }
+// The hall's own test of names lets spacing count, and has to for the changes that it has saved.
+fn Form.profile(self, hall: Hall, id: WorkerId?, is_on_leave: Bool) -> Profile {
+  name = @fields[0].label()
+  key = key_of(name)
+  for at, worker in hall.workers {
+    if WorkerId(at) != id and key_of(worker.profile.name) == key {
+      fail Mistake { message: Refusal.name_taken.message() }
+    }
+  }
+
+  Profile { name, skills: @fields[1].skills(), is_on_leave }
 }
 
 fn Form.job(self) -> Job {
@@ -236,11 +246,21 @@ fn Field.label(self) -> Label {
   Label.of(Text(@answer())) else fail @mistake("use plain text")
 }
 
-// Qualifications are kept in lower case, so that "Crane" and "crane" are the same one.
+// A soft hyphen, and three kinds of space that have no width. Pasted text can have them.
+const unseen = ["\u{ad}", "\u{200b}", "\u{2060}", "\u{feff}"]
+
+// Two texts have the same key if they differ only in case or spacing.
+fn key_of(text: Str) -> Text {
+  var seen = Text(text)
+  for char in unseen { seen = seen.replace(char, "") }
+  unicode.name_key(unicode.words(seen).join(" "))
+}
+
+// Qualifications are kept as their keys, so that "Crane" and "crane" are the same one.
 fn Field.skills(self) -> List<Label> {
   var skills = List<Label>()
   for part in @value.split(',') {
-    key = unicode.name_key(unicode.words(part).join(" "))
+    key = key_of(part)
     if key.is_empty() { continue }
     skills.push_unique(Label.of(key) else fail @mistake("use plain text"))
   }
