@@ -19,6 +19,13 @@ test "q quits, and the terminal is put back" {
   expect Stdout.out.contains("workers")
 }
 
+test "a board that's left on overnight warns of the new day before any key is pressed" {
+  run_as_written()
+  Signals.after(20h, :term)
+  _ = main()
+  expect Stdout.out.contains("It's now 2027-03-02")
+}
+
 test "Ctrl-C isn't a success" {
   run_as_written()
   Stdin.after(1s, "\x03")
