@@ -26,6 +26,17 @@ test "a board that's left on overnight warns of the new day before any key is pr
   expect Stdout.out.contains("It's now 2027-03-02")
 }
 
+test "whatever is left on the screen, the warning comes within a minute or two of midnight" {
+  run_as_written()
+  Stdin.after(1s, each("1", "2", "3", "s", "wAnn\r\r\r2h"))
+
+  // The simulated clock starts just after 09:00.
+  left_for = each(14h + 58m, 15h + 2m)
+  Signals.after(left_for, :term)
+  _ = main()
+  expect Stdout.out.contains("It's now") == (left_for > 15h)
+}
+
 test "Ctrl-C isn't a success" {
   run_as_written()
   Stdin.after(1s, "\x03")
