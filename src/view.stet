@@ -53,6 +53,9 @@ fn title_bar(edit app: App) {
 
 // It would be easy to give out this morning's work on yesterday's board.
 fn day_warning(app: App, calendar_date: Date) {
+  // The date can change while nobody is pressing keys, so the view runs on a timer too.
+  _ = ui.every("calendar", 1m)
+
   style = Style { color: :yellow, bold: true }
   if not app.is_on_today() {
     ui.label("This day is closed. Press t for the open day.", style)
