@@ -2,6 +2,7 @@ import ./hall { Change }
 import ./line { Job }
 import ./rules { Mark, Settings }
 import ./samples { ann, bo, crane, cy, fix, hall_after, january, joins, lashing, morning, two_jobs }
+import ./terms { Label }
 import ./worker { Profile }
 
 fn sheet_for(changes: [Change], later: [Change] = []) -> Text {
@@ -111,6 +112,23 @@ test "a long name is kept whole, and still fits the page" {
   name = "Wolfeschlegelsteinhausenbergerdorff, Hubert Blaine"
   text = sheet_for([joins(name, 0), :mark(WorkerId(3), lashing, :accepted)])
   expect text.contains("{name}\n") and text.lines().all(row => row.size <= page_width)
+}
+
+test "text without spaces fits the page, and none of it is lost" {
+  (letter, count) = each(("雨", 45), ("Q", 90))
+  long: Label = letter.repeat(count)
+  text = sheet_for([
+    :set_settings(Settings { hall_name: long }),
+    :edit_job(lashing, Job { title: long, hours: 8 }),
+    :mark(ann, lashing, :accepted),
+    :correct_start(bo, 0, long),
+    joins(long, none, ["crane"]),
+  ])
+  expect text.lines().all(row => unicode.display_width(row) <= page_width)
+
+  // It's in the title, the job's heading, the reason, Ann's standing and two rows of the
+  // newcomer's.
+  expect text.count(letter) == 6 * count
 }
 
 const strict = Settings {
