@@ -1,6 +1,6 @@
 // The printable sheet that explains a day's dispatch to the members. It's plain text.
 import unicode
-import unicode/wrapping
+import extra/ucd/breaks
 import ./correction { Adjustment }
 import ./dispatch { Answer, Dispatch, Pass, Undo }
 import ./hall { Hall }
@@ -225,7 +225,8 @@ fn Writer.standings(edit self, day: Dispatch) {
 }
 
 fn wrap(text: Str, width: Int) -> List<Text> {
-  wrapping.at_spaces(text, F64(width), word => F64(unicode.display_width(word)))
+  rows = breaks.wrap_with_measure(text, F64(width), word => F64(unicode.display_width(word)))
+  rows.map(row => row.to_text())
 }
 
 fn Writer.paragraph(edit self, text: Str) { @lines.append(wrap(text, page_width)) }
