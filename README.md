@@ -52,6 +52,7 @@ The settings say which refusals count as hours (none, the first of the day or al
 
 **What a change leaves alone**
 - A mark, an undo, a return to the hall or a correction changes one worker's card, and an undo removes just the day's latest mark. Starting a day files everyone's entries as they stood, and moves nobody's hours or wait. No other change touches anyone's card.
+- The open day's jobs and date are kept as they were entered, and no other change touches them.
 - No change alters who worked on a closed day, or that day's date, jobs or charges. A change that's refused alters nothing.
 
 **The sheet and the board**

@@ -230,6 +230,20 @@ pub fn Hall.apply(edit self, change: Change) {
     @today.charges == if @today.marked.is_empty() { @settings.charges } else { old @today.charges }
   }
 
+  // The open day's jobs and date are as they were entered, and no other change touches them.
+  claim if succeeds {
+    @today.jobs == match change {
+      :start_day(_) => []
+      :add_job(job) => old @today.jobs + [job]
+      :edit_job(id, job) => (old @today.jobs).with_item_at(Int(id), job)
+      else => old @today.jobs
+    }
+  }
+
+  claim if succeeds {
+    @today.date == if change is :start_day(date) | :set_date(date) { date } else { old @today.date }
+  }
+
   // Once a job has been answered, its hours and qualifications are fixed.
   claim if change is not :start_day(_) { keeps_answered_jobs(old self, self) }
 
