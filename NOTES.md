@@ -7,6 +7,10 @@ The spec is a short brief. These are the answers that the program gives today, f
 - **Can a refusal be corrected into work, or work into a refusal?** No, since that would rewrite who worked. Someone who accepted and never turned up has the job's hours corrected to 0, with the reason.
 - **What about a slip of the finger?** The open day's marks can be taken back, latest first, and the sheet lists each one that was. Once the next day is started, they can only be corrected.
 - **Do hours ever start again, as at the end of a quarter?** No. Someone who comes back from leave also keeps their hours, and so may stay first in line for a while.
+- **Does someone who was excused or absent get that job's offer if they come back in time?** No, only the other jobs'. That's so even if the excuse was entered in advance and they were never asked, so the job can go to someone with more hours while they stand in the hall. The alternative is that coming back withdraws a mark that was entered in advance.
+- **What if a day is started by mistake, or with the wrong date?** It can't be undone, though its date can be changed while it's open. A date in the future gets no warning, and once a day dated 2072 is closed, every later day has to follow it. The alternative is to ask before accepting a date that's ahead of the calendar, or to let an empty day be taken back.
+- **What about a member who leaves for good?** They stay on leave. Their hours stand still, so in time they're at the top of the board, and are listed as passed over under every job. The alternative is a way to retire them.
+- **Does the journal need protecting from edits?** It has no checksums. A changed digit, or whole lines lost from its end, changes the hours with no warning. The alternative is a checksum on each line and a count that's kept elsewhere.
 
 ## Rules that must always hold
 1. Nobody is offered a job ahead of an available, qualified worker with fewer charged hours. Ties go to whoever has waited longest.

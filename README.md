@@ -40,7 +40,7 @@ The settings say which refusals count as hours (none, the first of the day or al
 
 ## What's proved
 **Who gets a job**
-- A job is only offered to, accepted by or refused by a worker who is qualified and available, while it has a place, and when no other such worker has fewer hours, or the same hours and a longer wait. The rules never turn down an answer from the worker who holds the offer.
+- A job is only offered to, accepted by or refused by a worker who is qualified and available, while it has a place, and when no other such worker has fewer hours, or the same hours and a longer wait. Available means not on leave, not out of the hall, and with no mark yet for that job. The rules never turn down an answer from the worker who holds the offer.
 - A wait counts from the worker's last accepted job, or else from their joining, even after an undo or a correction. No two workers have the same wait, so a tie has one winner.
 - No job has more workers than places. Nobody answers a job twice, or while they're out on another. Once a job has been answered, its hours and qualifications are fixed.
 
@@ -57,7 +57,7 @@ The settings say which refusals count as hours (none, the first of the day or al
 
 **The sheet and the board**
 - When a job is answered in its turn, everyone with a better right to it has answered it too, or is recorded as passed over for it. So is everyone ahead of the next in line for a job that still has a place. Each such record gets a row under that job.
-- The reason in that row, down to its words, and the hours beside it were true of that worker at the time. If a tie is named, it was one.
+- The reason in that row, down to its words, and the hours beside it were true of that worker at the time.
 - The board only shows an offer to the worker who holds it, and only leaves someone out for a reason that's true.
 
 **Saving**
@@ -66,16 +66,17 @@ The settings say which refusals count as hours (none, the first of the day or al
 ## Where the proofs stop
 - They're about the hall and the changes made to it. That a key or a form makes the change that was meant, and that the screen draws what the board holds, is only tested.
 - They mostly say what may happen. Apart from an answer to an offer, that a fair change is accepted is only tested.
-- The sheet's proofs start from a day's opening hall and its changes, and end at the rows of a job's table. Finding those changes in the journal, going through each of them, undos included, and laying the rows out under the right names are only tested.
+- The sheet's proofs start from a day's opening hall and its changes, and end at the rows for those who were passed over. Finding those changes in the journal, going through each of them, undos included, the rows that give an answer, a charge or a tie, and laying out just the right rows under the right names are only tested.
 - They show that the writes and syncs are made. That the journal then reads back as the same hall is only tested, on a simulated disk with errors, kills and power cuts, and by killing the built program.
 - They don't rule out a panic. Every change is saved as it's made, and the program stops at one.
 
 ## What else is only tested
 - Generated days are compared with a plain model: everyone's hours, the order of the line, the offers, which changes are refused, and each row under each job on the sheet.
-- That a closed day's sheet stays the same, with its own charges, when names, hours or settings change later. The rest of the sheet's wording, its lists of corrections and its standings.
-- That an average's half is rounded up, that names are unique and that dates go forward.
+- That a closed day's sheet stays the same, with its own charges, when names, hours or settings change later. The rest of the sheet's wording, its lists of corrections and its standings, that each member's figures on it add up, and that it fits the page.
+- That an average's half is rounded up, that names are unique, that dates go forward and that the board warns of a new day.
 - That the board goes back to what was saved when a change can't be, and that only one window can have the records open.
+- That a journal with unreadable lines is either refused and left alone, or opened with a warning.
 
-When the records are opened, each saved change is checked against the rules again. The lines have no checksum, so damage that turns one allowed change into another isn't noticed.
+When the records are opened, each saved change is checked against the rules again. The lines have no checksum, so damage that turns one allowed change into another isn't noticed, and nor is a file that has lost whole lines from its end.
 
 With 2,000 workers and five years of 250 marks a day, a mark takes a tenth or two of a second at most. Starting and showing a sheet each take two or three seconds, since they go through the whole journal.
