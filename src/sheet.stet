@@ -1,6 +1,6 @@
 // The printable sheet that explains a day's dispatch to the members. It's plain text.
 import unicode
-import extra/ucd/breaks
+import unicode/wrapping
 import ./correction { Adjustment }
 import ./dispatch { Answer, Dispatch, Pass, Undo }
 import ./hall { Hall }
@@ -225,8 +225,25 @@ fn Writer.standings(edit self, day: Dispatch) {
 }
 
 fn wrap(text: Str, width: Int) -> List<Text> {
-  rows = breaks.wrap_with_measure(text, F64(width), word => F64(unicode.display_width(word)))
-  rows.map(row => row.to_text())
+  rows = wrapping.at_spaces(text, F64(width), word => F64(unicode.display_width(word)))
+  rows.flat_map(row => split_to_fit(row, width))
+}
+
+// One word can be wider than a row, as in a language that's written without spaces.
+fn split_to_fit(text: Str, width: Int) -> List<Text> {
+  var rows = List<Text>(), row = "", used = 0
+  for letter in unicode.graphemes(text) {
+    needed = unicode.display_width(letter)
+    if used + needed > width {
+      rows.push(replace(edit row, ""))
+      used = 0
+    }
+
+    row.add(letter)
+    used += needed
+  }
+
+  rows + [row]
 }
 
 fn Writer.paragraph(edit self, text: Str) { @lines.append(wrap(text, page_width)) }
