@@ -55,6 +55,13 @@ test "records that have lost their line breaks aren't taken for one torn line" {
   expect Fs.files[file] == records
 }
 
+test "a whole change with junk in place of its line break isn't taken for a torn line" {
+  save(["Ann"])
+  _ = Fs.files[file].pop()
+  Fs.files[file].extend("xxx")
+  expect open("hall", january(6)) fails Fault.damaged(2)
+}
+
 test "a line that the hall would have refused is damage too" {
   save(["Ann", "Ann"])
   expect saved_names() fails Fault.damaged(3)
