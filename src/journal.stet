@@ -74,8 +74,9 @@ fn parse(contents: [u8]) -> (List<Change>, Size) {
 
 // The bytes are the start of one JSON value, which is all that an interrupted write can have left.
 fn is_unfinished(written: [u8]) -> Bool {
+  if written.is_empty() { return true }
   text = written.trim_partial_char().utf8() else return false
-  written.is_empty() or (json.complete_partial(text) is some(finished) and finished != text)
+  json.complete_partial(text) is some(finished) and not text.starts_with(finished)
 }
 
 // Returns the hall as it was after the first `count` changes.
