@@ -3,14 +3,9 @@
 ## Open questions
 The spec is a short brief. These are the answers that the program gives today, for the hall to confirm.
 
-- **What does "waited longest" count from?** From the last job that the worker accepted, or from joining if there's been none. A refusal doesn't restart the wait, even if it's charged.
-- **Can a refusal be corrected into work, or work into a refusal?** No, since that would rewrite who worked. Someone who accepted and never turned up has the job's hours corrected to 0, with the reason.
-- **What about a slip of the finger?** The open day's marks can be taken back, latest first, and the sheet lists each one that was. Once the next day is started, they can only be corrected.
-- **Do hours ever start again, as at the end of a quarter?** No. Someone who comes back from leave also keeps their hours, and so may stay first in line for a while.
 - **Does someone who was excused or absent get that job's offer if they come back in time?** No, only the other jobs'. That's so even if the excuse was entered in advance and they were never asked, so the job can go to someone with more hours while they stand in the hall. The alternative is that coming back withdraws a mark that was entered in advance.
 - **What if a day is started by mistake, or with the wrong date?** It can't be undone, though its date can be changed while it's open. A date in the future gets no warning, and once a day dated 2072 is closed, every later day has to follow it. The alternative is to ask before accepting a date that's ahead of the calendar, or to let an empty day be taken back.
 - **What about a member who leaves for good?** They stay on leave. Their hours stand still, so in time they're at the top of the board, and are listed as passed over under every job. The alternative is a way to retire them.
-- **Does the journal need protecting from edits?** It has no checksums. A changed digit, or whole lines lost from its end, changes the hours with no warning. The alternative is a checksum on each line and a count that's kept elsewhere.
 
 ## Rules that must always hold
 1. Nobody is offered a job ahead of an available, qualified worker with fewer charged hours. Ties go to whoever has waited longest.
@@ -28,15 +23,20 @@ The spec is a short brief. These are the answers that the program gives today, f
 - A charge is the hours of the job that was offered. It stays if the job is then called off, unless it's corrected.
 - Until the hall changes them, the day's first refusal and each absence are charged, excuses are free, and a newcomer starts at the average.
 - A day's first mark fixes its charges. New ones start with the next day, and a correction is charged by its own day's.
+- The open day's marks can be taken back, latest first, and the sheet lists each one that was. Once the next day is started, they can only be corrected.
+- A refusal can't be corrected into work, or work into a refusal. Someone who accepted and never turned up has the job's hours corrected to 0, with the reason.
 - Correcting an entry charges that worker's whole day again, so excusing a first refusal makes the second one count.
 - A correction needs a reason. It's shown on the sheet of the day that it was made and of the day that it corrects. A mark that has been corrected can't be taken back.
 - On the sheet, Before is a worker's hours when the day was started or when they joined. The charges and amounts beside their name lead from there to After.
 - A correction doesn't change the figure that any newcomer was given. A starting figure has a correction of its own.
 - Hours from an old board can be typed in until the hall's first mark. After that the settings decide, going by the workers who aren't on leave, or 0 if there are none. An average is rounded to a hundredth, with halves up.
+- A wait counts from the last job that the worker accepted, or from joining if there's been none. A refusal doesn't restart it, even if it's charged.
 - Among workers who have never had a job, the one who was added first has waited longest.
 - Once a job has a mark, its hours and qualifications are fixed, and it can't have fewer places than the workers who were sent.
 - Each day's date is after the last. A day only closes when the dispatcher starts the next, and the board warns when the calendar has moved on.
 - Workers are put on leave and never removed. Two can't have the same name, and case and extra or unseen spaces don't count in names or qualifications.
+- Hours never start again, as at the end of a quarter. Someone who comes back from leave keeps theirs, and so may stay first in line for a while.
 - Hours have two decimal places, and a typed figure is from 0 to 1,000,000.
 - Only one window can have a hall's records open. A last journal line that's cut short or has zeros in it, as a crash can leave it, is dropped, and the board warns of that when it opens. Any other line that can't be read, or that breaks the rules, stops the program from starting.
+- The journal has no checksums, so a changed digit, or whole lines lost from its end, changes the hours with no warning.
 - A change that couldn't be saved is taken off the board. If the disk also fails to remove its line, no more changes are accepted until the program is started again, and then that change is back.
