@@ -13,6 +13,8 @@ pub const cy = WorkerId(2)
 pub const lashing = JobId(0)
 pub const crane = JobId(1)
 
+pub const sample_journal: [u8] = embed "../sample/journal.jsonl"
+
 pub fn january(day: Int) -> Date { Date.of(2027, 1, day) else panic("that's a date") }
 
 pub fn joins(name: Label, hours: Figure? = none, skills: List<Label> = []) -> Change {
