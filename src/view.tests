@@ -1,9 +1,12 @@
 // A Session runs the view with no terminal.
+import io
 import system { FakeDisk }
 import unicode
+import ./board { Cursor }
 import ./hall
 import ./rules { Charges, Settings }
-import ./samples { january, morning }
+import ./samples { january, morning, sample_journal }
+import ./terms { JobId, WorkerId }
 
 with Fs, Disk, FileInfo, FileControl = FakeDisk.new()
 
@@ -28,6 +31,13 @@ fn Desk.after(changes: [hall.Change]) -> Desk {
   desk
 }
 
+// The sample hall, whose first job is Pier 7 lashing.
+fn Desk.sample() -> Desk {
+  io.make_folders("hall")
+  io.save("hall/journal.jsonl", sample_journal)
+  Desk.new()
+}
+
 fn Desk.frame(edit self) -> tui.Frame {
   @session.render((edit provider) => with ui.View = edit provider {
     show(edit @app, @calendar_date)
@@ -38,6 +48,14 @@ fn Desk.frame(edit self) -> tui.Frame {
 fn Desk.press(edit self, keys: Str) -> Text {
   @session.send_keys(keys)
   @frame().text().lines().map(line => unicode.words(line).join(" ")).join("\n")
+}
+
+// Types the keys with the cursor on this worker's cell for the first job.
+fn Desk.press_on(edit self, name: Str, keys: Str) -> Text {
+  at = @app.hall.workers.find_where(worker => worker.profile.name.starts_with(name))
+    else panic("there's no such worker")
+  @app.cursor = Cursor { worker: WorkerId(at), job: JobId(0) }
+  @press(keys)
 }
 
 test "a worker is added with their qualifications and hours" {
@@ -162,6 +180,23 @@ test "b brings a worker back to the hall, and sends them out again" {
   var desk = Desk.after(morning())
   expect desk.press("x{down}{down}b").contains("Ann 18.00 absent +8 #2")
   expect desk.press("b").contains("Ann 18.00 absent +8 away")
+}
+
+test "a worker who was excused in advance and comes back in time gets the offer" {
+  var desk = Desk.sample()
+  _ = desk.press_on("Hana", "e")
+  _ = desk.press_on("Hana", "b")
+  expect desk.press_on("Bo", "a").contains("Hana Mori 116.00 > OFFER")
+  screen = desk.press("a")
+  expect screen.contains("Hana Mori 124.00 accepted +8") and screen.contains("Hours 2/2 full")
+  expect desk.press("u").contains("Hana Mori 116.00 > OFFER")
+
+  _ = take desk
+  var restarted = Desk.new()
+  expect restarted.press("").contains("Hana Mori 116.00 > OFFER")
+  out = restarted.press_on("Hana", "b")
+  expect out.contains("Hana Mori 116.00 away unqualified unqualified away")
+  expect out.contains("Fatou Sow 116.50 > OFFER")
 }
 
 test "a board that's out of date says so, and n starts the calendar's day" {
