@@ -1,6 +1,8 @@
 import sim
 import system { FakeDisk, FakeLog }
+import ./rules { Charges, Settings }
 import ./samples { ann, bo, fix, january, lashing, morning, two_jobs }
+import ./worker { Worker }
 
 with Fs, Disk, FileInfo, FileControl = FakeDisk.new(), Log = FakeLog.new()
 
@@ -149,6 +151,53 @@ test "a closed day's sheet has its first change and its last, and none of the ne
   second = app.sheet()
   expect second.has("Bo        12.00  SENT, charged 8.") and second != first
   expect app.submit(:start_day(january(8)), "") and app.sheet() == second
+}
+
+type Member = Int where 0 <= it < 3
+type JobNumber = Int where 0 <= it < 2
+
+type Step =
+  | answer(JobNumber, Mark)
+  | send_away(Member, JobNumber, is_excused: Bool)
+  | toggle_back(Member)
+  | correct(Member, JobNumber, Mark)
+  | undo
+
+fn App.run(edit self, step: Step) {
+  match step {
+    :answer(job, mark) => if @hall.offer(JobId(job)) is some(worker) {
+      @mark(Cursor { worker, job: JobId(job) }, mark)
+    }
+    :send_away(who, job, is_excused) => {
+      cell = Cursor { worker: WorkerId(who), job: JobId(job) }
+      @mark(cell, if is_excused { :excused } else { :absent })
+    }
+    :toggle_back(who) => @toggle_back(WorkerId(who))
+    :correct(who, job, mark) => _ = @submit(fix(WorkerId(who), JobId(job), mark, 7), "")
+    :undo => @take_back()
+  }
+}
+
+fn is_waiting_in_hall(worker: Worker, hall: Hall, job: JobId) -> Bool {
+  entries = worker.card.today.entries
+  is_out = entries.last() is some(latest) and latest.mark is not :refused and not latest.is_back
+  has_had_turn = entries.any(entry => entry.job == job and not entry.is_early)
+  is_qualified = hall.job(job).skills.all(skill => worker.profile.skills.has(skill))
+  is_qualified and not is_out and not has_had_turn
+}
+
+test "no offer goes past someone in the hall who hasn't had their turn" (steps: List<Step>) {
+  // With absences free, they can be entered in advance too.
+  var app =
+    opened_after(morning() + [:set_settings(Settings { charges: Charges { absences: false } })])
+  for step in steps {
+    app.run(step)
+    for job in [JobId(0), JobId(1)].filter(id => not app.hall.is_full(id)) {
+      waiting = app.hall.workers.filter(worker => is_waiting_in_hall(worker, app.hall, job))
+      fewest = waiting.map(worker => worker.card.hours).min()
+      expect app.hall.offer(job).map(id => app.hall.worker(id).card.hours) == fewest
+    }
+  }
 }
 
 // The lines and the sheet are from the program as it was when coming back withdrew nothing.
