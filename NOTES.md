@@ -3,23 +3,28 @@
 ## Open questions
 The spec is a short brief. These are the answers that the program gives today, for the hall to confirm.
 
-- **Does someone who was excused or absent get that job's offer if they come back in time?** No, only the other jobs'. That's so even if the excuse was entered in advance and they were never asked, so the job can go to someone with more hours while they stand in the hall. The alternative is that coming back withdraws a mark that was entered in advance.
+- **What if the open day's records, saved before coming back withdrew anything, have someone back in the hall with an advance mark?** The mark stands, since saved records have to open with the same marks, and so the job can go past that member. Marking them out and back withdraws it, unless they've since refused a job. The alternative is to withdraw it on opening, which would change the sheet of a day that's over but not yet closed.
 - **What if a day is started by mistake, or with the wrong date?** It can't be undone, though its date can be changed while it's open. A date in the future gets no warning, and once a day dated 2072 is closed, every later day has to follow it. The alternative is to ask before accepting a date that's ahead of the calendar, or to let an empty day be taken back.
 - **What about a member who leaves for good?** They stay on leave. Their hours stand still, so in time they're at the top of the board, and are listed as passed over under every job. The alternative is a way to retire them.
 
 ## Rules that must always hold
-1. Nobody is offered a job ahead of an available, qualified worker with fewer charged hours. Ties go to whoever has waited longest.
+1. Nobody is offered a job ahead of an available, qualified worker with fewer charged hours. Ties go to whoever has waited longest. A member who is in the hall and hasn't had their turn at the job is available.
 2. My hours are my starting figure plus what the hall's settings charge for my entries, no more and no less.
 3. Correcting an old entry adjusts my hours exactly, and nobody else's. It never rewrites who actually worked.
 4. Nobody is sent to a job that's full, that they aren't qualified for, or while they're out on another.
 5. If I was passed over, the sheet says why.
 6. What the board shows has been saved. A crash or a full disk loses none of it.
+7. Coming back changes nobody's hours or wait, and nothing about who worked.
+8. Records that are already saved open with the same marks and hours, and their closed days print as before.
 
 ## Other rules
 - Each job has one offer at a time. A worker who is first for several jobs holds them all, and the dispatcher marks them in any order.
 - A worker needs all of a job's qualifications, and is asked about each job at most once.
 - A refusal is for that job alone. Accepting, or being absent or excused, takes a worker out of line for the day's other jobs until they're marked as back.
 - An absence or an excuse may be entered ahead of the worker's turn only if the hall doesn't charge for it. It can't later be corrected into something that's charged.
+- Marking a worker back withdraws each absence and excuse that was entered in advance for them that day, corrected or not. They're in line for those jobs by their hours and wait, and the cells can be marked again. Marked out again, they're away for every job.
+- A mark made in the worker's turn ends that job for them, even if they come back. Answers that others gave meanwhile stand, and a full job stays full.
+- A withdrawn mark leaves its cell, so it can't be corrected, and correcting that cell corrects any later answer. It keeps its row on the sheet, which says that the worker came back, and its line in their history. Undo still takes it back if it's the day's latest mark.
 - A charge is the hours of the job that was offered. It stays if the job is then called off, unless it's corrected.
 - Until the hall changes them, the day's first refusal and each absence are charged, excuses are free, and a newcomer starts at the average.
 - A day's first mark fixes its charges. New ones start with the next day, and a correction is charged by its own day's.
@@ -32,7 +37,7 @@ The spec is a short brief. These are the answers that the program gives today, f
 - Hours from an old board can be typed in until the hall's first mark. After that the settings decide, going by the workers who aren't on leave, or 0 if there are none. An average is rounded to a hundredth, with halves up.
 - A wait counts from the last job that the worker accepted, or from joining if there's been none. A refusal doesn't restart it, even if it's charged.
 - Among workers who have never had a job, the one who was added first has waited longest.
-- Once a job has a mark, its hours and qualifications are fixed, and it can't have fewer places than the workers who were sent.
+- Once a job has a mark, even a withdrawn one, its hours and qualifications are fixed, and it can't have fewer places than the workers who were sent.
 - Each day's date is after the last. A day only closes when the dispatcher starts the next, and the board warns when the calendar has moved on.
 - Workers are put on leave and never removed. Two can't have the same name, and case and extra or unseen spaces don't count in names or qualifications.
 - Hours never start again, as at the end of a quarter. Someone who comes back from leave keeps theirs, and so may stay first in line for a while.

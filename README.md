@@ -28,7 +28,7 @@ For your own hall, name a new folder, or name none to use hall-records. Press `s
 | `a` `r` `x` `e` | Mark the cell accepted, refused, absent or excused. The cursor goes on to the next offer |
 | arrows, Tab | Move, or jump to the next job's offer. The line below the board explains the cell |
 | `u` | Take back the open day's latest mark |
-| `b` | This worker is back in the hall, or is out again |
+| `b` | This worker is back in the hall, which withdraws their advance marks, or is out again |
 | `j`, Enter | Add a job, or edit this one. With 0 workers it's called off |
 | `n`, `d` | Close the day and start the next, or change the open day's date |
 | `[` `]` `t` | Look at an earlier day, a later one or the open one |

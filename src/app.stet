@@ -156,9 +156,11 @@ pub fn App.take_back(edit self) {
 
 pub fn App.toggle_back(edit self, id: WorkerId) {
   worker = @hall.worker(id)
-  was_back = worker.card.today.entries.last() is some(latest) and latest.is_back
-  state = if was_back { "out of" } else { "back in" }
-  _ = @submit(:set_back(id, not was_back), "{worker.profile.name} is {state} the hall.")
+  if worker.card.today.entries.last() is some(latest) and latest.is_back {
+    _ = @submit(:set_back(id, false), "{worker.profile.name} is out of the hall.")
+  } else {
+    _ = @submit(:come_back(id), "{worker.profile.name} is back in the hall.")
+  }
 }
 
 // The sheet for the day that's being looked at.

@@ -60,6 +60,12 @@ pub fn Card.set_back(edit self, is_back: Bool) {
   set_page(edit @today, edit @hours, Page.new(@today.day, @today.charges, entries))
 }
 
+// Withdraws each of today's marks that was entered before the job had reached the worker.
+pub fn Card.withdraw_early_marks(edit self) {
+  entries = @today.entries.map(entry => Entry { ..entry, is_withdrawn: entry.is_early })
+  set_page(edit @today, edit @hours, Page.new(@today.day, @today.charges, entries))
+}
+
 // Replaces one of a card's pages, and moves the card's hours by the difference.
 fn set_page(edit page: Page, edit hours: Hours, take new: Page) {
   hours += new.charged - page.charged
@@ -139,6 +145,23 @@ pub spec fn is_marked_back(was: Card, now: Card, is_back: Bool) -> Bool {
     and now.past == was.past
     and now.today.entries
       == was.today.entries.with_item_at(was.today.entries.size - 1, Entry { ..latest, is_back })
+}
+
+// The worker is back, just today's early marks are withdrawn, and that's all that has changed.
+pub spec fn has_come_back(was: Card, now: Card) -> Bool {
+  count = was.today.entries.size
+  now.start == was.start
+    and now.hours == was.hours
+    and now.waiting_since == was.waiting_since
+    and now.past == was.past
+    and now.today.entries.size == count
+    and every at, entry in was.today.entries {
+      now.today.entries[at] == Entry {
+        ..entry,
+        is_withdrawn: entry.is_early,
+        is_back: entry.is_back or at == count - 1,
+      }
+    }
 }
 
 // The hours have moved by just the difference between the starting figures.

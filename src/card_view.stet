@@ -37,9 +37,7 @@ fn lines(hall: Hall, id: WorkerId) -> List<Text> {
 fn page_lines(hall: Hall, page: Page) -> List<Text> {
   day = hall.day(page.day)
   List.filled_by(page.entries.size, at => {
-    entry = page.entries[at]
-    what = "{entry.mark.name} {day.jobs[Int(entry.job)].title}"
-    row("{day.date}", words.signed(page.charge_at(at)), what)
+    row("{day.date}", words.signed(page.charge_at(at)), words.entry(page.entries[at], day))
   })
 }
 

@@ -14,6 +14,8 @@ pub data Answer {
   worker: WorkerId,
   job: JobId,
   mark: Mark,
+  // Its position among the worker's entries for the day.
+  position: Size,
   is_early: Bool,
   hours_before: Hours,
   waiting_since: DayId,
@@ -82,7 +84,8 @@ spec fn is_explained(day: Dispatch, passed: [Pass], who: WorkerId, id: JobId) ->
 spec fn is_true_account(answer: Answer, was: Hall, now: Hall) -> Bool {
   before = was.workers.get(Int(answer.worker)) else return false
   after = now.workers.get(Int(answer.worker)) else return false
-  answer.hours_before == before.card.hours
+  answer.position == before.card.today.entries.size
+    and answer.hours_before == before.card.hours
     and answer.waiting_since == before.card.waiting_since.day
     and answer.charge == after.card.hours - before.card.hours
     and answer.is_early == not is_next(was, answer.worker, answer.job)
@@ -144,6 +147,7 @@ fn Dispatch.watch_mark(edit self, worker: WorkerId, job: JobId, mark: Mark) {
   is_early = @hall.offer(job) != worker
   passed: List<Pass> = if is_early { [] } else { @passed_over(job) }
   tied_with = if is_early { none } else { @tied_with(worker, job) }
+  position = @hall.worker(worker).card.today.entries.size
   hours_before = @hall.worker(worker).card.hours
   waiting_since = @hall.worker(worker).card.waiting_since.day
   @apply(:mark(worker, job, mark))
@@ -153,6 +157,7 @@ fn Dispatch.watch_mark(edit self, worker: WorkerId, job: JobId, mark: Mark) {
     worker,
     job,
     mark,
+    position,
     is_early,
     hours_before,
     waiting_since,

@@ -6,8 +6,8 @@ import json { Json }
 import time { Date }
 import unicode
 import ./card {
-  Card, has_new_start, has_one_more_entry, is_carried_forward, is_exactly_corrected, is_marked_back,
-  keeps_past_work, waits_began_by, waits_differ,
+  Card, has_come_back, has_new_start, has_one_more_entry, is_carried_forward, is_exactly_corrected,
+  is_marked_back, keeps_past_work, waits_began_by, waits_differ,
 }
 import ./correction { Adjustment, Correction }
 import ./line { Job, can_be_offered, has_priority }
@@ -81,6 +81,8 @@ pub type Change =
   | edit_job(id: JobId, job: Job)
   | mark(worker: WorkerId, job: JobId, mark: Mark)
   | take_back
+  | come_back(WorkerId)
+  // Marks a worker out again. Only older journals have it with true, which withdraws no marks.
   | set_back(worker: WorkerId, is_back: Bool)
   | correct(Correction)
   | correct_start(worker: WorkerId, start: Figure, reason: Label)
@@ -156,6 +158,7 @@ pub fn Hall.apply(edit self, change: Change) {
       and entry.mark == mark
       and entry.hours == (old self).job(job).hours
       and entry.is_early == not is_next(old self, worker, job)
+      and not entry.is_withdrawn
       and not entry.is_back
       and not entry.is_corrected
   }
@@ -178,7 +181,11 @@ pub fn Hall.apply(edit self, change: Change) {
       and has_one_more_entry(@worker(id).card, (old self).worker(id).card)
   }
 
-  // Coming back to the hall changes nothing else on the card.
+  // Coming back to the hall, or going out again, changes nothing else on the card.
+  claim if succeeds and change is :come_back(id) {
+    has_come_back((old self).worker(id).card, @worker(id).card)
+  }
+
   claim if succeeds and change is :set_back(id, is_back) {
     is_marked_back((old self).worker(id).card, @worker(id).card, is_back)
   }
@@ -292,6 +299,7 @@ pub fn Hall.apply(edit self, change: Change) {
     :edit_job(id, job) => @edit_job(id, job)
     :mark(worker, job, mark) => @mark(worker, job, mark)
     :take_back => @take_back()
+    :come_back(worker) => @come_back(worker)
     :set_back(worker, is_back) => @set_back(worker, is_back)
     :correct(correction) => @correct(correction)
     :correct_start(worker, start, reason) => @correct_start(worker, start, reason)
@@ -363,7 +371,7 @@ fn Hall.edit_worker(edit self, id: WorkerId, profile: Profile) {
 fn Hall.edit_job(edit self, id: JobId, job: Job) {
   @check_job(id)
   was = @job(id)
-  is_marked = @workers.any(worker => worker.card.today.find(id) is not none)
+  is_marked = @workers.any(worker => worker.card.today.entries.any(entry => entry.job == id))
   if is_marked and (job.hours != was.hours or job.skills != was.skills) {
     fail Refusal.job_already_offered
   }
@@ -402,6 +410,11 @@ fn Hall.take_back(edit self) {
   if entry.is_corrected { fail Refusal.already_corrected }
   @workers[Int(id)].card.take_back()
   _ = @today.marked.pop()
+}
+
+fn Hall.come_back(edit self, id: WorkerId) {
+  @set_back(id, true)
+  @workers[Int(id)].card.withdraw_early_marks()
 }
 
 fn Hall.set_back(edit self, id: WorkerId, is_back: Bool) {

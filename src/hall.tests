@@ -89,9 +89,39 @@ test "a closed day's marks can't be taken back" {
 test "someone who comes back is in line for the other jobs, and keeps their charge" {
   var hall = hall_after(morning() + [:mark(ann, lashing, :absent), :mark(cy, crane, :refused)])
   expect hall.offer(crane) is none
-  hall.apply(:set_back(ann, true))
+  hall.apply(each(Change.come_back(ann), Change.set_back(ann, true)))
   expect hall.offer(crane) == ann and hall.worker(ann).card.hours == 18
-  expect hall.apply(:set_back(each(bo, cy), true)) fails Refusal.never_left
+  stayed = each(bo, cy)
+  expect hall.apply(:come_back(stayed)) fails Refusal.never_left
+  expect hall.apply(:set_back(stayed, true)) fails Refusal.never_left
+}
+
+test "coming back withdraws each advance mark, corrected or not, and the cells can be marked again" {
+  var hall = hall_after(
+    morning() + [
+      :mark(cy, lashing, :excused),
+      fix(cy, lashing, :excused, 3),
+      :set_back(cy, true),
+      :mark(cy, crane, :excused),
+      :mark(ann, lashing, :absent),
+      :mark(bo, lashing, :accepted),
+    ]
+  )
+  expect hall.offer(lashing) is none and hall.offer(crane) is none
+  hall.apply(:come_back(cy))
+  expect hall.offer(lashing) == cy and hall.offer(crane) == cy and all_hours(hall) == [18, 20, 14]
+  expect hall.apply(fix(cy, lashing, :excused, 4)) fails Refusal.no_such_entry
+  hall.apply(:mark(cy, lashing, :refused))
+  expect hall.offer(lashing) is none and all_hours(hall) == [18, 20, 22]
+}
+
+test "a withdrawn mark still fixes its job's terms, and can be taken back" {
+  var hall = hall_after(morning() + [:mark(cy, lashing, :excused), :come_back(cy)])
+  shorter = Change.edit_job(lashing, Job { ..hall.job(lashing), hours: 5 })
+  expect hall.apply(shorter) fails Refusal.job_already_offered
+  hall.apply(:take_back)
+  expect hall.workers == hall_after(morning()).workers
+  hall.apply(shorter)
 }
 
 // Ann refused both jobs, and Bo worked.

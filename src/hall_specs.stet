@@ -31,6 +31,7 @@ spec fn has_shortest_wait(hall: Hall, id: WorkerId) -> Bool {
 spec fn is_about(hall: Hall, change: Change, id: WorkerId) -> Bool {
   match change {
     :mark(worker, _, _) | :set_back(worker, _) | :correct_start(worker, _, _) => worker == id
+    :come_back(worker) => worker == id
     :correct(correction) => correction.worker == id
     :take_back => hall.today.marked.last() == id
     else => false

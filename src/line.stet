@@ -10,14 +10,14 @@ pub data Job { title: Label, skills: List<Label> = [], hours: Figure, places: Si
 // Why a job isn't offered to a worker.
 pub type Obstacle = answered(Mark) | on_leave | working(JobId) | absent | excused | unqualified
 
-// The worker is qualified for the job, is in the hall, and hasn't been asked about it yet.
+// The worker is qualified for the job, is in the hall, and has no mark that stands for it.
 pub spec fn can_be_offered(worker: Worker, id: JobId, job: Job) -> Bool {
   entries = worker.card.today.entries
   is_out = entries.last() is some(latest) and latest.mark is not :refused and not latest.is_back
   not worker.profile.is_on_leave
     and not is_out
     and (every skill in job.skills { worker.profile.skills.has(skill) })
-    and (every entry in entries { entry.job != id })
+    and (every entry in entries { entry.job != id or entry.is_withdrawn })
 }
 
 // The hall's rule: `a` has fewer hours than `b`, or as many and has waited longer.
@@ -30,7 +30,9 @@ pub spec fn has_priority(a: Worker, b: Worker) -> Bool {
 pub spec fn is_true_of(why: Obstacle, worker: Worker, id: JobId, job: Job) -> Bool {
   entries = worker.card.today.entries
   match why {
-    :answered(mark) => any entry in entries { entry.job == id and entry.mark == mark }
+    :answered(mark) => any entry in entries {
+      entry.job == id and entry.mark == mark and not entry.is_withdrawn
+    }
     :on_leave => worker.profile.is_on_leave
     :unqualified => any skill in job.skills { not worker.profile.skills.has(skill) }
     :working(other) =>

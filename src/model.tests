@@ -26,6 +26,7 @@ type Step =
   | mark_anyone(Member, JobNumber, Mark)
   | undo
   | come_back(Member)
+  | set_back(Member, is_back: Bool)
   | toggle_leave(Member)
   | correct(which: u8, Mark, SmallHours)
   | next_day(RefusalRule, frees_short_jobs: Bool, absences: Bool, excuses: Bool)
@@ -46,6 +47,7 @@ data Record {
   hours_before: Hours,
   first_mark: Mark,
   is_back: Bool = false,
+  is_withdrawn: Bool = false,
   is_corrected: Bool = false,
 }
 
@@ -101,6 +103,12 @@ fn Model.latest_today(self, who: Int) -> Int? {
   @records.find_last_where(each => each.who == who and each.day == @today())
 }
 
+fn Model.has_answered(self, who: Int, job: Int) -> Bool {
+  @records.any(
+    each => (each.day, each.who, each.job) == (@today(), who, job) and not each.is_withdrawn
+  )
+}
+
 // Those who could be asked about the job, in order.
 fn Model.line(self, job: Int) -> List<Int> {
   answers = @records.filter(each => each.day == @today() and each.job == job)
@@ -110,16 +118,12 @@ fn Model.line(self, job: Int) -> List<Int> {
       and @records[at].mark is not :refused
       and not @records[at].is_back
     is_qualified = job != crane_job or drives_crane(who)
-    is_qualified
-      and not is_out
-      and not @on_leave.has(who)
-      and not answers.any(each => each.who == who)
+    is_qualified and not is_out and not @on_leave.has(who) and not @has_answered(who, job)
   })
 }
 
 fn Model.skips(self, workers: [Int], job: Int) -> List<Skip> {
-  answers = @records.filter(each => each.day == @today() and each.job == job)
-  unasked = workers.filter(who => not answers.any(each => each.who == who))
+  unasked = workers.filter(who => not @has_answered(who, job))
   unasked.map(who => Skip { who, hours: @hours(who), reason: @reason(who, job) })
 }
 
@@ -149,7 +153,8 @@ fn Model.rows(self, job: Int) -> List<Text> {
     }
 
     early = if record.was_offered { "" } else { " in advance" }
-    rows.push("Member{record.who} {record.hours_before} {what}{early},")
+    back = if record.is_withdrawn { " not charged. Then came back" } else { "" }
+    rows.push("Member{record.who} {record.hours_before} {what}{early},{back}")
   }
 
   if answers.count(each => each.mark is :accepted) == job_places[job] { return rows }
@@ -193,9 +198,13 @@ fn Model.mark(edit self, who: Int, job: Int, mark: Mark) -> (Change, Bool) {
   (:mark(WorkerId(who), JobId(job), mark), is_allowed)
 }
 
-fn Model.correct(edit self, at: Int, mark: Mark, hours: Figure) -> (Change, Bool) {
+// A correction is to a cell, and so to the latest mark in it.
+fn Model.correct(edit self, which: Int, mark: Mark, hours: Figure) -> (Change, Bool) {
+  cell = (@records[which].day, @records[which].who, @records[which].job)
+  at = @records.find_last_where(each => (each.day, each.who, each.job) == cell) else which
   was = copy @records[at]
-  is_allowed = (mark is :accepted) == (was.mark is :accepted)
+  is_allowed = not was.is_withdrawn
+    and (mark is :accepted) == (was.mark is :accepted)
     and (was.was_offered or is_free(@days[was.day], mark))
     and (mark != was.mark or hours != was.hours)
   if is_allowed {
@@ -213,10 +222,22 @@ fn Model.undo(edit self) -> (Change, Bool) {
 }
 
 fn Model.come_back(edit self, who: Int) -> (Change, Bool) {
-  change = Change.set_back(WorkerId(who), true)
+  (_, is_allowed) = @set_back(who, true)
+  today = @today()
+  for edit record in @records {
+    if is_allowed and record.who == who and record.day == today and not record.was_offered {
+      record.is_withdrawn = true
+    }
+  }
+
+  (:come_back(WorkerId(who)), is_allowed)
+}
+
+fn Model.set_back(edit self, who: Int, is_back: Bool) -> (Change, Bool) {
+  change = Change.set_back(WorkerId(who), is_back)
   at = @latest_today(who) else return (change, false)
   if @records[at].mark is :refused { return (change, false) }
-  @records[at].is_back = true
+  @records[at].is_back = is_back
   (change, true)
 }
 
@@ -279,6 +300,7 @@ fn Trial.run(edit self, step: Step) {
     :mark_anyone(who, job, mark) => @model.mark(who, job, mark)
     :undo => @model.undo()
     :come_back(who) => @model.come_back(who)
+    :set_back(who, is_back) => @model.set_back(who, is_back)
     :toggle_leave(who) => {
       if not @model.on_leave.add(who) { _ = @model.on_leave.swap_remove(who) }
       (:edit_worker(WorkerId(who), profile(who, @model.on_leave.has(who))), true)
@@ -316,7 +338,10 @@ fn Trial.check_sheet(self) {
   for job in 0..3 {
     (rows, wanted) = (rows_under(lines, job), @model.rows(job))
     expect rows.size == wanted.size
-    for at, row in rows { expect row.starts_with(wanted[at]) }
+    for at, row in rows {
+      expect row.starts_with(wanted[at])
+      expect row.contains("came back") == wanted[at].contains("came back")
+    }
   }
 }
 

@@ -13,6 +13,8 @@ pub data Entry {
   waiting_since: Since,
   // It was entered before the job had reached this worker.
   is_early: Bool = false,
+  // It was early, and coming back to the hall withdrew it, so it isn't the worker's answer.
+  is_withdrawn: Bool = false,
   // The worker has since come back to the hall.
   is_back: Bool = false,
   is_corrected: Bool = false,
@@ -34,9 +36,11 @@ pub spec fn is_fair(charges: Charges, entries: [Entry]) -> Bool {
     // Nobody pays for a job that never came to them.
     (not entry.is_early
         or (entry.mark is :absent | :excused and not is_always_charged(charges, entry)))
+      // An answer that was given in its turn stands.
+      and (entry.is_early or not entry.is_withdrawn)
       // Nobody is asked about a job twice, or while they're out on another.
       and every earlier in 0..at {
-        entries[earlier].job != entry.job
+        (entries[earlier].job != entry.job or entries[earlier].is_withdrawn)
           and (entries[earlier].mark is not :accepted or entries[earlier].is_back)
       }
   }
@@ -107,8 +111,10 @@ pub fn Page.charge_at(self, at: Size) -> Hours {
   total(@charges, @entries[..at + 1]) - total(@charges, @entries[..at])
 }
 
-// A worker is asked about each job at most once.
-pub fn Page.find(self, job: JobId) -> Int? { @entries.find_where(entry => entry.job == job) }
+// The mark that stands for this job. There's at most one, after any that were withdrawn.
+pub fn Page.find(self, job: JobId) -> Int? {
+  @entries.find_where(entry => entry.job == job and not entry.is_withdrawn)
+}
 
 pub fn Page.has_worked(self, job: JobId) -> Bool {
   @entries.any(entry => entry.job == job and entry.mark is :accepted)

@@ -172,6 +172,10 @@ fn answer_text(then: Hall, answer: Answer) -> Text {
 
   early = if answer.is_early { " in advance" } else { "" }
   charge = if answer.charge == 0 { "not charged" } else { "charged {short(answer.charge)}" }
+  if then.worker(answer.worker).card.today.entries[answer.position].is_withdrawn {
+    return "{what}{early}, {charge}. Then came back to the hall, which withdrew this mark."
+  }
+
   other = answer.tied_with else return "{what}{early}, {charge}."
   tie = "Tied with {then.worker(other).profile.name}, but had waited longer"
   "{what}, {charge}. {tie} (since {then.day(answer.waiting_since).date})."
@@ -208,8 +212,7 @@ fn Writer.standings(edit self, day: Dispatch) {
     worker = day.hall.worker(id)
     before = day.opening_hours[Int(id)]
     joined = if Int(id) < day.opening_count { "" } else { "joined; " }
-    entries =
-      worker.card.today.entries.map(entry => "{entry.mark.name} {day.hall.job(entry.job).title}")
+    entries = worker.card.today.entries.map(entry => words.entry(entry, day.hall.today))
     outcome = if not entries.is_empty() {
       entries.join("; ")
     } else if worker.profile.is_on_leave {

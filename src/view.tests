@@ -5,7 +5,7 @@ import unicode
 import ./board { Cursor }
 import ./hall
 import ./rules { Charges, Settings }
-import ./samples { january, morning, sample_journal }
+import ./samples { bo, january, lashing, morning, sample_journal }
 import ./terms { JobId, WorkerId }
 
 with Fs, Disk, FileInfo, FileControl = FakeDisk.new()
@@ -197,6 +197,50 @@ test "a worker who was excused in advance and comes back in time gets the offer"
   out = restarted.press_on("Hana", "b")
   expect out.contains("Hana Mori 116.00 away unqualified unqualified away")
   expect out.contains("Fatou Sow 116.50 > OFFER")
+}
+
+test "answers given meanwhile stand, and the sheet has the advance mark and the later answer" {
+  var desk = Desk.sample()
+  screen = desk.press_on("Hana", "ear")
+  expect screen.contains("Fatou Sow 124.50 refused +8")
+    and screen.contains("Ann Okafor 120.00 > OFFER")
+  expect desk.press_on("Hana", "b").contains("Hana Mori 116.00 > OFFER")
+  expect desk.press("a3").contains("""
+    Hana Mori 116.00 Excused in advance, not charged. Then came back to the
+    hall, which withdrew this mark.
+    Eli Brandt 100.00 Passed over: not qualified (needs lasher).
+    Dev Patel 108.00 Passed over: not qualified (needs lasher).
+    Bo Lindqvist 112.00 SENT, charged 8.
+    Fatou Sow 116.50 Refused, charged 8.
+    Hana Mori 116.00 SENT, charged 8.
+    """)
+  expect desk.app.sheet().any(row => row.contains("124.00  excused Pier 7 lashing (withdrawn);"))
+  expect desk.press_on("Hana", "1c\r{clear}6\rrain\r").contains("Hana Mori 122.00 accepted* +6")
+  history = desk.press_on("Hana", "h")
+  expect history.contains("+0 excused Pier 7 lashing (withdrawn)")
+  expect history.contains("+6 accepted Pier 7 lashing")
+}
+
+test "a job that filled meanwhile stays full, and a new place goes to the one who came back" {
+  var desk = Desk.sample()
+  _ = desk.press_on("Hana", "eaa")
+  screen = desk.press_on("Hana", "b")
+  expect screen.contains("Hours 2/2 full") and screen.contains("Hana Mori 116.00 - ")
+  expect desk.press("\r\r\r\r{clear}3\r").contains("Hana Mori 116.00 > OFFER")
+}
+
+test "an excuse that was given in the worker's turn still ends that job for them" {
+  var desk = Desk.sample()
+  _ = desk.press_on("Bo", "e")
+  screen = desk.press_on("Bo", "b")
+  expect screen.contains("Hana Mori 116.00 > OFFER")
+  expect screen.contains("Bo Lindqvist 112.00 excused unqualified unqualified #3")
+}
+
+test "an advance mark that older records left standing is withdrawn by going out and coming back" {
+  var desk = Desk.after(morning() + [:mark(bo, lashing, :excused), :set_back(bo, true)])
+  expect desk.press("").contains("Bo 12.00 excused")
+  expect desk.press_on("Bo", "bb").contains("Bo 12.00 #2")
 }
 
 test "a board that's out of date says so, and n starts the calendar's day" {

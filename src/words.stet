@@ -2,6 +2,7 @@
 import time { Date }
 import ./hall { Day }
 import ./line { Job, Obstacle }
+import ./page { Entry }
 import ./terms { Hours }
 import ./worker { Profile }
 
@@ -16,6 +17,12 @@ pub fn short(hours: Hours) -> Text { hours.text().without_trailing_zeros() }
 
 pub fn signed(hours: Hours) -> Text {
   if hours < 0 { short(hours) } else { "+{short(hours)}" }
+}
+
+// As in "accepted Pier 4".
+pub fn entry(marked: Entry, day: Day) -> Text {
+  withdrawn = if marked.is_withdrawn { " (withdrawn)" } else { "" }
+  "{marked.mark.name} {day.jobs[Int(marked.job)].title}{withdrawn}"
 }
 
 // What a member reads for each obstacle. A job is named by its title, and a worker who isn't
