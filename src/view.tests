@@ -253,6 +253,19 @@ test "a board that's out of date says so, and n starts the calendar's day" {
   expect desk.press("{clear}2027-01-12\r").contains("Tuesday 12 January")
 }
 
+test "n and Enter don't close the day while the calendar is still on it" {
+  var desk = Desk.sample()
+  _ = desk.press("n\r")
+  expect desk.app.hall.today.date == january(6)
+  expect Fs.files["hall/journal.jsonl"] == sample_journal
+}
+
+test "a mistyped year isn't taken without a word" {
+  var desk = Desk.sample()
+  _ = desk.press("d{clear}2072-01-07\r")
+  expect desk.app.hall.today.date == january(6)
+}
+
 test "a closed day can be looked at, but not marked" {
   var desk = Desk.after(morning())
   screen = desk.press("ran\r[[")
