@@ -266,6 +266,44 @@ test "a mistyped year isn't taken without a word" {
   expect desk.app.hall.today.date == january(6)
 }
 
+type Ahead = Int where -2 <= it <= 400
+type Stray = Int where 0 <= it < 12
+type Slip = next_day | typed(starts_day: Bool, Ahead) | key(Stray) | night_passes
+
+const stray_keys = [
+  "\r",
+  escape,
+  "\t",
+  " ",
+  "n",
+  "d",
+  "Y",
+  "a",
+  "\x7f",
+  down,
+  "\x1by",
+  "\x1b[200~y\x1b[201~",
+]
+
+test "without a y, no day is ever dated after the calendar" (slips: List<Slip>) {
+  set_time_limit(120s)
+  var desk = Desk.after(morning())
+  for slip in slips {
+    match slip {
+      :next_day => _ = desk.press("n\r")
+      :typed(starts_day, ahead) => {
+        date = desk.calendar_date.plus_days(ahead) else panic("that's a date")
+        _ = desk.press("{if starts_day { "n" } else { "d" }}{clear}{date}\r")
+      }
+      :key(which) => _ = desk.press(stray_keys[which])
+      :night_passes =>
+        desk.calendar_date = desk.calendar_date.plus_days(1) else panic("that's a date")
+    }
+
+    expect desk.app.hall.today.date <= desk.calendar_date
+  }
+}
+
 test "a closed day can be looked at, but not marked" {
   var desk = Desk.after(morning())
   screen = desk.press("ran\r[[")
