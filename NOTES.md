@@ -4,7 +4,6 @@
 The spec is a short brief. These are the answers that the program gives today, for the hall to confirm.
 
 - **What if the open day's records, saved before coming back withdrew anything, have someone back in the hall with an advance mark?** The mark stands, since saved records have to open with the same marks, and so the job can go past that member. Marking them out and back withdraws it, unless they've since refused a job. The alternative is to withdraw it on opening, which would change the sheet of a day that's over but not yet closed.
-- **What if a day is started by mistake, or with the wrong date?** It can't be undone, though its date can be changed while it's open. A date in the future gets no warning, and once a day dated 2072 is closed, every later day has to follow it. The alternative is to ask before accepting a date that's ahead of the calendar, or to let an empty day be taken back.
 - **What about a member who leaves for good?** They stay on leave. Their hours stand still, so in time they're at the top of the board, and are listed as passed over under every job. The alternative is a way to retire them.
 
 ## Rules that must always hold
@@ -38,7 +37,8 @@ The spec is a short brief. These are the answers that the program gives today, f
 - A wait counts from the last job that the worker accepted, or from joining if there's been none. A refusal doesn't restart it, even if it's charged.
 - Among workers who have never had a job, the one who was added first has waited longest.
 - Once a job has a mark, even a withdrawn one, its hours and qualifications are fixed, and it can't have fewer places than the workers who were sent.
-- Each day's date is after the last. A day only closes when the dispatcher starts the next, and the board warns when the calendar has moved on.
+- Each day's date is after the last. A day only closes when the dispatcher starts the next, and the board warns when the calendar has moved on, or while the open day is ahead of it.
+- An otherwise allowed date that's after the calendar's is asked about first, with how many days ahead it is. For a new day, the question also gives any unfilled places, and says that closing is final. Only `y` goes ahead. Any other key returns to the form and saves nothing, except that Ctrl-C and Ctrl-Z still quit and suspend.
 - Workers are put on leave and never removed. Two can't have the same name, and case and extra or unseen spaces don't count in names or qualifications.
 - Hours never start again, as at the end of a quarter. Someone who comes back from leave keeps theirs, and so may stay first in line for a while.
 - Hours have two decimal places, and a typed figure is from 0 to 1,000,000.

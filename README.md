@@ -30,11 +30,13 @@ For your own hall, name a new folder, or name none to use hall-records. Press `s
 | `u` | Take back the open day's latest mark |
 | `b` | This worker is back in the hall, which withdraws their advance marks, or is out again |
 | `j`, Enter | Add a job, or edit this one. With 0 workers it's called off |
-| `n`, `d` | Close the day and start the next, or change the open day's date |
+| `n`, `d` | Close the day and start the next, or change the open day's date. A date that's after the calendar's needs a `y` |
 | `[` `]` `t` | Look at an earlier day, a later one or the open one |
 | `c`, `h` | Correct this entry, or see how this worker's hours add up |
 | `p` | Save the day's sheet as sheet-DATE.txt in the folder, ready to print |
 | `1` `2` `3`, `q` | Show the board, the workers or the sheet, or quit |
+
+A closed day can't be reopened or given another date, and every later day has to be dated after it.
 
 The settings say which refusals count as hours (none, the first of the day or all, and not those of short jobs), whether absences and excuses do, and whether a newcomer starts at the average, the lowest, the highest or a fixed figure. [NOTES.md](NOTES.md) has the finer rules.
 

@@ -6,6 +6,7 @@ import ./dispatch
 import ./form { Form }
 import ./hall { Change, Hall }
 import ./journal { Journal }
+import ./question { Question, is_ahead }
 import ./refusal { Refusal }
 import ./rules { Mark }
 import ./sheet
@@ -20,6 +21,8 @@ pub type App {
   pub readonly day: DayId,
   pub cursor: Cursor = Cursor {},
   pub form: Form? = none,
+  // What has to be answered before the open form's change is made.
+  pub readonly question: Question? = none,
   // Who is selected in the list of workers.
   pub roster_worker: WorkerId = WorkerId(0),
   pub open_card: WorkerId? = none,
@@ -87,14 +90,35 @@ fn App.hall_after(self, count: Size) -> Hall {
   @journal.replay(count) catch _ { panic("the hall has accepted these changes before") }
 }
 
-// Closes the form if its change was made. Otherwise it stays open, and says what's wrong.
-pub fn App.submit_form(edit self) {
+// Closes the form if its change was made. Otherwise it stays open, and says what's wrong or asks.
+pub fn App.submit_form(edit self, calendar_date: Date) {
+  claim before App.submit(_, saved, _) { not is_ahead(saved, calendar_date) }
+
   var open = @form.take() else return
   change = open.change(@hall) catch mistake {
     @form = Form { ..open, problem: mistake.message }
     return
   }
 
+  @question = question.about(change, @hall, calendar_date) catch refusal {
+    @form = Form { ..open, problem: refusal.message() }
+    return
+  }
+
+  if @question is none { @save_form(open, change) } else { @form = Form { ..open, problem: "" } }
+}
+
+// A no leaves the form open, as it was typed.
+pub fn App.answer(edit self, is_yes: Bool) {
+  claim if not is_yes { App.submit never called }
+
+  asked = @question.take() else return
+  if is_yes {
+    @save_form(@form.take() else panic("a question is about a form"), asked.change)
+  }
+}
+
+fn App.save_form(edit self, take open: Form, change: Change) {
   if @submit(change, "Saved.") {
     @follow(change)
   } else if replace(edit @notice, :nothing) is :problem(problem) {

@@ -1,4 +1,5 @@
-// Draws the form that's open, if there is one.
+// Draws the form that's open, if there is one, and any question about it.
+import time { Date }
 import extra/term_ui as ui
 import extra/tui { Style }
 import ./app { App }
@@ -6,13 +7,33 @@ import ./form { Form }
 
 type Outcome = open | submitted | canceled
 
-pub fn show(edit app: App) {
+pub fn show(edit app: App, calendar_date: Date) {
   edit form = app.form else return
   match dialog(edit form) {
     :open => {}
-    :submitted => app.submit_form()
+    :submitted => app.submit_form(calendar_date)
     :canceled => app.form = none
   }
+
+  ask(edit app)
+}
+
+fn ask(edit app: App) {
+  asked = app.question else return
+  title = "Use this date?"
+  ui.dialog(title, title, width: :fixed(72), () => ui.column(padding: (1, 1), () => {
+    for text in asked.lines { ui.text(text, style: Style { color: :yellow, bold: true }) }
+    ui.label("")
+    ui.label("y goes ahead. Any other key returns to the form.", style: Style { dim: true })
+    if ui.is_pressed(:char('y')) { app.answer(is_yes: true) }
+  }))
+
+  // Ctrl-C and Ctrl-Z still quit and suspend.
+  ui.intercept_keys(event => {
+    is_no = event is not :key(:char('y'), :plain) | :key(:char('c' | 'z'), :ctrl)
+    if is_no { app.answer(is_yes: false) }
+    is_no
+  })
 }
 
 fn dialog(edit form: Form) -> Outcome {

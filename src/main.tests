@@ -39,7 +39,7 @@ test "whatever is left on the screen, the warning comes within a minute or two o
 
 test "Ctrl-C isn't a success" {
   run_as_written()
-  Stdin.after(1s, "\x03")
+  Stdin.after(1s, each("\x03", "n\r\x03"))
   expect main() == 130
 }
 

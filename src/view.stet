@@ -37,7 +37,7 @@ pub fn show(edit app: App, calendar_date: Date) {
   notice_line(app)
   help_view.show(app)
   card_view.show(edit app)
-  form_view.show(edit app)
+  form_view.show(edit app, calendar_date)
 }
 
 fn title_bar(edit app: App) {
@@ -57,8 +57,12 @@ fn day_warning(app: App, calendar_date: Date) {
   _ = ui.every("calendar", 1m)
 
   style = Style { color: :yellow, bold: true }
+  is_ahead = app.hall.today.date > calendar_date
   if not app.is_on_today() {
-    ui.label("This day is closed. Press t for the open day.", style)
+    ahead = if is_ahead { ", which is ahead of the calendar" } else { "" }
+    ui.label("This day is closed. Press t for the open day{ahead}.", style)
+  } else if is_ahead {
+    ui.label("This day is ahead of the calendar, which says {calendar_date}.", style)
   } else if calendar_date > app.hall.today.date {
     ui.label("It's now {calendar_date}. Press n on the board to start a new day.", style)
   } else {

@@ -250,20 +250,67 @@ test "a board that's out of date says so, and n starts the calendar's day" {
   screen = desk.press("n\r")
   expect screen.contains("Monday 11 January 2027") and screen.contains("no jobs on this board")
   expect desk.press("d{clear}2027-01-06\r").contains("has to be after 2027-01-06")
-  expect desk.press("{clear}2027-01-12\r").contains("Tuesday 12 January")
+  expect desk.press("{clear}2027-01-12\ry").contains("Tuesday 12 January")
 }
 
 test "n and Enter don't close the day while the calendar is still on it" {
   var desk = Desk.sample()
-  _ = desk.press("n\r")
+  asked = desk.press("n\r")
   expect desk.app.hall.today.date == january(6)
+  expect asked.contains("2027-01-07 is 1 day ahead") and asked.contains("has 6 unfilled places")
+  expect asked.contains("Closing the open day is final")
+
+  // The key isn't typed into the form, and doesn't close it.
+  form_again = desk.press(each(stray_keys[..]))
+  expect form_again.contains("Date 2027-01-07 ") and not form_again.contains("ahead")
   expect Fs.files["hall/journal.jsonl"] == sample_journal
+
+  screen = desk.press("\ry")
+  expect screen.contains("Thursday 7 January") and not screen.contains("Date")
+  expect screen.contains("This day is ahead of the calendar, which says 2027-01-06.")
+  expect desk.press("[").contains("the open day, which is ahead of the calendar.")
+}
+
+test "the calendar's date, or an earlier one, needs no question" {
+  var desk = Desk.sample()
+  desk.calendar_date = january(each(7, 9))
+  screen = desk.press(each("n\r", "n{clear}2027-01-07\r", "d{clear}2027-01-07\r"))
+  expect screen.contains("Saved.") and not screen.contains("ahead")
+}
+
+test "the question counts just the places that are still unfilled" {
+  var desk = Desk.after(morning())
+  expect desk.press("aan\r").contains("has 1 unfilled place.")
+  _ = desk.press(escape)
+  _ = desk.press(escape)
+  screen = desk.press("an\r")
+  expect screen.contains("is final") and not screen.contains("unfilled")
+}
+
+test "a date that the hall would refuse is refused with no question" {
+  var desk = Desk.after([:start_day(january(10)), :start_day(january(20))])
+  screen = desk.press("t{each("n", "d")}{clear}2027-01-09\r")
+  expect screen.contains("The date has to be after") and not screen.contains("days ahead")
+}
+
+test "a date that was agreed to and can't be saved goes back to its form" {
+  var desk = Desk.sample()
+  Fs.free_bytes = 0
+  expect desk.press("n\ry").contains("That wasn't recorded")
+  Fs.free_bytes = 1 << 30
+  expect desk.press("\r").contains("1 day ahead")
+  expect desk.press("y").contains("Thursday 7 January")
 }
 
 test "a mistyped year isn't taken without a word" {
   var desk = Desk.sample()
-  _ = desk.press("d{clear}2072-01-07\r")
+  asked = desk.press("d{clear}2072-01-07\r")
   expect desk.app.hall.today.date == january(6)
+  expect asked.contains("2072-01-07 is 16,437 days ahead")
+  expect not asked.contains("unfilled") and not asked.contains("final")
+  expect desk.press("y").contains("This day is ahead of the calendar")
+  screen = desk.press("d{clear}2027-01-06\r")
+  expect screen.contains("Wednesday 6 January 2027") and not screen.contains("ahead")
 }
 
 type Ahead = Int where -2 <= it <= 400
@@ -306,7 +353,7 @@ test "without a y, no day is ever dated after the calendar" (slips: List<Slip>) 
 
 test "a closed day can be looked at, but not marked" {
   var desk = Desk.after(morning())
-  screen = desk.press("ran\r[[")
+  screen = desk.press("ran\ry[[")
   expect screen.contains("This day is closed") and screen.contains("1/2 short 0/1 short")
   expect screen.contains("Ann 18.00 refused +8 -\nBo 20.00 accepted +8 -")
   expect desk.press("aubj") == screen
@@ -315,14 +362,14 @@ test "a closed day can be looked at, but not marked" {
 
 test "a closed day's refusal is corrected to an excuse, with a reason" {
   var desk = Desk.after(morning())
-  expect desk.press("ran\r[c{right}{right}\r\r\r").contains("Reason: this can't be blank")
+  expect desk.press("ran\ry[c{right}{right}\r\r\r").contains("Reason: this can't be blank")
   screen = desk.press("doctor's note\r")
   expect screen.contains("Ann 10.00 excused* -") and screen.contains("Ann: -8 hours, now 10.00.")
 }
 
 test "work can only have its hours corrected" {
   var desk = Desk.after(morning())
-  expect not desk.press("an\r[c").contains("refused")
+  expect not desk.press("an\ry[c").contains("refused")
   expect desk.press("{right}\r{clear}6.5\rrain\r").contains("Ann 16.50 accepted* +6.5")
 }
 
@@ -353,7 +400,7 @@ test "the sheet follows the board, and each day's can be saved for printing" {
   var desk = Desk.after(morning())
   expect desk.press("3").contains("Ann 10.00 Next in line")
   expect desk.press("1r3").contains("Ann 10.00 Refused, charged 8.")
-  expect not desk.press("1n\r3").contains("Refused")
+  expect not desk.press("1n\ry3").contains("Refused")
   expect desk.press("[p").contains("ready to print, in hall/sheet-2027-01-06.txt")
   expect Fs.files["hall/sheet-2027-01-06.txt"].contains("Refused, charged 8.")
 
@@ -363,7 +410,7 @@ test "the sheet follows the board, and each day's can be saved for printing" {
 
 test "a worker's history shows how their hours add up" {
   var desk = Desk.after(morning())
-  screen = desk.press("an\r[c\r{clear}6\rrain\rh")
+  screen = desk.press("an\ry[c\r{clear}6\rrain\rh")
   expect screen.contains("Ann: 16.00 hours") and screen.contains("10.00 starting figure")
   expect screen.contains("2027-01-06 +6 accepted Lashing") and screen.contains("Reason: rain")
   expect not desk.press(escape).contains("starting figure")
@@ -393,6 +440,6 @@ test "the help has the keys of each screen, and a closed day's has no marks" {
   var desk = Desk.after(morning())
   expect desk.press("").contains("a accepted r refused x absent e excused")
   expect desk.press("2").contains("l leave")
-  screen = desk.press("1an\r[")
+  screen = desk.press("1an\ry[")
   expect screen.contains("c correct") and not screen.contains("r refused")
 }
