@@ -38,6 +38,8 @@ For your own hall, name a new folder, or name none to use hall-records. Press `s
 
 A closed day can't be reopened or given another date, and every later day has to be dated after it.
 
+On the Workers screen, `l` puts the selected worker on leave or brings them back, and `r` retires or reinstates them.
+
 The settings say which refusals count as hours (none, the first of the day or all, and not those of short jobs), whether absences and excuses do, and whether a newcomer starts at the average, the lowest, the highest or a fixed figure. [NOTES.md](NOTES.md) has the finer rules.
 
 ## What's proved

@@ -23,6 +23,7 @@ table mark_color(mark: Mark) -> tui.Color {
 
 table obstacle_text(obstacle: Obstacle) -> Str {
   :answered(_)        => "asked"
+  :retired            => "retired"
   :on_leave           => "on leave"
   :working(_)         => "working"
   :absent or :excused => "away"
@@ -60,7 +61,7 @@ pub fn draw(edit frame: Frame, hall: Hall, board: Board, cursor: Cursor) {
   for at in top..bottom {
     worker = hall.worker(board.rows[at])
     text = worker_text(worker.profile.name, "{worker.card.hours}", name_width)
-    style = Style { bold: at == row, dim: worker.profile.is_on_leave }
+    style = Style { bold: at == row, dim: not worker.is_active() }
     frame.put(0, heading_rows + at - top, text, style)
   }
 

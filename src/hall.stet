@@ -77,6 +77,7 @@ pub type Change =
   | set_settings(Settings)
   | add_worker(profile: Profile, carried_over: Figure?)
   | edit_worker(worker: WorkerId, profile: Profile)
+  | set_retired(worker: WorkerId, is_retired: Bool)
   | add_job(Job)
   | edit_job(id: JobId, job: Job)
   | mark(worker: WorkerId, job: JobId, mark: Mark)
@@ -259,6 +260,7 @@ pub fn Hall.apply(edit self, change: Change) {
     @workers.size == (old @workers).size + 1
       and @workers.last() is some(worker)
       and worker.profile == profile
+      and worker.retired_on is none
       and is_new_card(worker.card, carried_over, old self)
   } else {
     @workers.size == (old @workers).size
@@ -281,6 +283,19 @@ pub fn Hall.apply(edit self, change: Change) {
       }
   }
 
+  // A worker is retired from the day on which that's entered, until they're reinstated.
+  claim every at, was in old @workers {
+    if succeeds and change is :set_retired(id, is_retired) and Int(id) == at {
+      if is_retired {
+        @workers[at].retired_on == @today_id()
+      } else {
+        @workers[at].retired_on is none
+      }
+    } else {
+      @workers[at].retired_on == was.retired_on
+    }
+  }
+
   // A mark, an undo or a correction touches one card, and the other changes touch nobody's hours,
   // wait or entries.
   claim if change is not :start_day(_) {
@@ -295,6 +310,7 @@ pub fn Hall.apply(edit self, change: Change) {
     :set_settings(settings) => @settings = settings
     :add_worker(profile, carried_over) => @add_worker(profile, carried_over)
     :edit_worker(id, profile) => @edit_worker(id, profile)
+    :set_retired(id, is_retired) => @set_retired(id, is_retired)
     :add_job(job) => @today.jobs.push(job)
     :edit_job(id, job) => @edit_job(id, job)
     :mark(worker, job, mark) => @mark(worker, job, mark)
@@ -348,8 +364,7 @@ pub fn Hall.is_being_set_up(self) -> Bool {
 }
 
 pub fn Hall.newcomer_start(self) -> Hours {
-  others =
-    @workers.filter_map(worker => if worker.profile.is_on_leave { none } else { worker.card.hours })
+  others = @workers.filter_map(worker => if worker.is_active() { worker.card.hours } else { none })
   newcomer.start(@settings.newcomer, others)
 }
 
@@ -365,6 +380,12 @@ fn Hall.edit_worker(edit self, id: WorkerId, profile: Profile) {
   @check_worker(id)
   if @find_name(profile.name) is some(other) and other != id { fail Refusal.name_taken }
   @workers[Int(id)].profile = profile
+}
+
+fn Hall.set_retired(edit self, id: WorkerId, is_retired: Bool) {
+  @check_worker(id)
+  if @worker(id).is_retired() == is_retired { fail Refusal.no_difference }
+  @workers[Int(id)].retired_on = if is_retired { @today_id() } else { none }
 }
 
 // Those who have answered did so on the job's terms, so those stay as they were.

@@ -174,13 +174,16 @@ test "a starting figure is corrected without touching the entries" {
   expect all_hours(hall) == [108, 20, 20] and hall.adjustments[0].amount == 90
 }
 
-test "a newcomer starts by the settings, leaving out those on leave, and is last among equals" {
+test "a newcomer starts by the settings, without those on leave or retired, and loses ties" {
   (newcomer, start): (Newcomer, Hours) =
     each((:average, 15), (:lowest, 12), (:highest, 18), (:fixed(3), 3))
   var hall = hall_after(
     morning() + [
       :mark(ann, lashing, :accepted),
-      :edit_worker(cy, Profile { name: "Cy", is_on_leave: true }),
+      each(
+        Change.edit_worker(cy, Profile { name: "Cy", is_on_leave: true }),
+        Change.set_retired(cy, true),
+      ),
       :set_settings(Settings { newcomer }),
     ]
   )
@@ -197,6 +200,16 @@ test "hours are carried over until the hall's first mark, and on no morning afte
     hall.apply(:start_day(january(day)))
     expect hall.apply(joins("Ed", 0)) fails Refusal.too_late_to_carry_over
   }
+}
+
+test "a retired worker's marks stand and their name stays taken, and an edit doesn't reinstate" {
+  var hall = hall_after(morning() + [:mark(ann, crane, :accepted), :set_retired(ann, true)])
+  expect hall.is_full(crane) and all_hours(hall) == [16, 12, 14]
+  expect hall.apply(joins("ann")) fails Refusal.name_taken
+  expect hall.apply(:set_retired(ann, true)) fails Refusal.no_difference
+  hall.apply(:take_back)
+  hall.apply(:edit_worker(ann, Profile { name: "Ann B" }))
+  expect hall.apply(:mark(ann, lashing, :accepted)) fails Refusal.not_in_line(:retired)
 }
 
 const lenient = Settings { charges: Charges { refusals: :free, absences: false } }

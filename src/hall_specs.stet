@@ -57,7 +57,8 @@ spec fn is_record_of(kept: Adjustment, change: Change, was: Hall, now: Hall) -> 
 }
 
 spec fn is_new_card(card: Card, carried_over: Figure?, hall: Hall) -> Bool {
-  others = hall.workers.filter(each => not each.profile.is_on_leave).map(each => each.card.hours)
+  counted = hall.workers.filter(each => each.retired_on is none and not each.profile.is_on_leave)
+  others = counted.map(each => each.card.hours)
   card.past.is_empty() and card.today.entries.is_empty() and match carried_over {
     some(figure) => card.start == figure
     none => newcomer.follows(hall.settings.newcomer, others, card.start)

@@ -8,13 +8,21 @@ import ./worker { Worker }
 pub data Job { title: Label, skills: List<Label> = [], hours: Figure, places: Size = 1 }
 
 // Why a job isn't offered to a worker.
-pub type Obstacle = answered(Mark) | on_leave | working(JobId) | absent | excused | unqualified
+pub type Obstacle =
+  | answered(Mark)
+  | retired
+  | on_leave
+  | working(JobId)
+  | absent
+  | excused
+  | unqualified
 
 // The worker is qualified for the job, is in the hall, and has no mark that stands for it.
 pub spec fn can_be_offered(worker: Worker, id: JobId, job: Job) -> Bool {
   entries = worker.card.today.entries
   is_out = entries.last() is some(latest) and latest.mark is not :refused and not latest.is_back
-  not worker.profile.is_on_leave
+  worker.retired_on is none
+    and not worker.profile.is_on_leave
     and not is_out
     and (every skill in job.skills { worker.profile.skills.has(skill) })
     and (every entry in entries { entry.job != id or entry.is_withdrawn })
@@ -33,6 +41,7 @@ pub spec fn is_true_of(why: Obstacle, worker: Worker, id: JobId, job: Job) -> Bo
     :answered(mark) => any entry in entries {
       entry.job == id and entry.mark == mark and not entry.is_withdrawn
     }
+    :retired => worker.retired_on is not none
     :on_leave => worker.profile.is_on_leave
     :unqualified => any skill in job.skills { not worker.profile.skills.has(skill) }
     :working(other) =>
@@ -55,6 +64,7 @@ pub fn obstacle(worker: Worker, id: JobId, job: Job) -> Obstacle? {
 
   today = worker.card.today
   if today.find(id) is some(at) { return :answered(today.entries[at].mark) }
+  if worker.is_retired() { return :retired }
   if worker.profile.is_on_leave { return :on_leave }
   if not job.skills.all(skill => worker.profile.skills.has(skill)) { return :unqualified }
   if today.entries.last() is some(latest) and not latest.is_back {

@@ -28,6 +28,7 @@ type Step =
   | come_back(Member)
   | set_back(Member, is_back: Bool)
   | toggle_leave(Member)
+  | toggle_retired(Member)
   | correct(which: u8, Mark, SmallHours)
   | next_day(RefusalRule, frees_short_jobs: Bool, absences: Bool, excuses: Bool)
 
@@ -56,6 +57,7 @@ type Model {
   // The settings of each day so far.
   days: List<Charges> = [Charges {}],
   on_leave: Set<Int> = Set(),
+  retired: Set<Int> = Set(),
 }
 
 fn drives_crane(who: Int) -> Bool { who % 2 == 0 }
@@ -118,7 +120,11 @@ fn Model.line(self, job: Int) -> List<Int> {
       and @records[at].mark is not :refused
       and not @records[at].is_back
     is_qualified = job != crane_job or drives_crane(who)
-    is_qualified and not is_out and not @on_leave.has(who) and not @has_answered(who, job)
+    is_qualified
+      and not is_out
+      and not @on_leave.has(who)
+      and not @retired.has(who)
+      and not @has_answered(who, job)
   })
 }
 
@@ -128,6 +134,7 @@ fn Model.skips(self, workers: [Int], job: Int) -> List<Skip> {
 }
 
 fn Model.reason(self, who: Int, job: Int) -> Text {
+  if @retired.has(who) { return "retired" }
   if @on_leave.has(who) { return "on leave" }
   if job == crane_job and not drives_crane(who) { return "not qualified (needs crane)" }
   latest = @records[@latest_today(who) else panic("they were passed over for nothing")]
@@ -304,6 +311,10 @@ fn Trial.run(edit self, step: Step) {
     :toggle_leave(who) => {
       if not @model.on_leave.add(who) { _ = @model.on_leave.swap_remove(who) }
       (:edit_worker(WorkerId(who), profile(who, @model.on_leave.has(who))), true)
+    }
+    :toggle_retired(who) => {
+      if not @model.retired.add(who) { _ = @model.retired.swap_remove(who) }
+      (:set_retired(WorkerId(who), @model.retired.has(who)), true)
     }
     :correct(which, mark, hours) => {
       if @model.records.is_empty() { return }

@@ -17,7 +17,7 @@ pub spec fn follows(rule: Newcomer, others: [Hours], figure: Hours) -> Bool {
   }
 }
 
-// `others` has the hours of each worker who isn't on leave. With none to go by, the figure is 0.
+// `others` has the hours of each active worker. With none to go by, the figure is 0.
 pub fn start(rule: Newcomer, others: [Hours]) -> Hours {
   claim follows(rule, others, result)
 

@@ -29,6 +29,7 @@ pub fn Refusal.message(self) -> Text {
     :already_sent(count) => "This job already has {count.with_noun("worker", "workers")}."
     :job_full => "This job is full."
     :not_in_line(:answered(_)) => "This cell is already marked."
+    :not_in_line(:retired) => "This worker is retired."
     :not_in_line(:on_leave) => "This worker is on leave."
     :not_in_line(:unqualified) => "This worker isn't qualified for this job."
     :not_in_line(:working(_) | :absent | :excused) => "This worker isn't in the hall."

@@ -7,8 +7,11 @@ import ./form
 import ./terms { WorkerId }
 import ./worker { Profile, Worker }
 
+const max_name_width = 30
+const retired_tag = " (retired)"
+
 const columns = [
-  ui.TableColumn { title: "Worker", width: :at_most(30) },
+  ui.TableColumn { title: "Worker", width: :at_most(max_name_width) },
   ui.TableColumn { title: "Hours", width: :fixed(10), align: :right },
   ui.TableColumn { title: "Qualified as" },
 ]
@@ -34,12 +37,21 @@ pub fn show(edit app: App) {
 
 fn cell(worker: Worker, column: Size) {
   profile = worker.profile
-  style = Style { dim: profile.is_on_leave }
+  style = Style { dim: not worker.is_active() }
   match column {
-    0 => ui.label(profile.name + if profile.is_on_leave { " (on leave)" } else { "" }, style)
+    0 => ui.label(tagged_name(worker), style)
     1 => ui.label("{worker.card.hours}", style, align: :right)
     else => ui.label(profile.skills.join(", "), style)
   }
+}
+
+fn tagged_name(worker: Worker) -> Text {
+  name = worker.profile.name
+  if worker.is_retired() {
+    return unicode.truncate(name, max_name_width - retired_tag.size) + retired_tag
+  }
+
+  name + if worker.profile.is_on_leave { " (on leave)" } else { "" }
 }
 
 fn worker_keys(edit app: App, id: WorkerId) {
@@ -54,5 +66,11 @@ fn worker_keys(edit app: App, id: WorkerId) {
     changed = Profile { ..profile, is_on_leave: not profile.is_on_leave }
     state = if changed.is_on_leave { "on leave" } else { "back from leave" }
     _ = app.submit(:edit_worker(id, changed), "{profile.name} is {state}.")
+  }
+
+  if ui.is_pressed(:char('r')) {
+    is_retired = not app.hall.worker(id).is_retired()
+    state = if is_retired { "retired" } else { "reinstated" }
+    _ = app.submit(:set_retired(id, is_retired), "{profile.name} is {state}.")
   }
 }

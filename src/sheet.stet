@@ -215,6 +215,8 @@ fn Writer.standings(edit self, day: Dispatch) {
     entries = worker.card.today.entries.map(entry => words.entry(entry, day.hall.today))
     outcome = if not entries.is_empty() {
       entries.join("; ")
+    } else if worker.is_retired() {
+      "retired"
     } else if worker.profile.is_on_leave {
       "on leave"
     } else if @passed.has(id) {

@@ -113,6 +113,37 @@ test "a worker is edited, and goes on leave and comes back" {
   expect desk.press("l").contains("Ann B 0.00 crane")
 }
 
+test "for the rest of the day, a worker who is retired is passed over as retired" {
+  var desk = Desk.sample()
+  expect desk.press("2{down.repeat(4)}r").contains("Eli Brandt (retired) 100.00")
+  screen = desk.press_on("Eli", "1")
+  expect screen.contains("Eli Brandt 100.00 retired retired retired retired")
+  expect screen.contains("Dev Patel 108.00 unqualified > OFFER unqualified > OFFER")
+  expect desk.press("e").contains("This worker is retired.")
+
+  sheet = desk.app.sheet().join("\n")
+  expect sheet.contains("""
+    Lines (2 hours): 0 of 2 sent
+    ------------------------------------------------------------------------------
+    Worker          Hours  What happened
+    Eli Brandt     100.00  Passed over: retired.
+    """)
+  expect sheet.contains("Eli Brandt     100.00   100.00  retired\n")
+  expect desk.press("w").contains("starts with 118.64 hours")
+}
+
+test "a worker who is retired while on leave is still on leave when they're reinstated" {
+  var desk = Desk.after(morning())
+  expect desk.press("2lr").contains("Ann (retired) 10.00")
+  expect desk.press("1").contains("Ann 10.00 retired retired")
+  expect desk.press("2r").contains("Ann (on leave) 10.00")
+}
+
+test "a long name doesn't hide that its worker is retired" {
+  var desk = Desk.new()
+  expect desk.press("2w{"N".repeat(40)}\r\r\rr").contains("… (retired) 0.00")
+}
+
 test "a change that can't be saved isn't made, and can be tried again" {
   var desk = Desk.new()
   Fs.free_bytes = 0
@@ -439,7 +470,7 @@ test "whatever keys are pressed, the board is what has been saved" (choices: Lis
 test "the help has the keys of each screen, and a closed day's has no marks" {
   var desk = Desk.after(morning())
   expect desk.press("").contains("a accepted r refused x absent e excused")
-  expect desk.press("2").contains("l leave")
+  expect desk.press("2").contains("l leave r retire")
   screen = desk.press("1an\ry[")
   expect screen.contains("c correct") and not screen.contains("r refused")
 }

@@ -30,6 +30,7 @@ pub fn entry(marked: Entry, day: Day) -> Text {
 pub spec fn says(text: Str, obstacle: Obstacle, profile: Profile, job: Job, day: Day) -> Bool {
   match obstacle {
     :answered(mark) => text == "already marked {mark.name}"
+    :retired => text == "retired"
     :on_leave => text == "on leave"
     :working(other) =>
       day.jobs.get(Int(other)) is some(sent) and text == "already sent to {sent.title}"
@@ -48,6 +49,7 @@ pub fn reason(obstacle: Obstacle, profile: Profile, job: Job, day: Day) -> Text 
 
   match obstacle {
     :answered(mark) => "already marked {mark.name}"
+    :retired => "retired"
     :on_leave => "on leave"
     :working(other) => "already sent to {day.jobs[Int(other)].title}"
     :absent => "absent from the hall"

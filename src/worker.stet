@@ -1,8 +1,13 @@
 // A member of the hall.
 import ./card { Card }
-import ./terms { Label }
+import ./terms { DayId, Label }
 
 // What the dispatcher may change about a worker at any time.
 pub data Profile { name: Label, skills: List<Label> = [], is_on_leave: Bool = false }
 
-pub data Worker { profile: Profile, card: Card }
+pub data Worker { profile: Profile, card: Card, retired_on: DayId? = none }
+
+pub fn Worker.is_retired(self) -> Bool { @retired_on is not none }
+
+// They can be offered work, and their hours count toward a newcomer's.
+pub fn Worker.is_active(self) -> Bool { not @profile.is_on_leave and not @is_retired() }
