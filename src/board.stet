@@ -20,7 +20,7 @@ pub type Cell =
 // A closed day's board has just the workers who were marked, in the order that they were.
 pub fn of(hall: Hall, day: DayId) -> Board {
   is_open = day == hall.today_id()
-  rows = if is_open { line.order(hall.workers) } else { Set.of(hall.day(day).marked).keys() }
+  rows = if is_open { hall.standings() } else { Set.of(hall.day(day).marked).keys() }
   jobs = hall.day(day).jobs
 
   // A job that was called off stays on the board only if someone had answered it.

@@ -89,6 +89,7 @@ fn cell_keys(edit app: App, cursor: Cursor) {
 fn advice(app: App) -> Text {
   if not app.is_on_today() { return "Nobody was marked on this day." }
   if app.hall.workers.is_empty() { return "There are no workers yet. Press w to add one." }
+  if app.hall.standings().is_empty() { return "Every worker is retired. Press w to add one." }
   "There are no jobs on this board. Press j to add one."
 }
 

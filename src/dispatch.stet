@@ -37,6 +37,8 @@ pub type Dispatch {
   pub readonly opening_hours: List<Hours>,
   // How many workers there were when the day was started.
   pub readonly opening_count: Size,
+  // Those who had retired by then, and so began the day off the board.
+  pub readonly opening_retired: Set<WorkerId>,
   pub readonly answers: List<Answer> = [],
   pub readonly taken_back: List<Undo> = [],
   listed: Set<(JobId, WorkerId, Obstacle)> = Set(),
@@ -53,10 +55,10 @@ spec fn names(passed: [Pass], worker: WorkerId, obstacle: Obstacle) -> Bool {
   any pass in passed { pass.worker == worker and pass.obstacle == obstacle }
 }
 
-// The worker is ahead of everyone who could be offered the job.
+// The worker is on the board, and ahead of everyone who could be offered the job.
 spec fn is_passed_over(hall: Hall, worker: Worker, id: JobId) -> Bool {
   job = hall.today.jobs.get(Int(id)) else return false
-  every other in hall.workers {
+  hall.is_on_board(worker) and every other in hall.workers {
     not can_be_offered(other, id, job) or has_priority(worker, other)
   }
 }
@@ -106,7 +108,18 @@ spec fn lost_tie(hall: Hall, loser: WorkerId, winner: WorkerId, id: JobId) -> Bo
 // `hall` is as it was when the day was started, and has accepted `changes` before.
 pub fn of(take hall: Hall, changes: [Change]) -> Dispatch {
   opening_hours = hall.workers.map(worker => worker.card.hours)
-  var dispatch = Dispatch { opening_count: opening_hours.size, opening_hours, hall }
+  var opening_retired = Set<WorkerId>()
+  for at, worker in hall.workers {
+    if not hall.is_on_board(worker) { _ = opening_retired.add(WorkerId(at)) }
+  }
+
+  var dispatch = Dispatch {
+    opening_count: opening_hours.size,
+    opening_hours,
+    opening_retired,
+    hall,
+  }
+
   for change in changes {
     match change {
       :mark(worker, job, mark) => dispatch.watch_mark(worker, job, mark)
@@ -135,10 +148,10 @@ fn Dispatch.watch_mark(edit self, worker: WorkerId, job: JobId, mark: Mark) {
     and (answer.worker, answer.job, answer.mark) == (worker, job, mark)
     and is_true_account(answer, old @hall, @hall)
 
-  // Unless the mark was entered early, nobody with a better right to the job goes unexplained.
+  // Unless the mark was entered early, nobody who is higher on the board goes unexplained.
   claim if @answers.last() is some(answer) and not answer.is_early {
     every at, other in (old @hall).workers {
-      if has_priority(other, (old @hall).worker(worker)) {
+      if (old @hall).is_on_board(other) and has_priority(other, (old @hall).worker(worker)) {
         is_explained(old self, answer.passed, WorkerId(at), job)
       }
     }
@@ -180,7 +193,7 @@ fn Dispatch.watch_take_back(edit self) {
 }
 
 // Those who are above the first in line and aren't yet listed under this job. If nobody is in line,
-// that's everyone who hasn't answered.
+// that's everyone on the board who hasn't answered.
 pub fn Dispatch.passed_over(self, id: JobId) -> List<Pass> {
   claim every pass in result { is_truthful(pass, @hall, id) }
   claim every at, worker in @hall.workers {
@@ -189,7 +202,7 @@ pub fn Dispatch.passed_over(self, id: JobId) -> List<Pass> {
 
   job = @hall.job(id)
   var passed = List<Pass>()
-  order = line.order(@hall.workers)
+  order = @hall.standings()
   for at, each in order {
     invariant every earlier in order[..at] { is_explained(self, passed, earlier, id) }
 

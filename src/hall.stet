@@ -101,6 +101,16 @@ pub fn Hall.day(self, id: DayId) -> read Day {
   if id == @today_id() { @today } else { @closed_days[Int(id)] }
 }
 
+// A retired worker stays on the board and the sheet until the end of the day that they retired on.
+pub fn Hall.is_on_board(self, worker: Worker) -> Bool {
+  worker.retired_on is none or worker.retired_on == @today_id()
+}
+
+// The workers who are on the board, in the order that they're asked.
+pub fn Hall.standings(self) -> List<WorkerId> {
+  line.order(@workers).filter(id => @is_on_board(@worker(id)))
+}
+
 // One of today's jobs.
 pub fn Hall.job(self, id: JobId) -> read Job { @today.jobs[Int(id)] }
 

@@ -1,5 +1,6 @@
 // Runs generated days against a slow model, which is written from the spec's words and works
 // everything out from one flat list of answers.
+import ./board
 import ./correction { Correction }
 import ./dispatch
 import ./hall { Change, Hall }
@@ -58,6 +59,8 @@ type Model {
   days: List<Charges> = [Charges {}],
   on_leave: Set<Int> = Set(),
   retired: Set<Int> = Set(),
+  // Those of them who have been since an earlier day.
+  gone: Set<Int> = Set(),
 }
 
 fn drives_crane(who: Int) -> Bool { who % 2 == 0 }
@@ -95,7 +98,7 @@ fn is_free(charges: Charges, mark: Mark) -> Bool {
 }
 
 fn Model.order(self) -> List<Int> {
-  List.filled_by(member_count, who => who).sorted_by(who => {
+  List.filled_by(member_count, who => who).filter(who => not @gone.has(who)).sorted_by(who => {
     last_job = @records.find_last_where(each => each.who == who and each.mark is :accepted)
     (@hours(who), last_job else -1, who)
   })
@@ -292,6 +295,7 @@ fn Trial.next_day(edit self, charges: Charges) {
   @hall.apply(:start_day(@hall.today.date.plus_days(1) else panic("it's still 2027")))
   @hall.apply(:set_settings(Settings { charges }))
   @model.days.push(charges)
+  @model.gone = @model.retired
   @open_day()
 }
 
@@ -314,6 +318,7 @@ fn Trial.run(edit self, step: Step) {
     }
     :toggle_retired(who) => {
       if not @model.retired.add(who) { _ = @model.retired.swap_remove(who) }
+      _ = @model.gone.swap_remove(who)
       (:set_retired(WorkerId(who), @model.retired.has(who)), true)
     }
     :correct(which, mark, hours) => {
@@ -327,7 +332,7 @@ fn Trial.run(edit self, step: Step) {
 
 fn Trial.check_board(self) {
   for who in 0..member_count { expect @hall.workers[who].card.hours == @model.hours(who) }
-  expect line.order(@hall.workers).map(id => Int(id)) == @model.order()
+  expect board.of(@hall, @hall.today_id()).rows.map(id => Int(id)) == @model.order()
   for job in 0..3 {
     expect @hall.offer(JobId(job)).map(id => Int(id)) == @model.line(job).first()
   }
@@ -344,6 +349,11 @@ fn Trial.check_sheet(self) {
       expect section[..own].any(text => text.starts_with("Member{who} "))
     }
   }
+
+  standings =
+    lines[lines.find_where(text => text.starts_with("The board after")) else panic("no heading")..]
+  names = standings.filter(text => text.starts_with("Member")).map(text => Text(text.cut(' ').0))
+  expect names == @model.order().map(who => "Member{who}")
 
   // And it has just the rows that the model has, with the same hours and reasons.
   for job in 0..3 {

@@ -7,7 +7,6 @@ import ./hall { Hall }
 import ./rules { Charges, Newcomer }
 import ./terms { Hours, JobId, WorkerId }
 import ./words { short, signed }
-import ./line
 
 const page_width = 78
 const max_name_width = 22
@@ -47,7 +46,8 @@ pub fn lines(day: Dispatch, current: Hall) -> List<Text> {
 // can't be told with today's names, hours or settings.
 fn own_part(day: Dispatch) -> Writer {
   then = day.hall
-  widest = then.workers.map(worker => unicode.display_width(worker.profile.name)).max() else 0
+  shown = then.standings()
+  widest = shown.map(id => unicode.display_width(then.worker(id).profile.name)).max() else 0
   var out = Writer { name_width: widest.clamp("Worker".size, max_name_width) }
 
   out.paragraph("{then.settings.hall_name}: dispatch for {words.long_date(then.today.date)}")
@@ -204,14 +204,21 @@ pub fn correction_text(hall: Hall, adjustment: Adjustment) -> Text {
   "{name}: {what}. Hours {signed(adjustment.amount)}. Reason: {adjustment.reason}"
 }
 
-// Everyone is here, so that each member can find their own name.
+// Everyone on the board is here, so that each member can find their own name.
 fn Writer.standings(edit self, day: Dispatch) {
   @heading("The board after this dispatch, first in line at the top")
   @row("Worker", ["Before", "After"], "This day")
-  for id in line.order(day.hall.workers) {
+  for id in day.hall.standings() {
     worker = day.hall.worker(id)
     before = day.opening_hours[Int(id)]
-    joined = if Int(id) < day.opening_count { "" } else { "joined; " }
+    arrival = if Int(id) >= day.opening_count {
+      "joined; "
+    } else if day.opening_retired.has(id) {
+      "reinstated; "
+    } else {
+      ""
+    }
+
     entries = worker.card.today.entries.map(entry => words.entry(entry, day.hall.today))
     outcome = if not entries.is_empty() {
       entries.join("; ")
@@ -225,7 +232,7 @@ fn Writer.standings(edit self, day: Dispatch) {
       "not reached; waiting since {day.hall.day(worker.card.waiting_since.day).date}"
     }
 
-    @row(worker.profile.name, ["{before}", "{worker.card.hours}"], joined + outcome)
+    @row(worker.profile.name, ["{before}", "{worker.card.hours}"], arrival + outcome)
   }
 }
 

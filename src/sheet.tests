@@ -108,6 +108,14 @@ test "each kind of reason is given to the worker that it's true of" {
     """)
 }
 
+test "the standings say that a worker was reinstated, as earlier jobs have no row for them" {
+  opening = morning() + [:set_retired(ann, true), :start_day(january(7))] + two_jobs()
+  changes: List<Change> = [:mark(cy, crane, :accepted), :set_retired(ann, false)]
+  text = lines(dispatch.of(hall_after(opening), changes), hall_after(opening + changes)).join("\n")
+  expect text.contains("What happened\nBo        12.00  Passed over: not qualified")
+  expect text.contains("Ann       10.00    10.00  reinstated; ")
+}
+
 test "a long name is kept whole, and still fits the page" {
   name = "Wolfeschlegelsteinhausenbergerdorff, Hubert Blaine"
   text = sheet_for([joins(name, 0), :mark(WorkerId(3), lashing, :accepted)])
@@ -144,6 +152,7 @@ test "a closed day's sheet stays as it was when the settings, the names and the 
     :set_settings(strict),
     :edit_worker(bo, Profile { name: "Robert", skills: ["crane"], is_on_leave: true }),
     :correct_start(ann, 0, "misread"),
+    :set_retired(cy, true),
     joins("Di"),
   ]
   expect sheet_for(day, later) == sheet_for(day)

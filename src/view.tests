@@ -132,6 +132,29 @@ test "for the rest of the day, a worker who is retired is passed over as retired
   expect desk.press("w").contains("starts with 118.64 hours")
 }
 
+test "from the next day a retired worker has no row, but can be corrected and reinstated" {
+  var desk = Desk.sample()
+  screen = desk.press("2{down.repeat(4)}r1n\ryjSweep\r\r\r\r")
+  expect screen.contains("Dev Patel 108.00 > OFFER") and not screen.contains("Eli")
+  expect not desk.app.sheet().any(row => row.contains("Eli"))
+  expect desk.press("2h").contains("2027-01-05 +4 absent Shed sweep")
+  expect desk.press(escape).contains("Eli Brandt (retired) 100.00")
+
+  expect desk.press("1[[{down}{down}{right}{right}c{right}\r\rsick\r")
+    .contains("Eli Brandt: -4 hours, now 96.00.")
+  correction = "Eli Brandt: Shed sweep on 2027-01-05, from absent (4h) to"
+  expect desk.app.sheet().any(row => row.contains(correction))
+  expect not desk.press("t").contains("Eli")
+  expect desk.app.sheet().filter(row => row.contains("Eli")) is [row] and row.contains(correction)
+
+  expect desk.press("2r1").contains("Eli Brandt 96.00 > OFFER")
+}
+
+test "a board whose workers have all retired says so" {
+  var desk = Desk.new()
+  expect desk.press("wAnn\r\r\r2r1n\ryjSweep\r\r\r\r").contains("Every worker is retired.")
+}
+
 test "a worker who is retired while on leave is still on leave when they're reinstated" {
   var desk = Desk.after(morning())
   expect desk.press("2lr").contains("Ann (retired) 10.00")
