@@ -1,8 +1,8 @@
 // A worker's card: every entry that's been made for them, and the hours that those come to.
 import ./correction { Correction }
 import ./page {
-  Entry, Page, is_corrected_copy, is_fair, last_job_in, last_job_on, same_days_same_wait, same_work,
-  same_work_same_wait,
+  Entry, Page, is_corrected_copy, is_fair, last_job_in, last_job_on, same_days_same_wait,
+  same_marks_same_charge, same_work, same_work_same_wait,
 }
 import ./refusal { Refusal }
 import ./rules { Charges }
@@ -54,15 +54,20 @@ pub fn Card.take_back(edit self) {
 // Says whether the worker has come back to the hall since today's latest entry.
 pub fn Card.set_back(edit self, is_back: Bool) {
   require not @today.entries.is_empty()
+  claim @hours == old @hours
 
   var entries = copy @today.entries
   entries[entries.size - 1].is_back = is_back
+  proof same_marks_same_charge(@today.charges, @today.entries, entries)
   set_page(edit @today, edit @hours, Page.new(@today.day, @today.charges, entries))
 }
 
 // Withdraws each of today's marks that was entered before the job had reached the worker.
 pub fn Card.withdraw_early_marks(edit self) {
+  claim @hours == old @hours
+
   entries = @today.entries.map(entry => Entry { ..entry, is_withdrawn: entry.is_early })
+  proof same_marks_same_charge(@today.charges, @today.entries, entries)
   set_page(edit @today, edit @hours, Page.new(@today.day, @today.charges, entries))
 }
 

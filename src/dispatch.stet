@@ -202,12 +202,15 @@ pub fn Dispatch.passed_over(self, id: JobId) -> List<Pass> {
 
   job = @hall.job(id)
   var passed = List<Pass>()
-  order = @hall.standings()
+  order = line.order(@hall.workers)
   for at, each in order {
-    invariant every earlier in order[..at] { is_explained(self, passed, earlier, id) }
+    invariant every earlier in order[..at] {
+      if @hall.is_on_board(@hall.worker(earlier)) { is_explained(self, passed, earlier, id) }
+    }
 
     worker = @hall.worker(each)
     obstacle = line.obstacle(worker, id, job) else break
+    if not @hall.is_on_board(worker) { continue }
     if obstacle is :answered(_) or @listed.has((id, each, obstacle)) { continue }
     reason = words.reason(obstacle, worker.profile, job, @hall.today)
     passed.push(Pass { worker: each, hours: worker.card.hours, obstacle, reason })

@@ -64,6 +64,16 @@ spec fn is_always_charged(charges: Charges, entry: Entry) -> Bool {
       and entry.hours >= charges.free_below)
 }
 
+pub proof fn same_marks_same_charge(charges: Charges, a: [Entry], b: [Entry]) {
+  require a.size == b.size
+  require every at in 0..a.size { a[at].mark == b[at].mark and a[at].hours == b[at].hours }
+  claim owed(charges, a) == owed(charges, b)
+
+  if a.size > 0 {
+    same_marks_same_charge(charges, a[..a.size - 1], b[..b.size - 1])
+  }
+}
+
 fn total(charges: Charges, entries: [Entry]) -> Hours {
   claim result == owed(charges, entries)
 
