@@ -179,6 +179,8 @@ pub fn App.take_back(edit self) {
 }
 
 pub fn App.toggle_back(edit self, id: WorkerId) {
+  claim before App.submit(_, change, _) { change is not :set_back(_, true) }
+
   worker = @hall.worker(id)
   if worker.card.today.entries.last() is some(latest) and latest.is_back {
     _ = @submit(:set_back(id, false), "{worker.profile.name} is out of the hall.")

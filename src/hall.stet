@@ -10,9 +10,9 @@ import ./card {
   is_marked_back, keeps_past_work, waits_began_by, waits_differ,
 }
 import ./correction { Adjustment, Correction }
-import ./line { Job, can_be_offered, has_priority }
+import ./line { Job, awaits_turn, can_be_offered, has_priority }
 import ./newcomer
-import ./page { Entry, same_work }
+import ./page { Entry, has_no_stale_mark, same_work }
 import ./refusal { Refusal }
 import ./rules { Charges, Mark, Settings }
 import ./terms { DayId, Figure, Hours, JobId, Label, Since, WorkerId }
@@ -129,6 +129,15 @@ pub fn Hall.offer(self, id: JobId) -> WorkerId? {
     every worker in @workers { not can_be_offered(worker, id, @job(id)) }
   }
 
+  // While there's a place, the offer never goes past someone who is waiting for their turn.
+  claim every waiting in @workers {
+    if awaits_turn(waiting, id, @job(id))
+        and has_no_stale_mark(waiting.card.today)
+        and not @is_full(id) {
+      result is some(first) and not has_priority(waiting, @worker(first))
+    }
+  }
+
   if @is_full(id) { none } else { line.first_in_line(@workers, id, @job(id)) }
 }
 
@@ -199,6 +208,13 @@ pub fn Hall.apply(edit self, change: Change) {
 
   claim if succeeds and change is :set_back(id, is_back) {
     is_marked_back((old self).worker(id).card, @worker(id).card, is_back)
+  }
+
+  // Only a return from an older journal leaves a worker in the hall with an advance mark standing.
+  claim if change is not :set_back(_, true) {
+    every at, was in old @workers {
+      if has_no_stale_mark(was.card.today) { has_no_stale_mark(@workers[at].card.today) }
+    }
   }
 
   // A correction moves the worker's hours by just the difference that it makes.

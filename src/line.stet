@@ -28,6 +28,15 @@ pub spec fn can_be_offered(worker: Worker, id: JobId, job: Job) -> Bool {
     and (every entry in entries { entry.job != id or entry.is_withdrawn })
 }
 
+// The member is qualified and in the hall, and the job hasn't come to them, whatever was marked.
+pub spec fn awaits_turn(worker: Worker, id: JobId, job: Job) -> Bool {
+  worker.retired_on is none
+    and not worker.profile.is_on_leave
+    and (if left_by(worker) is some(latest) { latest.mark is :refused })
+    and (every skill in job.skills { worker.profile.skills.has(skill) })
+    and (every entry in worker.card.today.entries { entry.job != id or entry.is_early })
+}
+
 // The hall's rule: `a` has fewer hours than `b`, or as many and has waited longer.
 pub spec fn has_priority(a: Worker, b: Worker) -> Bool {
   a.card.hours < b.card.hours

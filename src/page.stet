@@ -46,6 +46,13 @@ pub spec fn is_fair(charges: Charges, entries: [Entry]) -> Bool {
   }
 }
 
+// An advance mark only stands while the worker is away on it.
+pub spec fn has_no_stale_mark(page: Page) -> Bool {
+  every at, entry in page.entries {
+    not entry.is_early or entry.is_withdrawn or (at == page.entries.size - 1 and not entry.is_back)
+  }
+}
+
 // What the settings say that a day's entries come to.
 pub spec fn owed(charges: Charges, entries: [Entry]) -> Hours {
   in_full = entries.sum(entry => if is_always_charged(charges, entry) { entry.hours } else { 0 })
