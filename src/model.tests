@@ -163,7 +163,7 @@ fn Model.rows(self, job: Int) -> List<Text> {
     }
 
     early = if record.was_offered { "" } else { " in advance" }
-    back = if record.is_withdrawn { " not charged. Then came back" } else { "" }
+    back = if record.is_withdrawn { " not charged. Later came back" } else { "" }
     rows.push("Member{record.who} {record.hours_before} {what}{early},{back}")
   }
 

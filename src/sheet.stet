@@ -173,7 +173,8 @@ fn answer_text(then: Hall, answer: Answer) -> Text {
   early = if answer.is_early { " in advance" } else { "" }
   charge = if answer.charge == 0 { "not charged" } else { "charged {short(answer.charge)}" }
   if then.worker(answer.worker).card.today.entries[answer.position].is_withdrawn {
-    return "{what}{early}, {charge}. Then came back to the hall, which withdrew this mark."
+    back = "Later came back, which withdrew this mark. Answers given meanwhile stand."
+    return "{what}{early}, {charge}. {back}"
   }
 
   other = answer.tied_with else return "{what}{early}, {charge}."

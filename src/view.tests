@@ -260,8 +260,8 @@ test "answers given meanwhile stand, and the sheet has the advance mark and the 
     and screen.contains("Ann Okafor 120.00 > OFFER")
   expect desk.press_on("Hana", "b").contains("Hana Mori 116.00 > OFFER")
   expect desk.press("a3").contains("""
-    Hana Mori 116.00 Excused in advance, not charged. Then came back to the
-    hall, which withdrew this mark.
+    Hana Mori 116.00 Excused in advance, not charged. Later came back, which
+    withdrew this mark. Answers given meanwhile stand.
     Eli Brandt 100.00 Passed over: not qualified (needs lasher).
     Dev Patel 108.00 Passed over: not qualified (needs lasher).
     Bo Lindqvist 112.00 SENT, charged 8.
