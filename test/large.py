@@ -78,8 +78,17 @@ try:
     window.press("2", "Qualified")
     window.press("3", "happened")
     window.press("p", "ready")
+    window.press("1\x1b[Be", "marked")
+    window.press("\x1b[Bb", "hall.")
+    window.press("2r", "retired")
+    window.press("1n\x159999-01-01\r", "unfilled")
+    window.press("y", "Saved")
 finally:
     window.kill()
+
+with open("records/journal.jsonl") as journal:
+    kinds = [kind for line in journal.readlines()[-4:] for kind in json.loads(line)]
+assert kinds == ["mark", "come_back", "set_retired", "start_day"], kinds
 
 with open(f"records/sheet-{FIRST_DATE + datetime.timedelta(DAYS)}.txt") as sheet:
     rows = [line.split() for line in sheet]
