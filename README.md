@@ -44,28 +44,31 @@ The settings say which refusals count as hours (none, the first of the day or al
 
 ## What's proved
 **Who gets a job**
-- A job is only offered to, accepted by or refused by a worker who is qualified and available, while it has a place, and when no other such worker has fewer hours, or the same hours and a longer wait. Available means not on leave, not out of the hall, and with no mark yet for that job. The rules never turn down an answer from the worker who holds the offer.
+- A job is only offered to, accepted by or refused by a worker who is qualified and available, while it has a place, and when no other such worker has fewer hours, or the same hours and a longer wait. Available means not on leave or retired, not out of the hall, and with no mark for that job other than a withdrawn one. The rules never turn down an answer from the worker who holds the offer.
+- Coming back withdraws all of that worker's advance marks for the day, and no others. So no offer goes past a qualified member with fewer hours who is in the hall and hasn't had their turn at the job. The exception is a return that was saved before it withdrew anything: that advance mark stands.
 - A wait counts from the worker's last accepted job, or else from their joining, even after an undo or a correction. No two workers have the same wait, so a tie has one winner.
-- No job has more workers than places. Nobody answers a job twice, or while they're out on another. Once a job has been answered, its hours and qualifications are fixed.
+- No job has more workers than places. Nobody answers a job twice, unless the earlier mark was withdrawn, or while they're out on another. Once a job has a mark, its hours and qualifications are fixed.
 
 **Hours**
 - A worker's hours are their starting figure plus what each day's settings charge for their entries. Work is charged in full, nobody is charged more than the hours of their entries, and a mark that was entered ahead of its turn is never charged.
 - Everyone is charged by the same settings for a day, which are those in force at its first mark.
-- A newcomer starts with the figure that the settings give, or one that was typed. None can be typed once anyone has an entry.
+- A newcomer starts with the figure that the settings give, going by those who aren't on leave or retired, or one that was typed. None can be typed once anyone has an entry.
 - Correcting an entry or a starting figure moves that worker's hours by exactly the difference that it makes, and is kept with its reason and that amount. It changes nobody's wait and nothing about who worked.
 
 **What a change leaves alone**
 - A mark, an undo, a return to the hall or a correction changes one worker's card, and an undo removes just the day's latest mark. Starting a day files everyone's entries as they stood, and moves nobody's hours or wait. No other change touches anyone's card.
+- Coming back, retiring and reinstating change nobody's hours, wait or leave, and nothing about who worked. Nothing else retires or reinstates anyone.
 - The open day's jobs and date are kept as they were entered, and no other change touches them.
 - No change alters who worked on a closed day, or that day's date, jobs or charges. A change that's refused alters nothing.
 
 **The sheet and the board**
-- When a job is answered in its turn, everyone with a better right to it has answered it too, or is recorded as passed over for it. So is everyone ahead of the next in line for a job that still has a place. Each such record gets a row under that job.
+- When a job is answered in its turn, everyone on the board with a better right to it has a mark for it too, or is recorded as passed over for it. So is everyone on the board ahead of the next in line for a job that still has a place. Each such record gets a row under that job.
 - The reason in that row, down to its words, and the hours beside it were true of that worker at the time.
 - The board only shows an offer to the worker who holds it, and only leaves someone out for a reason that's true.
 
 **Saving**
 - A change is only saved if the rules allow it, and only reported as made once its line has been written to the journal and synced. The journal is synced before it's first shown too.
+- Submitting a form doesn't save a date that's after the calendar's, and answering no to the question saves nothing. That only `y` is a yes is only tested.
 
 ## Where the proofs stop
 - They're about the hall and the changes made to it. That a key or a form makes the change that was meant, and that the screen draws what the board holds, is only tested.
@@ -77,7 +80,9 @@ The settings say which refusals count as hours (none, the first of the day or al
 ## What else is only tested
 - Generated days are compared with a plain model: everyone's hours, the order of the line, the offers, which changes are refused, and each row under each job on the sheet.
 - That a closed day's sheet stays the same, with its own charges, when names, hours or settings change later. The rest of the sheet's wording, its lists of corrections and its standings, that each member's figures on it add up, and that it fits the page.
-- That an average's half is rounded up, that names are unique, that dates go forward and that the board warns of a new day.
+- Who is on the board: that a retired worker has no row on it or on the sheet from the next day, and that everyone else does.
+- That records from before coming back withdrew anything open with the same hours, and print the same sheet.
+- That an average's half is rounded up, that names are unique and that dates go forward. What the question about a date says, and that the board warns of a new day or of being ahead of the calendar.
 - That the board goes back to what was saved when a change can't be, and that only one window can have the records open.
 - That a journal with unreadable lines is either refused and left alone, or opened with a warning.
 
