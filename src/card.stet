@@ -207,6 +207,7 @@ pub fn Card.correct(edit self, correction: Correction) {
       last_job_in(@today.entries[..count], opening)
         == last_job_in(corrected.entries[..count], opening)
     } by {
+      // This is by induction on the count, since only work restarts a wait.
       same_work_same_wait(@today, corrected, count, opening)
     }
 
