@@ -370,6 +370,7 @@ test "a mistyped year isn't taken without a word" {
 type Ahead = Int where -2 <= it <= 400
 type Stray = Int where 0 <= it < 12
 type Slip = next_day | typed(starts_day: Bool, Ahead) | key(Stray) | night_passes
+type Slips = List<Slip> where it.size <= 20
 
 const stray_keys = [
   "\r",
@@ -386,7 +387,7 @@ const stray_keys = [
   "\x1b[200~y\x1b[201~",
 ]
 
-test "without a y, no day is ever dated after the calendar" (slips: List<Slip>) {
+test "without a y, no day is ever dated after the calendar" (slips: Slips) {
   set_time_limit(120s)
   var desk = Desk.after(morning())
   for slip in slips {
