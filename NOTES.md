@@ -1,19 +1,23 @@
 # Notes
 
 ## Open questions
-The spec is a short brief. This is the answer that the program gives today, for the hall to confirm.
+The spec is a short brief. These are the answers that the program gives today, for the hall to confirm.
 
-- **What if the open day's records, saved before coming back withdrew anything, have someone back in the hall with an advance mark?** The mark stands, since saved records have to open with the same marks, and so the job can go past that member. Marking them out and back withdraws it, unless they've since refused a job. The alternative is to withdraw it on opening, which would change the sheet of a day that's over but not yet closed.
+- **Is a no-show away if they were marked back before the no-show was recorded?** No. Any return since they accepted counts, so they stay in the hall, or on the job that they've taken since. If they aren't there, `b` marks them out.
+- **Can someone who was just stood down be marked out with `b`?** No, as after a refusal, since no job is keeping them away. If they go home, they're marked absent or excused for another job.
 
 ## Rules that must always hold
 1. Nobody is offered a job ahead of an available, qualified worker with fewer charged hours. Ties go to whoever has waited longest. A member who is in the hall and hasn't had their turn at the job is available.
-2. My hours are my starting figure plus what the hall's settings charge for my entries, no more and no less.
+2. My hours are my starting figure plus what the hall's settings charge for my entries, no more and no less. A no-show and show-up hours are charged whatever the settings.
 3. Correcting an old entry adjusts my hours exactly, and nobody else's. It never rewrites who actually worked.
-4. Nobody is sent to a job that's full, that they aren't qualified for, or while they're out on another.
+4. Nobody is sent to a job that's full or cancelled, that they aren't qualified for, or while they're out on another.
 5. If I was passed over, the sheet says why.
 6. What the board shows has been saved. A crash or a full disk loses none of it.
 7. Coming back, retiring and reinstating change nobody's hours or wait, and nothing about who worked.
 8. Records that are already saved open with the same marks and hours, and their closed days print as before.
+9. If I'm stood down, I have the hours and the wait that I'd have without that acceptance, apart from show-up hours.
+10. Recording a no-show changes nobody's hours or wait, and no job ever has more workers than places, even after an undo.
+11. A cancellation or a gang's hours is saved for all of its workers or for none, even through a crash.
 
 ## Other rules
 - Each job has one offer at a time. A worker who is first for several jobs holds them all, and the dispatcher marks them in any order.
@@ -21,19 +25,29 @@ The spec is a short brief. This is the answer that the program gives today, for 
 - A refusal is for that job alone. Accepting, or being absent or excused, takes a worker out of line for the day's other jobs until they're marked as back.
 - An absence or an excuse may be entered ahead of the worker's turn only if the hall doesn't charge for it. It can't later be corrected into something that's charged.
 - Marking a worker back withdraws each absence and excuse that was entered in advance for them that day, corrected or not. They're in line for those jobs by their hours and wait, and the cells can be marked again. Marked out again, they're away for every job.
+- A return that was saved before coming back withdrew anything leaves its advance mark standing, so that job can go past the member. Marking them out and back withdraws it, unless their latest entry is a refusal or was stood down.
 - A mark made in the worker's turn ends that job for them, even if they come back. Answers that others gave meanwhile stand, and a full job stays full.
 - A withdrawn mark leaves its cell, so it can't be corrected, and correcting that cell corrects any later answer. It keeps its row on the sheet, which says that the worker came back, and its line in their history. Undo still takes it back if it's the day's latest mark.
 - A charge is the hours of the job that was offered. It stays if the job is then called off, unless it's corrected.
+- A no-show keeps the hours and the wait that they had, and their place is offered to the first in line. They're never offered that job again, and are away for the others, as a no-show, until they're marked back.
+- Cancelling a job needs a reason, and show-up hours from 0 to the job's. Everyone who was sent is stood down, even if they're back, and is charged those in place of their entry's hours, corrected or not.
+- Those who were out on a cancelled job are back in the hall at once. Anyone who has since taken another job, or been marked absent or excused, stays as they are. Its refusals, absences, excuses and no-shows keep their charges, and answers to other jobs stand.
+- A cancelled job stays on the board, with no offers or unfilled places. It can't be marked, edited or cancelled again, but its entries can be corrected.
+- A gang's hours correct the selected worker, and everyone else who worked that job and whose entry has the same hours, retired or not. Each gets an ordinary correction. No-shows, other marks and the job's posted hours are left alone, and hours that change nothing are refused.
 - Until the hall changes them, the day's first refusal and each absence are charged, excuses are free, and a newcomer starts at the average.
 - A day's first mark fixes its charges. New ones start with the next day, and a correction is charged by its own day's.
 - The open day's marks can be taken back, latest first, and the sheet lists each one that was. Once the next day is started, they can only be corrected.
-- A refusal can't be corrected into work, or work into a refusal. Someone who accepted and never turned up has the job's hours corrected to 0, with the reason.
+- A no-show or a cancellation counts as the day's latest mark, and is taken back whole. That's refused if it would overfill the job, or if an entry that it changed has been corrected since. An earlier correction doesn't stop it, and a return made meanwhile stands.
+- Cancelling a job isn't a first mark, so it neither fixes the day's charges nor stops hours from being carried over.
+- A refusal can't be corrected into work, or work into a refusal. A no-show's or a stood-down entry's hours can be corrected, but no correction turns either into another mark, or another mark into one of them.
 - Correcting an entry charges that worker's whole day again, so excusing a first refusal makes the second one count.
 - A correction needs a reason. It's shown on the sheet of the day that it was made and of the day that it corrects. A mark that has been corrected can't be taken back.
 - On the sheet, Before is a worker's hours when the day was started or when they joined. The charges and amounts beside their name lead from there to After.
+- The row where a worker was sent says if they were a no-show or stood down, and what they were charged in the end. If the day's corrections changed that, it gives the figure before them too, so that nothing is counted twice. A job's heading doesn't count no-shows as sent, and a cancelled job's gives the reason.
+- The standings, a worker's history and the list of corrections say "no-show" or "stood down".
 - A correction doesn't change the figure that any newcomer was given. A starting figure has a correction of its own.
 - Hours from an old board can be typed in until the hall's first mark. After that the settings decide, going by the workers who aren't on leave or retired, or 0 if there are none. An average is rounded to a hundredth, with halves up.
-- A wait counts from the last job that the worker accepted, or from joining if there's been none. A refusal doesn't restart it, even if it's charged.
+- A wait counts from the last job that the worker accepted and wasn't stood down from, or from joining if there's been none. A refusal doesn't restart it, even if it's charged.
 - Among workers who have never had a job, the one who was added first has waited longest.
 - Once a job has a mark, even a withdrawn one, its hours and qualifications are fixed, and it can't have fewer places than the workers who were sent.
 - Each day's date is after the last. A day only closes when the dispatcher starts the next, and the board warns when the calendar has moved on, or while the open day is ahead of it.
