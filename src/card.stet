@@ -14,6 +14,8 @@ pub type Card {
   pub readonly hours: Hours,
   pub readonly joined: Since,
   pub readonly waiting_since: Since,
+  // What `waiting_since` would be without today's entries.
+  opening_wait: Since,
   // The closed days on which they had an entry, oldest first.
   pub readonly past: List<Page> = [],
   pub readonly today: Page,
@@ -22,23 +24,26 @@ pub type Card {
 
   // The wait counts from the last job that they accepted, or else from when they joined.
   claim @waiting_since == last_job_in(@today.entries, last_job_on(@past, @joined))
-  claim every at, entry in @today.entries {
-    entry.waiting_since == last_job_in(@today.entries[..at], last_job_on(@past, @joined))
-  }
+  claim @opening_wait == last_job_on(@past, @joined)
 
 pub fn Card.new(start: Hours, now: Since) -> Card {
-  Card { start, hours: start, joined: now, waiting_since: now, today: Page.blank(now.day) }
+  Card {
+    start,
+    hours: start,
+    joined: now,
+    waiting_since: now,
+    opening_wait: now,
+    today: Page.blank(now.day),
+  }
 }
 
 pub fn Card.add(edit self, entry: Entry, charges: Charges) {
-  proved require entry.waiting_since == @waiting_since
   proved require is_fair(charges, @today.entries + [entry])
   claim @today.entries == old @today.entries + [entry] and @today.charges == charges
   claim @waiting_since == if entry.mark is :accepted { entry.made } else { old @waiting_since }
   claim @start == old @start and @past == old @past
 
-  set_page(edit @today, edit @hours, Page.new(@today.day, charges, @today.entries + [entry]))
-  if entry.mark is :accepted { @waiting_since = entry.made }
+  @set_today(Page.new(@today.day, charges, @today.entries + [entry]))
 }
 
 // Removes today's latest entry, as if it had never been made.
@@ -46,9 +51,8 @@ pub fn Card.take_back(edit self) {
   require not @today.entries.is_empty()
 
   var entries = copy @today.entries
-  latest = entries.pop() else panic("there's an entry")
-  set_page(edit @today, edit @hours, Page.new(@today.day, @today.charges, entries))
-  @waiting_since = latest.waiting_since
+  _ = entries.pop()
+  @set_today(Page.new(@today.day, @today.charges, entries))
 }
 
 // Says whether the worker has come back to the hall since today's latest entry.
@@ -71,6 +75,12 @@ pub fn Card.withdraw_early_marks(edit self) {
   set_page(edit @today, edit @hours, Page.new(@today.day, @today.charges, entries))
 }
 
+// Replaces today's page with one that may have other work on it, and so another wait.
+fn Card.set_today(edit self, take new: Page) {
+  @waiting_since = new.waiting_since(@opening_wait)
+  set_page(edit @today, edit @hours, new)
+}
+
 // Replaces one of a card's pages, and moves the card's hours by the difference.
 fn set_page(edit page: Page, edit hours: Hours, take new: Page) {
   hours += new.charged - page.charged
@@ -83,6 +93,7 @@ pub fn Card.start_day(edit self, day: DayId) {
 
   closed = replace(edit @today, Page.blank(day))
   if not closed.entries.is_empty() { @past.push(closed) }
+  @opening_wait = @waiting_since
 }
 
 // The page for a day, unless that's a closed day on which the worker had no entry.
@@ -104,20 +115,18 @@ pub spec fn keeps_past_work(was: Card, now: Card) -> Bool {
     and every at in 0..was.past.size { same_work(was.past[at], now.past[at]) }
 }
 
-// This holds for the worker's wait, and for each earlier one that an undo could bring back.
+// This holds for each wait that today's entries could leave the worker with, whichever are undone.
 pub spec fn waits_began_by(card: Card, turn: Int) -> Bool {
-  card.waiting_since.turn <= turn
-    and every entry in card.today.entries { entry.waiting_since.turn <= turn }
+  card.opening_wait.turn <= turn and every entry in card.today.entries { entry.made.turn <= turn }
 }
 
 pub spec fn waits_differ(a: Card, b: Card) -> Bool {
-  never_waits_from(b, a.waiting_since.turn)
-    and every entry in a.today.entries { never_waits_from(b, entry.waiting_since.turn) }
+  never_waits_from(b, a.opening_wait.turn)
+    and every entry in a.today.entries { never_waits_from(b, entry.made.turn) }
 }
 
 spec fn never_waits_from(card: Card, turn: Int) -> Bool {
-  card.waiting_since.turn != turn
-    and every entry in card.today.entries { entry.waiting_since.turn != turn }
+  card.opening_wait.turn != turn and every entry in card.today.entries { entry.made.turn != turn }
 }
 
 // `now` is `was` on the next morning.
@@ -200,17 +209,9 @@ pub fn Card.correct(edit self, correction: Correction) {
   Correction { day, job, mark, hours, .. } = correction
   if day == @today.day {
     corrected = @today.corrected(job, mark, hours)
-    spec opening = last_job_on(@past, @joined)
 
-    // A correction leaves the work as it was, so the wait before each entry is as it was too.
-    prove every count in 0..=@today.entries.size {
-      last_job_in(@today.entries[..count], opening)
-        == last_job_in(corrected.entries[..count], opening)
-    } by {
-      // This is by induction on the count, since only work restarts a wait.
-      same_work_same_wait(@today, corrected, count, opening)
-    }
-
+    // A correction leaves the work as it was, so the wait is as it was too.
+    proof same_work_same_wait(@today, corrected, @today.entries.size, @opening_wait)
     return set_page(edit @today, edit @hours, corrected)
   }
 

@@ -438,9 +438,8 @@ fn Hall.mark(edit self, id: WorkerId, job: JobId, mark: Mark) {
     fail Refusal.out_of_turn(@worker(first).profile.name)
   }
 
-  waiting_since = @worker(id).card.waiting_since
   made = @next_turn()
-  entry = Entry { job, mark, hours: @job(job).hours, made, waiting_since, is_early: first != id }
+  entry = Entry { job, mark, hours: @job(job).hours, made, is_early: first != id }
   @workers[Int(id)].card.add(entry, @today.charges)
   @today.marked.push(id)
 }

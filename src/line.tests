@@ -15,8 +15,7 @@ fn member(hours: Hours, turn: Int, skills: List<Label> = ["radio", "crane"]) -> 
 fn marked(mark: Mark, job: Int) -> Worker {
   var worker = member(0, 0)
   made = Since { turn: 9, day: DayId(0) }
-  waiting_since = worker.card.waiting_since
-  worker.card.add(Entry { job: JobId(job), mark, hours: 8, made, waiting_since }, Charges {})
+  worker.card.add(Entry { job: JobId(job), mark, hours: 8, made }, Charges {})
   worker
 }
 

@@ -9,8 +9,6 @@ pub data Entry {
   // The hours that were worked, or else offered.
   hours: Figure,
   made: Since,
-  // When the wait that this entry belongs to began, in case the entry is taken back.
-  waiting_since: Since,
   // It was entered before the job had reached this worker.
   is_early: Bool = false,
   // It was early, and coming back to the hall withdrew it, so it isn't the worker's answer.
@@ -137,8 +135,24 @@ pub fn Page.has_worked(self, job: JobId) -> Bool {
   @entries.any(entry => entry.job == job and entry.mark is :accepted)
 }
 
+// When the worker's wait began, given when it had begun as the day was started.
+pub fn Page.waiting_since(self, opening: Since) -> Since {
+  claim result == last_job_in(@entries, opening)
+
+  var since = opening
+  for at, entry in @entries {
+    invariant since == last_job_in(@entries[..at], opening)
+
+    if entry.mark is :accepted { since = entry.made }
+  }
+
+  since
+}
+
 // When the last job among these entries was accepted, or `otherwise` if none was.
 pub spec fn last_job_in(entries: [Entry], otherwise: Since) -> Since {
+  claim result == otherwise or any entry in entries { result == entry.made }
+
   latest = entries.last() else return otherwise
   if latest.mark is :accepted {
     latest.made

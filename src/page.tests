@@ -1,7 +1,7 @@
 fn charges_for(charges: Charges, marks: [(Mark, Figure)]) -> List<Hours> {
   made = Since { turn: 0, day: DayId(0) }
   entries = List.filled_by(marks.size, at => {
-    Entry { job: JobId(at), mark: marks[at].0, hours: marks[at].1, made, waiting_since: made }
+    Entry { job: JobId(at), mark: marks[at].0, hours: marks[at].1, made }
   })
 
   page = Page.new(DayId(0), charges, entries)
