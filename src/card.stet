@@ -75,6 +75,23 @@ pub fn Card.withdraw_early_marks(edit self) {
   set_page(edit @today, edit @hours, Page.new(@today.day, @today.charges, entries))
 }
 
+pub fn Card.record_no_show(edit self, job: JobId) {
+  at = @today.find(job) else panic("the worker accepted this job")
+  @set_entry(at, Entry { ..@today.entries[at], sequel: :no_show })
+}
+
+// Makes today's entry for this job a plain acceptance again.
+pub fn Card.take_back_sequel(edit self, job: JobId) {
+  at = @today.find(job) else panic("the worker accepted this job")
+  @set_entry(at, Entry { ..@today.entries[at], sequel: :nothing })
+}
+
+fn Card.set_entry(edit self, at: Size, entry: Entry) {
+  var entries = copy @today.entries
+  entries[at] = entry
+  @set_today(Page.new(@today.day, @today.charges, entries))
+}
+
 // Replaces today's page with one that may have other work on it, and so another wait.
 fn Card.set_today(edit self, take new: Page) {
   @waiting_since = new.waiting_since(@opening_wait)

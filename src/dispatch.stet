@@ -3,6 +3,7 @@
 import ./hall { Change, Hall, is_next }
 import ./line { Obstacle, can_be_offered, has_priority, is_true_of }
 import ./rules { Mark }
+import ./setback { Setback }
 import ./terms { DayId, Hours, JobId, WorkerId }
 import ./words
 import ./worker { Worker }
@@ -26,9 +27,9 @@ pub data Answer {
   passed: List<Pass>,
 }
 
-// An answer that was taken back, and the hours that came off with it. Those differ from its charge
-// if a correction to another of the worker's entries has changed which refusal is the day's first.
-pub data Undo { answer: Answer, refund: Hours }
+// What was taken back. The hours that came off with an answer differ from its charge if a
+// correction to another of the worker's entries has changed which refusal is the day's first.
+pub type Undo = answer(Answer, refund: Hours) | setback(Setback)
 
 pub type Dispatch {
   // The hall at the end of the day, or as it is now if the day is still open.
@@ -181,6 +182,11 @@ fn Dispatch.watch_mark(edit self, worker: WorkerId, job: JobId, mark: Mark) {
 }
 
 fn Dispatch.watch_take_back(edit self) {
+  if @hall.latest_setback() is some(setback) {
+    @apply(:take_back)
+    return @taken_back.push(:setback(setback))
+  }
+
   answer = @answers.pop() else panic("only a mark of this day can be taken back")
   for pass in answer.passed {
     _ = @listed.swap_remove((answer.job, pass.worker, pass.obstacle))
@@ -189,7 +195,7 @@ fn Dispatch.watch_take_back(edit self) {
   hours_before = @hall.worker(answer.worker).card.hours
   @apply(:take_back)
   refund = hours_before - @hall.worker(answer.worker).card.hours
-  @taken_back.push(Undo { answer, refund })
+  @taken_back.push(:answer(answer, refund))
 }
 
 // Those who are above the first in line and aren't yet listed under this job. If nobody is in line,

@@ -26,6 +26,7 @@ table obstacle_text(obstacle: Obstacle) -> Str {
   :retired            => "retired"
   :on_leave           => "on leave"
   :working(_)         => "working"
+  :no_show(_)         => "away"
   :absent or :excused => "away"
   :unqualified        => "unqualified"
 }

@@ -1,6 +1,6 @@
 // The hall's whole state, and the changes that the dispatcher can make to it. There are no ports
 // here, so the same changes always give the same hall.
-part hall_specs
+part hall_setbacks, hall_specs
 
 import json { Json }
 import time { Date }
@@ -15,6 +15,7 @@ import ./newcomer
 import ./page { Entry, has_no_stale_mark, same_work }
 import ./refusal { Refusal }
 import ./rules { Charges, Mark, Settings }
+import ./setback { Setback }
 import ./terms { DayId, Figure, Hours, JobId, Label, Since, WorkerId }
 import ./worker { Profile, Worker }
 
@@ -24,7 +25,11 @@ pub data Day {
   jobs: List<Job> = [],
   // Whose cells were marked, in order. The entries themselves are on the workers' cards.
   marked: List<WorkerId> = [],
+  setbacks: List<NotedSetback> = [],
 }
+
+// Marks and setbacks are taken back latest first, so each setback knows its place among the marks.
+pub data NotedSetback { setback: Setback, marks_before: Size }
 
 pub type Hall {
   pub readonly settings: Settings = Settings {},
@@ -81,6 +86,7 @@ pub type Change =
   | add_job(Job)
   | edit_job(id: JobId, job: Job)
   | mark(worker: WorkerId, job: JobId, mark: Mark)
+  | no_show(worker: WorkerId, job: JobId)
   | take_back
   | come_back(WorkerId)
   // Marks a worker out again. Only older journals have it with true, which withdraws no marks.
@@ -195,7 +201,7 @@ pub fn Hall.apply(edit self, change: Change) {
   }
 
   // An undo removes the day's latest mark, and nothing else.
-  claim if succeeds and change is :take_back {
+  claim if succeeds and change is :take_back and (old self).latest_setback() is none {
     (old @today.marked).last() is some(id)
       and old @today.marked == @today.marked + [id]
       and has_one_more_entry(@worker(id).card, (old self).worker(id).card)
@@ -340,6 +346,7 @@ pub fn Hall.apply(edit self, change: Change) {
     :add_job(job) => @today.jobs.push(job)
     :edit_job(id, job) => @edit_job(id, job)
     :mark(worker, job, mark) => @mark(worker, job, mark)
+    :no_show(worker, job) => @no_show(worker, job)
     :take_back => @take_back()
     :come_back(worker) => @come_back(worker)
     :set_back(worker, is_back) => @set_back(worker, is_back)
@@ -444,7 +451,7 @@ fn Hall.mark(edit self, id: WorkerId, job: JobId, mark: Mark) {
   @today.marked.push(id)
 }
 
-// The open day's latest mark, and whose it is.
+// The entry in the cell that was marked last on the open day, and whose it is.
 pub fn Hall.latest_mark(self) -> (WorkerId, Entry)? {
   id = try @today.marked.last()
   (id, @worker(id).card.today.entries.last() else panic("a marked worker has an entry"))
@@ -452,6 +459,13 @@ pub fn Hall.latest_mark(self) -> (WorkerId, Entry)? {
 
 // Only the latest mark can go, since each offer depended on the marks before it.
 fn Hall.take_back(edit self) {
+  match @latest_setback() {
+    none => @take_back_mark()
+    some(:no_show(id, job)) => @take_back_no_show(id, job)
+  }
+}
+
+fn Hall.take_back_mark(edit self) {
   (id, entry) = @latest_mark() else fail Refusal.nothing_to_take_back
   if entry.is_corrected { fail Refusal.already_corrected }
   @workers[Int(id)].card.take_back()

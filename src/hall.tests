@@ -230,3 +230,67 @@ test "a correction is charged by the settings of its own day" {
   hall.apply(fix(cy, crane, :absent, 7))
   expect all_hours(hall) == [18, 20, 21]
 }
+
+// Ann was sent to the one place on the gantry.
+fn ann_sent() -> Hall { hall_after(morning() + [:mark(ann, crane, :accepted)]) }
+
+test "a no-show keeps their hours and wait, loses that job, and is away until they're back" {
+  var hall = ann_sent()
+  wait = hall.worker(ann).card.waiting_since
+  hall.apply(:no_show(ann, crane))
+  expect all_hours(hall) == [16, 12, 14] and hall.worker(ann).card.waiting_since == wait
+  expect hall.filled(crane) == 0 and hall.offer(crane) == cy
+  expect hall.apply(:mark(ann, lashing, :excused)) fails Refusal.not_in_line(:no_show(_))
+  hall.apply(:come_back(ann))
+  hall.apply(:mark(cy, crane, :refused))
+  expect hall.offer(crane) is none
+  hall.apply(:mark(bo, lashing, :accepted))
+  expect hall.offer(lashing) == ann
+}
+
+test "someone who was marked back before their no-show was recorded stays in the hall" {
+  var hall = ann_sent()
+  for change in [Change.come_back(ann), :no_show(ann, crane)] { hall.apply(change) }
+  expect line.obstacle(hall.worker(ann), lashing, hall.job(lashing)) is none
+}
+
+test "only an acceptance on the open day can become a no-show" {
+  var hall = ann_sent()
+  hall.apply(:mark(bo, lashing, each(Mark.refused, Mark.absent, Mark.excused)))
+  expect hall.apply(:no_show(each(ann, bo, cy), lashing)) fails Refusal.not_accepted
+  hall.apply(each(Change.no_show(ann, crane), Change.start_day(january(7))))
+  expect hall.apply(:no_show(ann, crane)) fails Refusal.not_accepted
+}
+
+test "a no-show is taken back in its turn among the marks" {
+  var hall = ann_sent()
+  for change in [Change.no_show(ann, crane), :mark(cy, crane, :accepted), :take_back] {
+    hall.apply(change)
+  }
+
+  expect hall.offer(crane) == cy
+  hall.apply(:take_back)
+  expect hall.workers == ann_sent().workers and hall.today == ann_sent().today
+}
+
+test "a no-show isn't taken back if that would overfill the job" {
+  var hall = ann_sent()
+  hall.apply(:no_show(ann, crane))
+  hall.apply(:edit_job(crane, Job { ..hall.job(crane), places: 0 }))
+  expect hall.apply(:take_back) fails Refusal.would_overfill
+}
+
+test "only a correction made since a no-show stops it from being taken back" {
+  var hall = ann_sent()
+  for change in [fix(ann, crane, :accepted, 5), :no_show(ann, crane), :take_back] {
+    hall.apply(change)
+  }
+
+  expect hall.is_full(crane) and all_hours(hall) == [15, 12, 14]
+  expect hall.apply(:take_back) fails Refusal.already_corrected
+  hall.apply(:no_show(ann, crane))
+  expect hall.apply(fix(ann, crane, :absent, 0)) fails Refusal.rewrites_work
+  hall.apply(fix(ann, crane, :accepted, 0))
+  expect not hall.is_full(crane) and all_hours(hall) == [10, 12, 14]
+  expect hall.apply(:take_back) fails Refusal.already_corrected
+}

@@ -31,9 +31,12 @@ spec fn has_shortest_wait(hall: Hall, id: WorkerId) -> Bool {
 spec fn is_about(hall: Hall, change: Change, id: WorkerId) -> Bool {
   match change {
     :mark(worker, _, _) | :set_back(worker, _) | :correct_start(worker, _, _) => worker == id
-    :come_back(worker) => worker == id
+    :come_back(worker) | :no_show(worker, _) => worker == id
     :correct(correction) => correction.worker == id
-    :take_back => hall.today.marked.last() == id
+    :take_back => match hall.latest_setback() {
+      none => hall.today.marked.last() == id
+      some(:no_show(worker, _)) => worker == id
+    }
     else => false
   }
 }

@@ -13,6 +13,7 @@ pub type Obstacle =
   | retired
   | on_leave
   | working(JobId)
+  | no_show(JobId)
   | absent
   | excused
   | unqualified
@@ -53,8 +54,12 @@ pub spec fn is_true_of(why: Obstacle, worker: Worker, id: JobId, job: Job) -> Bo
     :retired => worker.retired_on is not none
     :on_leave => worker.profile.is_on_leave
     :unqualified => any skill in job.skills { not worker.profile.skills.has(skill) }
-    :working(other) =>
-      left_by(worker) is some(entry) and entry.mark is :accepted and entry.job == other
+    :working(other) => left_by(worker) is some(entry)
+      and entry.mark is :accepted
+      and entry.sequel is :nothing
+      and entry.job == other
+    :no_show(other) =>
+      left_by(worker) is some(entry) and entry.sequel is :no_show and entry.job == other
     :absent => left_by(worker) is some(entry) and entry.mark is :absent
     :excused => left_by(worker) is some(entry) and entry.mark is :excused
   }
@@ -78,7 +83,10 @@ pub fn obstacle(worker: Worker, id: JobId, job: Job) -> Obstacle? {
   if not job.skills.all(skill => worker.profile.skills.has(skill)) { return :unqualified }
   if today.entries.last() is some(latest) and not latest.is_back {
     match latest.mark {
-      :accepted => return :working(latest.job)
+      :accepted => match latest.sequel {
+        :nothing => return :working(latest.job)
+        :no_show => return :no_show(latest.job)
+      }
       :absent => return :absent
       :excused => return :excused
       :refused => {}

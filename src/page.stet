@@ -1,6 +1,7 @@
 // One worker's entries for one day, and what they're charged for them.
 import ./refusal { Refusal }
 import ./rules { Charges, Mark }
+import ./setback { Sequel }
 import ./terms { DayId, Figure, Hours, JobId, Since }
 
 pub data Entry {
@@ -16,7 +17,13 @@ pub data Entry {
   // The worker has since come back to the hall.
   is_back: Bool = false,
   is_corrected: Bool = false,
+  sequel: Sequel = :nothing,
+  // A correction came after the sequel, which can then no longer be taken back.
+  is_corrected_since_sequel: Bool = false,
 }
+
+// The worker accepted the job, and still has a place on it.
+pub fn Entry.is_work(self) -> Bool { @mark is :accepted and @sequel is :nothing }
 
 pub type Page {
   pub readonly day: DayId,
@@ -36,6 +43,8 @@ pub spec fn is_fair(charges: Charges, entries: [Entry]) -> Bool {
         or (entry.mark is :absent | :excused and not is_always_charged(charges, entry)))
       // An answer that was given in its turn stands.
       and (entry.is_early or not entry.is_withdrawn)
+      // Only an acceptance can go wrong.
+      and (entry.sequel is :nothing or entry.mark is :accepted)
       // Nobody is asked about a job twice, or while they're out on another.
       and every earlier in 0..at {
         (entries[earlier].job != entry.job or entries[earlier].is_withdrawn)
@@ -132,7 +141,7 @@ pub fn Page.find(self, job: JobId) -> Int? {
 }
 
 pub fn Page.has_worked(self, job: JobId) -> Bool {
-  @entries.any(entry => entry.job == job and entry.mark is :accepted)
+  @entries.any(entry => entry.job == job and entry.is_work())
 }
 
 // When the worker's wait began, given when it had begun as the day was started.
@@ -167,13 +176,14 @@ pub spec fn last_job_on(pages: [Page], otherwise: Since) -> Since {
   last_job_in(latest.entries, last_job_on(pages[..pages.size - 1], otherwise))
 }
 
-// Both pages are for the same day, and agree on which jobs were offered, when, and which were
-// worked.
+// Both pages are for the same day, and agree on which jobs were offered, when, which were accepted
+// and what followed.
 pub spec fn same_work(a: Page, b: Page) -> Bool {
   a.day == b.day and a.entries.size == b.entries.size and every at in 0..a.entries.size {
     a.entries[at].job == b.entries[at].job
       and a.entries[at].made == b.entries[at].made
       and (a.entries[at].mark is :accepted) == (b.entries[at].mark is :accepted)
+      and a.entries[at].sequel == b.entries[at].sequel
   }
 }
 
@@ -203,7 +213,13 @@ pub spec fn is_corrected_copy(now: Page, was: Page, job: JobId, mark: Mark, hour
     and now.entries.size == was.entries.size
     and every at in 0..was.entries.size {
       if at == target {
-        now.entries[at] == Entry { ..was.entries[at], mark, hours, is_corrected: true }
+        now.entries[at] == Entry {
+          ..was.entries[at],
+          mark,
+          hours,
+          is_corrected: true,
+          is_corrected_since_sequel: was.entries[at].sequel is not :nothing,
+        }
       } else {
         now.entries[at] == was.entries[at]
       }
@@ -231,6 +247,7 @@ pub fn Page.corrected(self, job: JobId, mark: Mark, hours: Figure) -> Page {
   if mark == was.mark and hours == was.hours { fail Refusal.no_difference }
 
   var entries = copy @entries
-  entries[at] = Entry { ..was, mark, hours, is_corrected: true }
+  is_corrected_since_sequel = was.sequel is not :nothing
+  entries[at] = Entry { ..was, mark, hours, is_corrected: true, is_corrected_since_sequel }
   Page.new(@day, @charges, entries)
 }

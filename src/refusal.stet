@@ -18,6 +18,8 @@ pub type Refusal =
   | never_offered
   | no_difference
   | already_corrected
+  | not_accepted
+  | would_overfill
 
 pub fn Refusal.message(self) -> Text {
   match self {
@@ -32,7 +34,7 @@ pub fn Refusal.message(self) -> Text {
     :not_in_line(:retired) => "This worker is retired."
     :not_in_line(:on_leave) => "This worker is on leave."
     :not_in_line(:unqualified) => "This worker isn't qualified for this job."
-    :not_in_line(:working(_) | :absent | :excused) => "This worker isn't in the hall."
+    :not_in_line(:working(_) | :no_show(_) | :absent | :excused) => "This worker isn't in the hall."
     :out_of_turn(first) => "{first} is ahead in line, and has to be asked first."
     :nothing_to_take_back => "Nothing has been marked today."
     :never_left => "This worker hasn't left the hall."
@@ -40,5 +42,7 @@ pub fn Refusal.message(self) -> Text {
     :never_offered => "The job hadn't reached this worker, so they can't be charged for it."
     :no_difference => "That's what the entry says already."
     :already_corrected => "The latest mark has been corrected, so it stays on the record."
+    :not_accepted => "That only works on a cell that says accepted."
+    :would_overfill => "Taking that back would give the job more workers than places."
   }
 }

@@ -184,11 +184,15 @@ fn answer_text(then: Hall, answer: Answer) -> Text {
 
 // The sheet has no row for a mark that was taken back, so only hours that didn't cancel are shown.
 fn undo_text(then: Hall, undo: Undo) -> Text {
-  Answer { worker, job, mark, charge, .. } = undo.answer
-  what = "{then.worker(worker).profile.name}, {mark.name} for {then.job(job).title}."
-  if undo.refund == charge { return what }
-  why = "a correction had changed its charge from {short(charge)} to {short(undo.refund)}"
-  "{what} Hours {signed(charge - undo.refund)}, since {why}."
+  match undo {
+    :setback(setback) => "{words.setback(setback, then)}."
+    :answer(Answer { worker, job, mark, charge, .. }, refund) => {
+      what = "{then.worker(worker).profile.name}, {mark.name} for {then.job(job).title}."
+      if refund == charge { return what }
+      why = "a correction had changed its charge from {short(charge)} to {short(refund)}"
+      "{what} Hours {signed(charge - refund)}, since {why}."
+    }
+  }
 }
 
 pub fn correction_text(hall: Hall, adjustment: Adjustment) -> Text {

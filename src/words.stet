@@ -1,8 +1,9 @@
 // Wording that the screens and the printed sheet share.
 import time { Date }
-import ./hall { Day }
+import ./hall { Day, Hall }
 import ./line { Job, Obstacle }
 import ./page { Entry }
+import ./setback { Setback }
 import ./terms { Hours }
 import ./worker { Profile }
 
@@ -25,6 +26,13 @@ pub fn entry(marked: Entry, day: Day) -> Text {
   "{marked.mark.name} {day.jobs[Int(marked.job)].title}{withdrawn}"
 }
 
+// One of the open day's setbacks, as in "Bo, no-show for Pier 4".
+pub fn setback(noted: Setback, hall: Hall) -> Text {
+  match noted {
+    :no_show(worker, job) => "{hall.worker(worker).profile.name}, no-show for {hall.job(job).title}"
+  }
+}
+
 // What a member reads for each obstacle. A job is named by its title, and a worker who isn't
 // qualified is told just what they lack.
 pub spec fn says(text: Str, obstacle: Obstacle, profile: Profile, job: Job, day: Day) -> Bool {
@@ -34,6 +42,8 @@ pub spec fn says(text: Str, obstacle: Obstacle, profile: Profile, job: Job, day:
     :on_leave => text == "on leave"
     :working(other) =>
       day.jobs.get(Int(other)) is some(sent) and text == "already sent to {sent.title}"
+    :no_show(other) =>
+      day.jobs.get(Int(other)) is some(sent) and text == "a no-show for {sent.title}"
     :absent => text == "absent from the hall"
     :excused => text == "excused from the hall"
     :unqualified => {
@@ -52,6 +62,7 @@ pub fn reason(obstacle: Obstacle, profile: Profile, job: Job, day: Day) -> Text 
     :retired => "retired"
     :on_leave => "on leave"
     :working(other) => "already sent to {day.jobs[Int(other)].title}"
+    :no_show(other) => "a no-show for {day.jobs[Int(other)].title}"
     :absent => "absent from the hall"
     :excused => "excused from the hall"
     :unqualified => {
