@@ -9,6 +9,7 @@ import ./journal { Journal }
 import ./question { Question, is_ahead }
 import ./refusal { Refusal }
 import ./rules { Mark }
+import ./setback { Setback }
 import ./sheet
 import ./terms { DayId, JobId, WorkerId }
 import ./words
@@ -167,7 +168,17 @@ pub fn App.mark(edit self, cell: Cursor, mark: Mark) {
   }
 }
 
+// Opens the worker's place, and moves on to whoever is offered it.
+pub fn App.record_no_show(edit self, cell: Cursor) {
+  done = "{@hall.worker(cell.worker).profile.name} is a no-show for {@hall.job(cell.job).title}."
+  if @submit(:no_show(cell.worker, cell.job), done) {
+    @cursor = cell
+    @go_to_offer(cell.job)
+  }
+}
+
 pub fn App.take_back(edit self) {
+  if @hall.latest_setback() is some(setback) { return @take_back_setback(setback) }
   (id, entry) = @hall.latest_mark() else {
     @notice = :problem(Refusal.nothing_to_take_back.message())
     return
@@ -176,6 +187,13 @@ pub fn App.take_back(edit self) {
   name = @hall.worker(id).profile.name
   done = "Taken back: {name}, {entry.mark.name} for {@hall.job(entry.job).title}."
   if @submit(:take_back, done) { @cursor = Cursor { worker: id, job: entry.job } }
+}
+
+fn App.take_back_setback(edit self, setback: Setback) {
+  if not @submit(:take_back, "Taken back: {words.setback(setback, @hall)}.") { return }
+  @cursor = match setback {
+    :no_show(worker, job) => Cursor { worker, job }
+  }
 }
 
 pub fn App.toggle_back(edit self, id: WorkerId) {

@@ -44,6 +44,14 @@ pub fn show(edit app: App, calendar_date: Date) {
     if selected is some(cursor) { cell_keys(edit app, cursor) }
     job_keys(edit app, shown.columns.get(shown.position(app.cursor).1))
     day_keys(edit app, calendar_date)
+  } else {
+    closed_day_keys(edit app)
+  }
+}
+
+fn closed_day_keys(edit app: App) {
+  if ui.is_pressed(:char('o')) {
+    app.notice = :problem("A no-show can't be recorded on a closed day. Correct its hours with c.")
   }
 }
 
@@ -78,6 +86,7 @@ fn cell_keys(edit app: App, cursor: Cursor) {
     if ui.is_pressed(:char(key)) { app.mark(cursor, mark) }
   }
 
+  if ui.is_pressed(:char('o')) { app.record_no_show(cursor) }
   if ui.is_pressed(:char('u')) { app.take_back() }
   if ui.is_pressed(:char('b')) { app.toggle_back(cursor.worker) }
   if ui.is_pressed(:tab) {
@@ -103,7 +112,8 @@ fn explain(hall: Hall, shown: Board, cursor: Cursor) -> Text {
     :marked(entry, charge) => {
       back = if entry.is_back { ", and has since come back to the hall" } else { "" }
       corrected = if entry.is_corrected { " (corrected)" } else { "" }
-      "{entry.mark.name}, charged {words.short(charge)} hours{corrected}{back}"
+      outcome = words.outcome(entry.mark, entry.sequel)
+      "{outcome}, charged {words.short(charge)} hours{corrected}{back}"
     }
     :offered => "first in line, {since}"
     :in_line(place) => "number {place} in line, {since}"

@@ -1,5 +1,6 @@
 // Corrections: what the dispatcher asks for, and what the hall keeps to show for it.
 import ./rules { Mark }
+import ./setback { Sequel }
 import ./terms { DayId, Figure, Hours, JobId, Label, WorkerId }
 
 // What one worker's entry for one job should have said.
@@ -14,7 +15,7 @@ pub data Correction {
 
 pub type Subject =
   | start(was: Hours, now: Hours)
-  | entry(day: DayId, job: JobId, was: (Mark, Figure), now: (Mark, Figure))
+  | entry(day: DayId, job: JobId, was: (Mark, Figure), now: (Mark, Figure), sequel: Sequel)
 
 // A correction that has been made. `amount` is what it added to the worker's hours.
 pub data Adjustment {

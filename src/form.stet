@@ -113,12 +113,13 @@ pub fn correct(id: WorkerId, name: Str, day: DayId, entry: Entry) -> Form {
     [:refused, :absent, :excused]
   }
 
+  choices = marks.map(mark => Text(words.outcome(mark, entry.sequel)))
   chosen = marks.find(entry.mark) else panic("every mark is in one of those lists")
   Form {
     title: "Correct the entry for {name}",
     purpose: :correct(id, day, entry.job, marks),
     fields: [
-      Field { title: "Mark", choices: marks.map(mark => Text(mark.name)), chosen },
+      Field { title: "Mark", choices, chosen },
       Field { title: "Hours", value: words.short(entry.hours) },
       Field { title: "Reason" },
     ],

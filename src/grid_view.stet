@@ -5,6 +5,7 @@ import ./board { Board, Cell, Cursor }
 import ./hall { Hall }
 import ./line { Job, Obstacle }
 import ./rules { Mark }
+import ./setback { Sequel }
 import ./words
 
 const heading_rows = 4
@@ -14,11 +15,12 @@ const min_cell_width = 14
 const max_cell_width = 24
 const muted = Style { dim: true }
 
-table mark_color(mark: Mark) -> tui.Color {
-  :accepted => :green
-  :refused  => :red
-  :absent   => :magenta
-  :excused  => :cyan
+table mark_color(mark: Mark, sequel: Sequel) -> tui.Color {
+  _         | :no_show => :magenta
+  :accepted | _        => :green
+  :refused  | _        => :red
+  :absent   | _        => :magenta
+  :excused  | _        => :cyan
 }
 
 table obstacle_text(obstacle: Obstacle) -> Str {
@@ -90,7 +92,7 @@ fn worker_text(name: Str, hours: Str, name_width: Int) -> Text {
 }
 
 fn heading(job: Job, cells: [Cell]) -> List<(Text, Style)> {
-  sent = cells.count(cell => cell is :marked(entry, _) and entry.mark is :accepted)
+  sent = cells.count(cell => cell is :marked(entry, _) and entry.is_work())
   progress: (Text, Style) = if job.places == 0 {
     ("called off", muted)
   } else if sent >= job.places {
@@ -110,7 +112,8 @@ fn appearance(cell: Cell) -> (Text, Style) {
     :marked(entry, charge) => {
       amount = if charge == 0 { "" } else { " {words.signed(charge)}" }
       star = if entry.is_corrected { "*" } else { "" }
-      ("{entry.mark.name}{star}{amount}", Style { color: mark_color(entry.mark) })
+      color = mark_color(entry.mark, entry.sequel)
+      ("{words.outcome(entry.mark, entry.sequel)}{star}{amount}", Style { color })
     }
     :offered => ("> OFFER", Style { color: :yellow, bold: true })
     :in_line(place) => ("  #{place}", Style {})

@@ -493,7 +493,7 @@ fn Hall.correct(edit self, correction: Correction) {
   @adjustments.push(Adjustment {
     made_on: @today_id(),
     worker,
-    subject: :entry(day, job, (was.mark, was.hours), (mark, hours)),
+    subject: :entry(day, job, (was.mark, was.hours), (mark, hours), was.sequel),
     amount: @worker(worker).card.hours - hours_before,
     reason,
   })

@@ -53,8 +53,13 @@ spec fn is_record_of(kept: Adjustment, change: Change, was: Hall, now: Hall) -> 
       :correct(fix) => kept.worker == fix.worker
         and kept.reason == fix.reason
         and before.card.entry(fix.day, fix.job) is some(entry)
-        and kept.subject
-          == :entry(fix.day, fix.job, (entry.mark, entry.hours), (fix.mark, fix.hours))
+        and kept.subject == :entry(
+          fix.day,
+          fix.job,
+          (entry.mark, entry.hours),
+          (fix.mark, fix.hours),
+          entry.sequel,
+        )
       else => false
     }
 }

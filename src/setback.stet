@@ -5,9 +5,3 @@ pub type Setback = no_show(worker: WorkerId, job: JobId)
 
 // What a setback made of an acceptance.
 pub type Sequel = nothing | no_show
-
-pub fn Setback.job(self) -> JobId {
-  match self {
-    :no_show(_, job) => job
-  }
-}

@@ -4,6 +4,7 @@ import unicode/wrapping
 import ./correction { Adjustment }
 import ./dispatch { Answer, Dispatch, Pass, Undo }
 import ./hall { Hall }
+import ./page { Entry }
 import ./rules { Charges, Newcomer }
 import ./terms { Hours, JobId, WorkerId }
 import ./words { short, signed }
@@ -32,7 +33,7 @@ pub fn lines(day: Dispatch, current: Hall) -> List<Text> {
   var out = own_part(day)
   id = day.hall.today_id()
   later = current.adjustments.filter(each => {
-    each.made_on > id and each.subject is :entry(about, _, _, _) and about == id
+    each.made_on > id and each.subject is :entry(about, _, _, _, _) and about == id
   })
 
   out.list("Later corrections to this day, which aren't in the figures above", later.map(each => {
@@ -56,6 +57,10 @@ fn own_part(day: Dispatch) -> Writer {
   out.paragraph(
     "{charging(then.today.charges)} A newcomer starts with {starting(then.settings.newcomer)}."
   )
+  if then.today.setbacks.any(noted => noted.setback is :no_show(_, _)) {
+    out.paragraph("A no-show keeps the hours that accepting gave them.")
+  }
+
   for at in 0..then.today.jobs.size { out.job(day, JobId(at)) }
 
   out.list("Marks that were taken back", day.taken_back.map(undo => undo_text(then, undo)))
@@ -171,15 +176,32 @@ fn answer_text(then: Hall, answer: Answer) -> Text {
   }
 
   early = if answer.is_early { " in advance" } else { "" }
-  charge = if answer.charge == 0 { "not charged" } else { "charged {short(answer.charge)}" }
-  if then.worker(answer.worker).card.today.entries[answer.position].is_withdrawn {
-    back = "Later came back, which withdrew this mark. Answers given meanwhile stand."
-    return "{what}{early}, {charge}. {back}"
+  entry = then.worker(answer.worker).card.today.entries[answer.position]
+  text = "{what}{early}, {sequel_text(answer, entry)}"
+  if entry.is_withdrawn {
+    return "{text} Later came back, which withdrew this mark. Answers given meanwhile stand."
   }
 
-  other = answer.tied_with else return "{what}{early}, {charge}."
+  other = answer.tied_with else return text
   tie = "Tied with {then.worker(other).profile.name}, but had waited longer"
-  "{what}, {charge}. {tie} (since {then.day(answer.waiting_since).date})."
+  "{text} {tie} (since {then.day(answer.waiting_since).date})."
+}
+
+// What followed an answer, and what it cost. Corrections are listed with their own amounts, so a
+// charge here mustn't include them, or a member who adds up the sheet would count them twice.
+fn sequel_text(answer: Answer, entry: Entry) -> Text {
+  match entry.sequel {
+    :nothing => "{charged(answer.charge)}."
+    :no_show => "but was a no-show, {charged(answer.charge)}.{in_the_end(answer.charge, entry)}"
+  }
+}
+
+fn charged(hours: Hours) -> Text {
+  if hours == 0 { "not charged" } else { "charged {short(hours)}" }
+}
+
+fn in_the_end(charge: Hours, entry: Entry) -> Text {
+  if entry.hours == charge { "" } else { " Corrected below, to {short(entry.hours)} in the end." }
 }
 
 // The sheet has no row for a mark that was taken back, so only hours that didn't cancel are shown.
@@ -198,9 +220,10 @@ fn undo_text(then: Hall, undo: Undo) -> Text {
 pub fn correction_text(hall: Hall, adjustment: Adjustment) -> Text {
   what = match adjustment.subject {
     :start(was, now) => "starting figure, from {short(was)} to {short(now)}"
-    :entry(id, job, was, now) => {
+    :entry(id, job, was, now, sequel) => {
       day = hall.day(id)
-      change = "from {was.0.name} ({short(was.1)}h) to {now.0.name} ({short(now.1)}h)"
+      (from, to) = (words.outcome(was.0, sequel), words.outcome(now.0, sequel))
+      change = "from {from} ({short(was.1)}h) to {to} ({short(now.1)}h)"
       "{day.jobs[Int(job)].title} on {day.date}, {change}"
     }
   }

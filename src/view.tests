@@ -50,12 +50,20 @@ fn Desk.press(edit self, keys: Str) -> Text {
   @frame().text().lines().map(line => unicode.words(line).join(" ")).join("\n")
 }
 
-// Types the keys with the cursor on this worker's cell for the first job.
-fn Desk.press_on(edit self, name: Str, keys: Str) -> Text {
+// Types the keys with the cursor on this worker's cell for a job.
+fn Desk.press_on(edit self, name: Str, keys: Str, job: JobId = JobId(0)) -> Text {
   at = @app.hall.workers.find_where(worker => worker.profile.name.starts_with(name))
     else panic("there's no such worker")
-  @app.cursor = Cursor { worker: WorkerId(at), job: JobId(0) }
+  @app.cursor = Cursor { worker: WorkerId(at), job }
   @press(keys)
+}
+
+// The sheet as one line, with each run of spaces made into one.
+fn Desk.sheet(edit self) -> Text { unicode.words(@app.sheet().join(" ")).join(" ") }
+
+fn Desk.restarted(take self) -> Desk {
+  _ = take self
+  Desk.new()
 }
 
 test "a worker is added with their qualifications and hours" {
@@ -497,4 +505,71 @@ test "the help has the keys of each screen, and a closed day's has no marks" {
   expect desk.press("2").contains("l leave r retire")
   screen = desk.press("1an\ry[")
   expect screen.contains("c correct") and not screen.contains("r refused")
+}
+
+const lines_job = JobId(3)
+
+test "a no-show keeps their hours and is away, and their place goes to the first in line" {
+  var desk = Desk.sample()
+  _ = desk.press("aa")
+  screen = desk.press_on("Bo", "o")
+  expect screen.contains("Bo Lindqvist 120.00 no-show +8 unqualified unqualified away")
+  expect screen.contains("Hours 1/2 sent") and screen.contains("Fatou Sow 116.50 > OFFER")
+  filled = desk.press("a")
+  expect filled.contains("Fatou Sow 124.50 accepted +8") and filled.contains("Hours 2/2 full")
+  expect desk.press_on("Bo", "", lines_job).contains("for Lines: a no-show for Pier 7 lashing.")
+
+  sheet = desk.sheet()
+  expect sheet.contains("Pier 7 lashing (8 hours, needs lasher): 2 of 2 sent")
+  expect sheet.contains("Bo Lindqvist 112.00 SENT, but was a no-show, charged 8. Hana")
+  expect sheet.contains("Fatou Sow 116.50 SENT, charged 8.")
+  expect sheet.contains("Bo Lindqvist 112.00 120.00 no-show Pier 7 lashing")
+
+  expect desk.press_on("Bo", "b").contains("""
+    Ann Okafor 120.00 - unqualified > OFFER #3
+    Bo Lindqvist 120.00 no-show +8 unqualified unqualified #4
+    """)
+  expect desk.press("h").contains("2027-01-06 +8 no-show Pier 7 lashing")
+}
+
+test "u takes back a no-show, unless that would overfill the job" {
+  var desk = Desk.sample()
+  _ = desk.press("aa")
+  expect desk.press_on("Bo", "ou").contains("Taken back: Bo Lindqvist, no-show for Pier 7")
+  for _ in 0..2 {
+    screen = desk.press("")
+    expect screen.contains("Bo Lindqvist 120.00 accepted +8 unqualified unqualified working")
+    expect screen.contains("Hours 2/2 full")
+    expect desk.sheet().contains("- Bo Lindqvist, no-show for Pier 7 lashing. The board after")
+    desk = desk.restarted()
+  }
+
+  refused = desk.press_on("Bo", "o\r\r\r\r{clear}1\ru")
+  expect refused.contains("more workers than places") and refused.contains("120.00 no-show +8")
+}
+
+test "o is refused on a cell that isn't accepted" {
+  var desk = Desk.sample()
+  _ = desk.press("ar")
+  _ = desk.press_on("Bo", "o")
+  count = desk.app.journal.changes.size
+  expect desk.press_on(each("Bo", "Hana", "Fatou", "Eli"), "o").contains("says accepted")
+  expect desk.app.journal.changes.size == count
+}
+
+test "o is refused on a closed day" {
+  var desk = Desk.sample()
+  _ = desk.press("[")
+  expect desk.press_on("Bo", "o").contains("on a closed day")
+  expect Fs.files["hall/journal.jsonl"] == sample_journal
+}
+
+test "a no-show's hours are corrected, and it still says no-show" {
+  var desk = Desk.sample()
+  _ = desk.press("a")
+  _ = desk.press_on("Bo", "o")
+  expect desk.press_on("Bo", "c").contains("Mark no-show")
+  expect desk.press("{right}\r{clear}0\rsick\r").contains("Bo Lindqvist 112.00 no-show* ")
+  expect desk.sheet().contains("no-show, charged 8. Corrected below, to 0 in the end.")
+  expect desk.sheet().contains("from no-show (8h) to no-show (0h). Hours -8.")
 }

@@ -3,7 +3,8 @@ import time { Date }
 import ./hall { Day, Hall }
 import ./line { Job, Obstacle }
 import ./page { Entry }
-import ./setback { Setback }
+import ./rules { Mark }
+import ./setback { Sequel, Setback }
 import ./terms { Hours }
 import ./worker { Profile }
 
@@ -20,10 +21,18 @@ pub fn signed(hours: Hours) -> Text {
   if hours < 0 { short(hours) } else { "+{short(hours)}" }
 }
 
+// What a cell says: its mark, unless something followed.
+pub fn outcome(mark: Mark, sequel: Sequel) -> Str {
+  match sequel {
+    :nothing => mark.name
+    :no_show => "no-show"
+  }
+}
+
 // As in "accepted Pier 4".
 pub fn entry(marked: Entry, day: Day) -> Text {
   withdrawn = if marked.is_withdrawn { " (withdrawn)" } else { "" }
-  "{marked.mark.name} {day.jobs[Int(marked.job)].title}{withdrawn}"
+  "{outcome(marked.mark, marked.sequel)} {day.jobs[Int(marked.job)].title}{withdrawn}"
 }
 
 // One of the open day's setbacks, as in "Bo, no-show for Pier 4".
