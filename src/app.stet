@@ -193,6 +193,7 @@ fn App.take_back_setback(edit self, setback: Setback) {
   if not @submit(:take_back, "Taken back: {words.setback(setback, @hall)}.") { return }
   @cursor = match setback {
     :no_show(worker, job) => Cursor { worker, job }
+    :cancellation(cancellation) => Cursor { ..@cursor, job: cancellation.job }
   }
 }
 

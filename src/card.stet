@@ -6,7 +6,7 @@ import ./page {
 }
 import ./refusal { Refusal }
 import ./rules { Charges }
-import ./terms { DayId, Hours, JobId, Since }
+import ./terms { DayId, Figure, Hours, JobId, Since }
 
 pub type Card {
   // The figure that the worker joined with.
@@ -22,7 +22,8 @@ pub type Card {
 }
   claim @hours == @start + @past.sum(page => page.charged) + @today.charged
 
-  // The wait counts from the last job that they accepted, or else from when they joined.
+  // The wait counts from the last job that they accepted and weren't stood down from, or else from
+  // when they joined.
   claim @waiting_since == last_job_in(@today.entries, last_job_on(@past, @joined))
   claim @opening_wait == last_job_on(@past, @joined)
 
@@ -40,7 +41,7 @@ pub fn Card.new(start: Hours, now: Since) -> Card {
 pub fn Card.add(edit self, entry: Entry, charges: Charges) {
   proved require is_fair(charges, @today.entries + [entry])
   claim @today.entries == old @today.entries + [entry] and @today.charges == charges
-  claim @waiting_since == if entry.mark is :accepted { entry.made } else { old @waiting_since }
+  claim @waiting_since == if entry.restarts_wait() { entry.made } else { old @waiting_since }
   claim @start == old @start and @past == old @past
 
   @set_today(Page.new(@today.day, charges, @today.entries + [entry]))
@@ -80,10 +81,18 @@ pub fn Card.record_no_show(edit self, job: JobId) {
   @set_entry(at, Entry { ..@today.entries[at], sequel: :no_show })
 }
 
+pub fn Card.stand_down(edit self, job: JobId, show_up: Figure) {
+  at = @today.find(job) else panic("the worker accepted this job")
+  was = @today.entries[at]
+  @set_entry(at, Entry { ..was, hours: show_up, sequel: :stood_down(was.hours) })
+}
+
 // Makes today's entry for this job a plain acceptance again.
 pub fn Card.take_back_sequel(edit self, job: JobId) {
   at = @today.find(job) else panic("the worker accepted this job")
-  @set_entry(at, Entry { ..@today.entries[at], sequel: :nothing })
+  was = @today.entries[at]
+  hours = if was.sequel is :stood_down(hours_before) { hours_before } else { was.hours }
+  @set_entry(at, Entry { ..was, hours, sequel: :nothing })
 }
 
 fn Card.set_entry(edit self, at: Size, entry: Entry) {

@@ -15,7 +15,7 @@ import ./newcomer
 import ./page { Entry, has_no_stale_mark, same_work }
 import ./refusal { Refusal }
 import ./rules { Charges, Mark, Settings }
-import ./setback { Setback }
+import ./setback { Cancellation, Setback }
 import ./terms { DayId, Figure, Hours, JobId, Label, Since, WorkerId }
 import ./worker { Profile, Worker }
 
@@ -30,6 +30,16 @@ pub data Day {
 
 // Marks and setbacks are taken back latest first, so each setback knows its place among the marks.
 pub data NotedSetback { setback: Setback, marks_before: Size }
+
+pub fn Day.cancellation(self, job: JobId) -> read Cancellation? {
+  for noted in @setbacks {
+    if noted.setback is :cancellation(found) and found.job == job { return found }
+  }
+
+  none
+}
+
+pub fn Day.is_cancelled(self, job: JobId) -> Bool { @cancellation(job) is not none }
 
 pub type Hall {
   pub readonly settings: Settings = Settings {},
@@ -87,6 +97,7 @@ pub type Change =
   | edit_job(id: JobId, job: Job)
   | mark(worker: WorkerId, job: JobId, mark: Mark)
   | no_show(worker: WorkerId, job: JobId)
+  | cancel_job(Cancellation)
   | take_back
   | come_back(WorkerId)
   // Marks a worker out again. Only older journals have it with true, which withdraws no marks.
@@ -127,11 +138,14 @@ pub fn Hall.filled(self, id: JobId) -> Size {
 
 pub fn Hall.is_full(self, id: JobId) -> Bool { @filled(id) >= @job(id).places }
 
+// Someone else can still be sent to the job.
+pub fn Hall.has_place(self, id: JobId) -> Bool { not @today.is_cancelled(id) and not @is_full(id) }
+
 // Who the job is being offered to. One worker can hold several offers, and chooses among them.
 pub fn Hall.offer(self, id: JobId) -> WorkerId? {
   claim if result is some(worker) { is_next(self, worker, id) }
   claim if result is some(worker) { is_ahead_of_the_rest(self, worker, id) }
-  claim if result is none and @filled(id) < @job(id).places {
+  claim if result is none and @filled(id) < @job(id).places and not @today.is_cancelled(id) {
     every worker in @workers { not can_be_offered(worker, id, @job(id)) }
   }
 
@@ -139,12 +153,12 @@ pub fn Hall.offer(self, id: JobId) -> WorkerId? {
   claim every waiting in @workers {
     if awaits_turn(waiting, id, @job(id))
         and has_no_stale_mark(waiting.card.today)
-        and not @is_full(id) {
+        and @has_place(id) {
       result is some(first) and not has_priority(waiting, @worker(first))
     }
   }
 
-  if @is_full(id) { none } else { line.first_in_line(@workers, id, @job(id)) }
+  if @has_place(id) { line.first_in_line(@workers, id, @job(id)) } else { none }
 }
 
 // Makes the change, or else fails with a Refusal.
@@ -166,7 +180,7 @@ pub fn Hall.apply(edit self, change: Change) {
   // Even a mark that's entered early is for a worker who could be asked, and a job with a place.
   claim if succeeds and change is :mark(worker, job, _) {
     can_be_offered((old self).worker(worker), job, (old self).job(job))
-      and not (old self).is_full(job)
+      and (old self).has_place(job)
   }
 
   // The one who holds the offer can always answer it.
@@ -328,8 +342,7 @@ pub fn Hall.apply(edit self, change: Change) {
     }
   }
 
-  // A mark, an undo or a correction touches one card, and the other changes touch nobody's hours,
-  // wait or entries.
+  // A change only touches the hours, the wait or the entries of those that it's about.
   claim if change is not :start_day(_) {
     every at, was in old @workers {
       if not is_about(old self, change, WorkerId(at)) { @workers[at].card == was.card }
@@ -347,6 +360,7 @@ pub fn Hall.apply(edit self, change: Change) {
     :edit_job(id, job) => @edit_job(id, job)
     :mark(worker, job, mark) => @mark(worker, job, mark)
     :no_show(worker, job) => @no_show(worker, job)
+    :cancel_job(cancellation) => @cancel_job(cancellation)
     :take_back => @take_back()
     :come_back(worker) => @come_back(worker)
     :set_back(worker, is_back) => @set_back(worker, is_back)
@@ -367,8 +381,10 @@ fn Hall.check_worker(self, id: WorkerId) {
   if not 0 <= Int(id) < @workers.size { fail Refusal.no_such_entry }
 }
 
+// A job can only be marked, edited or cancelled until it has been cancelled.
 fn Hall.check_job(self, id: JobId) {
   if not 0 <= Int(id) < @today.jobs.size { fail Refusal.no_such_entry }
+  if @today.is_cancelled(id) { fail Refusal.job_cancelled }
 }
 
 fn Hall.start_day(edit self, date: Date) {
@@ -462,6 +478,7 @@ fn Hall.take_back(edit self) {
   match @latest_setback() {
     none => @take_back_mark()
     some(:no_show(id, job)) => @take_back_no_show(id, job)
+    some(:cancellation(cancellation)) => @take_back_cancellation(cancellation.job)
   }
 }
 
@@ -480,7 +497,7 @@ fn Hall.come_back(edit self, id: WorkerId) {
 fn Hall.set_back(edit self, id: WorkerId, is_back: Bool) {
   @check_worker(id)
   latest = @worker(id).card.today.entries.last() else fail Refusal.never_left
-  if latest.mark is :refused { fail Refusal.never_left }
+  if not latest.leaves_hall() { fail Refusal.never_left }
   @workers[Int(id)].card.set_back(is_back)
 }
 

@@ -1,6 +1,7 @@
 import ./rules { Newcomer }
 import ./samples {
-  all_hours, ann, bo, crane, cy, fix, hall_after, january, joins, lashing, morning, two_jobs,
+  all_hours, ann, bo, cancels, crane, cy, fix, hall_after, january, joins, lashing, morning,
+  two_jobs,
 }
 
 test "the offer moves down the line as each worker answers" {
@@ -293,4 +294,80 @@ test "only a correction made since a no-show stops it from being taken back" {
   hall.apply(fix(ann, crane, :accepted, 0))
   expect not hall.is_full(crane) and all_hours(hall) == [10, 12, 14]
   expect hall.apply(:take_back) fails Refusal.already_corrected
+}
+
+fn hours_and_waits(hall: Hall) -> List<(Hours, Since)> {
+  hall.workers.map(worker => (worker.card.hours, worker.card.waiting_since))
+}
+
+test "a cancellation stands the gang down, with their old waits, and ends the job" {
+  var hall = hall_after(morning() + [:mark(ann, lashing, :accepted), :mark(bo, lashing, :accepted)])
+  expect hall.apply(cancels(lashing, 8.01)) fails Refusal.show_up_too_long(8)
+  hall.apply(cancels(lashing, 0))
+  expect hours_and_waits(hall) == hours_and_waits(hall_after(morning()))
+  expect hall.offer(lashing) is none and hall.offer(crane) == ann
+  refused = each(
+    Change.mark(cy, lashing, :excused),
+    Change.edit_job(lashing, Job { ..hall.job(lashing), places: 3 }),
+    cancels(lashing, 1),
+  )
+  expect hall.apply(refused) fails Refusal.job_cancelled
+  expect hall.apply(:no_show(ann, lashing)) fails Refusal.not_accepted
+  expect hall.apply(
+    each(Change.come_back(ann), Change.set_back(ann, false))
+  ) fails Refusal.never_left
+}
+
+test "someone who is stood down from an earlier job stays as their later answer left them" {
+  var hall = hall_after(morning() + [:mark(ann, crane, :accepted), :come_back(ann)])
+  for change in [Change.mark(bo, lashing, :refused), :mark(cy, lashing, :refused)] {
+    hall.apply(change)
+  }
+
+  hall.apply(:mark(ann, lashing, each(Mark.accepted, Mark.absent, Mark.excused)))
+  hall.apply(:add_job(Job { title: "Lines", hours: 2 }))
+  before = copy hall.worker(ann)
+  hall.apply(cancels(crane, 6))
+  lines = JobId(2)
+  expect line.obstacle(hall.worker(ann), lines, hall.job(lines)) is some(why)
+    and why == line.obstacle(before, lines, hall.job(lines))
+  expect hall.worker(ann).card.hours == before.card.hours
+
+  // With the later job gone too, neither acceptance is left to have restarted the wait.
+  hall.apply(cancels(lashing, 0))
+  expect hall.worker(ann).card.waiting_since == before.card.joined
+}
+
+test "a cancellation replaces corrected hours, and an undo brings them back" {
+  var hall = ann_sent()
+  hall.apply(fix(ann, crane, :accepted, 5))
+  if each(false, true) { hall.apply(:come_back(ann)) }
+  before = copy hall
+  hall.apply(cancels(crane, 2))
+  expect all_hours(hall) == [12, 12, 14]
+  hall.apply(:take_back)
+  expect hall == before
+}
+
+test "only a correction to an entry that it changed stops a cancellation from being taken back" {
+  var hall = ann_sent()
+  for change in [Change.no_show(ann, crane), :mark(cy, crane, :accepted), cancels(crane, 2)] {
+    hall.apply(change)
+  }
+
+  hall.apply(fix(ann, crane, :accepted, 0))
+  hall.apply(:take_back)
+  expect all_hours(hall) == [10, 12, 20]
+  hall.apply(cancels(crane, 2))
+  expect hall.apply(fix(cy, crane, :excused, 2)) fails Refusal.rewrites_work
+  hall.apply(fix(cy, crane, :accepted, 1))
+  expect all_hours(hall) == [10, 12, 15] and hall.filled(crane) == 0
+  expect hall.apply(:take_back) fails Refusal.already_corrected
+}
+
+test "cancelling a job that nobody has answered isn't the first mark" {
+  var hall = hall_after(morning() + [cancels(crane, 0), :set_settings(lenient), joins("Di", 5)])
+  expect hall.today.charges == lenient.charges
+  hall.apply(:take_back)
+  expect hall.offer(crane) == ann
 }

@@ -25,3 +25,29 @@ fn Hall.take_back_no_show(edit self, id: WorkerId, job: JobId) {
   @workers[Int(id)].card.take_back_sequel(job)
   _ = @today.setbacks.pop()
 }
+
+fn Hall.cancel_job(edit self, cancellation: Cancellation) {
+  Cancellation { job, show_up, .. } = cancellation
+  @check_job(job)
+  if show_up > @job(job).hours { fail Refusal.show_up_too_long(@job(job).hours) }
+  for edit worker in @workers {
+    if worker.card.today.has_worked(job) { worker.card.stand_down(job, show_up) }
+  }
+
+  @note(:cancellation(cancellation))
+}
+
+// This can't overfill the job, since nothing could change its places or send anyone meanwhile.
+fn Hall.take_back_cancellation(edit self, job: JobId) {
+  for worker in @workers {
+    if worker.card.today.stood_down_entry(job) is some(entry) and entry.is_corrected_since_sequel {
+      fail Refusal.already_corrected
+    }
+  }
+
+  for edit worker in @workers {
+    if worker.card.today.stood_down_entry(job) is not none { worker.card.take_back_sequel(job) }
+  }
+
+  _ = @today.setbacks.pop()
+}

@@ -5,9 +5,12 @@ pub spec fn is_next(hall: Hall, id: WorkerId, job_id: JobId) -> Bool {
   worker = hall.workers.get(Int(id)) else return false
   job = hall.today.jobs.get(Int(job_id)) else return false
   sent = hall.workers.count(each => each.card.today.has_worked(job_id))
-  sent < job.places and can_be_offered(worker, job_id, job) and every other in hall.workers {
-    not (can_be_offered(other, job_id, job) and has_priority(other, worker))
-  }
+  sent < job.places
+    and not hall.today.is_cancelled(job_id)
+    and can_be_offered(worker, job_id, job)
+    and every other in hall.workers {
+      not (can_be_offered(other, job_id, job) and has_priority(other, worker))
+    }
 }
 
 // The rule leaves no choice: this worker has priority over each other one who could be asked.
@@ -29,13 +32,17 @@ spec fn has_shortest_wait(hall: Hall, id: WorkerId) -> Bool {
 
 // The change is to this worker's card.
 spec fn is_about(hall: Hall, change: Change, id: WorkerId) -> Bool {
+  member = hall.workers.get(Int(id)) else return false
+  today = member.card.today
   match change {
     :mark(worker, _, _) | :set_back(worker, _) | :correct_start(worker, _, _) => worker == id
     :come_back(worker) | :no_show(worker, _) => worker == id
     :correct(correction) => correction.worker == id
+    :cancel_job(cancellation) => today.has_worked(cancellation.job)
     :take_back => match hall.latest_setback() {
       none => hall.today.marked.last() == id
       some(:no_show(worker, _)) => worker == id
+      some(:cancellation(cancellation)) => today.stood_down_entry(cancellation.job) is not none
     }
     else => false
   }

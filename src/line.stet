@@ -21,7 +21,7 @@ pub type Obstacle =
 // The worker is qualified for the job, is in the hall, and has no mark that stands for it.
 pub spec fn can_be_offered(worker: Worker, id: JobId, job: Job) -> Bool {
   entries = worker.card.today.entries
-  is_out = entries.last() is some(latest) and latest.mark is not :refused and not latest.is_back
+  is_out = left_by(worker) is some(latest) and latest.mark is not :refused
   worker.retired_on is none
     and not worker.profile.is_on_leave
     and not is_out
@@ -65,10 +65,10 @@ pub spec fn is_true_of(why: Obstacle, worker: Worker, id: JobId, job: Job) -> Bo
   }
 }
 
-// The worker's latest entry of the day, unless they've come back to the hall since.
+// The worker's latest entry of the day, unless they've since come back or been stood down.
 spec fn left_by(worker: Worker) -> Entry? {
   latest = try worker.card.today.entries.last()
-  if latest.is_back { none } else { latest }
+  if latest.is_back or latest.sequel is :stood_down(_) { none } else { latest }
 }
 
 pub fn obstacle(worker: Worker, id: JobId, job: Job) -> Obstacle? {
@@ -86,6 +86,7 @@ pub fn obstacle(worker: Worker, id: JobId, job: Job) -> Obstacle? {
       :accepted => match latest.sequel {
         :nothing => return :working(latest.job)
         :no_show => return :no_show(latest.job)
+        :stood_down(_) => {}
       }
       :absent => return :absent
       :excused => return :excused

@@ -7,7 +7,7 @@ import ./terms { DayId, Figure, Hours, JobId, Since }
 pub data Entry {
   job: JobId,
   mark: Mark,
-  // The hours that were worked, or else offered.
+  // The hours that were worked or allowed for showing up, or else offered.
   hours: Figure,
   made: Since,
   // It was entered before the job had reached this worker.
@@ -24,6 +24,12 @@ pub data Entry {
 
 // The worker accepted the job, and still has a place on it.
 pub fn Entry.is_work(self) -> Bool { @mark is :accepted and @sequel is :nothing }
+
+// Being stood down gives a worker back their wait, but not turning up doesn't.
+pub fn Entry.restarts_wait(self) -> Bool { @mark is :accepted and @sequel is not :stood_down(_) }
+
+// Someone whose latest entry this is has to be marked back before they're offered another job.
+pub fn Entry.leaves_hall(self) -> Bool { @mark is not :refused and @sequel is not :stood_down(_) }
 
 pub type Page {
   pub readonly day: DayId,
@@ -48,7 +54,9 @@ pub spec fn is_fair(charges: Charges, entries: [Entry]) -> Bool {
       // Nobody is asked about a job twice, or while they're out on another.
       and every earlier in 0..at {
         (entries[earlier].job != entry.job or entries[earlier].is_withdrawn)
-          and (entries[earlier].mark is not :accepted or entries[earlier].is_back)
+          and (entries[earlier].mark is not :accepted
+            or entries[earlier].is_back
+            or entries[earlier].sequel is :stood_down(_))
       }
   }
 }
@@ -144,6 +152,11 @@ pub fn Page.has_worked(self, job: JobId) -> Bool {
   @entries.any(entry => entry.job == job and entry.is_work())
 }
 
+pub fn Page.stood_down_entry(self, job: JobId) -> Entry? {
+  entry = @entries[try @find(job)]
+  if entry.sequel is :stood_down(_) { entry } else { none }
+}
+
 // When the worker's wait began, given when it had begun as the day was started.
 pub fn Page.waiting_since(self, opening: Since) -> Since {
   claim result == last_job_in(@entries, opening)
@@ -152,18 +165,19 @@ pub fn Page.waiting_since(self, opening: Since) -> Since {
   for at, entry in @entries {
     invariant since == last_job_in(@entries[..at], opening)
 
-    if entry.mark is :accepted { since = entry.made }
+    if entry.restarts_wait() { since = entry.made }
   }
 
   since
 }
 
-// When the last job among these entries was accepted, or `otherwise` if none was.
+// When the last job among these entries was accepted, or `otherwise` if none was. One that the
+// worker was stood down from doesn't count.
 pub spec fn last_job_in(entries: [Entry], otherwise: Since) -> Since {
   claim result == otherwise or any entry in entries { result == entry.made }
 
   latest = entries.last() else return otherwise
-  if latest.mark is :accepted {
+  if latest.mark is :accepted and latest.sequel is not :stood_down(_) {
     latest.made
   } else {
     last_job_in(entries[..entries.size - 1], otherwise)

@@ -1,6 +1,8 @@
 // Why the hall won't make a change, and how that's put to the dispatcher.
 import time { Date }
 import ./line { Obstacle }
+import ./terms { Hours }
+import ./words
 
 pub type Refusal =
   | no_such_entry
@@ -20,6 +22,8 @@ pub type Refusal =
   | already_corrected
   | not_accepted
   | would_overfill
+  | job_cancelled
+  | show_up_too_long(job_hours: Hours)
 
 pub fn Refusal.message(self) -> Text {
   match self {
@@ -44,5 +48,7 @@ pub fn Refusal.message(self) -> Text {
     :already_corrected => "The latest mark has been corrected, so it stays on the record."
     :not_accepted => "That only works on a cell that says accepted."
     :would_overfill => "Taking that back would give the job more workers than places."
+    :job_cancelled => "This job has been cancelled."
+    :show_up_too_long(hours) => "Show-up hours go from 0 to the job's {words.short(hours)}."
   }
 }

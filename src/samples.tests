@@ -4,6 +4,7 @@ import ./correction { Correction }
 import ./hall { Change, Hall }
 import ./line { Job }
 import ./rules { Mark }
+import ./setback { Cancellation }
 import ./terms { DayId, Figure, Hours, JobId, Label, WorkerId }
 import ./worker { Profile }
 
@@ -43,6 +44,10 @@ pub fn hall_after(changes: [Change]) -> Hall {
 // Corrects an entry of the first day.
 pub fn fix(worker: WorkerId, job: JobId, mark: Mark, hours: Figure) -> Change {
   :correct(Correction { worker, day: DayId(0), job, mark, hours, reason: "ticket 7" })
+}
+
+pub fn cancels(job: JobId, show_up: Figure) -> Change {
+  :cancel_job(Cancellation { job, show_up, reason: "no ship" })
 }
 
 pub fn all_hours(hall: Hall) -> List<Hours> { hall.workers.map(worker => worker.card.hours) }

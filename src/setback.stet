@@ -1,7 +1,11 @@
 // What can go wrong with a job after its workers have been sent.
-import ./terms { JobId, WorkerId }
+import ./terms { Figure, JobId, Label, WorkerId }
 
-pub type Setback = no_show(worker: WorkerId, job: JobId)
+// Everyone who was sent to the job is charged the show-up hours for it.
+pub data Cancellation { job: JobId, show_up: Figure, reason: Label }
 
-// What a setback made of an acceptance.
-pub type Sequel = nothing | no_show
+pub type Setback = no_show(worker: WorkerId, job: JobId) | cancellation(Cancellation)
+
+// What a setback made of an acceptance. The hours that a cancellation replaced are kept for an
+// undo.
+pub type Sequel = nothing | no_show | stood_down(hours_before: Figure)

@@ -193,6 +193,7 @@ fn sequel_text(answer: Answer, entry: Entry) -> Text {
   match entry.sequel {
     :nothing => "{charged(answer.charge)}."
     :no_show => "but was a no-show, {charged(answer.charge)}.{in_the_end(answer.charge, entry)}"
+    :stood_down(_) => "then stood down."
   }
 }
 

@@ -4,7 +4,7 @@ import ./hall { Day, Hall }
 import ./line { Job, Obstacle }
 import ./page { Entry }
 import ./rules { Mark }
-import ./setback { Sequel, Setback }
+import ./setback { Cancellation, Sequel, Setback }
 import ./terms { Hours }
 import ./worker { Profile }
 
@@ -26,6 +26,7 @@ pub fn outcome(mark: Mark, sequel: Sequel) -> Str {
   match sequel {
     :nothing => mark.name
     :no_show => "no-show"
+    :stood_down(_) => "stood down"
   }
 }
 
@@ -39,6 +40,8 @@ pub fn entry(marked: Entry, day: Day) -> Text {
 pub fn setback(noted: Setback, hall: Hall) -> Text {
   match noted {
     :no_show(worker, job) => "{hall.worker(worker).profile.name}, no-show for {hall.job(job).title}"
+    :cancellation(Cancellation { job, reason, .. }) =>
+      "The cancellation of {hall.job(job).title} ({reason})"
   }
 }
 
