@@ -136,6 +136,10 @@ fn App.follow(edit self, change: Change) {
     @notice = :done("Saved. Today has been marked, so the new charges start with the next day.")
   }
 
+  if change is :cancel_job(cancellation) {
+    @notice = :done("{@hall.job(cancellation.job).title} is cancelled.")
+  }
+
   if change is :correct(_) | :correct_start(_, _, _) and @hall.adjustments.last() is some(made) {
     worker = @hall.worker(made.worker)
     @notice =

@@ -23,9 +23,12 @@ pub fn of(hall: Hall, day: DayId) -> Board {
   rows = if is_open { hall.standings() } else { Set.of(hall.day(day).marked).keys() }
   jobs = hall.day(day).jobs
 
-  // A job that was called off stays on the board only if someone had answered it.
+  // A job that was called off stays on the board only if someone had answered it, or it's
+  // cancelled.
   columns = List.filled_by(jobs.size, at => JobId(at)).filter(job => {
-    jobs[Int(job)].places > 0 or rows.any(id => marked_cell(hall, day, id, job) is not none)
+    jobs[Int(job)].places > 0
+      or hall.day(day).is_cancelled(job)
+      or rows.any(id => marked_cell(hall, day, id, job) is not none)
   })
 
   Board { day, rows, columns }

@@ -4,9 +4,10 @@ import extra/term_ui as ui
 import extra/tui { Key }
 import ./app { App }
 import ./board { Board, Cursor }
-import ./form
+import ./form { Form }
 import ./grid_view
 import ./hall { Hall }
+import ./refusal { Refusal }
 import ./rules { Mark }
 import ./terms { JobId }
 import ./words
@@ -53,6 +54,10 @@ fn closed_day_keys(edit app: App) {
   if ui.is_pressed(:char('o')) {
     app.notice = :problem("A no-show can't be recorded on a closed day. Correct its hours with c.")
   }
+
+  if ui.is_pressed(:char('k')) {
+    app.notice = :problem("A job can't be cancelled on a closed day.")
+  }
 }
 
 // These work on closed days too.
@@ -68,7 +73,21 @@ fn record_keys(edit app: App, cursor: Cursor) {
 fn job_keys(edit app: App, selected: JobId?) {
   if ui.is_pressed(:char('j')) { app.form = form.add_job() }
   job = selected else return
-  if ui.is_pressed(:enter) { app.form = form.edit_job(job, app.hall.job(job)) }
+  if ui.is_pressed(:enter) {
+    open_job_form(edit app, job, form.edit_job(job, app.hall.job(job)))
+  }
+
+  if ui.is_pressed(:char('k')) {
+    open_job_form(edit app, job, form.cancel_job(job, app.hall.job(job)))
+  }
+}
+
+fn open_job_form(edit app: App, job: JobId, take opened: Form) {
+  if app.hall.today.is_cancelled(job) {
+    app.notice = :problem(Refusal.job_cancelled.message())
+  } else {
+    app.form = opened
+  }
 }
 
 fn day_keys(edit app: App, calendar_date: Date) {
@@ -79,6 +98,7 @@ fn day_keys(edit app: App, calendar_date: Date) {
   }
 
   if ui.is_pressed(:char('d')) { app.form = form.set_date(date) }
+  if ui.is_pressed(:char('u')) { app.take_back() }
 }
 
 fn cell_keys(edit app: App, cursor: Cursor) {
@@ -87,7 +107,6 @@ fn cell_keys(edit app: App, cursor: Cursor) {
   }
 
   if ui.is_pressed(:char('o')) { app.record_no_show(cursor) }
-  if ui.is_pressed(:char('u')) { app.take_back() }
   if ui.is_pressed(:char('b')) { app.toggle_back(cursor.worker) }
   if ui.is_pressed(:tab) {
     is_on_offer = app.hall.offer(cursor.job) == cursor.worker

@@ -7,6 +7,7 @@ import ./line { Job }
 import ./page { Entry }
 import ./refusal { Refusal }
 import ./rules { Charges, Mark, Newcomer, RefusalRule, Settings }
+import ./setback { Cancellation }
 import ./terms { DayId, Figure, Hours, JobId, Label, WorkerId }
 import ./words
 import ./worker { Profile }
@@ -28,6 +29,7 @@ pub type Purpose =
   | set_date
   | add_job
   | edit_job(JobId)
+  | cancel_job(JobId)
   | correct(worker: WorkerId, day: DayId, job: JobId, marks: List<Mark>)
   | correct_start(WorkerId)
 
@@ -91,6 +93,14 @@ pub fn edit_job(id: JobId, job: Job) -> Form {
       Field { title: "Hours", value: words.short(job.hours), hint: words.short(usual_shift) },
       Field { title: "Workers needed", value: "{job.places}", hint: "1" },
     ],
+  }
+}
+
+pub fn cancel_job(id: JobId, job: Job) -> Form {
+  Form {
+    title: "Cancel {job.title} ({words.short(job.hours)} hours)",
+    purpose: :cancel_job(id),
+    fields: [Field { title: "Show-up hours", hint: "0" }, Field { title: "Reason" }],
   }
 }
 
@@ -190,6 +200,11 @@ pub fn Form.change(self, hall: Hall) -> Change {
     :set_date => :set_date(@fields[0].date())
     :add_job => :add_job(@job())
     :edit_job(id) => :edit_job(id, @job())
+    :cancel_job(job) => :cancel_job(Cancellation {
+      job,
+      show_up: @fields[0].optional_figure() else 0,
+      reason: @fields[1].label(),
+    })
     :correct(worker, day, job, marks) => :correct(Correction {
       worker,
       day,

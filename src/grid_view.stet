@@ -2,10 +2,11 @@
 import unicode
 import extra/tui { Frame, Style }
 import ./board { Board, Cell, Cursor }
-import ./hall { Hall }
-import ./line { Job, Obstacle }
+import ./hall { Day, Hall }
+import ./line { Obstacle }
 import ./rules { Mark }
 import ./setback { Sequel }
+import ./terms { JobId }
 import ./words
 
 const heading_rows = 4
@@ -16,11 +17,12 @@ const max_cell_width = 24
 const muted = Style { dim: true }
 
 table mark_color(mark: Mark, sequel: Sequel) -> tui.Color {
-  _         | :no_show => :magenta
-  :accepted | _        => :green
-  :refused  | _        => :red
-  :absent   | _        => :magenta
-  :excused  | _        => :cyan
+  _         | :no_show       => :magenta
+  _         | :stood_down(_) => :yellow
+  :accepted | _              => :green
+  :refused  | _              => :red
+  :absent   | _              => :magenta
+  :excused  | _              => :cyan
 }
 
 table obstacle_text(obstacle: Obstacle) -> Str {
@@ -72,7 +74,7 @@ pub fn draw(edit frame: Frame, hall: Hall, board: Board, cursor: Cursor) {
     x = left + (across - first) * width
     job = board.columns[across]
     cells = board.cells(hall, job)
-    for y, (text, style) in heading(hall.day(board.day).jobs[Int(job)], cells) {
+    for y, (text, style) in heading(hall.day(board.day), job, cells) {
       frame.put(x, y, unicode.fit(text, width - 1), style)
     }
 
@@ -91,9 +93,12 @@ fn worker_text(name: Str, hours: Str, name_width: Int) -> Text {
   unicode.fit(name, name_width) + hours.pad_start(hours_width)
 }
 
-fn heading(job: Job, cells: [Cell]) -> List<(Text, Style)> {
+fn heading(day: Day, id: JobId, cells: [Cell]) -> List<(Text, Style)> {
+  job = day.jobs[Int(id)]
   sent = cells.count(cell => cell is :marked(entry, _) and entry.is_work())
-  progress: (Text, Style) = if job.places == 0 {
+  progress: (Text, Style) = if day.is_cancelled(id) {
+    ("cancelled", muted)
+  } else if job.places == 0 {
     ("called off", muted)
   } else if sent >= job.places {
     ("{sent}/{job.places} full", Style { color: :green })

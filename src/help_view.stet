@@ -5,7 +5,7 @@ import extra/tui { Run, Style }
 import ./app { App }
 
 const marking = ["a accepted", "r refused", "x absent", "e excused", "u undo", "Tab next offer"]
-const setbacks = ["o no-show"]
+const setbacks = ["o no-show", "k cancel job"]
 const planning = ["j add job", "Enter edit job", "b back in hall", "n new day", "d date"]
 const records = ["c correct", "h history"]
 const roster = ["Enter edit", "l leave", "r retire or reinstate", "h history", "c correct start"]

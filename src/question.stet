@@ -30,7 +30,10 @@ pub spec fn is_ahead(change: Change, calendar_date: Date) -> Bool {
 
 fn closing_lines(hall: Hall) -> List<Text> {
   var unfilled = 0, lines = List<Text>()
-  for at, job in hall.today.jobs { unfilled += job.places - hall.filled(JobId(at)) }
+  for at, job in hall.today.jobs {
+    if hall.has_place(JobId(at)) { unfilled += job.places - hall.filled(JobId(at)) }
+  }
+
   if unfilled > 0 {
     lines.push("The open day has {unfilled.with_noun("unfilled place")}.")
   }

@@ -104,10 +104,18 @@ fn starting(rule: Newcomer) -> Text {
 fn Writer.job(edit self, day: Dispatch, id: JobId) {
   then = day.hall
   job = then.job(id)
-  if job.places == 0 and not day.answers.any(answer => answer.job == id) { return }
+  is_answered = day.answers.any(answer => answer.job == id)
+  if job.places == 0 and not is_answered and not then.today.is_cancelled(id) { return }
 
   needs = if job.skills.is_empty() { "" } else { ", needs {job.skills.join(", ")}" }
-  progress = if job.places == 0 { "called off" } else { "{then.filled(id)} of {job.places} sent" }
+  progress = if then.today.cancellation(id) is some(cancellation) {
+    "cancelled. Reason: {cancellation.reason}"
+  } else if job.places == 0 {
+    "called off"
+  } else {
+    "{then.filled(id)} of {job.places} sent"
+  }
+
   @heading("{job.title} ({short(job.hours)} hours{needs}): {progress}")
   @row("Worker", ["Hours"], "What happened")
   for row in job_rows(day, id) {
@@ -115,7 +123,7 @@ fn Writer.job(edit self, day: Dispatch, id: JobId) {
     if row.is_pass { @passed.add(row.worker) }
   }
 
-  if then.is_full(id) {
+  if not then.has_place(id) {
     @paragraph("Nobody further down the line was reached.")
   } else if then.offer(id) is none {
     @paragraph("Nobody else could be offered this job.")
@@ -128,7 +136,7 @@ fn job_rows(day: Dispatch, id: JobId) -> List<Row> {
     if answer.job == id { tells_of(result, answer.passed) }
   }
 
-  claim day.hall.is_full(id) or tells_of(result, day.passed_over(id))
+  claim not day.hall.has_place(id) or tells_of(result, day.passed_over(id))
 
   then = day.hall
   var rows = List<Row>()
@@ -142,7 +150,7 @@ fn job_rows(day: Dispatch, id: JobId) -> List<Row> {
     })
   }
 
-  if then.is_full(id) { return rows }
+  if not then.has_place(id) { return rows }
   rows.append(day.passed_over(id).map(pass => pass_row(pass)))
   if then.offer(id) is some(next) {
     hours = then.worker(next).card.hours
@@ -177,7 +185,7 @@ fn answer_text(then: Hall, answer: Answer) -> Text {
 
   early = if answer.is_early { " in advance" } else { "" }
   entry = then.worker(answer.worker).card.today.entries[answer.position]
-  text = "{what}{early}, {sequel_text(answer, entry)}"
+  text = "{what}{early}, {sequel_text(then, answer, entry)}"
   if entry.is_withdrawn {
     return "{text} Later came back, which withdrew this mark. Answers given meanwhile stand."
   }
@@ -189,11 +197,21 @@ fn answer_text(then: Hall, answer: Answer) -> Text {
 
 // What followed an answer, and what it cost. Corrections are listed with their own amounts, so a
 // charge here mustn't include them, or a member who adds up the sheet would count them twice.
-fn sequel_text(answer: Answer, entry: Entry) -> Text {
+fn sequel_text(then: Hall, answer: Answer, entry: Entry) -> Text {
   match entry.sequel {
     :nothing => "{charged(answer.charge)}."
     :no_show => "but was a no-show, {charged(answer.charge)}.{in_the_end(answer.charge, entry)}"
-    :stood_down(_) => "then stood down."
+    :stood_down(hours_before) => {
+      cancellation = then.today.cancellation(answer.job) else panic("this job was cancelled")
+      undone = answer.charge - hours_before
+      earlier = if undone == 0 {
+        ""
+      } else {
+        " Hours {signed(undone)}, to undo what was corrected before that."
+      }
+
+      "then stood down, {charged(cancellation.show_up)}.{earlier}{in_the_end(cancellation.show_up, entry)}"
+    }
   }
 }
 

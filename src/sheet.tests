@@ -1,7 +1,9 @@
 import ./hall { Change }
 import ./line { Job }
 import ./rules { Mark, Settings }
-import ./samples { ann, bo, crane, cy, fix, hall_after, january, joins, lashing, morning, two_jobs }
+import ./samples {
+  ann, bo, cancels, crane, cy, fix, hall_after, january, joins, lashing, morning, two_jobs,
+}
 import ./terms { Label }
 import ./worker { Profile }
 
@@ -220,12 +222,28 @@ test "an undo says what it did to the hours, if a correction had changed that ma
   expect text.contains("Ann       10.00    10.00")
 }
 
+test "a stood-down worker's row allows for corrections made before and after the cancellation" {
+  text = sheet_for([
+    :mark(ann, lashing, :accepted),
+    fix(ann, lashing, :accepted, 10),
+    cancels(lashing, 4),
+    fix(ann, lashing, :accepted, 3),
+  ])
+  expect text.contains("""
+    Ann       10.00  SENT, then stood down, charged 4. Hours -2, to undo what was
+                     corrected before that. Corrected below, to 3 in the end.
+    """)
+  expect text.contains("Ann       10.00    13.00  stood down Lashing")
+}
+
 type Two = Int where 0 <= it < 2
 
 type Step =
   | join
   | answer(job: Two, Mark)
   | refuse_both
+  | no_show(worker: Two, job: Two)
+  | cancel(job: Two, show_up: Two)
   | undo
   | correct(job: Two, Mark)
   | correct_start(worker: Two, start: u8)
@@ -235,6 +253,8 @@ fn changes_for(step: Step, hall: Hall) -> List<Change> {
     :join => [joins("New{hall.workers.size}", none, ["crane"])]
     :answer(job, mark) => [:mark(hall.offer(JobId(job)) else ann, JobId(job), mark)]
     :refuse_both => [:mark(ann, lashing, :refused), :mark(ann, crane, :refused)]
+    :no_show(worker, job) => [:no_show(WorkerId(worker), JobId(job))]
+    :cancel(job, show_up) => [cancels(JobId(job), Hours(show_up))]
     :undo => [:take_back]
     :correct(job, mark) => [fix(ann, JobId(job), mark, 7)]
     :correct_start(worker, start) => [

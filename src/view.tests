@@ -557,10 +557,10 @@ test "o is refused on a cell that isn't accepted" {
   expect desk.app.journal.changes.size == count
 }
 
-test "o is refused on a closed day" {
+test "o and k are refused on a closed day" {
   var desk = Desk.sample()
   _ = desk.press("[")
-  expect desk.press_on("Bo", "o").contains("on a closed day")
+  expect desk.press_on("Bo", each("o", "k")).contains("on a closed day")
   expect Fs.files["hall/journal.jsonl"] == sample_journal
 }
 
@@ -572,4 +572,96 @@ test "a no-show's hours are corrected, and it still says no-show" {
   expect desk.press("{right}\r{clear}0\rsick\r").contains("Bo Lindqvist 112.00 no-show* ")
   expect desk.sheet().contains("no-show, charged 8. Corrected below, to 0 in the end.")
   expect desk.sheet().contains("from no-show (8h) to no-show (0h). Hours -8.")
+}
+
+test "a cancelled job's gang are back in line, and u sends them out again" {
+  var desk = Desk.sample()
+  _ = desk.press("ara")
+  screen = desk.press_on("Bo", "k\rship diverted\r")
+  expect screen.contains("Hours cancelled") and screen.contains("""
+    Bo Lindqvist 112.00 stood down unqualified unqualified #3
+    Fatou Sow 116.50 stood down #2 unqualified #4
+    Ann Okafor 120.00 - unqualified > OFFER #5
+    Hana Mori 124.00 refused +8 unqualified unqualified #6
+    """)
+  expect desk.app.hall.offer(lashing) is none
+  expect desk.sheet()
+    .contains("Fatou Sow 116.50 SENT, then stood down, not charged. Nobody further")
+  expect desk.press("n\r").contains("has 4 unfilled places")
+  _ = desk.press(escape)
+  _ = desk.press(escape)
+
+  undone = desk.press("u")
+  expect undone.contains("Bo Lindqvist 120.00 accepted +8 unqualified unqualified working")
+  expect undone.contains("Fatou Sow 124.50 accepted +8 working unqualified working")
+  expect desk.sheet()
+    .contains("taken back {"-".repeat(78)} - The cancellation of Pier 7 lashing (ship diverted).")
+}
+
+test "show-up hours are charged with the old wait, and can be corrected" {
+  var desk = Desk.sample()
+  _ = desk.press("aa")
+  expect desk.press_on("Bo", "k8.01\rfog\r").contains("Show-up hours go from 0 to the job's 8.")
+  _ = desk.press(escape)
+  expect desk.press("k4\r\r").contains("Reason: this can't be blank.")
+  screen = desk.press("fog\r")
+  expect screen.contains("Bo Lindqvist 116.00 stood down +4")
+  expect screen.contains(
+    "Hana Mori 120.00 stood down +4 unqualified unqualified #5\nAnn Okafor 120.00"
+  )
+  expect desk.press_on("Bo", "c\r{clear}2\rleft\r").contains("Bo Lindqvist: -2 hours, now 114.00.")
+  expect desk.press("u").contains("has been corrected")
+
+  _ = desk.press("n\ry")
+  desk = desk.restarted()
+  expect desk.press("").contains("Hana Mori 120.00\nAnn Okafor 120.00")
+  expect desk.press("[").contains("Hours now cancelled")
+  sheet = desk.sheet()
+  expect sheet.contains("Pier 7 lashing (8 hours, needs lasher): cancelled. Reason: fog")
+  expect sheet.contains(
+    "Bo Lindqvist 112.00 SENT, then stood down, charged 4. Corrected below, to 2 in the end."
+  )
+  expect sheet.contains("Hana Mori 116.00 SENT, then stood down, charged 4. Nobody")
+  expect sheet.contains("from stood down (4h) to stood down (2h). Hours -2.")
+  expect sheet.contains("Hana Mori 116.00 120.00 stood down Pier 7 lashing")
+  expect desk.press_on("Hana", "h").contains("2027-01-06 +4 stood down Pier 7 lashing")
+}
+
+test "someone who is stood down after taking another job stays on that one" {
+  var desk = Desk.sample()
+  desk.session.resize((100, 24))
+  _ = desk.press_on("Eli", "a", lines_job)
+  _ = desk.press_on("Eli", "bjSweep\r\r4\r\r")
+  expect desk.press_on("Eli", "a", JobId(4)).contains("Eli Brandt 106.00")
+  screen = desk.press_on("Eli", "k\rno ship\r", lines_job)
+  expect screen.contains(
+    "Eli Brandt 104.00 unqualified unqualified unqualified stood down accepted +4"
+  )
+  expect desk.press("jTally\r\r\r\r").contains("Saved.")
+  expect desk.press_on("Eli", "", JobId(5)).contains("already sent to Sweep")
+  expect desk.press_on("Eli", "b", JobId(5)).contains("first in line, waiting since 2027-01-06")
+}
+
+test "a no-show is charged even if absences are free, and a cancellation leaves them as they are" {
+  var desk = Desk.sample()
+  _ = desk.press("s\r\r\r{left}\r\r\r\raa")
+  expect not desk.app.hall.today.charges.absences
+  no_show = "Bo Lindqvist 120.00 no-show +8 unqualified unqualified away"
+  expect desk.press_on("Bo", "o").contains(no_show)
+  screen = desk.press("k\rfog\r")
+  expect screen.contains("Hana Mori 116.00 stood down") and screen.contains(no_show)
+  expect desk.press_on("Bo", "c\r{clear}0\rsick\r").contains("Bo Lindqvist 112.00 no-show* ")
+}
+
+test "a cancelled job can't be marked, edited or cancelled again" {
+  var desk = Desk.sample()
+  _ = desk.press("k\rfog\r")
+  screen = desk.press_on("Bo", each("a", "e", "\r", "k"))
+  expect screen.contains("This job has been cancelled.") and not screen.contains("Esc cancels")
+}
+
+test "a cancellation is taken back even on a board with no workers" {
+  var desk = Desk.new()
+  expect desk.press("jPier 4\r\r\r\rk\rfog\r").contains("Hours cancelled")
+  expect desk.press("u").contains("Hours 0/1 short")
 }
