@@ -140,6 +140,10 @@ fn App.follow(edit self, change: Change) {
     @notice = :done("{@hall.job(cancellation.job).title} is cancelled.")
   }
 
+  if change is :correct_gang(_) and @hall.adjustments.last() is some(made) {
+    @notice = :done("Each of the gang: {words.signed(made.amount)} hours.")
+  }
+
   if change is :correct(_) | :correct_start(_, _, _) and @hall.adjustments.last() is some(made) {
     worker = @hall.worker(made.worker)
     @notice =

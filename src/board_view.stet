@@ -63,6 +63,11 @@ fn closed_day_keys(edit app: App) {
 // These work on closed days too.
 fn record_keys(edit app: App, cursor: Cursor) {
   if ui.is_pressed(:char('h')) { app.open_card = cursor.worker }
+  if ui.is_pressed(:char('g')) {
+    app.form = form.correct_gang(app.hall, cursor.worker, app.day, cursor.job)
+    if app.form is none { app.notice = :problem(Refusal.not_accepted.message()) }
+  }
+
   worker = app.hall.worker(cursor.worker)
   entry = worker.card.entry(app.day, cursor.job) else return
   if ui.is_pressed(:char('c')) {

@@ -133,6 +133,12 @@ pub fn Card.entry(self, day: DayId, job: JobId) -> Entry? {
   found.entries[try found.find(job)]
 }
 
+// The hours that the worker has for a job, if they worked it.
+pub fn Card.hours_worked(self, day: DayId, job: JobId) -> Figure? {
+  found = try @entry(day, job)
+  if found.is_work() { found.hours } else { none }
+}
+
 // `now` has each of the closed days that `was` has, and agrees about the work done on them and
 // about when the worker joined.
 pub spec fn keeps_past_work(was: Card, now: Card) -> Bool {

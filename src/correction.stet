@@ -13,6 +13,9 @@ pub data Correction {
   reason: Label,
 }
 
+// The hours that this worker should have for a job, and so should the rest of their gang.
+pub data GangHours { worker: WorkerId, day: DayId, job: JobId, hours: Figure, reason: Label }
+
 pub type Subject =
   | start(was: Hours, now: Hours)
   | entry(day: DayId, job: JobId, was: (Mark, Figure), now: (Mark, Figure), sequel: Sequel)

@@ -1,7 +1,7 @@
 // The dispatcher's forms: what each one asks, and the change that its answers stand for.
 import time { Date }
 import unicode
-import ./correction { Correction }
+import ./correction { Correction, GangHours }
 import ./hall { Change, Hall }
 import ./line { Job }
 import ./page { Entry }
@@ -31,6 +31,7 @@ pub type Purpose =
   | edit_job(JobId)
   | cancel_job(JobId)
   | correct(worker: WorkerId, day: DayId, job: JobId, marks: List<Mark>)
+  | correct_gang(worker: WorkerId, day: DayId, job: JobId)
   | correct_start(WorkerId)
 
 pub data Form { title: Text, purpose: Purpose, fields: List<Field>, problem: Text = "" }
@@ -136,6 +137,17 @@ pub fn correct(id: WorkerId, name: Str, day: DayId, entry: Entry) -> Form {
   }
 }
 
+// There's no form unless this worker worked the job.
+pub fn correct_gang(hall: Hall, id: WorkerId, day: DayId, job: JobId) -> Form? {
+  hours = try hall.worker(id).card.hours_worked(day, job)
+  count = hall.gang(id, day, job).size.with_noun("worker")
+  Form {
+    title: "Correct the hours of {count} on {hall.day(day).jobs[Int(job)].title}",
+    purpose: :correct_gang(id, day, job),
+    fields: [Field { title: "Hours", hint: "now {words.short(hours)}" }, Field { title: "Reason" }],
+  }
+}
+
 pub fn correct_start(id: WorkerId, name: Str, start: Hours) -> Form {
   Form {
     title: "Correct the starting figure for {name}",
@@ -212,6 +224,13 @@ pub fn Form.change(self, hall: Hall) -> Change {
       mark: marks[@fields[0].chosen],
       hours: @fields[1].figure(),
       reason: @fields[2].label(),
+    })
+    :correct_gang(worker, day, job) => :correct_gang(GangHours {
+      worker,
+      day,
+      job,
+      hours: @fields[0].figure(),
+      reason: @fields[1].label(),
     })
     :correct_start(id) => :correct_start(id, @fields[0].figure(), @fields[1].label())
   }

@@ -9,7 +9,7 @@ import ./card {
   Card, has_come_back, has_new_start, has_one_more_entry, is_carried_forward, is_exactly_corrected,
   is_marked_back, keeps_past_work, waits_began_by, waits_differ,
 }
-import ./correction { Adjustment, Correction }
+import ./correction { Adjustment, Correction, GangHours }
 import ./line { Job, awaits_turn, can_be_offered, has_priority }
 import ./newcomer
 import ./page { Entry, has_no_stale_mark, same_work }
@@ -103,6 +103,7 @@ pub type Change =
   // Marks a worker out again. Only older journals have it with true, which withdraws no marks.
   | set_back(worker: WorkerId, is_back: Bool)
   | correct(Correction)
+  | correct_gang(GangHours)
   | correct_start(worker: WorkerId, start: Figure, reason: Label)
 
 // The journal is a list of these, so a change must always mean what it meant when it was saved.
@@ -260,6 +261,8 @@ pub fn Hall.apply(edit self, change: Change) {
     @adjustments.last() is some(kept)
       and @adjustments == old @adjustments + [kept]
       and is_record_of(kept, change, old self, self)
+  } else if succeeds and change is :correct_gang(_) {
+    (old @adjustments).is_prefix_of(@adjustments)
   } else {
     @adjustments == old @adjustments
   }
@@ -365,6 +368,7 @@ pub fn Hall.apply(edit self, change: Change) {
     :come_back(worker) => @come_back(worker)
     :set_back(worker, is_back) => @set_back(worker, is_back)
     :correct(correction) => @correct(correction)
+    :correct_gang(gang_hours) => @correct_gang(gang_hours)
     :correct_start(worker, start, reason) => @correct_start(worker, start, reason)
   }
 
@@ -514,6 +518,28 @@ fn Hall.correct(edit self, correction: Correction) {
     amount: @worker(worker).card.hours - hours_before,
     reason,
   })
+}
+
+// Everyone who worked the job and has the same hours for it as this worker, in the order that they
+// were first marked. It's empty unless this worker worked it.
+pub fn Hall.gang(self, id: WorkerId, day: DayId, job: JobId) -> List<WorkerId> {
+  hours = @worker(id).card.hours_worked(day, job) else return []
+
+  // Looking through every card would be slow, since most have no page for a given day.
+  marked = Set.of(@day(day).marked).keys()
+  marked.filter(each => @worker(each).card.hours_worked(day, job) == hours)
+}
+
+fn Hall.correct_gang(edit self, gang_hours: GangHours) {
+  GangHours { worker, day, job, hours, reason } = gang_hours
+  @check_worker(worker)
+  was = @worker(worker).card.hours_worked(day, job) else fail Refusal.not_accepted
+  if hours == was { fail Refusal.no_difference }
+  for member in @gang(worker, day, job) {
+    @correct(Correction { worker: member, day, job, mark: :accepted, hours, reason }) catch _ {
+      panic("work can always be given other hours")
+    }
+  }
 }
 
 fn Hall.correct_start(edit self, worker: WorkerId, start: Figure, reason: Label) {

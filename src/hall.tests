@@ -1,7 +1,7 @@
 import ./rules { Newcomer }
 import ./samples {
-  all_hours, ann, bo, cancels, crane, cy, fix, hall_after, january, joins, lashing, morning,
-  two_jobs,
+  all_hours, ann, bo, cancels, crane, cy, fix, fix_gang, hall_after, january, joins, lashing,
+  morning, two_jobs,
 }
 
 test "the offer moves down the line as each worker answers" {
@@ -370,4 +370,20 @@ test "cancelling a job that nobody has answered isn't the first mark" {
   expect hall.today.charges == lenient.charges
   hall.apply(:take_back)
   expect hall.offer(crane) == ann
+}
+
+test "a gang's hours are one ordinary correction for each, even with two marks or once retired" {
+  day = morning() + [
+    Change.mark(ann, crane, :refused),
+    :mark(bo, lashing, :accepted),
+    :mark(cy, lashing, :refused),
+    :mark(ann, lashing, :accepted),
+    :set_retired(bo, true),
+    each(Change.come_back(ann), Change.start_day(january(7))),
+  ]
+  var hall = hall_after(day)
+  expect hall.apply(fix_gang(ann, lashing, 8)) fails Refusal.no_difference
+  expect hall.apply(fix_gang(each(ann, bo, cy), crane, 9)) fails Refusal.not_accepted
+  hall.apply(fix_gang(bo, lashing, 9))
+  expect hall == hall_after(day + [fix(ann, lashing, :accepted, 9), fix(bo, lashing, :accepted, 9)])
 }

@@ -38,6 +38,7 @@ spec fn is_about(hall: Hall, change: Change, id: WorkerId) -> Bool {
     :mark(worker, _, _) | :set_back(worker, _) | :correct_start(worker, _, _) => worker == id
     :come_back(worker) | :no_show(worker, _) => worker == id
     :correct(correction) => correction.worker == id
+    :correct_gang(fix) => is_in_gang(hall, id, fix.worker, fix.day, fix.job)
     :cancel_job(cancellation) => today.has_worked(cancellation.job)
     :take_back => match hall.latest_setback() {
       none => hall.today.marked.last() == id
@@ -46,6 +47,19 @@ spec fn is_about(hall: Hall, change: Change, id: WorkerId) -> Bool {
     }
     else => false
   }
+}
+
+// Both workers worked the job, and have the same hours for it.
+spec fn is_in_gang(hall: Hall, id: WorkerId, selected: WorkerId, day: DayId, job: JobId) -> Bool {
+  one = hall.workers.get(Int(id)) else return false
+  other = hall.workers.get(Int(selected)) else return false
+  one.card.entry(day, job) is some(a)
+    and other.card.entry(day, job) is some(b)
+    and a.mark is :accepted
+    and a.sequel is :nothing
+    and b.mark is :accepted
+    and b.sequel is :nothing
+    and a.hours == b.hours
 }
 
 spec fn is_record_of(kept: Adjustment, change: Change, was: Hall, now: Hall) -> Bool {

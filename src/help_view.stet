@@ -7,7 +7,7 @@ import ./app { App }
 const marking = ["a accepted", "r refused", "x absent", "e excused", "u undo", "Tab next offer"]
 const setbacks = ["o no-show", "k cancel job"]
 const planning = ["j add job", "Enter edit job", "b back in hall", "n new day", "d date"]
-const records = ["c correct", "h history"]
+const records = ["c correct", "g gang hours", "h history"]
 const roster = ["Enter edit", "l leave", "r retire or reinstate", "h history", "c correct start"]
 const days = ["[ earlier", "] later", "p print"]
 const everywhere = ["w add worker", "s settings", "q quit"]

@@ -1,6 +1,6 @@
 // Shorthand for the tests of several modules.
 import time { Date }
-import ./correction { Correction }
+import ./correction { Correction, GangHours }
 import ./hall { Change, Hall }
 import ./line { Job }
 import ./rules { Mark }
@@ -44,6 +44,11 @@ pub fn hall_after(changes: [Change]) -> Hall {
 // Corrects an entry of the first day.
 pub fn fix(worker: WorkerId, job: JobId, mark: Mark, hours: Figure) -> Change {
   :correct(Correction { worker, day: DayId(0), job, mark, hours, reason: "ticket 7" })
+}
+
+// Corrects the hours of this worker's gang on the first day.
+pub fn fix_gang(worker: WorkerId, job: JobId, hours: Figure) -> Change {
+  :correct_gang(GangHours { worker, day: DayId(0), job, hours, reason: "ticket 7" })
 }
 
 pub fn cancels(job: JobId, show_up: Figure) -> Change {

@@ -2,7 +2,8 @@ import ./hall { Change }
 import ./line { Job }
 import ./rules { Mark, Settings }
 import ./samples {
-  ann, bo, cancels, crane, cy, fix, hall_after, january, joins, lashing, morning, two_jobs,
+  ann, bo, cancels, crane, cy, fix, fix_gang, hall_after, january, joins, lashing, morning,
+  two_jobs,
 }
 import ./terms { Label }
 import ./worker { Profile }
@@ -246,6 +247,7 @@ type Step =
   | cancel(job: Two, show_up: Two)
   | undo
   | correct(job: Two, Mark)
+  | correct_gang(job: Two)
   | correct_start(worker: Two, start: u8)
 
 fn changes_for(step: Step, hall: Hall) -> List<Change> {
@@ -257,6 +259,7 @@ fn changes_for(step: Step, hall: Hall) -> List<Change> {
     :cancel(job, show_up) => [cancels(JobId(job), Hours(show_up))]
     :undo => [:take_back]
     :correct(job, mark) => [fix(ann, JobId(job), mark, 7)]
+    :correct_gang(job) => [fix_gang(ann, JobId(job), 9)]
     :correct_start(worker, start) => [
       :correct_start(WorkerId(worker), Hours(Int(start)), "misread"),
     ]

@@ -548,12 +548,12 @@ test "u takes back a no-show, unless that would overfill the job" {
   expect refused.contains("more workers than places") and refused.contains("120.00 no-show +8")
 }
 
-test "o is refused on a cell that isn't accepted" {
+test "o and g are refused on a cell that isn't accepted" {
   var desk = Desk.sample()
   _ = desk.press("ar")
   _ = desk.press_on("Bo", "o")
   count = desk.app.journal.changes.size
-  expect desk.press_on(each("Bo", "Hana", "Fatou", "Eli"), "o").contains("says accepted")
+  expect desk.press_on(each("Bo", "Hana", "Fatou", "Eli"), each("o", "g")).contains("says accepted")
   expect desk.app.journal.changes.size == count
 }
 
@@ -664,4 +664,34 @@ test "a cancellation is taken back even on a board with no workers" {
   var desk = Desk.new()
   expect desk.press("jPier 4\r\r\r\rk\rfog\r").contains("Hours cancelled")
   expect desk.press("u").contains("Hours 0/1 short")
+}
+
+test "g corrects a closed day's gang, and both sheets list each correction" {
+  var desk = Desk.sample()
+  _ = desk.press("[")
+  expect desk.press_on("Bo", "g").contains("Correct the hours of 2 workers on Pier 4 lashing")
+  expect desk.press("10.5\r\r").contains("Reason: this can't be blank.")
+  screen = desk.press("overtime\r")
+  expect screen.contains("Each of the gang: +2.5 hours.") and screen.contains("8h lasher")
+  expect screen.contains("Bo Lindqvist 114.50") and screen.contains("Ann Okafor 122.50")
+  expect screen.contains("Fatou Sow 116.50 refused +8")
+  expect desk.press("g10.5\ragain\r").contains("That's what the entry says already.")
+  _ = desk.press(escape)
+
+  correction = "from accepted (8h) to accepted (10.5h). Hours +2.5. Reason: overtime"
+  expect desk.sheet().count(correction) == 2
+  _ = desk.press("t")
+  expect desk.sheet().count(correction) == 2
+}
+
+test "g leaves out a no-show, and someone whose hours were corrected" {
+  var desk = Desk.sample()
+  _ = desk.press("\r\r\r\r{clear}3\raaa")
+  _ = desk.press_on("Bo", "oa")
+  _ = desk.press_on("Hana", "c\r{clear}4\rleft early\r")
+  expect desk.press_on("Fatou", "g").contains("of 2 workers")
+  screen = desk.press("10\rovertime\r")
+  expect screen.contains("Fatou Sow 126.50") and screen.contains("Ann Okafor 130.00")
+  expect screen.contains("Hana Mori 120.00") and screen.contains("Bo Lindqvist 120.00")
+  expect desk.press_on("Hana", "g").contains("of 1 worker on")
 }
