@@ -1,12 +1,12 @@
 // Runs generated days against a slow model, which is written from the spec's words and works
 // everything out from one flat list of answers.
 import ./board
-import ./correction { Correction }
+import ./correction { Correction, GangHours }
 import ./dispatch
 import ./hall { Change, Hall }
 import ./line { Job }
 import ./rules { Charges, Mark, RefusalRule, Settings }
-import ./samples { january }
+import ./samples { cancels, january }
 import ./sheet
 import ./terms { DayId, Figure, Hours, JobId, Label, WorkerId }
 import ./worker { Profile }
@@ -19,18 +19,23 @@ const crane_job = 2
 type Member = Int where 0 <= it < member_count
 type JobNumber = Int where 0 <= it < 3
 type SmallHours = Int where 0 <= it <= 8
+type Places = Int where 1 <= it <= 3
 
 type Step =
   | answer(JobNumber, Mark)
   | accept(JobNumber)
   | refuse(JobNumber)
   | mark_anyone(Member, JobNumber, Mark)
+  | no_show(which: u8)
+  | cancel(JobNumber, show_up: SmallHours)
+  | set_places(JobNumber, Places)
   | undo
   | come_back(Member)
   | set_back(Member, is_back: Bool)
   | toggle_leave(Member)
   | toggle_retired(Member)
   | correct(which: u8, Mark, SmallHours)
+  | correct_gang(which: u8, SmallHours)
   | next_day(RefusalRule, frees_short_jobs: Bool, absences: Bool, excuses: Bool)
 
 data Skip { who: Int, hours: Hours, reason: Text }
@@ -50,7 +55,16 @@ data Record {
   first_mark: Mark,
   is_back: Bool = false,
   is_withdrawn: Bool = false,
-  is_corrected: Bool = false,
+  corrections: Int = 0,
+  is_no_show: Bool = false,
+  is_stood_down: Bool = false,
+}
+
+// Something that an undo can take back, with the records that it changed as they were before.
+type Deed = mark | setback(job: Int, is_cancellation: Bool, before: List<(Int, Record)>)
+
+fn Record.is_work(self) -> Bool {
+  @mark is :accepted and not @is_no_show and not @is_stood_down
 }
 
 type Model {
@@ -61,6 +75,10 @@ type Model {
   retired: Set<Int> = Set(),
   // Those of them who have been since an earlier day.
   gone: Set<Int> = Set(),
+  // These three are for the open day. A cancelled job has its show-up hours.
+  places: [Size; 3] = job_places,
+  cancelled: Map<Int, Hours> = Map(),
+  deeds: List<Deed> = [],
 }
 
 fn drives_crane(who: Int) -> Bool { who % 2 == 0 }
@@ -68,6 +86,11 @@ fn drives_crane(who: Int) -> Bool { who % 2 == 0 }
 fn profile(who: Int, is_on_leave: Bool) -> Profile {
   skills: List<Label> = if drives_crane(who) { ["crane"] } else { [] }
   Profile { name: "Member{who}", skills, is_on_leave }
+}
+
+fn posted(job: Int, places: Size) -> Job {
+  skills: List<Label> = if job == crane_job { ["crane"] } else { [] }
+  Job { title: "Job{job}", skills, hours: job_hours[job], places }
 }
 
 fn Model.today(self) -> Int { @days.size - 1 }
@@ -99,7 +122,9 @@ fn is_free(charges: Charges, mark: Mark) -> Bool {
 
 fn Model.order(self) -> List<Int> {
   List.filled_by(member_count, who => who).filter(who => not @gone.has(who)).sorted_by(who => {
-    last_job = @records.find_last_where(each => each.who == who and each.mark is :accepted)
+    last_job = @records.find_last_where(
+      each => each.who == who and each.mark is :accepted and not each.is_stood_down
+    )
     (@hours(who), last_job else -1, who)
   })
 }
@@ -114,14 +139,20 @@ fn Model.has_answered(self, who: Int, job: Int) -> Bool {
   )
 }
 
+fn Model.sent(self, job: Int) -> Int {
+  @records.count(each => each.day == @today() and each.job == job and each.is_work())
+}
+
+fn Model.wants_nobody(self, job: Int) -> Bool { @cancelled.has(job) or @sent(job) == @places[job] }
+
 // Those who could be asked about the job, in order.
 fn Model.line(self, job: Int) -> List<Int> {
-  answers = @records.filter(each => each.day == @today() and each.job == job)
-  if answers.count(each => each.mark is :accepted) == job_places[job] { return [] }
+  if @wants_nobody(job) { return [] }
   @order().filter(who => {
     is_out = @latest_today(who) is some(at)
       and @records[at].mark is not :refused
       and not @records[at].is_back
+      and not @records[at].is_stood_down
     is_qualified = job != crane_job or drives_crane(who)
     is_qualified
       and not is_out
@@ -142,6 +173,7 @@ fn Model.reason(self, who: Int, job: Int) -> Text {
   if job == crane_job and not drives_crane(who) { return "not qualified (needs crane)" }
   latest = @records[@latest_today(who) else panic("they were passed over for nothing")]
   match latest.mark {
+    :accepted if latest.is_no_show => "a no-show for Job{latest.job}"
     :accepted => "already sent to Job{latest.job}"
     :absent => "absent from the hall"
     :excused => "excused from the hall"
@@ -164,10 +196,24 @@ fn Model.rows(self, job: Int) -> List<Text> {
 
     early = if record.was_offered { "" } else { " in advance" }
     back = if record.is_withdrawn { " not charged. Later came back" } else { "" }
-    rows.push("Member{record.who} {record.hours_before} {what}{early},{back}")
+    sequel = if record.is_no_show {
+      " but was a no-show, charged {job_hours[job].text().without_trailing_zeros()}."
+    } else if record.is_stood_down and @cancelled.get(job) is some(show_up) {
+      charge = if show_up == 0 {
+        "not charged"
+      } else {
+        "charged {show_up.text().without_trailing_zeros()}"
+      }
+
+      " then stood down, {charge}."
+    } else {
+      ""
+    }
+
+    rows.push("Member{record.who} {record.hours_before} {what}{early},{back}{sequel}")
   }
 
-  if answers.count(each => each.mark is :accepted) == job_places[job] { return rows }
+  if @wants_nobody(job) { return rows }
   (order, next) = (@order(), @line(job).first())
   reached = order.find_where(who => who == next) else order.size
   add_skips(edit rows, edit given, @skips(order[..reached], job))
@@ -203,6 +249,8 @@ fn Model.mark(edit self, who: Int, job: Int, mark: Mark) -> (Change, Bool) {
       hours_before: @hours(who),
       first_mark: mark,
     })
+
+    @deeds.push(:mark)
   }
 
   (:mark(WorkerId(who), JobId(job), mark), is_allowed)
@@ -210,25 +258,97 @@ fn Model.mark(edit self, who: Int, job: Int, mark: Mark) -> (Change, Bool) {
 
 // A correction is to a cell, and so to the latest mark in it.
 fn Model.correct(edit self, which: Int, mark: Mark, hours: Figure) -> (Change, Bool) {
-  cell = (@records[which].day, @records[which].who, @records[which].job)
-  at = @records.find_last_where(each => (each.day, each.who, each.job) == cell) else which
+  at = @in_cell(which)
   was = copy @records[at]
   is_allowed = not was.is_withdrawn
     and (mark is :accepted) == (was.mark is :accepted)
     and (was.was_offered or is_free(@days[was.day], mark))
     and (mark != was.mark or hours != was.hours)
   if is_allowed {
-    @records[at] = Record { ..was, mark, hours, is_corrected: true }
+    @records[at] = Record { ..was, mark, hours, corrections: was.corrections + 1 }
   }
 
   (worker, day, job) = (WorkerId(was.who), DayId(was.day), JobId(was.job))
   (:correct(Correction { worker, day, job, mark, hours, reason: "test" }), is_allowed)
 }
 
+// The record in the same cell as this one that stands, or else the last one there.
+fn Model.in_cell(self, which: Int) -> Int {
+  cell = (@records[which].day, @records[which].who, @records[which].job)
+  @records.find_last_where(each => (each.day, each.who, each.job) == cell) else which
+}
+
+fn Model.correct_gang(edit self, which: Int, hours: Figure) -> (Change, Bool) {
+  was = copy @records[@in_cell(which)]
+  is_allowed = was.is_work() and hours != was.hours
+  for edit record in @records {
+    is_alike = (record.day, record.job, record.hours) == (was.day, was.job, was.hours)
+    if is_allowed and is_alike and record.is_work() {
+      record.hours = hours
+      record.corrections += 1
+    }
+  }
+
+  (worker, day, job) = (WorkerId(was.who), DayId(was.day), JobId(was.job))
+  (:correct_gang(GangHours { worker, day, job, hours, reason: "test" }), is_allowed)
+}
+
+fn Model.no_show(edit self, who: Int, job: Int) -> (Change, Bool) {
+  change = Change.no_show(WorkerId(who), JobId(job))
+  at = @records.find_where(each => {
+    (each.day, each.who, each.job) == (@today(), who, job) and each.is_work()
+  }) else return (change, false)
+
+  @deeds.push(:setback(job, false, [(at, @records[at])]))
+  @records[at].is_no_show = true
+  (change, true)
+}
+
+fn Model.cancel(edit self, job: Int, show_up: Figure) -> (Change, Bool) {
+  change = cancels(JobId(job), show_up)
+  if @cancelled.has(job) or show_up > job_hours[job] { return (change, false) }
+  today = @today()
+  var before = List<(Int, Record)>()
+  for at, edit record in @records {
+    if record.day == today and record.job == job and record.is_work() {
+      before.push((at, record))
+      record.is_stood_down = true
+      record.hours = show_up
+    }
+  }
+
+  @cancelled[job] = show_up
+  @deeds.push(:setback(job, true, before))
+  (change, true)
+}
+
+fn Model.set_places(edit self, job: Int, places: Size) -> (Change, Bool) {
+  is_allowed = not @cancelled.has(job) and places >= @sent(job)
+  if is_allowed { @places[job] = places }
+  (:edit_job(JobId(job), posted(job, places)), is_allowed)
+}
+
 fn Model.undo(edit self) -> (Change, Bool) {
-  is_allowed = @records.last() is some(last) and last.day == @today() and not last.is_corrected
-  if is_allowed { _ = @records.pop() }
-  (:take_back, is_allowed)
+  refused = (Change.take_back, false)
+  deed = copy @deeds.last() else return refused
+  match deed {
+    :mark => {
+      if @records[@records.size - 1].corrections > 0 { return refused }
+      _ = @records.pop()
+    }
+    :setback(job, is_cancellation, before) => {
+      if before.any(((at, was)) => @records[at].corrections > was.corrections) { return refused }
+      if @sent(job) + before.size > @places[job] { return refused }
+      for (at, was) in before {
+        @records[at] = Record { ..was, is_back: @records[at].is_back }
+      }
+
+      if is_cancellation { _ = @cancelled.swap_remove(job) }
+    }
+  }
+
+  _ = @deeds.pop()
+  (:take_back, true)
 }
 
 fn Model.come_back(edit self, who: Int) -> (Change, Bool) {
@@ -246,7 +366,7 @@ fn Model.come_back(edit self, who: Int) -> (Change, Bool) {
 fn Model.set_back(edit self, who: Int, is_back: Bool) -> (Change, Bool) {
   change = Change.set_back(WorkerId(who), is_back)
   at = @latest_today(who) else return (change, false)
-  if @records[at].mark is :refused { return (change, false) }
+  if @records[at].mark is :refused or @records[at].is_stood_down { return (change, false) }
   @records[at].is_back = is_back
   (change, true)
 }
@@ -263,15 +383,7 @@ fn Trial.new() -> Trial {
 
 fn Trial.open_day(edit self) {
   (@opening, @changes) = (@hall, [])
-  for job in 0..3 {
-    skills: List<Label> = if job == crane_job { ["crane"] } else { [] }
-    @make(
-      (
-        :add_job(Job { title: "Job{job}", skills, hours: job_hours[job], places: job_places[job] }),
-        true,
-      )
-    )
-  }
+  for job in 0..3 { @make((:add_job(posted(job, job_places[job])), true)) }
 }
 
 fn Trial.make(edit self, attempt: (Change, Bool)) {
@@ -296,6 +408,7 @@ fn Trial.next_day(edit self, charges: Charges) {
   @hall.apply(:set_settings(Settings { charges }))
   @model.days.push(charges)
   @model.gone = @model.retired
+  (@model.places, @model.cancelled, @model.deeds) = (job_places, Map(), [])
   @open_day()
 }
 
@@ -309,6 +422,13 @@ fn Trial.run(edit self, step: Step) {
       return @next_day(Charges { refusals, free_below, absences, excuses })
     }
     :mark_anyone(who, job, mark) => @model.mark(who, job, mark)
+    :no_show(which) => {
+      cell = @model.records.get(@model.records.size - 1 - Int(which) % 4) else return
+      (who, job) = (cell.who, cell.job)
+      @model.no_show(who, job)
+    }
+    :cancel(job, show_up) => @model.cancel(job, Hours(show_up))
+    :set_places(job, places) => @model.set_places(job, places)
     :undo => @model.undo()
     :come_back(who) => @model.come_back(who)
     :set_back(who, is_back) => @model.set_back(who, is_back)
@@ -325,6 +445,10 @@ fn Trial.run(edit self, step: Step) {
       if @model.records.is_empty() { return }
       @model.correct(Int(which) % @model.records.size, mark, Hours(hours))
     }
+    :correct_gang(which, hours) => {
+      if @model.records.is_empty() { return }
+      @model.correct_gang(Int(which) % @model.records.size, Hours(hours))
+    }
   }
 
   @make(attempt)
@@ -335,6 +459,7 @@ fn Trial.check_board(self) {
   expect board.of(@hall, @hall.today_id()).rows.map(id => Int(id)) == @model.order()
   for job in 0..3 {
     expect @hall.offer(JobId(job)).map(id => Int(id)) == @model.line(job).first()
+    expect @hall.filled(JobId(job)) == @model.sent(job) and @model.sent(job) <= @model.places[job]
   }
 }
 
@@ -361,7 +486,9 @@ fn Trial.check_sheet(self) {
     expect rows.size == wanted.size
     for at, row in rows {
       expect row.starts_with(wanted[at])
-      expect row.contains("came back") == wanted[at].contains("came back")
+      for news in ["came back", "no-show", "stood down"] {
+        expect row.contains(news) == wanted[at].contains(news)
+      }
     }
   }
 }
@@ -381,4 +508,43 @@ test "hours, offers, refusals and the sheet agree with the model" (steps: List<S
   }
 
   trial.check_sheet()
+}
+
+// Steps of every kind seldom get as far as a gang that's sent, stood down and sent again.
+type Mishap =
+  | accept(JobNumber)
+  | send_gang(JobNumber)
+  | come_back(Member)
+  | no_show(which: u8)
+  | cancel(JobNumber, show_up: SmallHours)
+  | set_places(JobNumber, Places)
+  | correct(which: u8, SmallHours)
+  | correct_gang(which: u8, SmallHours)
+  | undo
+  | undo_twice
+
+fn steps_for(mishap: Mishap) -> List<Step> {
+  match mishap {
+    :accept(job) => [:accept(job)]
+    :send_gang(job) => [:set_places(job, 3), :accept(job), :accept(job), :accept(job)]
+    :come_back(who) => [:come_back(who)]
+    :no_show(which) => [:no_show(which)]
+    :cancel(job, show_up) => [:cancel(job, show_up)]
+    :set_places(job, places) => [:set_places(job, places)]
+    :correct(which, hours) => [:correct(which, :accepted, hours)]
+    :correct_gang(which, hours) => [:correct_gang(which, hours)]
+    :undo => [:undo]
+    :undo_twice => [:undo, :undo]
+  }
+}
+
+test "a day that's full of setbacks agrees with the model" (mishaps: List<Mishap>) {
+  var trial = Trial.new()
+  for step in mishaps.flat_map(mishap => steps_for(mishap)) {
+    trial.run(step)
+    trial.check_board()
+  }
+
+  trial.next_day(Charges {})
+  trial.check_board()
 }
