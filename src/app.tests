@@ -1,7 +1,7 @@
 import sim
 import system { FakeDisk, FakeLog }
 import ./rules { Charges, Settings }
-import ./samples { ann, bo, fix, january, lashing, morning, two_jobs }
+import ./samples { all_hours, ann, bo, cancels, fix, fix_gang, january, lashing, morning, two_jobs }
 import ./worker { Worker }
 
 with Fs, Disk, FileInfo, FileControl = FakeDisk.new(), Log = FakeLog.new()
@@ -67,6 +67,39 @@ test "however often it's killed, a power cut loses no change that was shown" {
   found = saved()
   shown = Log.lines.filter_map(line => line.to_int()).max() else 0
   expect found.size >= first + shown and found[first..] == two_days[..found.size - first]
+}
+
+fn gang_sent() -> App {
+  opened_after(morning() + [:mark(ann, lashing, :accepted), :mark(bo, lashing, :accepted)])
+}
+
+// Each of these changes leaves both of the gang with 3 hours for the job.
+fn gang_changes() -> List<Change> { [cancels(lashing, 3), fix_gang(ann, lashing, 3)] }
+
+test "a power cut leaves a cancellation or a gang's hours saved for all of the gang or for none" {
+  var app = gang_sent()
+  Disk.power_loss_after = each(0..8)
+  is_shown = app.submit(gang_changes()[each(0, 1)], "")
+  expect all_hours(app.hall) == if is_shown { [13, 15, 14] } else { [18, 20, 14] }
+  _ = take app
+
+  Disk.restart(each(0..10))
+  found = all_hours(opened().hall)
+  expect found == [13, 15, 14] or (found == [18, 20, 14] and not is_shown)
+}
+
+test "a cancellation or a gang's hours that's torn at any byte changes nobody" {
+  var app = gang_sent()
+  (before, first) = (copy app.hall, Fs.files[file].size)
+  expect app.submit(gang_changes()[each(0, 1)], "")
+  (after, records) = (copy app.hall, copy Fs.files[file])
+  _ = take app
+
+  // The line is whole even without its line break.
+  for size in first..=records.size {
+    Fs.files[file] = copy records[..size]
+    expect opened().hall == if size < records.size - 1 { before } else { after }
+  }
 }
 
 test "the dispatcher is told if the journal's last lines have turned to zeros" {
@@ -161,6 +194,8 @@ type Step =
   | send_away(Member, JobNumber, is_excused: Bool)
   | toggle_back(Member)
   | correct(Member, JobNumber, Mark)
+  | no_show(Member, JobNumber)
+  | cancel(JobNumber)
   | undo
 
 fn App.run(edit self, step: Step) {
@@ -174,13 +209,18 @@ fn App.run(edit self, step: Step) {
     }
     :toggle_back(who) => @toggle_back(WorkerId(who))
     :correct(who, job, mark) => _ = @submit(fix(WorkerId(who), JobId(job), mark, 7), "")
+    :no_show(who, job) => @record_no_show(Cursor { worker: WorkerId(who), job: JobId(job) })
+    :cancel(job) => _ = @submit(cancels(JobId(job), 1), "")
     :undo => @take_back()
   }
 }
 
 fn is_waiting_in_hall(worker: Worker, hall: Hall, job: JobId) -> Bool {
   entries = worker.card.today.entries
-  is_out = entries.last() is some(latest) and latest.mark is not :refused and not latest.is_back
+  is_out = entries.last() is some(latest)
+    and latest.mark is not :refused
+    and not latest.is_back
+    and latest.sequel is not :stood_down(_)
   has_had_turn = entries.any(entry => entry.job == job and not entry.is_early)
   is_qualified = hall.job(job).skills.all(skill => worker.profile.skills.has(skill))
   is_qualified and not is_out and not has_had_turn
@@ -192,7 +232,7 @@ test "no offer goes past someone in the hall who hasn't had their turn" (steps: 
     opened_after(morning() + [:set_settings(Settings { charges: Charges { absences: false } })])
   for step in steps {
     app.run(step)
-    for job in [JobId(0), JobId(1)].filter(id => not app.hall.is_full(id)) {
+    for job in [JobId(0), JobId(1)].filter(id => app.hall.has_place(id)) {
       waiting = app.hall.workers.filter(worker => is_waiting_in_hall(worker, app.hall, job))
       fewest = waiting.map(worker => worker.card.hours).min()
       expect app.hall.offer(job).map(id => app.hall.worker(id).card.hours) == fewest
