@@ -33,6 +33,13 @@ def history():
         for place in range(JOBS * PLACES if day < DAYS else 0):
             yield {"mark": [sent % WORKERS, place // PLACES, "accepted"]}
             sent += 1
+        # Each day a ship is cancelled and a gang works late. Both are put back, to keep the order.
+        if day < DAYS:
+            gang = {"worker": (sent - 1) % WORKERS, "day": day, "job": JOBS - 1, "reason": "late"}
+            yield {"cancel_job": {"job": 0, "show_up": 2, "reason": "fog"}}
+            yield "take_back"
+            yield {"correct_gang": {**gang, "hours": 10}}
+            yield {"correct_gang": {**gang, "hours": 8}}
 
 
 class Window:
@@ -96,3 +103,30 @@ rounds, first = divmod(DAYS * JOBS * PLACES, WORKERS)
 hours = f"{rounds * 8}.00"
 assert [f"W{first}", hours, "Refused,"] in [row[:3] for row in rows]
 assert [f"W{first + 1}", hours, "SENT,"] in [row[:3] for row in rows]
+
+# On another last day, the whole hall is sent to one job. Taking back a no-show selects that cell.
+with open("records/journal.jsonl", "w") as journal:
+    changes = list(history())
+    changes.append({"edit_job": [0, {"title": "J0", "hours": 8, "places": WORKERS}]})
+    changes += [{"mark": [(first + place) % WORKERS, 0, "accepted"]} for place in range(WORKERS)]
+    changes.append({"no_show": [first, 0]})
+    journal.writelines(json.dumps(change) + "\n" for change in changes)
+
+window = Window()
+try:
+    window.press("", "no-show")
+    window.press("u", "Taken")
+    window.press("g", "Correct")
+    window.press("10\rlate\r", "gang:")
+    window.press("o", "no-show")
+    window.press("k3\rfog\r", "cancelled")
+    window.press("u", "Taken")
+    window.press("k3\rfog\r", "cancelled")
+    window.press("p", "ready")
+finally:
+    window.kill()
+
+with open(f"records/sheet-{FIRST_DATE + datetime.timedelta(DAYS)}.txt") as sheet:
+    standings = [line.split() for line in sheet if line.endswith(" J0\n")]
+charges = sorted((row[3], float(row[2]) - float(row[1])) for row in standings)
+assert charges == [("no-show", 10)] + [("stood", 3)] * (WORKERS - 1), charges
