@@ -1,8 +1,9 @@
 // A worker's card: every entry that's been made for them, and the hours that those come to.
 import ./correction { Correction }
 import ./page {
-  Entry, Page, is_corrected_copy, is_fair, last_job_in, last_job_on, same_days_same_wait,
-  same_marks_same_charge, same_work, same_work_same_wait,
+  Entry, Page, acceptance_stands_apart, owed, stood_down_same_wait, without, is_corrected_copy,
+  is_fair, last_job_in, last_job_on, same_days_same_wait, same_marks_same_charge, same_work,
+  same_work_same_wait,
 }
 import ./refusal { Refusal }
 import ./rules { Charges }
@@ -77,25 +78,43 @@ pub fn Card.withdraw_early_marks(edit self) {
 }
 
 pub fn Card.record_no_show(edit self, job: JobId) {
+  proved require @today.has_worked(job)
+  claim is_no_show(old self, self, job)
+
   at = @today.find(job) else panic("the worker accepted this job")
   @set_entry(at, Entry { ..@today.entries[at], sequel: :no_show })
 }
 
 pub fn Card.stand_down(edit self, job: JobId, show_up: Figure) {
+  proved require @today.has_worked(job)
+  claim is_stood_down(old self, self, job, show_up)
+
   at = @today.find(job) else panic("the worker accepted this job")
   was = @today.entries[at]
   @set_entry(at, Entry { ..was, hours: show_up, sequel: :stood_down(was.hours) })
+  proof acceptance_stands_apart(@today.charges, @today.entries, at)
+  proof acceptance_stands_apart(@today.charges, old @today.entries, at)
+  proof stood_down_same_wait(@today.entries, at, @opening_wait)
 }
 
 // Makes today's entry for this job a plain acceptance again.
 pub fn Card.take_back_sequel(edit self, job: JobId) {
+  proved require @today.find(job) is some(found)
+    and not @today.entries[found].is_corrected_since_sequel
+  claim is_sent_again(old self, self, job)
+
   at = @today.find(job) else panic("the worker accepted this job")
   was = @today.entries[at]
+  if was.sequel is :nothing { panic("something followed this acceptance") }
+  if not was.is_back and at < @today.entries.size - 1 { panic("later marks are taken back first") }
   hours = if was.sequel is :stood_down(hours_before) { hours_before } else { was.hours }
   @set_entry(at, Entry { ..was, hours, sequel: :nothing })
 }
 
 fn Card.set_entry(edit self, at: Size, entry: Entry) {
+  proved require at < @today.entries.size
+  proved require is_fair(@today.charges, @today.entries.with_item_at(at, entry))
+
   var entries = copy @today.entries
   entries[at] = entry
   @set_today(Page.new(@today.day, @today.charges, entries))
@@ -208,6 +227,57 @@ pub spec fn has_come_back(was: Card, now: Card) -> Bool {
         is_back: entry.is_back or at == count - 1,
       }
     }
+}
+
+// Today's entry at this position is the given one, and the rest of the record is as it was.
+spec fn has_new_entry(was: Card, now: Card, at: Int, entry: Entry) -> Bool {
+  now.start == was.start
+    and now.joined == was.joined
+    and now.past == was.past
+    and now.today.day == was.today.day
+    and now.today.charges == was.today.charges
+    and 0 <= at < was.today.entries.size
+    and now.today.entries == was.today.entries.with_item_at(at, entry)
+}
+
+// The worker had been sent to the job and is now a no-show, with the same hours and the same wait.
+pub spec fn is_no_show(was: Card, now: Card, job: JobId) -> Bool {
+  at = was.today.find(job) else return false
+  entry = was.today.entries[at]
+  entry.mark is :accepted
+    and entry.sequel is :nothing
+    and has_new_entry(was, now, at, Entry { ..entry, sequel: :no_show })
+    and now.hours == was.hours
+    and now.waiting_since == was.waiting_since
+}
+
+// The worker had been sent to the job. Apart from the show-up hours, they now have the hours and
+// the wait that their other entries alone come to.
+pub spec fn is_stood_down(was: Card, now: Card, job: JobId, show_up: Figure) -> Bool {
+  at = was.today.find(job) else return false
+  entry = was.today.entries[at]
+  others = without(was.today.entries, at)
+  entry.mark is :accepted
+    and entry.sequel is :nothing
+    and has_new_entry(was, now, at, Entry {
+      ..entry,
+      hours: show_up,
+      sequel: :stood_down(entry.hours),
+    })
+    and now.hours == was.hours - entry.hours + show_up
+    and now.today.charged == owed(was.today.charges, others) + show_up
+    and now.waiting_since == last_job_in(others, last_job_on(was.past, was.joined))
+}
+
+// The entry for the job is work again, with the hours that it had before a cancellation. It hadn't
+// been corrected meanwhile.
+pub spec fn is_sent_again(was: Card, now: Card, job: JobId) -> Bool {
+  at = was.today.find(job) else return false
+  entry = was.today.entries[at]
+  hours = if entry.sequel is :stood_down(hours_before) { hours_before } else { entry.hours }
+  entry.sequel is not :nothing
+    and not entry.is_corrected_since_sequel
+    and has_new_entry(was, now, at, Entry { ..entry, hours, sequel: :nothing })
 }
 
 // The hours have moved by just the difference between the starting figures.

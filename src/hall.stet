@@ -7,12 +7,13 @@ import time { Date }
 import unicode
 import ./card {
   Card, has_come_back, has_new_start, has_one_more_entry, is_carried_forward, is_exactly_corrected,
-  is_marked_back, keeps_past_work, waits_began_by, waits_differ,
+  is_no_show, is_sent_again, is_stood_down, is_marked_back, keeps_past_work, waits_began_by,
+  waits_differ,
 }
 import ./correction { Adjustment, Correction, GangHours }
 import ./line { Job, awaits_turn, can_be_offered, has_priority }
 import ./newcomer
-import ./page { Entry, has_no_stale_mark, same_work }
+import ./page { Entry, has_no_stale_mark, holds_place, same_work }
 import ./refusal { Refusal }
 import ./rules { Charges, Mark, Settings }
 import ./setback { Cancellation, Setback }
@@ -39,7 +40,11 @@ pub fn Day.cancellation(self, job: JobId) -> read Cancellation? {
   none
 }
 
-pub fn Day.is_cancelled(self, job: JobId) -> Bool { @cancellation(job) is not none }
+pub fn Day.is_cancelled(self, job: JobId) -> Bool {
+  claim result == is_cancelled_in(@setbacks, job)
+
+  @cancellation(job) is not none
+}
 
 pub type Hall {
   pub readonly settings: Settings = Settings {},
@@ -59,6 +64,17 @@ pub type Hall {
     @workers.count(worker => worker.card.today.has_worked(JobId(at))) <= job.places
   }
 
+  // Only a cancelled job has anyone stood down, and it has room for them all if that's taken back.
+  claim every worker in @workers {
+    every entry in worker.card.today.entries {
+      if entry.sequel is :stood_down(_) { is_cancelled_in(@today.setbacks, entry.job) }
+    }
+  }
+
+  claim every at, job in @today.jobs {
+    @workers.count(worker => holds_place(worker.card.today, JobId(at))) <= job.places
+  }
+
   // The cards agree with the days about what was marked, and everyone is charged by the same
   // settings for a day.
   claim every id in @today.marked { 0 <= Int(id) < @workers.size }
@@ -71,10 +87,10 @@ pub type Hall {
       and (worker.card.today.entries.is_empty() or worker.card.today.charges == @today.charges)
   }
 
-  claim every worker in @workers {
+  claim every at, worker in @workers {
     every page in worker.card.past {
       @closed_days.get(Int(page.day)) is some(day)
-        and not day.marked.is_empty()
+        and day.marked.has(WorkerId(at))
         and page.charges == day.charges
     }
   }
@@ -222,6 +238,50 @@ pub fn Hall.apply(edit self, change: Change) {
       and has_one_more_entry(@worker(id).card, (old self).worker(id).card)
   }
 
+  // A no-show is recorded for anyone who was sent, and changes nobody's hours or wait.
+  claim if change is :no_show(id, job) {
+    succeeds == ((old @workers).get(Int(id)) is some(was) and was.card.today.has_worked(job))
+  }
+
+  claim if succeeds and change is :no_show(id, job) {
+    is_no_show((old self).worker(id).card, @worker(id).card, job)
+      and every at, was in old @workers {
+        @workers[at].card.hours == was.card.hours
+          and @workers[at].card.waiting_since == was.card.waiting_since
+      }
+  }
+
+  // A job is cancelled once, for no more than its hours, and everyone who was sent is stood down.
+  claim if change is :cancel_job(cancellation) {
+    succeeds
+      == ((old @today.jobs).get(Int(cancellation.job)) is some(job)
+        and cancellation.show_up <= job.hours
+        and not is_cancelled_in(old @today.setbacks, cancellation.job))
+  }
+
+  claim if succeeds and change is :cancel_job(Cancellation { job, show_up, .. }) {
+    every at, was in old @workers {
+      if was.card.today.has_worked(job) { is_stood_down(was.card, @workers[at].card, job, show_up) }
+    }
+  }
+
+  claim if change is :edit_job(job, _) | :mark(_, job, _)
+      and is_cancelled_in(old @today.setbacks, job) {
+    fails
+  }
+
+  // An undo of a setback gives back every place that it took, and loses no correction.
+  claim if succeeds and change is :take_back and (old self).latest_setback() is some(setback) {
+    @today.marked == old @today.marked and every at, was in old @workers {
+      if is_about(old self, change, WorkerId(at)) {
+        is_sent_again(was.card, @workers[at].card, job_of(setback))
+      }
+    }
+  }
+
+  // A setback is kept in its place among the marks, until it's taken back or the day is closed.
+  claim if succeeds { has_setbacks_after(change, old self, @today.setbacks) }
+
   // Coming back to the hall, or going out again, changes nothing else on the card.
   claim if succeeds and change is :come_back(id) {
     has_come_back((old self).worker(id).card, @worker(id).card)
@@ -247,6 +307,11 @@ pub fn Hall.apply(edit self, change: Change) {
     has_new_start((old self).worker(id).card, @worker(id).card, start)
   }
 
+  // A gang's hours are an ordinary correction for each of the gang, and for nobody else.
+  claim if succeeds and change is :correct_gang(fix) {
+    has_gang_hours(old @workers, @workers, (old self).gang(fix.worker, fix.day, fix.job), fix)
+  }
+
   // A correction doesn't alter who is working today, anyone's wait, or anyone else's card.
   claim if change is :correct(correction) {
     every at in 0..(old @workers).size {
@@ -261,8 +326,8 @@ pub fn Hall.apply(edit self, change: Change) {
     @adjustments.last() is some(kept)
       and @adjustments == old @adjustments + [kept]
       and is_record_of(kept, change, old self, self)
-  } else if succeeds and change is :correct_gang(_) {
-    (old @adjustments).is_prefix_of(@adjustments)
+  } else if succeeds and change is :correct_gang(fix) {
+    has_gang_records(old self, self, (old self).gang(fix.worker, fix.day, fix.job), fix)
   } else {
     @adjustments == old @adjustments
   }
@@ -350,6 +415,27 @@ pub fn Hall.apply(edit self, change: Change) {
     every at, was in old @workers {
       if not is_about(old self, change, WorkerId(at)) { @workers[at].card == was.card }
     }
+  }
+
+  // Together, the helpers are too long for the prover to look inside unless it's asked to.
+  proof {
+    unfold Hall.start_day
+    unfold Hall.set_date
+    unfold Hall.add_worker
+    unfold Hall.edit_worker
+    unfold Hall.set_retired
+    unfold Hall.edit_job
+    unfold Hall.mark
+    unfold Hall.no_show
+    unfold Hall.cancel_job
+    unfold Hall.take_back
+    unfold Hall.take_back_mark
+    unfold Hall.take_back_no_show
+    unfold Hall.take_back_cancellation
+    unfold Hall.come_back
+    unfold Hall.set_back
+    unfold Hall.correct
+    unfold Hall.correct_start
   }
 
   match change {
@@ -523,19 +609,65 @@ fn Hall.correct(edit self, correction: Correction) {
 // Everyone who worked the job and has the same hours for it as this worker, in the order that they
 // were first marked. It's empty unless this worker worked it.
 pub fn Hall.gang(self, id: WorkerId, day: DayId, job: JobId) -> List<WorkerId> {
+  claim every at in 0..@workers.size {
+    result.has(WorkerId(at)) == is_in_gang(self, WorkerId(at), id, day, job)
+  }
+
+  claim every at, member in result {
+    0 <= Int(member) < @workers.size and every earlier in 0..at { result[earlier] != member }
+  }
+
   hours = @worker(id).card.hours_worked(day, job) else return []
 
   // Looking through every card would be slow, since most have no page for a given day.
   marked = Set.of(@day(day).marked).keys()
+  prove every at, worker in @workers {
+    if worker.card.entry(day, job) is not none { @day(day).marked.has(WorkerId(at)) }
+  }
+
+  prove every at in 0..@workers.size {
+    marked.has(WorkerId(at)) == @day(day).marked.has(WorkerId(at))
+  }
+
+  prove every at, worker in @workers {
+    is_in_gang(self, WorkerId(at), id, day, job) == (worker.card.hours_worked(day, job) == hours)
+  }
+
+  prove every at, member in marked {
+    every earlier in 0..at { marked[earlier] != member }
+  }
+
   marked.filter(each => @worker(each).card.hours_worked(day, job) == hours)
 }
 
 fn Hall.correct_gang(edit self, gang_hours: GangHours) {
+  claim if fails { identical(self, old self) }
+  claim identical(self, Hall { ..old self, workers: @workers, adjustments: @adjustments })
+  claim if succeeds {
+    has_gang_hours(
+      old @workers,
+      @workers,
+      (old self).gang(gang_hours.worker, gang_hours.day, gang_hours.job),
+      gang_hours,
+    )
+      and has_gang_records(
+        old self,
+        self,
+        (old self).gang(gang_hours.worker, gang_hours.day, gang_hours.job),
+        gang_hours,
+      )
+  }
+
   GangHours { worker, day, job, hours, reason } = gang_hours
   @check_worker(worker)
   was = @worker(worker).card.hours_worked(day, job) else fail Refusal.not_accepted
   if hours == was { fail Refusal.no_difference }
-  for member in @gang(worker, day, job) {
+  members = @gang(worker, day, job)
+  for done, member in members {
+    invariant identical(self, Hall { ..old self, workers: @workers, adjustments: @adjustments })
+    invariant has_gang_hours(old @workers, @workers, members[..done], gang_hours)
+    invariant has_gang_records(old self, self, members[..done], gang_hours)
+
     @correct(Correction { worker: member, day, job, mark: :accepted, hours, reason }) catch _ {
       panic("work can always be given other hours")
     }

@@ -6,7 +6,7 @@ pub spec fn is_next(hall: Hall, id: WorkerId, job_id: JobId) -> Bool {
   job = hall.today.jobs.get(Int(job_id)) else return false
   sent = hall.workers.count(each => each.card.today.has_worked(job_id))
   sent < job.places
-    and not hall.today.is_cancelled(job_id)
+    and not is_cancelled_in(hall.today.setbacks, job_id)
     and can_be_offered(worker, job_id, job)
     and every other in hall.workers {
       not (can_be_offered(other, job_id, job) and has_priority(other, worker))
@@ -103,4 +103,69 @@ spec fn keeps_answered_jobs(was: Hall, now: Hall) -> Bool {
         and job.skills == offered.skills
     }
   }
+}
+
+spec fn is_cancelled_in(setbacks: [NotedSetback], job: JobId) -> Bool {
+  any noted in setbacks { noted.setback is :cancellation(found) and found.job == job }
+}
+
+spec fn job_of(setback: Setback) -> JobId {
+  match setback {
+    :no_show(_, job) => job
+    :cancellation(cancellation) => cancellation.job
+  }
+}
+
+spec fn has_setbacks_after(change: Change, was: Hall, now: [NotedSetback]) -> Bool {
+  before = was.today.setbacks
+  match change {
+    :start_day(_) => now.is_empty()
+    :no_show(worker, job) => has_noted(was.today, now, :no_show(worker, job))
+    :cancel_job(cancellation) => has_noted(was.today, now, :cancellation(cancellation))
+    :take_back if before.last() is some(latest) and latest.marks_before == was.today.marked.size =>
+      before == now + [latest]
+    else => now == before
+  }
+}
+
+spec fn has_noted(was: Day, now: [NotedSetback], setback: Setback) -> Bool {
+  now.last() is some(latest)
+    and now == was.setbacks + [latest]
+    and latest.setback == setback
+    and latest.marks_before == was.marked.size
+}
+
+spec fn differs_in_card(was: Worker, now: Worker) -> Bool {
+  now.profile == was.profile and now.retired_on == was.retired_on
+}
+
+// What a gang's hours come to for one of its members.
+spec fn correction_for(worker: WorkerId, fix: GangHours) -> Correction {
+  GangHours { day, job, hours, reason, .. } = fix
+  Correction { worker, day, job, mark: :accepted, hours, reason }
+}
+
+// Just these workers have been given the gang's hours, which changed nobody's work or wait.
+spec fn has_gang_hours(was: [Worker], now: [Worker], members: [WorkerId], fix: GangHours) -> Bool {
+  now.size == was.size and every at, before in was {
+    if members.has(WorkerId(at)) {
+      is_exactly_corrected(before.card, now[at].card, correction_for(WorkerId(at), fix))
+        and same_work(before.card.today, now[at].card.today)
+        and keeps_past_work(before.card, now[at].card)
+        and now[at].card.waiting_since == before.card.waiting_since
+        and differs_in_card(before, now[at])
+    } else {
+      identical(now[at], before)
+    }
+  }
+}
+
+// Each of these workers has had one ordinary correction kept, and nothing else has been.
+spec fn has_gang_records(was: Hall, now: Hall, members: [WorkerId], fix: GangHours) -> Bool {
+  count = was.adjustments.size
+  was.adjustments.is_prefix_of(now.adjustments)
+    and now.adjustments.size == count + members.size
+    and every at, member in members {
+      is_record_of(now.adjustments[count + at], :correct(correction_for(member, fix)), was, now)
+    }
 }

@@ -96,6 +96,16 @@ pub proof fn same_marks_same_charge(charges: Charges, a: [Entry], b: [Entry]) {
   }
 }
 
+// An acceptance is charged its own hours, and makes no difference to what else is charged.
+pub proof fn acceptance_stands_apart(charges: Charges, entries: [Entry], at: Int) {
+  require 0 <= at < entries.size, entries[at].mark is :accepted
+  claim owed(charges, entries) == owed(charges, without(entries, at)) + entries[at].hours
+}
+
+pub spec fn without(entries: [Entry], at: Int) -> [Entry] {
+  if 0 <= at < entries.size { entries[..at] + entries[at + 1..] } else { entries }
+}
+
 fn total(charges: Charges, entries: [Entry]) -> Hours {
   claim result == owed(charges, entries)
 
@@ -152,6 +162,13 @@ pub fn Page.has_worked(self, job: JobId) -> Bool {
   @entries.any(entry => entry.job == job and entry.is_work())
 }
 
+// The worker has a place on the job, or would have it again if its cancellation were taken back.
+pub spec fn holds_place(page: Page, job: JobId) -> Bool {
+  any entry in page.entries {
+    entry.job == job and entry.mark is :accepted and entry.sequel is not :no_show
+  }
+}
+
 pub fn Page.stood_down_entry(self, job: JobId) -> Entry? {
   entry = @entries[try @find(job)]
   if entry.sequel is :stood_down(_) { entry } else { none }
@@ -198,6 +215,15 @@ pub spec fn same_work(a: Page, b: Page) -> Bool {
       and a.entries[at].made == b.entries[at].made
       and (a.entries[at].mark is :accepted) == (b.entries[at].mark is :accepted)
       and a.entries[at].sequel == b.entries[at].sequel
+  }
+}
+
+pub proof fn stood_down_same_wait(entries: [Entry], at: Int, otherwise: Since) {
+  require 0 <= at < entries.size, entries[at].sequel is :stood_down(_)
+  claim last_job_in(entries, otherwise) == last_job_in(without(entries, at), otherwise)
+
+  if at < entries.size - 1 {
+    stood_down_same_wait(entries[..entries.size - 1], at, otherwise)
   }
 }
 
