@@ -210,6 +210,7 @@ pub fn Dispatch.passed_over(self, id: JobId) -> List<Pass> {
   var passed = List<Pass>()
   order = line.order(@hall.workers)
   for at, each in order {
+    invariant every pass in passed { is_truthful(pass, @hall, id) }
     invariant every earlier in order[..at] {
       if @hall.is_on_board(@hall.worker(earlier)) { is_explained(self, passed, earlier, id) }
     }
@@ -219,7 +220,12 @@ pub fn Dispatch.passed_over(self, id: JobId) -> List<Pass> {
     if not @hall.is_on_board(worker) { continue }
     if obstacle is :answered(_) or @listed.has((id, each, obstacle)) { continue }
     reason = words.reason(obstacle, worker.profile, job, @hall.today)
-    passed.push(Pass { worker: each, hours: worker.card.hours, obstacle, reason })
+    pass = Pass { worker: each, hours: worker.card.hours, obstacle, reason }
+
+    // Without these steps, the proof needs the longer search.
+    prove is_passed_over(@hall, worker, id)
+    prove is_truthful(pass, @hall, id)
+    passed.push(pass)
   }
 
   passed

@@ -162,7 +162,7 @@ pub fn Hall.has_place(self, id: JobId) -> Bool { not @today.is_cancelled(id) and
 pub fn Hall.offer(self, id: JobId) -> WorkerId? {
   claim if result is some(worker) { is_next(self, worker, id) }
   claim if result is some(worker) { is_ahead_of_the_rest(self, worker, id) }
-  claim if result is none and @filled(id) < @job(id).places and not @today.is_cancelled(id) {
+  claim if result is none and not @today.is_cancelled(id) and @filled(id) < @job(id).places {
     every worker in @workers { not can_be_offered(worker, id, @job(id)) }
   }
 
@@ -664,7 +664,6 @@ fn Hall.correct_gang(edit self, gang_hours: GangHours) {
   if hours == was { fail Refusal.no_difference }
   members = @gang(worker, day, job)
   for done, member in members {
-    invariant identical(self, Hall { ..old self, workers: @workers, adjustments: @adjustments })
     invariant has_gang_hours(old @workers, @workers, members[..done], gang_hours)
     invariant has_gang_records(old self, self, members[..done], gang_hours)
 

@@ -62,6 +62,8 @@ fn Hall.take_back_cancellation(edit self, job: JobId) {
 
   send_again(edit @workers, job)
   _ = @today.setbacks.pop()
+
+  // The same workers hold each job's places as before, and those who work it are among them.
   prove every at, was in old @workers {
     every other: JobId {
       holds_place(@workers[at].card.today, other) == holds_place(was.card.today, other)

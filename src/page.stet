@@ -179,9 +179,7 @@ pub fn Page.waiting_since(self, opening: Since) -> Since {
   claim result == last_job_in(@entries, opening)
 
   var since = opening
-  for at, entry in @entries {
-    invariant since == last_job_in(@entries[..at], opening)
-
+  for entry in @entries {
     if entry.restarts_wait() { since = entry.made }
   }
 

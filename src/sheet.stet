@@ -210,7 +210,8 @@ fn sequel_text(then: Hall, answer: Answer, entry: Entry) -> Text {
         " Hours {signed(undone)}, to undo what was corrected before that."
       }
 
-      "then stood down, {charged(cancellation.show_up)}.{earlier}{in_the_end(cancellation.show_up, entry)}"
+      later = in_the_end(cancellation.show_up, entry)
+      "then stood down, {charged(cancellation.show_up)}.{earlier}{later}"
     }
   }
 }
