@@ -27,16 +27,19 @@ For your own hall, name a new folder, or name none to use hall-records. Press `s
 |-|-|
 | `a` `r` `x` `e` | Mark the cell accepted, refused, absent or excused. The cursor goes on to the next offer |
 | arrows, Tab | Move, or jump to the next job's offer. The line below the board explains the cell |
-| `u` | Take back the open day's latest mark |
+| `o` | This worker accepted and never turned up. They keep the hours, and their place is offered again |
+| `k` | Cancel this job, with show-up hours and a reason. Everyone who was sent is stood down |
+| `u` | Take back the open day's latest mark, no-show or cancellation |
 | `b` | This worker is back in the hall, which withdraws their advance marks, or is out again |
 | `j`, Enter | Add a job, or edit this one. With 0 workers it's called off |
 | `n`, `d` | Close the day and start the next, or change the open day's date. A date that's after the calendar's needs a `y` |
 | `[` `]` `t` | Look at an earlier day, a later one or the open one |
 | `c`, `h` | Correct this entry, or see how this worker's hours add up |
+| `g` | Correct the hours of this worker, and of everyone else who worked the job and has the same hours for it |
 | `p` | Save the day's sheet as sheet-DATE.txt in the folder, ready to print |
 | `1` `2` `3`, `q` | Show the board, the workers or the sheet, or quit |
 
-A closed day can't be reopened or given another date, and every later day has to be dated after it.
+A closed day can't be reopened or given another date, and every later day has to be dated after it. `o` and `k` only work on the open day, so once it's closed, all that can be done about a no-show or a cancelled ship is to correct the hours, with `c` or `g`.
 
 On the Workers screen, `l` puts the selected worker on leave or brings them back, and `r` retires or reinstates them.
 
@@ -44,19 +47,26 @@ The settings say which refusals count as hours (none, the first of the day or al
 
 ## What's proved
 **Who gets a job**
-- A job is only offered to, accepted by or refused by a worker who is qualified and available, while it has a place, and when no other such worker has fewer hours, or the same hours and a longer wait. Available means not on leave or retired, not out of the hall, and with no mark for that job other than a withdrawn one. The rules never turn down an answer from the worker who holds the offer.
+- A job is only offered to, accepted by or refused by a worker who is qualified and available, while it has a place and isn't cancelled, and when no other such worker has fewer hours, or the same hours and a longer wait. Available means not on leave or retired, not out of the hall, and with no mark for that job other than a withdrawn one. The rules never turn down an answer from the worker who holds the offer.
 - Coming back withdraws all of that worker's advance marks for the day, and no others. So no offer goes past a qualified member with fewer hours who is in the hall and hasn't had their turn at the job. The exception is a return that was saved before it withdrew anything: that advance mark stands.
-- A wait counts from the worker's last accepted job, or else from their joining, even after an undo or a correction. No two workers have the same wait, so a tie has one winner.
-- No job has more workers than places. Nobody answers a job twice, unless the earlier mark was withdrawn, or while they're out on another. Once a job has a mark, its hours and qualifications are fixed.
+- A wait counts from the last job that the worker accepted and wasn't stood down from, or else from their joining, even after an undo or a correction. No two workers have the same wait, so a tie has one winner.
+- No job has more workers than places, even after an undo. A no-show doesn't count as one. Nobody answers a job twice, unless the earlier mark was withdrawn, or while they're out on another. Once a job has a mark, its hours and qualifications are fixed.
 
 **Hours**
-- A worker's hours are their starting figure plus what each day's settings charge for their entries. Work is charged in full, nobody is charged more than the hours of their entries, and a mark that was entered ahead of its turn is never charged.
+- A worker's hours are their starting figure plus what each day's settings charge for their entries. Work, a no-show and show-up hours are charged in full, nobody is charged more than the hours of their entries, and a mark that was entered ahead of its turn is never charged.
 - Everyone is charged by the same settings for a day, which are those in force at its first mark.
 - A newcomer starts with the figure that the settings give, going by those who aren't on leave or retired, or one that was typed. None can be typed once anyone has an entry.
-- Correcting an entry or a starting figure moves that worker's hours by exactly the difference that it makes, and is kept with its reason and that amount. It changes nobody's wait and nothing about who worked.
+- Correcting an entry or a starting figure moves that worker's hours by exactly the difference that it makes, and is kept with its reason and that amount. It changes nobody's wait and nothing about who worked, or who was a no-show or stood down.
+- A gang's hours are one such correction for each worker who worked that job and has the same hours for it as the selected one, and for nobody else. If they're refused, nobody is corrected.
+
+**No-shows and cancelled jobs**
+- Anyone who was sent on the open day can be recorded as a no-show, and nobody else can. It changes nobody's hours or wait.
+- Any of the open day's jobs can be cancelled, once, with show-up hours up to its own. It then has no offer, and can't be marked or edited.
+- A cancellation stands down everyone who was sent, and changes no other entry. Each has the hours and the wait that they'd have without that acceptance, apart from the show-up hours.
+- Taking back a no-show or a cancellation makes each entry that it changed an acceptance again, with the hours that it had. It's refused if one has been corrected since. That this leaves nobody out on two jobs is checked on every such undo.
 
 **What a change leaves alone**
-- A mark, an undo, a return to the hall or a correction changes one worker's card, and an undo removes just the day's latest mark. Starting a day files everyone's entries as they stood, and moves nobody's hours or wait. No other change touches anyone's card.
+- A mark, a no-show, a return to the hall or a correction changes one worker's card, and a cancellation or a gang's hours changes just the gang's. An undo takes back just the day's latest mark, no-show or cancellation. Starting a day files everyone's entries as they stood, and moves nobody's hours or wait. No other change touches anyone's card.
 - Coming back, retiring and reinstating change nobody's hours, wait or leave, and nothing about who worked. Nothing else retires or reinstates anyone.
 - The open day's jobs and date are kept as they were entered, and no other change touches them.
 - No change alters who worked on a closed day, or that day's date, jobs or charges. A change that's refused alters nothing.
@@ -72,13 +82,13 @@ The settings say which refusals count as hours (none, the first of the day or al
 
 ## Where the proofs stop
 - They're about the hall and the changes made to it. That a key or a form makes the change that was meant, and that the screen draws what the board holds, is only tested.
-- They mostly say what may happen. Apart from an answer to an offer, that a fair change is accepted is only tested.
-- The sheet's proofs start from a day's opening hall and its changes, and end at the rows for those who were passed over. Finding those changes in the journal, going through each of them, undos included, the rows that give an answer, a charge or a tie, and laying out just the right rows under the right names are only tested.
-- They show that the writes and syncs are made. That the journal then reads back as the same hall is only tested, on a simulated disk with errors, kills and power cuts, and by killing the built program.
+- They mostly say what may happen. Apart from an answer to an offer, a no-show and a cancellation, that a fair change is accepted is only tested.
+- The sheet's proofs start from a day's opening hall and its changes, and end at the rows for those who were passed over. Finding those changes in the journal, going through each of them, undos included, the rows that give an answer, what followed it, a charge or a tie, and laying out just the right rows under the right names are only tested.
+- They show that the writes and syncs are made. That the journal then reads back as the same hall is only tested, on a simulated disk with errors, kills and power cuts, and by killing the built program. So is that a cancellation or a gang's hours, which is one line of the journal, survives a crash whole or not at all.
 - They don't rule out a panic. Every change is saved as it's made, and the program stops at one.
 
 ## What else is only tested
-- Generated days are compared with a plain model: everyone's hours, the order of the line, the offers, which changes are refused, and each row under each job on the sheet.
+- Generated days are compared with a plain model: everyone's hours, the order of the line, the offers, which changes are refused, who is in a gang, and each row under each job on the sheet.
 - That a closed day's sheet stays the same, with its own charges, when names, hours or settings change later. The rest of the sheet's wording, its lists of corrections and its standings, that each member's figures on it add up, and that it fits the page.
 - Who is on the board: that a retired worker has no row on it or on the sheet from the next day, and that everyone else does.
 - That records from before coming back withdrew anything open with the same hours, and print the same sheet.
@@ -88,4 +98,4 @@ The settings say which refusals count as hours (none, the first of the day or al
 
 When the records are opened, each saved change is checked against the rules again. The lines have no checksum, so damage that turns one allowed change into another isn't noticed, and nor is a file that has lost whole lines from its end.
 
-With 2,000 workers and five years of 250 marks a day, a mark takes a tenth or two of a second at most. Starting and showing a sheet each take two or three seconds, since they go through the whole journal.
+With 2,000 workers and five years of 250 marks a day, a mark takes a tenth or two of a second at most, and so does a cancellation or a gang's hours, even for all 2,000. Starting and showing a sheet each take two or three seconds, since they go through the whole journal.
