@@ -3,21 +3,24 @@
 ## Open questions
 The spec is a short brief. These are the answers that the program gives today, for the hall to confirm.
 
-- **Is a no-show away if they were marked back before the no-show was recorded?** No. Any return since they accepted counts, so they stay in the hall, or on the job that they've taken since. If they aren't there, `b` marks them out.
-- **Can someone who was just stood down be marked out with `b`?** No, as after a refusal, since no job is keeping them away. If they go home, they're marked absent or excused for another job.
+- **Does a raise stand if the open day's date was wrong, and `d` then makes the leave shorter than 14 days?** Yes. The length is judged once, as the leave ends, so a later date doesn't bring a raise either. A raise that shouldn't have been made can be offset by correcting the member's starting figure.
+- **Is a raise worked out again if the member's own earlier hours are corrected?** No. Its amount stays, and the correction moves their hours by exactly its own, so they can end up above or below the figure that they were raised to.
+- **Is a retired member raised if their leave is ended?** Yes, to that day's figure, and the sheet lists it even if they have no row. To use the figure of the day that they return, reinstate them and end the leave then.
 
 ## Rules that must always hold
 1. Nobody is offered a job ahead of an available, qualified worker with fewer charged hours. Ties go to whoever has waited longest. A member who is in the hall and hasn't had their turn at the job is available.
-2. My hours are my starting figure plus what the hall's settings charge for my entries, no more and no less. A no-show and show-up hours are charged whatever the settings.
+2. My hours are my starting figure plus what the hall's settings charge for my entries, plus any raises after a long leave, no more and no less. A no-show and show-up hours are charged whatever the settings.
 3. Correcting an old entry adjusts my hours exactly, and nobody else's. It never rewrites who actually worked.
 4. Nobody is sent to a job that's full or cancelled, that they aren't qualified for, or while they're out on another.
 5. If I was passed over, the sheet says why.
 6. What the board shows has been saved. A crash or a full disk loses none of it.
-7. Coming back, retiring and reinstating change nobody's hours or wait, and nothing about who worked.
+7. Coming back to the hall with `b`, retiring and reinstating change nobody's hours or wait, and nothing about who worked.
 8. Records that are already saved open with the same marks and hours, and their closed days print as before.
 9. If I'm stood down, I have the hours and the wait that I'd have without that acceptance, apart from show-up hours.
 10. Recording a no-show changes nobody's hours or wait, and no job ever has more workers than places, even after an undo.
 11. A cancellation or a gang's hours is saved for all of its workers or for none, even through a crash.
+12. Ending a leave never lowers my hours, and never raises them past the newcomer's figure.
+13. Ending a leave changes nobody's wait, and nobody else's hours.
 
 ## Other rules
 - Each job has one offer at a time. A worker who is first for several jobs holds them all, and the dispatcher marks them in any order.
@@ -30,6 +33,8 @@ The spec is a short brief. These are the answers that the program gives today, f
 - A withdrawn mark leaves its cell, so it can't be corrected, and correcting that cell corrects any later answer. It keeps its row on the sheet, which says that the worker came back, and its line in their history. Undo still takes it back if it's the day's latest mark.
 - A charge is the hours of the job that was offered. It stays if the job is then called off, unless it's corrected.
 - A no-show keeps the hours and the wait that they had, and their place is offered to the first in line. They're never offered that job again, and are away for the others, as a no-show, until they're marked back.
+- Someone who was marked back before their no-show was recorded stays in the hall, or on the job that they've taken since. If they aren't there, `b` marks them out.
+- `b` is refused for someone whose latest entry was stood down, as it is after a refusal. If they go home, they're marked absent or excused for another job.
 - Cancelling a job needs a reason, and show-up hours from 0 to the job's. Everyone who was sent is stood down, even if they're back, and is charged those in place of their entry's hours, corrected or not.
 - Those who were out on a cancelled job are back in the hall at once. Anyone who has since taken another job, or been marked absent or excused, stays as they are. Its refusals, absences, excuses and no-shows keep their charges, and answers to other jobs stand.
 - A cancelled job stays on the board, with no offers or unfilled places. It can't be marked, edited or cancelled again, but its entries can be corrected.
@@ -56,7 +61,11 @@ The spec is a short brief. These are the answers that the program gives today, f
 - For the rest of the day on which they're retired, a worker is treated as on leave, with "retired" as the reason, and their marks stand. From the next day they have no row on the board, under any job on the sheet, or in its standings.
 - The Workers screen still lists a retired worker, marked as retired. Their history can be read and their old entries corrected, and such a correction is listed on the sheets as usual.
 - Reinstating takes effect at once, with the hours, wait and leave that the worker has. If they began the day off the board, its standings say "reinstated", since the jobs that were answered before then have no row for them.
-- Hours never start again, as at the end of a quarter. Someone who comes back from leave keeps theirs, and so may stay first in line for a while.
+- When a leave of 14 days or more ends, a member with fewer hours than a newcomer would get just before then is raised to that figure, at once. Later changes to the settings or to others' hours don't alter the raise, and `u` doesn't take it back. Reinstating and `b` raise nobody.
+- A leave runs from the date of the board's day on which it began, as `d` last left it, to that of the day on which it ends. Each leave counts by itself, and editing, retiring or reinstating the member doesn't restart it.
+- A raise is in the message after `l`, in the member's history and in a list of its own on that day's sheet, as "back from leave". A leave that ends without one isn't listed.
+- A leave whose end was saved before there were raises gets none. One that was still running counts from the day that it began.
+- Hours never start again, as at the end of a quarter.
 - Hours have two decimal places, and a typed figure is from 0 to 1,000,000.
 - Only one window can have a hall's records open. A last journal line that's cut short or has zeros in it, as a crash can leave it, is dropped, and the board warns of that when it opens. Any other line that can't be read, or that breaks the rules, stops the program from starting.
 - The journal has no checksums, so a changed digit, or whole lines lost from its end, changes the hours with no warning.
