@@ -9,6 +9,9 @@ import ./refusal { Refusal }
 import ./rules { Charges }
 import ./terms { DayId, Figure, Hours, JobId, Since }
 
+// What was added to a worker's hours as a long leave ended, and the figure that it brought them to.
+pub data Raise { day: DayId, amount: Hours, figure: Hours }
+
 pub type Card {
   // The figure that the worker joined with.
   pub readonly start: Hours,
@@ -20,8 +23,10 @@ pub type Card {
   // The closed days on which they had an entry, oldest first.
   pub readonly past: List<Page> = [],
   pub readonly today: Page,
+  pub readonly raises: List<Raise> = [],
 }
-  claim @hours == @start + @past.sum(page => page.charged) + @today.charged
+  claim @hours
+    == @start + @past.sum(page => page.charged) + @today.charged + @raises.sum(each => each.amount)
 
   // The wait counts from the last job that they accepted and weren't stood down from, or else from
   // when they joined.
@@ -328,4 +333,11 @@ pub fn Card.correct_start(edit self, start: Hours) {
 
   @hours += start - @start
   @start = start
+}
+
+// Does nothing if the worker already has this figure or more.
+pub fn Card.raise_to(edit self, figure: Hours) {
+  if @hours >= figure { return }
+  @raises.push(Raise { day: @today.day, amount: figure - @hours, figure })
+  @hours = figure
 }

@@ -20,6 +20,9 @@ import ./setback { Cancellation, Setback }
 import ./terms { DayId, Figure, Hours, JobId, Label, Since, WorkerId }
 import ./worker { Profile, Worker }
 
+// Saved raises are worked out again from this, so another length would need a setting.
+const long_leave_days = 14
+
 pub data Day {
   date: Date,
   charges: Charges = Charges {},
@@ -107,7 +110,9 @@ pub type Change =
   | set_date(Date)
   | set_settings(Settings)
   | add_worker(profile: Profile, carried_over: Figure?)
+  // Only older journals end a leave with this, which raises nobody.
   | edit_worker(worker: WorkerId, profile: Profile)
+  | end_leave(WorkerId)
   | set_retired(worker: WorkerId, is_retired: Bool)
   | add_job(Job)
   | edit_job(id: JobId, job: Job)
@@ -444,6 +449,7 @@ pub fn Hall.apply(edit self, change: Change) {
     :set_settings(settings) => @settings = settings
     :add_worker(profile, carried_over) => @add_worker(profile, carried_over)
     :edit_worker(id, profile) => @edit_worker(id, profile)
+    :end_leave(id) => @end_leave(id)
     :set_retired(id, is_retired) => @set_retired(id, is_retired)
     :add_job(job) => @today.jobs.push(job)
     :edit_job(id, job) => @edit_job(id, job)
@@ -512,13 +518,30 @@ fn Hall.add_worker(edit self, profile: Profile, carried_over: Figure?) {
   if carried_over is not none and not @is_being_set_up() { fail Refusal.too_late_to_carry_over }
   start: Hours = carried_over else @newcomer_start()
   card = Card.new(start, @next_turn())
-  @workers.push(Worker { profile, card })
+  on_leave_since = if profile.is_on_leave { @today_id() } else { none }
+  @workers.push(Worker { profile, card, on_leave_since })
 }
 
 fn Hall.edit_worker(edit self, id: WorkerId, profile: Profile) {
   @check_worker(id)
   if @find_name(profile.name) is some(other) and other != id { fail Refusal.name_taken }
-  @workers[Int(id)].profile = profile
+  began = @worker(id).on_leave_since else @today_id()
+  edit worker = @workers[Int(id)]
+  worker.profile = profile
+  worker.on_leave_since = if profile.is_on_leave { began } else { none }
+}
+
+fn Hall.end_leave(edit self, id: WorkerId) {
+  @check_worker(id)
+  began = @worker(id).on_leave_since else fail Refusal.not_on_leave
+  days = @today.date.day_number() - @day(began).date.day_number()
+
+  // The worker is still on leave here, so their own hours aren't in the figure.
+  figure = @newcomer_start()
+  edit worker = @workers[Int(id)]
+  if days >= long_leave_days { worker.card.raise_to(figure) }
+  worker.profile.is_on_leave = false
+  worker.on_leave_since = none
 }
 
 fn Hall.set_retired(edit self, id: WorkerId, is_retired: Bool) {

@@ -1,7 +1,7 @@
 import ./rules { Newcomer }
 import ./samples {
-  all_hours, ann, bo, cancels, crane, cy, fix, fix_gang, hall_after, january, joins, lashing,
-  morning, two_jobs,
+  all_hours, ann, bo, cancels, crane, cy, fix, fix_gang, goes_on_leave, hall_after, january, joins,
+  lashing, morning, two_jobs,
 }
 
 test "the offer moves down the line as each worker answers" {
@@ -386,4 +386,70 @@ test "a gang's hours are one ordinary correction for each, even with two marks o
   expect hall.apply(fix_gang(each(ann, bo, cy), crane, 9)) fails Refusal.not_accepted
   hall.apply(fix_gang(bo, lashing, 9))
   expect hall == hall_after(day + [fix(ann, lashing, :accepted, 9), fix(bo, lashing, :accepted, 9)])
+}
+
+// Ann has been on leave since 6 January, with 10 hours. Bo has 12, and Cy 14.
+fn ann_away_until(day: Int) -> Hall {
+  hall_after(morning() + [goes_on_leave(ann, "Ann"), :start_day(january(day))])
+}
+
+test "a long leave ends with the newcomer's figure, if that's more, and with the same wait" {
+  (newcomer, hours): (Newcomer, Hours) = each(
+    (:average, 13),
+    (:lowest, 12),
+    (:highest, 14),
+    (:fixed(10.01), 10.01),
+    (:fixed(10), 10),
+    (:fixed(3), 10),
+  )
+  var hall = ann_away_until(each(20, 31))
+  hall.apply(:set_settings(Settings { newcomer }))
+  hall.apply(:end_leave(ann))
+  card = hall.worker(ann).card
+  expect all_hours(hall) == [hours, 12, 14] and card.raises.is_empty() == (hours == 10)
+  expect card.waiting_since == card.joined and hall.worker(ann).is_active()
+  expect hall.apply(:end_leave(each(ann, bo))) fails Refusal.not_on_leave
+}
+
+test "a leave is measured between its days' dates, as they stand when it ends" {
+  (began, ended, hours): (Int, Int, Hours) = each((6, 19, 10), (5, 19, 13), (7, 20, 10))
+  var hall = hall_after(morning() + [goes_on_leave(ann, "Ann"), :set_date(january(began))])
+  for change in [Change.start_day(january(25)), :set_date(january(ended)), :end_leave(ann)] {
+    hall.apply(change)
+  }
+
+  hall.apply(:set_date(january(each(8, 31))))
+  expect all_hours(hall) == [hours, 12, 14]
+}
+
+test "editing or retiring a member doesn't restart their leave, and reinstating doesn't end it" {
+  var hall = ann_away_until(20)
+  for change in [goes_on_leave(ann, "Ann B"), :set_retired(ann, true)] { hall.apply(change) }
+  if each(false, true) { hall.apply(:set_retired(ann, false)) }
+  expect all_hours(hall) == [10, 12, 14]
+  hall.apply(:end_leave(ann))
+  expect all_hours(hall) == [13, 12, 14]
+}
+
+test "with nobody else to go by, a long leave just ends" {
+  var hall = ann_away_until(20)
+  for change in [goes_on_leave(bo, "Bo"), :set_retired(cy, true), :end_leave(ann)] {
+    hall.apply(change)
+  }
+
+  expect all_hours(hall) == [10, 12, 14] and hall.worker(ann).card.raises.is_empty()
+}
+
+test "a correction after a raise moves the hours by just its own amount" {
+  var hall = ann_away_until(20)
+  for change in [Change.end_leave(ann), :correct_start(ann, 11, "misread")] { hall.apply(change) }
+  hall.apply(:correct_start(bo, 0, "misread"))
+  expect all_hours(hall) == [14, 0, 14]
+}
+
+test "a leave that older records end with an edit raises nobody, then or at the next leave" {
+  var hall = ann_away_until(20)
+  hall.apply(:edit_worker(ann, Profile { name: "Ann" }))
+  for change in [goes_on_leave(ann, "Ann"), :end_leave(ann)] { hall.apply(change) }
+  expect all_hours(hall) == [10, 12, 14]
 }

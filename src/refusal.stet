@@ -24,6 +24,7 @@ pub type Refusal =
   | would_overfill
   | job_cancelled
   | show_up_too_long(job_hours: Hours)
+  | not_on_leave
 
 pub fn Refusal.message(self) -> Text {
   match self {
@@ -50,5 +51,6 @@ pub fn Refusal.message(self) -> Text {
     :would_overfill => "Taking that back would give the job more workers than places."
     :job_cancelled => "This job has been cancelled."
     :show_up_too_long(hours) => "Show-up hours go from 0 to the job's {words.short(hours)}."
+    :not_on_leave => "This worker isn't on leave."
   }
 }

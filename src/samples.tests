@@ -22,6 +22,11 @@ pub fn joins(name: Label, hours: Figure? = none, skills: List<Label> = []) -> Ch
   :add_worker(Profile { name, skills }, hours)
 }
 
+// This takes away any qualifications, too.
+pub fn goes_on_leave(worker: WorkerId, name: Label) -> Change {
+  :edit_worker(worker, Profile { name, is_on_leave: true })
+}
+
 // Two places at 8 hours that anyone can take, and one at 6 for a crane driver.
 pub fn two_jobs() -> List<Change> {
   [

@@ -5,7 +5,13 @@ import ./terms { DayId, Label }
 // What the dispatcher may change about a worker at any time.
 pub data Profile { name: Label, skills: List<Label> = [], is_on_leave: Bool = false }
 
-pub data Worker { profile: Profile, card: Card, retired_on: DayId? = none }
+pub data Worker {
+  profile: Profile,
+  card: Card,
+  retired_on: DayId? = none,
+  // The day on which their leave began, while they're on one.
+  on_leave_since: DayId? = none,
+}
 
 pub fn Worker.is_retired(self) -> Bool { @retired_on is not none }
 
