@@ -1,6 +1,7 @@
 // A worker's card, which shows how their hours add up.
 import extra/term_ui as ui
 import ./app { App }
+import ./card { Raise }
 import ./hall { Hall }
 import ./page { Page }
 import ./sheet
@@ -21,9 +22,15 @@ pub fn show(edit app: App) {
 
 fn lines(hall: Hall, id: WorkerId) -> List<Text> {
   card = hall.worker(id).card
+
+  // A raise comes before its day's entries, since the worker was on leave until then.
+  var dated = card.raises.map(raise => (raise.day, raise_lines(hall, raise)))
+  for page in card.past { dated.push((page.day, page_lines(hall, page))) }
+  dated.push((card.today.day, page_lines(hall, card.today)))
+  dated.sort_by(each => each.0)
+
   var rows: List<Text> = [row("", "{card.start}", "starting figure")]
-  for page in card.past { rows.append(page_lines(hall, page)) }
-  rows.append(page_lines(hall, card.today))
+  for (_, part) in dated { rows.extend(part) }
 
   corrections = hall.adjustments.filter(each => each.worker == id)
   if not corrections.is_empty() { rows.push("\nCorrections, which the figures above include:") }
@@ -32,6 +39,10 @@ fn lines(hall: Hall, id: WorkerId) -> List<Text> {
   }
 
   rows
+}
+
+fn raise_lines(hall: Hall, raise: Raise) -> List<Text> {
+  [row("{hall.day(raise.day).date}", words.signed(raise.amount), "back from leave")]
 }
 
 fn page_lines(hall: Hall, page: Page) -> List<Text> {

@@ -46,14 +46,20 @@ pub fn hall_after(changes: [Change]) -> Hall {
   hall
 }
 
-// Corrects an entry of the first day.
-pub fn fix(worker: WorkerId, job: JobId, mark: Mark, hours: Figure) -> Change {
-  :correct(Correction { worker, day: DayId(0), job, mark, hours, reason: "ticket 7" })
+// Corrects an entry, of the first day unless another is given.
+pub fn fix(
+  worker: WorkerId,
+  job: JobId,
+  mark: Mark,
+  hours: Figure,
+  day: DayId = DayId(0),
+) -> Change {
+  :correct(Correction { worker, day, job, mark, hours, reason: "ticket 7" })
 }
 
-// Corrects the hours of this worker's gang on the first day.
-pub fn fix_gang(worker: WorkerId, job: JobId, hours: Figure) -> Change {
-  :correct_gang(GangHours { worker, day: DayId(0), job, hours, reason: "ticket 7" })
+// Corrects the hours of this worker's gang, on the first day unless another is given.
+pub fn fix_gang(worker: WorkerId, job: JobId, hours: Figure, day: DayId = DayId(0)) -> Change {
+  :correct_gang(GangHours { worker, day, job, hours, reason: "ticket 7" })
 }
 
 pub fn cancels(job: JobId, show_up: Figure) -> Change {

@@ -68,6 +68,7 @@ fn own_part(day: Dispatch) -> Writer {
   id = then.today_id()
   made = then.adjustments.filter(each => each.made_on == id)
   out.list("Corrections made on this day", made.map(each => correction_text(then, each)))
+  out.list("Hours that were evened up after a long leave", raise_texts(then))
   out.standings(day)
   out
 }
@@ -250,6 +251,16 @@ pub fn correction_text(hall: Hall, adjustment: Adjustment) -> Text {
 
   name = hall.worker(adjustment.worker).profile.name
   "{name}: {what}. Hours {signed(adjustment.amount)}. Reason: {adjustment.reason}"
+}
+
+// The open day's raises, including any for a retired worker who has no row.
+fn raise_texts(then: Hall) -> List<Text> {
+  then.workers.flat_map(worker => {
+    worker.card.raises.filter(raise => raise.day == then.today_id()).map(raise => {
+      amount = "Hours {signed(raise.amount)}, to the newcomer's figure of {raise.figure}"
+      "{worker.profile.name}: back from leave. {amount}."
+    })
+  })
 }
 
 // Everyone on the board is here, so that each member can find their own name.

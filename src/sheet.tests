@@ -2,8 +2,8 @@ import ./hall { Change }
 import ./line { Job }
 import ./rules { Mark, Settings }
 import ./samples {
-  ann, bo, cancels, crane, cy, fix, fix_gang, hall_after, january, joins, lashing, morning,
-  two_jobs,
+  ann, bo, cancels, crane, cy, fix, fix_gang, goes_on_leave, hall_after, january, joins, lashing,
+  morning, two_jobs,
 }
 import ./terms { Label }
 import ./worker { Profile }
@@ -237,6 +237,28 @@ test "a stood-down worker's row allows for corrections made before and after the
   expect text.contains("Ann       10.00    13.00  stood down Lashing")
 }
 
+test "a raise is listed on its own day's sheet alone, even for a retired worker" {
+  is_retired = each(false, true)
+  away = morning()
+    + [goes_on_leave(ann, "Ann")]
+    + if is_retired { [Change.set_retired(ann, true)] } else { [] }
+  opening = hall_after(away + [:start_day(january(20))])
+  next = hall_after(away + [:start_day(january(20)), :end_leave(ann), :start_day(january(21))])
+
+  text = lines(dispatch.of(opening, [:end_leave(ann)]), next).join("\n")
+  expect text.contains("""
+    Hours that were evened up after a long leave
+    ------------------------------------------------------------------------------
+    - Ann: back from leave. Hours +3, to the newcomer's figure of 13.00.
+
+    The board after
+    """)
+  expect text.contains("Ann       10.00    13.00") == not is_retired
+  for other in [hall_after(away), next] {
+    expect not lines(dispatch.of(other, []), next).any(row => row.contains("back from leave"))
+  }
+}
+
 type Two = Int where 0 <= it < 2
 
 type Step =
@@ -249,6 +271,7 @@ type Step =
   | correct(job: Two, Mark)
   | correct_gang(job: Two)
   | correct_start(worker: Two, start: u8)
+  | end_leave
 
 fn changes_for(step: Step, hall: Hall) -> List<Change> {
   match step {
@@ -258,11 +281,12 @@ fn changes_for(step: Step, hall: Hall) -> List<Change> {
     :no_show(worker, job) => [:no_show(WorkerId(worker), JobId(job))]
     :cancel(job, show_up) => [cancels(JobId(job), Hours(show_up))]
     :undo => [:take_back]
-    :correct(job, mark) => [fix(ann, JobId(job), mark, 7)]
-    :correct_gang(job) => [fix_gang(ann, JobId(job), 9)]
+    :correct(job, mark) => [fix(ann, JobId(job), mark, 7, hall.today_id())]
+    :correct_gang(job) => [fix_gang(ann, JobId(job), 9, hall.today_id())]
     :correct_start(worker, start) => [
       :correct_start(WorkerId(worker), Hours(Int(start)), "misread"),
     ]
+    :end_leave => [:end_leave(ann)]
   }
 }
 
@@ -286,7 +310,12 @@ fn amounts_in(row: [Text]) -> List<Hours> {
 }
 
 test "each member can add up the sheet, from the hours that they came with" (steps: List<Step>) {
-  opening = hall_after([joins("Ann", 10, ["crane"])] + two_jobs())
+  var opening = hall_after([joins("Ann", 10, ["crane"])] + two_jobs())
+  if each(false, true) {
+    opening.apply(:edit_worker(ann, Profile { name: "Ann", skills: ["crane"], is_on_leave: true }))
+    for change in [Change.start_day(january(20))] + two_jobs() { opening.apply(change) }
+  }
+
   var hall = copy opening, changes: List<Change> = [joins("Bo", 50)]
   var came_with: List<Hours> = [10, 50]
   hall.apply(changes[0])

@@ -3,9 +3,9 @@ import io
 import system { FakeDisk }
 import unicode
 import ./board { Cursor }
-import ./hall
+import ./hall { Change }
 import ./rules { Charges, Settings }
-import ./samples { bo, january, lashing, morning, sample_journal }
+import ./samples { ann, bo, goes_on_leave, january, lashing, morning, sample_journal, two_jobs }
 import ./terms { JobId, WorkerId }
 
 with Fs, Disk, FileInfo, FileControl = FakeDisk.new()
@@ -25,7 +25,7 @@ fn Desk.new() -> Desk {
   Desk { app: App.open("hall", january(6)), session: ui.Session.new((80, 24)) }
 }
 
-fn Desk.after(changes: [hall.Change]) -> Desk {
+fn Desk.after(changes: [Change]) -> Desk {
   var desk = Desk.new()
   for change in changes { expect desk.app.submit(change, "") }
   desk
@@ -477,6 +477,21 @@ test "a worker's history shows how their hours add up" {
   expect screen.contains("Ann: 16.00 hours") and screen.contains("10.00 starting figure")
   expect screen.contains("2027-01-06 +6 accepted Lashing") and screen.contains("Reason: rain")
   expect not desk.press(escape).contains("starting figure")
+}
+
+test "a raise is in the history, between the entries that came before it and after it" {
+  var desk = Desk.after(
+    morning()
+      + [Change.mark(ann, lashing, :refused), goes_on_leave(ann, "Ann"), :start_day(january(20))]
+      + [Change.set_settings(Settings { newcomer: :fixed(20) }), :end_leave(ann)]
+      + two_jobs()
+      + [Change.mark(ann, lashing, :excused)]
+      + if each(false, true) { [Change.start_day(january(21))] } else { [] }
+  )
+  screen = desk.press("2h")
+  rows = ["10.00 starting figure", "06 +8 refused", "2027-01-20 +2 back from leave", "+0 excused"]
+  expect screen.contains("Ann: 20.00 hours")
+  expect rows.map(row => screen.find_bytes(row) else panic("{row} is missing")).is_sorted()
 }
 
 test "workers are listed by name, and a new one is selected" {
