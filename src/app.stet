@@ -13,6 +13,7 @@ import ./setback { Setback }
 import ./sheet
 import ./terms { DayId, JobId, WorkerId }
 import ./words
+import ./worker { Profile }
 
 pub type App {
   pub readonly hall: Hall,
@@ -213,6 +214,28 @@ pub fn App.toggle_back(edit self, id: WorkerId) {
     _ = @submit(:set_back(id, false), "{worker.profile.name} is out of the hall.")
   } else {
     _ = @submit(:come_back(id), "{worker.profile.name} is back in the hall.")
+  }
+}
+
+pub fn App.toggle_leave(edit self, id: WorkerId) {
+  // A leave is never ended by an edit, which would skip the raise.
+  claim before App.submit(_, change, _) {
+    if change is :edit_worker(_, edited) { edited.is_on_leave }
+  }
+
+  profile = @hall.worker(id).profile
+  if not profile.is_on_leave {
+    away = Profile { ..profile, is_on_leave: true }
+    _ = @submit(:edit_worker(id, away), "{profile.name} is on leave.")
+    return
+  }
+
+  hours_before = @hall.worker(id).card.hours
+  back = "{profile.name} is back from leave"
+  if not @submit(:end_leave(id), "{back}.") { return }
+  hours = @hall.worker(id).card.hours
+  if hours != hours_before {
+    @notice = :done("{back}: {words.signed(hours - hours_before)} hours, now {hours}.")
   }
 }
 

@@ -5,7 +5,7 @@ import extra/tui { Style }
 import ./app { App }
 import ./form
 import ./terms { WorkerId }
-import ./worker { Profile, Worker }
+import ./worker { Worker }
 
 const max_name_width = 30
 const retired_tag = " (retired)"
@@ -62,12 +62,7 @@ fn worker_keys(edit app: App, id: WorkerId) {
     app.form = form.correct_start(id, profile.name, app.hall.worker(id).card.start)
   }
 
-  if ui.is_pressed(:char('l')) {
-    changed = Profile { ..profile, is_on_leave: not profile.is_on_leave }
-    state = if changed.is_on_leave { "on leave" } else { "back from leave" }
-    _ = app.submit(:edit_worker(id, changed), "{profile.name} is {state}.")
-  }
-
+  if ui.is_pressed(:char('l')) { app.toggle_leave(id) }
   if ui.is_pressed(:char('r')) {
     is_retired = not app.hall.worker(id).is_retired()
     state = if is_retired { "retired" } else { "reinstated" }

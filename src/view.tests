@@ -52,10 +52,20 @@ fn Desk.press(edit self, keys: Str) -> Text {
 
 // Types the keys with the cursor on this worker's cell for a job.
 fn Desk.press_on(edit self, name: Str, keys: Str, job: JobId = JobId(0)) -> Text {
+  @app.cursor = Cursor { worker: @id_of(name), job }
+  @press(keys)
+}
+
+// Types the keys on the Workers screen, with this worker selected.
+fn Desk.press_for(edit self, name: Str, keys: Str) -> Text {
+  @app.roster_worker = @id_of(name)
+  @press("2{keys}")
+}
+
+fn Desk.id_of(self, name: Str) -> WorkerId {
   at = @app.hall.workers.find_where(worker => worker.profile.name.starts_with(name))
     else panic("there's no such worker")
-  @app.cursor = Cursor { worker: WorkerId(at), job }
-  @press(keys)
+  WorkerId(at)
 }
 
 // The sheet as one line, with each run of spaces made into one.
@@ -709,4 +719,123 @@ test "g leaves out a no-show, and someone whose hours were corrected" {
   expect screen.contains("Fatou Sow 126.50") and screen.contains("Ann Okafor 130.00")
   expect screen.contains("Hana Mori 120.00") and screen.contains("Bo Lindqvist 120.00")
   expect desk.press_on("Hana", "g").contains("of 1 worker on")
+}
+
+// The sample hall, with these members on leave since 6 January. The calendar is well past that.
+fn Desk.with_leave(names: [Str]) -> Desk {
+  var desk = Desk.sample()
+  desk.calendar_date = Date.of(2027, 3, 1) else panic("that's a date")
+  for name in names { expect desk.press_for(name, "l").contains("is on leave.") }
+  desk
+}
+
+fn Desk.start_day(edit self, day: Int) {
+  expect @press("1n{clear}{january(day)}\r").contains("Saved.")
+}
+
+test "after 14 days of leave a member is raised, and the message, history and sheet say so" {
+  var desk = Desk.with_leave(["Eli"])
+  desk.start_day(20)
+  expect desk.press_for("Eli", "l")
+    .contains("Eli Brandt is back from leave: +18.64 hours, now 118.64.")
+  for _ in 0..2 {
+    expect desk.press("1").contains("Fatou Sow 116.50\nEli Brandt 118.64\nAnn Okafor 120.00")
+    expect desk.press_for("Eli", "h").contains("2027-01-20 +18.64 back from leave")
+    expect desk.sheet().contains("- Eli Brandt: back from leave. Hours +18.64,")
+    expect desk.sheet().contains("Eli Brandt 100.00 118.64")
+    desk = desk.restarted()
+  }
+}
+
+test "a leave of 13 days just ends, and doesn't add to the next" {
+  var desk = Desk.with_leave(["Eli"])
+  for day in [19, 20] {
+    desk.start_day(day)
+    screen = desk.press_for("Eli", "l")
+    expect screen.contains("Eli Brandt is back from leave.") and screen.contains("Brandt 100.00")
+    expect desk.press("l").contains("Eli Brandt is on leave.")
+    expect not desk.sheet().contains("back from leave")
+  }
+}
+
+test "a member who has more than a newcomer keeps it, and nothing is listed" {
+  var desk = Desk.with_leave(["Carmen"])
+  desk.start_day(20)
+  expect desk.app.hall.newcomer_start() == 114.36
+  screen = desk.press_for("Carmen", "l")
+  expect screen.contains("Díaz is back from leave.") and screen.contains("Carmen Díaz 130.00")
+  expect not desk.press("h").contains("back from leave")
+  expect not desk.sheet().contains("back from leave")
+}
+
+test "two members who are raised to the same figure are in the order of their waits" {
+  var desk = Desk.with_leave(["Eli", "Dev"])
+  desk.start_day(20)
+  for name in ["Dev", "Eli"] { expect desk.press_for(name, "l").contains("now 120.42.") }
+  expect desk.press("1").contains("Eli Brandt 120.42\nDev Patel 120.42")
+}
+
+test "an edit doesn't restart a leave, and later settings don't alter the raise" {
+  var desk = Desk.with_leave(["Eli"])
+  next_newcomer_rule = "s\r\r\r\r\r{right}\r\r"
+  _ = desk.press(next_newcomer_rule)
+  desk.start_day(13)
+  expect desk.press_for("Eli", "\r\rlasher\r").contains("Eli Brandt (on leave) 100.00 lasher")
+  desk.start_day(20)
+  expect desk.press_for("Eli", "l").contains("+8 hours, now 108.00.")
+  expect desk.press("1").contains("Eli Brandt 108.00\nDev Patel 108.00")
+  expect desk.press(next_newcomer_rule).contains("Eli Brandt 108.00\nDev Patel 108.00")
+  expect desk.app.hall.settings.newcomer is :highest
+}
+
+test "a raise in mid-morning reorders the offers, and u doesn't take it back" {
+  var desk = Desk.with_leave(["Eli"])
+  desk.start_day(20)
+  expect desk.press("jSweep\r\r4\r2\ra").contains("Dev Patel 112.00 accepted +4")
+  _ = desk.press_for("Eli", "l")
+  screen = desk.press("1")
+  expect screen.contains("Bo Lindqvist 112.00 > OFFER")
+  expect screen.contains("Hana Mori 116.00 #2\nFatou Sow 116.50 #3\nEli Brandt 119.21 #4")
+  expect desk.sheet().contains("Eli Brandt 100.00 Passed over: on leave.")
+
+  undone = desk.press("u")
+  expect undone.contains("Dev Patel 108.00 > OFFER") and undone.contains("Eli Brandt 119.21")
+  expect desk.press("u").contains("Nothing has been marked today.")
+}
+
+test "reinstating raises nobody" {
+  var desk = Desk.with_leave([])
+  _ = desk.press_for("Eli", "r")
+  desk.start_day(20)
+  screen = desk.press_for("Eli", "r")
+  expect screen.contains("Eli Brandt is reinstated.") and screen.contains("Eli Brandt 100.00")
+}
+
+test "a leave whose end can't be saved goes on, with no raise" {
+  var desk = Desk.with_leave(["Eli"])
+  desk.start_day(20)
+  Fs.free_bytes = 0
+  screen = desk.press_for("Eli", "l")
+  expect screen.contains("That wasn't recorded") and screen.contains("(on leave) 100.00")
+  Fs.free_bytes = 1 << 30
+  expect desk.press("l").contains("now 118.64.")
+}
+
+// The lines are as the program wrote them before there were raises.
+test "in older records, a leave that ended has no raise, and one that's running counts in full" {
+  added = [
+    `{"edit_worker":[4,{"name":"Eli Brandt","skills":[],"is_on_leave":true}]}`,
+    `{"edit_worker":[3,{"name":"Dev Patel","skills":["forklift"],"is_on_leave":true}]}`,
+    `{"start_day":"2027-01-20"}`,
+    `{"edit_worker":[4,{"name":"Eli Brandt","skills":[],"is_on_leave":false}]}`,
+    `{"add_job":{"title":"Sweep","skills":[],"hours":4.00,"places":1}}`,
+    `{"mark":[4,0,"accepted"]}`,
+  ]
+  io.make_folders("hall")
+  io.save("hall/journal.jsonl", concat([sample_journal, added.join("\n"), "\n"]))
+
+  var desk = Desk.new()
+  expect desk.press("").contains("Eli Brandt 104.00 accepted +4")
+  expect not desk.sheet().contains("back from leave")
+  expect desk.press_for("Dev", "l").contains("+10.07 hours, now 118.07.")
 }
