@@ -5,7 +5,7 @@ import ./correction { Correction, GangHours }
 import ./dispatch
 import ./hall { Change, Hall }
 import ./line { Job }
-import ./rules { Charges, Mark, RefusalRule, Settings }
+import ./rules { Charges, Mark, Newcomer, RefusalRule, Settings }
 import ./samples { cancels, january }
 import ./sheet
 import ./terms { DayId, Figure, Hours, JobId, Label, WorkerId }
@@ -20,6 +20,8 @@ type Member = Int where 0 <= it < member_count
 type JobNumber = Int where 0 <= it < 3
 type SmallHours = Int where 0 <= it <= 8
 type Places = Int where 1 <= it <= 3
+type Gap = Int where 1 <= it <= 15
+type BorderlineGap = Int where 13 <= it <= 14
 
 type Step =
   | answer(JobNumber, Mark)
@@ -32,13 +34,20 @@ type Step =
   | undo
   | come_back(Member)
   | set_back(Member, is_back: Bool)
+  // As in older records, where an edit also ended a leave.
   | toggle_leave(Member)
+  | edit_on_leave(Member)
+  | end_leave(Member)
+  | set_newcomer(Newcomer)
+  | set_date(after_last: Gap)
   | toggle_retired(Member)
   | correct(which: u8, Mark, SmallHours)
   | correct_gang(which: u8, SmallHours)
   | next_day(RefusalRule, frees_short_jobs: Bool, absences: Bool, excuses: Bool)
 
 data Skip { who: Int, hours: Hours, reason: Text }
+
+data Raise { day: Int, who: Int, amount: Hours }
 
 data Record {
   day: Int,
@@ -71,7 +80,12 @@ type Model {
   records: List<Record> = [],
   // The settings of each day so far.
   days: List<Charges> = [Charges {}],
-  on_leave: Set<Int> = Set(),
+  // How many days after the first one each day is dated.
+  dates: List<Int> = [0],
+  newcomer: Newcomer = :average,
+  // Who is on leave, and since which day.
+  on_leave: Map<Int, Int> = Map(),
+  raises: List<Raise> = [],
   retired: Set<Int> = Set(),
   // Those of them who have been since an earlier day.
   gone: Set<Int> = Set(),
@@ -109,7 +123,19 @@ fn Model.hours(self, who: Int) -> Hours {
     if record.mark is :accepted or is_charged_away(charges, record.mark) { sum += record.hours }
   }
 
-  sum
+  sum + @raises.filter(raise => raise.who == who).sum(raise => raise.amount)
+}
+
+fn Model.newcomer_figure(self) -> Hours {
+  counted = @order().filter(who => not @on_leave.has(who) and not @retired.has(who))
+  hours = counted.map(who => @hours(who))
+  match @newcomer {
+    :fixed(figure) => figure
+    _ if hours.is_empty() => 0
+    :lowest => hours[0]
+    :highest => hours[hours.size - 1]
+    :average => hours.sum().div(hours.size, :half_up)
+  }
 }
 
 fn is_charged_away(charges: Charges, mark: Mark) -> Bool {
@@ -371,6 +397,25 @@ fn Model.set_back(edit self, who: Int, is_back: Bool) -> (Change, Bool) {
   (change, true)
 }
 
+fn Model.end_leave(edit self, who: Int) -> (Change, Bool) {
+  change = Change.end_leave(WorkerId(who))
+  began = @on_leave.get(who) else return (change, false)
+  amount = @newcomer_figure() - @hours(who)
+  if @dates[@today()] - @dates[began] >= 14 and amount > 0 {
+    @raises.push(Raise { day: @today(), who, amount })
+  }
+
+  _ = @on_leave.swap_remove(who)
+  (change, true)
+}
+
+// The first day has none before it, and is dated from 1 January.
+fn Model.set_date(edit self, after_last: Gap) -> (Change, Bool) {
+  date = (@dates.get(@today() - 1) else 0) + after_last
+  @dates[@today()] = date
+  (:set_date(january(1).plus_days(date) else panic("that's a date")), true)
+}
+
 type Trial { model: Model = Model {}, hall: Hall, opening: Hall, changes: List<Change> = [] }
 
 fn Trial.new() -> Trial {
@@ -405,7 +450,8 @@ fn Trial.answer(edit self, job: Int, mark: Mark) {
 fn Trial.next_day(edit self, charges: Charges) {
   @check_sheet()
   @hall.apply(:start_day(@hall.today.date.plus_days(1) else panic("it's still 2027")))
-  @hall.apply(:set_settings(Settings { charges }))
+  @hall.apply(:set_settings(Settings { charges, newcomer: @model.newcomer }))
+  @model.dates.push(@model.dates[@model.today()] + 1)
   @model.days.push(charges)
   @model.gone = @model.retired
   (@model.places, @model.cancelled, @model.deeds) = (job_places, Map(), [])
@@ -433,9 +479,19 @@ fn Trial.run(edit self, step: Step) {
     :come_back(who) => @model.come_back(who)
     :set_back(who, is_back) => @model.set_back(who, is_back)
     :toggle_leave(who) => {
-      if not @model.on_leave.add(who) { _ = @model.on_leave.swap_remove(who) }
+      if @model.on_leave.swap_remove(who) is none { @model.on_leave[who] = @model.today() }
       (:edit_worker(WorkerId(who), profile(who, @model.on_leave.has(who))), true)
     }
+    :edit_on_leave(who) => {
+      if not @model.on_leave.has(who) { @model.on_leave[who] = @model.today() }
+      (:edit_worker(WorkerId(who), profile(who, true)), true)
+    }
+    :end_leave(who) => @model.end_leave(who)
+    :set_newcomer(newcomer) => {
+      @model.newcomer = newcomer
+      (:set_settings(Settings { charges: @model.days[@model.today()], newcomer }), true)
+    }
+    :set_date(after_last) => @model.set_date(after_last)
     :toggle_retired(who) => {
       if not @model.retired.add(who) { _ = @model.retired.swap_remove(who) }
       _ = @model.gone.swap_remove(who)
@@ -479,6 +535,14 @@ fn Trial.check_sheet(self) {
     lines[lines.find_where(text => text.starts_with("The board after")) else panic("no heading")..]
   names = standings.filter(text => text.starts_with("Member")).map(text => Text(text.cut(' ').0))
   expect names == @model.order().map(who => "Member{who}")
+
+  raised = @model.raises.filter(raise => raise.day == @model.today()).sorted_by(raise => raise.who)
+  listed = lines.filter(text => text.contains("back from leave"))
+  expect listed.size == raised.size
+  for at, raise in raised {
+    amount = raise.amount.text().without_trailing_zeros()
+    expect listed[at].starts_with("- Member{raise.who}: back from leave. Hours +{amount},")
+  }
 
   // And it has just the rows that the model has, with the same hours and reasons.
   for job in 0..3 {
@@ -547,4 +611,40 @@ test "a day that's full of setbacks agrees with the model" (mishaps: List<Mishap
 
   trial.next_day(Charges {})
   trial.check_board()
+}
+
+// Nor do they often get as far as a long leave that ends while others have worked.
+type Spell =
+  | leave(Member)
+  | end_leave(Member)
+  | end_every_leave
+  | work(JobNumber)
+  | days_pass(Gap)
+  | away_for(Member, BorderlineGap)
+  | other(Step)
+
+fn work_and_wait(gap: Gap) -> List<Step> {
+  [:accept(0), :next_day(:first, false, true, false), :set_date(gap)]
+}
+
+fn steps_in(spell: Spell) -> List<Step> {
+  match spell {
+    :leave(who) => [:edit_on_leave(who)]
+    :end_leave(who) => [:end_leave(who)]
+    :end_every_leave => List.filled_by(member_count, who => Step.end_leave(who))
+    :work(job) => [:accept(job)]
+    :days_pass(gap) => work_and_wait(gap)
+    :away_for(who, gap) => [Step.edit_on_leave(who)] + work_and_wait(gap) + [Step.end_leave(who)]
+    :other(step) => [step]
+  }
+}
+
+test "a season that's full of leaves agrees with the model" (spells: List<Spell>) {
+  var trial = Trial.new()
+  for step in spells.flat_map(spell => steps_in(spell)) {
+    trial.run(step)
+    trial.check_board()
+  }
+
+  trial.check_sheet()
 }
