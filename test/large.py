@@ -130,3 +130,24 @@ with open(f"records/sheet-{FIRST_DATE + datetime.timedelta(DAYS)}.txt") as sheet
     standings = [line.split() for line in sheet if line.endswith(" J0\n")]
 charges = sorted((row[3], float(row[2]) - float(row[1])) for row in standings)
 assert charges == [("no-show", 10)] + [("stood", 3)] * (WORKERS - 1), charges
+
+# One more member has been on leave since the first day. Their name is the first in the list.
+with open("records/journal.jsonl", "w") as journal:
+    changes = list(history())
+    changes.insert(1 + WORKERS, {"add_worker": [{"name": "Away", "is_on_leave": True}, 0]})
+    changes.append({"set_settings": {"newcomer": "lowest"}})
+    journal.writelines(json.dumps(change) + "\n" for change in changes)
+
+window = Window()
+try:
+    window.press("", "OFFER")
+    window.press("2\x1b[Al", hours + ".")
+    window.press("h", "starting")
+    window.press("\x1b", "Qualified")
+    window.press("1p", "ready")
+finally:
+    window.kill()
+
+with open(f"records/sheet-{FIRST_DATE + datetime.timedelta(DAYS)}.txt") as sheet:
+    text = " ".join(sheet.read().split())
+assert f"Away: back from leave. Hours +{rounds * 8}," in text and f"Away 0.00 {hours}" in text
