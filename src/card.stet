@@ -238,6 +238,7 @@ pub spec fn has_come_back(was: Card, now: Card) -> Bool {
 spec fn has_new_entry(was: Card, now: Card, at: Int, entry: Entry) -> Bool {
   now.start == was.start
     and now.joined == was.joined
+    and now.raises == was.raises
     and now.past == was.past
     and now.today.day == was.today.day
     and now.today.charges == was.today.charges
@@ -294,6 +295,21 @@ pub spec fn has_new_start(was: Card, now: Card, start: Hours) -> Bool {
     and now.today == was.today
 }
 
+// The worker now has this figure, the raise is kept with its day and its true amount, and that's
+// all that has changed.
+pub spec fn is_raised_to(was: Card, now: Card, figure: Hours) -> Bool {
+  now.hours == figure
+    and now.raises.last() is some(raise)
+    and now.raises == was.raises + [raise]
+    and raise.day == was.today.day
+    and raise.amount == figure - was.hours
+    and raise.figure == figure
+    and now.start == was.start
+    and now.waiting_since == was.waiting_since
+    and now.past == was.past
+    and now.today == was.today
+}
+
 // The entry says what the correction does, and the hours have moved by just the difference that
 // this makes to that day's charge. The starting figure and the other days are as they were.
 pub spec fn is_exactly_corrected(before: Card, after: Card, correction: Correction) -> Bool {
@@ -302,6 +318,7 @@ pub spec fn is_exactly_corrected(before: Card, after: Card, correction: Correcti
     and is_corrected_copy(now, was, correction.job, correction.mark, correction.hours)
     and after.hours == before.hours + now.charged - was.charged
     and after.start == before.start
+    and after.raises == before.raises
     and (before.today.day == correction.day or after.today == before.today)
     and after.past.size == before.past.size
     and every at, page in before.past { page.day == correction.day or after.past[at] == page }

@@ -7,8 +7,8 @@ import time { Date }
 import unicode
 import ./card {
   Card, has_come_back, has_new_start, has_one_more_entry, is_carried_forward, is_exactly_corrected,
-  is_no_show, is_sent_again, is_stood_down, is_marked_back, keeps_past_work, waits_began_by,
-  waits_differ,
+  is_no_show, is_raised_to, is_sent_again, is_stood_down, is_marked_back, keeps_past_work,
+  waits_began_by, waits_differ,
 }
 import ./correction { Adjustment, Correction, GangHours }
 import ./line { Job, awaits_turn, can_be_offered, has_priority }
@@ -95,6 +95,14 @@ pub type Hall {
       @closed_days.get(Int(page.day)) is some(day)
         and day.marked.has(WorkerId(at))
         and page.charges == day.charges
+    }
+  }
+
+  // Every leave, and nothing else, has a day on which it began.
+  claim every worker in @workers {
+    match worker.on_leave_since {
+      some(day) => worker.profile.is_on_leave and 0 <= Int(day) <= @closed_days.size
+      none => not worker.profile.is_on_leave
     }
   }
 
@@ -392,11 +400,54 @@ pub fn Hall.apply(edit self, change: Change) {
     }
   }
 
-  // A name, a qualification or a leave only changes when that worker is edited.
+  // Any leave can be ended. After a long one, a worker with less gets the newcomer's figure.
+  claim if change is :end_leave(id) {
+    succeeds == ((old @workers).get(Int(id)) is some(was) and was.profile.is_on_leave)
+  }
+
+  claim if succeeds and change is :end_leave(id) {
+    if has_had_long_leave(old self, id)
+        and (old self).worker(id).card.hours < (old self).newcomer_start() {
+      is_raised_to((old self).worker(id).card, @worker(id).card, (old self).newcomer_start())
+    } else {
+      @worker(id).card == (old self).worker(id).card
+    }
+  }
+
+  // Ending a leave lowers nobody's hours, raises only that worker's and never past the newcomer's
+  // figure, and changes nobody's wait.
+  claim if succeeds and change is :end_leave(id) {
+    every at, was in old @workers {
+      @workers[at].card.waiting_since == was.card.waiting_since
+        and (@workers[at].card.hours == was.card.hours
+          or (at == Int(id)
+            and was.card.hours < @workers[at].card.hours <= (old self).newcomer_start()))
+    }
+  }
+
+  // No other change makes a raise, alters one or takes one back.
+  claim if change is not :end_leave(_) {
+    every at, was in old @workers { @workers[at].card.raises == was.card.raises }
+  }
+
+  // A leave counts from the day on which it began, whatever happens while it lasts.
+  claim every at, worker in @workers {
+    if worker.profile.is_on_leave {
+      if (old @workers).get(at) is some(was) and was.profile.is_on_leave {
+        worker.on_leave_since == was.on_leave_since
+      } else {
+        worker.on_leave_since == @today_id()
+      }
+    }
+  }
+
+  // A name, a qualification or a leave only changes when that worker is edited or their leave ends.
   claim every at, was in old @workers {
     @workers[at].profile
       == if succeeds and change is :edit_worker(id, profile) and Int(id) == at {
         profile
+      } else if succeeds and change is :end_leave(id) and Int(id) == at {
+        Profile { ..was.profile, is_on_leave: false }
       } else {
         was.profile
       }
@@ -428,6 +479,7 @@ pub fn Hall.apply(edit self, change: Change) {
     unfold Hall.set_date
     unfold Hall.add_worker
     unfold Hall.edit_worker
+    unfold Hall.end_leave
     unfold Hall.set_retired
     unfold Hall.edit_job
     unfold Hall.mark
@@ -509,6 +561,8 @@ pub fn Hall.is_being_set_up(self) -> Bool {
 }
 
 pub fn Hall.newcomer_start(self) -> Hours {
+  claim is_newcomer_figure(self, result)
+
   others = @workers.filter_map(worker => if worker.is_active() { worker.card.hours } else { none })
   newcomer.start(@settings.newcomer, others)
 }

@@ -36,7 +36,7 @@ spec fn is_about(hall: Hall, change: Change, id: WorkerId) -> Bool {
   today = member.card.today
   match change {
     :mark(worker, _, _) | :set_back(worker, _) | :correct_start(worker, _, _) => worker == id
-    :come_back(worker) | :no_show(worker, _) => worker == id
+    :come_back(worker) | :no_show(worker, _) | :end_leave(worker) => worker == id
     :correct(correction) => correction.worker == id
     :correct_gang(fix) => is_in_gang(hall, id, fix.worker, fix.day, fix.job)
     :cancel_job(cancellation) => today.has_worked(cancellation.job)
@@ -85,13 +85,27 @@ spec fn is_record_of(kept: Adjustment, change: Change, was: Hall, now: Hall) -> 
     }
 }
 
-spec fn is_new_card(card: Card, carried_over: Figure?, hall: Hall) -> Bool {
+spec fn is_newcomer_figure(hall: Hall, figure: Hours) -> Bool {
   counted = hall.workers.filter(each => each.retired_on is none and not each.profile.is_on_leave)
-  others = counted.map(each => each.card.hours)
-  card.past.is_empty() and card.today.entries.is_empty() and match carried_over {
-    some(figure) => card.start == figure
-    none => newcomer.follows(hall.settings.newcomer, others, card.start)
-  }
+  newcomer.follows(hall.settings.newcomer, counted.map(each => each.card.hours), figure)
+}
+
+spec fn is_new_card(card: Card, carried_over: Figure?, hall: Hall) -> Bool {
+  card.past.is_empty()
+    and card.today.entries.is_empty()
+    and card.raises.is_empty()
+    and match carried_over {
+      some(figure) => card.start == figure
+      none => is_newcomer_figure(hall, card.start)
+    }
+}
+
+// The worker's leave began on a day that's dated 14 days or more before the open one.
+spec fn has_had_long_leave(hall: Hall, id: WorkerId) -> Bool {
+  worker = hall.workers.get(Int(id)) else return false
+  began = worker.on_leave_since else return false
+  day = hall.closed_days.get(Int(began)) else return false
+  day.date.day_number() + 14 <= hall.today.date.day_number()
 }
 
 spec fn keeps_answered_jobs(was: Hall, now: Hall) -> Bool {
@@ -136,7 +150,9 @@ spec fn has_noted(was: Day, now: [NotedSetback], setback: Setback) -> Bool {
 }
 
 spec fn differs_in_card(was: Worker, now: Worker) -> Bool {
-  now.profile == was.profile and now.retired_on == was.retired_on
+  now.profile == was.profile
+    and now.retired_on == was.retired_on
+    and now.on_leave_since == was.on_leave_since
 }
 
 // What a gang's hours come to for one of its members.
