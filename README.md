@@ -43,6 +43,8 @@ A closed day can't be reopened or given another date, and every later day has to
 
 On the Workers screen, `l` puts the selected worker on leave or brings them back, and `r` retires or reinstates them.
 
+When a leave of 14 days or more ends, a member who has fewer hours than a newcomer would get is raised to that figure, so that they don't have first pick for months. The leave runs from the date of the board's day on which it began to that of the day on which it ends, and the figure leaves out the member's own hours. The message, their history and that day's sheet give the amount, as "back from leave". The raise takes effect at once and is final: `u` doesn't take it back, and nor does putting them on leave again. Reinstating and `b` raise nobody.
+
 The settings say which refusals count as hours (none, the first of the day or all, and not those of short jobs), whether absences and excuses do, and whether a newcomer starts at the average, the lowest, the highest or a fixed figure. [NOTES.md](NOTES.md) has the finer rules.
 
 ## What's proved
@@ -53,7 +55,7 @@ The settings say which refusals count as hours (none, the first of the day or al
 - No job has more workers than places, even after an undo. A no-show doesn't count as one. Nobody answers a job twice, unless the earlier mark was withdrawn, or while they're out on another. Once a job has a mark, its hours and qualifications are fixed.
 
 **Hours**
-- A worker's hours are their starting figure plus what each day's settings charge for their entries. Work, a no-show and show-up hours are charged in full, nobody is charged more than the hours of their entries, and a mark that was entered ahead of its turn is never charged.
+- A worker's hours are their starting figure plus what each day's settings charge for their entries, plus their raises. Work, a no-show and show-up hours are charged in full, nobody is charged more than the hours of their entries, and a mark that was entered ahead of its turn is never charged.
 - Everyone is charged by the same settings for a day, which are those in force at its first mark.
 - A newcomer starts with the figure that the settings give, going by those who aren't on leave or retired, or one that was typed. None can be typed once anyone has an entry.
 - Correcting an entry or a starting figure moves that worker's hours by exactly the difference that it makes, and is kept with its reason and that amount. It changes nobody's wait and nothing about who worked, or who was a no-show or stood down.
@@ -65,9 +67,14 @@ The settings say which refusals count as hours (none, the first of the day or al
 - A cancellation stands down everyone who was sent, and changes no other entry. Each has the hours and the wait that they'd have without that acceptance, apart from the show-up hours.
 - Taking back a no-show or a cancellation makes each entry that it changed an acceptance again, with the hours that it had. It's refused if one has been corrected since. That this leaves nobody out on two jobs is checked on every such undo.
 
+**Back from leave**
+- Any leave can be ended. If it began on a day that's dated 14 days or more before the open one, and the member has less than a newcomer would get just then, they're raised to that figure, and the raise is kept with its day and its amount. Otherwise their card stays as it was. The exception is a leave whose end was saved before there were raises: that raises nobody.
+- Ending a leave never lowers the member's hours, and never raises them past the newcomer's figure. It changes nobody's wait, and nobody else's hours.
+- Nothing restarts a leave while it lasts. No other change makes a raise, alters one or takes one back.
+
 **What a change leaves alone**
-- A mark, a no-show, a return to the hall or a correction changes one worker's card, and a cancellation or a gang's hours changes just the gang's. An undo takes back just the day's latest mark, no-show or cancellation. Starting a day files everyone's entries as they stood, and moves nobody's hours or wait. No other change touches anyone's card.
-- Coming back, retiring and reinstating change nobody's hours, wait or leave, and nothing about who worked. Nothing else retires or reinstates anyone.
+- A mark, a no-show, a return to the hall, the end of a leave or a correction changes at most one worker's card, and a cancellation or a gang's hours changes just the gang's. An undo takes back just the day's latest mark, no-show or cancellation. Starting a day files everyone's entries as they stood, and moves nobody's hours or wait. No other change touches anyone's card.
+- Coming back to the hall, retiring and reinstating change nobody's hours, wait or leave, and nothing about who worked. Nothing else retires or reinstates anyone.
 - The open day's jobs and date are kept as they were entered, and no other change touches them.
 - No change alters who worked on a closed day, or that day's date, jobs or charges. A change that's refused alters nothing.
 
@@ -82,20 +89,21 @@ The settings say which refusals count as hours (none, the first of the day or al
 
 ## Where the proofs stop
 - They're about the hall and the changes made to it. That a key or a form makes the change that was meant, and that the screen draws what the board holds, is only tested.
-- They mostly say what may happen. Apart from an answer to an offer, a no-show and a cancellation, that a fair change is accepted is only tested.
+- They mostly say what may happen. Apart from an answer to an offer, a no-show, a cancellation and the end of a leave, that a fair change is accepted is only tested.
 - The sheet's proofs start from a day's opening hall and its changes, and end at the rows for those who were passed over. Finding those changes in the journal, going through each of them, undos included, the rows that give an answer, what followed it, a charge or a tie, and laying out just the right rows under the right names are only tested.
 - They show that the writes and syncs are made. That the journal then reads back as the same hall is only tested, on a simulated disk with errors, kills and power cuts, and by killing the built program. So is that a cancellation or a gang's hours, which is one line of the journal, survives a crash whole or not at all.
 - They don't rule out a panic. Every change is saved as it's made, and the program stops at one.
 
 ## What else is only tested
-- Generated days are compared with a plain model: everyone's hours, the order of the line, the offers, which changes are refused, who is in a gang, and each row under each job on the sheet.
+- Generated days are compared with a plain model: everyone's hours, the order of the line, the offers, which changes are refused, who is in a gang, each raise, and each row under each job on the sheet.
 - That a closed day's sheet stays the same, with its own charges, when names, hours or settings change later. The rest of the sheet's wording, its lists of corrections and its standings, that each member's figures on it add up, and that it fits the page.
+- That a raise is shown in the message, the history and the sheet.
 - Who is on the board: that a retired worker has no row on it or on the sheet from the next day, and that everyone else does.
-- That records from before coming back withdrew anything open with the same hours, and print the same sheet.
+- That records from before coming back withdrew anything open with the same hours, and print the same sheet. That those from before there were raises keep their hours, and that a leave which is still running in them counts in full.
 - That an average's half is rounded up, that names are unique and that dates go forward. What the question about a date says, and that the board warns of a new day or of being ahead of the calendar.
 - That the board goes back to what was saved when a change can't be, and that only one window can have the records open.
 - That a journal with unreadable lines is either refused and left alone, or opened with a warning.
 
 When the records are opened, each saved change is checked against the rules again. The lines have no checksum, so damage that turns one allowed change into another isn't noticed, and nor is a file that has lost whole lines from its end.
 
-With 2,000 workers and five years of 250 marks a day, a mark takes a tenth or two of a second at most, and so does a cancellation or a gang's hours, even for all 2,000. Starting and showing a sheet each take two or three seconds, since they go through the whole journal.
+With 2,000 workers and five years of 250 marks a day, a mark takes a tenth or two of a second at most, and so does ending a leave, or a cancellation or a gang's hours, even for all 2,000. Starting and showing a sheet each take two or three seconds, since they go through the whole journal.
