@@ -698,6 +698,8 @@ pub fn Hall.gang(self, id: WorkerId, day: DayId, job: JobId) -> List<WorkerId> {
 
   // Looking through every card would be slow, since most have no page for a given day.
   marked = Set.of(@day(day).marked).keys()
+
+  // Everyone who has an entry is among them. Without these steps, the proof needs a longer search.
   prove every at, worker in @workers {
     if worker.card.entry(day, job) is not none { @day(day).marked.has(WorkerId(at)) }
   }
