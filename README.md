@@ -49,54 +49,61 @@ The settings say which refusals count as hours (none, the first of the day or al
 
 ## What's proved
 **Who gets a job**
-- A job is only offered to, accepted by or refused by a worker who is qualified and available, while it has a place and isn't cancelled, and when no other such worker has fewer hours, or the same hours and a longer wait. Available means not on leave or retired, not out of the hall, and with no mark for that job other than a withdrawn one. The rules never turn down an answer from the worker who holds the offer.
-- Coming back withdraws all of that worker's advance marks for the day, and no others. So no offer goes past a qualified member with fewer hours who is in the hall and hasn't had their turn at the job. The exception is a return that was saved before it withdrew anything: that advance mark stands.
+- A job is offered to the qualified, available worker with the fewest hours, and a tie goes to the longest wait. Available means in the hall, not on leave or retired, and with no mark for that job other than a withdrawn one.
+- Only the worker who holds the offer can accept or refuse, and the rules never turn down their answer. A job that's full or cancelled has no offer.
+- An advance mark is an absence or an excuse that was entered before the job reached the worker. Coming back to the hall withdraws all of their advance marks for the day, and no other marks. So no offer goes past a qualified member with fewer hours who is in the hall and hasn't had their turn at the job.
 - A wait counts from the last job that the worker accepted and wasn't stood down from, or else from their joining, even after an undo or a correction. No two workers have the same wait, so a tie has one winner.
-- No job has more workers than places, even after an undo. A no-show doesn't count as one. Nobody answers a job twice, unless the earlier mark was withdrawn, or while they're out on another. Once a job has a mark, its hours and qualifications are fixed.
+- No job has more workers than places, even after an undo. A no-show doesn't count as one.
+- Nobody answers a job while they're out on another, and nobody answers one twice unless the earlier mark was withdrawn. Once a job has a mark, its hours and qualifications are fixed.
 
 **Hours**
-- A worker's hours are their starting figure plus what each day's settings charge for their entries, plus their raises. Work, a no-show and show-up hours are charged in full, nobody is charged more than the hours of their entries, and a mark that was entered ahead of its turn is never charged.
+- A worker's hours are their starting figure plus what each day's settings charge for their entries, plus their raises.
+- Work, a no-show and show-up hours are charged in full. An advance mark is never charged, and nobody is charged more than the hours of their entries.
 - Everyone is charged by the same settings for a day, which are those in force at its first mark.
-- A newcomer starts with the figure that the settings give, going by those who aren't on leave or retired, or one that was typed. None can be typed once anyone has an entry.
+- A newcomer starts with the figure that the settings give, going by those who aren't on leave or retired. A figure can be typed instead, but only while nobody has an entry.
 - Correcting an entry or a starting figure moves that worker's hours by exactly the difference that it makes, and is kept with its reason and that amount. It changes nobody's wait and nothing about who worked, or who was a no-show or stood down.
-- A gang's hours are one such correction for each worker who worked that job and has the same hours for it as the selected one, and for nobody else. If they're refused, nobody is corrected.
+- Correcting a gang's hours makes one such correction for each worker who worked that job and has the same hours for it as the selected one, and for nobody else. If it's refused, nobody is corrected.
 
 **No-shows and cancelled jobs**
-- Anyone who was sent on the open day can be recorded as a no-show, and nobody else can. It changes nobody's hours or wait.
+- Anyone whose cell says accepted on the open day can be recorded as a no-show, and nobody else can. It changes nobody's hours or wait.
 - Any of the open day's jobs can be cancelled, once, with show-up hours up to its own. It then has no offer, and can't be marked or edited.
-- A cancellation stands down everyone who was sent, and changes no other entry. Each has the hours and the wait that they'd have without that acceptance, apart from the show-up hours.
-- Taking back a no-show or a cancellation makes each entry that it changed an acceptance again, with the hours that it had. It's refused if one has been corrected since. That this leaves nobody out on two jobs is checked on every such undo.
+- A cancellation stands down everyone whose cell for that job says accepted, and changes no other entry, so a no-show stays one. Each has the hours and the wait that they'd have without that acceptance, apart from the show-up hours.
+- Taking back a no-show or a cancellation makes each entry that it changed an acceptance again, with the hours that it had. It's refused if one has been corrected since. That it leaves nobody out on two jobs isn't proved, but is checked every time.
 
 **Back from leave**
-- Any leave can be ended. If it began on a day that's dated 14 days or more before the open one, and the member has less than a newcomer would get just then, they're raised to that figure, and the raise is kept with its day and its amount. Otherwise their card stays as it was. The exception is a leave whose end was saved before there were raises: that raises nobody.
+- Any leave can be ended. After 14 days or more, by the board's dates, a member who has less than a newcomer would get just then is raised to that figure. The raise is kept with its day and its amount. Otherwise their hours stay as they were.
 - Ending a leave never lowers the member's hours, and never raises them past the newcomer's figure. It changes nobody's wait, and nobody else's hours.
 - Nothing restarts a leave while it lasts. No other change makes a raise, alters one or takes one back.
 
 **What a change leaves alone**
-- A mark, a no-show, a return to the hall, the end of a leave or a correction changes at most one worker's card, and a cancellation or a gang's hours changes just the gang's. An undo takes back just the day's latest mark, no-show or cancellation. Starting a day files everyone's entries as they stood, and moves nobody's hours or wait. No other change touches anyone's card.
+- A worker's hours, wait and entries are only changed by their own mark, no-show, return, raise or correction, by cancelling their job or correcting their gang's hours, or by an undo. An undo takes back just the day's latest mark, no-show or cancellation.
+- Starting a day keeps everyone's entries as they stood, and moves nobody's hours or wait.
 - Coming back to the hall, retiring and reinstating change nobody's hours, wait or leave, and nothing about who worked. Nothing else retires or reinstates anyone.
 - The open day's jobs and date are kept as they were entered, and no other change touches them.
-- No change alters who worked on a closed day, or that day's date, jobs or charges. A change that's refused alters nothing.
+- No change alters who worked on a closed day, its date, its jobs or the settings that it's charged by. A correction can still alter the hours that were charged.
+- A change that's refused alters nothing.
 
 **The sheet and the board**
-- When a job is answered in its turn, everyone on the board with a better right to it has a mark for it too, or is recorded as passed over for it. So is everyone on the board ahead of the next in line for a job that still has a place. Each such record gets a row under that job.
-- The reason in that row, down to its words, and the hours beside it were true of that worker at the time.
-- The board only shows an offer to the worker who holds it, and only leaves someone out for a reason that's true.
+- When a worker answers a job in their turn, everyone above them on the board has a mark for that job, or a "Passed over" row under it on the sheet. While the job has a place, so does everyone above the next in line.
+- The reason and the hours in that row were true of that worker when they were passed over.
+- A cell on the board only shows an offer to the worker who holds it, and any reason that it gives for leaving someone out is true. That every offer and reason is shown, and each place in line (#2, #3), are only tested.
 
 **Saving**
 - A change is only saved if the rules allow it, and only reported as made once its line has been written to the journal and synced. The journal is synced before it's first shown too.
-- Submitting a form doesn't save a date that's after the calendar's, and answering no to the question saves nothing. That only `y` is a yes is only tested.
+- A form doesn't save a date that's after the calendar's without asking first, and a no saves nothing. Which keys mean yes and no is only tested.
 
 ## Where the proofs stop
 - They're about the hall and the changes made to it. That a key or a form makes the change that was meant, and that the screen draws what the board holds, is only tested.
-- They mostly say what may happen. Apart from an answer to an offer, a no-show, a cancellation and the end of a leave, that a fair change is accepted is only tested.
-- The sheet's proofs start from a day's opening hall and its changes, and end at the rows for those who were passed over. Finding those changes in the journal, going through each of them, undos included, the rows that give an answer, what followed it, a charge or a tie, and laying out just the right rows under the right names are only tested.
+- They take names and qualifications as they were saved. That two ways of typing one count as the same, such as "Crane" and "crane", is only tested.
+- Records from older versions keep their old meaning. A return that was saved before coming back withdrew anything leaves its advance mark standing, and a leave that ended before there were raises gets none.
+- They show that an answer to an offer, a no-show, a cancellation and the end of a leave go through when they should. For other changes, such as a correction or an undo, that's only tested.
+- On the sheet, they cover just the "Passed over" rows, one answer at a time. Finding the day's changes in the journal, going through them all, undos included, and printing the right rows under the right names are only tested. So are the rows for answers, with their charges and ties.
 - They show that the writes and syncs are made. That the journal then reads back as the same hall is only tested, on a simulated disk with errors, kills and power cuts, and by killing the built program. So is that a cancellation or a gang's hours, which is one line of the journal, survives a crash whole or not at all.
-- They don't rule out a panic. Every change is saved as it's made, and the program stops at one.
+- They don't rule out the program stopping on an error of its own. Every change until then has been saved.
 
 ## What else is only tested
 - Generated days are compared with a plain model: everyone's hours, the order of the line, the offers, which changes are refused, who is in a gang, each raise, and each row under each job on the sheet.
-- That a closed day's sheet stays the same, with its own charges, when names, hours or settings change later. The rest of the sheet's wording, its lists of corrections and its standings, that each member's figures on it add up, and that it fits the page.
+- That a closed day's sheet stays the same when names, hours or settings change later, apart from its list of later corrections. The rest of the sheet's wording, its lists of corrections and its standings, that each member's figures on it add up, and that it fits the page.
 - That a raise is shown in the message, the history and the sheet.
 - Who is on the board: that a retired worker has no row on it or on the sheet from the next day, and that everyone else does.
 - That records from before coming back withdrew anything open with the same hours, and print the same sheet. That those from before there were raises keep their hours, and that a leave which is still running in them counts in full.
