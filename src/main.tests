@@ -2,6 +2,7 @@
 import sockets { FakeSignals }
 import system { FakeDisk, FakeEnv, FakeLog, FakeStdin, FakeStdout }
 import unix { FakeTerminal }
+import ./samples { sample_journal }
 
 with Env = FakeEnv.new(),
   Fs, Disk, FileInfo, FileControl = FakeDisk.new(),
@@ -60,4 +61,36 @@ test "damaged records are left alone" {
   Stdin.after(1s, "q")
   expect main() == 1 and Log.lines.any(line => line.contains("line 1 of journal.jsonl"))
   expect Fs.files["hall-records/journal.jsonl"] == "shopping list\n"
+}
+
+const journal_file = "hall-records/journal.jsonl"
+
+// Types each of these into the sample hall, a second apart, and returns the lines that were saved.
+fn saved_by(bursts: [Str]) -> List<Text> {
+  run_as_written()
+  Fs.files[journal_file] = copy sample_journal
+  for at, keys in bursts { Stdin.after(1s * (at + 1), keys) }
+  Signals.after(1m, :term)
+  _ = main()
+  Fs.files[journal_file][sample_journal.size..].utf8_lossy().lines().map(line => Text(line))
+}
+
+test "Alt-Backspace leaves a form open, so what's typed next isn't run as commands" {
+  eli_away = "2{"\x1b[B".repeat(4)}l1n\x152027-01-20\r2"
+  retyped = "{eli_away}wMaria Gonzales\x1b\x7fGonzalez"
+  if each(true, false) {
+    expect saved_by([retyped, "\x1b"]) is [leave, _] and leave.contains("Eli Brandt")
+  } else {
+    expect saved_by([retyped, "\r\r"]) is [_, _, added] and added.contains(`"Maria Gonzalez"`)
+  }
+}
+
+test "Alt-B doesn't mark a worker as back, in a correction or on the board" {
+  typed = "a{"\x1b[B".repeat(3)}c\r\x156\rleft early\x1bb"
+  accepted = `{"mark":[1,0,"accepted"]}`
+  if each(true, false) {
+    expect saved_by([typed, "\x1b", "\x1bb"]) == [accepted]
+  } else {
+    expect saved_by([typed, "\r"]) is [_, correction] and correction.contains(`"left early"`)
+  }
 }
