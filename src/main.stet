@@ -29,7 +29,7 @@ fn run_on_screen(edit app: App, local: Zone) -> ui.Ending {
   // Undoing an event that panicked would leave the board behind the journal. Every change is saved
   // as it's made, so it's safer to stop.
   (ending, received) = terminal.full_screen(time_to_stop, screen => with ScreenIo = screen.io() {
-    ui.run_without_undo(ui.Options { uses_alt: false }, (edit provider) => {
+    ui.run_without_undo(view.options, (edit provider) => {
       with ui.View = edit provider { view.show(edit app, date_now(local)) }
     })
   })

@@ -13,6 +13,9 @@ import ./roster_view
 import ./sheet_view
 import ./words
 
+// The tests read keys by these too, so that they get the same ones as the program.
+pub const options = ui.Options { uses_alt: false }
+
 pub fn show(edit app: App, calendar_date: Date) {
   // A notice lasts until the next key.
   ui.intercept_keys(_ => {

@@ -46,7 +46,7 @@ fn Desk.frame(edit self) -> tui.Frame {
 
 // Types the keys, and returns the screen with each run of spaces made into one.
 fn Desk.press(edit self, keys: Str) -> Text {
-  @session.send_keys(keys)
+  @session.send_keys(keys, options.uses_alt)
   @frame().text().lines().map(line => unicode.words(line).join(" ")).join("\n")
 }
 
@@ -838,4 +838,49 @@ test "in older records, a leave that ended has no raise, and one that's running 
   expect desk.press("").contains("Eli Brandt 104.00 accepted +4")
   expect not desk.sheet().contains("back from leave")
   expect desk.press_for("Dev", "l").contains("+10.07 hours, now 118.07.")
+}
+
+// Each key with Alt, as terminals send it. Esc is left out, since that's read as two of them.
+fn alt_keys() -> List<Text> {
+  typed = List.filled_by(128, code => Text("{Char(u8(code))}")).filter(key => key != escape)
+  named = [up, down, left, right, "\x1b[H", "\x1b[F", "\x1b[Z", "\x1b[3~", "\x1b[5~", "\x1b[6~"]
+  encoded = [
+    "1;3A", "1;3B", "1;3C", "1;3D", "1;3H", "1;3F", "3;3~", "5;3~", "6;3~", "13;3u", "27;3u",
+  ]
+  (typed + ["é"]).map(key => escape + key)
+    + named.map(key => "{escape}{key}")
+    + encoded.map(key => "{escape}[{key}")
+}
+
+test "outside a form, no Alt key does anything" {
+  set_time_limit(120s)
+  var desk = Desk.sample()
+  desk.session.resize((80, 16))
+  _ = desk.press(each("a", "[", "2{down}", "3{down}", "h", "n\r"))
+  (screen, selected) = (desk.press(""), ui.highlighted_text(desk.frame()))
+  saved = copy Fs.files
+  for key in alt_keys() {
+    expect desk.press(key) == screen and ui.highlighted_text(desk.frame()) == selected
+    expect Fs.files == saved and not desk.session.has_quit()
+  }
+}
+
+test "in a form, an Alt key does no more than edit the text" {
+  set_time_limit(120s)
+  var desk = Desk.sample()
+  _ = desk.press(each("wMaria Gonzales", "s\r", "n", "k\rno ship", "r[c", "2c\rmisread"))
+  (before, focus) = (copy desk.app.form else panic("no form is open"), desk.session.focused_name())
+  saved = copy Fs.files
+  for key in alt_keys() {
+    _ = desk.press(key)
+    expect desk.app.form is some(open)
+      and open.purpose == before.purpose
+      and open.problem.is_empty()
+      and open.fields.map(field => field.chosen) == before.fields.map(field => field.chosen)
+    expect desk.session.focused_name() == focus and desk.app.question is none
+    expect Fs.files == saved and not desk.session.has_quit()
+  }
+
+  _ = desk.press(escape)
+  expect desk.app.form is none
 }
