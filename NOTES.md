@@ -56,7 +56,7 @@ The spec is a short brief. These are the answers that the program gives today, f
 - Among workers who have never had a job, the one who was added first has waited longest.
 - Once a job has a mark, even a withdrawn one, its hours and qualifications are fixed, and it can't have fewer places than the workers who were sent.
 - Each day's date is after the last. A day only closes when the dispatcher starts the next, and the board warns when the calendar has moved on, or while the open day is ahead of it.
-- An otherwise allowed date that's after the calendar's is asked about first, with how many days ahead it is. For a new day, the question also gives any unfilled places, and says that closing is final. Only `y` goes ahead. Any other key returns to the form and saves nothing, except that Ctrl-C and Ctrl-Z still quit and suspend.
+- An otherwise allowed date that's after the calendar's is asked about first, with how many days ahead it is. For a new day, the question also gives any unfilled places, and says that closing is final. Only `y` goes ahead. Any other key returns to the form and saves nothing, except that an Alt key does nothing, and Ctrl-C and Ctrl-Z still quit and suspend.
 - Workers are put on leave or retired, and never removed. Two can't have the same name, even if one is retired, and case and extra or unseen spaces don't count in names or qualifications.
 - For the rest of the day on which they're retired, a worker is treated as on leave, with "retired" as the reason, and their marks stand. From the next day they have no row on the board, under any job on the sheet, or in its standings.
 - The Workers screen still lists a retired worker, marked as retired. Their history can be read and their old entries corrected, and such a correction is listed on the sheets as usual.

@@ -39,6 +39,8 @@ For your own hall, name a new folder, or name none to use hall-records. Press `s
 | `p` | Save the day's sheet as sheet-DATE.txt in the folder, ready to print |
 | `1` `2` `3`, `q` | Show the board, the workers or the sheet, or quit |
 
+Esc cancels a form. Alt-B and Alt-F move over a word in one, Alt-Backspace and Alt-D delete one, and Alt keys do nothing else. A terminal sends an Alt key as Esc and then that key, so Esc and a key that arrive within a twentieth of a second of each other are taken as one Alt key, and the Esc doesn't cancel. Two Escs are always two, so Alt-Esc does cancel.
+
 A closed day can't be reopened or given another date, and every later day has to be dated after it. `o` and `k` only work on the open day, so once it's closed, all that can be done about a no-show or a cancelled ship is to correct the hours, with `c` or `g`.
 
 On the Workers screen, `l` puts the selected worker on leave or brings them back, and `r` retires or reinstates them.
@@ -104,6 +106,7 @@ The settings say which refusals count as hours (none, the first of the day or al
 ## What else is only tested
 - Generated days are compared with a plain model: everyone's hours, the order of the line, the offers, which changes are refused, who is in a gang, each raise, and each row under each job on the sheet.
 - That a closed day's sheet stays the same when names, hours or settings change later, apart from its list of later corrections. The rest of the sheet's wording, its lists of corrections and its standings, that each member's figures on it add up, and that it fits the page.
+- That an Alt key never closes a form or runs a command.
 - That a raise is shown in the message, the history and the sheet.
 - Who is on the board: that a retired worker has no row on it or on the sheet from the next day, and that everyone else does.
 - That records from before coming back withdrew anything open with the same hours, and print the same sheet. That those from before there were raises keep their hours, and that a leave which is still running in them counts in full.

@@ -14,9 +14,11 @@ import ./sheet_view
 import ./words
 
 // The tests read keys by these too, so that they get the same ones as the program.
-pub const options = ui.Options { uses_alt: false }
+pub const options = ui.Options { uses_alt: true }
 
 pub fn show(edit app: App, calendar_date: Date) {
+  ui.intercept_keys(event => is_ignored(event, app))
+
   // A notice lasts until the next key.
   ui.intercept_keys(_ => {
     app.notice = :nothing
@@ -41,6 +43,14 @@ pub fn show(edit app: App, calendar_date: Date) {
   help_view.show(app)
   card_view.show(edit app)
   form_view.show(edit app, calendar_date)
+}
+
+// An Alt key may move over a word or delete one in a form, and does nothing else.
+fn is_ignored(event: tui.Event, app: App) -> Bool {
+  :key(key, mods) = event else return false
+  is_typing = app.form is not none and app.question is none
+  edits_word = mods is :alt and key is :backspace | :char('b' | 'd' | 'f')
+  mods.has_alt and not (is_typing and edits_word)
 }
 
 fn title_bar(edit app: App) {
