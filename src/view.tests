@@ -885,3 +885,74 @@ test "in a form, an Alt key does no more than edit the text" {
   _ = desk.press(escape)
   expect desk.app.form is none
 }
+
+// Corrects Bo's refusal of Pier 7 lashing to an excuse.
+fn Desk.excuse_bo(edit self) {
+  expect @press_on("Bo", "c{right}{right}\r\rdoctor\r").contains("-8 hours, now 112.00.")
+}
+
+test "a member whose refusal is excused is still in the hall, until b marks them out" {
+  var desk = Desk.sample()
+  _ = desk.press("r")
+  desk.excuse_bo()
+  expect desk.press("").contains("Bo Lindqvist 112.00 excused* unqualified unqualified #3")
+  expect desk.press_on("Bo", "").contains("excused, charged 0 hours (corrected).")
+  _ = desk.press_on("Eli", "ar", lines_job)
+
+  offered = "Bo Lindqvist 112.00 excused* unqualified unqualified > OFFER"
+  expect desk.press("").contains(offered)
+  desk = desk.restarted()
+  expect desk.press("").contains(offered)
+
+  out = desk.press_on("Bo", "b")
+  expect out.contains("Bo Lindqvist 112.00 excused* unqualified unqualified away")
+  expect out.contains("Hana Mori 116.00 > OFFER unqualified unqualified > OFFER")
+  expect desk.press("b").contains(offered)
+}
+
+test "a member who was away when their refusal was excused stays away, and their mark stands" {
+  var desk = Desk.sample()
+  desk.session.resize((100, 24))
+  _ = desk.press("jSweep\r\r4\r\rr")
+  _ = desk.press_on("Bo", "e", lines_job)
+  desk.excuse_bo()
+  expect desk.press("")
+    .contains("Bo Lindqvist 112.00 excused* unqualified unqualified excused away")
+}
+
+test "a refusal that's corrected to an absence takes the member out of the hall" {
+  var desk = Desk.sample()
+  _ = desk.press("r")
+  was_excused = each(false, true)
+  if was_excused { desk.excuse_bo() }
+  screen = desk.press_on("Bo", "c{if was_excused { left } else { right }}\r\rnot here\r")
+  expect screen.contains("Bo Lindqvist 120.00 absent* +8 unqualified unqualified away")
+}
+
+// The lines and the rows are from the program as it was when that took the member out of the hall.
+test "older records, in which a member was passed over after an excused refusal, print as they did" {
+  added = [
+    `{"mark":[1,0,"refused"]}`,
+    `{"correct":{"worker":1,"day":1,"job":0,"mark":"excused","hours":8.00,"reason":"doctor"}}`,
+    `{"mark":[4,3,"accepted"]}`,
+    `{"mark":[3,3,"refused"]}`,
+    `{"mark":[7,3,"accepted"]}`,
+    `{"start_day":"2027-01-07"}`,
+  ]
+  io.make_folders("hall")
+  io.save("hall/journal.jsonl", concat([sample_journal, added.join("\n"), "\n"]))
+
+  var desk = Desk.new()
+  expect desk.press("").contains("Bo Lindqvist 112.00\nFatou Sow 116.50\nHana Mori 118.00")
+  _ = desk.press("[")
+  expect desk.app.sheet().join("\n").contains("""
+    Lines (2 hours): 2 of 2 sent
+    ------------------------------------------------------------------------------
+    Worker          Hours  What happened
+    Eli Brandt     100.00  SENT, charged 2.
+    Dev Patel      108.00  Refused, charged 2.
+    Bo Lindqvist   112.00  Passed over: excused from the hall.
+    Hana Mori      116.00  SENT, charged 2.
+    Nobody further down the line was reached.
+    """)
+}
