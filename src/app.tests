@@ -1,5 +1,7 @@
 import sim
 import system { FakeDisk, FakeLog }
+import ./line { Job, Obstacle }
+import ./page { Entry }
 import ./rules { Charges, Settings }
 import ./samples { all_hours, ann, bo, cancels, fix, fix_gang, january, lashing, morning, two_jobs }
 import ./worker { Worker }
@@ -236,6 +238,35 @@ test "no offer goes past someone in the hall who hasn't had their turn" (steps: 
       waiting = app.hall.workers.filter(worker => is_waiting_in_hall(worker, app.hall, job))
       fewest = waiting.map(worker => worker.card.hours).min()
       expect app.hall.offer(job).map(id => app.hall.worker(id).card.hours) == fewest
+    }
+  }
+}
+
+// The hall once the dispatcher has used the form to correct this entry to an excuse.
+fn after_excusing(take hall: Hall, id: WorkerId, entry: Entry) -> Hall {
+  var filled = form.correct(id, "", hall.today_id(), entry)
+  filled.fields[0].chosen = filled.fields[0].choices.find("excused") else panic("that's a choice")
+  filled.fields[2].value = "doctor"
+  hall.apply(filled.change(hall))
+  hall
+}
+
+// What keeps each worker from a job that anyone could take.
+fn whereabouts(hall: Hall) -> List<Obstacle?> {
+  hall.workers.map(worker => line.obstacle(worker, JobId(2), Job { title: "Sweep", hours: 4 }))
+}
+
+test "excusing a refusal moves nobody, even once later marks are taken back" (steps: List<Step>) {
+  var app = opened_after(morning() + [:mark(ann, lashing, :refused)])
+  for step in steps { app.run(step) }
+  for at, worker in app.hall.workers {
+    for refusal in worker.card.today.entries.filter(entry => entry.mark is :refused) {
+      var refused = copy app.hall, excused = after_excusing(app.hall, WorkerId(at), refusal)
+      loop {
+        expect whereabouts(excused) == whereabouts(refused)
+        excused.apply(:take_back) catch _ { break }
+        refused.apply(:take_back)
+      }
     }
   }
 }
