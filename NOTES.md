@@ -21,6 +21,7 @@ The spec is a short brief. These are the answers that the program gives today, f
 11. A cancellation or a gang's hours is saved for all of its workers or for none, even through a crash.
 12. Ending a leave never lowers my hours, and never raises them past the newcomer's figure.
 13. Ending a leave changes nobody's wait, and nobody else's hours.
+14. Correcting my refusal to an excuse never takes me out of line for another job.
 
 ## Other rules
 - Each job has one offer at a time. A worker who is first for several jobs holds them all, and the dispatcher marks them in any order.
@@ -46,6 +47,8 @@ The spec is a short brief. These are the answers that the program gives today, f
 - Cancelling a job isn't a first mark, so it neither fixes the day's charges nor stops hours from being carried over.
 - A refusal can't be corrected into work, or work into a refusal. A no-show's or a stood-down entry's hours can be corrected, but no correction turns either into another mark, or another mark into one of them.
 - Correcting an entry charges that worker's whole day again, so excusing a first refusal makes the second one count.
+- Correcting a refusal to an excuse leaves the worker where they were: in the hall, away or working, even if later marks are then taken back. If they go home, `b` marks them out. If it becomes an absence, then or later, it takes them out of the hall as any absence does.
+- A refusal that an older version corrected to an excuse still counts as leaving the hall, until the worker is marked back.
 - A correction needs a reason. It's shown on the sheet of the day that it was made and of the day that it corrects. A mark that has been corrected can't be taken back.
 - On the sheet, Before is a worker's hours when the day was started or when they joined. The charges and amounts beside their name lead from there to After.
 - The row where a worker was sent says if they were a no-show or stood down, and what they were charged in the end. If the day's corrections changed that, it gives the figure before them too, so that nothing is counted twice. A job's heading doesn't count no-shows as sent, and a cancelled job's gives the reason.

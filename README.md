@@ -30,7 +30,7 @@ For your own hall, name a new folder, or name none to use hall-records. Press `s
 | `o` | This worker accepted and never turned up. They keep the hours, and their place is offered again |
 | `k` | Cancel this job, with show-up hours and a reason. Everyone who was sent is stood down |
 | `u` | Take back the open day's latest mark, no-show or cancellation |
-| `b` | This worker is back in the hall, which withdraws their advance marks, or is out again |
+| `b` | This worker is back in the hall, which withdraws their advance marks, or is out |
 | `j`, Enter | Add a job, or edit this one. With 0 workers it's called off |
 | `n`, `d` | Close the day and start the next, or change the open day's date. A date that's after the calendar's needs a `y` |
 | `[` `]` `t` | Look at an earlier day, a later one or the open one |
@@ -42,6 +42,8 @@ For your own hall, name a new folder, or name none to use hall-records. Press `s
 Esc cancels a form. Alt-B and Alt-F move over a word in one, Alt-Backspace and Alt-D delete one, and Alt keys do nothing else. A terminal sends an Alt key as Esc and then that key, so Esc and a key that arrive within a twentieth of a second of each other are taken as one Alt key, and the Esc doesn't cancel. Two Escs are always two, so Alt-Esc does cancel.
 
 A closed day can't be reopened or given another date, and every later day has to be dated after it. `o` and `k` only work on the open day, so once it's closed, all that can be done about a no-show or a cancelled ship is to correct the hours, with `c` or `g`.
+
+Correcting a refusal to an excuse leaves the worker where they were. If they then go home, `b` marks them out.
 
 On the Workers screen, `l` puts the selected worker on leave or brings them back, and `r` retires or reinstates them.
 
@@ -64,6 +66,7 @@ The settings say which refusals count as hours (none, the first of the day or al
 - Everyone is charged by the same settings for a day, which are those in force at its first mark.
 - A newcomer starts with the figure that the settings give, going by those who aren't on leave or retired. A figure can be typed instead, but only while nobody has an entry.
 - Correcting an entry or a starting figure moves that worker's hours by exactly the difference that it makes, and is kept with its reason and that amount. It changes nobody's wait and nothing about who worked, or who was a no-show or stood down.
+- Correcting a refusal to an excuse takes nobody out of line for any of the open day's jobs, and puts nobody in.
 - Correcting a gang's hours makes one such correction for each worker who worked that job and has the same hours for it as the selected one, and for nobody else. If it's refused, nobody is corrected.
 
 **No-shows and cancelled jobs**
@@ -97,7 +100,7 @@ The settings say which refusals count as hours (none, the first of the day or al
 ## Where the proofs stop
 - They're about the hall and the changes made to it. That a key or a form makes the change that was meant, and that the screen draws what the board holds, is only tested.
 - They take names and qualifications as they were saved. That two ways of typing one count as the same, such as "Crane" and "crane", is only tested.
-- Records from older versions keep their old meaning. A return that was saved before coming back withdrew anything leaves its advance mark standing, and a leave that ended before there were raises gets none.
+- Records from older versions keep their old meaning. A return that was saved before coming back withdrew anything leaves its advance mark standing, a leave that ended before there were raises gets none, and a refusal that an older version corrected to an excuse counts as leaving the hall.
 - They show that an answer to an offer, a no-show, a cancellation and the end of a leave go through when they should. For other changes, such as a correction or an undo, that's only tested.
 - On the sheet, they cover just the "Passed over" rows, one answer at a time. Finding the day's changes in the journal, going through them all, undos included, and printing the right rows under the right names are only tested. So are the rows for answers, with their charges and ties.
 - They show that the writes and syncs are made. That the journal then reads back as the same hall is only tested, on a simulated disk with errors, kills and power cuts, and by killing the built program. So is that a cancellation or a gang's hours, which is one line of the journal, survives a crash whole or not at all.

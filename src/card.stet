@@ -68,7 +68,8 @@ pub fn Card.set_back(edit self, is_back: Bool) {
   claim @hours == old @hours
 
   var entries = copy @today.entries
-  entries[entries.size - 1].is_back = is_back
+  edit latest = entries[entries.size - 1]
+  (latest.is_back, latest.has_stayed) = (is_back, false)
   proof same_marks_same_charge(@today.charges, @today.entries, entries)
   set_page(edit @today, edit @hours, Page.new(@today.day, @today.charges, entries))
 }
@@ -213,8 +214,11 @@ pub spec fn is_marked_back(was: Card, now: Card, is_back: Bool) -> Bool {
     and now.hours == was.hours
     and now.waiting_since == was.waiting_since
     and now.past == was.past
-    and now.today.entries
-      == was.today.entries.with_item_at(was.today.entries.size - 1, Entry { ..latest, is_back })
+    and now.today.entries == was.today.entries.with_item_at(was.today.entries.size - 1, Entry {
+      ..latest,
+      is_back,
+      has_stayed: false,
+    })
 }
 
 // The worker is back, just today's early marks are withdrawn, and that's all that has changed.
@@ -230,6 +234,7 @@ pub spec fn has_come_back(was: Card, now: Card) -> Bool {
         ..entry,
         is_withdrawn: entry.is_early,
         is_back: entry.is_back or at == count - 1,
+        has_stayed: entry.has_stayed and at != count - 1,
       }
     }
 }
@@ -315,7 +320,7 @@ pub spec fn is_raised_to(was: Card, now: Card, figure: Hours) -> Bool {
 pub spec fn is_exactly_corrected(before: Card, after: Card, correction: Correction) -> Bool {
   before.page(correction.day) is some(was)
     and after.page(correction.day) is some(now)
-    and is_corrected_copy(now, was, correction.job, correction.mark, correction.hours)
+    and is_corrected_copy(now, was, correction)
     and after.hours == before.hours + now.charged - was.charged
     and after.start == before.start
     and after.raises == before.raises
@@ -330,9 +335,9 @@ pub fn Card.correct(edit self, correction: Correction) {
   claim same_work(old @today, @today) and @waiting_since == old @waiting_since
   claim if succeeds { is_exactly_corrected(old self, self, correction) }
 
-  Correction { day, job, mark, hours, .. } = correction
+  day = correction.day
   if day == @today.day {
-    corrected = @today.corrected(job, mark, hours)
+    corrected = @today.corrected(correction)
 
     // A correction leaves the work as it was, so the wait is as it was too.
     proof same_work_same_wait(@today, corrected, @today.entries.size, @opening_wait)
@@ -340,7 +345,7 @@ pub fn Card.correct(edit self, correction: Correction) {
   }
 
   at = @past.find_last_where(each => each.day == day) else fail Refusal.no_such_entry
-  corrected = @past[at].corrected(job, mark, hours)
+  corrected = @past[at].corrected(correction)
   set_page(edit @past[at], edit @hours, corrected)
   proof same_days_same_wait(old @past, @past, @joined)
 }

@@ -11,6 +11,9 @@ pub data Correction {
   mark: Mark,
   hours: Figure,
   reason: Label,
+  // If this excuses a refusal, the worker stays where they are. In older journals they left the
+  // hall.
+  keeps_whereabouts: Bool = false,
 }
 
 // The hours that this worker should have for a job, and so should the rest of their gang.

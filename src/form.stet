@@ -198,6 +198,8 @@ fn yes_or_no(title: Str, is_yes: Bool) -> Field {
 
 // Fails with a Mistake that names the first field that's wrong.
 pub fn Form.change(self, hall: Hall) -> Change {
+  claim if succeeds and result is :correct(fix) { fix.keeps_whereabouts }
+
   match @purpose {
     :add_worker => {
       profile = @profile(hall, none, is_on_leave: false)
@@ -224,6 +226,7 @@ pub fn Form.change(self, hall: Hall) -> Change {
       mark: marks[@fields[0].chosen],
       hours: @fields[1].figure(),
       reason: @fields[2].label(),
+      keeps_whereabouts: true,
     })
     :correct_gang(worker, day, job) => :correct_gang(GangHours {
       worker,

@@ -129,7 +129,7 @@ pub type Change =
   | cancel_job(Cancellation)
   | take_back
   | come_back(WorkerId)
-  // Marks a worker out again. Only older journals have it with true, which withdraws no marks.
+  // Marks a worker out. Only older journals have it with true, which withdraws no marks.
   | set_back(worker: WorkerId, is_back: Bool)
   | correct(Correction)
   | correct_gang(GangHours)
@@ -314,6 +314,15 @@ pub fn Hall.apply(edit self, change: Change) {
   // A correction moves the worker's hours by just the difference that it makes.
   claim if succeeds and change is :correct(fix) {
     is_exactly_corrected((old self).worker(fix.worker).card, @worker(fix.worker).card, fix)
+  }
+
+  // Excusing a refusal takes nobody out of line for a job, and puts nobody in.
+  claim if change is :correct(fix) and fix.keeps_whereabouts and excuses_refusal(old self, fix) {
+    every at, was in old @workers {
+      every number, job in @today.jobs {
+        can_be_offered(@workers[at], JobId(number), job) == can_be_offered(was, JobId(number), job)
+      }
+    }
   }
 
   claim if succeeds and change is :correct_start(id, start, _) {
@@ -664,12 +673,12 @@ fn Hall.come_back(edit self, id: WorkerId) {
 fn Hall.set_back(edit self, id: WorkerId, is_back: Bool) {
   @check_worker(id)
   latest = @worker(id).card.today.entries.last() else fail Refusal.never_left
-  if not latest.leaves_hall() { fail Refusal.never_left }
+  if not latest.can_leave_hall() { fail Refusal.never_left }
   @workers[Int(id)].card.set_back(is_back)
 }
 
 fn Hall.correct(edit self, correction: Correction) {
-  Correction { worker, day, job, mark, hours, reason } = correction
+  Correction { worker, day, job, mark, hours, reason, .. } = correction
   @check_worker(worker)
   was = @worker(worker).card.entry(day, job) else fail Refusal.no_such_entry
   hours_before = @worker(worker).card.hours

@@ -62,6 +62,11 @@ spec fn is_in_gang(hall: Hall, id: WorkerId, selected: WorkerId, day: DayId, job
     and a.hours == b.hours
 }
 
+spec fn excuses_refusal(hall: Hall, fix: Correction) -> Bool {
+  worker = hall.workers.get(Int(fix.worker)) else return false
+  fix.mark is :excused and worker.card.entry(fix.day, fix.job) is some(was) and was.mark is :refused
+}
+
 spec fn is_record_of(kept: Adjustment, change: Change, was: Hall, now: Hall) -> Bool {
   before = was.workers.get(Int(kept.worker)) else return false
   after = now.workers.get(Int(kept.worker)) else return false

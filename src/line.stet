@@ -65,10 +65,10 @@ pub spec fn is_true_of(why: Obstacle, worker: Worker, id: JobId, job: Job) -> Bo
   }
 }
 
-// The worker's latest entry of the day, unless they've since come back or been stood down.
+// The worker's latest entry of the day, unless they stayed, came back or were stood down.
 spec fn left_by(worker: Worker) -> Entry? {
   latest = try worker.card.today.entries.last()
-  if latest.is_back or latest.sequel is :stood_down(_) { none } else { latest }
+  if latest.has_stayed or latest.is_back or latest.sequel is :stood_down(_) { none } else { latest }
 }
 
 pub fn obstacle(worker: Worker, id: JobId, job: Job) -> Obstacle? {
@@ -81,7 +81,7 @@ pub fn obstacle(worker: Worker, id: JobId, job: Job) -> Obstacle? {
   if worker.is_retired() { return :retired }
   if worker.profile.is_on_leave { return :on_leave }
   if not job.skills.all(skill => worker.profile.skills.has(skill)) { return :unqualified }
-  if today.entries.last() is some(latest) and not latest.is_back {
+  if today.entries.last() is some(latest) and not latest.has_stayed and not latest.is_back {
     match latest.mark {
       :accepted => match latest.sequel {
         :nothing => return :working(latest.job)

@@ -41,7 +41,8 @@ type Step =
   | set_newcomer(Newcomer)
   | set_date(after_last: Gap)
   | toggle_retired(Member)
-  | correct(which: u8, Mark, SmallHours)
+  | correct(which: u8, Mark, SmallHours, is_older: Bool)
+  | excuse_latest_refusal
   | correct_gang(which: u8, SmallHours)
   | next_day(RefusalRule, frees_short_jobs: Bool, absences: Bool, excuses: Bool)
 
@@ -63,6 +64,8 @@ data Record {
   hours_before: Hours,
   first_mark: Mark,
   is_back: Bool = false,
+  // It's an excused refusal, and they haven't gone home.
+  never_left: Bool = false,
   is_withdrawn: Bool = false,
   corrections: Int = 0,
   is_no_show: Bool = false,
@@ -177,6 +180,7 @@ fn Model.line(self, job: Int) -> List<Int> {
   @order().filter(who => {
     is_out = @latest_today(who) is some(at)
       and @records[at].mark is not :refused
+      and not @records[at].never_left
       and not @records[at].is_back
       and not @records[at].is_stood_down
     is_qualified = job != crane_job or drives_crane(who)
@@ -282,8 +286,15 @@ fn Model.mark(edit self, who: Int, job: Int, mark: Mark) -> (Change, Bool) {
   (:mark(WorkerId(who), JobId(job), mark), is_allowed)
 }
 
-// A correction is to a cell, and so to the latest mark in it.
-fn Model.correct(edit self, which: Int, mark: Mark, hours: Figure) -> (Change, Bool) {
+// A correction is to a cell, and so to the latest mark in it. In older records, excusing a refusal
+// took the member out of the hall.
+fn Model.correct(
+  edit self,
+  which: Int,
+  mark: Mark,
+  hours: Figure,
+  is_older: Bool,
+) -> (Change, Bool) {
   at = @in_cell(which)
   was = copy @records[at]
   is_allowed = not was.is_withdrawn
@@ -292,10 +303,23 @@ fn Model.correct(edit self, which: Int, mark: Mark, hours: Figure) -> (Change, B
     and (mark != was.mark or hours != was.hours)
   if is_allowed {
     @records[at] = Record { ..was, mark, hours, corrections: was.corrections + 1 }
+    if mark != was.mark {
+      @records[at].never_left = was.mark is :refused and mark is :excused and not is_older
+    }
   }
 
   (worker, day, job) = (WorkerId(was.who), DayId(was.day), JobId(was.job))
-  (:correct(Correction { worker, day, job, mark, hours, reason: "test" }), is_allowed)
+  fix = Correction {
+    worker,
+    day,
+    job,
+    mark,
+    hours,
+    reason: "test",
+    keeps_whereabouts: not is_older,
+  }
+
+  (:correct(fix), is_allowed)
 }
 
 // The record in the same cell as this one that stands, or else the last one there.
@@ -394,6 +418,7 @@ fn Model.set_back(edit self, who: Int, is_back: Bool) -> (Change, Bool) {
   at = @latest_today(who) else return (change, false)
   if @records[at].mark is :refused or @records[at].is_stood_down { return (change, false) }
   @records[at].is_back = is_back
+  @records[at].never_left = false
   (change, true)
 }
 
@@ -497,9 +522,13 @@ fn Trial.run(edit self, step: Step) {
       _ = @model.gone.swap_remove(who)
       (:set_retired(WorkerId(who), @model.retired.has(who)), true)
     }
-    :correct(which, mark, hours) => {
+    :correct(which, mark, hours, is_older) => {
       if @model.records.is_empty() { return }
-      @model.correct(Int(which) % @model.records.size, mark, Hours(hours))
+      @model.correct(Int(which) % @model.records.size, mark, Hours(hours), is_older)
+    }
+    :excuse_latest_refusal => {
+      at = @model.records.find_last_where(each => each.mark is :refused) else return
+      @model.correct(at, :excused, 4, is_older: false)
     }
     :correct_gang(which, hours) => {
       if @model.records.is_empty() { return }
@@ -595,7 +624,7 @@ fn steps_for(mishap: Mishap) -> List<Step> {
     :no_show(which) => [:no_show(which)]
     :cancel(job, show_up) => [:cancel(job, show_up)]
     :set_places(job, places) => [:set_places(job, places)]
-    :correct(which, hours) => [:correct(which, :accepted, hours)]
+    :correct(which, hours) => [:correct(which, :accepted, hours, false)]
     :correct_gang(which, hours) => [:correct_gang(which, hours)]
     :undo => [:undo]
     :undo_twice => [:undo, :undo]

@@ -1,4 +1,5 @@
 // One worker's entries for one day, and what they're charged for them.
+import ./correction { Correction }
 import ./refusal { Refusal }
 import ./rules { Charges, Mark }
 import ./setback { Sequel }
@@ -16,6 +17,8 @@ pub data Entry {
   is_withdrawn: Bool = false,
   // The worker has since come back to the hall.
   is_back: Bool = false,
+  // It was a refusal until it was excused, and the worker hasn't been marked out on it since.
+  has_stayed: Bool = false,
   is_corrected: Bool = false,
   sequel: Sequel = :nothing,
   // A correction came after the sequel, which can then no longer be taken back.
@@ -28,8 +31,10 @@ pub fn Entry.is_work(self) -> Bool { @mark is :accepted and @sequel is :nothing 
 // Being stood down gives a worker back their wait, but not turning up doesn't.
 pub fn Entry.restarts_wait(self) -> Bool { @mark is :accepted and @sequel is not :stood_down(_) }
 
-// Someone whose latest entry this is has to be marked back before they're offered another job.
-pub fn Entry.leaves_hall(self) -> Bool { @mark is not :refused and @sequel is not :stood_down(_) }
+// Someone whose latest entry this is can be marked as back in the hall, or as out of it.
+pub fn Entry.can_leave_hall(self) -> Bool {
+  @mark is not :refused and @sequel is not :stood_down(_)
+}
 
 pub type Page {
   pub readonly day: DayId,
@@ -49,6 +54,8 @@ pub spec fn is_fair(charges: Charges, entries: [Entry]) -> Bool {
         or (entry.mark is :absent | :excused and not is_always_charged(charges, entry)))
       // An answer that was given in its turn stands.
       and (entry.is_early or not entry.is_withdrawn)
+      // Only an excuse that was a refusal, and so came in its turn, keeps a worker in the hall.
+      and (not entry.has_stayed or (entry.mark is :excused and not entry.is_early))
       // Only an acceptance can go wrong.
       and (entry.sequel is :nothing or entry.mark is :accepted)
       // Nobody is asked about a job twice, or while they're out on another.
@@ -244,8 +251,9 @@ pub proof fn same_days_same_wait(a: [Page], b: [Page], otherwise: Since) {
   }
 }
 
-// `now` is `was` with a new mark and hours for this job, and the same settings and other entries.
-pub spec fn is_corrected_copy(now: Page, was: Page, job: JobId, mark: Mark, hours: Figure) -> Bool {
+// `now` is `was` with a new mark and hours for one job, and the same settings and other entries.
+pub spec fn is_corrected_copy(now: Page, was: Page, correction: Correction) -> Bool {
+  Correction { job, mark, hours, keeps_whereabouts, .. } = correction
   target = was.find(job) else return false
   now.charges == was.charges
     and now.entries.size == was.entries.size
@@ -255,6 +263,9 @@ pub spec fn is_corrected_copy(now: Page, was: Page, job: JobId, mark: Mark, hour
           ..was.entries[at],
           mark,
           hours,
+          has_stayed: mark is :excused
+            and (was.entries[at].has_stayed
+              or (keeps_whereabouts and was.entries[at].mark is :refused)),
           is_corrected: true,
           is_corrected_since_sequel: was.entries[at].sequel is not :nothing,
         }
@@ -265,19 +276,20 @@ pub spec fn is_corrected_copy(now: Page, was: Page, job: JobId, mark: Mark, hour
 }
 
 // The whole day is charged again, since excusing one refusal can make another the day's first.
-pub fn Page.corrected(self, job: JobId, mark: Mark, hours: Figure) -> Page {
+pub fn Page.corrected(self, correction: Correction) -> Page {
   claim if succeeds {
-    same_work(self, result) and is_corrected_copy(result, self, job, mark, hours)
+    same_work(self, result) and is_corrected_copy(result, self, correction)
   }
 
   // Whether it was worked or not, an entry that was made in its turn can have its hours changed.
-  claim if @find(job) is some(at)
-      and @entries[at].mark == mark
-      and @entries[at].hours != hours
+  claim if @find(correction.job) is some(at)
+      and @entries[at].mark == correction.mark
+      and @entries[at].hours != correction.hours
       and not @entries[at].is_early {
     succeeds
   }
 
+  Correction { job, mark, hours, keeps_whereabouts, .. } = correction
   at = @find(job) else fail Refusal.no_such_entry
   was = @entries[at]
   if (mark is :accepted) != (was.mark is :accepted) { fail Refusal.rewrites_work }
@@ -286,6 +298,15 @@ pub fn Page.corrected(self, job: JobId, mark: Mark, hours: Figure) -> Page {
 
   var entries = copy @entries
   is_corrected_since_sequel = was.sequel is not :nothing
-  entries[at] = Entry { ..was, mark, hours, is_corrected: true, is_corrected_since_sequel }
+  has_stayed = mark is :excused and (was.has_stayed or (keeps_whereabouts and was.mark is :refused))
+  entries[at] = Entry {
+    ..was,
+    mark,
+    hours,
+    has_stayed,
+    is_corrected: true,
+    is_corrected_since_sequel,
+  }
+
   Page.new(@day, @charges, entries)
 }

@@ -54,7 +54,15 @@ pub fn fix(
   hours: Figure,
   day: DayId = DayId(0),
 ) -> Change {
-  :correct(Correction { worker, day, job, mark, hours, reason: "ticket 7" })
+  :correct(Correction {
+    worker,
+    day,
+    job,
+    mark,
+    hours,
+    reason: "ticket 7",
+    keeps_whereabouts: true,
+  })
 }
 
 // Corrects the hours of this worker's gang, on the first day unless another is given.
