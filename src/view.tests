@@ -956,3 +956,23 @@ test "older records, in which a member was passed over after an excused refusal,
     Nobody further down the line was reached.
     """)
 }
+
+test "after two jobs are renamed, the sheet's reasons name each by the title in its heading" {
+  var desk = Desk.sample()
+  sweep = JobId(4)
+  _ = desk.press("jSweep\r\r4\r\r")
+  _ = desk.press_on("Eli", "a", lines_job)
+  _ = desk.press_on("Eli", "oa", lines_job)
+  expect desk.press_on("Bo", "a", sweep).contains("Bo Lindqvist is marked accepted for Sweep.")
+  _ = desk.press_on("Bo", "\r{clear}Berth 3\r\r\r\r", lines_job)
+  _ = desk.press_on("Bo", "\r{clear}Lines\r\r\r\r", sweep)
+  if each(false, true) { _ = desk.press("n\ry[") }
+  expect desk.app.sheet().join("\n").contains("""
+    Lines (4 hours): 1 of 1 sent
+    ------------------------------------------------------------------------------
+    Worker          Hours  What happened
+    Eli Brandt     102.00  Passed over: a no-show for Berth 3.
+    Dev Patel      110.00  Passed over: already sent to Berth 3.
+    Bo Lindqvist   112.00  SENT, charged 4.
+    """)
+}
