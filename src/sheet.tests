@@ -336,3 +336,37 @@ test "each member can add up the sheet, from the hours that they came with" (ste
     expect came_with[at] + rows.flat_map(row => amounts_in(row)).sum() == worker.card.hours
   }
 }
+
+// Ann has the fewest hours even after a job, so each later offer goes past her.
+fn hall_with_jobs(titles: [Label]) -> Hall {
+  workers = [joins("Ann", 0, ["crane"]), joins("Bo", 50, ["crane"]), joins("Cy", 60, ["crane"])]
+  hall_after(workers + titles.map(title => Change.add_job(Job { title, hours: 8, places: 2 })))
+}
+
+type Move = step(Step) | accept(job: Two) | rename(job: Two, title: Two)
+
+test "a sheet is as it would be if each job had had its last title all day" (moves: List<Move>) {
+  titles: List<Label> = ["Lines", "Sweep"]
+  var hall = hall_with_jobs(["Lashing", "Gantry"]), changes = List<Change>()
+  for move in moves {
+    attempts: List<Change> = match move {
+      :step(step) => changes_for(step, hall)
+      :accept(job) => changes_for(:answer(job, :accepted), hall)
+      :rename(job, title) => [
+        :edit_job(JobId(job), Job { ..hall.job(JobId(job)), title: titles[title] }),
+      ]
+    }
+
+    for change in attempts {
+      hall.apply(change) catch _ { continue }
+      changes.push(change)
+    }
+  }
+
+  renamed = dispatch.of(hall_with_jobs(["Lashing", "Gantry"]), changes)
+  never_renamed = dispatch.of(
+    hall_with_jobs(hall.today.jobs.map(job => job.title)),
+    changes.filter(change => change is not :edit_job(_, _)),
+  )
+  expect lines(renamed, hall) == lines(never_renamed, hall)
+}
