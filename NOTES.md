@@ -52,6 +52,7 @@ The spec is a short brief. These are the answers that the program gives today, f
 - A correction needs a reason. It's shown on the sheet of the day that it was made and of the day that it corrects. A mark that has been corrected can't be taken back.
 - On the sheet, Before is a worker's hours when the day was started or when they joined. The charges and amounts beside their name lead from there to After.
 - The row where a worker was sent says if they were a no-show or stood down, and what they were charged in the end. If the day's corrections changed that, it gives the figure before them too, so that nothing is counted twice. A job's heading doesn't count no-shows as sent, and a cancelled job's gives the reason.
+- A sheet calls each job by one title throughout, the one in its heading, even on a day that was closed by an older version.
 - The standings, a worker's history and the list of corrections say "no-show" or "stood down".
 - A correction doesn't change the figure that any newcomer was given. A starting figure has a correction of its own.
 - Hours from an old board can be typed in until the hall's first mark. After that the settings decide, going by the workers who aren't on leave or retired, or 0 if there are none. An average is rounded to a hundredth, with halves up.

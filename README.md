@@ -90,7 +90,7 @@ The settings say which refusals count as hours (none, the first of the day or al
 
 **The sheet and the board**
 - When a worker answers a job in their turn, everyone above them on the board has a mark for that job, or a "Passed over" row under it on the sheet. While the job has a place, so does everyone above the next in line.
-- The reason and the hours in that row were true of that worker when they were passed over.
+- The reason and the hours in that row were true of that worker when they were passed over. If the reason names a job, it gives the latest title that the job had that day.
 - A cell on the board only shows an offer to the worker who holds it, and any reason that it gives for leaving someone out is true. That every offer and reason is shown, and each place in line (#2, #3), are only tested.
 
 **Saving**
@@ -108,7 +108,7 @@ The settings say which refusals count as hours (none, the first of the day or al
 
 ## What else is only tested
 - Generated days are compared with a plain model: everyone's hours, the order of the line, the offers, which changes are refused, who is in a gang, each raise, and each row under each job on the sheet.
-- That a closed day's sheet stays the same when names, hours or settings change later, apart from its list of later corrections. The rest of the sheet's wording, its lists of corrections and its standings, that each member's figures on it add up, and that it fits the page.
+- That a closed day's sheet stays the same when names, hours or settings change later, apart from its list of later corrections. The rest of the sheet's wording, its lists of corrections and its standings, that a renamed job has one title throughout, that each member's figures on it add up, and that it fits the page.
 - That an Alt key never closes a form or runs a command.
 - That a raise is shown in the message, the history and the sheet.
 - Who is on the board: that a retired worker has no row on it or on the sheet from the next day, and that everyone else does.

@@ -7,6 +7,7 @@ import ./board { Board, Cursor }
 import ./form { Form }
 import ./grid_view
 import ./hall { Hall }
+import ./line
 import ./refusal { Refusal }
 import ./rules { Mark }
 import ./terms { JobId }
@@ -141,7 +142,7 @@ fn explain(hall: Hall, shown: Board, cursor: Cursor) -> Text {
     }
     :offered => "first in line, {since}"
     :in_line(place) => "number {place} in line, {since}"
-    :left_out(obstacle) => words.reason(obstacle, worker.profile, job, day)
+    :left_out(obstacle) => words.reason(obstacle, line.lacking(worker.profile, job), day)
     :not_reached => "not asked"
   }
 

@@ -4,12 +4,13 @@ import ./hall { Change, Hall, is_next }
 import ./line { Obstacle, can_be_offered, has_priority, is_true_of }
 import ./rules { Mark }
 import ./setback { Setback }
-import ./terms { DayId, Hours, JobId, WorkerId }
-import ./words
+import ./terms { DayId, Hours, JobId, Label, WorkerId }
 import ./worker { Worker }
 
-// A worker who was further up the line, with their hours and the reason as they were then.
-pub data Pass { worker: WorkerId, hours: Hours, obstacle: Obstacle, reason: Text }
+// A worker who was further up the line, with their hours, the reason and any of the job's skills
+// that they lacked, as they were then. It isn't put into words here, since a job can still be
+// renamed.
+pub data Pass { worker: WorkerId, hours: Hours, obstacle: Obstacle, lacking: List<Label> }
 
 pub data Answer {
   worker: WorkerId,
@@ -71,7 +72,7 @@ spec fn is_truthful(pass: Pass, hall: Hall, id: JobId) -> Bool {
   is_passed_over(hall, worker, id)
     and pass.hours == worker.card.hours
     and is_true_of(pass.obstacle, worker, id, job)
-    and words.says(pass.reason, pass.obstacle, worker.profile, job, hall.today)
+    and pass.lacking == job.skills.filter(skill => not worker.profile.skills.has(skill))
 }
 
 // The worker has answered this job, or else what keeps them from it is in `passed` or is listed
@@ -219,8 +220,8 @@ pub fn Dispatch.passed_over(self, id: JobId) -> List<Pass> {
     obstacle = line.obstacle(worker, id, job) else break
     if not @hall.is_on_board(worker) { continue }
     if obstacle is :answered(_) or @listed.has((id, each, obstacle)) { continue }
-    reason = words.reason(obstacle, worker.profile, job, @hall.today)
-    pass = Pass { worker: each, hours: worker.card.hours, obstacle, reason }
+    lacking = line.lacking(worker.profile, job)
+    pass = Pass { worker: each, hours: worker.card.hours, obstacle, lacking }
 
     // Without these steps, the proof needs the longer search.
     prove is_passed_over(@hall, worker, id)

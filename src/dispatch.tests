@@ -1,16 +1,17 @@
 import ./samples { ann, bo, crane, cy, hall_after, joins, lashing, morning, two_jobs }
+import ./words
 
-fn reasons(passed: [Pass]) -> List<(WorkerId, Text)> {
-  passed.map(pass => (pass.worker, pass.reason))
+fn Dispatch.reasons(self, passed: [Pass]) -> List<(WorkerId, Text)> {
+  passed.map(pass => (pass.worker, words.reason(pass.obstacle, pass.lacking, @hall.today)))
 }
 
 test "each answer has those who were passed over to reach it" {
   day = of(hall_after(morning()), [:mark(ann, lashing, :accepted), :mark(cy, crane, :refused)])
   expect day.answers[0].passed.is_empty() and day.answers[0].charge == 8
-  expect reasons(day.answers[1].passed) == [(bo, "not qualified (needs crane)")]
+  expect day.reasons(day.answers[1].passed) == [(bo, "not qualified (needs crane)")]
 
   // Nobody is left to ask.
-  expect reasons(day.passed_over(crane)) == [(ann, "already sent to Lashing")]
+  expect day.reasons(day.passed_over(crane)) == [(ann, "already sent to Lashing")]
 }
 
 test "a worker is listed once for a job, even after a mark is taken back" {

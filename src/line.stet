@@ -2,7 +2,7 @@
 import ./page { Entry }
 import ./rules { Mark }
 import ./terms { Figure, Hours, JobId, Label, WorkerId }
-import ./worker { Worker }
+import ./worker { Profile, Worker }
 
 // A job with no places has been called off. A worker needs all of its skills.
 pub data Job { title: Label, skills: List<Label> = [], hours: Figure, places: Size = 1 }
@@ -95,6 +95,11 @@ pub fn obstacle(worker: Worker, id: JobId, job: Job) -> Obstacle? {
   }
 
   none
+}
+
+// The job's skills that the worker doesn't have.
+pub fn lacking(profile: Profile, job: Job) -> List<Label> {
+  job.skills.filter(skill => not profile.skills.has(skill))
 }
 
 // The lower this is, the sooner the worker is asked. No two workers have the same turn.

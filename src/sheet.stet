@@ -3,7 +3,7 @@ import unicode
 import unicode/wrapping
 import ./correction { Adjustment }
 import ./dispatch { Answer, Dispatch, Pass, Undo }
-import ./hall { Hall }
+import ./hall { Day, Hall }
 import ./page { Entry }
 import ./rules { Charges, Newcomer }
 import ./terms { Hours, JobId, WorkerId }
@@ -22,7 +22,7 @@ type Writer {
   passed: Set<WorkerId> = Set(),
 }
 
-// A line of a job's table, before it's laid out.
+// A line of a job's table, before it's laid out. A pass's text is just its reason.
 data Row { worker: WorkerId, hours: Hours, text: Text, is_pass: Bool = false }
 
 // `current` is the hall as it is now, which may have corrected this day since.
@@ -120,7 +120,8 @@ fn Writer.job(edit self, day: Dispatch, id: JobId) {
   @heading("{job.title} ({short(job.hours)} hours{needs}): {progress}")
   @row("Worker", ["Hours"], "What happened")
   for row in job_rows(day, id) {
-    @row(then.worker(row.worker).profile.name, ["{row.hours}"], row.text)
+    text = if row.is_pass { "Passed over: {row.text}." } else { row.text }
+    @row(then.worker(row.worker).profile.name, ["{row.hours}"], text)
     if row.is_pass { @passed.add(row.worker) }
   }
 
@@ -134,16 +135,16 @@ fn Writer.job(edit self, day: Dispatch, id: JobId) {
 // What happened to each worker that the job came to or went past, in order.
 fn job_rows(day: Dispatch, id: JobId) -> List<Row> {
   claim every answer in day.answers {
-    if answer.job == id { tells_of(result, answer.passed) }
+    if answer.job == id { tells_of(result, answer.passed, day.hall.today) }
   }
 
-  claim not day.hall.has_place(id) or tells_of(result, day.passed_over(id))
+  claim not day.hall.has_place(id) or tells_of(result, day.passed_over(id), day.hall.today)
 
   then = day.hall
   var rows = List<Row>()
   for answer in day.answers {
     if answer.job != id { continue }
-    rows.append(answer.passed.map(pass => pass_row(pass)))
+    rows.append(answer.passed.map(pass => pass_row(pass, then.today)))
     rows.push(Row {
       worker: answer.worker,
       hours: answer.hours_before,
@@ -152,7 +153,7 @@ fn job_rows(day: Dispatch, id: JobId) -> List<Row> {
   }
 
   if not then.has_place(id) { return rows }
-  rows.append(day.passed_over(id).map(pass => pass_row(pass)))
+  rows.append(day.passed_over(id).map(pass => pass_row(pass, then.today)))
   if then.offer(id) is some(next) {
     hours = then.worker(next).card.hours
     rows.push(Row { worker: next, hours, text: "Next in line. No answer was entered." })
@@ -161,19 +162,22 @@ fn job_rows(day: Dispatch, id: JobId) -> List<Row> {
   rows
 }
 
-// Each of these workers has a row with their own hours and their own reason.
-spec fn tells_of(rows: [Row], passed: [Pass]) -> Bool {
+// Each of these workers has a row with their own hours and their own reason, which calls a job by
+// the title that it has on `day`.
+spec fn tells_of(rows: [Row], passed: [Pass], day: Day) -> Bool {
   every pass in passed {
     any row in rows {
       row.worker == pass.worker
         and row.hours == pass.hours
-        and row.text == "Passed over: {pass.reason}."
+        and row.is_pass
+        and words.says(row.text, pass.obstacle, pass.lacking, day)
     }
   }
 }
 
-fn pass_row(pass: Pass) -> Row {
-  Row { worker: pass.worker, hours: pass.hours, text: "Passed over: {pass.reason}.", is_pass: true }
+fn pass_row(pass: Pass, day: Day) -> Row {
+  text = words.reason(pass.obstacle, pass.lacking, day)
+  Row { worker: pass.worker, hours: pass.hours, text, is_pass: true }
 }
 
 fn answer_text(then: Hall, answer: Answer) -> Text {

@@ -1,12 +1,11 @@
 // Wording that the screens and the printed sheet share.
 import time { Date }
 import ./hall { Day, Hall }
-import ./line { Job, Obstacle }
+import ./line { Obstacle }
 import ./page { Entry }
 import ./rules { Mark }
 import ./setback { Cancellation, Sequel, Setback }
-import ./terms { Hours }
-import ./worker { Profile }
+import ./terms { Hours, Label }
 
 const weekdays = ["Monday", "Tuesday", "Wednesday", "Thursday", "Friday", "Saturday", "Sunday"]
 
@@ -47,7 +46,7 @@ pub fn setback(noted: Setback, hall: Hall) -> Text {
 
 // What a member reads for each obstacle. A job is named by its title, and a worker who isn't
 // qualified is told just what they lack.
-pub spec fn says(text: Str, obstacle: Obstacle, profile: Profile, job: Job, day: Day) -> Bool {
+pub spec fn says(text: Str, obstacle: Obstacle, lacking: [Label], day: Day) -> Bool {
   match obstacle {
     :answered(mark) => text == "already marked {mark.name}"
     :retired => text == "retired"
@@ -58,16 +57,13 @@ pub spec fn says(text: Str, obstacle: Obstacle, profile: Profile, job: Job, day:
       day.jobs.get(Int(other)) is some(sent) and text == "a no-show for {sent.title}"
     :absent => text == "absent from the hall"
     :excused => text == "excused from the hall"
-    :unqualified => {
-      lacking = job.skills.filter(skill => not profile.skills.has(skill))
-      text == "not qualified (needs {lacking.join(", ")})"
-    }
+    :unqualified => text == "not qualified (needs {lacking.join(", ")})"
   }
 }
 
-// Why this worker isn't offered this job.
-pub fn reason(obstacle: Obstacle, profile: Profile, job: Job, day: Day) -> Text {
-  claim says(result, obstacle, profile, job, day)
+// Why a worker isn't offered a job.
+pub fn reason(obstacle: Obstacle, lacking: [Label], day: Day) -> Text {
+  claim says(result, obstacle, lacking, day)
 
   match obstacle {
     :answered(mark) => "already marked {mark.name}"
@@ -77,9 +73,6 @@ pub fn reason(obstacle: Obstacle, profile: Profile, job: Job, day: Day) -> Text 
     :no_show(other) => "a no-show for {day.jobs[Int(other)].title}"
     :absent => "absent from the hall"
     :excused => "excused from the hall"
-    :unqualified => {
-      missing = job.skills.filter(skill => not profile.skills.has(skill))
-      "not qualified (needs {missing.join(", ")})"
-    }
+    :unqualified => "not qualified (needs {lacking.join(", ")})"
   }
 }
