@@ -976,3 +976,48 @@ test "after two jobs are renamed, the sheet's reasons name each by the title in 
     Bo Lindqvist   112.00  SENT, charged 4.
     """)
 }
+
+// Ann started at 0, and was raised to Bo's 8 hours since 5 December was typed as the 15th.
+fn Desk.with_mistaken_raise() -> Desk {
+  var desk = Desk.new()
+  _ = desk.press("d{clear}2026-12-01\rwAnn\r\r0\rwBo\r\r0\r")
+  _ = desk.press_for("Ann", "l1jPier 4\r\r8\r\ran{clear}2026-12-15\r")
+  expect desk.press_for("Ann", "l").contains("+8 hours, now 8.00.")
+  expect desk.press("1d{clear}2026-12-05\r").contains("Saved.")
+  desk
+}
+
+test "a mistaken raise is offset by a starting figure below 0, and both stay on the record" {
+  var desk = Desk.with_mistaken_raise()
+  expect desk.press_for("Ann", "c{clear}-8.01\rwrong date\r").contains("from -8 to 1,000,000")
+  _ = desk.press(escape)
+  expect desk.press("c{clear}-8\rwrong date\r").contains("Ann: -8 hours, now 0.00.")
+
+  correction = "Ann: starting figure, from 0 to -8. Hours -8."
+  for _ in 0..2 {
+    history = desk.press_for("Ann", "h")
+    expect history.contains("Ann: 0.00 hours") and history.contains("-8.00 starting figure")
+    expect history.contains("2026-12-05 +8 back from leave") and history.contains(correction)
+    sheet = desk.sheet()
+    expect sheet.contains("- Ann: back from leave. Hours +8,") and sheet.contains(correction)
+    expect sheet.contains("Ann 0.00 0.00")
+    desk = desk.restarted()
+  }
+
+  expect desk.press_for("Bo", "c{clear}-1\rwhy not\r").contains("from 0 to 1,000,000")
+  expect samples.all_hours(desk.app.hall) == [0, 8]
+}
+
+test "every other typed figure still starts at 0" {
+  var desk = Desk.sample()
+  keys = each(
+    "jSweep\r\r-1\r\r",
+    "k-1\rfog\r",
+    "s\r\r{clear}-1\r\r\r\r\r",
+    "s\r\r\r\r\r\r-1\r",
+    "[c\r{clear}-1\rrain\r",
+    "[g-1\rrain\r",
+  )
+  expect desk.press(keys).contains("hours go from 0")
+  expect Fs.files["hall/journal.jsonl"] == sample_journal
+}
