@@ -28,6 +28,9 @@ pub type Card {
   claim @hours
     == @start + @past.sum(page => page.charged) + @today.charged + @raises.sum(each => each.amount)
 
+  // Nobody's hours are below 0, and no correction to their entries could take them there.
+  claim @hours >= 0 and @start + @raises.sum(each => each.amount) >= 0
+
   // The wait counts from the last job that they accepted and weren't stood down from, or else from
   // when they joined.
   claim @waiting_since == last_job_in(@today.entries, last_job_on(@past, @joined))
