@@ -22,6 +22,7 @@ The spec is a short brief. These are the answers that the program gives today, f
 12. Ending a leave never lowers my hours, and never raises them past the newcomer's figure.
 13. Ending a leave changes nobody's wait, and nobody else's hours.
 14. Correcting my refusal to an excuse never takes me out of line for another job.
+15. Nobody's hours are ever below 0.
 
 ## Other rules
 - Each job has one offer at a time. A worker who is first for several jobs holds them all, and the dispatcher marks them in any order.
@@ -70,7 +71,7 @@ The spec is a short brief. These are the answers that the program gives today, f
 - A raise is in the message after `l`, in the member's history and in a list of its own on that day's sheet, as "back from leave". A leave that ends without one isn't listed.
 - A leave whose end was saved before there were raises gets none. One that was still running counts from the day that it began.
 - Hours never start again, as at the end of a quarter.
-- Hours have two decimal places, and a typed figure is from 0 to 1,000,000.
+- Hours have two decimal places, and a typed figure is from 0 to 1,000,000. Only a corrected starting figure can be lower, as far as minus the total of that member's raises, which stay in their history.
 - Only one window can have a hall's records open. A last journal line that's cut short or has zeros in it, as a crash can leave it, is dropped, and the board warns of that when it opens. Any other line that can't be read, or that breaks the rules, stops the program from starting.
 - The journal has no checksums, so a changed digit, or whole lines lost from its end, changes the hours with no warning.
 - A change that couldn't be saved is taken off the board. If the disk also fails to remove its line, no more changes are accepted until the program is started again, and then that change is back.

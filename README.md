@@ -47,7 +47,7 @@ Correcting a refusal to an excuse leaves the worker where they were. If they the
 
 On the Workers screen, `l` puts the selected worker on leave or brings them back, and `r` retires or reinstates them.
 
-When a leave of 14 days or more ends, a member who has fewer hours than a newcomer would get is raised to that figure, so that they don't have first pick for months. The leave runs from the date of the board's day on which it began to that of the day on which it ends, and the figure leaves out the member's own hours. The message, their history and that day's sheet give the amount, as "back from leave". The raise takes effect at once and is final: `u` doesn't take it back, and nor does putting them on leave again. Reinstating and `b` raise nobody.
+When a leave of 14 days or more ends, a member who has fewer hours than a newcomer would get is raised to that figure, so that they don't have first pick for months. The leave runs from the date of the board's day on which it began to that of the day on which it ends, and the figure leaves out the member's own hours. The message, their history and that day's sheet give the amount, as "back from leave". The raise takes effect at once and is final: `u` doesn't take it back, and nor does putting them on leave again. Reinstating and `b` raise nobody. To offset a raise that was a mistake, press `c` on the Workers screen and lower the member's starting figure, which can go as far as minus the total of their raises.
 
 The settings say which refusals count as hours (none, the first of the day or all, and not those of short jobs), whether absences and excuses do, and whether a newcomer starts at the average, the lowest, the highest or a fixed figure. [NOTES.md](NOTES.md) has the finer rules.
 
@@ -61,11 +61,12 @@ The settings say which refusals count as hours (none, the first of the day or al
 - Nobody answers a job while they're out on another, and nobody answers one twice unless the earlier mark was withdrawn. Once a job has a mark, its hours and qualifications are fixed.
 
 **Hours**
-- A worker's hours are their starting figure plus what each day's settings charge for their entries, plus their raises.
+- A worker's hours are their starting figure plus what each day's settings charge for their entries, plus their raises. They're never below 0.
 - Work, a no-show and show-up hours are charged in full. An advance mark is never charged, and nobody is charged more than the hours of their entries.
 - Everyone is charged by the same settings for a day, which are those in force at its first mark.
 - A newcomer starts with the figure that the settings give, going by those who aren't on leave or retired. A figure can be typed instead, but only while nobody has an entry.
 - Correcting an entry or a starting figure moves that worker's hours by exactly the difference that it makes, and is kept with its reason and that amount. It changes nobody's wait and nothing about who worked, or who was a no-show or stood down.
+- A starting figure can be corrected to any other from minus the total of that member's raises up to 1,000,000, and to nothing else.
 - Correcting a refusal to an excuse takes nobody out of line for any of the open day's jobs, and puts nobody in.
 - Correcting a gang's hours makes one such correction for each worker who worked that job and has the same hours for it as the selected one, and for nobody else. If it's refused, nobody is corrected.
 
@@ -101,7 +102,7 @@ The settings say which refusals count as hours (none, the first of the day or al
 - They're about the hall and the changes made to it. That a key or a form makes the change that was meant, and that the screen draws what the board holds, is only tested.
 - They take names and qualifications as they were saved. That two ways of typing one count as the same, such as "Crane" and "crane", is only tested.
 - Records from older versions keep their old meaning. A return that was saved before coming back withdrew anything leaves its advance mark standing, a leave that ended before there were raises gets none, and a refusal that an older version corrected to an excuse counts as leaving the hall.
-- They show that an answer to an offer, a no-show, a cancellation and the end of a leave go through when they should. For other changes, such as a correction or an undo, that's only tested.
+- They show that an answer to an offer, a no-show, a cancellation, the end of a leave and a new starting figure go through when they should. For other changes, such as an entry's correction or an undo, that's only tested.
 - On the sheet, they cover just the "Passed over" rows, one answer at a time. Finding the day's changes in the journal, going through them all, undos included, and printing the right rows under the right names are only tested. So are the rows for answers, with their charges and ties.
 - They show that the writes and syncs are made. That the journal then reads back as the same hall is only tested, on a simulated disk with errors, kills and power cuts, and by killing the built program. So is that a cancellation or a gang's hours, which is one line of the journal, survives a crash whole or not at all.
 - They don't rule out the program stopping on an error of its own. Every change until then has been saved.

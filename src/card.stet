@@ -7,7 +7,7 @@ import ./page {
 }
 import ./refusal { Refusal }
 import ./rules { Charges }
-import ./terms { DayId, Figure, Hours, JobId, Since }
+import ./terms { DayId, Figure, Hours, JobId, Since, max_figure }
 
 // What was added to a worker's hours as a long leave ended, and the figure that it brought them to.
 pub data Raise { day: DayId, amount: Hours, figure: Hours }
@@ -37,6 +37,8 @@ pub type Card {
   claim @opening_wait == last_job_on(@past, @joined)
 
 pub fn Card.new(start: Hours, now: Since) -> Card {
+  proved require start >= 0
+
   Card {
     start,
     hours: start,
@@ -353,9 +355,13 @@ pub fn Card.correct(edit self, correction: Correction) {
   proof same_days_same_wait(old @past, @past, @joined)
 }
 
+// The figure may go below 0 to offset the worker's raises, but no further.
 pub fn Card.correct_start(edit self, start: Hours) {
-  claim @start == start and @past == old @past and @today == old @today
+  claim if fails { self == old self } else { @start == start }
+  claim @past == old @past and @today == old @today
 
+  lowest = -@raises.sum(each => each.amount)
+  if not lowest <= start <= max_figure { fail Refusal.start_out_of_range(lowest) }
   @hours += start - @start
   @start = start
 }

@@ -235,7 +235,7 @@ pub fn Form.change(self, hall: Hall) -> Change {
       hours: @fields[0].figure(),
       reason: @fields[1].label(),
     })
-    :correct_start(id) => :correct_start(id, @fields[0].figure(), @fields[1].label())
+    :correct_start(id) => :correct_start(id, @fields[0].hours(), @fields[1].label())
   }
 }
 
@@ -306,12 +306,17 @@ fn Field.skills(self) -> List<Label> {
   skills
 }
 
-fn Field.figure(self) -> Figure { @optional_figure() else fail @mistake("this can't be blank") }
+fn Field.hours(self) -> Hours {
+  if @answer().is_empty() { fail @mistake("this can't be blank") }
+  Hours.read(@answer()) else fail @mistake("type hours such as 8 or 7.25")
+}
+
+fn Field.figure(self) -> Figure {
+  Figure.of(@hours()) else fail @mistake("hours go from 0 to 1,000,000")
+}
 
 fn Field.optional_figure(self) -> Figure? {
-  if @answer().is_empty() { return none }
-  hours = Hours.read(@answer()) else fail @mistake("type hours such as 8 or 7.25")
-  Figure.of(hours) else fail @mistake("hours go from 0 to 1,000,000")
+  if @answer().is_empty() { none } else { @figure() }
 }
 
 fn Field.optional_count(self) -> Size? {

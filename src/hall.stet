@@ -133,7 +133,7 @@ pub type Change =
   | set_back(worker: WorkerId, is_back: Bool)
   | correct(Correction)
   | correct_gang(GangHours)
-  | correct_start(worker: WorkerId, start: Figure, reason: Label)
+  | correct_start(worker: WorkerId, start: Hours, reason: Label)
 
 // The journal is a list of these, so a change must always mean what it meant when it was saved.
 pub Change is Json { is_saved = true }
@@ -323,6 +323,15 @@ pub fn Hall.apply(edit self, change: Change) {
         can_be_offered(@workers[at], JobId(number), job) == can_be_offered(was, JobId(number), job)
       }
     }
+  }
+
+  // A starting figure can be lowered until it offsets all of the worker's raises, and no further.
+  claim if change is :correct_start(id, start, _) {
+    succeeds
+      == ((old @workers).get(Int(id)) is some(was)
+        and start != was.card.start
+        and start + was.card.raises.sum(raise => raise.amount) >= 0
+        and start <= 1_000_000)
   }
 
   claim if succeeds and change is :correct_start(id, start, _) {
@@ -761,7 +770,7 @@ fn Hall.correct_gang(edit self, gang_hours: GangHours) {
   }
 }
 
-fn Hall.correct_start(edit self, worker: WorkerId, start: Figure, reason: Label) {
+fn Hall.correct_start(edit self, worker: WorkerId, start: Hours, reason: Label) {
   @check_worker(worker)
   was = @worker(worker).card.start
   if start == was { fail Refusal.no_difference }

@@ -447,6 +447,13 @@ test "a correction after a raise moves the hours by just its own amount" {
   expect all_hours(hall) == [14, 0, 14]
 }
 
+test "a starting figure that's out of range is refused with the lowest, however far out it is" {
+  var hall = ann_away_until(20)
+  hall.apply(:end_leave(ann))
+  start = each(Hours.units(Int.min_value()), -3.01, 1_000_000.01, Hours.units(Int.max_value()))
+  expect hall.apply(:correct_start(ann, start, "misread")) fails Refusal.start_out_of_range(-3)
+}
+
 test "a leave that older records end with an edit raises nobody, then or at the next leave" {
   var hall = ann_away_until(20)
   hall.apply(:edit_worker(ann, Profile { name: "Ann" }))

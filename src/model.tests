@@ -20,6 +20,7 @@ type Member = Int where 0 <= it < member_count
 type JobNumber = Int where 0 <= it < 3
 type SmallHours = Int where 0 <= it <= 8
 type Places = Int where 1 <= it <= 3
+type Start = Int where -9 <= it <= 2
 type Gap = Int where 1 <= it <= 15
 type BorderlineGap = Int where 13 <= it <= 14
 
@@ -44,6 +45,7 @@ type Step =
   | correct(which: u8, Mark, SmallHours, is_older: Bool)
   | excuse_latest_refusal
   | correct_gang(which: u8, SmallHours)
+  | correct_start(Member, Start)
   | next_day(RefusalRule, frees_short_jobs: Bool, absences: Bool, excuses: Bool)
 
 data Skip { who: Int, hours: Hours, reason: Text }
@@ -89,6 +91,7 @@ type Model {
   // Who is on leave, and since which day.
   on_leave: Map<Int, Int> = Map(),
   raises: List<Raise> = [],
+  starts: [Hours; member_count] = [0; member_count],
   retired: Set<Int> = Set(),
   // Those of them who have been since an earlier day.
   gone: Set<Int> = Set(),
@@ -126,7 +129,11 @@ fn Model.hours(self, who: Int) -> Hours {
     if record.mark is :accepted or is_charged_away(charges, record.mark) { sum += record.hours }
   }
 
-  sum + @raises.filter(raise => raise.who == who).sum(raise => raise.amount)
+  @starts[who] + sum + @raised(who)
+}
+
+fn Model.raised(self, who: Int) -> Hours {
+  @raises.filter(raise => raise.who == who).sum(raise => raise.amount)
 }
 
 fn Model.newcomer_figure(self) -> Hours {
@@ -343,6 +350,12 @@ fn Model.correct_gang(edit self, which: Int, hours: Figure) -> (Change, Bool) {
   (:correct_gang(GangHours { worker, day, job, hours, reason: "test" }), is_allowed)
 }
 
+fn Model.correct_start(edit self, who: Int, start: Hours) -> (Change, Bool) {
+  is_allowed = start != @starts[who] and start >= -@raised(who)
+  if is_allowed { @starts[who] = start }
+  (:correct_start(WorkerId(who), start, "test"), is_allowed)
+}
+
 fn Model.no_show(edit self, who: Int, job: Int) -> (Change, Bool) {
   change = Change.no_show(WorkerId(who), JobId(job))
   at = @records.find_where(each => {
@@ -530,6 +543,7 @@ fn Trial.run(edit self, step: Step) {
       at = @model.records.find_last_where(each => each.mark is :refused) else return
       @model.correct(at, :excused, 4, is_older: false)
     }
+    :correct_start(who, start) => @model.correct_start(who, Hours(start))
     :correct_gang(which, hours) => {
       if @model.records.is_empty() { return }
       @model.correct_gang(Int(which) % @model.records.size, Hours(hours))
@@ -650,6 +664,7 @@ type Spell =
   | work(JobNumber)
   | days_pass(Gap)
   | away_for(Member, BorderlineGap)
+  | correct_start(Member, Start)
   | other(Step)
 
 fn work_and_wait(gap: Gap) -> List<Step> {
@@ -664,6 +679,7 @@ fn steps_in(spell: Spell) -> List<Step> {
     :work(job) => [:accept(job)]
     :days_pass(gap) => work_and_wait(gap)
     :away_for(who, gap) => [Step.edit_on_leave(who)] + work_and_wait(gap) + [Step.end_leave(who)]
+    :correct_start(who, start) => [:correct_start(who, start)]
     :other(step) => [step]
   }
 }

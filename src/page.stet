@@ -44,6 +44,7 @@ pub type Page {
   pub readonly charged: Hours = 0,
 }
   claim @charged == owed(@charges, @entries)
+  claim @charged >= 0
   claim is_fair(@charges, @entries)
 
 // What's true of any worker's day, after whatever undos and corrections.

@@ -25,6 +25,7 @@ pub type Refusal =
   | job_cancelled
   | show_up_too_long(job_hours: Hours)
   | not_on_leave
+  | start_out_of_range(lowest: Hours)
 
 pub fn Refusal.message(self) -> Text {
   match self {
@@ -52,5 +53,7 @@ pub fn Refusal.message(self) -> Text {
     :job_cancelled => "This job has been cancelled."
     :show_up_too_long(hours) => "Show-up hours go from 0 to the job's {words.short(hours)}."
     :not_on_leave => "This worker isn't on leave."
+    :start_out_of_range(lowest) =>
+      "This worker's starting hours go from {words.short(lowest)} to 1,000,000."
   }
 }

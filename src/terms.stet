@@ -3,8 +3,11 @@
 // Hours are exact, to a hundredth.
 pub type Hours = Decimal(2)
 
-// A number of hours that someone has typed. The limit is only there so that totals can't overflow.
-pub type Figure = Hours where 0 <= it <= 1_000_000
+// This limit is only there so that totals can't overflow.
+pub const max_figure: Hours = 1_000_000
+
+// A number of hours that someone has typed, other than a corrected starting figure.
+pub type Figure = Hours where 0 <= it <= max_figure
 
 // A name, a qualification or a reason. It's one line that's safe to print.
 pub type Label = Text where is_label(it), "must be one line of text"
