@@ -39,6 +39,13 @@ fn Desk.sample() -> Desk {
   Desk.new()
 }
 
+// A hall whose journal has these lines, after those in `before`.
+fn Desk.from_lines(lines: [Str], before: [u8] = sample_journal) -> Desk {
+  io.make_folders("hall")
+  io.save("hall/journal.jsonl", concat([before, lines.join("\n"), "\n"]))
+  Desk.new()
+}
+
 fn Desk.frame(edit self) -> tui.Frame {
   @session.render((edit provider) => with ui.View = edit provider {
     show(edit @app, @calendar_date)
@@ -832,10 +839,8 @@ test "in older records, a leave that ended has no raise, and one that's running 
     `{"add_job":{"title":"Sweep","skills":[],"hours":4.00,"places":1}}`,
     `{"mark":[4,0,"accepted"]}`,
   ]
-  io.make_folders("hall")
-  io.save("hall/journal.jsonl", concat([sample_journal, added.join("\n"), "\n"]))
 
-  var desk = Desk.new()
+  var desk = Desk.from_lines(added)
   expect desk.press("").contains("Eli Brandt 104.00 accepted +4")
   expect not desk.sheet().contains("back from leave")
   expect desk.press_for("Dev", "l").contains("+10.07 hours, now 118.07.")
@@ -939,10 +944,8 @@ test "older records, in which a member was passed over after an excused refusal,
     `{"mark":[7,3,"accepted"]}`,
     `{"start_day":"2027-01-07"}`,
   ]
-  io.make_folders("hall")
-  io.save("hall/journal.jsonl", concat([sample_journal, added.join("\n"), "\n"]))
 
-  var desk = Desk.new()
+  var desk = Desk.from_lines(added)
   expect desk.press("").contains("Bo Lindqvist 112.00\nFatou Sow 116.50\nHana Mori 118.00")
   _ = desk.press("[")
   expect desk.app.sheet().join("\n").contains("""
@@ -1020,4 +1023,60 @@ test "every other typed figure still starts at 0" {
   )
   expect desk.press(keys).contains("hours go from 0")
   expect Fs.files["hall/journal.jsonl"] == sample_journal
+}
+
+test "case doesn't count in Turkish names and qualifications" {
+  var desk = Desk.new()
+  expect desk.press("2wIşık\rvinç, yıkama\r0\r").contains("Işık 0.00 vinç, yıkama")
+  expect desk.press("wIŞIK\r\r\r").contains("Another worker has that name")
+  _ = desk.press(escape)
+  expect desk.press("1jGantry\rVİNÇ, YIKAMA\r\r\r").contains("Işık 0.00 > OFFER")
+}
+
+// The lines are as the program wrote them when case counted in Turkish. It kept İ as i and a dot.
+fn Desk.older_turkish() -> Desk {
+  Desk.from_lines(
+    [
+      `{"start_day":"2027-01-06"}`,
+      `{"add_worker":[{"name":"Işık","skills":["vinç","yıkama"],"is_on_leave":false},0.00]}`,
+      `{"add_worker":[{"name":"IŞIK","skills":["vi\u0307nç"],"is_on_leave":false},50.00]}`,
+      `{"add_job":{"title":"Gantry","skills":["vi\u0307nç"],"hours":8.00,"places":1}}`,
+      `{"mark":[1,0,"accepted"]}`,
+    ],
+    before: [],
+  )
+}
+
+test "older records, in which a Turkish member was passed over, open and print as they did" {
+  var desk = Desk.older_turkish()
+  expect samples.all_hours(desk.app.hall) == [0, 58]
+  expect desk.press("jWash\ryıkama\r\r\r").contains("Işık 0.00 unqualified > OFFER")
+  expect desk.press("n\ry[").contains("This day is closed.")
+  expect desk.app.sheet().join("\n").contains("""
+    Gantry (8 hours, needs vi\u{307}nç): 1 of 1 sent
+    ------------------------------------------------------------------------------
+    Worker    Hours  What happened
+    Işık       0.00  Passed over: not qualified (needs vi\u{307}nç).
+    IŞIK      50.00  SENT, charged 8.
+    """)
+}
+
+test "two saved members whose names now match stay separate, and can go on leave and be edited" {
+  var desk = Desk.older_turkish()
+  name = each("Işık", "IŞIK")
+  expect desk.press_for(name, "l").contains("{name} is on leave.")
+  expect desk.press("l\r\r, radio\r").contains("Saved.")
+  expect desk.press("\r{clear}işik\r\r").contains("Another worker has that name")
+  desk = desk.restarted()
+  expect desk.app.hall.workers.map(worker => worker.profile.name) == ["Işık", "IŞIK"]
+  expect desk.press("n\ryjGantry\rVİNÇ\r\r\r").contains("Işık 0.00 > OFFER\nIŞIK 58.00 #2")
+}
+
+test "an answered job from older records can be edited, and then goes by the new rule" {
+  var desk = Desk.older_turkish()
+  retyped = each("", "{clear}VİNÇ", "{clear}vinç")
+  expect desk.press("\r\r{retyped}\r\r{clear}2\r").contains("Işık 0.00 > OFFER")
+  _ = desk.press("a")
+  desk = desk.restarted()
+  expect samples.all_hours(desk.app.hall) == [8, 58]
 }
