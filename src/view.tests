@@ -1080,3 +1080,41 @@ test "an answered job from older records can be edited, and then goes by the new
   desk = desk.restarted()
   expect samples.all_hours(desk.app.hall) == [8, 58]
 }
+
+// Each way to type the letter, and what older versions saved for it in a qualification.
+const i_forms = [("I", "i"), ("i", "i"), ("İ", "i\u{307}"), ("I\u{307}", "i\u{307}"), ("ı", "ı")]
+
+test "any i that's typed matches any other, wherever and whenever that one was entered" {
+  set_time_limit(120s)
+  (first, saved) = each(i_forms[..])
+  second = each(i_forms[..]).0
+  (earlier, later, kept) =
+    ("{first}k{first}{first}", "{second}K{second}{first}", "{saved}k{saved}{saved}")
+  day = `{"start_day":"2027-01-06"}`
+  (is_older, is_worker_first) = (each(false, true), each(false, true))
+  old_line = if is_worker_first {
+    `{"add_worker":[{"name":"NAME","skills":["SKILL"]},0]}`
+  } else {
+    `{"add_job":{"title":"Lines","skills":["SKILL"],"hours":8}}`
+  }
+
+  var desk = if is_older {
+    Desk.from_lines([day, old_line.replace("NAME", earlier).replace("SKILL", kept)], before: [])
+  } else {
+    Desk.new()
+  }
+
+  worker_keys = "w{earlier}\r{if is_worker_first { earlier } else { later }}\r\r"
+  job_keys = "jLines\r{if is_worker_first { later } else { earlier }}\r\r\r"
+  if not is_older {
+    _ = desk.press(if is_worker_first { worker_keys } else { job_keys })
+  }
+
+  expect desk.press(if is_worker_first { job_keys } else { worker_keys }).contains("> OFFER")
+  expect desk.press("w{later}\r\r\r").contains("Another worker has that name")
+  _ = desk.press(escape)
+
+  // Other letters still count, and so does how many there are.
+  expect desk.press("w{later}{second}\r{later}{second}, {second}k{second}e\r\r")
+    .contains("unqualified")
+}
