@@ -63,6 +63,8 @@ The spec is a short brief. These are the answers that the program gives today, f
 - Each day's date is after the last. A day only closes when the dispatcher starts the next, and the board warns when the calendar has moved on, or while the open day is ahead of it.
 - An otherwise allowed date that's after the calendar's is asked about first, with how many days ahead it is. For a new day, the question also gives any unfilled places, and says that closing is final. Only `y` goes ahead. Any other key returns to the form and saves nothing, except that an Alt key does nothing, and Ctrl-C and Ctrl-Z still quit and suspend.
 - Workers are put on leave or retired, and never removed. Two can't have the same name, even if one is retired, and case and extra or unseen spaces don't count in names or qualifications.
+- Saved members whose names only match now that I, i, İ and ı are one letter stay separate. An edit that leaves a name as it is isn't refused for it.
+- A qualification is shown in lower case, and once however many ways it was typed. Retyping one of a job's with another kind of i leaves it as it was, so that isn't refused for an answered job.
 - For the rest of the day on which they're retired, a worker is treated as on leave, with "retired" as the reason, and their marks stand. From the next day they have no row on the board, under any job on the sheet, or in its standings.
 - The Workers screen still lists a retired worker, marked as retired. Their history can be read and their old entries corrected, and such a correction is listed on the sheets as usual.
 - Reinstating takes effect at once, with the hours, wait and leave that the worker has. If they began the day off the board, its standings say "reinstated", since the jobs that were answered before then have no row for them.

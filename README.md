@@ -49,11 +49,14 @@ On the Workers screen, `l` puts the selected worker on leave or brings them back
 
 When a leave of 14 days or more ends, a member who has fewer hours than a newcomer would get is raised to that figure, so that they don't have first pick for months. The leave runs from the date of the board's day on which it began to that of the day on which it ends, and the figure leaves out the member's own hours. The message, their history and that day's sheet give the amount, as "back from leave". The raise takes effect at once and is final: `u` doesn't take it back, and nor does putting them on leave again. Reinstating and `b` raise nobody. To offset a raise that was a mistake, press `c` on the Workers screen and lower the member's starting figure, which can go as far as minus the total of their raises.
 
+Case doesn't count in names or qualifications. So that this holds in Turkish too, I, i, İ and ı all count as one letter. The limit is that two words which differ only in those, such as Sıla and Sila, are taken as the same: give the second member an initial or a book number. Names are shown as they were typed. If an older version saved both a member and one of the open day's jobs, those two are matched as they were then, until either is saved again with Enter.
+
 The settings say which refusals count as hours (none, the first of the day or all, and not those of short jobs), whether absences and excuses do, and whether a newcomer starts at the average, the lowest, the highest or a fixed figure. [NOTES.md](NOTES.md) has the finer rules.
 
 ## What's proved
 **Who gets a job**
 - A job is offered to the qualified, available worker with the fewest hours, and a tie goes to the longest wait. Available means in the hall, not on leave or retired, and with no mark for that job other than a withdrawn one.
+- A member who has each of a job's qualifications, spelled as the job has it, is qualified, whichever version saved them.
 - Only the worker who holds the offer can accept or refuse, and the rules never turn down their answer. A job that's full or cancelled has no offer.
 - An advance mark is an absence or an excuse that was entered before the job reached the worker. Coming back to the hall withdraws all of their advance marks for the day, and no other marks. So no offer goes past a qualified member with fewer hours who is in the hall and hasn't had their turn at the job.
 - A wait counts from the last job that the worker accepted and wasn't stood down from, or else from their joining, even after an undo or a correction. No two workers have the same wait, so a tie has one winner.
@@ -100,7 +103,7 @@ The settings say which refusals count as hours (none, the first of the day or al
 
 ## Where the proofs stop
 - They're about the hall and the changes made to it. That a key or a form makes the change that was meant, and that the screen draws what the board holds, is only tested.
-- They take names and qualifications as they were saved. That two ways of typing one count as the same, such as "Crane" and "crane", is only tested.
+- They take names and qualifications as they were saved. That two ways of typing one count as the same, such as "Crane" and "crane" or "VİNÇ" and "vinç", is only tested.
 - Records from older versions keep their old meaning. A return that was saved before coming back withdrew anything leaves its advance mark standing, a leave that ended before there were raises gets none, and a refusal that an older version corrected to an excuse counts as leaving the hall.
 - They show that an answer to an offer, a no-show, a cancellation, the end of a leave and a new starting figure go through when they should. For other changes, such as an entry's correction or an undo, that's only tested.
 - On the sheet, they cover just the "Passed over" rows, one answer at a time. Finding the day's changes in the journal, going through them all, undos included, and printing the right rows under the right names are only tested. So are the rows for answers, with their charges and ties.
@@ -113,7 +116,7 @@ The settings say which refusals count as hours (none, the first of the day or al
 - That an Alt key never closes a form or runs a command.
 - That a raise is shown in the message, the history and the sheet.
 - Who is on the board: that a retired worker has no row on it or on the sheet from the next day, and that everyone else does.
-- That records from before coming back withdrew anything open with the same hours, and print the same sheet. That those from before there were raises keep their hours, and that a leave which is still running in them counts in full.
+- That records from before coming back withdrew anything open with the same hours, and print the same sheet. That those from before there were raises keep their hours, and that a leave which is still running in them counts in full. That those with an excused refusal, or with a member who was passed over for a Turkish letter, keep their hours and their reasons.
 - That an average's half is rounded up, that names are unique and that dates go forward. What the question about a date says, and that the board warns of a new day or of being ahead of the calendar.
 - That the board goes back to what was saved when a change can't be, and that only one window can have the records open.
 - That a journal with unreadable lines is either refused and left alone, or opened with a warning.

@@ -72,7 +72,7 @@ spec fn is_truthful(pass: Pass, hall: Hall, id: JobId) -> Bool {
   is_passed_over(hall, worker, id)
     and pass.hours == worker.card.hours
     and is_true_of(pass.obstacle, worker, id, job)
-    and pass.lacking == job.skills.filter(skill => not worker.profile.skills.has(skill))
+    and pass.lacking == job.skills.filter(skill => not line.has_skill(worker.profile, job, skill))
 }
 
 // The worker has answered this job, or else what keeps them from it is in `passed` or is listed

@@ -8,6 +8,7 @@ import ./page { Entry }
 import ./refusal { Refusal }
 import ./rules { Charges, Mark, Newcomer, RefusalRule, Settings }
 import ./setback { Cancellation }
+import ./spelling { is_alike, key_of }
 import ./terms { DayId, Figure, Hours, JobId, Label, WorkerId }
 import ./words
 import ./worker { Profile }
@@ -198,7 +199,12 @@ fn yes_or_no(title: Str, is_yes: Bool) -> Field {
 
 // Fails with a Mistake that names the first field that's wrong.
 pub fn Form.change(self, hall: Hall) -> Change {
+  // Nothing that's entered now goes by the rules of older journals.
   claim if succeeds and result is :correct(fix) { fix.keeps_whereabouts }
+  claim if succeeds and result is :add_job(job) | :edit_job(_, job) { job.folds_i }
+  claim if succeeds and result is :add_worker(profile, _) | :edit_worker(_, profile) {
+    profile.folds_i
+  }
 
   match @purpose {
     :add_worker => {
@@ -212,8 +218,8 @@ pub fn Form.change(self, hall: Hall) -> Change {
     :edit_worker(id, is_on_leave) => :edit_worker(id, @profile(hall, id, is_on_leave))
     :start_day => :start_day(@fields[0].date())
     :set_date => :set_date(@fields[0].date())
-    :add_job => :add_job(@job())
-    :edit_job(id) => :edit_job(id, @job())
+    :add_job => :add_job(@job(saved_skills: []))
+    :edit_job(id) => :edit_job(id, @job(hall.job(id).skills))
     :cancel_job(job) => :cancel_job(Cancellation {
       job,
       show_up: @fields[0].optional_figure() else 0,
@@ -239,25 +245,29 @@ pub fn Form.change(self, hall: Hall) -> Change {
   }
 }
 
-// The hall's own test of names lets spacing count, and has to for the changes that it has saved.
+// The hall's own test of names lets spacing and the kind of i count, and has to for the changes
+// that it has saved. So two saved names can be alike, and a name that's left as it is always
+// passes.
 fn Form.profile(self, hall: Hall, id: WorkerId?, is_on_leave: Bool) -> Profile {
   name = @fields[0].label()
   key = key_of(name)
+  is_kept = id is some(edited) and hall.worker(edited).profile.name == name
   for at, worker in hall.workers {
-    if WorkerId(at) != id and key_of(worker.profile.name) == key {
+    if not is_kept and WorkerId(at) != id and is_alike(key_of(worker.profile.name), key) {
       fail Mistake { message: Refusal.name_taken.message() }
     }
   }
 
-  Profile { name, skills: @fields[1].skills(), is_on_leave }
+  Profile { name, skills: @fields[1].skills(), is_on_leave, folds_i: true }
 }
 
-fn Form.job(self) -> Job {
+fn Form.job(self, saved_skills: [Label]) -> Job {
   Job {
     title: @fields[0].label(),
-    skills: @fields[1].skills(),
+    skills: @fields[1].skills(saved_skills),
     hours: @fields[2].optional_figure() else usual_shift,
     places: @fields[3].optional_count() else 1,
+    folds_i: true,
   }
 }
 
@@ -284,23 +294,19 @@ fn Field.label(self) -> Label {
   Label.of(Text(@answer())) else fail @mistake("use plain text")
 }
 
-// A soft hyphen, and three kinds of space that have no width. Pasted text can have them.
-const unseen = ["\u{ad}", "\u{200b}", "\u{2060}", "\u{feff}"]
-
-// Two texts have the same key if they differ only in case or spacing.
-fn key_of(text: Str) -> Text {
-  var seen = Text(text)
-  for char in unseen { seen = seen.replace(char, "") }
-  unicode.name_key(unicode.words(seen).join(" "))
-}
-
-// Qualifications are kept as their keys, so that "Crane" and "crane" are the same one.
-fn Field.skills(self) -> List<Label> {
+// Qualifications are kept as their keys, so that "Crane" and "crane" are the same one. One that's
+// only been retyped keeps its `saved` spelling, since an answered job's can't change.
+fn Field.skills(self, saved: [Label] = []) -> List<Label> {
   var skills = List<Label>()
   for part in @value.split(',') {
     key = key_of(part)
     if key.is_empty() { continue }
-    skills.push_unique(Label.of(key) else fail @mistake("use plain text"))
+    typed = Label.of(key) else fail @mistake("use plain text")
+    if saved.has(typed) {
+      skills.push_unique(typed)
+    } else if not skills.any(earlier => is_alike(earlier, typed)) {
+      skills.push(saved.first_where(known => is_alike(known, typed)) else typed)
+    }
   }
 
   skills

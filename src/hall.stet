@@ -579,7 +579,7 @@ pub fn Hall.is_being_set_up(self) -> Bool {
 }
 
 pub fn Hall.newcomer_start(self) -> Hours {
-  claim is_newcomer_figure(self, result)
+  claim is_newcomer_figure(self, result) and result >= 0
 
   others = @workers.filter_map(worker => if worker.is_active() { worker.card.hours } else { none })
   newcomer.start(@settings.newcomer, others)

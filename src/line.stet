@@ -1,11 +1,19 @@
 // Who is in line for a job, and in what order.
 import ./page { Entry }
 import ./rules { Mark }
+import ./spelling
 import ./terms { Figure, Hours, JobId, Label, WorkerId }
 import ./worker { Profile, Worker }
 
 // A job with no places has been called off. A worker needs all of its skills.
-pub data Job { title: Label, skills: List<Label> = [], hours: Figure, places: Size = 1 }
+pub data Job {
+  title: Label,
+  skills: List<Label> = [],
+  hours: Figure,
+  places: Size = 1,
+  // I, i, İ and ı count as one letter in these skills. In older journals they don't.
+  folds_i: Bool = false,
+}
 
 // Why a job isn't offered to a worker.
 pub type Obstacle =
@@ -25,7 +33,7 @@ pub spec fn can_be_offered(worker: Worker, id: JobId, job: Job) -> Bool {
   worker.retired_on is none
     and not worker.profile.is_on_leave
     and not is_out
-    and (every skill in job.skills { worker.profile.skills.has(skill) })
+    and (every skill in job.skills { has_skill(worker.profile, job, skill) })
     and (every entry in entries { entry.job != id or entry.is_withdrawn })
 }
 
@@ -34,7 +42,7 @@ pub spec fn awaits_turn(worker: Worker, id: JobId, job: Job) -> Bool {
   worker.retired_on is none
     and not worker.profile.is_on_leave
     and (if left_by(worker) is some(latest) { latest.mark is :refused })
-    and (every skill in job.skills { worker.profile.skills.has(skill) })
+    and (every skill in job.skills { has_skill(worker.profile, job, skill) })
     and (every entry in worker.card.today.entries { entry.job != id or entry.is_early })
 }
 
@@ -53,7 +61,7 @@ pub spec fn is_true_of(why: Obstacle, worker: Worker, id: JobId, job: Job) -> Bo
     }
     :retired => worker.retired_on is not none
     :on_leave => worker.profile.is_on_leave
-    :unqualified => any skill in job.skills { not worker.profile.skills.has(skill) }
+    :unqualified => any skill in job.skills { not has_skill(worker.profile, job, skill) }
     :working(other) => left_by(worker) is some(entry)
       and entry.mark is :accepted
       and entry.sequel is :nothing
@@ -80,7 +88,7 @@ pub fn obstacle(worker: Worker, id: JobId, job: Job) -> Obstacle? {
   if today.find(id) is some(at) { return :answered(today.entries[at].mark) }
   if worker.is_retired() { return :retired }
   if worker.profile.is_on_leave { return :on_leave }
-  if not job.skills.all(skill => worker.profile.skills.has(skill)) { return :unqualified }
+  if not job.skills.all(skill => has_skill(worker.profile, job, skill)) { return :unqualified }
   if today.entries.last() is some(latest) and not latest.has_stayed and not latest.is_back {
     match latest.mark {
       :accepted => match latest.sequel {
@@ -97,9 +105,20 @@ pub fn obstacle(worker: Worker, id: JobId, job: Job) -> Obstacle? {
   none
 }
 
+// Whether the worker has this one of the job's skills. If both are from an older journal, the
+// spelling has to be exact, since the marks that were saved with them depend on it.
+pub fn has_skill(profile: Profile, job: Job, skill: Label) -> Bool {
+  // Whoever was qualified by the older rule still is, and in an older journal nobody else is.
+  claim if profile.skills.has(skill) { result }
+  claim if result and not profile.folds_i and not job.folds_i { profile.skills.has(skill) }
+
+  folds_i = profile.folds_i or job.folds_i
+  profile.skills.any(own => own == skill or (folds_i and spelling.is_alike(own, skill)))
+}
+
 // The job's skills that the worker doesn't have.
 pub fn lacking(profile: Profile, job: Job) -> List<Label> {
-  job.skills.filter(skill => not profile.skills.has(skill))
+  job.skills.filter(skill => not has_skill(profile, job, skill))
 }
 
 // The lower this is, the sooner the worker is asked. No two workers have the same turn.

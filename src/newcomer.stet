@@ -20,6 +20,7 @@ pub spec fn follows(rule: Newcomer, others: [Hours], figure: Hours) -> Bool {
 // `others` has the hours of each active worker. With none to go by, the figure is 0.
 pub fn start(rule: Newcomer, others: [Hours]) -> Hours {
   claim follows(rule, others, result)
+  claim if every hours in others { hours >= 0 } { result >= 0 }
 
   match rule {
     :fixed(figure) => figure

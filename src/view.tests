@@ -1118,3 +1118,12 @@ test "any i that's typed matches any other, wherever and whenever that one was e
   expect desk.press("w{later}{second}\r{later}{second}, {second}k{second}e\r\r")
     .contains("unqualified")
 }
+
+test "a qualification that's typed two ways is kept once, and an older job that has both is editable" {
+  job = `{"add_job":{"title":"Gantry","skills":["vinç","vi\u0307nç"],"hours":8}}`
+  var desk = Desk.from_lines([`{"start_day":"2027-01-06"}`, job], before: [])
+  expect desk.press("2wIşık\ryıkama, VINÇ, YIKAMA\r\r").contains("Işık 0.00 yıkama, vinç\n")
+  expect desk.press("1a").contains("Işık 8.00 accepted +8")
+  expect desk.press("\r 2\r\r\r\r").contains("Gantry 2")
+  expect desk.app.form is none
+}

@@ -3,7 +3,13 @@ import ./card { Card }
 import ./terms { DayId, Label }
 
 // What the dispatcher may change about a worker at any time.
-pub data Profile { name: Label, skills: List<Label> = [], is_on_leave: Bool = false }
+pub data Profile {
+  name: Label,
+  skills: List<Label> = [],
+  is_on_leave: Bool = false,
+  // I, i, İ and ı count as one letter in these skills. In older journals they don't.
+  folds_i: Bool = false,
+}
 
 pub data Worker {
   profile: Profile,
