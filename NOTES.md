@@ -1,11 +1,7 @@
 # Notes
 
 ## Open questions
-The spec is a short brief. These are the answers that the program gives today, for the hall to confirm.
-
-- **Does a raise stand if the open day's date was wrong, and `d` then makes the leave shorter than 14 days?** Yes. The length is judged once, as the leave ends, so a later date doesn't bring a raise either. A raise that shouldn't have been made can be offset by correcting the member's starting figure.
-- **Is a raise worked out again if the member's own earlier hours are corrected?** No. Its amount stays, and the correction moves their hours by exactly its own, so they can end up above or below the figure that they were raised to.
-- **Is a retired member raised if their leave is ended?** Yes, to that day's figure, and the sheet lists it even if they have no row. To use the figure of the day that they return, reinstate them and end the leave then.
+None.
 
 ## Rules that must always hold
 1. Nobody is offered a job ahead of an available, qualified worker with fewer charged hours. Ties go to whoever has waited longest. A member who is in the hall and hasn't had their turn at the job is available.
@@ -15,7 +11,7 @@ The spec is a short brief. These are the answers that the program gives today, f
 5. If I was passed over, the sheet says why.
 6. What the board shows has been saved. A crash or a full disk loses none of it.
 7. Coming back to the hall with `b`, retiring and reinstating change nobody's hours or wait, and nothing about who worked.
-8. Records that are already saved open with the same marks and hours, and their closed days print as before.
+8. Records that are already saved open with the same marks and hours, and their closed days print as before, apart from a renamed job's title.
 9. If I'm stood down, I have the hours and the wait that I'd have without that acceptance, apart from show-up hours.
 10. Recording a no-show changes nobody's hours or wait, and no job ever has more workers than places, even after an undo.
 11. A cancellation or a gang's hours is saved for all of its workers or for none, even through a crash.
@@ -27,7 +23,7 @@ The spec is a short brief. These are the answers that the program gives today, f
 ## Other rules
 - Each job has one offer at a time. A worker who is first for several jobs holds them all, and the dispatcher marks them in any order.
 - A worker needs all of a job's qualifications, and is asked about each job at most once.
-- A refusal is for that job alone. Accepting, or being absent or excused, takes a worker out of line for the day's other jobs until they're marked as back.
+- A refusal is for that job alone. Accepting, or being absent or excused, takes a worker out of line for the day's other jobs until they're marked as back, unless the excuse was a refusal that's been corrected.
 - An absence or an excuse may be entered ahead of the worker's turn only if the hall doesn't charge for it. It can't later be corrected into something that's charged.
 - Marking a worker back withdraws each absence and excuse that was entered in advance for them that day, corrected or not. They're in line for those jobs by their hours and wait, and the cells can be marked again. Marked out again, they're away for every job.
 - A return that was saved before coming back withdrew anything leaves its advance mark standing, so that job can go past the member. Marking them out and back withdraws it, unless their latest entry is a refusal or was stood down.
@@ -52,7 +48,8 @@ The spec is a short brief. These are the answers that the program gives today, f
 - A refusal that an older version corrected to an excuse still counts as leaving the hall, until the worker is marked back.
 - A correction needs a reason. It's shown on the sheet of the day that it was made and of the day that it corrects. A mark that has been corrected can't be taken back.
 - On the sheet, Before is a worker's hours when the day was started or when they joined. The charges and amounts beside their name lead from there to After.
-- The row where a worker was sent says if they were a no-show or stood down, and what they were charged in the end. If the day's corrections changed that, it gives the figure before them too, so that nothing is counted twice. A job's heading doesn't count no-shows as sent, and a cancelled job's gives the reason.
+- A plain SENT row gives the first charge, and its corrections are listed below. Only the row of a no-show, or of someone who was stood down, gives what they were charged in the end. It says which of those they were, and if the day's corrections changed the charge, it gives the figure before them too, so that nothing is counted twice.
+- A job's heading doesn't count no-shows as sent, and a cancelled job's gives the reason.
 - A sheet calls each job by one title throughout, the one in its heading, even on a day that was closed by an older version.
 - The standings, a worker's history and the list of corrections say "no-show" or "stood down".
 - A correction doesn't change the figure that any newcomer was given. A starting figure has a correction of its own.
@@ -70,6 +67,9 @@ The spec is a short brief. These are the answers that the program gives today, f
 - Reinstating takes effect at once, with the hours, wait and leave that the worker has. If they began the day off the board, its standings say "reinstated", since the jobs that were answered before then have no row for them.
 - When a leave of 14 days or more ends, a member with fewer hours than a newcomer would get just before then is raised to that figure, at once. Later changes to the settings or to others' hours don't alter the raise, and `u` doesn't take it back. Reinstating and `b` raise nobody.
 - A leave runs from the date of the board's day on which it began, as `d` last left it, to that of the day on which it ends. Each leave counts by itself, and editing, retiring or reinstating the member doesn't restart it.
+- A leave's length is judged once, as it ends. A raise stands if `d` then makes the leave shorter than 14 days, and a later date doesn't bring one. A raise that shouldn't have been made can be offset by correcting the member's starting figure.
+- A raise isn't worked out again if the member's own earlier hours are corrected. The correction moves their hours by exactly its own amount, so they can end up above or below the figure that they were raised to.
+- A retired member whose leave is ended is raised to that day's figure, and the sheet lists it even if they have no row. To use the figure of the day that they return, reinstate them and end the leave then.
 - A raise is in the message after `l`, in the member's history and in a list of its own on that day's sheet, as "back from leave". A leave that ends without one isn't listed.
 - A leave whose end was saved before there were raises gets none. One that was still running counts from the day that it began.
 - Hours never start again, as at the end of a quarter.
