@@ -151,3 +151,30 @@ finally:
 with open(f"records/sheet-{FIRST_DATE + datetime.timedelta(DAYS)}.txt") as sheet:
     text = " ".join(sheet.read().split())
 assert f"Away: back from leave. Hours +{rounds * 8}," in text and f"Away 0.00 {hours}" in text
+
+# That member's raise is offset. Another's refusal is excused, and they then take a job that's
+# renamed and needs their skill in Turkish capitals. Taking back their second mark selects their row.
+with open("records/journal.jsonl", "w") as journal:
+    changes.append({"edit_worker": [first, {"name": "Işık", "skills": ["vinç"]}]})
+    changes += [{"mark": [first, 0, "refused"]}, {"mark": [first, 1, "excused"]}]
+    changes.append({"end_leave": WORKERS})
+    journal.writelines(json.dumps(change) + "\n" for change in changes)
+
+window = Window()
+try:
+    window.press("", "OFFER")
+    window.press("u", "Taken")
+    window.press("\x1b[Dc\x1b[C\x1b[C\r\rdoctor\r", hours + ".")
+    window.press("\x1b[C\r\x15Gantry one\x1b\x7f2\rVİNÇ\r\r\r", "Saved")
+    window.press("a", "accepted")
+    window.press("wIŞIK\r\r", "Another")
+    window.press("\x1b", "OFFER")
+    window.press(f"2\x1b[Hc\x15-{hours}\rwrong date\r", "now")
+    window.press("1p", "ready")
+finally:
+    window.kill()
+
+with open(f"records/sheet-{FIRST_DATE + datetime.timedelta(DAYS)}.txt") as sheet:
+    text = " ".join(sheet.read().split())
+assert f"Işık {hours} {rounds * 8 + 8}.00 excused J0; accepted Gantry 2" in text
+assert "Away 0.00 0.00" in text
