@@ -39,6 +39,13 @@ fn Desk.sample() -> Desk {
   Desk.new()
 }
 
+// The same, with the calendar well past its open day.
+fn Desk.sample_in_march() -> Desk {
+  var desk = Desk.sample()
+  desk.calendar_date = Date.of(2027, 3, 1) else panic("that's a date")
+  desk
+}
+
 // A hall whose journal has these lines, after those in `before`.
 fn Desk.from_lines(lines: [Str], before: [u8] = sample_journal) -> Desk {
   io.make_folders("hall")
@@ -110,6 +117,15 @@ test "two workers can't have the same name" {
 test "a second space doesn't make a different name" {
   var desk = Desk.new()
   expect desk.press("wAnn Lee\r\r\rwAnn  Lee\r\r\r").contains("Another worker has that name")
+}
+
+test "a worker can be renamed to their own name in capitals, but not to another's" {
+  var desk = Desk.sample_in_march()
+  renamed = desk.press_for("Ann", "\r{clear}ANN OKAFOR\r\r")
+  expect renamed.contains("Saved.") and renamed.contains("ANN OKAFOR 120.00")
+  expect desk.press("\r{clear}BO LİNDQVİST\r\r")
+    .contains("Another worker has that name. Add an initial or a book number.")
+  expect desk.app.form is not none
 }
 
 test "a qualification that was pasted with a zero-width space is still the job's" {
@@ -242,6 +258,30 @@ test "a job is added, edited and called off" {
   expect desk.press("\r\r\r\r{clear}0\r").contains("no jobs on this board")
 }
 
+test "a job that's called off after an answer keeps its column, and its place on the sheet" {
+  var desk = Desk.sample_in_march()
+  screen = desk.press("r\r\r\r\r{clear}0\r")
+  expect screen.contains("Hours called off") and screen.contains("Hana Mori 116.00 - ")
+  expect screen.contains("Bo Lindqvist 120.00 refused +8")
+  expect desk.app.sheet().join("\n").contains("""
+    Pier 7 lashing (8 hours, needs lasher): called off
+    ------------------------------------------------------------------------------
+    Worker          Hours  What happened
+    Eli Brandt     100.00  Passed over: not qualified (needs lasher).
+    Dev Patel      108.00  Passed over: not qualified (needs lasher).
+    Bo Lindqvist   112.00  Refused, charged 8.
+    Nobody further down the line was reached.
+    """)
+}
+
+test "the board follows the cursor across more jobs than fit" {
+  var desk = Desk.sample_in_march()
+  expect desk.press("jSweep\r\r4\r1\rjTally\r\r4\r1\r").contains("Jobs 1-4 of 6")
+  screen = desk.press(right.repeat(5))
+  expect screen.contains("Jobs 3-6 of 6")
+  expect screen.contains("Bo Lindqvist, for Tally: number 3 in line, waiting since 2027-01-05.")
+}
+
 test "a screen of any size can be drawn" (columns: u8, rows: u8, screen: Screen) {
   var desk = Desk.after(morning())
   desk.session.resize((Int(columns), Int(rows)))
@@ -260,6 +300,20 @@ test "b brings a worker back to the hall, and sends them out again" {
   var desk = Desk.after(morning())
   expect desk.press("x{down}{down}b").contains("Ann 18.00 absent +8 #2")
   expect desk.press("b").contains("Ann 18.00 absent +8 away")
+}
+
+test "b says that a worker is back from a job, and so does the text below the board" {
+  var desk = Desk.sample_in_march()
+  _ = desk.press("a")
+  back = desk.press_on("Bo", "b")
+  expect back.contains("Bo Lindqvist is back in the hall.")
+  expect back.contains("Bo Lindqvist 120.00 accepted +8 unqualified unqualified #6")
+  expect back.replace("\n", " ")
+    .contains("accepted, charged 8 hours, and has since come back to the hall.")
+
+  out = desk.press("b")
+  expect out.contains("Bo Lindqvist is out of the hall.")
+  expect out.contains("Bo Lindqvist 120.00 accepted +8 unqualified unqualified working")
 }
 
 test "a worker who was excused in advance and comes back in time gets the offer" {
@@ -581,6 +635,16 @@ test "u takes back a no-show, unless that would overfill the job" {
   expect refused.contains("more workers than places") and refused.contains("120.00 no-show +8")
 }
 
+test "a return stands when the no-show before it is taken back" {
+  var desk = Desk.sample_in_march()
+  _ = desk.press("jSweep\r\r4\r1\r")
+  _ = desk.press_on("Eli", "a", lines_job)
+  _ = desk.press_on("Eli", "o", lines_job)
+  screen = desk.press_on("Eli", "bu", lines_job)
+  expect screen.contains("Eli Brandt 102.00 unqualified unqualified accepted +2 > OFFER")
+  expect screen.contains("Hours 0/1 sent 0/1 sent 1/2 sent 0/1 sent")
+}
+
 test "o and g are refused on a cell that isn't accepted" {
   var desk = Desk.sample()
   _ = desk.press("ar")
@@ -686,6 +750,18 @@ test "a no-show is charged even if absences are free, and a cancellation leaves 
   expect desk.press_on("Bo", "c\r{clear}0\rsick\r").contains("Bo Lindqvist 112.00 no-show* ")
 }
 
+test "a cancellation and the no-show before it are taken back in turn, and each step says so" {
+  var desk = Desk.sample_in_march()
+  no_show_rule = "A no-show keeps the hours that accepting gave them."
+  _ = desk.press("a")
+  expect desk.press_on("Bo", "o").contains("Bo Lindqvist is a no-show for Pier 7 lashing.")
+  expect desk.sheet().contains(no_show_rule)
+  expect desk.press_on("Bo", "k2.5\rfog\r").contains("Pier 7 lashing is cancelled.")
+  expect desk.press("u").contains("Taken back: The cancellation of Pier 7 lashing (fog).")
+  expect desk.press("u").contains("Bo Lindqvist 120.00 accepted +8")
+  expect not desk.sheet().contains(no_show_rule)
+}
+
 test "a cancelled job can't be marked, edited or cancelled again" {
   var desk = Desk.sample()
   _ = desk.press("k\rfog\r")
@@ -731,8 +807,7 @@ test "g leaves out a no-show, and someone whose hours were corrected" {
 
 // The sample hall, with these members on leave since 6 January. The calendar is well past that.
 fn Desk.with_leave(names: [Str]) -> Desk {
-  var desk = Desk.sample()
-  desk.calendar_date = Date.of(2027, 3, 1) else panic("that's a date")
+  var desk = Desk.sample_in_march()
   for name in names { expect desk.press_for(name, "l").contains("is on leave.") }
   desk
 }
@@ -817,6 +892,17 @@ test "reinstating raises nobody" {
   desk.start_day(20)
   screen = desk.press_for("Eli", "r")
   expect screen.contains("Eli Brandt is reinstated.") and screen.contains("Eli Brandt 100.00")
+}
+
+test "a retired member whose long leave is ended is raised, and stays retired" {
+  var desk = Desk.with_leave(["Eli"])
+  expect desk.press_for("Eli", "r").contains("Eli Brandt is retired.")
+  desk.start_day(20)
+  expect desk.press("[").contains("Nobody was marked on this day.")
+  expect desk.press("t2").contains("Eli Brandt (retired) 100.00")
+  screen = desk.press_for("Eli", "l")
+  expect screen.contains("Eli Brandt is back from leave: +18.64 hours, now 118.64.")
+  expect screen.contains("Eli Brandt (retired) 118.64")
 }
 
 test "a leave whose end can't be saved goes on, with no raise" {
@@ -932,6 +1018,23 @@ test "a refusal that's corrected to an absence takes the member out of the hall"
   if was_excused { desk.excuse_bo() }
   screen = desk.press_on("Bo", "c{if was_excused { left } else { right }}\r\rnot here\r")
   expect screen.contains("Bo Lindqvist 120.00 absent* +8 unqualified unqualified away")
+}
+
+test "once b has marked a member out or back, correcting their excused refusal doesn't move them" {
+  var desk = Desk.sample_in_march()
+  _ = desk.press("r")
+  expect desk.press_on("Bo", "b").contains("This worker hasn't left the hall.")
+  desk.excuse_bo()
+
+  excused = "Bo Lindqvist 112.00 excused* unqualified unqualified"
+  expect desk.press_on("Bo", "b").contains("{excused} away")
+  shorter = desk.press_on("Bo", "c\r{clear}4\rhalf a shift\r")
+  expect shorter.contains("Bo Lindqvist: +0 hours, now 112.00.")
+  expect shorter.contains("{excused} away")
+
+  expect desk.press_on("Bo", "b").contains("{excused} #3")
+  expect desk.press_on("Bo", "c{left}\r\rno note\r")
+    .contains("Bo Lindqvist 116.00 absent* +4 unqualified unqualified #4")
 }
 
 // The lines and the rows are from the program as it was when that took the member out of the hall.
