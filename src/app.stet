@@ -210,7 +210,7 @@ pub fn App.toggle_back(edit self, id: WorkerId) {
   claim before App.submit(_, change, _) { change is not :set_back(_, true) }
 
   worker = @hall.worker(id)
-  if worker.card.today.entries.last() is some(latest) and (latest.has_stayed or latest.is_back) {
+  if worker.location() is :in_hall {
     _ = @submit(:set_back(id, false), "{worker.profile.name} is out of the hall.")
   } else {
     _ = @submit(:come_back(id), "{worker.profile.name} is back in the hall.")

@@ -221,8 +221,7 @@ fn is_waiting_in_hall(worker: Worker, hall: Hall, job: JobId) -> Bool {
   entries = worker.card.today.entries
   is_out = entries.last() is some(latest)
     and latest.mark is not :refused
-    and not latest.has_stayed
-    and not latest.is_back
+    and latest.whereabouts is :as_marked
     and latest.sequel is not :stood_down(_)
   has_had_turn = entries.any(entry => entry.job == job and not entry.is_early)
   is_qualified = hall.job(job).skills.all(skill => worker.profile.skills.has(skill))

@@ -135,7 +135,8 @@ fn explain(hall: Hall, shown: Board, cursor: Cursor) -> Text {
   since = "waiting since {hall.day(worker.card.waiting_since.day).date}"
   detail = match shown.cells(hall, cursor.job)[shown.position(cursor).0] {
     :marked(entry, charge) => {
-      back = if entry.is_back { ", and has since come back to the hall" } else { "" }
+      is_back = entry.whereabouts is :came_back
+      back = if is_back { ", and has since come back to the hall" } else { "" }
       corrected = if entry.is_corrected { " (corrected)" } else { "" }
       outcome = words.outcome(entry.mark, entry.sequel)
       "{outcome}, charged {words.short(charge)} hours{corrected}{back}"

@@ -8,6 +8,7 @@ import ./page {
 import ./refusal { Refusal }
 import ./rules { Charges }
 import ./terms { DayId, Figure, Hours, JobId, Since, max_figure }
+import ./whereabouts
 
 // What was added to a worker's hours as a long leave ended, and the figure that it brought them to.
 pub data Raise { day: DayId, amount: Hours, figure: Hours }
@@ -73,8 +74,7 @@ pub fn Card.set_back(edit self, is_back: Bool) {
   claim @hours == old @hours
 
   var entries = copy @today.entries
-  edit latest = entries[entries.size - 1]
-  (latest.is_back, latest.has_stayed) = (is_back, false)
+  entries[entries.size - 1].whereabouts = whereabouts.after_marking(is_back)
   proof same_marks_same_charge(@today.charges, @today.entries, entries)
   set_page(edit @today, edit @hours, Page.new(@today.day, @today.charges, entries))
 }
@@ -117,7 +117,10 @@ pub fn Card.take_back_sequel(edit self, job: JobId) {
   at = @today.find(job) else panic("the worker accepted this job")
   was = @today.entries[at]
   if was.sequel is :nothing { panic("something followed this acceptance") }
-  if not was.is_back and at < @today.entries.size - 1 { panic("later marks are taken back first") }
+  if was.whereabouts is not :came_back and at < @today.entries.size - 1 {
+    panic("later marks are taken back first")
+  }
+
   hours = if was.sequel is :stood_down(hours_before) { hours_before } else { was.hours }
   @set_entry(at, Entry { ..was, hours, sequel: :nothing })
 }
@@ -221,8 +224,7 @@ pub spec fn is_marked_back(was: Card, now: Card, is_back: Bool) -> Bool {
     and now.past == was.past
     and now.today.entries == was.today.entries.with_item_at(was.today.entries.size - 1, Entry {
       ..latest,
-      is_back,
-      has_stayed: false,
+      whereabouts: if is_back { :came_back } else { :as_marked },
     })
 }
 
@@ -238,8 +240,7 @@ pub spec fn has_come_back(was: Card, now: Card) -> Bool {
       now.today.entries[at] == Entry {
         ..entry,
         is_withdrawn: entry.is_early,
-        is_back: entry.is_back or at == count - 1,
-        has_stayed: entry.has_stayed and at != count - 1,
+        whereabouts: if at == count - 1 { :came_back } else { entry.whereabouts },
       }
     }
 }

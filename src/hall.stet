@@ -229,7 +229,7 @@ pub fn Hall.apply(edit self, change: Change) {
       and entry.hours == (old self).job(job).hours
       and entry.is_early == not is_next(old self, worker, job)
       and not entry.is_withdrawn
-      and not entry.is_back
+      and entry.whereabouts is :as_marked
       and not entry.is_corrected
   }
 
@@ -681,8 +681,7 @@ fn Hall.come_back(edit self, id: WorkerId) {
 
 fn Hall.set_back(edit self, id: WorkerId, is_back: Bool) {
   @check_worker(id)
-  latest = @worker(id).card.today.entries.last() else fail Refusal.never_left
-  if not latest.can_leave_hall() { fail Refusal.never_left }
+  if @worker(id).location() is :never_left { fail Refusal.never_left }
   @workers[Int(id)].card.set_back(is_back)
 }
 

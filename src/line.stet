@@ -76,7 +76,11 @@ pub spec fn is_true_of(why: Obstacle, worker: Worker, id: JobId, job: Job) -> Bo
 // The worker's latest entry of the day, unless they stayed, came back or were stood down.
 spec fn left_by(worker: Worker) -> Entry? {
   latest = try worker.card.today.entries.last()
-  if latest.has_stayed or latest.is_back or latest.sequel is :stood_down(_) { none } else { latest }
+  if latest.whereabouts is :kept | :came_back or latest.sequel is :stood_down(_) {
+    none
+  } else {
+    latest
+  }
 }
 
 pub fn obstacle(worker: Worker, id: JobId, job: Job) -> Obstacle? {
@@ -89,20 +93,13 @@ pub fn obstacle(worker: Worker, id: JobId, job: Job) -> Obstacle? {
   if worker.is_retired() { return :retired }
   if worker.profile.is_on_leave { return :on_leave }
   if not job.skills.all(skill => has_skill(worker.profile, job, skill)) { return :unqualified }
-  if today.entries.last() is some(latest) and not latest.has_stayed and not latest.is_back {
-    match latest.mark {
-      :accepted => match latest.sequel {
-        :nothing => return :working(latest.job)
-        :no_show => return :no_show(latest.job)
-        :stood_down(_) => {}
-      }
-      :absent => return :absent
-      :excused => return :excused
-      :refused => {}
-    }
+  match worker.location() {
+    :never_left | :in_hall => none
+    :working(other) => :working(other)
+    :no_show(other) => :no_show(other)
+    :absent => :absent
+    :excused => :excused
   }
-
-  none
 }
 
 // Whether the worker has this one of the job's skills. If both are from an older journal, the

@@ -4,6 +4,7 @@ import ./refusal { Refusal }
 import ./rules { Charges, Mark }
 import ./setback { Sequel }
 import ./terms { DayId, Figure, Hours, JobId, Since }
+import ./whereabouts { Whereabouts }
 
 pub data Entry {
   job: JobId,
@@ -15,10 +16,7 @@ pub data Entry {
   is_early: Bool = false,
   // It was early, and coming back to the hall withdrew it, so it isn't the worker's answer.
   is_withdrawn: Bool = false,
-  // The worker has since come back to the hall.
-  is_back: Bool = false,
-  // It was a refusal until it was excused, and the worker hasn't been marked out on it since.
-  has_stayed: Bool = false,
+  whereabouts: Whereabouts = :as_marked,
   is_corrected: Bool = false,
   sequel: Sequel = :nothing,
   // A correction came after the sequel, which can then no longer be taken back.
@@ -30,11 +28,6 @@ pub fn Entry.is_work(self) -> Bool { @mark is :accepted and @sequel is :nothing 
 
 // Being stood down gives a worker back their wait, but not turning up doesn't.
 pub fn Entry.restarts_wait(self) -> Bool { @mark is :accepted and @sequel is not :stood_down(_) }
-
-// Someone whose latest entry this is can be marked as back in the hall, or as out of it.
-pub fn Entry.can_leave_hall(self) -> Bool {
-  @mark is not :refused and @sequel is not :stood_down(_)
-}
 
 pub type Page {
   pub readonly day: DayId,
@@ -56,14 +49,14 @@ pub spec fn is_fair(charges: Charges, entries: [Entry]) -> Bool {
       // An answer that was given in its turn stands.
       and (entry.is_early or not entry.is_withdrawn)
       // Only an excuse that was a refusal, and so came in its turn, keeps a worker in the hall.
-      and (not entry.has_stayed or (entry.mark is :excused and not entry.is_early))
+      and (entry.whereabouts is not :kept or (entry.mark is :excused and not entry.is_early))
       // Only an acceptance can go wrong.
       and (entry.sequel is :nothing or entry.mark is :accepted)
       // Nobody is asked about a job twice, or while they're out on another.
       and every earlier in 0..at {
         (entries[earlier].job != entry.job or entries[earlier].is_withdrawn)
           and (entries[earlier].mark is not :accepted
-            or entries[earlier].is_back
+            or entries[earlier].whereabouts is :came_back
             or entries[earlier].sequel is :stood_down(_))
       }
   }
@@ -72,7 +65,9 @@ pub spec fn is_fair(charges: Charges, entries: [Entry]) -> Bool {
 // An advance mark only stands while the worker is away on it.
 pub spec fn has_no_stale_mark(page: Page) -> Bool {
   every at, entry in page.entries {
-    not entry.is_early or entry.is_withdrawn or (at == page.entries.size - 1 and not entry.is_back)
+    not entry.is_early
+      or entry.is_withdrawn
+      or (at == page.entries.size - 1 and entry.whereabouts is not :came_back)
   }
 }
 
@@ -254,7 +249,7 @@ pub proof fn same_days_same_wait(a: [Page], b: [Page], otherwise: Since) {
 
 // `now` is `was` with a new mark and hours for one job, and the same settings and other entries.
 pub spec fn is_corrected_copy(now: Page, was: Page, correction: Correction) -> Bool {
-  Correction { job, mark, hours, keeps_whereabouts, .. } = correction
+  Correction { job, mark, hours, .. } = correction
   target = was.find(job) else return false
   now.charges == was.charges
     and now.entries.size == was.entries.size
@@ -264,9 +259,7 @@ pub spec fn is_corrected_copy(now: Page, was: Page, correction: Correction) -> B
           ..was.entries[at],
           mark,
           hours,
-          has_stayed: mark is :excused
-            and (was.entries[at].has_stayed
-              or (keeps_whereabouts and was.entries[at].mark is :refused)),
+          whereabouts: corrected_whereabouts(was.entries[at], correction),
           is_corrected: true,
           is_corrected_since_sequel: was.entries[at].sequel is not :nothing,
         }
@@ -274,6 +267,12 @@ pub spec fn is_corrected_copy(now: Page, was: Page, correction: Correction) -> B
         now.entries[at] == was.entries[at]
       }
     }
+}
+
+spec fn corrected_whereabouts(was: Entry, correction: Correction) -> Whereabouts {
+  stays = correction.mark is :excused
+    and (was.whereabouts is :kept or (correction.keeps_whereabouts and was.mark is :refused))
+  if was.whereabouts is :came_back { :came_back } else if stays { :kept } else { :as_marked }
 }
 
 // The whole day is charged again, since excusing one refusal can make another the day's first.
@@ -290,7 +289,7 @@ pub fn Page.corrected(self, correction: Correction) -> Page {
     succeeds
   }
 
-  Correction { job, mark, hours, keeps_whereabouts, .. } = correction
+  Correction { job, mark, hours, .. } = correction
   at = @find(job) else fail Refusal.no_such_entry
   was = @entries[at]
   if (mark is :accepted) != (was.mark is :accepted) { fail Refusal.rewrites_work }
@@ -299,12 +298,11 @@ pub fn Page.corrected(self, correction: Correction) -> Page {
 
   var entries = copy @entries
   is_corrected_since_sequel = was.sequel is not :nothing
-  has_stayed = mark is :excused and (was.has_stayed or (keeps_whereabouts and was.mark is :refused))
   entries[at] = Entry {
     ..was,
     mark,
     hours,
-    has_stayed,
+    whereabouts: whereabouts.after_correcting(was, correction),
     is_corrected: true,
     is_corrected_since_sequel,
   }

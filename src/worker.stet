@@ -1,6 +1,7 @@
 // A member of the hall.
 import ./card { Card }
 import ./terms { DayId, Label }
+import ./whereabouts { Location }
 
 // What the dispatcher may change about a worker at any time.
 pub data Profile {
@@ -20,6 +21,8 @@ pub data Worker {
 }
 
 pub fn Worker.is_retired(self) -> Bool { @retired_on is not none }
+
+pub fn Worker.location(self) -> Location { whereabouts.locate(@card.today.entries) }
 
 // They can be offered work, and their hours count toward a newcomer's.
 pub fn Worker.is_active(self) -> Bool { not @profile.is_on_leave and not @is_retired() }
