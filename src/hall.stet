@@ -1,6 +1,6 @@
 // The hall's whole state, and the changes that the dispatcher can make to it. There are no ports
 // here, so the same changes always give the same hall.
-part hall_setbacks, hall_specs
+part hall_corrections, hall_leave, hall_marks, hall_roster, hall_setbacks, hall_specs
 
 import json { Json }
 import time { Date }
@@ -19,9 +19,6 @@ import ./rules { Charges, Mark, Settings }
 import ./setback { Cancellation, Setback }
 import ./terms { DayId, Figure, Hours, JobId, Label, Since, WorkerId }
 import ./worker { Profile, Worker }
-
-// Saved raises are worked out again from this, so another length would need a setting.
-const long_leave_days = 14
 
 pub data Day {
   date: Date,
@@ -568,60 +565,6 @@ fn Hall.set_date(edit self, date: Date) {
   @today.date = date
 }
 
-fn Hall.find_name(self, name: Str) -> WorkerId? {
-  key = unicode.name_key(name)
-  WorkerId(try @workers.find_where(worker => unicode.name_key(worker.profile.name) == key))
-}
-
-// Until the first mark, workers may bring their hours over from the hall's old board.
-pub fn Hall.is_being_set_up(self) -> Bool {
-  @today.marked.is_empty() and @closed_days.all(day => day.marked.is_empty())
-}
-
-pub fn Hall.newcomer_start(self) -> Hours {
-  claim is_newcomer_figure(self, result) and result >= 0
-
-  others = @workers.filter_map(worker => if worker.is_active() { worker.card.hours } else { none })
-  newcomer.start(@settings.newcomer, others)
-}
-
-fn Hall.add_worker(edit self, profile: Profile, carried_over: Figure?) {
-  if @find_name(profile.name) is not none { fail Refusal.name_taken }
-  if carried_over is not none and not @is_being_set_up() { fail Refusal.too_late_to_carry_over }
-  start: Hours = carried_over else @newcomer_start()
-  card = Card.new(start, @next_turn())
-  on_leave_since = if profile.is_on_leave { @today_id() } else { none }
-  @workers.push(Worker { profile, card, on_leave_since })
-}
-
-fn Hall.edit_worker(edit self, id: WorkerId, profile: Profile) {
-  @check_worker(id)
-  if @find_name(profile.name) is some(other) and other != id { fail Refusal.name_taken }
-  began = @worker(id).on_leave_since else @today_id()
-  edit worker = @workers[Int(id)]
-  worker.profile = profile
-  worker.on_leave_since = if profile.is_on_leave { began } else { none }
-}
-
-fn Hall.end_leave(edit self, id: WorkerId) {
-  @check_worker(id)
-  began = @worker(id).on_leave_since else fail Refusal.not_on_leave
-  days = @today.date.day_number() - @day(began).date.day_number()
-
-  // The worker is still on leave here, so their own hours aren't in the figure.
-  figure = @newcomer_start()
-  edit worker = @workers[Int(id)]
-  if days >= long_leave_days { worker.card.raise_to(figure) }
-  worker.profile.is_on_leave = false
-  worker.on_leave_since = none
-}
-
-fn Hall.set_retired(edit self, id: WorkerId, is_retired: Bool) {
-  @check_worker(id)
-  if @worker(id).is_retired() == is_retired { fail Refusal.no_difference }
-  @workers[Int(id)].retired_on = if is_retired { @today_id() } else { none }
-}
-
 // Those who have answered did so on the job's terms, so those stay as they were.
 fn Hall.edit_job(edit self, id: JobId, job: Job) {
   @check_job(id)
@@ -633,152 +576,4 @@ fn Hall.edit_job(edit self, id: JobId, job: Job) {
 
   if job.places < @filled(id) { fail Refusal.already_sent(@filled(id)) }
   @today.jobs[Int(id)] = job
-}
-
-fn Hall.mark(edit self, id: WorkerId, job: JobId, mark: Mark) {
-  @check_worker(id)
-  @check_job(job)
-  if @is_full(job) { fail Refusal.job_full }
-  if line.obstacle(@worker(id), job, @job(job)) is some(why) { fail Refusal.not_in_line(why) }
-
-  first = line.first_in_line(@workers, job, @job(job)) else panic("this worker is in line")
-  if first != id and @today.charges.needs_turn(mark) {
-    fail Refusal.out_of_turn(@worker(first).profile.name)
-  }
-
-  made = @next_turn()
-  entry = Entry { job, mark, hours: @job(job).hours, made, is_early: first != id }
-  @workers[Int(id)].card.add(entry, @today.charges)
-  @today.marked.push(id)
-}
-
-// The entry in the cell that was marked last on the open day, and whose it is.
-pub fn Hall.latest_mark(self) -> (WorkerId, Entry)? {
-  id = try @today.marked.last()
-  (id, @worker(id).card.today.entries.last() else panic("a marked worker has an entry"))
-}
-
-// Only the latest mark can go, since each offer depended on the marks before it.
-fn Hall.take_back(edit self) {
-  match @latest_setback() {
-    none => @take_back_mark()
-    some(:no_show(id, job)) => @take_back_no_show(id, job)
-    some(:cancellation(cancellation)) => @take_back_cancellation(cancellation.job)
-  }
-}
-
-fn Hall.take_back_mark(edit self) {
-  (id, entry) = @latest_mark() else fail Refusal.nothing_to_take_back
-  if entry.is_corrected { fail Refusal.already_corrected }
-  @workers[Int(id)].card.take_back()
-  _ = @today.marked.pop()
-}
-
-fn Hall.come_back(edit self, id: WorkerId) {
-  @set_back(id, true)
-  @workers[Int(id)].card.withdraw_early_marks()
-}
-
-fn Hall.set_back(edit self, id: WorkerId, is_back: Bool) {
-  @check_worker(id)
-  if @worker(id).location() is :never_left { fail Refusal.never_left }
-  @workers[Int(id)].card.set_back(is_back)
-}
-
-fn Hall.correct(edit self, correction: Correction) {
-  Correction { worker, day, job, mark, hours, reason, .. } = correction
-  @check_worker(worker)
-  was = @worker(worker).card.entry(day, job) else fail Refusal.no_such_entry
-  hours_before = @worker(worker).card.hours
-  @workers[Int(worker)].card.correct(correction)
-  @adjustments.push(Adjustment {
-    made_on: @today_id(),
-    worker,
-    subject: :entry(day, job, (was.mark, was.hours), (mark, hours), was.sequel),
-    amount: @worker(worker).card.hours - hours_before,
-    reason,
-  })
-}
-
-// Everyone who worked the job and has the same hours for it as this worker, in the order that they
-// were first marked. It's empty unless this worker worked it.
-pub fn Hall.gang(self, id: WorkerId, day: DayId, job: JobId) -> List<WorkerId> {
-  claim every at in 0..@workers.size {
-    result.has(WorkerId(at)) == is_in_gang(self, WorkerId(at), id, day, job)
-  }
-
-  claim every at, member in result {
-    0 <= Int(member) < @workers.size and every earlier in 0..at { result[earlier] != member }
-  }
-
-  hours = @worker(id).card.hours_worked(day, job) else return []
-
-  // Looking through every card would be slow, since most have no page for a given day.
-  marked = Set.of(@day(day).marked).keys()
-
-  // Everyone who has an entry is among them. Without these steps, the proof needs a longer search.
-  prove every at, worker in @workers {
-    if worker.card.entry(day, job) is not none { @day(day).marked.has(WorkerId(at)) }
-  }
-
-  prove every at in 0..@workers.size {
-    marked.has(WorkerId(at)) == @day(day).marked.has(WorkerId(at))
-  }
-
-  prove every at, worker in @workers {
-    is_in_gang(self, WorkerId(at), id, day, job) == (worker.card.hours_worked(day, job) == hours)
-  }
-
-  prove every at, member in marked {
-    every earlier in 0..at { marked[earlier] != member }
-  }
-
-  marked.filter(each => @worker(each).card.hours_worked(day, job) == hours)
-}
-
-fn Hall.correct_gang(edit self, gang_hours: GangHours) {
-  claim if fails { identical(self, old self) }
-  claim identical(self, Hall { ..old self, workers: @workers, adjustments: @adjustments })
-  claim if succeeds {
-    has_gang_hours(
-      old @workers,
-      @workers,
-      (old self).gang(gang_hours.worker, gang_hours.day, gang_hours.job),
-      gang_hours,
-    )
-      and has_gang_records(
-        old self,
-        self,
-        (old self).gang(gang_hours.worker, gang_hours.day, gang_hours.job),
-        gang_hours,
-      )
-  }
-
-  GangHours { worker, day, job, hours, reason } = gang_hours
-  @check_worker(worker)
-  was = @worker(worker).card.hours_worked(day, job) else fail Refusal.not_accepted
-  if hours == was { fail Refusal.no_difference }
-  members = @gang(worker, day, job)
-  for done, member in members {
-    invariant has_gang_hours(old @workers, @workers, members[..done], gang_hours)
-    invariant has_gang_records(old self, self, members[..done], gang_hours)
-
-    @correct(Correction { worker: member, day, job, mark: :accepted, hours, reason }) catch _ {
-      panic("work can always be given other hours")
-    }
-  }
-}
-
-fn Hall.correct_start(edit self, worker: WorkerId, start: Hours, reason: Label) {
-  @check_worker(worker)
-  was = @worker(worker).card.start
-  if start == was { fail Refusal.no_difference }
-  @workers[Int(worker)].card.correct_start(start)
-  @adjustments.push(Adjustment {
-    made_on: @today_id(),
-    worker,
-    subject: :start(was, start),
-    amount: start - was,
-    reason,
-  })
 }
