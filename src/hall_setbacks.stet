@@ -39,7 +39,8 @@ fn Hall.cancel_job(edit self, cancellation: Cancellation) {
 fn stand_down(edit workers: List<Worker>, job: JobId, show_up: Figure) {
   claim workers.size == (old workers).size and every at, was in old workers {
     if was.card.today.has_worked(job) {
-      is_stood_down(was.card, workers[at].card, job, show_up) and differs_in_card(was, workers[at])
+      is_stood_down(was.card, workers[at].card, job, show_up)
+        and is_same_apart_from_card(was, workers[at])
     } else {
       identical(workers[at], was)
     }
@@ -90,7 +91,7 @@ fn send_again(edit workers: List<Worker>, job: JobId) {
 
   claim workers.size == (old workers).size and every at, was in old workers {
     if was.card.today.stood_down_entry(job) is not none {
-      is_sent_again(was.card, workers[at].card, job) and differs_in_card(was, workers[at])
+      is_sent_again(was.card, workers[at].card, job) and is_same_apart_from_card(was, workers[at])
     } else {
       identical(workers[at], was)
     }

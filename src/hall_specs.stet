@@ -154,7 +154,8 @@ spec fn has_noted(was: Day, now: [NotedSetback], setback: Setback) -> Bool {
     and latest.marks_before == was.marked.size
 }
 
-spec fn differs_in_card(was: Worker, now: Worker) -> Bool {
+// Everything but the card is as it was. The card may or may not be.
+spec fn is_same_apart_from_card(was: Worker, now: Worker) -> Bool {
   now.profile == was.profile
     and now.retired_on == was.retired_on
     and now.on_leave_since == was.on_leave_since
@@ -174,7 +175,7 @@ spec fn has_gang_hours(was: [Worker], now: [Worker], members: [WorkerId], fix: G
         and same_work(before.card.today, now[at].card.today)
         and keeps_past_work(before.card, now[at].card)
         and now[at].card.waiting_since == before.card.waiting_since
-        and differs_in_card(before, now[at])
+        and is_same_apart_from_card(before, now[at])
     } else {
       identical(now[at], before)
     }
