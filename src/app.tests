@@ -1,5 +1,6 @@
 import sim
 import system { FakeDisk, FakeLog }
+import ./desk { opened, opened_after }
 import ./line { Job, Obstacle }
 import ./page { Entry }
 import ./rules { Charges, Settings }
@@ -17,14 +18,6 @@ const two_days: List<Change> = [
 ]
 
 const file = "hall/journal.jsonl"
-
-fn opened() -> App { App.open("hall", january(6)) }
-
-fn opened_after(changes: [Change]) -> App {
-  var app = opened()
-  for change in changes { expect app.submit(change, "") }
-  app
-}
 
 fn saved() -> List<Change> { opened().journal.changes }
 

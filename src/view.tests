@@ -1,95 +1,11 @@
-// A Session runs the view with no terminal.
-import io
 import system { FakeDisk }
-import unicode
-import ./board { Cursor }
+import ./desk { Desk, alt_y, clear, down, escape, left, lines_job, pasted, right, up }
 import ./hall { Change }
 import ./rules { Charges, Settings }
 import ./samples { ann, bo, goes_on_leave, january, lashing, morning, sample_journal, two_jobs }
 import ./terms { JobId, WorkerId }
 
 with Fs, Disk, FileInfo, FileControl = FakeDisk.new()
-
-const up = "\x1b[A"
-const down = "\x1b[B"
-const left = "\x1b[D"
-const right = "\x1b[C"
-const escape = "\x1b"
-const alt_y = "\x1by"
-const clear = "\x15"  // Ctrl-U empties a field.
-
-fn pasted(text: Str) -> Text { "\x1b[200~{text}\x1b[201~" }
-
-type Desk { app: App, session: ui.Session, calendar_date: Date = january(6) }
-
-fn Desk.new() -> Desk {
-  Desk { app: App.open("hall", january(6)), session: ui.Session.new((80, 24)) }
-}
-
-fn Desk.after(changes: [Change]) -> Desk {
-  var desk = Desk.new()
-  for change in changes { expect desk.app.submit(change, "") }
-  desk
-}
-
-// The sample hall, whose first job is Pier 7 lashing.
-fn Desk.sample() -> Desk {
-  io.make_folders("hall")
-  io.save("hall/journal.jsonl", sample_journal)
-  Desk.new()
-}
-
-// The same, with the calendar well past its open day.
-fn Desk.sample_in_march() -> Desk {
-  var desk = Desk.sample()
-  desk.calendar_date = Date.of(2027, 3, 1) else panic("that's a date")
-  desk
-}
-
-// A hall whose journal has these lines, after those in `before`.
-fn Desk.from_lines(lines: [Str], before: [u8] = sample_journal) -> Desk {
-  io.make_folders("hall")
-  io.save("hall/journal.jsonl", concat([before, lines.join("\n"), "\n"]))
-  Desk.new()
-}
-
-fn Desk.frame(edit self) -> tui.Frame {
-  @session.render((edit provider) => with ui.View = edit provider {
-    show(edit @app, @calendar_date)
-  })
-}
-
-// Types the keys, and returns the screen with each run of spaces made into one.
-fn Desk.press(edit self, keys: Str) -> Text {
-  @session.send_keys(keys, options.uses_alt)
-  @frame().text().lines().map(line => unicode.words(line).join(" ")).join("\n")
-}
-
-// Types the keys with the cursor on this worker's cell for a job.
-fn Desk.press_on(edit self, name: Str, keys: Str, job: JobId = JobId(0)) -> Text {
-  @app.cursor = Cursor { worker: @id_of(name), job }
-  @press(keys)
-}
-
-// Types the keys on the Workers screen, with this worker selected.
-fn Desk.press_for(edit self, name: Str, keys: Str) -> Text {
-  @app.roster_worker = @id_of(name)
-  @press("2{keys}")
-}
-
-fn Desk.id_of(self, name: Str) -> WorkerId {
-  at = @app.hall.workers.find_where(worker => worker.profile.name.starts_with(name))
-    else panic("there's no such worker")
-  WorkerId(at)
-}
-
-// The sheet as one line, with each run of spaces made into one.
-fn Desk.sheet(edit self) -> Text { unicode.words(@app.sheet().join(" ")).join(" ") }
-
-fn Desk.restarted(take self) -> Desk {
-  _ = take self
-  Desk.new()
-}
 
 test "a worker is added with their qualifications and hours" {
   var desk = Desk.new()
@@ -593,8 +509,6 @@ test "the help has the keys of each screen, and a closed day's has no marks" {
   screen = desk.press("1an\ry[")
   expect screen.contains("c correct") and not screen.contains("r refused")
 }
-
-const lines_job = JobId(3)
 
 test "a no-show keeps their hours and is away, and their place goes to the first in line" {
   var desk = Desk.sample()
