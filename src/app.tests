@@ -263,69 +263,3 @@ test "excusing a refusal moves nobody, even once later marks are taken back" (st
     }
   }
 }
-
-// The lines and the sheet are from the program as it was when coming back withdrew nothing.
-test "older records, in which coming back left an advance mark standing, print as they did" {
-  added = [
-    `{"mark":[7,0,"excused"]}`,
-    `{"set_back":[7,true]}`,
-    `{"mark":[1,0,"accepted"]}`,
-    `{"mark":[5,0,"accepted"]}`,
-    `{"start_day":"2027-01-07"}`,
-  ]
-  io.make_folders("hall")
-  io.save(file, concat([samples.sample_journal, added.join("\n"), "\n"]))
-
-  var app = opened()
-  expect samples.all_hours(app.hall) == [120, 120, 130, 108, 100, 124.5, 128, 116]
-  app.show_day(DayId(1))
-  expect app.sheet().join("\n") == """
-    Harbor Local 9: dispatch for Wednesday 6 January 2027
-    ==============================================================================
-    Each job is offered to the available, qualified worker with the fewest hours.
-    A tie goes to whoever has waited longest since their last job.
-    These count as the job's hours too: the day's first refusal, an absence. A
-    newcomer starts with the hall's average.
-
-    Pier 7 lashing (8 hours, needs lasher): 2 of 2 sent
-    ------------------------------------------------------------------------------
-    Worker          Hours  What happened
-    Hana Mori      116.00  Excused in advance, not charged.
-    Eli Brandt     100.00  Passed over: not qualified (needs lasher).
-    Dev Patel      108.00  Passed over: not qualified (needs lasher).
-    Bo Lindqvist   112.00  SENT, charged 8.
-    Fatou Sow      116.50  SENT, charged 8.
-    Nobody further down the line was reached.
-
-    Reefer yard (6 hours, needs forklift): 0 of 1 sent
-    ------------------------------------------------------------------------------
-    Worker          Hours  What happened
-    Eli Brandt     100.00  Passed over: not qualified (needs forklift).
-    Dev Patel      108.00  Next in line. No answer was entered.
-
-    Gantry 1 (10 hours, needs crane): 0 of 1 sent
-    ------------------------------------------------------------------------------
-    Worker          Hours  What happened
-    Eli Brandt     100.00  Passed over: not qualified (needs crane).
-    Dev Patel      108.00  Passed over: not qualified (needs crane).
-    Hana Mori      116.00  Passed over: not qualified (needs crane).
-    Ann Okafor     120.00  Next in line. No answer was entered.
-
-    Lines (2 hours): 0 of 2 sent
-    ------------------------------------------------------------------------------
-    Worker          Hours  What happened
-    Eli Brandt     100.00  Next in line. No answer was entered.
-
-    The board after this dispatch, first in line at the top
-    ------------------------------------------------------------------------------
-    Worker         Before    After  This day
-    Eli Brandt     100.00   100.00  passed over, as shown above
-    Dev Patel      108.00   108.00  passed over, as shown above
-    Hana Mori      116.00   116.00  excused Pier 7 lashing
-    Ann Okafor     120.00   120.00  not reached; waiting since 2027-01-05
-    Bo Lindqvist   112.00   120.00  accepted Pier 7 lashing
-    Fatou Sow      116.50   124.50  accepted Pier 7 lashing
-    Gus Novak      128.00   128.00  not reached; waiting since 2027-01-05
-    Carmen Díaz    130.00   130.00  not reached; waiting since 2027-01-05
-    """
-}

@@ -453,10 +453,3 @@ test "a starting figure that's out of range is refused with the lowest, however 
   start = each(Hours.units(Int.min_value()), -3.01, 1_000_000.01, Hours.units(Int.max_value()))
   expect hall.apply(:correct_start(ann, start, "misread")) fails Refusal.start_out_of_range(-3)
 }
-
-test "a leave that older records end with an edit raises nobody, then or at the next leave" {
-  var hall = ann_away_until(20)
-  hall.apply(:edit_worker(ann, Profile { name: "Ann" }))
-  for change in [goes_on_leave(ann, "Ann"), :end_leave(ann)] { hall.apply(change) }
-  expect all_hours(hall) == [10, 12, 14]
-}

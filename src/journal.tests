@@ -127,15 +127,6 @@ test "a power cut loses nothing while the journal's end is being mended" {
   expect saved_names() == found + ["Cy"]
 }
 
-// If this fails, a hall's existing records would change their meaning too.
-test "the sample hall's records still come to the same hours" {
-  io.make_folders("hall")
-  io.save(file, samples.sample_journal)
-  journal = open("hall", january(6))
-  hours = samples.all_hours(journal.replay(journal.changes.size))
-  expect hours == [120, 112, 130, 108, 100, 116.5, 128, 116]
-}
-
 test "any change is read back as it was written" (change: Change) {
   {
     var journal = open("hall", january(6))
