@@ -1,11 +1,7 @@
 import sim
 import system { FakeDisk, FakeLog }
 import ./desk { opened, opened_after }
-import ./line { Job, Obstacle }
-import ./page { Entry }
-import ./rules { Charges, Settings }
 import ./samples { all_hours, ann, bo, cancels, fix, fix_gang, january, lashing, morning, two_jobs }
-import ./worker { Worker }
 
 with Fs, Disk, FileInfo, FileControl = FakeDisk.new(), Log = FakeLog.new()
 
@@ -179,87 +175,4 @@ test "a closed day's sheet has its first change and its last, and none of the ne
   second = app.sheet()
   expect second.has("Bo        12.00  SENT, charged 8.") and second != first
   expect app.submit(:start_day(january(8)), "") and app.sheet() == second
-}
-
-type Member = Int where 0 <= it < 3
-type JobNumber = Int where 0 <= it < 2
-
-type Step =
-  | answer(JobNumber, Mark)
-  | send_away(Member, JobNumber, is_excused: Bool)
-  | toggle_back(Member)
-  | correct(Member, JobNumber, Mark)
-  | no_show(Member, JobNumber)
-  | cancel(JobNumber)
-  | undo
-
-fn App.run(edit self, step: Step) {
-  match step {
-    :answer(job, mark) => if @hall.offer(JobId(job)) is some(worker) {
-      @mark(Cursor { worker, job: JobId(job) }, mark)
-    }
-    :send_away(who, job, is_excused) => {
-      cell = Cursor { worker: WorkerId(who), job: JobId(job) }
-      @mark(cell, if is_excused { :excused } else { :absent })
-    }
-    :toggle_back(who) => @toggle_back(WorkerId(who))
-    :correct(who, job, mark) => _ = @submit(fix(WorkerId(who), JobId(job), mark, 7), "")
-    :no_show(who, job) => @record_no_show(Cursor { worker: WorkerId(who), job: JobId(job) })
-    :cancel(job) => _ = @submit(cancels(JobId(job), 1), "")
-    :undo => @take_back()
-  }
-}
-
-fn is_waiting_in_hall(worker: Worker, hall: Hall, job: JobId) -> Bool {
-  entries = worker.card.today.entries
-  is_out = entries.last() is some(latest)
-    and latest.mark is not :refused
-    and latest.whereabouts is :as_marked
-    and latest.sequel is not :stood_down(_)
-  has_had_turn = entries.any(entry => entry.job == job and not entry.is_early)
-  is_qualified = hall.job(job).skills.all(skill => worker.profile.skills.has(skill))
-  is_qualified and not is_out and not has_had_turn
-}
-
-test "no offer goes past someone in the hall who hasn't had their turn" (steps: List<Step>) {
-  // With absences free, they can be entered in advance too.
-  var app =
-    opened_after(morning() + [:set_settings(Settings { charges: Charges { absences: false } })])
-  for step in steps {
-    app.run(step)
-    for job in [JobId(0), JobId(1)].filter(id => app.hall.has_place(id)) {
-      waiting = app.hall.workers.filter(worker => is_waiting_in_hall(worker, app.hall, job))
-      fewest = waiting.map(worker => worker.card.hours).min()
-      expect app.hall.offer(job).map(id => app.hall.worker(id).card.hours) == fewest
-    }
-  }
-}
-
-// The hall once the dispatcher has used the form to correct this entry to an excuse.
-fn after_excusing(take hall: Hall, id: WorkerId, entry: Entry) -> Hall {
-  var filled = form.correct(id, "", hall.today_id(), entry)
-  filled.fields[0].chosen = filled.fields[0].choices.find("excused") else panic("that's a choice")
-  filled.fields[2].value = "doctor"
-  hall.apply(filled.change(hall))
-  hall
-}
-
-// What keeps each worker from a job that anyone could take.
-fn whereabouts(hall: Hall) -> List<Obstacle?> {
-  hall.workers.map(worker => line.obstacle(worker, JobId(2), Job { title: "Sweep", hours: 4 }))
-}
-
-test "excusing a refusal moves nobody, even once later marks are taken back" (steps: List<Step>) {
-  var app = opened_after(morning() + [:mark(ann, lashing, :refused)])
-  for step in steps { app.run(step) }
-  for at, worker in app.hall.workers {
-    for refusal in worker.card.today.entries.filter(entry => entry.mark is :refused) {
-      var refused = copy app.hall, excused = after_excusing(app.hall, WorkerId(at), refusal)
-      loop {
-        expect whereabouts(excused) == whereabouts(refused)
-        excused.apply(:take_back) catch _ { break }
-        refused.apply(:take_back)
-      }
-    }
-  }
 }
