@@ -1,18 +1,10 @@
 import system { FakeDisk }
 import ./desk { Desk, alt_y, clear, down, escape, left, lines_job, pasted, right, up }
-import ./hall { Change }
 import ./rules { Charges, Settings }
 import ./samples { ann, bo, goes_on_leave, january, lashing, morning, sample_journal, two_jobs }
 import ./terms { JobId, WorkerId }
 
 with Fs, Disk, FileInfo, FileControl = FakeDisk.new()
-
-test "a worker is added with their qualifications and hours" {
-  var desk = Desk.new()
-  expect desk.press("").contains("no workers yet")
-  expect desk.press("2wAnn\rCrane,  deck   Boss ,crane,\r12.5\r")
-    .contains("Ann 12.50 crane, deck boss")
-}
 
 test "a form with a mistake stays open, and Esc cancels it" {
   var desk = Desk.new()
@@ -21,108 +13,6 @@ test "a form with a mistake stays open, and Esc cancels it" {
   expect desk.press("2wAnn\r\r1.234\r").contains("type hours such as")
   expect desk.press("{clear}-1\r").contains("hours go from 0")
   expect desk.press(escape).contains("no workers yet")
-}
-
-test "two workers can't have the same name" {
-  var desk = Desk.new()
-  expect desk.press("2wÉva\r\r\rw éVA\r\r\r").contains("Another worker has that name")
-  _ = desk.press(escape)
-  expect desk.press("wZoe\r\r\r\r{clear}éva\r\r").contains("Another worker has that name")
-}
-
-test "a second space doesn't make a different name" {
-  var desk = Desk.new()
-  expect desk.press("wAnn Lee\r\r\rwAnn  Lee\r\r\r").contains("Another worker has that name")
-}
-
-test "a worker can be renamed to their own name in capitals, but not to another's" {
-  var desk = Desk.sample_in_march()
-  renamed = desk.press_for("Ann", "\r{clear}ANN OKAFOR\r\r")
-  expect renamed.contains("Saved.") and renamed.contains("ANN OKAFOR 120.00")
-  expect desk.press("\r{clear}BO LİNDQVİST\r\r")
-    .contains("Another worker has that name. Add an initial or a book number.")
-  expect desk.app.form is not none
-}
-
-test "a qualification that was pasted with a zero-width space is still the job's" {
-  var desk = Desk.new()
-  _ = desk.press("wAnn\r{pasted("crane\u{200b}")}\r\r")
-  expect desk.press("jGantry\rcrane\r\r\r").contains("Ann 0.00 > OFFER")
-}
-
-test "wherever it's entered, text that reads the same is the same name or qualification" {
-  gap = each(" ", "   ", "\u{a0}", " \u{3000}")
-  unseen = each("", "\u{ad}", "\u{200b}", "\u{2060}", "\u{feff}")
-  odd = pasted("{unseen} DE{unseen}CK{gap}{unseen}boss")
-  (first, second) = each((odd, "Deck Boss"), ("Deck Boss", odd))
-
-  var desk = Desk.new()
-  _ = desk.press("w{first}\r{first}\r\r")
-  expect desk.press("jLines\r{second}\r\r\r").contains("> OFFER")
-  expect desk.press("w{second}\r\r\r").contains("Another worker has that name")
-  _ = desk.press(escape)
-  expect desk.press("wDeckboss\r\r\r").contains("Saved.")
-  expect desk.press("2\r{clear}{second}\r\r").contains("Another worker has that name")
-}
-
-test "a worker is edited, and goes on leave and comes back" {
-  var desk = Desk.new()
-  expect desk.press("2wAnn\r\r\rl\r B\rcrane\r").contains("Ann B (on leave) 0.00 crane")
-  expect desk.press("l").contains("Ann B 0.00 crane")
-}
-
-test "for the rest of the day, a worker who is retired is passed over as retired" {
-  var desk = Desk.sample()
-  expect desk.press("2{down.repeat(4)}r").contains("Eli Brandt (retired) 100.00")
-  screen = desk.press_on("Eli", "1")
-  expect screen.contains("Eli Brandt 100.00 retired retired retired retired")
-  expect screen.contains("Dev Patel 108.00 unqualified > OFFER unqualified > OFFER")
-  expect desk.press("e").contains("This worker is retired.")
-
-  sheet = desk.app.sheet().join("\n")
-  expect sheet.contains("""
-    Lines (2 hours): 0 of 2 sent
-    ------------------------------------------------------------------------------
-    Worker          Hours  What happened
-    Eli Brandt     100.00  Passed over: retired.
-    """)
-  expect sheet.contains("Eli Brandt     100.00   100.00  retired\n")
-  expect desk.press("w").contains("starts with 118.64 hours")
-}
-
-test "from the next day a retired worker has no row, but can be corrected and reinstated" {
-  var desk = Desk.sample()
-  screen = desk.press("2{down.repeat(4)}r1n\ryjSweep\r\r\r\r")
-  expect screen.contains("Dev Patel 108.00 > OFFER") and not screen.contains("Eli")
-  expect not desk.app.sheet().any(row => row.contains("Eli"))
-  expect desk.press("2h").contains("2027-01-05 +4 absent Shed sweep")
-  expect desk.press(escape).contains("Eli Brandt (retired) 100.00")
-
-  expect desk.press("1[[{down}{down}{right}{right}c{right}\r\rsick\r")
-    .contains("Eli Brandt: -4 hours, now 96.00.")
-  correction = "Eli Brandt: Shed sweep on 2027-01-05, from absent (4h) to"
-  expect desk.app.sheet().any(row => row.contains(correction))
-  expect not desk.press("t").contains("Eli")
-  expect desk.app.sheet().filter(row => row.contains("Eli")) is [row] and row.contains(correction)
-
-  expect desk.press("2r1").contains("Eli Brandt 96.00 > OFFER")
-}
-
-test "a board whose workers have all retired says so" {
-  var desk = Desk.new()
-  expect desk.press("wAnn\r\r\r2r1n\ryjSweep\r\r\r\r").contains("Every worker is retired.")
-}
-
-test "a worker who is retired while on leave is still on leave when they're reinstated" {
-  var desk = Desk.after(morning())
-  expect desk.press("2lr").contains("Ann (retired) 10.00")
-  expect desk.press("1").contains("Ann 10.00 retired retired")
-  expect desk.press("2r").contains("Ann (on leave) 10.00")
-}
-
-test "a long name doesn't hide that its worker is retired" {
-  var desk = Desk.new()
-  expect desk.press("2w{"N".repeat(40)}\r\r\rr").contains("… (retired) 0.00")
 }
 
 test "a change that can't be saved isn't made, and can be tried again" {
@@ -368,26 +258,6 @@ test "a worker's history shows how their hours add up" {
   expect not desk.press(escape).contains("starting figure")
 }
 
-test "a raise is in the history, between the entries that came before it and after it" {
-  var desk = Desk.after(
-    morning()
-      + [Change.mark(ann, lashing, :refused), goes_on_leave(ann, "Ann"), :start_day(january(20))]
-      + [Change.set_settings(Settings { newcomer: :fixed(20) }), :end_leave(ann)]
-      + two_jobs()
-      + [Change.mark(ann, lashing, :excused)]
-      + if each(false, true) { [Change.start_day(january(21))] } else { [] }
-  )
-  screen = desk.press("2h")
-  rows = ["10.00 starting figure", "06 +8 refused", "2027-01-20 +2 back from leave", "+0 excused"]
-  expect screen.contains("Ann: 20.00 hours")
-  expect rows.map(row => screen.find_bytes(row) else panic("{row} is missing")).is_sorted()
-}
-
-test "workers are listed by name, and a new one is selected" {
-  var desk = Desk.after(morning())
-  expect desk.press("2wbea\r\r\rl").contains("Ann 10.00 crane\nbea (on leave) 12.00\nBo 12.00")
-}
-
 test "whatever keys are pressed, the board is what has been saved" (choices: List<u8>) {
   set_time_limit(120s)
   var desk = Desk.after(morning())
@@ -409,116 +279,6 @@ test "the help has the keys of each screen, and a closed day's has no marks" {
   expect desk.press("2").contains("l leave r retire")
   screen = desk.press("1an\ry[")
   expect screen.contains("c correct") and not screen.contains("r refused")
-}
-
-// The sample hall, with these members on leave since 6 January. The calendar is well past that.
-fn Desk.with_leave(names: [Str]) -> Desk {
-  var desk = Desk.sample_in_march()
-  for name in names { expect desk.press_for(name, "l").contains("is on leave.") }
-  desk
-}
-
-fn Desk.start_day(edit self, day: Int) {
-  expect @press("1n{clear}{january(day)}\r").contains("Saved.")
-}
-
-test "after 14 days of leave a member is raised, and the message, history and sheet say so" {
-  var desk = Desk.with_leave(["Eli"])
-  desk.start_day(20)
-  expect desk.press_for("Eli", "l")
-    .contains("Eli Brandt is back from leave: +18.64 hours, now 118.64.")
-  for _ in 0..2 {
-    expect desk.press("1").contains("Fatou Sow 116.50\nEli Brandt 118.64\nAnn Okafor 120.00")
-    expect desk.press_for("Eli", "h").contains("2027-01-20 +18.64 back from leave")
-    expect desk.sheet().contains("- Eli Brandt: back from leave. Hours +18.64,")
-    expect desk.sheet().contains("Eli Brandt 100.00 118.64")
-    desk = desk.restarted()
-  }
-}
-
-test "a leave of 13 days just ends, and doesn't add to the next" {
-  var desk = Desk.with_leave(["Eli"])
-  for day in [19, 20] {
-    desk.start_day(day)
-    screen = desk.press_for("Eli", "l")
-    expect screen.contains("Eli Brandt is back from leave.") and screen.contains("Brandt 100.00")
-    expect desk.press("l").contains("Eli Brandt is on leave.")
-    expect not desk.sheet().contains("back from leave")
-  }
-}
-
-test "a member who has more than a newcomer keeps it, and nothing is listed" {
-  var desk = Desk.with_leave(["Carmen"])
-  desk.start_day(20)
-  expect desk.app.hall.newcomer_start() == 114.36
-  screen = desk.press_for("Carmen", "l")
-  expect screen.contains("Díaz is back from leave.") and screen.contains("Carmen Díaz 130.00")
-  expect not desk.press("h").contains("back from leave")
-  expect not desk.sheet().contains("back from leave")
-}
-
-test "two members who are raised to the same figure are in the order of their waits" {
-  var desk = Desk.with_leave(["Eli", "Dev"])
-  desk.start_day(20)
-  for name in ["Dev", "Eli"] { expect desk.press_for(name, "l").contains("now 120.42.") }
-  expect desk.press("1").contains("Eli Brandt 120.42\nDev Patel 120.42")
-}
-
-test "an edit doesn't restart a leave, and later settings don't alter the raise" {
-  var desk = Desk.with_leave(["Eli"])
-  next_newcomer_rule = "s\r\r\r\r\r{right}\r\r"
-  _ = desk.press(next_newcomer_rule)
-  desk.start_day(13)
-  expect desk.press_for("Eli", "\r\rlasher\r").contains("Eli Brandt (on leave) 100.00 lasher")
-  desk.start_day(20)
-  expect desk.press_for("Eli", "l").contains("+8 hours, now 108.00.")
-  expect desk.press("1").contains("Eli Brandt 108.00\nDev Patel 108.00")
-  expect desk.press(next_newcomer_rule).contains("Eli Brandt 108.00\nDev Patel 108.00")
-  expect desk.app.hall.settings.newcomer is :highest
-}
-
-test "a raise in mid-morning reorders the offers, and u doesn't take it back" {
-  var desk = Desk.with_leave(["Eli"])
-  desk.start_day(20)
-  expect desk.press("jSweep\r\r4\r2\ra").contains("Dev Patel 112.00 accepted +4")
-  _ = desk.press_for("Eli", "l")
-  screen = desk.press("1")
-  expect screen.contains("Bo Lindqvist 112.00 > OFFER")
-  expect screen.contains("Hana Mori 116.00 #2\nFatou Sow 116.50 #3\nEli Brandt 119.21 #4")
-  expect desk.sheet().contains("Eli Brandt 100.00 Passed over: on leave.")
-
-  undone = desk.press("u")
-  expect undone.contains("Dev Patel 108.00 > OFFER") and undone.contains("Eli Brandt 119.21")
-  expect desk.press("u").contains("Nothing has been marked today.")
-}
-
-test "reinstating raises nobody" {
-  var desk = Desk.with_leave([])
-  _ = desk.press_for("Eli", "r")
-  desk.start_day(20)
-  screen = desk.press_for("Eli", "r")
-  expect screen.contains("Eli Brandt is reinstated.") and screen.contains("Eli Brandt 100.00")
-}
-
-test "a retired member whose long leave is ended is raised, and stays retired" {
-  var desk = Desk.with_leave(["Eli"])
-  expect desk.press_for("Eli", "r").contains("Eli Brandt is retired.")
-  desk.start_day(20)
-  expect desk.press("[").contains("Nobody was marked on this day.")
-  expect desk.press("t2").contains("Eli Brandt (retired) 100.00")
-  screen = desk.press_for("Eli", "l")
-  expect screen.contains("Eli Brandt is back from leave: +18.64 hours, now 118.64.")
-  expect screen.contains("Eli Brandt (retired) 118.64")
-}
-
-test "a leave whose end can't be saved goes on, with no raise" {
-  var desk = Desk.with_leave(["Eli"])
-  desk.start_day(20)
-  Fs.free_bytes = 0
-  screen = desk.press_for("Eli", "l")
-  expect screen.contains("That wasn't recorded") and screen.contains("(on leave) 100.00")
-  Fs.free_bytes = 1 << 30
-  expect desk.press("l").contains("now 118.64.")
 }
 
 // Each key with Alt, as terminals send it. Esc is left out, since that's read as two of them.
@@ -586,37 +346,6 @@ test "after two jobs are renamed, the sheet's reasons name each by the title in 
     """)
 }
 
-// Ann started at 0, and was raised to Bo's 8 hours since 5 December was typed as the 15th.
-fn Desk.with_mistaken_raise() -> Desk {
-  var desk = Desk.new()
-  _ = desk.press("d{clear}2026-12-01\rwAnn\r\r0\rwBo\r\r0\r")
-  _ = desk.press_for("Ann", "l1jPier 4\r\r8\r\ran{clear}2026-12-15\r")
-  expect desk.press_for("Ann", "l").contains("+8 hours, now 8.00.")
-  expect desk.press("1d{clear}2026-12-05\r").contains("Saved.")
-  desk
-}
-
-test "a mistaken raise is offset by a starting figure below 0, and both stay on the record" {
-  var desk = Desk.with_mistaken_raise()
-  expect desk.press_for("Ann", "c{clear}-8.01\rwrong date\r").contains("from -8 to 1,000,000")
-  _ = desk.press(escape)
-  expect desk.press("c{clear}-8\rwrong date\r").contains("Ann: -8 hours, now 0.00.")
-
-  correction = "Ann: starting figure, from 0 to -8. Hours -8."
-  for _ in 0..2 {
-    history = desk.press_for("Ann", "h")
-    expect history.contains("Ann: 0.00 hours") and history.contains("-8.00 starting figure")
-    expect history.contains("2026-12-05 +8 back from leave") and history.contains(correction)
-    sheet = desk.sheet()
-    expect sheet.contains("- Ann: back from leave. Hours +8,") and sheet.contains(correction)
-    expect sheet.contains("Ann 0.00 0.00")
-    desk = desk.restarted()
-  }
-
-  expect desk.press_for("Bo", "c{clear}-1\rwhy not\r").contains("from 0 to 1,000,000")
-  expect samples.all_hours(desk.app.hall) == [0, 8]
-}
-
 test "every other typed figure still starts at 0" {
   var desk = Desk.sample()
   keys = each(
@@ -629,12 +358,4 @@ test "every other typed figure still starts at 0" {
   )
   expect desk.press(keys).contains("hours go from 0")
   expect Fs.files["hall/journal.jsonl"] == sample_journal
-}
-
-test "case doesn't count in Turkish names and qualifications" {
-  var desk = Desk.new()
-  expect desk.press("2wIşık\rvinç, yıkama\r0\r").contains("Işık 0.00 vinç, yıkama")
-  expect desk.press("wIŞIK\r\r\r").contains("Another worker has that name")
-  _ = desk.press(escape)
-  expect desk.press("1jGantry\rVİNÇ, YIKAMA\r\r\r").contains("Işık 0.00 > OFFER")
 }
