@@ -4,6 +4,35 @@ import ./samples {
   lashing, morning, two_jobs,
 }
 
+const lenient = Settings { charges: Charges { refusals: :free, absences: false } }
+
+// Ann refused both jobs, and Bo worked.
+fn next_morning() -> Hall {
+  hall_after(
+    morning() + [
+      :mark(ann, lashing, :refused),
+      :mark(cy, crane, :refused),
+      :mark(ann, crane, :refused),
+      :mark(bo, lashing, :accepted),
+      :start_day(january(7)),
+    ]
+  )
+}
+
+// Ann was sent to the one place on the gantry.
+fn ann_sent() -> Hall { hall_after(morning() + [:mark(ann, crane, :accepted)]) }
+
+// Ann has been on leave since 6 January, with 10 hours. Bo has 12, and Cy 14.
+fn ann_away_until(day: Int) -> Hall {
+  hall_after(morning() + [goes_on_leave(ann, "Ann"), :start_day(january(day))])
+}
+
+fn hours_and_waits(hall: Hall) -> List<(Hours, Since)> {
+  hall.workers.map(worker => (worker.card.hours, worker.card.waiting_since))
+}
+
+// --- Marks ---
+
 test "the offer moves down the line as each worker answers" {
   var hall = hall_after(morning())
   expect hall.offer(lashing) == ann and hall.offer(crane) == ann
@@ -45,32 +74,6 @@ test "a tie goes to whoever worked longest ago, and a refusal doesn't restart th
       + two_jobs()
   )
   expect all_hours(hall) == [8, 8, 8] and line.order(hall.workers) == [bo, cy, ann]
-}
-
-test "a job's terms are fixed once it has been offered" {
-  var hall = hall_after(morning())
-  hall.apply(:edit_job(lashing, Job { title: "Lashing", hours: 4, places: 2 }))
-  hall.apply(:mark(ann, lashing, :accepted))
-  job = copy hall.job(lashing)
-  expect hall.apply(:edit_job(lashing, Job { ..job, hours: 5 })) fails Refusal.job_already_offered
-  expect hall.apply(:edit_job(lashing, Job { ..job, places: 0 })) fails Refusal.already_sent(1)
-}
-
-test "any answer fixes that job's qualifications, but not its title, its places or another job" {
-  var hall = hall_after(morning() + [:mark(ann, crane, each(Mark.all))])
-  job = copy hall.job(crane)
-  skills: List<Label> = each([], ["radio"], ["crane", "radio"])
-  expect hall.apply(:edit_job(crane, Job { ..job, skills })) fails Refusal.job_already_offered
-  hall.apply(:edit_job(crane, Job { ..job, title: "Gantry 2", places: 3 }))
-  hall.apply(:edit_job(lashing, Job { title: "Lashing", skills, hours: 1 }))
-}
-
-test "days go forward, and a mistyped date can be put right" {
-  var hall = hall_after([:start_day(january(30))])
-  expect hall.apply(:start_day(january(30))) fails Refusal.date_not_after(_)
-  expect hall.apply(:set_date(january(6))) fails Refusal.date_not_after(_)
-  hall.apply(:set_date(january(7)))
-  hall.apply(:start_day(january(8)))
 }
 
 test "taking marks back restores the hours, the wait and the offer" {
@@ -125,115 +128,7 @@ test "a withdrawn mark still fixes its job's terms, and can be taken back" {
   hall.apply(shorter)
 }
 
-// Ann refused both jobs, and Bo worked.
-fn next_morning() -> Hall {
-  hall_after(
-    morning() + [
-      :mark(ann, lashing, :refused),
-      :mark(cy, crane, :refused),
-      :mark(ann, crane, :refused),
-      :mark(bo, lashing, :accepted),
-      :start_day(january(7)),
-    ]
-  )
-}
-
-test "correcting a job's hours moves the worker's total by the difference" {
-  var hall = next_morning()
-  hall.apply(fix(bo, lashing, :accepted, 5.25))
-  expect all_hours(hall) == [18, 17.25, 20] and hall.adjustments[0].amount == -2.75
-  hall.apply(fix(bo, lashing, :accepted, 8))
-  expect all_hours(hall) == [18, 20, 20]
-}
-
-test "excusing the day's first refusal makes the second one count" {
-  var hall = next_morning()
-  hall.apply(fix(ann, lashing, :excused, 8))
-  expect all_hours(hall) == [16, 20, 20] and hall.adjustments[0].amount == -2
-}
-
-test "a correction can't give work or take it away" {
-  var hall = next_morning()
-  expect hall.apply(fix(ann, lashing, :accepted, 8)) fails Refusal.rewrites_work
-  expect hall.apply(fix(bo, lashing, :absent, 8)) fails Refusal.rewrites_work
-  expect hall.apply(fix(cy, lashing, :absent, 8)) fails Refusal.no_such_entry
-}
-
-test "a correction can't charge for a job that never reached the worker" {
-  var hall = hall_after(morning() + [:mark(cy, lashing, :excused)])
-  expect hall.apply(fix(cy, lashing, :absent, 8)) fails Refusal.never_offered
-}
-
-test "a corrected mark can't be taken back" {
-  var hall = hall_after(morning() + [:mark(ann, crane, :accepted), fix(ann, crane, :accepted, 1)])
-  expect hall.apply(:take_back) fails Refusal.already_corrected
-}
-
-test "a starting figure is corrected without touching the entries" {
-  var hall = next_morning()
-  hall.apply(:correct_start(ann, 100, "misread"))
-  expect all_hours(hall) == [108, 20, 20] and hall.adjustments[0].amount == 90
-}
-
-test "a newcomer starts by the settings, without those on leave or retired, and loses ties" {
-  (newcomer, start): (Newcomer, Hours) =
-    each((:average, 15), (:lowest, 12), (:highest, 18), (:fixed(3), 3))
-  var hall = hall_after(
-    morning() + [
-      :mark(ann, lashing, :accepted),
-      each(
-        Change.edit_worker(cy, Profile { name: "Cy", is_on_leave: true }),
-        Change.set_retired(cy, true),
-      ),
-      :set_settings(Settings { newcomer }),
-    ]
-  )
-  expect hall.apply(joins("Di", 0)) fails Refusal.too_late_to_carry_over
-  hall.apply(joins("Di"))
-  expect all_hours(hall) == [18, 12, 14, start]
-  expect hall.offer(lashing) == if start < 12 { WorkerId(3) } else { bo }
-}
-
-test "hours are carried over until the hall's first mark, and on no morning after it" {
-  var hall = hall_after(morning() + [:start_day(january(7)), joins("Di", 5)] + two_jobs())
-  hall.apply(:mark(WorkerId(3), lashing, :excused))
-  for day in 8..=9 {
-    hall.apply(:start_day(january(day)))
-    expect hall.apply(joins("Ed", 0)) fails Refusal.too_late_to_carry_over
-  }
-}
-
-test "a retired worker's marks stand and their name stays taken, and an edit doesn't reinstate" {
-  var hall = hall_after(morning() + [:mark(ann, crane, :accepted), :set_retired(ann, true)])
-  expect hall.is_full(crane) and all_hours(hall) == [16, 12, 14]
-  expect hall.apply(joins("ann")) fails Refusal.name_taken
-  expect hall.apply(:set_retired(ann, true)) fails Refusal.no_difference
-  hall.apply(:take_back)
-  hall.apply(:edit_worker(ann, Profile { name: "Ann B" }))
-  expect hall.apply(:mark(ann, lashing, :accepted)) fails Refusal.not_in_line(:retired)
-}
-
-const lenient = Settings { charges: Charges { refusals: :free, absences: false } }
-
-test "new charges apply at once if nothing is marked, and otherwise from the next day" {
-  refuses = Change.mark(ann, lashing, :refused)
-  expect all_hours(hall_after(morning() + [:set_settings(lenient), refuses])) == [10, 12, 14]
-
-  var hall = hall_after(morning() + [refuses, :set_settings(lenient), :mark(bo, lashing, :refused)])
-  expect all_hours(hall) == [18, 20, 14]
-  hall.apply(:start_day(january(7)))
-  expect hall.today.charges == lenient.charges
-}
-
-test "a correction is charged by the settings of its own day" {
-  var hall = next_morning()
-  hall.apply(:set_settings(lenient))
-  hall.apply(fix(cy, crane, :absent, 7))
-  expect all_hours(hall) == [18, 20, 21]
-}
-
-// Ann was sent to the one place on the gantry.
-fn ann_sent() -> Hall { hall_after(morning() + [:mark(ann, crane, :accepted)]) }
+// --- Setbacks ---
 
 test "a no-show keeps their hours and wait, loses that job, and is away until they're back" {
   var hall = ann_sent()
@@ -294,10 +189,6 @@ test "only a correction made since a no-show stops it from being taken back" {
   hall.apply(fix(ann, crane, :accepted, 0))
   expect not hall.is_full(crane) and all_hours(hall) == [10, 12, 14]
   expect hall.apply(:take_back) fails Refusal.already_corrected
-}
-
-fn hours_and_waits(hall: Hall) -> List<(Hours, Since)> {
-  hall.workers.map(worker => (worker.card.hours, worker.card.waiting_since))
 }
 
 test "a cancellation stands the gang down, with their old waits, and ends the job" {
@@ -372,6 +263,46 @@ test "cancelling a job that nobody has answered isn't the first mark" {
   expect hall.offer(crane) == ann
 }
 
+// --- Corrections ---
+
+test "correcting a job's hours moves the worker's total by the difference" {
+  var hall = next_morning()
+  hall.apply(fix(bo, lashing, :accepted, 5.25))
+  expect all_hours(hall) == [18, 17.25, 20] and hall.adjustments[0].amount == -2.75
+  hall.apply(fix(bo, lashing, :accepted, 8))
+  expect all_hours(hall) == [18, 20, 20]
+}
+
+test "excusing the day's first refusal makes the second one count" {
+  var hall = next_morning()
+  hall.apply(fix(ann, lashing, :excused, 8))
+  expect all_hours(hall) == [16, 20, 20] and hall.adjustments[0].amount == -2
+}
+
+test "a correction can't give work or take it away" {
+  var hall = next_morning()
+  expect hall.apply(fix(ann, lashing, :accepted, 8)) fails Refusal.rewrites_work
+  expect hall.apply(fix(bo, lashing, :absent, 8)) fails Refusal.rewrites_work
+  expect hall.apply(fix(cy, lashing, :absent, 8)) fails Refusal.no_such_entry
+}
+
+test "a correction can't charge for a job that never reached the worker" {
+  var hall = hall_after(morning() + [:mark(cy, lashing, :excused)])
+  expect hall.apply(fix(cy, lashing, :absent, 8)) fails Refusal.never_offered
+}
+
+test "a corrected mark can't be taken back" {
+  var hall = hall_after(morning() + [:mark(ann, crane, :accepted), fix(ann, crane, :accepted, 1)])
+  expect hall.apply(:take_back) fails Refusal.already_corrected
+}
+
+test "a correction is charged by the settings of its own day" {
+  var hall = next_morning()
+  hall.apply(:set_settings(lenient))
+  hall.apply(fix(cy, crane, :absent, 7))
+  expect all_hours(hall) == [18, 20, 21]
+}
+
 test "a gang's hours are one ordinary correction for each, even with two marks or once retired" {
   day = morning() + [
     Change.mark(ann, crane, :refused),
@@ -388,10 +319,60 @@ test "a gang's hours are one ordinary correction for each, even with two marks o
   expect hall == hall_after(day + [fix(ann, lashing, :accepted, 9), fix(bo, lashing, :accepted, 9)])
 }
 
-// Ann has been on leave since 6 January, with 10 hours. Bo has 12, and Cy 14.
-fn ann_away_until(day: Int) -> Hall {
-  hall_after(morning() + [goes_on_leave(ann, "Ann"), :start_day(january(day))])
+test "a starting figure is corrected without touching the entries" {
+  var hall = next_morning()
+  hall.apply(:correct_start(ann, 100, "misread"))
+  expect all_hours(hall) == [108, 20, 20] and hall.adjustments[0].amount == 90
 }
+
+test "a starting figure that's out of range is refused with the lowest, however far out it is" {
+  var hall = ann_away_until(20)
+  hall.apply(:end_leave(ann))
+  start = each(Hours.units(Int.min_value()), -3.01, 1_000_000.01, Hours.units(Int.max_value()))
+  expect hall.apply(:correct_start(ann, start, "misread")) fails Refusal.start_out_of_range(-3)
+}
+
+// --- The roster ---
+
+test "a newcomer starts by the settings, without those on leave or retired, and loses ties" {
+  (newcomer, start): (Newcomer, Hours) =
+    each((:average, 15), (:lowest, 12), (:highest, 18), (:fixed(3), 3))
+  var hall = hall_after(
+    morning() + [
+      :mark(ann, lashing, :accepted),
+      each(
+        Change.edit_worker(cy, Profile { name: "Cy", is_on_leave: true }),
+        Change.set_retired(cy, true),
+      ),
+      :set_settings(Settings { newcomer }),
+    ]
+  )
+  expect hall.apply(joins("Di", 0)) fails Refusal.too_late_to_carry_over
+  hall.apply(joins("Di"))
+  expect all_hours(hall) == [18, 12, 14, start]
+  expect hall.offer(lashing) == if start < 12 { WorkerId(3) } else { bo }
+}
+
+test "hours are carried over until the hall's first mark, and on no morning after it" {
+  var hall = hall_after(morning() + [:start_day(january(7)), joins("Di", 5)] + two_jobs())
+  hall.apply(:mark(WorkerId(3), lashing, :excused))
+  for day in 8..=9 {
+    hall.apply(:start_day(january(day)))
+    expect hall.apply(joins("Ed", 0)) fails Refusal.too_late_to_carry_over
+  }
+}
+
+test "a retired worker's marks stand and their name stays taken, and an edit doesn't reinstate" {
+  var hall = hall_after(morning() + [:mark(ann, crane, :accepted), :set_retired(ann, true)])
+  expect hall.is_full(crane) and all_hours(hall) == [16, 12, 14]
+  expect hall.apply(joins("ann")) fails Refusal.name_taken
+  expect hall.apply(:set_retired(ann, true)) fails Refusal.no_difference
+  hall.apply(:take_back)
+  hall.apply(:edit_worker(ann, Profile { name: "Ann B" }))
+  expect hall.apply(:mark(ann, lashing, :accepted)) fails Refusal.not_in_line(:retired)
+}
+
+// --- Leave ---
 
 test "a long leave ends with the newcomer's figure, if that's more, and with the same wait" {
   (newcomer, hours): (Newcomer, Hours) = each(
@@ -447,9 +428,40 @@ test "a correction after a raise moves the hours by just its own amount" {
   expect all_hours(hall) == [14, 0, 14]
 }
 
-test "a starting figure that's out of range is refused with the lowest, however far out it is" {
-  var hall = ann_away_until(20)
-  hall.apply(:end_leave(ann))
-  start = each(Hours.units(Int.min_value()), -3.01, 1_000_000.01, Hours.units(Int.max_value()))
-  expect hall.apply(:correct_start(ann, start, "misread")) fails Refusal.start_out_of_range(-3)
+// --- Days, jobs and settings ---
+
+test "a job's terms are fixed once it has been offered" {
+  var hall = hall_after(morning())
+  hall.apply(:edit_job(lashing, Job { title: "Lashing", hours: 4, places: 2 }))
+  hall.apply(:mark(ann, lashing, :accepted))
+  job = copy hall.job(lashing)
+  expect hall.apply(:edit_job(lashing, Job { ..job, hours: 5 })) fails Refusal.job_already_offered
+  expect hall.apply(:edit_job(lashing, Job { ..job, places: 0 })) fails Refusal.already_sent(1)
+}
+
+test "any answer fixes that job's qualifications, but not its title, its places or another job" {
+  var hall = hall_after(morning() + [:mark(ann, crane, each(Mark.all))])
+  job = copy hall.job(crane)
+  skills: List<Label> = each([], ["radio"], ["crane", "radio"])
+  expect hall.apply(:edit_job(crane, Job { ..job, skills })) fails Refusal.job_already_offered
+  hall.apply(:edit_job(crane, Job { ..job, title: "Gantry 2", places: 3 }))
+  hall.apply(:edit_job(lashing, Job { title: "Lashing", skills, hours: 1 }))
+}
+
+test "days go forward, and a mistyped date can be put right" {
+  var hall = hall_after([:start_day(january(30))])
+  expect hall.apply(:start_day(january(30))) fails Refusal.date_not_after(_)
+  expect hall.apply(:set_date(january(6))) fails Refusal.date_not_after(_)
+  hall.apply(:set_date(january(7)))
+  hall.apply(:start_day(january(8)))
+}
+
+test "new charges apply at once if nothing is marked, and otherwise from the next day" {
+  refuses = Change.mark(ann, lashing, :refused)
+  expect all_hours(hall_after(morning() + [:set_settings(lenient), refuses])) == [10, 12, 14]
+
+  var hall = hall_after(morning() + [refuses, :set_settings(lenient), :mark(bo, lashing, :refused)])
+  expect all_hours(hall) == [18, 20, 14]
+  hall.apply(:start_day(january(7)))
+  expect hall.today.charges == lenient.charges
 }
