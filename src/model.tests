@@ -48,6 +48,9 @@ type Step =
   | correct_start(Member, Start)
   | next_day(RefusalRule, frees_short_jobs: Bool, absences: Bool, excuses: Bool)
 
+// It has the charges that a new hall has.
+const next_usual_day = Step.next_day(:first, false, true, false)
+
 data Skip { who: Int, hours: Hours, reason: Text }
 
 data Raise { day: Int, who: Int, amount: Hours }
@@ -607,7 +610,8 @@ fn rows_under(lines: [Text], job: Int) -> List<Text> {
   section.filter(text => text.starts_with("Member")).map(text => text.words().list().join(" "))
 }
 
-test "hours, offers, refusals and the sheet agree with the model" (steps: List<Step>) {
+// Compares the board after each step, and each day's sheet as the day ends.
+fn check_against_model(steps: [Step]) {
   var trial = Trial.new()
   for step in steps {
     trial.run(step)
@@ -615,6 +619,10 @@ test "hours, offers, refusals and the sheet agree with the model" (steps: List<S
   }
 
   trial.check_sheet()
+}
+
+test "hours, offers, refusals and the sheet agree with the model" (steps: List<Step>) {
+  check_against_model(steps)
 }
 
 // Steps of every kind seldom get as far as a gang that's sent, stood down and sent again.
@@ -646,14 +654,7 @@ fn steps_for(mishap: Mishap) -> List<Step> {
 }
 
 test "a day that's full of setbacks agrees with the model" (mishaps: List<Mishap>) {
-  var trial = Trial.new()
-  for step in mishaps.flat_map(mishap => steps_for(mishap)) {
-    trial.run(step)
-    trial.check_board()
-  }
-
-  trial.next_day(Charges {})
-  trial.check_board()
+  check_against_model(mishaps.flat_map(mishap => steps_for(mishap)) + [next_usual_day])
 }
 
 // Nor do they often get as far as a long leave that ends while others have worked.
@@ -667,9 +668,7 @@ type Spell =
   | correct_start(Member, Start)
   | other(Step)
 
-fn work_and_wait(gap: Gap) -> List<Step> {
-  [:accept(0), :next_day(:first, false, true, false), :set_date(gap)]
-}
+fn work_and_wait(gap: Gap) -> List<Step> { [:accept(0), next_usual_day, :set_date(gap)] }
 
 fn steps_in(spell: Spell) -> List<Step> {
   match spell {
@@ -685,11 +684,5 @@ fn steps_in(spell: Spell) -> List<Step> {
 }
 
 test "a season that's full of leaves agrees with the model" (spells: List<Spell>) {
-  var trial = Trial.new()
-  for step in spells.flat_map(spell => steps_in(spell)) {
-    trial.run(step)
-    trial.check_board()
-  }
-
-  trial.check_sheet()
+  check_against_model(spells.flat_map(spell => steps_in(spell)))
 }
