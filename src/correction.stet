@@ -11,8 +11,7 @@ pub data Correction {
   mark: Mark,
   hours: Figure,
   reason: Label,
-  // If this excuses a refusal, the worker stays where they are. In older journals they left the
-  // hall.
+  // If this excuses a refusal, the worker stays where they are. See compatibility.stet.
   keeps_whereabouts: Bool = false,
 }
 

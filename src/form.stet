@@ -1,6 +1,7 @@
 // The dispatcher's forms: what each one asks, and the change that its answers stand for.
 import time { Date }
 import unicode
+import ./compatibility
 import ./correction { Correction, GangHours }
 import ./hall { Change, Hall }
 import ./line { Job }
@@ -206,6 +207,10 @@ pub fn Form.change(self, hall: Hall) -> Change {
     profile.folds_i
   }
 
+  compatibility.with_todays_rules(@typed_change(hall))
+}
+
+fn Form.typed_change(self, hall: Hall) -> Change {
   match @purpose {
     :add_worker => {
       profile = @profile(hall, none, is_on_leave: false)
@@ -232,7 +237,6 @@ pub fn Form.change(self, hall: Hall) -> Change {
       mark: marks[@fields[0].chosen],
       hours: @fields[1].figure(),
       reason: @fields[2].label(),
-      keeps_whereabouts: true,
     })
     :correct_gang(worker, day, job) => :correct_gang(GangHours {
       worker,
@@ -258,7 +262,7 @@ fn Form.profile(self, hall: Hall, id: WorkerId?, is_on_leave: Bool) -> Profile {
     }
   }
 
-  Profile { name, skills: @fields[1].skills(), is_on_leave, folds_i: true }
+  Profile { name, skills: @fields[1].skills(), is_on_leave }
 }
 
 fn Form.job(self, saved_skills: [Label]) -> Job {
@@ -267,7 +271,6 @@ fn Form.job(self, saved_skills: [Label]) -> Job {
     skills: @fields[1].skills(saved_skills),
     hours: @fields[2].optional_figure() else usual_shift,
     places: @fields[3].optional_count() else 1,
-    folds_i: true,
   }
 }
 

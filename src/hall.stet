@@ -116,7 +116,7 @@ pub type Change =
   | set_date(Date)
   | set_settings(Settings)
   | add_worker(profile: Profile, carried_over: Figure?)
-  // Only older journals end a leave with this, which raises nobody.
+  // This begins a leave too, but only older journals end one with it.
   | edit_worker(worker: WorkerId, profile: Profile)
   | end_leave(WorkerId)
   | set_retired(worker: WorkerId, is_retired: Bool)
@@ -127,13 +127,14 @@ pub type Change =
   | cancel_job(Cancellation)
   | take_back
   | come_back(WorkerId)
-  // Marks a worker out. Only older journals have it with true, which withdraws no marks.
+  // Marks a worker out. Only older journals have it with true.
   | set_back(worker: WorkerId, is_back: Bool)
   | correct(Correction)
   | correct_gang(GangHours)
   | correct_start(worker: WorkerId, start: Hours, reason: Label)
 
 // The journal is a list of these, so a change must always mean what it meant when it was saved.
+// compatibility.stet lists what those of older versions mean.
 pub Change is Json { is_saved = true }
 
 pub fn Hall.new(date: Date) -> Hall { Hall { today: Day { date } } }

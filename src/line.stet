@@ -1,4 +1,5 @@
 // Who is in line for a job, and in what order.
+import ./compatibility
 import ./page { Entry }
 import ./rules { Mark }
 import ./spelling
@@ -11,7 +12,7 @@ pub data Job {
   skills: List<Label> = [],
   hours: Figure,
   places: Size = 1,
-  // I, i, İ and ı count as one letter in these skills. In older journals they don't.
+  // I, i, İ and ı count as one letter in these skills. See compatibility.stet.
   folds_i: Bool = false,
 }
 
@@ -102,14 +103,13 @@ pub fn obstacle(worker: Worker, id: JobId, job: Job) -> Obstacle? {
   }
 }
 
-// Whether the worker has this one of the job's skills. If both are from an older journal, the
-// spelling has to be exact, since the marks that were saved with them depend on it.
+// Whether the worker has this one of the job's skills.
 pub fn has_skill(profile: Profile, job: Job, skill: Label) -> Bool {
   // Whoever was qualified by the older rule still is, and in an older journal nobody else is.
   claim if profile.skills.has(skill) { result }
   claim if result and not profile.folds_i and not job.folds_i { profile.skills.has(skill) }
 
-  folds_i = profile.folds_i or job.folds_i
+  folds_i = compatibility.folds_i(profile, job)
   profile.skills.any(own => own == skill or (folds_i and spelling.is_alike(own, skill)))
 }
 

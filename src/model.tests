@@ -106,6 +106,8 @@ type Model {
 
 fn drives_crane(who: Int) -> Bool { who % 2 == 0 }
 
+// The members and the jobs are as an older journal has them. Tests that use samples.tests have
+// today's.
 fn profile(who: Int, is_on_leave: Bool) -> Profile {
   skills: List<Label> = if drives_crane(who) { ["crane"] } else { [] }
   Profile { name: "Member{who}", skills, is_on_leave }

@@ -1,5 +1,6 @@
-// Shorthand for the tests of several modules.
+// Shorthand for the tests of several modules. Its changes go by today's rules, as a form's do.
 import time { Date }
+import ./compatibility { with_todays_rules }
 import ./correction { Correction, GangHours }
 import ./hall { Change, Hall }
 import ./line { Job }
@@ -19,19 +20,19 @@ pub const sample_journal: [u8] = embed "../sample/journal.jsonl"
 pub fn january(day: Int) -> Date { Date.of(2027, 1, day) else panic("that's a date") }
 
 pub fn joins(name: Label, hours: Figure? = none, skills: List<Label> = []) -> Change {
-  :add_worker(Profile { name, skills }, hours)
+  with_todays_rules(:add_worker(Profile { name, skills }, hours))
 }
 
 // This takes away any qualifications, too.
 pub fn goes_on_leave(worker: WorkerId, name: Label) -> Change {
-  :edit_worker(worker, Profile { name, is_on_leave: true })
+  with_todays_rules(:edit_worker(worker, Profile { name, is_on_leave: true }))
 }
 
 // Two places at 8 hours that anyone can take, and one at 6 for a crane driver.
 pub fn two_jobs() -> List<Change> {
   [
-    :add_job(Job { title: "Lashing", hours: 8, places: 2 }),
-    :add_job(Job { title: "Gantry", skills: ["crane"], hours: 6 }),
+    with_todays_rules(:add_job(Job { title: "Lashing", hours: 8, places: 2 })),
+    with_todays_rules(:add_job(Job { title: "Gantry", skills: ["crane"], hours: 6 })),
   ]
 }
 
@@ -54,15 +55,7 @@ pub fn fix(
   hours: Figure,
   day: DayId = DayId(0),
 ) -> Change {
-  :correct(Correction {
-    worker,
-    day,
-    job,
-    mark,
-    hours,
-    reason: "ticket 7",
-    keeps_whereabouts: true,
-  })
+  with_todays_rules(:correct(Correction { worker, day, job, mark, hours, reason: "ticket 7" }))
 }
 
 // Corrects the hours of this worker's gang, on the first day unless another is given.

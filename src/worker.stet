@@ -8,7 +8,7 @@ pub data Profile {
   name: Label,
   skills: List<Label> = [],
   is_on_leave: Bool = false,
-  // I, i, İ and ı count as one letter in these skills. In older journals they don't.
+  // I, i, İ and ı count as one letter in these skills. See compatibility.stet.
   folds_i: Bool = false,
 }
 
