@@ -13,7 +13,8 @@ import ./hall { Change }
 import ./line { Job }
 import ./worker { Profile }
 
-// A saved field's default is the older rule, so whatever is entered now has to come through here.
+// A saved field's default is the older rule, so whatever a form saves has to come through here.
+// Going on leave doesn't, which leaves the member with the rule that they had.
 pub fn with_todays_rules(take change: Change) -> Change {
   match change {
     :add_worker(profile, hours) => :add_worker(Profile { ..profile, folds_i: true }, hours)

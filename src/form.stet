@@ -5,6 +5,7 @@ import ./compatibility
 import ./correction { Correction, GangHours }
 import ./hall { Change, Hall }
 import ./line { Job }
+import ./names
 import ./page { Entry }
 import ./refusal { Refusal }
 import ./rules { Charges, Mark, Newcomer, RefusalRule, Settings }
@@ -249,17 +250,10 @@ fn Form.typed_change(self, hall: Hall) -> Change {
   }
 }
 
-// The hall's own test of names lets spacing and the kind of i count, and has to for the changes
-// that it has saved. So two saved names can be alike, and a name that's left as it is always
-// passes.
 fn Form.profile(self, hall: Hall, id: WorkerId?, is_on_leave: Bool) -> Profile {
   name = @fields[0].label()
-  key = key_of(name)
-  is_kept = id is some(edited) and hall.worker(edited).profile.name == name
-  for at, worker in hall.workers {
-    if not is_kept and WorkerId(at) != id and is_alike(key_of(worker.profile.name), key) {
-      fail Mistake { message: Refusal.name_taken.message() }
-    }
+  if names.is_taken_as_typed(hall.workers, name, id) {
+    fail Mistake { message: Refusal.name_taken.message() }
   }
 
   Profile { name, skills: @fields[1].skills(), is_on_leave }

@@ -5,7 +5,6 @@ part hall_claims, hall_specs
 
 import json { Json }
 import time { Date }
-import unicode
 import ./card {
   Card, has_come_back, has_new_start, has_one_more_entry, is_carried_forward, is_exactly_corrected,
   is_no_show, is_raised_to, is_sent_again, is_stood_down, is_marked_back, keeps_past_work,
@@ -13,6 +12,7 @@ import ./card {
 }
 import ./correction { Adjustment, Correction, GangHours }
 import ./line { Job, awaits_turn, can_be_offered, has_priority }
+import ./names
 import ./newcomer
 import ./page { Entry, has_no_stale_mark, holds_place, same_work }
 import ./refusal { Refusal }

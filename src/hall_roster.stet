@@ -1,11 +1,6 @@
 // Adds, edits, retires and reinstates the hall's workers.
 part of hall
 
-fn Hall.find_name(self, name: Str) -> WorkerId? {
-  key = unicode.name_key(name)
-  WorkerId(try @workers.find_where(worker => unicode.name_key(worker.profile.name) == key))
-}
-
 // Until the first mark, workers may bring their hours over from the hall's old board.
 pub fn Hall.is_being_set_up(self) -> Bool {
   @today.marked.is_empty() and @closed_days.all(day => day.marked.is_empty())
@@ -19,7 +14,7 @@ pub fn Hall.newcomer_start(self) -> Hours {
 }
 
 fn Hall.add_worker(edit self, profile: Profile, carried_over: Figure?) {
-  if @find_name(profile.name) is not none { fail Refusal.name_taken }
+  if names.is_taken_as_saved(@workers, profile.name, none) { fail Refusal.name_taken }
   if carried_over is not none and not @is_being_set_up() { fail Refusal.too_late_to_carry_over }
   start: Hours = carried_over else @newcomer_start()
   card = Card.new(start, @next_turn())
@@ -29,7 +24,7 @@ fn Hall.add_worker(edit self, profile: Profile, carried_over: Figure?) {
 
 fn Hall.edit_worker(edit self, id: WorkerId, profile: Profile) {
   @check_worker(id)
-  if @find_name(profile.name) is some(other) and other != id { fail Refusal.name_taken }
+  if names.is_taken_as_saved(@workers, profile.name, id) { fail Refusal.name_taken }
   began = @worker(id).on_leave_since else @today_id()
   edit worker = @workers[Int(id)]
   worker.profile = profile
