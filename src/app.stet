@@ -6,10 +6,10 @@ import ./dispatch
 import ./form { Form }
 import ./hall { Change, Hall }
 import ./journal { Journal }
+import ./message
 import ./question { Question, is_ahead }
 import ./refusal { Refusal }
 import ./rules { Mark }
-import ./setback { Setback }
 import ./sheet
 import ./terms { DayId, JobId, WorkerId }
 import ./words
@@ -60,8 +60,8 @@ pub fn App.open(folder: Path, today: Date) -> App {
   app
 }
 
-// Makes and saves the change and shows `done`, or else shows why not and returns false.
-pub fn App.submit(edit self, change: Change, done: Str) -> Bool {
+// Makes and saves the change and says what it did, or else shows why not and returns false.
+pub fn App.submit(edit self, change: Change) -> Bool {
   claim if result { Journal.add returned _ }
   claim @journal.changes
     == if result { old @journal.changes + [change] } else { old @journal.changes }
@@ -72,6 +72,7 @@ pub fn App.submit(edit self, change: Change, done: Str) -> Bool {
   claim before Journal.add(_, saved) { Hall.apply(change: saved) returned _ }
   claim if result { @sheet_lines is none }
 
+  was = message.before(change, @hall)
   @hall.apply(change) catch refusal {
     @notice = :problem(refusal.message())
     return false
@@ -84,7 +85,7 @@ pub fn App.submit(edit self, change: Change, done: Str) -> Bool {
   }
 
   @sheet_lines = none
-  @notice = :done(done)
+  @notice = :done(message.after(change, was, @hall))
   true
 }
 
@@ -94,7 +95,7 @@ fn App.hall_after(self, count: Size) -> Hall {
 
 // Closes the form if its change was made. Otherwise it stays open, and says what's wrong or asks.
 pub fn App.submit_form(edit self, calendar_date: Date) {
-  claim before App.submit(_, saved, _) { not is_ahead(saved, calendar_date) }
+  claim before App.submit(_, saved) { not is_ahead(saved, calendar_date) }
 
   var open = @form.take() else return
   change = open.change(@hall) catch mistake {
@@ -121,35 +122,18 @@ pub fn App.answer(edit self, is_yes: Bool) {
 }
 
 fn App.save_form(edit self, take open: Form, change: Change) {
-  if @submit(change, "Saved.") {
+  if @submit(change) {
     @follow(change)
   } else if replace(edit @notice, :nothing) is :problem(problem) {
     @form = Form { ..open, problem }
   }
 }
 
-// Shows what a form's change has come to.
+// Brings the selection, the day and the cursor up to date after a form's change.
 fn App.follow(edit self, change: Change) {
   if change is :add_worker(_, _) { @roster_worker = WorkerId(@hall.workers.size - 1) }
   if change is :start_day(_) { @show_day(@hall.today_id()) }
   if @is_on_today() { @go_to_offer(@cursor.job) }
-  if change is :set_settings(settings) and settings.charges != @hall.today.charges {
-    @notice = :done("Saved. Today has been marked, so the new charges start with the next day.")
-  }
-
-  if change is :cancel_job(cancellation) {
-    @notice = :done("{@hall.job(cancellation.job).title} is cancelled.")
-  }
-
-  if change is :correct_gang(_) and @hall.adjustments.last() is some(made) {
-    @notice = :done("Each of the gang: {words.signed(made.amount)} hours.")
-  }
-
-  if change is :correct(_) | :correct_start(_, _, _) and @hall.adjustments.last() is some(made) {
-    worker = @hall.worker(made.worker)
-    @notice =
-      :done("{worker.profile.name}: {words.signed(made.amount)} hours, now {worker.card.hours}.")
-  }
 }
 
 pub fn App.is_on_today(self) -> Bool { @day == @hall.today_id() }
@@ -167,76 +151,56 @@ pub fn App.go_to_offer(edit self, from: JobId) {
   if board.next_offer(@hall, from) is some(offer) { @cursor = offer }
 }
 
-// Marks a cell, and moves on to whoever is to be asked next.
 pub fn App.mark(edit self, cell: Cursor, mark: Mark) {
-  name = @hall.worker(cell.worker).profile.name
-  done = "{name} is marked {mark.name} for {@hall.job(cell.job).title}."
-  if @submit(:mark(cell.worker, cell.job, mark), done) {
-    @cursor = cell
-    @go_to_offer(cell.job)
-  }
+  @submit_for_cell(cell, :mark(cell.worker, cell.job, mark))
 }
 
-// Opens the worker's place, and moves on to whoever is offered it.
 pub fn App.record_no_show(edit self, cell: Cursor) {
-  done = "{@hall.worker(cell.worker).profile.name} is a no-show for {@hall.job(cell.job).title}."
-  if @submit(:no_show(cell.worker, cell.job), done) {
-    @cursor = cell
-    @go_to_offer(cell.job)
-  }
+  @submit_for_cell(cell, :no_show(cell.worker, cell.job))
 }
 
+// Makes the change, and moves on to whoever is to be asked next.
+fn App.submit_for_cell(edit self, cell: Cursor, change: Change) {
+  if not @submit(change) { return }
+  @cursor = cell
+  @go_to_offer(cell.job)
+}
+
+// Leaves the cursor on what was taken back.
 pub fn App.take_back(edit self) {
-  if @hall.latest_setback() is some(setback) { return @take_back_setback(setback) }
-  (id, entry) = @hall.latest_mark() else {
-    @notice = :problem(Refusal.nothing_to_take_back.message())
-    return
+  cell = match @hall.latest_setback() {
+    some(:no_show(worker, job)) => Cursor { worker, job }
+    some(:cancellation(cancellation)) => Cursor { ..@cursor, job: cancellation.job }
+    none =>
+      @hall.latest_mark().map(((worker, entry)) => Cursor { worker, job: entry.job }) else @cursor
   }
 
-  name = @hall.worker(id).profile.name
-  done = "Taken back: {name}, {entry.mark.name} for {@hall.job(entry.job).title}."
-  if @submit(:take_back, done) { @cursor = Cursor { worker: id, job: entry.job } }
-}
-
-fn App.take_back_setback(edit self, setback: Setback) {
-  if not @submit(:take_back, "Taken back: {words.setback(setback, @hall)}.") { return }
-  @cursor = match setback {
-    :no_show(worker, job) => Cursor { worker, job }
-    :cancellation(cancellation) => Cursor { ..@cursor, job: cancellation.job }
-  }
+  if @submit(:take_back) { @cursor = cell }
 }
 
 pub fn App.toggle_back(edit self, id: WorkerId) {
-  claim before App.submit(_, change, _) { change is not :set_back(_, true) }
+  claim before App.submit(_, change) { change is not :set_back(_, true) }
 
-  worker = @hall.worker(id)
-  if worker.location() is :in_hall {
-    _ = @submit(:set_back(id, false), "{worker.profile.name} is out of the hall.")
-  } else {
-    _ = @submit(:come_back(id), "{worker.profile.name} is back in the hall.")
-  }
+  is_in_hall = @hall.worker(id).location() is :in_hall
+  _ = @submit(if is_in_hall { :set_back(id, false) } else { :come_back(id) })
 }
 
 pub fn App.toggle_leave(edit self, id: WorkerId) {
   // A leave is never ended by an edit, which would skip the raise.
-  claim before App.submit(_, change, _) {
+  claim before App.submit(_, change) {
     if change is :edit_worker(_, edited) { edited.is_on_leave }
   }
 
   profile = @hall.worker(id).profile
-  if not profile.is_on_leave {
-    away = Profile { ..profile, is_on_leave: true }
-    _ = @submit(:edit_worker(id, away), "{profile.name} is on leave.")
-    return
+  if profile.is_on_leave {
+    _ = @submit(:end_leave(id))
+  } else {
+    _ = @submit(:edit_worker(id, Profile { ..profile, is_on_leave: true }))
   }
+}
 
-  hours_before = @hall.worker(id).card.hours
-  back = "{profile.name} is back from leave"
-  if not @submit(:end_leave(id), "{back}.") { return }
-  hours = @hall.worker(id).card.hours
-  if hours != hours_before {
-    @notice = :done("{back}: {words.signed(hours - hours_before)} hours, now {hours}.")
-  }
+pub fn App.toggle_retired(edit self, id: WorkerId) {
+  _ = @submit(:set_retired(id, not @hall.worker(id).is_retired()))
 }
 
 // The sheet for the day that's being looked at.

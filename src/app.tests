@@ -22,7 +22,7 @@ test "whatever the disk does, the board is what has been saved, and a power cut 
   simulate(() => {
     for change in two_days {
       before = copy app.hall
-      if app.submit(change, "") {
+      if app.submit(change) {
         failed_since.clear()
       } else {
         failed_since.push(change)
@@ -50,7 +50,7 @@ test "however often it's killed, a power cut loses no change that was shown" {
     loop {
       made = app.journal.changes.size - first
       Log.line("{made}")
-      if made == two_days.size or not app.submit(two_days[made], "") { break }
+      if made == two_days.size or not app.submit(two_days[made]) { break }
     }
   }))
 
@@ -70,7 +70,7 @@ fn gang_changes() -> List<Change> { [cancels(lashing, 3), fix_gang(ann, lashing,
 test "a power cut leaves a cancellation or a gang's hours saved for all of the gang or for none" {
   var app = gang_sent()
   Disk.power_loss_after = each(0..8)
-  is_shown = app.submit(gang_changes()[each(0, 1)], "")
+  is_shown = app.submit(gang_changes()[each(0, 1)])
   expect all_hours(app.hall) == if is_shown { [13, 15, 14] } else { [18, 20, 14] }
   _ = take app
 
@@ -82,7 +82,7 @@ test "a power cut leaves a cancellation or a gang's hours saved for all of the g
 test "a cancellation or a gang's hours that's torn at any byte changes nobody" {
   var app = gang_sent()
   (before, first) = (copy app.hall, Fs.files[file].size)
-  expect app.submit(gang_changes()[each(0, 1)], "")
+  expect app.submit(gang_changes()[each(0, 1)])
   (after, records) = (copy app.hall, copy Fs.files[file])
   _ = take app
 
@@ -138,7 +138,7 @@ test "damage never hides a change without a warning, or gets a whole one erased"
   }
 
   expect app.journal.changes.size == count or app.notice is :problem(_)
-  expect app.submit(:start_day(january(9)), "")
+  expect app.submit(:start_day(january(9)))
 
   // Zeros before the last line are just what a power cut can leave while that line is written.
   for line in lines[..count - 1] {
@@ -150,7 +150,7 @@ test "each day's sheet is the one that a new window would show" {
   var app = opened_after(morning()), sheets = List<List<Text>>()
   for change in two_days {
     _ = app.sheet()
-    expect app.submit(change, "")
+    expect app.submit(change)
   }
 
   sheets.push(app.sheet())
@@ -168,11 +168,11 @@ test "each day's sheet is the one that a new window would show" {
 test "a closed day's sheet has its first change and its last, and none of the next day's" {
   var app = opened_after(morning() + [:mark(ann, lashing, :refused)])
   first = app.sheet()
-  for change in [Change.start_day(january(7))] + two_jobs() { expect app.submit(change, "") }
-  expect app.submit(:mark(bo, lashing, :accepted), "") and app.sheet() == first
+  for change in [Change.start_day(january(7))] + two_jobs() { expect app.submit(change) }
+  expect app.submit(:mark(bo, lashing, :accepted)) and app.sheet() == first
 
   app.show_day(DayId(1))
   second = app.sheet()
   expect second.has("Bo        12.00  SENT, charged 8.") and second != first
-  expect app.submit(:start_day(january(8)), "") and app.sheet() == second
+  expect app.submit(:start_day(january(8))) and app.sheet() == second
 }

@@ -32,7 +32,7 @@ pub fn opened() -> App { App.open("hall", january(6)) }
 
 pub fn opened_after(changes: [Change]) -> App {
   var app = opened()
-  for change in changes { expect app.submit(change, "") }
+  for change in changes { expect app.submit(change) }
   app
 }
 

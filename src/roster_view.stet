@@ -63,9 +63,5 @@ fn worker_keys(edit app: App, id: WorkerId) {
   }
 
   if ui.is_pressed(:char('l')) { app.toggle_leave(id) }
-  if ui.is_pressed(:char('r')) {
-    is_retired = not app.hall.worker(id).is_retired()
-    state = if is_retired { "retired" } else { "reinstated" }
-    _ = app.submit(:set_retired(id, is_retired), "{profile.name} is {state}.")
-  }
+  if ui.is_pressed(:char('r')) { app.toggle_retired(id) }
 }

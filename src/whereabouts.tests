@@ -34,9 +34,9 @@ fn App.run(edit self, step: Step) {
       @mark(cell, if is_excused { :excused } else { :absent })
     }
     :toggle_back(who) => @toggle_back(WorkerId(who))
-    :correct(who, job, mark) => _ = @submit(fix(WorkerId(who), JobId(job), mark, 7), "")
+    :correct(who, job, mark) => _ = @submit(fix(WorkerId(who), JobId(job), mark, 7))
     :no_show(who, job) => @record_no_show(Cursor { worker: WorkerId(who), job: JobId(job) })
-    :cancel(job) => _ = @submit(cancels(JobId(job), 1), "")
+    :cancel(job) => _ = @submit(cancels(JobId(job), 1))
     :undo => @take_back()
   }
 }
