@@ -45,7 +45,7 @@ pub fn show(edit app: App, calendar_date: Date) {
   if app.is_on_today() {
     if selected is some(cursor) { cell_keys(edit app, cursor) }
     job_keys(edit app, shown.columns.get(shown.position(app.cursor).1))
-    day_keys(edit app, calendar_date)
+    open_day_keys(edit app, calendar_date)
   } else {
     closed_day_keys(edit app)
   }
@@ -96,7 +96,7 @@ fn open_job_form(edit app: App, job: JobId, take opened: Form) {
   }
 }
 
-fn day_keys(edit app: App, calendar_date: Date) {
+fn open_day_keys(edit app: App, calendar_date: Date) {
   date = app.hall.today.date
   if ui.is_pressed(:char('n')) {
     app.form =

@@ -33,7 +33,7 @@ pub fn show(edit app: App, calendar_date: Date) {
     :sheet => sheet_view.show(edit app)
   }
 
-  if app.screen is not :workers { day_keys(edit app) }
+  if app.screen is not :workers { paging_and_print_keys(edit app) }
   if not app.is_on_today() and ui.is_pressed(:char('t')) { app.show_day(app.hall.today_id()) }
 
   if ui.is_pressed(:char('w')) { app.form = form.add_worker(app.hall) }
@@ -83,7 +83,7 @@ fn day_warning(app: App, calendar_date: Date) {
   }
 }
 
-fn day_keys(edit app: App) {
+fn paging_and_print_keys(edit app: App) {
   if ui.is_pressed(:char('p')) { app.save_sheet() }
   if ui.is_pressed(:char('[')) { app.show_day(app.day - 1) }
   if ui.is_pressed(:char(']')) { app.show_day(app.day + 1) }
