@@ -4,7 +4,6 @@ import ./app { App }
 import ./card { Raise }
 import ./hall { Hall }
 import ./page { Page }
-import ./sheet
 import ./terms { WorkerId }
 import ./words
 
@@ -35,7 +34,7 @@ fn lines(hall: Hall, id: WorkerId) -> List<Text> {
   corrections = hall.adjustments.filter(each => each.worker == id)
   if not corrections.is_empty() { rows.push("\nCorrections, which the figures above include:") }
   for each in corrections {
-    rows.push("{hall.day(each.made_on).date}  {sheet.correction_text(hall, each)}")
+    rows.push("{hall.day(each.made_on).date}  {words.correction(each, hall)}")
   }
 
   rows

@@ -1,26 +1,16 @@
-// The printable sheet that explains a day's dispatch to the members. It's plain text.
-import unicode
-import unicode/wrapping
-import ./correction { Adjustment }
+// The printable sheet that explains a day's dispatch to the members. This is what it says, and
+// layout.stet fits that to the page.
 import ./dispatch { Answer, Dispatch, Pass, Undo }
 import ./hall { Day, Hall }
+import ./layout { Writer }
 import ./page { Entry }
 import ./rules { Charges, Newcomer }
 import ./terms { Hours, JobId, WorkerId }
 import ./words { short, signed }
 
-const page_width = 78
-const max_name_width = 22
-const hours_width = 9
+const name_title = "Worker"
 const order_rule = "Each job is offered to the available, qualified worker with the fewest hours."
 const tie_rule = "A tie goes to whoever has waited longest since their last job."
-
-type Writer {
-  name_width: Int,
-  lines: List<Text> = [],
-  // Everyone who has been shown as passed over so far.
-  passed: Set<WorkerId> = Set(),
-}
 
 // A line of a job's table, before it's laid out. A pass's text is just its reason.
 data Row { worker: WorkerId, hours: Hours, text: Text, is_pass: Bool = false }
@@ -37,7 +27,7 @@ pub fn lines(day: Dispatch, current: Hall) -> List<Text> {
   })
 
   out.list("Later corrections to this day, which aren't in the figures above", later.map(each => {
-    "On {current.day(each.made_on).date}, {correction_text(current, each)}"
+    "On {current.day(each.made_on).date}, {words.correction(each, current)}"
   }))
 
   out.lines
@@ -47,12 +37,11 @@ pub fn lines(day: Dispatch, current: Hall) -> List<Text> {
 // can't be told with today's names, hours or settings.
 fn own_part(day: Dispatch) -> Writer {
   then = day.hall
-  shown = then.standings()
-  widest = shown.map(id => unicode.display_width(then.worker(id).profile.name)).max() else 0
-  var out = Writer { name_width: widest.clamp("Worker".size, max_name_width) }
+  var names = then.standings().map(id => then.worker(id).profile.name[..])
+  names.push(name_title)
+  var out = Writer.new(names)
 
-  out.paragraph("{then.settings.hall_name}: dispatch for {words.long_date(then.today.date)}")
-  out.lines.push("=".repeat(page_width))
+  out.title("{then.settings.hall_name}: dispatch for {words.long_date(then.today.date)}")
   out.paragraph("{order_rule} {tie_rule}")
   out.paragraph(
     "{charging(then.today.charges)} A newcomer starts with {starting(then.settings.newcomer)}."
@@ -61,15 +50,16 @@ fn own_part(day: Dispatch) -> Writer {
     out.paragraph("A no-show keeps the hours that accepting gave them.")
   }
 
-  for at in 0..then.today.jobs.size { out.job(day, JobId(at)) }
+  var passed = Set<WorkerId>()
+  for at in 0..then.today.jobs.size { write_job(edit out, edit passed, day, JobId(at)) }
 
   out.list("Marks that were taken back", day.taken_back.map(undo => undo_text(then, undo)))
 
   id = then.today_id()
   made = then.adjustments.filter(each => each.made_on == id)
-  out.list("Corrections made on this day", made.map(each => correction_text(then, each)))
+  out.list("Corrections made on this day", made.map(each => words.correction(each, then)))
   out.list("Hours that were evened up after a long leave", raise_texts(then))
-  out.standings(day)
+  write_standings(edit out, day, passed)
   out
 }
 
@@ -102,7 +92,8 @@ fn starting(rule: Newcomer) -> Text {
   }
 }
 
-fn Writer.job(edit self, day: Dispatch, id: JobId) {
+// Adds everyone who is shown as passed over to `passed`.
+fn write_job(edit out: Writer, edit passed: Set<WorkerId>, day: Dispatch, id: JobId) {
   then = day.hall
   job = then.job(id)
   is_answered = day.answers.any(answer => answer.job == id)
@@ -117,18 +108,18 @@ fn Writer.job(edit self, day: Dispatch, id: JobId) {
     "{then.filled(id)} of {job.places} sent"
   }
 
-  @heading("{job.title} ({short(job.hours)} hours{needs}): {progress}")
-  @row("Worker", ["Hours"], "What happened")
+  out.heading("{job.title} ({short(job.hours)} hours{needs}): {progress}")
+  out.row(name_title, ["Hours"], "What happened")
   for row in job_rows(day, id) {
     text = if row.is_pass { "Passed over: {row.text}." } else { row.text }
-    @row(then.worker(row.worker).profile.name, ["{row.hours}"], text)
-    if row.is_pass { @passed.add(row.worker) }
+    out.row(then.worker(row.worker).profile.name, ["{row.hours}"], text)
+    if row.is_pass { passed.add(row.worker) }
   }
 
   if not then.has_place(id) {
-    @paragraph("Nobody further down the line was reached.")
+    out.paragraph("Nobody further down the line was reached.")
   } else if then.offer(id) is none {
-    @paragraph("Nobody else could be offered this job.")
+    out.paragraph("Nobody else could be offered this job.")
   }
 }
 
@@ -242,21 +233,6 @@ fn undo_text(then: Hall, undo: Undo) -> Text {
   }
 }
 
-pub fn correction_text(hall: Hall, adjustment: Adjustment) -> Text {
-  what = match adjustment.subject {
-    :start(was, now) => "starting figure, from {short(was)} to {short(now)}"
-    :entry(id, job, was, now, sequel) => {
-      day = hall.day(id)
-      (from, to) = (words.outcome(was.0, sequel), words.outcome(now.0, sequel))
-      change = "from {from} ({short(was.1)}h) to {to} ({short(now.1)}h)"
-      "{day.jobs[Int(job)].title} on {day.date}, {change}"
-    }
-  }
-
-  name = hall.worker(adjustment.worker).profile.name
-  "{name}: {what}. Hours {signed(adjustment.amount)}. Reason: {adjustment.reason}"
-}
-
 // The open day's raises, including any for a retired worker who has no row.
 fn raise_texts(then: Hall) -> List<Text> {
   then.workers.flat_map(worker => {
@@ -268,9 +244,9 @@ fn raise_texts(then: Hall) -> List<Text> {
 }
 
 // Everyone on the board is here, so that each member can find their own name.
-fn Writer.standings(edit self, day: Dispatch) {
-  @heading("The board after this dispatch, first in line at the top")
-  @row("Worker", ["Before", "After"], "This day")
+fn write_standings(edit out: Writer, day: Dispatch, passed: Set<WorkerId>) {
+  out.heading("The board after this dispatch, first in line at the top")
+  out.row(name_title, ["Before", "After"], "This day")
   for id in day.hall.standings() {
     worker = day.hall.worker(id)
     before = day.opening_hours[Int(id)]
@@ -289,64 +265,12 @@ fn Writer.standings(edit self, day: Dispatch) {
       "retired"
     } else if worker.profile.is_on_leave {
       "on leave"
-    } else if @passed.has(id) {
+    } else if passed.has(id) {
       "passed over, as shown above"
     } else {
       "not reached; waiting since {day.hall.day(worker.card.waiting_since.day).date}"
     }
 
-    @row(worker.profile.name, ["{before}", "{worker.card.hours}"], arrival + outcome)
+    out.row(worker.profile.name, ["{before}", "{worker.card.hours}"], arrival + outcome)
   }
-}
-
-fn wrap(text: Str, width: Int) -> List<Text> {
-  rows = wrapping.at_spaces(text, F64(width), word => F64(unicode.display_width(word)))
-  rows.flat_map(row => split_to_fit(row, width))
-}
-
-// One word can be wider than a row, as in a language that's written without spaces.
-fn split_to_fit(text: Str, width: Int) -> List<Text> {
-  var rows = List<Text>(), row = "", used = 0
-  for letter in unicode.graphemes(text) {
-    needed = unicode.display_width(letter)
-    if used + needed > width {
-      rows.push(replace(edit row, ""))
-      used = 0
-    }
-
-    row.add(letter)
-    used += needed
-  }
-
-  rows + [row]
-}
-
-fn Writer.paragraph(edit self, text: Str) { @lines.append(wrap(text, page_width)) }
-
-fn Writer.heading(edit self, title: Str) {
-  @lines.push("")
-  @paragraph(title)
-  @lines.push("-".repeat(page_width))
-}
-
-// Writes `text` after `margin`, and indents the rest of its lines to match.
-fn Writer.hanging(edit self, margin: Str, text: Str) {
-  indent = unicode.display_width(margin)
-  for at, part in wrap(text, page_width - indent) {
-    @lines.push(if at == 0 { "{margin}{part}" } else { " ".repeat(indent) + part })
-  }
-}
-
-fn Writer.list(edit self, title: Str, items: [Text]) {
-  if not items.is_empty() { @heading(title) }
-  for item in items { @hanging("- ", item) }
-}
-
-// A name is never cut short. One that's too long for its column gets a line of its own.
-fn Writer.row(edit self, name: Str, figures: [Text], text: Str) {
-  fits = unicode.display_width(name) <= @name_width
-  if not fits { @paragraph(name) }
-  var margin = unicode.pad_end(if fits { name } else { "" }, @name_width)
-  for figure in figures { margin.add(" " + figure.pad_start(hours_width - 1)) }
-  @hanging("{margin}  ", text)
 }

@@ -1,4 +1,6 @@
+import unicode
 import ./hall { Change }
+import ./layout { page_width }
 import ./line { Job }
 import ./rules { Mark, Settings }
 import ./samples {

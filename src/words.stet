@@ -1,5 +1,6 @@
 // Wording that the screens and the printed sheet share.
 import time { Date }
+import ./correction { Adjustment }
 import ./hall { Day, Hall }
 import ./line { Obstacle }
 import ./page { Entry }
@@ -42,6 +43,22 @@ pub fn setback(noted: Setback, hall: Hall) -> Text {
     :cancellation(Cancellation { job, reason, .. }) =>
       "The cancellation of {hall.job(job).title} ({reason})"
   }
+}
+
+// As in "Bo: starting figure, from 10 to 12. Hours +2. Reason: misread".
+pub fn correction(adjustment: Adjustment, hall: Hall) -> Text {
+  what = match adjustment.subject {
+    :start(was, now) => "starting figure, from {short(was)} to {short(now)}"
+    :entry(id, job, was, now, sequel) => {
+      day = hall.day(id)
+      (from, to) = (outcome(was.0, sequel), outcome(now.0, sequel))
+      change = "from {from} ({short(was.1)}h) to {to} ({short(now.1)}h)"
+      "{day.jobs[Int(job)].title} on {day.date}, {change}"
+    }
+  }
+
+  name = hall.worker(adjustment.worker).profile.name
+  "{name}: {what}. Hours {signed(adjustment.amount)}. Reason: {adjustment.reason}"
 }
 
 // What a member reads for each obstacle. A job is named by its title, and a worker who isn't
