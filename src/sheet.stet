@@ -12,7 +12,7 @@ const name_title = "Worker"
 const order_rule = "Each job is offered to the available, qualified worker with the fewest hours."
 const tie_rule = "A tie goes to whoever has waited longest since their last job."
 
-// A line of a job's table, before it's laid out. A pass's text is just its reason.
+// A line of a job's table, before it's laid out. Its text is printed as it is.
 data Row { worker: WorkerId, hours: Hours, text: Text, is_pass: Bool = false }
 
 // `current` is the hall as it is now, which may have corrected this day since.
@@ -111,8 +111,7 @@ fn write_job(edit out: Writer, edit passed: Set<WorkerId>, day: Dispatch, id: Jo
   out.heading("{job.title} ({short(job.hours)} hours{needs}): {progress}")
   out.row(name_title, ["Hours"], "What happened")
   for row in job_rows(day, id) {
-    text = if row.is_pass { "Passed over: {row.text}." } else { row.text }
-    out.row(then.worker(row.worker).profile.name, ["{row.hours}"], text)
+    out.row(then.worker(row.worker).profile.name, ["{row.hours}"], row.text)
     if row.is_pass { passed.add(row.worker) }
   }
 
@@ -153,21 +152,22 @@ fn job_rows(day: Dispatch, id: JobId) -> List<Row> {
   rows
 }
 
-// Each of these workers has a row with their own hours and their own reason, which calls a job by
-// the title that it has on `day`.
+// Each of these workers has a row that says "Passed over", with their own hours and their own
+// reason, which calls a job by the title that it has on `day`.
 spec fn tells_of(rows: [Row], passed: [Pass], day: Day) -> Bool {
   every pass in passed {
     any row in rows {
       row.worker == pass.worker
         and row.hours == pass.hours
         and row.is_pass
-        and words.says(row.text, pass.obstacle, pass.lacking, day)
+        and words.wording(pass.obstacle, pass.lacking, day) is some(reason)
+        and row.text == "Passed over: {reason}."
     }
   }
 }
 
 fn pass_row(pass: Pass, day: Day) -> Row {
-  text = words.reason(pass.obstacle, pass.lacking, day)
+  text = "Passed over: {words.reason(pass.obstacle, pass.lacking, day)}."
   Row { worker: pass.worker, hours: pass.hours, text, is_pass: true }
 }
 

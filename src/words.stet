@@ -63,24 +63,22 @@ pub fn correction(adjustment: Adjustment, hall: Hall) -> Text {
 
 // What a member reads for each obstacle. A job is named by its title, and a worker who isn't
 // qualified is told just what they lack.
-pub spec fn says(text: Str, obstacle: Obstacle, lacking: [Label], day: Day) -> Bool {
+pub spec fn wording(obstacle: Obstacle, lacking: [Label], day: Day) -> Str? {
   match obstacle {
-    :answered(mark) => text == "already marked {mark.name}"
-    :retired => text == "retired"
-    :on_leave => text == "on leave"
-    :working(other) =>
-      day.jobs.get(Int(other)) is some(sent) and text == "already sent to {sent.title}"
-    :no_show(other) =>
-      day.jobs.get(Int(other)) is some(sent) and text == "a no-show for {sent.title}"
-    :absent => text == "absent from the hall"
-    :excused => text == "excused from the hall"
-    :unqualified => text == "not qualified (needs {lacking.join(", ")})"
+    :answered(mark) => "already marked {mark.name}"
+    :retired => "retired"
+    :on_leave => "on leave"
+    :working(other) => "already sent to {(try day.jobs.get(Int(other))).title}"
+    :no_show(other) => "a no-show for {(try day.jobs.get(Int(other))).title}"
+    :absent => "absent from the hall"
+    :excused => "excused from the hall"
+    :unqualified => "not qualified (needs {lacking.join(", ")})"
   }
 }
 
 // Why a worker isn't offered a job.
 pub fn reason(obstacle: Obstacle, lacking: [Label], day: Day) -> Text {
-  claim says(result, obstacle, lacking, day)
+  claim wording(obstacle, lacking, day) is some(text) and result == text
 
   match obstacle {
     :answered(mark) => "already marked {mark.name}"
