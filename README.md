@@ -1,126 +1,107 @@
 # Hiring Hall Hours Board
-A dispatcher's board for the terminal. It offers dock work to the qualified people with the fewest hours, and prints a sheet with the reason for every person passed over.
+This program helps the dispatcher of a dockworkers' hall to share out work fairly. It offers each job to the qualified worker with the fewest hours, and prints a sheet that tells the members why anyone was passed over. It runs in a terminal.
+
+## Try it
+Build the program, and open a copy of the sample hall.
+
+    stet build
+    cp -r sample tmp/demo
+    tmp/main tmp/demo
+
+Bo holds the offer for Pier 7 lashing. Press `a` to say that he accepts, and then `r` to say that Hana, who is next, refuses. The board now has these rows.
 
 ```
                         Pier 7 lashi… Reefer yard   Gantry 1      Lines
                         8h lasher     6h forklift   10h crane     2h
 Worker           Hours  1/2 sent      0/1 sent      0/1 sent      0/2 sent
-──────────────────────────────────────────────────────────────────────────
+────────────────────────────────────────────────────────────────────────────────
 Eli Brandt      100.00  unqualified   unqualified   unqualified   > OFFER
 Dev Patel       108.00  unqualified   > OFFER       unqualified     #2
 Fatou Sow       116.50  > OFFER         #2          unqualified     #3
 Ann Okafor      120.00    #2          unqualified   > OFFER         #4
 Bo Lindqvist    120.00  accepted +8   unqualified   unqualified   working
 Hana Mori       124.00  refused +8    unqualified   unqualified     #5
+Gus Novak       128.00  unqualified   unqualified     #2            #6
+Carmen Díaz     130.00  unqualified     #3            #3            #7
 ```
 
-## Running it
-Build it, and try it on a copy of the sample hall. Press `a` and then `r` to get the board above.
+Press `p` to save the sheet as tmp/demo/sheet-2027-01-06.txt, and `q` to quit.
 
-    stet build
-    cp -r sample tmp/demo
-    tmp/main tmp/demo
+## Run a morning
+For your own hall, name a new folder, or name none to use hall-records. The first time, press `s` to choose which refusals, absences and excuses are charged as hours, and what figure a newcomer starts with. Then press `w` to add each worker. You can type in their hours so far until the hall's first mark.
 
-For your own hall, name a new folder, or name none to use hall-records. Press `s` for the hall's settings, `w` for each worker and `j` for each of the morning's jobs. Every change is saved at once in the folder's journal.jsonl, which is the one file to back up.
+1. **Start the day** with `n`, if the board still shows an earlier one. That closes the earlier day for good.
+2. **Add each job** with `j`, giving its qualifications, its hours and how many workers it needs.
+3. **Ask the worker whose cell says OFFER.** Press `a` if they accept, `r` if they refuse, `x` if they're absent or `e` if they're excused. The board reorders, and the cursor goes on to the next offer.
+4. **Go on until the jobs are filled.** Tab jumps to the next job's offer, the arrows move, and the text below the board explains the cell.
+5. **Press `p` to save the sheet,** and print sheet-DATE.txt from the hall's folder.
 
-| Key | On the board |
+Every change is saved at once in the folder's journal.jsonl, which is the one file to back up.
+
+| Key | What it does on the board |
 |-|-|
-| `a` `r` `x` `e` | Mark the cell accepted, refused, absent or excused. The cursor goes on to the next offer |
-| arrows, Tab | Move, or jump to the next job's offer. The line below the board explains the cell |
-| `o` | This worker accepted and never turned up. They keep the hours, and their place is offered again |
-| `k` | Cancel this job, with show-up hours and a reason. Everyone who was sent is stood down |
-| `u` | Take back the open day's latest mark, no-show or cancellation |
-| `b` | This worker is back in the hall, which withdraws their advance marks, or is out |
-| `j`, Enter | Add a job, or edit this one. With 0 workers it's called off |
-| `n`, `d` | Close the day and start the next, or change the open day's date. A date that's after the calendar's needs a `y` |
-| `[` `]` `t` | Look at an earlier day, a later one or the open one |
-| `c`, `h` | Correct this entry, or see how this worker's hours add up |
-| `g` | Correct the hours of this worker, and of everyone else who worked the job and has the same hours for it |
-| `p` | Save the day's sheet as sheet-DATE.txt in the folder, ready to print |
-| `1` `2` `3`, `q` | Show the board, the workers or the sheet, or quit |
+| `u` | It takes back the open day's latest mark, no-show or cancellation. |
+| `b` | It marks this worker as back in the hall, or as out of it again. |
+| `o` | It records a no-show, who keeps the hours. Their place is offered again. |
+| `k` | It cancels this job, with show-up hours and a reason. Those who were sent are stood down. |
+| Enter | It edits this job. With 0 workers, the job is called off. |
+| `c`, `g` | They correct this entry, or the hours of all who worked the job with the same hours. |
+| `h` | It shows how this worker's hours add up. |
+| `d` | It changes the open day's date. |
+| `[`, `]`, `t` | They show an earlier day, a later one or the open one. |
+| `1`, `2`, `3` | They show the Board, Workers or Sheet screen. |
 
-Esc cancels a form. Alt-B and Alt-F move over a word in one, Alt-Backspace and Alt-D delete one, and Alt keys do nothing else. A terminal sends an Alt key as Esc and then that key, so Esc and a key that arrive within a twentieth of a second of each other are taken as one Alt key, and the Esc doesn't cancel. Two Escs are always two, so Alt-Esc does cancel.
-
-A closed day can't be reopened or given another date, and every later day has to be dated after it. `o` and `k` only work on the open day, so once it's closed, all that can be done about a no-show or a cancelled ship is to correct the hours, with `c` or `g`.
-
-Correcting a refusal to an excuse leaves the worker where they were. If they then go home, `b` marks them out.
-
-On the Workers screen, `l` puts the selected worker on leave or brings them back, and `r` retires or reinstates them.
-
-When a leave of 14 days or more ends, a member who has fewer hours than a newcomer would get is raised to that figure, so that they don't have first pick for months. The leave runs from the date of the board's day on which it began to that of the day on which it ends, and the figure leaves out the member's own hours. The message, their history and that day's sheet give the amount, as "back from leave". The raise takes effect at once and is final: `u` doesn't take it back, and nor does putting them on leave again. Reinstating and `b` raise nobody. To offset a raise that was a mistake, press `c` on the Workers screen and lower the member's starting figure, which can go as far as minus the total of their raises.
-
-Case doesn't count in names or qualifications. So that this holds in Turkish too, I, i, İ and ı all count as one letter. The limit is that two words which differ only in those, such as Sıla and Sila, are taken as the same: give the second member an initial or a book number. Names are shown as they were typed. If an older version saved both a member and one of the open day's jobs, those two are matched as they were then, until either is saved again with Enter.
-
-The settings say which refusals count as hours (none, the first of the day or all, and not those of short jobs), whether absences and excuses do, and whether a newcomer starts at the average, the lowest, the highest or a fixed figure. [NOTES.md](NOTES.md) has the finer rules.
+On the Workers screen, Enter edits a worker, `l` starts or ends their leave, `r` retires or reinstates them, and `c` corrects their starting figure. Esc cancels any form.
 
 ## What's proved
-**Who gets a job**
-- A job is offered to the qualified, available worker with the fewest hours, and a tie goes to the longest wait. Available means in the hall, not on leave or retired, and with no mark for that job other than a withdrawn one.
-- A member who has each of a job's qualifications, spelled as the job has it, is qualified, whichever version saved them.
-- Only the worker who holds the offer can accept or refuse, and the rules never turn down their answer. A job that's full or cancelled has no offer.
-- An advance mark is an absence or an excuse that was entered before the job reached the worker. Coming back to the hall withdraws all of their advance marks for the day, and no other marks. So no offer goes past a qualified member with fewer hours who is in the hall and hasn't had their turn at the job.
-- A wait counts from the last job that the worker accepted and wasn't stood down from, or else from their joining, even after an undo or a correction. No two workers have the same wait, so a tie has one winner.
-- No job has more workers than places, even after an undo. A no-show doesn't count as one.
-- Nobody answers a job while they're out on another, and nobody answers one twice unless the earlier mark was withdrawn. Once a job has a mark, its hours and qualifications are fixed.
+The compiler proves these rules. Records from older versions keep their old meaning, as the last section explains.
 
-**Hours**
-- A worker's hours are their starting figure plus what each day's settings charge for their entries, plus their raises. They're never below 0.
-- Work, a no-show and show-up hours are charged in full. An advance mark is never charged, and nobody is charged more than the hours of their entries.
-- Everyone is charged by the same settings for a day, which are those in force at its first mark.
-- A newcomer starts with the figure that the settings give, going by those who aren't on leave or retired. A figure can be typed instead, but only while nobody has an entry.
-- Correcting an entry or a starting figure moves that worker's hours by exactly the difference that it makes, and is kept with its reason and that amount. It changes nobody's wait and nothing about who worked, or who was a no-show or stood down.
-- A starting figure can be corrected to any other from minus the total of that member's raises up to 1,000,000, and to nothing else.
-- Correcting a refusal to an excuse takes nobody out of line for any of the open day's jobs, and puts nobody in.
-- Correcting a gang's hours makes one such correction for each worker who worked that job and has the same hours for it as the selected one, and for nobody else. If it's refused, nobody is corrected.
+- **Offers.** A job is offered to the qualified, available worker with the fewest hours, and only they can accept or refuse it. A tie goes to the longest wait, counted from joining or from the last job that the worker accepted and wasn't stood down from. Coming back to the hall withdraws any absence or excuse that was entered in advance, so it doesn't cost the member their turn.
+- **Places.** No job has more workers than places, even after an undo. Nobody answers a job while they're out on another. Once a job has a mark, its hours and qualifications are fixed.
+- **Hours.** A worker's hours are their starting figure, plus what each day's settings charge for their entries, plus any raises after a leave. They're never below 0. A newcomer whose hours aren't typed in gets the figure that the settings give, going by those who aren't on leave or retired.
+- **Corrections.** A correction moves a worker's hours by exactly the difference that it makes, and is kept with its reason. It changes nobody's wait, and nothing about who worked. Excusing a refusal takes nobody out of line.
+- **No-shows and cancellations.** A no-show changes nobody's hours or wait. A worker who is stood down has the hours and the wait that they'd have without that job, apart from show-up hours. Taking either back restores the acceptances that it changed.
+- **Leave.** When a leave of 14 days or more ends, a member who has fewer hours than a newcomer would get is raised to that figure. Ending a leave changes no other hours, and nobody's wait.
+- **What's left alone.** A change only touches the hours, waits and entries of the workers that it's about, and one that's refused alters nothing. Nothing alters a closed day's date, jobs or settings, or who worked on it.
+- **Reasons.** When a worker answers in their turn, everyone above them has a mark for that job, or a row under it that says "Passed over" with the hours and the reason that were true when they were passed. The board only shows an offer to its holder, and only gives true reasons.
+- **Saving.** A change is only saved if the rules allow it, and is only reported as made once it has been written and synced. A form doesn't save a date that's after the calendar's without asking.
 
-**No-shows and cancelled jobs**
-- Anyone whose cell says accepted on the open day can be recorded as a no-show, and nobody else can. It changes nobody's hours or wait.
-- Any of the open day's jobs can be cancelled, once, with show-up hours up to its own. It then has no offer, and can't be marked or edited.
-- A cancellation stands down everyone whose cell for that job says accepted, and changes no other entry, so a no-show stays one. Each has the hours and the wait that they'd have without that acceptance, apart from the show-up hours.
-- Taking back a no-show or a cancellation makes each entry that it changed an acceptance again, with the hours that it had. It's refused if one has been corrected since. That it leaves nobody out on two jobs isn't proved, but is checked every time.
+## What's only tested
+- **The keys and screens** are only tested. That covers whether a key or a form makes the change that was meant, each message, who is on the board, and that it shows every offer, reason and place in line.
+- **The rest of the sheet** is only tested, since the proofs cover just the "Passed over" rows, one answer at a time. Tests check that the day's changes are all gone through, that the rows are printed under the right names, that each member's figures add up, and that a closed day's sheet only gains its later corrections.
+- **Reading the journal back** is only tested, with disk errors, kills, power cuts, damaged lines, a second window and records from older versions. So is that a cancellation or a gang's hours survives a crash whole or not at all.
+- **Typed names and qualifications** are taken by the proofs as they were saved. That "Crane" matches "crane", and that names are unique, is only tested.
+- **That an allowed change goes through** is proved for an answer to an offer, a no-show, a cancellation, the end of a leave and a starting figure. For the others, such as an undo, it's only tested. So are that dates go forward, and that an average's half is rounded up.
+- **Generated days** are compared with a plain model, for their hours, offers, refused changes and rows on the sheet.
 
-**Back from leave**
-- Any leave can be ended. After 14 days or more, by the board's dates, a member who has less than a newcomer would get just then is raised to that figure. The raise is kept with its day and its amount. Otherwise their hours stay as they were.
-- Ending a leave never lowers the member's hours, and never raises them past the newcomer's figure. It changes nobody's wait, and nobody else's hours.
-- Nothing restarts a leave while it lasts. No other change makes a raise, alters one or takes one back.
+That taking back a no-show or a cancellation leaves nobody out on two jobs isn't proved, but is checked every time. The proofs don't rule out the program stopping on an error of its own, though every change until then has been saved.
 
-**What a change leaves alone**
-- A worker's hours, wait and entries are only changed by their own mark, no-show, return, raise or correction, by cancelling their job or correcting their gang's hours, or by an undo. An undo takes back just the day's latest mark, no-show or cancellation.
-- Starting a day keeps everyone's entries as they stood, and moves nobody's hours or wait.
-- Coming back to the hall, retiring and reinstating change nobody's hours, wait or leave, and nothing about who worked. Nothing else retires or reinstates anyone.
-- The open day's jobs and date are kept as they were entered, and no other change touches them.
-- No change alters who worked on a closed day, its date, its jobs or the settings that it's charged by. A correction can still alter the hours that were charged.
-- A change that's refused alters nothing.
+## Finer points and limits
+[NOTES.md](NOTES.md) has the rest of the hall's rules.
 
-**The sheet and the board**
-- When a worker answers a job in their turn, everyone above them on the board has a mark for that job, or a "Passed over" row under it on the sheet. While the job has a place, so does everyone above the next in line.
-- The reason and the hours in that row were true of that worker when they were passed over. If the reason names a job, it gives the latest title that the job had that day.
-- A cell on the board only shows an offer to the worker who holds it, and any reason that it gives for leaving someone out is true. That every offer and reason is shown, and each place in line (#2, #3), are only tested.
+**Days and jobs**
+- A closed day can't be reopened or given another date, and every later day has to be dated after it.
+- `o` and `k` only work on the open day. After that you can only correct the hours, so a ship that's cancelled after its day closed still restarts the gang's wait.
+- A refusal of a job that's then cancelled keeps its charge, unless you correct it.
+- For a no-show who turns up, use `u` alone. After `b` and `u`, they're on the job and also in line for others.
+- Correcting a refusal to an excuse leaves the worker where they were. If they then go home, `b` marks them out.
 
-**Saving**
-- A change is only saved if the rules allow it, and only reported as made once its line has been written to the journal and synced. The journal is synced before it's first shown too.
-- A form doesn't save a date that's after the calendar's without asking first, and a no saves nothing. Which keys mean yes and no is only tested.
+**Leave**
+- A raise is final, and `u` doesn't take it back. To offset a mistaken one, lower the member's starting figure, which can go as far as minus the total of their raises.
+- If the whole hall is on a long leave, the order of ending the leaves sets the hours.
+- The Workers screen hides "(on leave)" for a retired member or a very long name, and `l` doesn't ask first.
 
-## Where the proofs stop
-- They're about the hall and the changes made to it. That a key or a form makes the change that was meant, and that the screen draws what the board holds, is only tested.
-- They take names and qualifications as they were saved. That two ways of typing one count as the same, such as "Crane" and "crane" or "VİNÇ" and "vinç", is only tested.
-- Records from older versions keep their old meaning. A return that was saved before coming back withdrew anything leaves its advance mark standing, a leave that ended before there were raises gets none, and a refusal that an older version corrected to an excuse counts as leaving the hall.
-- They show that an answer to an offer, a no-show, a cancellation, the end of a leave and a new starting figure go through when they should. For other changes, such as an entry's correction or an undo, that's only tested.
-- On the sheet, they cover just the "Passed over" rows, one answer at a time. Finding the day's changes in the journal, going through them all, undos included, and printing the right rows under the right names are only tested. So are the rows for answers, with their charges and ties.
-- They show that the writes and syncs are made. That the journal then reads back as the same hall is only tested, on a simulated disk with errors, kills and power cuts, and by killing the built program. So is that a cancellation or a gang's hours, which is one line of the journal, survives a crash whole or not at all.
-- They don't rule out the program stopping on an error of its own. Every change until then has been saved.
+**Typing**
+- Case doesn't count in names or qualifications, and I, i, İ and ı count as one letter. So Sıla and Sila are the same name, and the second needs an initial or a book number.
+- Only a plain comma separates qualifications, and the unseen characters U+200C and U+200D count as letters.
+- In a form, Alt-B and Alt-F move over a word, and Alt-Backspace and Alt-D delete one. Alt keys do nothing else, except that Alt-Esc cancels a form. Esc and another key within a twentieth of a second are read as an Alt key.
 
-## What else is only tested
-- Generated days are compared with a plain model: everyone's hours, the order of the line, the offers, which changes are refused, who is in a gang, each raise, and each row under each job on the sheet.
-- That a closed day's sheet stays the same when names, hours or settings change later, apart from its list of later corrections. The rest of the sheet's wording, its lists of corrections and its standings, that a renamed job has one title throughout, that each member's figures on it add up, and that it fits the page.
-- That an Alt key never closes a form or runs a command.
-- That a raise is shown in the message, the history and the sheet.
-- Who is on the board: that a retired worker has no row on it or on the sheet from the next day, and that everyone else does.
-- That records from before coming back withdrew anything open with the same hours, and print the same sheet. That those from before there were raises keep their hours, and that a leave which is still running in them counts in full. That those with an excused refusal, or with a member who was passed over for a Turkish letter, keep their hours and their reasons.
-- That an average's half is rounded up, that names are unique and that dates go forward. What the question about a date says, and that the board warns of a new day or of being ahead of the calendar.
-- That the board goes back to what was saved when a change can't be, and that only one window can have the records open.
-- That a journal with unreadable lines is either refused and left alone, or opened with a warning.
+**The journal**
+- It has no checksums. Damage that turns one allowed change into another isn't noticed, and nor are whole lines that are lost from its end.
+- An emptied or removed journal opens as a new hall, and a blank line at its end counts as damage.
+- In records from older versions, a return leaves its advance mark standing, the end of a leave has no raise, and an excused refusal counts as leaving the hall. If an older version saved both a member and a job, I, i, İ and ı are matched as they were then, until either is saved again with Enter.
 
-When the records are opened, each saved change is checked against the rules again. The lines have no checksum, so damage that turns one allowed change into another isn't noticed, and nor is a file that has lost whole lines from its end.
-
-With 2,000 workers and five years of 250 marks a day, a mark takes a tenth or two of a second at most, and so does ending a leave, or a cancellation or a gang's hours, even for all 2,000. Starting and showing a sheet each take two or three seconds, since they go through the whole journal.
+**Speed**
+- With 2,000 workers and five years of 250 marks a day, a mark takes a tenth or two of a second at most. So does ending a leave, a cancellation or a gang's hours.
+- Starting and showing a sheet go through the whole journal. On that hall each takes two or three seconds, but they can take much longer. With ten leaves a day, each took about 5 s, or about 20 s with Greek names.
+- To reach an old sheet, page back on the board, since the Sheet screen writes each day's sheet on the way.

@@ -4,6 +4,8 @@ import ./samples { morning }
 
 with Fs, Disk, FileInfo, FileControl = FakeDisk.new()
 
+const readme: [u8] = embed "../README.md"
+
 test "each mark reorders the board, and moves the cursor to the next offer" {
   var desk = Desk.after(morning())
   expect desk.press("")
@@ -13,6 +15,13 @@ test "each mark reorders the board, and moves the cursor to the next offer" {
   screen = desk.press("aa")
   expect screen.contains("2/2 full 0/1 sent") and screen.contains("Ann, for Gantry: first in line")
   expect desk.press("e").contains("2/2 full 0/1 short")
+}
+
+test "the README's example is the whole board that its keys lead to" {
+  var desk = Desk.sample()
+  _ = desk.press("ar")
+  rows = desk.frame().text().lines().map(row => row.trim_end())
+  expect readme.contains("```\n{rows[2..14].join("\n")}\n```") and rows[14].is_empty()
 }
 
 test "a cell can't be marked out of turn, and says why its worker is left out" {
